@@ -1,0 +1,13 @@
+# Notes
+
+## Open questions
+- **Do starting and copying a job count against a budget?** They take none here. Starting a job has the allocator reserve zeroed memory, and copying one copies that memory. Neither does arithmetic on the operands.
+- **Should reading decimal text be a job too?** SPEC.md names only printing, so it isn't. An app that parses a pasted million-digit number with `big` still blocks while it does.
+
+## Rules that must always hold
+1. No call does more word operations than the budget that I gave it.
+2. The answer is right, and is the same however I slice the work.
+3. A job gets done even if I only ever grant one operation at a time.
+4. My operands are never changed, whether the job runs, finishes or is canceled.
+5. A job that needs more memory than I allow is refused before it takes any, and one that starts never asks for more.
+6. A copy of a job goes its own way: running or canceling one doesn't affect the other.
