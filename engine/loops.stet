@@ -1,0 +1,124 @@
+// The inner loops. Each does one piece of a pass over some spans of `words`, and returns the carry
+// that the next piece starts with. So a pass can stop after any word.
+import u128 { U128 }
+import ./span { Span }
+
+// The operations `start..end` of a pass, and what the operations before them carried out.
+pub data Piece { start: Size, end: Size, carry: u64 } where start <= end
+
+// Sets `to` to `source`, with zeros above it. Takes one operation for each word of `to`.
+pub fn assign(edit words: [u64], to: Span, source: Span, piece: Piece) {
+  require piece.end <= to.size, to.end() <= words.size, source.end() <= words.size
+
+  for i in piece.start..piece.end { words[to.at + i] = word_or_zero(words, source, i) }
+}
+
+// Sets `to` to `long + short`, and drops a carry out of its top. It may be the same span as `long`.
+// Takes one operation for each word of `to`.
+pub fn add(edit words: [u64], to: Span, long: Span, short: Span, piece: Piece) -> u64 {
+  require piece.end <= to.size, short.size <= long.size
+  require to.end() <= words.size, long.end() <= words.size, short.end() <= words.size
+
+  short_end = short.size.clamp(piece.start, piece.end)
+  var carry = piece.carry != 0
+  for i in piece.start..short_end {
+    (words[to.at + i], carry) = add_words(words[long.at + i], words[short.at + i], carry)
+  }
+
+  for i in short_end..piece.end {
+    if not carry and to == long { break }
+    (words[to.at + i], carry) = add_words(word_or_zero(words, long, i), 0, carry)
+  }
+
+  u64(carry)
+}
+
+// Subtracts `amount` from `to`, which ends up in two's complement if it was the smaller. Takes one
+// operation for each word of `to`.
+pub fn subtract(edit words: [u64], to: Span, amount: Span, piece: Piece) -> u64 {
+  require piece.end <= to.size, to.end() <= words.size, amount.end() <= words.size
+
+  amount_end = amount.size.clamp(piece.start, piece.end)
+  var borrow = piece.carry != 0
+  for i in piece.start..amount_end {
+    (words[to.at + i], borrow) = subtract_words(words[to.at + i], words[amount.at + i], borrow)
+  }
+
+  for i in amount_end..piece.end {
+    if not borrow { break }
+    (words[to.at + i], borrow) = subtract_words(words[to.at + i], 0, borrow)
+  }
+
+  u64(borrow)
+}
+
+// Sets `to` to `a * b` by schoolbook multiplication, with one row for each word of `b`. Takes one
+// operation for each pair of words.
+pub fn multiply(edit words: [u64], to: Span, a: Span, b: Span, piece: Piece) -> u64 {
+  require a.size > 0, to.size == a.size + b.size
+  require to.end() <= words.size, a.end() <= words.size
+
+  var row = piece.start / a.size, column = piece.start % a.size
+  var left = piece.end - piece.start, carry = piece.carry
+  while left > 0 {
+    end = min(a.size, column + left)
+    row_piece = Piece { start: column, end, carry }
+    carry = if row == 0 {
+      multiply_by_word(edit words, to, a, words[b.at], row_piece)
+    } else {
+      add_multiple(edit words, to.above(row), a, words[b.at + row], row_piece)
+    }
+
+    if end < a.size { break }
+    words[to.at + row + a.size] = carry
+    left -= end - column
+    (row, column, carry) = (row + 1, 0, 0)
+  }
+
+  carry
+}
+
+// Sets the low words of `to` to `a * factor`. Takes one operation for each word of `a`.
+pub fn multiply_by_word(edit words: [u64], to: Span, a: Span, factor: u64, piece: Piece) -> u64 {
+  require to.at + piece.end <= words.size, a.at + piece.end <= words.size
+
+  var carry = piece.carry
+  for i in piece.start..piece.end {
+    product = u128.mul_wide(words[a.at + i], factor).wrapping_add(U128 { low: carry })
+    (words[to.at + i], carry) = (product.low, product.high)
+  }
+
+  carry
+}
+
+fn add_multiple(edit words: [u64], to: Span, a: Span, factor: u64, piece: Piece) -> u64 {
+  require to.at + piece.end <= words.size, a.at + piece.end <= words.size
+
+  var carry = piece.carry
+  for i in piece.start..piece.end {
+    // A product of two words leaves room in 128 bits for two more words, so nothing wraps.
+    product = u128.mul_wide(words[a.at + i], factor)
+    sum = product.wrapping_add(U128 { low: words[to.at + i] }).wrapping_add(U128 { low: carry })
+    (words[to.at + i], carry) = (sum.low, sum.high)
+  }
+
+  carry
+}
+
+fn word_or_zero(words: [u64], number: Span, i: Size) -> u64 {
+  require number.end() <= words.size
+
+  if i < number.size { words[number.at + i] } else { 0 }
+}
+
+// The compiler turns this form, with a Bool for the carry, into a chain of add-with-carry.
+inline fn add_words(a: u64, b: u64, carry: Bool) -> (u64, Bool) {
+  partial = a +% b
+  sum = partial +% u64(carry)
+  (sum, (partial < a) | (sum < partial))
+}
+
+inline fn subtract_words(a: u64, b: u64, borrow: Bool) -> (u64, Bool) {
+  partial = a -% b
+  (partial -% u64(borrow), (a < b) | (partial < u64(borrow)))
+}
