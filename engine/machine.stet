@@ -1,0 +1,46 @@
+// Runs a job's tasks, and is the one place where its budget is spent.
+import big { Integer }
+import ./loops { Piece }
+import ./memory { Memory, Output }
+import ./needs { Needs }
+import ./stack { Stack }
+
+// Only the top task can be partly done. `cursor` counts the operations of it that are, and `carry`
+// is what they carried out.
+pub type Machine { pub memory: Memory, pub stack: Stack, cursor: Size = 0, carry: u64 = 0 }
+
+// Reserves all the memory that the machine will ever have.
+pub fn Machine.new(take operands: [Frozen<Integer>; 2], needs: Needs) -> Machine {
+  [first, second] = needs.output_words
+  memory = Memory {
+    operands,
+    scratch: List.filled(needs.scratch_words, 0),
+    outputs: [Output { words: List.filled(first, 0) }, Output { words: List.filled(second, 0) }],
+  }
+
+  Machine { memory, stack: Stack.new(needs.stack_tasks) }
+}
+
+// Works until the budget or the tasks run out, and returns how many operations it did.
+pub fn Machine.run(edit self, budget: Int) -> Int {
+  require budget >= 0
+
+  var left = budget
+  while left > 0 and not @stack.is_empty() { left -= @step(left) }
+  budget - left
+}
+
+// Does at least one operation of the top task and at most `budget`, and returns how many it did.
+fn Machine.step(edit self, budget: Int) -> Int {
+  :run(pass) = @stack.top()
+  length = pass.length()
+  count = min(budget, length - @cursor)
+  @carry = pass.run(edit @memory, Piece { start: @cursor, end: @cursor + count, carry: @carry })
+  @cursor += count
+  if @cursor == length {
+    @stack.pop()
+    (@cursor, @carry) = (0, 0)
+  }
+
+  count
+}

@@ -1,0 +1,27 @@
+// The explicit stack, which holds what a job still has to do in place of a call stack.
+import ./pass { Pass }
+import ./span
+
+pub type Task = | run(Pass)
+
+// Its room is fixed when it's made. The next task is the last of `tasks[..size]`.
+pub type Stack { tasks: List<Task>, size: Size } where size <= tasks.size
+
+pub fn Stack.new(room: Size) -> Stack {
+  unused = Task.run(:assign(span.empty, span.empty))
+  Stack { tasks: List.filled(room, unused), size: 0 }
+}
+
+pub fn Stack.is_empty(self) -> Bool { @size == 0 }
+pub fn Stack.top(self) -> read Task { @tasks[@size - 1] }
+pub fn Stack.pop(edit self) { @size -= 1 }
+
+// Has the job do `tasks` next, in the order that they're given.
+pub inline fn Stack.schedule(edit self, tasks: [Task]) {
+  for task in reverse tasks {
+    // An empty pass would take a turn of the machine's loop without spending any of the budget.
+    if task is :run(pass) and pass.length() == 0 { continue }
+    @tasks[@size] = task
+    @size += 1
+  }
+}
