@@ -1,5 +1,5 @@
 import big { Nat }
-import ../samples { Texture }
+import ../tests/samples { Texture }
 
 const long = Span { at: 1, size: 7 }
 const short = long.next(4)

@@ -1,4 +1,4 @@
-import ../samples
+import ../tests/samples
 import ./span { Span }
 
 // Adds two numbers of five words, in three passes of six operations and one of five.

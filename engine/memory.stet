@@ -37,3 +37,6 @@ pub fn Output.take_integer(edit self, is_negative: Bool) -> Integer {
   @words.truncate(@used)
   Integer.from_sign_and_magnitude(is_negative, big.Nat { limbs: @words.take() })
 }
+
+// How many words a number's magnitude has. Zero has none.
+pub fn word_count(number: Integer) -> Size { number.magnitude.limbs.size }

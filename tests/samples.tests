@@ -30,3 +30,5 @@ pub fn words(size: Size, texture: Texture, seed: Int = 0) -> List<u64> {
 pub fn number(size: Size, texture: Texture, seed: Int = 0) -> Frozen<Integer> {
   Frozen.of(Nat { limbs: words(size, texture, seed) }.to_integer())
 }
+
+pub fn small(n: Int) -> Frozen<Integer> { Frozen.of(Integer.from_int(n)) }

@@ -1,0 +1,108 @@
+// The rules that every kind of job keeps.
+import pausable { Job, Operand, OverAllowance }
+import sim
+import ./running { finish, plenty }
+import ./samples { number }
+
+type Kind = | product
+type Rule = slicing | copying | canceling | answering | allowance
+
+// Each rule is tried on each kind of job, and has to leave the operands as they were.
+fn try_rule(rule: Rule, sizes: (Size, Size) = (170, 80)) {
+  (a, b) = (number(sizes.0, :noise, 1), number(sizes.1, :extremes, 2))
+  match each(Kind.all) {
+    :product =>
+      check(rule, pausable.memory_to_multiply(a, b), bytes => pausable.multiply(a, b, bytes))
+  }
+
+  expect a == number(sizes.0, :noise, 1) and b == number(sizes.1, :extremes, 2)
+}
+
+fn check<Answer: Owned + Equal>(
+  rule: Rule,
+  needed: Int,
+  start: fn(Int) -> Job<Answer> fails OverAllowance,
+) {
+  match rule {
+    :slicing => check_slicing(start(plenty))
+    :copying => check_copying(start(plenty))
+    :canceling => check_canceling(start(plenty))
+    :answering => check_answering(start(plenty))
+    :allowance => {
+      expect sim.bytes_allocated(() => {
+        _ = start(needed - 1) catch _ { return }
+      }) == 0
+
+      expect start(needed - 1) fails OverAllowance { .. }
+      expect needed * 9 / 10 - 96 <= sim.bytes_allocated(() => { _ = start(needed) }) <= needed
+      check_takes_no_more(start(needed), needed)
+    }
+  }
+}
+
+test "the answer and the work are the same however a job is sliced" { try_rule(:slicing) }
+
+fn check_slicing<Answer: Owned + Equal>(take job: Job<Answer>) {
+  var whole = copy job
+  whole.advance(plenty)
+  largest = each(1, 2, 7, 100, 3000)
+  var turn = 0
+  while job.advance(turn * 37 % (largest + 1)).is_running() { turn += 1 }
+  expect job.progress == whole.progress
+  expect job.take_answer() == whole.take_answer()
+}
+
+test "a copy carries on from the same point, whatever happens to the original" {
+  try_rule(:copying)
+}
+
+fn check_copying<Answer: Owned + Equal>(take job: Job<Answer>) {
+  expected = finish(copy job)
+  var copies = List<Job<Answer>>()
+  while job.advance(997).is_running() { copies.push(copy job) }
+  job.cancel()
+  expect copies.size > 5
+  for index, twin in copies { expect twin.progress.operations == 997 * (index + 1) }
+
+  // The copies take turns, as jobs on one thread would.
+  while copies.any(twin => twin.progress.is_running()) {
+    for edit twin in copies { twin.advance(333) }
+  }
+
+  for edit twin in copies { expect twin.take_answer() == expected }
+}
+
+test "a canceled job does no more, and has no answer" { try_rule(:canceling) }
+
+fn check_canceling<Answer: Owned>(take job: Job<Answer>) {
+  before = job.advance(each(0, 1, 200, 5000, plenty))
+  job.cancel()
+  after = job.advance(plenty)
+  expect after.status == :canceled and after.operations == before.operations
+  expect job.take_answer() is none
+}
+
+test "the answer can be taken once, and only when the job has finished" { try_rule(:answering) }
+
+fn check_answering<Answer: Owned + Equal>(take job: Job<Answer>) {
+  expected = finish(copy job)
+  while job.advance(500).is_running() { expect job.take_answer() is none }
+  finished = job.progress
+  expect job.advance(500) == finished
+  expect job.take_answer() == expected
+  expect job.take_answer() is none
+  expect job.advance(500) == finished
+}
+
+test "a job is refused unless it fits its allowance, and then stays within it" {
+  try_rule(:allowance, each((0, 1), (1, 1), (3, 9), (170, 80), (600, 3), (600, 550)))
+}
+
+fn check_takes_no_more<Answer: Owned>(take job: Job<Answer>, needed: Int) {
+  expect sim.bytes_allocated(() => { _ = finish(copy job) }) <= needed
+  expect sim.bytes_allocated(() => { job.advance(plenty) }) == 0
+  expect sim.bytes_allocated(() => { _ = job.take_answer() }) == 0
+}
+
+expect "{OverAllowance { needed: 900, allowance: 80 }}"
+  == "the job needs 900 bytes, but its allowance is 80"
