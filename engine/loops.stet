@@ -13,7 +13,7 @@ pub fn assign(edit words: [u64], to: Span, source: Span, piece: Piece) {
   for i in piece.start..piece.end { words[to.at + i] = word_or_zero(words, source, i) }
 }
 
-// Sets `to` to `long + short`, and drops a carry out of its top. It may be the same span as `long`.
+// Sets `to` to `long + short`, and drops a carry out of its top. It may start where either does.
 // Takes one operation for each word of `to`.
 pub fn add(edit words: [u64], to: Span, long: Span, short: Span, piece: Piece) -> u64 {
   require piece.end <= to.size, short.size <= long.size

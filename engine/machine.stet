@@ -2,7 +2,9 @@
 import big { Integer }
 import ./loops { Piece }
 import ./memory { Memory, Output }
+import ./multiplication
 import ./needs { Needs }
+import ./pass { Pass }
 import ./stack { Stack }
 
 // Only the top task can be partly done. `cursor` counts the operations of it that are, and `carry`
@@ -32,15 +34,20 @@ pub fn Machine.run(edit self, budget: Int) -> Int {
 
 // Does at least one operation of the top task and at most `budget`, and returns how many it did.
 fn Machine.step(edit self, budget: Int) -> Int {
-  :run(pass) = @stack.top()
+  match @stack.pop() {
+    :run(pass) => return @continue_pass(pass, budget)
+    :multiply(to, a, b, free) => multiplication.plan(edit @stack, to, a, b, free)
+  }
+
+  1
+}
+
+fn Machine.continue_pass(edit self, pass: Pass, budget: Int) -> Int {
   length = pass.length()
   count = min(budget, length - @cursor)
   @carry = pass.run(edit @memory, Piece { start: @cursor, end: @cursor + count, carry: @carry })
   @cursor += count
-  if @cursor == length {
-    @stack.pop()
-    (@cursor, @carry) = (0, 0)
-  }
+  if @cursor == length { (@cursor, @carry) = (0, 0) } else { @stack.schedule([:run(pass)]) }
 
   count
 }

@@ -1,8 +1,10 @@
 // The explicit stack, which holds what a job still has to do in place of a call stack.
 import ./pass { Pass }
-import ./span
+import ./span { Span }
 
-pub type Task = | run(Pass)
+// A task either runs a pass, or is a plan, which replaces itself with smaller tasks. `free` is
+// where the scratch memory that nothing else is using begins.
+pub type Task = run(Pass) | multiply(to: Span, a: Span, b: Span, free: Size)
 
 // Its room is fixed when it's made. The next task is the last of `tasks[..size]`.
 pub type Stack { tasks: List<Task>, size: Size } where size <= tasks.size
@@ -13,8 +15,11 @@ pub fn Stack.new(room: Size) -> Stack {
 }
 
 pub fn Stack.is_empty(self) -> Bool { @size == 0 }
-pub fn Stack.top(self) -> read Task { @tasks[@size - 1] }
-pub fn Stack.pop(edit self) { @size -= 1 }
+
+pub fn Stack.pop(edit self) -> Task {
+  @size -= 1
+  @tasks[@size]
+}
 
 // Has the job do `tasks` next, in the order that they're given.
 pub inline fn Stack.schedule(edit self, tasks: [Task]) {

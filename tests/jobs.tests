@@ -5,7 +5,7 @@ import ./running { finish, plenty }
 import ./samples { number }
 
 type Kind = | product
-type Rule = slicing | copying | canceling | answering | allowance
+type Rule = slicing | copying | canceling | answering | estimate | allowance
 
 // Each rule is tried on each kind of job, and has to leave the operands as they were.
 fn try_rule(rule: Rule, sizes: (Size, Size) = (170, 80)) {
@@ -28,6 +28,7 @@ fn check<Answer: Owned + Equal>(
     :copying => check_copying(start(plenty))
     :canceling => check_canceling(start(plenty))
     :answering => check_answering(start(plenty))
+    :estimate => check_estimate(start(plenty))
     :allowance => {
       expect sim.bytes_allocated(() => {
         _ = start(needed - 1) catch _ { return }
@@ -92,6 +93,18 @@ fn check_answering<Answer: Owned + Equal>(take job: Job<Answer>) {
   expect job.take_answer() == expected
   expect job.take_answer() is none
   expect job.advance(500) == finished
+}
+
+test "a long job's estimate is within a fifth of the work that it takes" {
+  try_rule(
+    :estimate,
+    each((300, 1), (300, 2), (300, 31), (700, 40), (1000, 330), (1000, 500), (1000, 900)),
+  )
+}
+
+fn check_estimate<Answer: Owned>(take job: Job<Answer>) {
+  progress = job.advance(plenty)
+  expect (progress.estimate - progress.operations).abs() <= progress.operations / 5
 }
 
 test "a job is refused unless it fits its allowance, and then stays within it" {

@@ -27,3 +27,25 @@ test "a product agrees with big's" (
   b = number(sizes.1, textures.1, Int(seed) + 1)
   expect finish(multiply(a, b, plenty), budget) == a.mul(b.value)
 }
+
+test "products agree with big's at the sizes where the method changes" {
+  sizes = [1, 2, 31, 32, 33, 59, 60, 61, 62, 63, 64, 65, 66, 67, 119, 127, 129]
+  texture = each(Texture.all_ones, :extremes)
+  for long in sizes {
+    for short in sizes {
+      if short > long { break }
+      (a, b) = (number(long, texture, short), number(short, texture, long))
+      expect finish(multiply(a, b, plenty), 1000) == a.mul(b.value)
+    }
+  }
+}
+
+test "doubling the factors takes three times the work, and not four" {
+  work = [512, 1024].map(size => {
+    a = number(size, :noise)
+    var job = multiply(a, a, plenty)
+    job.advance(plenty).operations
+  })
+
+  expect work[1] < work[0] * 32 / 10
+}
