@@ -7,7 +7,8 @@
 
 pub module
 
-import big { Integer }
+import big { Division, Integer }
+import ./engine/division
 import ./engine/machine { Machine }
 import ./engine/memory { Memory }
 import ./engine/multiplication
@@ -23,6 +24,12 @@ OverAllowance is Shown {
   fn text(self) -> Text {
     "the job needs {@needed} bytes, but its allowance is {@allowance}"
   }
+}
+
+pub data DivisionByZero {}
+
+DivisionByZero is Shown {
+  fn text(self) -> Text { "can't divide by zero" }
 }
 
 pub type Status = running | finished | canceled
@@ -58,6 +65,23 @@ pub fn multiply(a: Operand, b: Operand, allowance: Int) -> Job<Integer> fails Ov
   var machine = reserve([a, b], needs, allowance)
   multiplication.start(edit machine.stack, a.value, b.value)
   Job.new(machine, needs, multiplication.collect)
+}
+
+// The bytes that `divide` needs, which is the least allowance that it accepts.
+pub fn memory_to_divide(dividend: Operand, divisor: Operand) -> Int {
+  division.needs(dividend.value, divisor.value).bytes()
+}
+
+// Starts a job that works out a quotient and a remainder in at most `allowance` bytes. As with `/`
+// and `%` on an Int, the quotient is rounded toward zero, and the remainder has the dividend's
+// sign.
+pub fn divide(dividend: Operand, divisor: Operand, allowance: Int) -> Job<Division>
+    fails OverAllowance | DivisionByZero {
+  if divisor.is_zero() { fail DivisionByZero {} }
+  needs = division.needs(dividend.value, divisor.value)
+  var machine = reserve([dividend, divisor], needs, allowance)
+  division.start(edit machine.stack, dividend.value, divisor.value)
+  Job.new(machine, needs, division.collect)
 }
 
 fn reserve(take operands: [Operand; 2], needs: Needs, allowance: Int) -> Machine {

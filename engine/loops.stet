@@ -52,6 +52,12 @@ pub fn subtract(edit words: [u64], to: Span, amount: Span, piece: Piece) -> u64 
   u64(borrow)
 }
 
+// Subtracts 1, as a borrow into the lowest word. Takes one operation for each word of `number`.
+pub fn decrement(edit words: [u64], number: Span, piece: Piece) -> u64 {
+  borrow = if piece.start == 0 { 1 } else { piece.carry }
+  subtract(edit words, number, number.low(0), Piece { ..piece, carry: borrow })
+}
+
 // Sets `to` to `a * b` by schoolbook multiplication, with one row for each word of `b`. Takes one
 // operation for each pair of words.
 pub fn multiply(edit words: [u64], to: Span, a: Span, b: Span, piece: Piece) -> u64 {
@@ -103,6 +109,52 @@ fn add_multiple(edit words: [u64], to: Span, a: Span, factor: u64, piece: Piece)
   }
 
   carry
+}
+
+// Subtracts `a * factor` from `to`, which is one word longer than `a`, and ends up in two's
+// complement if it was the smaller. Takes one operation for each word of `to`.
+pub fn subtract_multiple(edit words: [u64], to: Span, a: Span, factor: u64, piece: Piece) -> u64 {
+  require piece.end <= to.size, to.size == a.size + 1
+  require to.end() <= words.size, a.end() <= words.size
+
+  var borrow = piece.carry
+  for i in piece.start..min(piece.end, a.size) {
+    amount = u128.mul_wide(words[a.at + i], factor).wrapping_add(U128 { low: borrow })
+    before = words[to.at + i]
+    words[to.at + i] = before -% amount.low
+
+    // If the amount's high word is all ones then its low word is zero, so this doesn't wrap.
+    borrow = amount.high +% u64(before < amount.low)
+  }
+
+  if piece.end == to.size { words[to.at + a.size] = words[to.at + a.size] -% borrow }
+  borrow
+}
+
+// Sets `to` to `dividend / divisor`, and leaves the remainder in `dividend`, which is one word
+// longer and has a top word below `divisor`. `to` may be all but its lowest word. Takes one
+// operation for each word of `to`, from the top down.
+pub fn divide_by_word(edit words: [u64], to: Span, dividend: Span, divisor: u64, piece: Piece) {
+  require piece.end <= to.size, dividend.size == to.size + 1
+  require to.end() <= words.size, dividend.end() <= words.size
+
+  for i in reverse to.size - piece.end..to.size - piece.start {
+    at = dividend.at + i
+    (quotient, remainder) = words[at + 1].div_wide(words[at], divisor)
+    (words[at + 1], words[at]) = (0, remainder)
+    words[to.at + i] = quotient
+  }
+}
+
+// Takes one operation for each word of `number`.
+pub fn shift_right(edit words: [u64], number: Span, bits: Int, piece: Piece) {
+  require 0 <= bits < 64, piece.end <= number.size, number.end() <= words.size
+
+  for i in piece.start..piece.end {
+    above = word_or_zero(words, number, i + 1)
+    shifted_in = (above <<% 1) <<% (63 - bits)  // One shift can't be by all 64 bits.
+    words[number.at + i] = (words[number.at + i] >> bits) | shifted_in
+  }
 }
 
 fn word_or_zero(words: [u64], number: Span, i: Size) -> u64 {

@@ -1,5 +1,6 @@
 // Runs a job's tasks, and is the one place where its budget is spent.
 import big { Integer }
+import ./division
 import ./loops { Piece }
 import ./memory { Memory, Output }
 import ./multiplication
@@ -37,6 +38,10 @@ fn Machine.step(edit self, budget: Int) -> Int {
   match @stack.pop() {
     :run(pass) => return @continue_pass(pass, budget)
     :multiply(to, a, b, free) => multiplication.plan(edit @stack, to, a, b, free)
+    :divide(layout) => division.plan(edit @stack, @memory.scratch, layout)
+    :divide_normalized(layout) =>
+      division.plan_normalized(edit @stack, edit @memory.scratch, layout)
+    :correct(layout) => division.plan_correction(edit @stack, @memory.scratch, layout)
   }
 
   1

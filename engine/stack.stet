@@ -1,10 +1,16 @@
 // The explicit stack, which holds what a job still has to do in place of a call stack.
+import ./division { Layout }
 import ./pass { Pass }
 import ./span { Span }
 
 // A task either runs a pass, or is a plan, which replaces itself with smaller tasks. `free` is
 // where the scratch memory that nothing else is using begins.
-pub type Task = run(Pass) | multiply(to: Span, a: Span, b: Span, free: Size)
+pub type Task =
+  | run(Pass)
+  | multiply(to: Span, a: Span, b: Span, free: Size)
+  | divide(Layout)
+  | divide_normalized(Layout)
+  | correct(Layout)
 
 // Its room is fixed when it's made. The next task is the last of `tasks[..size]`.
 pub type Stack { tasks: List<Task>, size: Size } where size <= tasks.size

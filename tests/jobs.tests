@@ -1,10 +1,10 @@
 // The rules that every kind of job keeps.
-import pausable { Job, Operand, OverAllowance }
+import pausable { DivisionByZero, Job, Operand, OverAllowance }
 import sim
 import ./running { finish, plenty }
 import ./samples { number }
 
-type Kind = | product
+type Kind = product | quotient
 type Rule = slicing | copying | canceling | answering | estimate | allowance
 
 // Each rule is tried on each kind of job, and has to leave the operands as they were.
@@ -13,6 +13,7 @@ fn try_rule(rule: Rule, sizes: (Size, Size) = (170, 80)) {
   match each(Kind.all) {
     :product =>
       check(rule, pausable.memory_to_multiply(a, b), bytes => pausable.multiply(a, b, bytes))
+    :quotient => check(rule, pausable.memory_to_divide(a, b), bytes => pausable.divide(a, b, bytes))
   }
 
   expect a == number(sizes.0, :noise, 1) and b == number(sizes.1, :extremes, 2)
@@ -21,7 +22,7 @@ fn try_rule(rule: Rule, sizes: (Size, Size) = (170, 80)) {
 fn check<Answer: Owned + Equal>(
   rule: Rule,
   needed: Int,
-  start: fn(Int) -> Job<Answer> fails OverAllowance,
+  start: fn(Int) -> Job<Answer> fails OverAllowance | DivisionByZero,
 ) {
   match rule {
     :slicing => check_slicing(start(plenty))

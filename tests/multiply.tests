@@ -1,10 +1,7 @@
 import big { Integer }
 import pausable { multiply }
-import ./running { finish, plenty }
-import ./samples { Texture, number, small }
-
-type Words = Int where 0 <= it <= 200
-type Budget = Int where 1 <= it <= 5000
+import ./running { Budget, finish, plenty }
+import ./samples { Texture, Words, number, small }
 
 test "small products have the right sign and value" (a: Int, b: Int) {
   expect finish(multiply(small(a), small(b), plenty), 1) == Integer.from_i128(i128(a) * b)

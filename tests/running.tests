@@ -1,6 +1,8 @@
 // Ways for the tests to run a job to its end.
 import pausable { Job }
 
+pub type Budget = Int where 1 <= it <= 5000
+
 pub const plenty = Int.max_value()
 
 // Advances the job by `budget` at a time, and checks what each call reports.

@@ -3,10 +3,19 @@
 import big { Integer, Nat }
 import random
 
+pub type Words = Int where 0 <= it <= 200
 pub type Texture = noise | all_ones | lone_bit | extremes | runs
 
 const top_bit: u64 = 1 << 63
-const extreme_words: [u64; 6] = [0, 1, top_bit - 1, top_bit, u64.max_value() - 1, u64.max_value()]
+
+pub const extreme_words: [u64; 6] = [
+  0,
+  1,
+  top_bit - 1,
+  top_bit,
+  u64.max_value() - 1,
+  u64.max_value(),
+]
 
 // Returns `size` words, of which the highest isn't zero.
 pub fn words(size: Size, texture: Texture, seed: Int = 0) -> List<u64> {

@@ -1,0 +1,63 @@
+import big { Division, Integer, Nat }
+import pausable { DivisionByZero, divide }
+import ./running { Budget, finish, plenty }
+import ./samples { Texture, Words, extreme_words, number, small }
+
+test "small divisions round as an Int's do" (a: Int, b: Int) {
+  if b == 0 {
+    expect divide(small(a), small(b), each(0, plenty)) fails DivisionByZero {}
+    return
+  }
+
+  answer = finish(divide(small(a), small(b), plenty), 1)
+  expect answer.quotient == Integer.from_i128(i128(a) / b)
+  expect answer.remainder == Integer.from_i128(i128(a) % b)
+}
+
+expect "{DivisionByZero {}}" == "can't divide by zero"
+
+test "a division agrees with big's" (
+  sizes: (Words, Words),
+  textures: (Texture, Texture),
+  seed: u16,
+  budget: Budget,
+) {
+  a = number(sizes.0 + each(0, sizes.1), textures.0, seed)
+  b = number(sizes.1 + 1, textures.1, Int(seed) + 1)
+  expect finish(divide(a, b, plenty), budget) == a.div_rem_truncated(b.value)
+}
+
+// The number whose words are picked by the digits of `index` in base 6.
+fn extreme_number(index: Size) -> Frozen<Integer> {
+  Frozen.of(
+    Nat.from_limbs([1, 6, 36, 216].map(place => extreme_words[index / place % 6])).to_integer()
+  )
+}
+
+test "every way to guess a word badly is corrected" {
+  set_time_limit(120s)
+  for divisor in 1..216 {
+    b = extreme_number(divisor)
+    for dividend in 0..216 {
+      a = extreme_number(6 * dividend)
+      expect finish(divide(a, b, plenty)) == a.div_rem_truncated(b.value)
+    }
+  }
+}
+
+// The largest remainder makes each guess at the quotient as high as it gets. With a quotient of all
+// ones, it also makes the top of the dividend equal the top of the divisor.
+test "a dividend that's built from a quotient and a remainder gives them back" {
+  (quotient_size, divisor_size) =
+    each((1, 1), (9, 1), (3, 4), (47, 48), (48, 49), (100, 97), (60, 200), (230, 110))
+  for texture in Texture.all {
+    divisor = number(divisor_size, texture, 1)
+    for quotient_texture in [Texture.all_ones, :lone_bit, :runs] {
+      quotient = number(quotient_size, quotient_texture, 2).value
+      for remainder in [Integer.from_int(0), divisor.sub_int(1)] {
+        dividend = Frozen.of(divisor.mul(quotient).add(remainder))
+        expect finish(divide(dividend, divisor, plenty), 53) == Division { quotient, remainder }
+      }
+    }
+  }
+}
