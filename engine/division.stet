@@ -2,9 +2,13 @@
 import big { Division, Integer }
 import u128 { U128 }
 import ./memory { Memory, word_count }
+import ./multiplication
 import ./needs { Needs }
 import ./span { Span }
 import ./stack { Stack }
+
+// If the quotient or the divisor has fewer words than this, long division is faster than recursion.
+const recursion_words = 48
 
 // Where a division's numbers are. The dividend is as long as the other two together, and its top
 // words are less than the divisor, so the quotient fits. It's turned into the remainder in place.
@@ -15,6 +19,9 @@ pub fn Layout.dividend(self) -> Span {
 }
 
 pub fn Layout.remainder(self) -> Span { @dividend().low(@divisor.size) }
+
+// The remainder with one more word, which isn't zero while the remainder is negative.
+fn Layout.signed_remainder(self) -> Span { @dividend().low(@divisor.size + 1) }
 
 // Puts a division's numbers side by side, from index `at` on. They take `2 * dividend_size` words.
 pub fn Layout.new(at: Size, dividend_size: Size, divisor_size: Size) -> Layout {
@@ -73,9 +80,18 @@ pub fn plan_normalized(edit stack: Stack, edit scratch: [u64], layout: Layout) {
   Layout { quotient, divisor, .. } = layout
   if divisor.size == 1 {
     stack.schedule([:run(:divide_by_word(quotient, layout.dividend(), scratch[divisor.at]))])
-  } else {
+  } else if not is_recursive(quotient.size, divisor.size) {
     plan_one_word(edit stack, edit scratch, layout)
+  } else if quotient.size >= divisor.size {
+    half = quotient.size / 2
+    stack.schedule([:divide_normalized(layout.above(half)), :divide_normalized(layout.low(half))])
+  } else {
+    plan_many_words(edit stack, layout)
   }
+}
+
+fn is_recursive(quotient_size: Size, divisor_size: Size) -> Bool {
+  min(quotient_size, divisor_size) >= recursion_words
 }
 
 // One row of long division, which finds the quotient's top word.
@@ -104,10 +120,51 @@ fn guess_word(scratch: [u64], row: Layout) -> u64 {
   if two_words.less(owed.wrapping_sub(left_over)) { guess - 2 } else { guess - 1 }
 }
 
-// A quotient that's too high leaves a negative remainder, which shows in the word above it. This
-// lowers the quotient by one at a time until that word is zero.
+// Burnikel and Ziegler's step, for a quotient that's shorter than the divisor. It guesses the whole
+// quotient from as many of the divisor's top words, and accounts for the others by one product. So
+// most of a division's work is done by Karatsuba's method.
+fn plan_many_words(edit stack: Stack, layout: Layout) {
+  Layout { quotient, divisor, .. } = layout
+  ignored = divisor.size - quotient.size
+  tops = Layout {
+    ..layout,
+    divisor: divisor.above(ignored),
+    dividend_at: layout.dividend_at + ignored,
+  }
+
+  product = Span { at: layout.free, size: divisor.size }
+  stack.schedule([
+    :guess(tops, 0),
+    :multiply(product, quotient, divisor.low(ignored), product.end()),
+    :run(:subtract(layout.signed_remainder(), product)),
+    :correct(layout),
+  ])
+}
+
+// Schedules the division of the top words. With the low words left out, the dividend's upper half
+// may equal the divisor, so this first compares them a word at a time. `matched` words are equal so
+// far.
+pub fn plan_guess(edit stack: Stack, scratch: [u64], tops: Layout, matched: Size) {
+  Layout { quotient, divisor, .. } = tops
+  dividend = tops.dividend()
+  if matched == divisor.size {
+    // The quotient wouldn't fit, so the guess is the largest that does. That leaves a remainder of
+    // the dividend's lower half plus the divisor.
+    stack.schedule([
+      :run(:assign(quotient, span.empty)),
+      :run(:decrement(quotient)),
+      :run(:add(dividend, tops.remainder(), divisor)),
+    ])
+  } else if scratch[dividend.end() - 1 - matched] == scratch[divisor.end() - 1 - matched] {
+    stack.schedule([:guess(tops, matched + 1)])
+  } else {
+    stack.schedule([:divide_normalized(tops)])
+  }
+}
+
+// A guess that was too high leaves a negative remainder. This lowers it by one until it doesn't.
 pub fn plan_correction(edit stack: Stack, scratch: [u64], layout: Layout) {
-  signed_remainder = layout.dividend().low(layout.divisor.size + 1)
+  signed_remainder = layout.signed_remainder()
   if scratch[signed_remainder.end() - 1] == 0 { return }
   stack.schedule([
     :run(:decrement(layout.quotient)),
@@ -120,15 +177,45 @@ pub fn needs(dividend: Integer, divisor: Integer) -> Needs {
   layout = job_layout(dividend, divisor)
   (quotient_size, divisor_size) = (layout.quotient.size, layout.divisor.size)
   Needs {
-    scratch_words: layout.free,
-    stack_tasks: 7,
+    scratch_words: layout.free + scratch_words(quotient_size, divisor_size),
+    stack_tasks: 2 + stack_tasks(quotient_size, divisor_size),
     output_words: [quotient_size, divisor_size],
     estimated_work: layout.free + divisor_size + estimated_work(quotient_size, divisor_size),
   }
 }
 
+// The most scratch that `plan` uses from `free` on, for numbers of up to these sizes. Only one
+// product is held at a time.
+pub fn scratch_words(quotient_size: Size, divisor_size: Size) -> Int {
+  if not is_recursive(quotient_size, divisor_size) { return 0 }
+  divisor_size + multiplication.scratch_words(divisor_size)
+}
+
+// The most tasks that `plan` has on the stack, for numbers of up to these sizes. Its last shift
+// waits throughout, and each halving of the quotient leaves four more waiting. Above those is a
+// product, or a row of long division, which has up to four tasks.
+pub fn stack_tasks(quotient_size: Size, divisor_size: Size) -> Int {
+  var waiting = 1, rest = quotient_size
+  while is_recursive(rest, divisor_size) {
+    rest = rest.ceil_div(2)
+    waiting += 4
+  }
+
+  waiting + max(multiplication.stack_tasks(divisor_size), 4)
+}
+
 // About how many operations `plan` and its steps take.
 pub fn estimated_work(quotient_size: Size, divisor_size: Size) -> Int {
-  shifting = quotient_size + 3 * divisor_size
-  shifting + quotient_size * (if divisor_size == 1 { 1 } else { divisor_size + 3 })
+  var quotient = quotient_size, divisor = divisor_size, copies = 1
+  var work = quotient + 3 * divisor
+  while is_recursive(quotient, divisor) {
+    if quotient >= divisor {
+      (quotient, copies) = (quotient.ceil_div(2), 2 * copies)
+    } else {
+      work += copies * (multiplication.estimated_work(quotient, divisor - quotient) + 2 * divisor)
+      divisor = quotient
+    }
+  }
+
+  work + copies * quotient * (if divisor == 1 { 1 } else { divisor + 3 })
 }

@@ -41,6 +41,7 @@ fn Machine.step(edit self, budget: Int) -> Int {
     :divide(layout) => division.plan(edit @stack, @memory.scratch, layout)
     :divide_normalized(layout) =>
       division.plan_normalized(edit @stack, edit @memory.scratch, layout)
+    :guess(tops, matched) => division.plan_guess(edit @stack, @memory.scratch, tops, matched)
     :correct(layout) => division.plan_correction(edit @stack, @memory.scratch, layout)
   }
 

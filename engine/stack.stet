@@ -10,6 +10,7 @@ pub type Task =
   | multiply(to: Span, a: Span, b: Span, free: Size)
   | divide(Layout)
   | divide_normalized(Layout)
+  | guess(tops: Layout, matched: Size)
   | correct(Layout)
 
 // Its room is fixed when it's made. The next task is the last of `tasks[..size]`.

@@ -61,3 +61,12 @@ test "a dividend that's built from a quotient and a remainder gives them back" {
     }
   }
 }
+
+test "doubling the numbers takes about three times the work, and not four" {
+  work = [512, 1024].map(size => {
+    var job = divide(number(2 * size, :noise), number(size, :noise), plenty)
+    job.advance(plenty).operations
+  })
+
+  expect work[1] < work[0] * 34 / 10
+}
