@@ -13,6 +13,7 @@ import ./engine/machine { Machine }
 import ./engine/memory { Memory }
 import ./engine/multiplication
 import ./engine/needs { Needs }
+import ./engine/printing
 
 // An operand, made by `Frozen.of(integer)`. A job shares it with you, so it's never copied.
 pub type Operand = Frozen<Integer>
@@ -82,6 +83,17 @@ pub fn divide(dividend: Operand, divisor: Operand, allowance: Int) -> Job<Divisi
   var machine = reserve([dividend, divisor], needs, allowance)
   division.start(edit machine.stack, dividend.value, divisor.value)
   Job.new(machine, needs, division.collect)
+}
+
+// The bytes that `to_decimal` needs, which is the least allowance that it accepts.
+pub fn memory_to_print(number: Operand) -> Int { printing.needs(number.value).bytes() }
+
+// Starts a job that writes a number in decimal, such as "-1200", in at most `allowance` bytes.
+pub fn to_decimal(number: Operand, allowance: Int) -> Job<Text> fails OverAllowance {
+  needs = printing.needs(number.value)
+  var machine = reserve([number, number], needs, allowance)
+  printing.start(edit machine.stack, number.value)
+  Job.new(machine, needs, printing.collect)
 }
 
 fn reserve(take operands: [Operand; 2], needs: Needs, allowance: Int) -> Machine {

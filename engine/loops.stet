@@ -6,7 +6,8 @@ import ./span { Span }
 // The operations `start..end` of a pass, and what the operations before them carried out.
 pub data Piece { start: Size, end: Size, carry: u64 } where start < end
 
-// Sets `to` to `source`, with zeros above it. Takes one operation for each word of `to`.
+// Sets `to` to `source`, cut or padded with zeros to fit. Takes one operation for each word of
+// `to`.
 pub fn assign(edit words: [u64], to: Span, source: Span, piece: Piece) {
   require piece.end <= to.size, to.end() <= words.size, source.end() <= words.size
 

@@ -2,10 +2,11 @@
 import big { Integer }
 import ./division
 import ./loops { Piece }
-import ./memory { Memory, Output }
+import ./memory { Memory, Output, TextOutput }
 import ./multiplication
 import ./needs { Needs }
 import ./pass { Pass }
+import ./printing
 import ./stack { Stack }
 
 // Only the top task can be partly done. `cursor` counts the operations of it that are, and `carry`
@@ -19,6 +20,7 @@ pub fn Machine.new(take operands: [Frozen<Integer>; 2], needs: Needs) -> Machine
     operands,
     scratch: List.filled(needs.scratch_words, 0),
     outputs: [Output { words: List.filled(first, 0) }, Output { words: List.filled(second, 0) }],
+    text: TextOutput { characters: List.filled(needs.text_bytes, 0) },
   }
 
   Machine { memory, stack: Stack.new(needs.stack_tasks) }
@@ -35,14 +37,18 @@ pub fn Machine.run(edit self, budget: Int) -> Int {
 
 // Does at least one operation of the top task and at most `budget`, and returns how many it did.
 fn Machine.step(edit self, budget: Int) -> Int {
+  edit scratch = @memory.scratch
   match @stack.pop() {
     :run(pass) => return @continue_pass(pass, budget)
     :multiply(to, a, b, free) => multiplication.plan(edit @stack, to, a, b, free)
-    :divide(layout) => division.plan(edit @stack, @memory.scratch, layout)
-    :divide_normalized(layout) =>
-      division.plan_normalized(edit @stack, edit @memory.scratch, layout)
-    :guess(tops, matched) => division.plan_guess(edit @stack, @memory.scratch, tops, matched)
-    :correct(layout) => division.plan_correction(edit @stack, @memory.scratch, layout)
+    :divide(layout) => division.plan(edit @stack, scratch, layout)
+    :divide_normalized(layout) => division.plan_normalized(edit @stack, edit scratch, layout)
+    :guess(tops, matched) => division.plan_guess(edit @stack, scratch, tops, matched)
+    :correct(layout) => division.plan_correction(edit @stack, scratch, layout)
+    :first_power(power, done) => printing.plan_first_power(edit @stack, edit scratch, power, done)
+    :squares(power, free) => printing.plan_squares(edit @stack, power, free)
+    :split(split) => printing.plan_split(edit @stack, scratch, split)
+    :write_out(chunks) => printing.plan_write_out(edit @stack, edit @memory, chunks)
   }
 
   1

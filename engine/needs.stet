@@ -3,6 +3,7 @@ pub data Needs {
   scratch_words: Size,
   stack_tasks: Size,
   output_words: [Size; 2] = [0, 0],
+  text_bytes: Size = 0,
   estimated_work: Int,
 }
 
@@ -18,5 +19,5 @@ const rounding_bytes = 3 * 4 * word_bytes
 // The most that the job asks of the heap.
 pub fn Needs.bytes(self) -> Int {
   words = @scratch_words + @output_words[0] + @output_words[1]
-  words * word_bytes + @stack_tasks * task_bytes + rounding_bytes
+  words * word_bytes + @text_bytes + @stack_tasks * task_bytes + rounding_bytes
 }

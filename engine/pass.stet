@@ -16,6 +16,7 @@ pub type Pass =
   | decrement(number: Span)
   | divide_by_word(to: Span, dividend: Span, divisor: u64)
   | shift_right(number: Span, bits: Int)
+  | spell(chunks: Span, digits: Size)
 
 // How many word operations the whole pass takes.
 pub fn Pass.length(self) -> Size {
@@ -25,6 +26,7 @@ pub fn Pass.length(self) -> Size {
     :scale(number, _) | :decrement(number) | :shift_right(number, _) => number.size
     :store(_, source) => source.size
     :schoolbook(_, a, b) => a.size * b.size
+    :spell(_, digits) => digits
   }
 }
 
@@ -43,6 +45,7 @@ pub fn Pass.run(self, edit memory: Memory, piece: Piece) -> u64 {
     :decrement(number) => return loops.decrement(edit scratch, number, piece)
     :divide_by_word(to, dividend, by) => loops.divide_by_word(edit scratch, to, dividend, by, piece)
     :shift_right(number, bits) => loops.shift_right(edit scratch, number, bits, piece)
+    :spell(chunks, _) => return memory.text.spell(scratch, chunks, piece)
   }
 
   0

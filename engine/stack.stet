@@ -1,6 +1,7 @@
 // The explicit stack, which holds what a job still has to do in place of a call stack.
 import ./division { Layout }
 import ./pass { Pass }
+import ./printing { Split }
 import ./span { Span }
 
 // A task either runs a pass, or is a plan, which replaces itself with smaller tasks. `free` is
@@ -12,6 +13,10 @@ pub type Task =
   | divide_normalized(Layout)
   | guess(tops: Layout, matched: Size)
   | correct(Layout)
+  | first_power(power: Span, done: Size)
+  | squares(power: Span, free: Size)
+  | split(Split)
+  | write_out(chunks: Span)
 
 // Its room is fixed when it's made. The next task is the last of `tasks[..size]`.
 pub type Stack { tasks: List<Task>, size: Size } where size <= tasks.size

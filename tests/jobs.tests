@@ -4,7 +4,7 @@ import sim
 import ./running { finish, plenty }
 import ./samples { number }
 
-type Kind = product | quotient
+type Kind = product | quotient | decimal
 type Rule = slicing | copying | canceling | answering | estimate | allowance
 
 // Each rule is tried on each kind of job, and has to leave the operands as they were.
@@ -14,6 +14,7 @@ fn try_rule(rule: Rule, sizes: (Size, Size) = (170, 80)) {
     :product =>
       check(rule, pausable.memory_to_multiply(a, b), bytes => pausable.multiply(a, b, bytes))
     :quotient => check(rule, pausable.memory_to_divide(a, b), bytes => pausable.divide(a, b, bytes))
+    :decimal => check(rule, pausable.memory_to_print(a), bytes => pausable.to_decimal(a, bytes))
   }
 
   expect a == number(sizes.0, :noise, 1) and b == number(sizes.1, :extremes, 2)

@@ -1,0 +1,30 @@
+import big { Integer }
+import pausable { to_decimal }
+import ./running { Budget, finish, plenty }
+import ./samples { Texture, Words, number, small }
+
+expect finish(to_decimal(small(0), plenty)) == "0"
+
+test "a small number prints as an Int does" (n: Int) {
+  expect finish(to_decimal(small(n), plenty), 1) == "{n}"
+}
+
+test "the digits agree with big's" (size: Words, texture: Texture, seed: u16, budget: Budget) {
+  n = Frozen.of(number(size * each(1, 3), texture, seed).neg())
+  expect finish(to_decimal(n, plenty), budget) == n.decimal()
+}
+
+test "the largest number of each size has room for its digits" {
+  for size in 1..=150 {
+    n = number(size, :all_ones)
+    expect finish(to_decimal(n, plenty)) == n.decimal()
+  }
+}
+
+test "runs of zeros and nines survive being split" {
+  digits = each(1, 18, 19, 20, 38, 303, 304, 305, 608, 4864, 9000)
+  power = Integer.from_int(10).pow(digits)
+  expect finish(to_decimal(Frozen.of(power.sub_int(1)), plenty)) == "9".repeat(digits)
+  expect finish(to_decimal(Frozen.of(power.add_int(7)), plenty)) == "1{"0".repeat(digits - 1)}7"
+  expect finish(to_decimal(Frozen.of(power), plenty)) == "1{"0".repeat(digits)}"
+}
