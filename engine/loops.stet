@@ -68,6 +68,12 @@ pub fn multiply(edit words: [u64], to: Span, a: Span, b: Span, piece: Piece) -> 
   var row = piece.start / a.size, column = piece.start % a.size
   var left = piece.end - piece.start, carry = piece.carry
   while left > 0 {
+    if row > 0 and column == 0 and left >= 2 * a.size {
+      add_two_rows(edit words, to.above(row), a, words[b.at + row], words[b.at + row + 1])
+      (row, left) = (row + 2, left - 2 * a.size)
+      continue
+    }
+
     end = min(a.size, column + left)
     row_piece = Piece { start: column, end, carry }
     carry = if row == 0 {
@@ -103,13 +109,25 @@ fn add_multiple(edit words: [u64], to: Span, a: Span, factor: u64, piece: Piece)
 
   var carry = piece.carry
   for i in piece.start..piece.end {
-    // A product of two words leaves room in 128 bits for two more words, so nothing wraps.
-    product = u128.mul_wide(words[a.at + i], factor)
-    sum = product.wrapping_add(U128 { low: words[to.at + i] }).wrapping_add(U128 { low: carry })
-    (words[to.at + i], carry) = (sum.low, sum.high)
+    (words[to.at + i], carry) = multiply_add(words[a.at + i], factor, words[to.at + i], carry)
   }
 
   carry
+}
+
+// Does two whole rows of a product side by side, which halves the loads and stores.
+fn add_two_rows(edit words: [u64], to: Span, a: Span, low: u64, high: u64) {
+  require to.at + a.size + 2 <= words.size, a.end() <= words.size
+
+  var low_carry: u64 = 0, high_carry: u64 = 0
+  for i in 0..a.size {
+    word = words[a.at + i]
+    (sum, carry) = multiply_add(word, low, words[to.at + i], low_carry)
+    words[to.at + i] = sum
+    (low_carry, high_carry) = multiply_add(word, high, high_carry, carry)
+  }
+
+  (words[to.at + a.size], words[to.at + a.size + 1]) = (low_carry, high_carry)
 }
 
 // Subtracts `a * factor` from `to`, which is one word longer than `a`, and ends up in two's
@@ -174,4 +192,10 @@ inline fn add_words(a: u64, b: u64, carry: Bool) -> (u64, Bool) {
 inline fn subtract_words(a: u64, b: u64, borrow: Bool) -> (u64, Bool) {
   partial = a -% b
   (partial -% u64(borrow), (a < b) | (partial < u64(borrow)))
+}
+
+// Returns the low and high words of `a * b + c + d`, which always fits in two.
+inline fn multiply_add(a: u64, b: u64, c: u64, d: u64) -> (u64, u64) {
+  sum = u128.mul_wide(a, b).wrapping_add(U128 { low: c }).wrapping_add(U128 { low: d })
+  (sum.low, sum.high)
 }
