@@ -8,6 +8,7 @@
 pub module
 
 import big { Division, Integer }
+import cost
 import ./engine/division
 import ./engine/machine { Machine }
 import ./engine/memory { Memory }
@@ -54,6 +55,8 @@ pub type Job<Answer: Owned> {
   machine: Machine?,  // This is none once the job has been canceled, or has given up its answer.
   collect: fn(edit Memory) -> Answer,
 }
+  claim if @progress.status is :running { @machine is not none }
+  claim if @progress.status is :canceled { @machine is none }
 
 // The bytes that `multiply` needs, which is the least allowance that it accepts.
 pub fn memory_to_multiply(a: Operand, b: Operand) -> Int {
@@ -62,6 +65,8 @@ pub fn memory_to_multiply(a: Operand, b: Operand) -> Int {
 
 // Starts a job that works out `a * b` in at most `allowance` bytes.
 pub fn multiply(a: Operand, b: Operand, allowance: Int) -> Job<Integer> fails OverAllowance {
+  claim fails == (memory_to_multiply(a, b) > allowance)
+
   needs = multiplication.needs(a.value, b.value)
   var machine = reserve([a, b], needs, allowance)
   multiplication.start(edit machine.stack, a.value, b.value)
@@ -78,6 +83,8 @@ pub fn memory_to_divide(dividend: Operand, divisor: Operand) -> Int {
 // sign.
 pub fn divide(dividend: Operand, divisor: Operand, allowance: Int) -> Job<Division>
     fails OverAllowance | DivisionByZero {
+  claim fails == (divisor.is_zero() or memory_to_divide(dividend, divisor) > allowance)
+
   if divisor.is_zero() { fail DivisionByZero {} }
   needs = division.needs(dividend.value, divisor.value)
   var machine = reserve([dividend, divisor], needs, allowance)
@@ -90,13 +97,20 @@ pub fn memory_to_print(number: Operand) -> Int { printing.needs(number.value).by
 
 // Starts a job that writes a number in decimal, such as "-1200", in at most `allowance` bytes.
 pub fn to_decimal(number: Operand, allowance: Int) -> Job<Text> fails OverAllowance {
+  claim fails == (memory_to_print(number) > allowance)
+
   needs = printing.needs(number.value)
   var machine = reserve([number, number], needs, allowance)
   printing.start(edit machine.stack, number.value)
   Job.new(machine, needs, printing.collect)
 }
 
+// The only place where a job takes memory.
 fn reserve(take operands: [Operand; 2], needs: Needs, allowance: Int) -> Machine {
+  // The prover's model of the heap is cautious: it charges 32 bytes for a failure, and twice the
+  // size of each list. tests/jobs.tests measures the exact figures.
+  claim cost.memory() <= if succeeds { 2 * allowance } else { 32 }
+
   needed = needs.bytes()
   if needed > allowance { fail OverAllowance { needed, allowance } }
   Machine.new(operands, needs)
@@ -120,6 +134,16 @@ fn status_of(machine: Machine) -> Status {
 pub fn Job.advance(edit self, budget: Int) -> ignorable Progress {
   require budget >= 0
 
+  claim result == @progress
+  claim 0 <= result.operations - old @progress.operations <= budget
+  claim if result.is_running() { result.operations == old @progress.operations + budget }
+  claim if old @progress.status is :canceled { result == old @progress }
+
+  // The lines above trust the job's own count. This one uses the compiler's count of loop steps, so
+  // work that the job forgot to charge for would break it.
+  claim cost.steps() <= 10 * budget
+  claim never allocates
+
   if edit @machine is some(machine) {
     @progress.operations += machine.run(budget)
     @progress.status = status_of(machine)
@@ -131,6 +155,9 @@ pub fn Job.advance(edit self, budget: Int) -> ignorable Progress {
 // Moves the answer out of a finished job, with no copying, and frees the scratch memory. Returns
 // none and changes nothing if the job is running or canceled, or if its answer was already taken.
 pub fn Job.take_answer(edit self) -> Answer? {
+  claim (result is not none) == (old @progress.status is :finished and old @machine is not none)
+  claim if result is none { identical(self, old self) }
+
   if @progress.status is not :finished { return none }
   var machine = try @machine.take()
   @collect(edit machine.memory)
@@ -138,6 +165,8 @@ pub fn Job.take_answer(edit self) -> Answer? {
 
 // Ends the job for good and frees its memory, along with any answer that hasn't been taken.
 pub fn Job.cancel(edit self) {
+  claim @progress.status is :canceled
+
   @machine = none
   @progress.status = :canceled
 }

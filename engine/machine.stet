@@ -1,5 +1,6 @@
 // Runs a job's tasks, and is the one place where its budget is spent.
 import big { Integer }
+import cost
 import ./division
 import ./loops { Piece }
 import ./memory { Memory, Output, TextOutput }
@@ -30,13 +31,26 @@ pub fn Machine.new(take operands: [Frozen<Integer>; 2], needs: Needs) -> Machine
 pub fn Machine.run(edit self, budget: Int) -> Int {
   require budget >= 0
 
+  claim 0 <= result <= budget
+  claim result == budget or @stack.is_empty()
+  claim cost.steps() <= 10 * result
+
   var left = budget
-  while left > 0 and not @stack.is_empty() { left -= @step(left) }
+  while left > 0 and not @stack.is_empty() {
+    invariant 0 <= left <= budget and cost.steps() <= 10 * (budget - left)
+
+    left -= @step(left)
+  }
+
   budget - left
 }
 
 // Does at least one operation of the top task and at most `budget`, and returns how many it did.
 fn Machine.step(edit self, budget: Int) -> Int {
+  require budget > 0
+  claim 1 <= result <= budget
+  claim cost.steps() <= 9 * result  // A plan is one operation, and schedules up to eight tasks.
+
   edit scratch = @memory.scratch
   match @stack.pop() {
     :run(pass) => return @continue_pass(pass, budget)
