@@ -143,21 +143,20 @@ pub fn needs(integer: Integer) -> Needs {
     scratch_words: chunks + powers.words() + dividing_words,
     stack_tasks: waiting_tasks + division.stack_tasks(chunks, powers.largest),
     text_bytes: 1 + chunks * chunk_digits,
-    estimated_work: estimated_work(chunks, powers),
+    estimated_work: estimated_work(chunks),
   }
 }
 
-fn estimated_work(chunks: Size, powers: Powers) -> Int {
-  var work = chunks * (chunk_digits + 2 + powers.smallest / 2), size = powers.smallest
-  while size <= powers.largest {
+// About how many operations it takes to build the powers, split by them, and write the digits.
+fn estimated_work(chunks: Size) -> Int {
+  var size = chunks, splits = 1, work = 0
+  while size > leaf_chunks {
+    size = size.ceil_div(2)
     divisor_size = size - low_zeros(size)
-    work += (division.estimated_work(size, divisor_size) + 4 * size) * (powers.largest / size)
-    if size < powers.largest {
-      work += multiplication.estimated_work(divisor_size, divisor_size)
-    }
-
-    size *= 2
+    work += multiplication.estimated_work(divisor_size / 2, divisor_size / 2)
+    work += splits * (division.estimated_work(size, divisor_size) + 4 * size)
+    splits *= 2
   }
 
-  work
+  work + chunks * (size / 2 + 2 + chunk_digits)
 }

@@ -28,3 +28,9 @@ test "runs of zeros and nines survive being split" {
   expect finish(to_decimal(Frozen.of(power.add_int(7)), plenty)) == "1{"0".repeat(digits - 1)}7"
   expect finish(to_decimal(Frozen.of(power), plenty)) == "1{"0".repeat(digits)}"
 }
+
+test "the estimate holds just past a power of two, where the splits are least even" {
+  var job = to_decimal(number(2021, :noise), plenty)
+  progress = job.advance(plenty)
+  expect (progress.estimate - progress.operations).abs() <= progress.operations / 10
+}
