@@ -11,3 +11,11 @@
 4. My operands are never changed, whether the job runs, finishes or is canceled.
 5. A job that needs more memory than I allow is refused before it takes any, and one that starts never asks for more.
 6. A copy of a job goes its own way: running or canceling one doesn't affect the other.
+
+## Other rules
+- A budget of 0 does nothing, and a negative one is the caller's bug, and panics.
+- Dividing by zero fails with `DivisionByZero`, even if the allowance is too small as well.
+- Advancing a job that has finished or been canceled does nothing.
+- Canceling a finished job discards its answer, unless that was already taken.
+- A job takes the same number of operations however it's sliced.
+- The progress fraction never goes back, and is only 1 when the job has finished.

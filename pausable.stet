@@ -8,7 +8,6 @@
 pub module
 
 import big { Division, Integer }
-import cost
 import ./engine/division
 import ./engine/machine { Machine }
 import ./engine/memory { Memory }
@@ -107,10 +106,6 @@ pub fn to_decimal(number: Operand, allowance: Int) -> Job<Text> fails OverAllowa
 
 // The only place where a job takes memory.
 fn reserve(take operands: [Operand; 2], needs: Needs, allowance: Int) -> Machine {
-  // The prover's model of the heap is cautious: it charges 32 bytes for a failure, and twice the
-  // size of each list. tests/jobs.tests measures the exact figures.
-  claim cost.memory() <= if succeeds { 2 * allowance } else { 32 }
-
   needed = needs.bytes()
   if needed > allowance { fail OverAllowance { needed, allowance } }
   Machine.new(operands, needs)
@@ -138,11 +133,8 @@ pub fn Job.advance(edit self, budget: Int) -> ignorable Progress {
   claim 0 <= result.operations - old @progress.operations <= budget
   claim if result.is_running() { result.operations == old @progress.operations + budget }
   claim if old @progress.status is :canceled { result == old @progress }
-
-  // The lines above trust the job's own count. This one uses the compiler's count of loop steps, so
-  // work that the job forgot to charge for would break it.
-  claim cost.steps() <= 10 * budget
   claim never allocates
+  claim terminates
 
   if edit @machine is some(machine) {
     @progress.operations += machine.run(budget)

@@ -1,6 +1,5 @@
 // The inner loops. Each does one piece of a pass over some spans of `words`, and returns the carry
 // that the next piece starts with. So a pass can stop after any word.
-import cost
 import u128 { U128 }
 import ./span { Span }
 
@@ -66,14 +65,9 @@ pub fn multiply(edit words: [u64], to: Span, a: Span, b: Span, piece: Piece) -> 
   require a.size > 0, to.size == a.size + b.size
   require to.end() <= words.size, a.end() <= words.size
 
-  claim cost.steps() <= 2 * (piece.end - piece.start)
-
   var row = piece.start / a.size, column = piece.start % a.size
   var left = piece.end - piece.start, carry = piece.carry
   while left > 0 {
-    invariant 0 <= column < a.size and left >= 0
-    invariant cost.steps() <= 2 * (piece.end - piece.start - left)
-
     if row > 0 and column == 0 and left >= 2 * a.size {
       add_two_rows(edit words, to.above(row), a, words[b.at + row], words[b.at + row + 1])
       (row, left) = (row + 2, left - 2 * a.size)

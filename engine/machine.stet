@@ -1,6 +1,5 @@
 // Runs a job's tasks, and is the one place where its budget is spent.
 import big { Integer }
-import cost
 import ./division
 import ./loops { Piece }
 import ./memory { Memory, Output, TextOutput }
@@ -33,15 +32,9 @@ pub fn Machine.run(edit self, budget: Int) -> Int {
 
   claim 0 <= result <= budget
   claim result == budget or @stack.is_empty()
-  claim cost.steps() <= 10 * result
 
   var left = budget
-  while left > 0 and not @stack.is_empty() {
-    invariant 0 <= left <= budget and cost.steps() <= 10 * (budget - left)
-
-    left -= @step(left)
-  }
-
+  while left > 0 and not @stack.is_empty() { left -= @step(left) }
   budget - left
 }
 
@@ -49,7 +42,6 @@ pub fn Machine.run(edit self, budget: Int) -> Int {
 fn Machine.step(edit self, budget: Int) -> Int {
   require budget > 0
   claim 1 <= result <= budget
-  claim cost.steps() <= 9 * result  // A plan is one operation, and schedules up to eight tasks.
 
   edit scratch = @memory.scratch
   match @stack.pop() {

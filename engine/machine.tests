@@ -27,3 +27,56 @@ test "a machine can pause after any operation" {
   expect machine.run(100) == 23 - pause
   expect machine.memory.outputs[0].take_integer(false) == a.add(b.value)
 }
+
+// A machine that's ready for each kind of job, with numbers long enough for every plan.
+fn each_started() -> Machine {
+  (a, b) = (samples.number(105, :noise), samples.number(55, :extremes))
+  kind = each("multiply", "divide", "print")
+  var machine = Machine.new([a, b], match kind {
+    "multiply" => multiplication.needs(a.value, b.value)
+    "divide" => division.needs(a.value, b.value)
+    else => printing.needs(a.value)
+  })
+
+  match kind {
+    "multiply" => multiplication.start(edit machine.stack, a.value, b.value)
+    "divide" => division.start(edit machine.stack, a.value, b.value)
+    else => printing.start(edit machine.stack, a.value)
+  }
+
+  machine
+}
+
+fn changes<T: Equal>(before: [T], after: [T]) -> Int {
+  var count = 0
+  for i, item in before { count += Int(item != after[i]) }
+  count
+}
+
+// These two tests watch the memory, and don't trust the machine's count. Between them, they would
+// notice work that wasn't charged for.
+test "one operation writes at most three words" {
+  set_time_limit(120s)
+  var machine = each_started()
+  while not machine.stack.is_empty() {
+    before = copy machine.memory
+    _ = machine.run(1)
+    after = machine.memory
+    written = changes(before.scratch, after.scratch)
+      + changes(before.outputs[0].words, after.outputs[0].words)
+      + changes(before.outputs[1].words, after.outputs[1].words)
+      + changes(before.text.characters, after.text.characters)
+    expect written <= 3
+  }
+}
+
+test "a budget gets a machine exactly as far as that many single operations do" {
+  var machine = each_started()
+  var stepped = copy machine
+  budget = each(2, 61, 500)
+  while not machine.stack.is_empty() {
+    _ = machine.run(budget)
+    for _ in 0..budget { _ = stepped.run(1) }
+    expect machine == stepped
+  }
+}

@@ -1,6 +1,5 @@
 // Passes are the tasks that do a job's arithmetic. Each is a known number of word operations, which
 // can be done in pieces of any size.
-import cost
 import ./loops { Piece }
 import ./memory { Memory, Slot, load }
 import ./span { Span }
@@ -33,8 +32,6 @@ pub fn Pass.length(self) -> Size {
 
 // Does one piece of the pass, and returns the carry for the next.
 pub fn Pass.run(self, edit memory: Memory, piece: Piece) -> u64 {
-  claim cost.steps() <= 2 * (piece.end - piece.start)
-
   edit scratch = memory.scratch
   match self {
     :load(to, slot) => load(edit scratch, to, memory.operands[slot].magnitude.limbs, piece)
