@@ -1,10 +1,8 @@
 // The inner loops. Each does one piece of a pass over some spans of `words`, and returns the carry
 // that the next piece starts with. So a pass can stop after any word.
 import u128 { U128 }
+import ./piece { Piece }
 import ./span { Span }
-
-// The operations `start..end` of a pass, and what the operations before them carried out.
-pub data Piece { start: Size, end: Size, carry: u64 } where start < end
 
 // Sets `to` to `source`, cut or padded with zeros to fit. Takes one operation for each word of
 // `to`.

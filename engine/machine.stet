@@ -1,7 +1,7 @@
 // Runs a job's tasks, and is the one place where its budget is spent.
 import big { Integer }
 import ./division
-import ./loops { Piece }
+import ./piece { Piece }
 import ./memory { Memory, Output, TextOutput }
 import ./multiplication
 import ./needs { Needs }

@@ -1,6 +1,6 @@
 // Everything that a job reads and writes. It's all reserved when the job starts.
 import big { Integer }
-import ./loops { Piece }
+import ./piece { Piece }
 import ./span { Span }
 
 // A job has up to two operands, and up to two numbers as its answer.

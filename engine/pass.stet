@@ -1,6 +1,7 @@
 // Passes are the tasks that do a job's arithmetic. Each is a known number of word operations, which
 // can be done in pieces of any size.
-import ./loops { Piece }
+import ./loops
+import ./piece { Piece }
 import ./memory { Memory, Slot, load }
 import ./span { Span }
 
