@@ -1,9 +1,11 @@
 // The steps of a division, and what they need.
 import big { Division, Integer }
 import u128 { U128 }
-import ./memory { Memory, word_count }
+import ./banks { word_count }
+import ./memory { Memory }
 import ./multiplication
 import ./needs { Needs }
+import ./pass { Ripple }
 import ./span { Span }
 import ./stack { Stack }
 
@@ -46,19 +48,23 @@ fn job_layout(dividend: Integer, divisor: Integer) -> Layout {
 pub fn start(edit stack: Stack, dividend: Integer, divisor: Integer) {
   layout = job_layout(dividend, divisor)
   stack.schedule([
-    :run(:load(layout.dividend(), 0)),
-    :run(:load(layout.divisor, 1)),
+    :run(:assign(layout.dividend(), Span { bank: :first_operand, size: word_count(dividend) })),
+    :run(:assign(layout.divisor, Span { bank: :second_operand, size: word_count(divisor) })),
     :divide(layout),
-    :run(:store(0, layout.quotient)),
-    :run(:store(1, layout.remainder())),
+    :run(:assign(Span { bank: :first_answer, size: layout.quotient.size }, layout.quotient)),
+    :run(:assign(Span { bank: :second_answer, size: layout.divisor.size }, layout.remainder())),
+    :trim(:second_answer),
   ])
 }
 
 pub fn collect(edit memory: Memory) -> Division {
-  is_negative = memory.operands[0].negative
+  is_negative = memory.banks.operands[0].negative
   Division {
-    quotient: memory.outputs[0].take_integer(is_negative != memory.operands[1].negative),
-    remainder: memory.outputs[1].take_integer(is_negative),
+    quotient: memory.banks.take_integer(
+      :first_answer,
+      is_negative != memory.banks.operands[1].negative,
+    ),
+    remainder: memory.banks.take_integer(:second_answer, is_negative),
   }
 }
 
@@ -136,7 +142,7 @@ fn plan_many_words(edit stack: Stack, layout: Layout) {
   stack.schedule([
     :guess(tops, 0),
     :multiply(product, quotient, divisor.low(ignored), product.end()),
-    :run(:subtract(layout.signed_remainder(), product)),
+    :run(:add(layout.signed_remainder(), :minus, product)),
     :correct(layout),
   ])
 }
@@ -152,8 +158,9 @@ pub fn plan_guess(edit stack: Stack, scratch: [u64], tops: Layout, matched: Size
     // the dividend's lower half plus the divisor.
     stack.schedule([
       :run(:assign(quotient, span.empty)),
-      :run(:decrement(quotient)),
-      :run(:add(dividend, tops.remainder(), divisor)),
+      :ripple(Ripple { number: quotient, sign: :minus, amount: 1 }),
+      :run(:assign(dividend.above(divisor.size), span.empty)),
+      :run(:add(dividend, :plus, divisor)),
     ])
   } else if scratch[dividend.end() - 1 - matched] == scratch[divisor.end() - 1 - matched] {
     stack.schedule([:guess(tops, matched + 1)])
@@ -167,8 +174,8 @@ pub fn plan_correction(edit stack: Stack, scratch: [u64], layout: Layout) {
   signed_remainder = layout.signed_remainder()
   if scratch[signed_remainder.end() - 1] == 0 { return }
   stack.schedule([
-    :run(:decrement(layout.quotient)),
-    :run(:add(signed_remainder, signed_remainder, layout.divisor)),
+    :ripple(Ripple { number: layout.quotient, sign: :minus, amount: 1 }),
+    :run(:add(signed_remainder, :plus, layout.divisor)),
     :correct(layout),
   ])
 }
@@ -178,7 +185,7 @@ pub fn needs(dividend: Integer, divisor: Integer) -> Needs {
   (quotient_size, divisor_size) = (layout.quotient.size, layout.divisor.size)
   Needs {
     scratch_words: layout.free + scratch_words(quotient_size, divisor_size),
-    stack_tasks: 2 + stack_tasks(quotient_size, divisor_size),
+    stack_tasks: 3 + stack_tasks(quotient_size, divisor_size),
     output_words: [quotient_size, divisor_size],
     estimated_work: layout.free + divisor_size + estimated_work(quotient_size, divisor_size),
   }

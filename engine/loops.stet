@@ -1,4 +1,4 @@
-// The inner loops. Each does one piece of a pass over some spans of `words`, and returns the carry
+// The inner loops. Each does one piece of a pass over some numbers, and returns the carry
 // that the next piece starts with. So a pass can stop after any word.
 import u128 { U128 }
 import ./piece { Piece }
@@ -6,87 +6,127 @@ import ./span { Span }
 
 // Sets `to` to `source`, cut or padded with zeros to fit. Takes one operation for each word of
 // `to`.
-pub fn assign(edit words: [u64], to: Span, source: Span, piece: Piece) {
-  require piece.end <= to.size, to.end() <= words.size, source.end() <= words.size
+pub fn assign(edit to: [u64], source: [u64], piece: Piece) {
+  copied = source.size.clamp(piece.start, piece.end)
+  if piece.start < copied {
+    to[piece.start..copied].copy_from(source[piece.start..copied])
+  }
 
-  for i in piece.start..piece.end { words[to.at + i] = word_or_zero(words, source, i) }
+  to[copied..piece.end].fill(0)
 }
 
-// Sets `to` to `long + short`, and drops a carry out of its top. It may start where either does.
-// Takes one operation for each word of `to`.
-pub fn add(edit words: [u64], to: Span, long: Span, short: Span, piece: Piece) -> u64 {
-  require piece.end <= to.size, short.size <= long.size
-  require to.end() <= words.size, long.end() <= words.size, short.end() <= words.size
+pub type Sign = plus | minus
 
-  short_end = short.size.clamp(piece.start, piece.end)
-  var carry = piece.carry != 0
-  for i in piece.start..short_end {
-    (words[to.at + i], carry) = add_words(words[long.at + i], words[short.at + i], carry)
+// Adds `amount` to the low words of `to`, or subtracts it, and returns the carry or the borrow.
+// Takes one operation for each word of `amount`.
+pub simd fn add(edit to: [u64], amount: [u64], sign: Sign, piece: Piece) -> u64 {
+  require piece.end <= amount.size <= to.size
+
+  flip = complement(sign)
+  var at = piece.start, carry = piece.carry
+  while at + 8 <= piece.end {
+    carry = add_eight(edit to[at..at + 8], amount[at..at + 8], flip, carry)
+    at += 8
   }
 
-  for i in short_end..piece.end {
-    if not carry and to == long { break }
-    (words[to.at + i], carry) = add_words(word_or_zero(words, long, i), 0, carry)
-  }
-
-  u64(carry)
+  for i in at..piece.end { (to[i], carry) = add_word(to[i], amount[i], sign, carry) }
+  carry
 }
 
-// Subtracts `amount` from `to`, which ends up in two's complement if it was the smaller. Takes one
-// operation for each word of `to`.
-pub fn subtract(edit words: [u64], to: Span, amount: Span, piece: Piece) -> u64 {
-  require piece.end <= to.size, to.end() <= words.size, amount.end() <= words.size
-
-  amount_end = amount.size.clamp(piece.start, piece.end)
-  var borrow = piece.carry != 0
-  for i in piece.start..amount_end {
-    (words[to.at + i], borrow) = subtract_words(words[to.at + i], words[amount.at + i], borrow)
-  }
-
-  for i in amount_end..piece.end {
-    if not borrow { break }
-    (words[to.at + i], borrow) = subtract_words(words[to.at + i], 0, borrow)
-  }
-
-  u64(borrow)
+// A mask that makes a sum into a difference, since a - b is ~(~a + b).
+inline fn complement(sign: Sign) -> u64 {
+  if sign is :minus { u64.max_value() } else { 0 }
 }
 
-// Subtracts 1, as a borrow into the lowest word. Takes one operation for each word of `number`.
-pub fn decrement(edit words: [u64], number: Span, piece: Piece) -> u64 {
-  borrow = if piece.start == 0 { 1 } else { piece.carry }
-  subtract(edit words, number, number.low(0), Piece { ..piece, carry: borrow })
+// Returns `word ± (amount + carry)`, and what that carries or borrows.
+pub inline fn add_word(word: u64, amount: u64, sign: Sign, carry: u64) -> (u64, u64) {
+  partial = (word ^ complement(sign)) +% amount
+  sum = partial +% carry
+  (sum ^ complement(sign), u64((partial < amount) | (sum < partial)))
+}
+
+inline fn add_eight(edit to: [u64], amount: [u64], flip: u64, carry: u64) -> u64 {
+  require to.size == 8, amount.size == 8
+
+  var added = [u64(0); 8], sums = [u64(0); 8], starting: u8 = 0, passing: u8 = 0
+  for k in 0..8 { added[k] = amount[k] }
+  for k in 0..8 { sums[k] = (to[k] ^ flip) +% added[k] }
+  for k in 0..8 {
+    starting |= if sums[k] < added[k] { u8(1) << k } else { 0 }
+  }
+
+  for k in 0..8 {
+    passing |= if sums[k] == u64.max_value() { u8(1) << k } else { 0 }
+  }
+
+  // There's a bit for each word that starts a carry, and for each that would pass one on. So one
+  // small addition finds all the words that receive one.
+  carries = (2 * u64(starting) +% carry +% u64(passing)) ^ u64(passing)
+  for k in 0..8 { sums[k] = (sums[k] +% ((carries >> k) & 1)) ^ flip }
+  for k in 0..8 { to[k] = sums[k] }
+  carries >> 8
 }
 
 // Sets `to` to `a * b` by schoolbook multiplication, with one row for each word of `b`. Takes one
 // operation for each pair of words.
-pub fn multiply(edit words: [u64], to: Span, a: Span, b: Span, piece: Piece) -> u64 {
+pub simd fn multiply(edit to: [u64], a: [u64], b: [u64], piece: Piece) -> u64 {
   require a.size > 0, to.size == a.size + b.size
-  require to.end() <= words.size, a.end() <= words.size
 
-  var row = piece.start / a.size, column = piece.start % a.size
-  var left = piece.end - piece.start, carry = piece.carry
+  var row = 0, column = 0, left = piece.end - piece.start, carry = piece.carry
+  if piece.start > 0 { (row, column) = (piece.start / a.size, piece.start % a.size) }
   while left > 0 {
+    decreases left
+
     if row > 0 and column == 0 and left >= 2 * a.size {
-      add_two_rows(edit words, to.above(row), a, words[b.at + row], words[b.at + row + 1])
+      add_two_rows(edit to[row..row + a.size + 2], a, b[row], b[row + 1])
       (row, left) = (row + 2, left - 2 * a.size)
       continue
     }
 
     end = min(a.size, column + left)
-    row_piece = Piece { start: column, end, carry }
     carry = if row == 0 {
-      multiply_by_word(edit words, to, a, words[b.at], row_piece)
+      set_multiple(edit to[column..end], a[column..end], b[0], carry)
     } else {
-      add_multiple(edit words, to.above(row), a, words[b.at + row], row_piece)
+      add_multiple(edit to[row + column..row + end], a[column..end], b[row], carry)
     }
 
     if end < a.size { break }
-    words[to.at + row + a.size] = carry
+    to[row + a.size] = carry
     left -= end - column
     (row, column, carry) = (row + 1, 0, 0)
   }
 
   carry
+}
+
+inline fn set_multiple(edit to: [u64], a: [u64], factor: u64, carried: u64) -> u64 {
+  require to.size == a.size
+
+  var carry = carried
+  for i, word in a { (to[i], carry) = multiply_add(word, factor, 0, carry) }
+  carry
+}
+
+inline fn add_multiple(edit to: [u64], a: [u64], factor: u64, carried: u64) -> u64 {
+  require to.size == a.size
+
+  var carry = carried
+  for i, word in a { (to[i], carry) = multiply_add(word, factor, to[i], carry) }
+  carry
+}
+
+// Does two whole rows of a product side by side, which halves the loads and stores.
+inline fn add_two_rows(edit to: [u64], a: [u64], low: u64, high: u64) {
+  require to.size == a.size + 2
+
+  var low_carry: u64 = 0, high_carry: u64 = 0
+  for i, word in a {
+    (sum, carry) = multiply_add(word, low, to[i], low_carry)
+    to[i] = sum
+    (low_carry, high_carry) = multiply_add(word, high, high_carry, carry)
+  }
+
+  (to[a.size], to[a.size + 1]) = (low_carry, high_carry)
 }
 
 // Sets the low words of `to` to `a * factor`. Takes one operation for each word of `a`.
@@ -100,32 +140,6 @@ pub fn multiply_by_word(edit words: [u64], to: Span, a: Span, factor: u64, piece
   }
 
   carry
-}
-
-fn add_multiple(edit words: [u64], to: Span, a: Span, factor: u64, piece: Piece) -> u64 {
-  require to.at + piece.end <= words.size, a.at + piece.end <= words.size
-
-  var carry = piece.carry
-  for i in piece.start..piece.end {
-    (words[to.at + i], carry) = multiply_add(words[a.at + i], factor, words[to.at + i], carry)
-  }
-
-  carry
-}
-
-// Does two whole rows of a product side by side, which halves the loads and stores.
-fn add_two_rows(edit words: [u64], to: Span, a: Span, low: u64, high: u64) {
-  require to.at + a.size + 2 <= words.size, a.end() <= words.size
-
-  var low_carry: u64 = 0, high_carry: u64 = 0
-  for i in 0..a.size {
-    word = words[a.at + i]
-    (sum, carry) = multiply_add(word, low, words[to.at + i], low_carry)
-    words[to.at + i] = sum
-    (low_carry, high_carry) = multiply_add(word, high, high_carry, carry)
-  }
-
-  (words[to.at + a.size], words[to.at + a.size + 1]) = (low_carry, high_carry)
 }
 
 // Subtracts `a * factor` from `to`, which is one word longer than `a`, and ends up in two's
@@ -178,18 +192,6 @@ fn word_or_zero(words: [u64], number: Span, i: Size) -> u64 {
   require number.end() <= words.size
 
   if i < number.size { words[number.at + i] } else { 0 }
-}
-
-// The compiler turns this form, with a Bool for the carry, into a chain of add-with-carry.
-inline fn add_words(a: u64, b: u64, carry: Bool) -> (u64, Bool) {
-  partial = a +% b
-  sum = partial +% u64(carry)
-  (sum, (partial < a) | (sum < partial))
-}
-
-inline fn subtract_words(a: u64, b: u64, borrow: Bool) -> (u64, Bool) {
-  partial = a -% b
-  (partial -% u64(borrow), (a < b) | (partial < u64(borrow)))
 }
 
 // Returns the low and high words of `a * b + c + d`, which always fits in two.

@@ -1,12 +1,14 @@
 // Runs a job's tasks, and is the one place where its budget is spent.
 import big { Integer }
+import ./banks { Banks }
 import ./division
 import ./piece { Piece }
-import ./memory { Memory, Output, TextOutput }
+import ./memory { Memory, TextOutput }
 import ./multiplication
 import ./needs { Needs }
-import ./pass { Pass }
+import ./pass { Pass, Ripple }
 import ./printing
+import ./span { Bank }
 import ./stack { Stack }
 
 // Only the top task can be partly done. `cursor` counts the operations of it that are, and `carry`
@@ -17,9 +19,10 @@ pub type Machine { pub memory: Memory, pub stack: Stack, cursor: Size = 0, carry
 pub fn Machine.new(take operands: [Frozen<Integer>; 2], needs: Needs) -> Machine {
   [first, second] = needs.output_words
   memory = Memory {
-    operands,
-    scratch: List.filled(needs.scratch_words, 0),
-    outputs: [Output { words: List.filled(first, 0) }, Output { words: List.filled(second, 0) }],
+    banks: Banks {
+      operands,
+      lists: [List.filled(needs.scratch_words, 0), List.filled(first, 0), List.filled(second, 0)],
+    },
     text: TextOutput { characters: List.filled(needs.text_bytes, 0) },
   }
 
@@ -43,17 +46,20 @@ fn Machine.step(edit self, budget: Int) -> Int {
   require budget > 0
   claim 1 <= result <= budget
 
-  edit scratch = @memory.scratch
   match @stack.pop() {
     :run(pass) => return @continue_pass(pass, budget)
+    :ripple(ripple) => @resume(ripple.step(edit @memory))
+    :trim(bank) => @trim(bank)
     :multiply(to, a, b, free) => multiplication.plan(edit @stack, to, a, b, free)
-    :divide(layout) => division.plan(edit @stack, scratch, layout)
-    :divide_normalized(layout) => division.plan_normalized(edit @stack, edit scratch, layout)
-    :guess(tops, matched) => division.plan_guess(edit @stack, scratch, tops, matched)
-    :correct(layout) => division.plan_correction(edit @stack, scratch, layout)
-    :first_power(power, done) => printing.plan_first_power(edit @stack, edit scratch, power, done)
+    :divide(layout) => division.plan(edit @stack, @memory.banks.lists[0], layout)
+    :divide_normalized(layout) =>
+      division.plan_normalized(edit @stack, edit @memory.banks.lists[0], layout)
+    :guess(tops, matched) => division.plan_guess(edit @stack, @memory.banks.lists[0], tops, matched)
+    :correct(layout) => division.plan_correction(edit @stack, @memory.banks.lists[0], layout)
+    :first_power(power, done) =>
+      printing.plan_first_power(edit @stack, edit @memory.banks.lists[0], power, done)
     :squares(power, free) => printing.plan_squares(edit @stack, power, free)
-    :split(split) => printing.plan_split(edit @stack, scratch, split)
+    :split(split) => printing.plan_split(edit @stack, @memory.banks.lists[0], split)
     :write_out(chunks) => printing.plan_write_out(edit @stack, edit @memory, chunks)
   }
 
@@ -65,7 +71,24 @@ fn Machine.continue_pass(edit self, pass: Pass, budget: Int) -> Int {
   count = min(budget, length - @cursor)
   @carry = pass.run(edit @memory, Piece { start: @cursor, end: @cursor + count, carry: @carry })
   @cursor += count
-  if @cursor == length { (@cursor, @carry) = (0, 0) } else { @stack.schedule([:run(pass)]) }
+  if @cursor < length {
+    @stack.schedule([:run(pass)])
+  } else {
+    @resume(pass.ripple(@carry))
+    (@cursor, @carry) = (0, 0)
+  }
 
   count
+}
+
+fn Machine.resume(edit self, ripple: Ripple?) {
+  if ripple is some(rest) { @stack.schedule([:ripple(rest)]) }
+}
+
+// Drops the zero words from the top of an answer, one at a time.
+fn Machine.trim(edit self, bank: Bank) {
+  edit words = @memory.banks.lists[Int(bank)]
+  if words.last() != 0 { return }
+  words.pop()
+  @stack.schedule([:trim(bank)])
 }

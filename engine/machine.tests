@@ -1,18 +1,15 @@
 import ../tests/samples
 import ./span { Span }
 
-// Adds two numbers of five words, in three passes of six operations and one of five.
+// Adds two numbers of five words, in passes of six and five operations and a ripple of one.
 fn adder(a: Frozen<Integer>, b: Frozen<Integer>) -> Machine {
-  needs = Needs { scratch_words: 11, stack_tasks: 4, output_words: [6, 0], estimated_work: 23 }
+  needs = Needs { scratch_words: 0, stack_tasks: 2, output_words: [6, 0], estimated_work: 12 }
   var machine = Machine.new([a, b], needs)
-  sum = Span { at: 0, size: 6 }
-  addend = sum.next(5)
+  sum = Span { bank: :first_answer, size: 6 }
   machine.stack.schedule([
-    :run(:load(sum, 0)),
-    :run(:load(addend, 1)),
+    :run(:assign(sum, Span { bank: :first_operand, size: 5 })),
     :run(:assign(span.empty, span.empty)),
-    :run(:add(sum, sum, addend)),
-    :run(:store(0, sum)),
+    :run(:add(sum, :plus, Span { bank: :second_operand, size: 5 })),
   ])
 
   machine
@@ -21,11 +18,11 @@ fn adder(a: Frozen<Integer>, b: Frozen<Integer>) -> Machine {
 test "a machine can pause after any operation" {
   (a, b) = (samples.number(5, :all_ones), samples.number(5, :noise))
   var machine = adder(a, b)
-  pause = each(0..=23)
+  pause = each(0..=12)
   expect machine.run(pause) == pause
-  expect machine.stack.is_empty() == (pause == 23)
-  expect machine.run(100) == 23 - pause
-  expect machine.memory.outputs[0].take_integer(false) == a.add(b.value)
+  expect machine.stack.is_empty() == (pause == 12)
+  expect machine.run(100) == 12 - pause
+  expect machine.memory.banks.take_integer(:first_answer, false) == a.add(b.value)
 }
 
 // A machine that's ready for each kind of job, with numbers long enough for every plan.
@@ -49,7 +46,7 @@ fn each_started() -> Machine {
 
 fn changes<T: Equal>(before: [T], after: [T]) -> Int {
   var count = 0
-  for i, item in before { count += Int(item != after[i]) }
+  for i, item in before { count += Int(item != after.get(i)) }
   count
 }
 
@@ -62,10 +59,11 @@ test "one operation writes at most three words" {
     before = copy machine.memory
     _ = machine.run(1)
     after = machine.memory
-    written = changes(before.scratch, after.scratch)
-      + changes(before.outputs[0].words, after.outputs[0].words)
-      + changes(before.outputs[1].words, after.outputs[1].words)
-      + changes(before.text.characters, after.text.characters)
+    var written = changes(before.text.characters, after.text.characters)
+    for i in 0..3 {
+      written += changes(before.banks.lists[i], after.banks.lists[i])
+    }
+
     expect written <= 3
   }
 }

@@ -1,6 +1,7 @@
 // The steps of a multiplication, and what they need.
 import big { Integer }
-import ./memory { Memory, word_count }
+import ./banks { word_count }
+import ./memory { Memory }
 import ./needs { Needs }
 import ./span { Span }
 import ./stack { Stack }
@@ -9,19 +10,19 @@ import ./stack { Stack }
 const karatsuba_words = 32
 
 pub fn start(edit stack: Stack, a: Integer, b: Integer) {
-  first = Span { at: 0, size: word_count(a) }
-  second = first.next(word_count(b))
-  product = second.next(first.size + second.size)
-  stack.schedule([
-    :run(:load(first, 0)),
-    :run(:load(second, 1)),
-    :multiply(product, first, second, product.end()),
-    :run(:store(0, product)),
-  ])
+  product = Span { bank: :first_answer, size: product_size(a, b) }
+  first = Span { bank: :first_operand, size: word_count(a) }
+  second = Span { bank: :second_operand, size: word_count(b) }
+  stack.schedule([:multiply(product, first, second, 0)])
+}
+
+fn product_size(a: Integer, b: Integer) -> Size {
+  if a.is_zero() or b.is_zero() { 0 } else { word_count(a) + word_count(b) }
 }
 
 pub fn collect(edit memory: Memory) -> Integer {
-  memory.outputs[0].take_integer(memory.operands[0].negative != memory.operands[1].negative)
+  edit banks = memory.banks
+  banks.take_integer(:first_answer, banks.operands[0].negative != banks.operands[1].negative)
 }
 
 // Schedules `to = a * b`, where `to` is as long as both factors together. Its steps may use the
@@ -49,7 +50,8 @@ fn plan_lopsided(edit stack: Stack, to: Span, long: Span, short: Span, free: Siz
   stack.schedule([
     :multiply(low, long.low(half), short, free),
     :multiply(high, long.above(half), short, high.end()),
-    :run(:add(to.above(half), high, low.above(half))),
+    :run(:assign(to.above(low.size), span.empty)),
+    :run(:add(to.above(half), :plus, high)),
   ])
 }
 
@@ -65,26 +67,27 @@ fn plan_karatsuba(edit stack: Stack, to: Span, long: Span, short: Span, free: Si
   long_sum = to.low(half + 1)
   short_sum = to.above(half + 1).low(half + 1)
   stack.schedule([
-    :run(:add(long_sum, long.low(half), long.above(half))),
-    :run(:add(short_sum, short.low(half), short.above(half))),
+    :run(:assign(long_sum, long.low(half))),
+    :run(:add(long_sum, :plus, long.above(half))),
+    :run(:assign(short_sum, short.low(half))),
+    :run(:add(short_sum, :plus, short.above(half))),
     :multiply(middle, long_sum, short_sum, middle.end()),
     :multiply(low, long.low(half), short.low(half), middle.end()),
     :multiply(high, long.above(half), short.above(half), middle.end()),
-    :run(:subtract(middle, low)),
-    :run(:subtract(middle, high)),
+    :run(:add(middle, :minus, low)),
+    :run(:add(middle, :minus, high)),
     // The product fits in `to`, so any words of `middle` that would reach past it are zeros.
-    :run(:add(upper, upper, middle.low(min(middle.size, upper.size)))),
+    :run(:add(upper, :plus, middle.low(min(middle.size, upper.size)))),
   ])
 }
 
 pub fn needs(a: Integer, b: Integer) -> Needs {
   (long, short) = (max(word_count(a), word_count(b)), min(word_count(a), word_count(b)))
   Needs {
-    scratch_words: 2 * (long + short)
-      + (if short < karatsuba_words { 0 } else { scratch_words(long) }),
+    scratch_words: if short < karatsuba_words { 0 } else { scratch_words(long) },
     stack_tasks: 1 + stack_tasks(long),
-    output_words: [long + short, 0],
-    estimated_work: 2 * (long + short) + estimated_work(long, short),
+    output_words: [product_size(a, b), 0],
+    estimated_work: estimated_work(long, short),
   }
 }
 
@@ -100,9 +103,9 @@ pub fn scratch_words(size: Size) -> Int {
 }
 
 // The most tasks that `plan` has on the stack, for factors of up to `size` words. Each level leaves
-// five waiting behind its first product, and the deepest has all eight.
+// five waiting behind its first product, and the deepest has all ten.
 pub fn stack_tasks(size: Size) -> Int {
-  var tasks = 3, rest = size
+  var tasks = 5, rest = size
   while rest >= karatsuba_words {
     rest = lower_half(rest) + 1
     tasks += 5
@@ -118,10 +121,10 @@ pub fn estimated_work(a_size: Size, b_size: Size) -> Int {
   while short >= karatsuba_words {
     half = lower_half(long)
     if short <= half {
-      work += copies * (half + short)
+      work += copies * (2 * half + short)
       (long, copies) = (half, 2 * copies)
     } else {
-      work += copies * (2 * balanced_work(half) + 9 * half)
+      work += copies * (2 * balanced_work(half) + 10 * half)
       (long, short) = (long - half, short - half)
     }
   }
@@ -133,7 +136,7 @@ fn balanced_work(size: Size) -> Int {
   var rest = size, copies = 1, work = 0
   while rest >= karatsuba_words {
     rest = lower_half(rest)
-    work += copies * 9 * rest
+    work += copies * 10 * rest
     copies *= 3
   }
 

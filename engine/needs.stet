@@ -10,7 +10,7 @@ pub data Needs {
 const word_bytes = 8
 
 // A package can't ask for a type's size, so this is a bound that a test compares with the heap.
-const task_bytes = 64
+const task_bytes = 88
 
 // A list's allocation is never smaller than four words, and a job has two lists for its answer and
 // one for scratch.

@@ -8,7 +8,8 @@
 // before it.
 import big { Integer }
 import ./division { Layout }
-import ./memory { Memory, chunk_digits, word_count }
+import ./banks { word_count }
+import ./memory { Memory, chunk_digits }
 import ./multiplication
 import ./needs { Needs }
 import ./span { Span }
@@ -51,7 +52,7 @@ pub fn start(edit stack: Stack, integer: Integer) {
   sizes = Powers.new(number.size)
   powers = number.next(sizes.words())
   stack.schedule([
-    :run(:load(number, 0)),
+    :run(:assign(number, Span { bank: :first_operand, size: word_count(integer) })),
     :first_power(powers.low(sizes.smallest), 0),
     :squares(powers.low(sizes.smallest), powers.end()),
     :split(Split { number, power: powers.high(sizes.largest), free: powers.end() }),
@@ -118,14 +119,14 @@ fn plan_halves(edit stack: Stack, split: Split) {
 
 // Skips the leading chunks that are zero, one at a time, and then schedules the others' digits.
 pub fn plan_write_out(edit stack: Stack, edit memory: Memory, chunks: Span) {
-  top = memory.scratch[chunks.end() - 1]
+  top = memory.banks.lists[0][chunks.end() - 1]
   if top == 0 and chunks.size > 1 {
     stack.schedule([:write_out(chunks.low(chunks.size - 1))])
     return
   }
 
   digits = (chunks.size - 1) * chunk_digits + (if top == 0 { 1 } else { top.ilog10() + 1 })
-  memory.text.begin(memory.operands[0].negative, digits)
+  memory.text.begin(memory.banks.operands[0].negative, digits)
   stack.schedule([:run(:spell(chunks, digits))])
 }
 

@@ -1,13 +1,15 @@
 // The explicit stack, which holds what a job still has to do in place of a call stack.
 import ./division { Layout }
-import ./pass { Pass }
+import ./pass { Pass, Ripple }
 import ./printing { Split }
-import ./span { Span }
+import ./span { Bank, Span }
 
 // A task either runs a pass, or is a plan, which replaces itself with smaller tasks. `free` is
 // where the scratch memory that nothing else is using begins.
 pub type Task =
   | run(Pass)
+  | ripple(Ripple)
+  | trim(Bank)
   | multiply(to: Span, a: Span, b: Span, free: Size)
   | divide(Layout)
   | divide_normalized(Layout)
@@ -28,7 +30,9 @@ pub fn Stack.new(room: Size) -> Stack {
 
 pub fn Stack.is_empty(self) -> Bool { @size == 0 }
 
-pub fn Stack.pop(edit self) -> Task {
+pub fn Stack.top(self) -> read Task { @tasks[@size - 1] }
+
+pub fn Stack.pop(edit self) -> ignorable Task {
   @size -= 1
   @tasks[@size]
 }

@@ -1,0 +1,58 @@
+// A job's words. It reads its operands where they are, and builds its answers where they'll stay.
+import big { Integer }
+import ./span { Bank, Span }
+
+// `lists` has the banks that can be written, in Bank's order.
+pub data Banks { operands: [Frozen<Integer>; 2], lists: [List<u64>; 3] }
+
+// How many words a number's magnitude has. Zero has none.
+pub fn word_count(number: Integer) -> Size { number.magnitude.limbs.size }
+
+pub fn Banks.all_of(self, bank: Bank) -> [u64] {
+  match bank {
+    :first_operand => @operands[0].magnitude.limbs
+    :second_operand => @operands[1].magnitude.limbs
+    else => @lists[Int(bank)]
+  }
+}
+
+pub fn Banks.words(self, number: Span) -> [u64] { @all_of(number.bank)[number.at..number.end()] }
+
+// Words to write, so they can't be an operand's.
+pub fn Banks.place(self, number: Span) -> edit [u64] {
+  @lists[Int(number.bank)][number.at..number.end()]
+}
+
+// Lets `work` edit `to` while it reads `a` and `b`, which mustn't overlap it.
+pub inline fn Banks.lend<R: Owned>(
+  edit self,
+  to: Span,
+  a: Span,
+  b: Span,
+  work: fn(edit [u64], [u64], [u64]) -> R,
+) -> R {
+  var list = @lists[Int(to.bank)].take()
+  answer = list.edit_split(to.at, (below, rest) => {
+    rest.edit_split(to.size, (target, above) => {
+      work(edit target, @beside(a, to, below, above), @beside(b, to, below, above))
+    })
+  })
+
+  swap(edit list, edit @lists[Int(to.bank)])
+  answer
+}
+
+// Finds a number while `lent` is lent, and the rest of its bank is `below` and `above`.
+inline fn Banks.beside(self, number: Span, lent: Span, below: [u64], above: [u64]) -> [u64] {
+  if number.size == 0 { return below[..0] }
+  if number.bank != lent.bank { return @words(number) }
+  if number.at < lent.at { return below[number.at..number.end()] }
+  above[number.at - lent.end()..number.end() - lent.end()]
+}
+
+// Moves an answer out in constant time. It may have one zero word on top.
+pub fn Banks.take_integer(edit self, bank: Bank, is_negative: Bool) -> Integer {
+  var limbs = @lists[Int(bank)].take()
+  if limbs.last() == 0 { limbs.pop() }
+  Integer.from_sign_and_magnitude(is_negative, big.Nat { limbs })
+}
