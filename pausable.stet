@@ -10,7 +10,7 @@ pub module
 import big { Division, Integer }
 import ./engine/division
 import ./engine/machine { Machine }
-import ./engine/memory { Memory }
+import ./engine/memory { Arithmetic, Memory }
 import ./engine/multiplication
 import ./engine/needs { Needs }
 import ./engine/printing
@@ -59,16 +59,16 @@ pub type Job<Answer: Owned> {
 
 // The bytes that `multiply` needs, which is the least allowance that it accepts.
 pub fn memory_to_multiply(a: Operand, b: Operand) -> Int {
-  multiplication.needs(a.value, b.value).bytes()
+  multiplication.needs(Arithmetic {}, a.value, b.value).bytes()
 }
 
 // Starts a job that works out `a * b` in at most `allowance` bytes.
 pub fn multiply(a: Operand, b: Operand, allowance: Int) -> Job<Integer> fails OverAllowance {
   claim fails == (memory_to_multiply(a, b) > allowance)
 
-  needs = multiplication.needs(a.value, b.value)
-  var machine = reserve([a, b], needs, allowance)
-  multiplication.start(edit machine.stack, a.value, b.value)
+  needs = multiplication.needs(Arithmetic {}, a.value, b.value)
+  var machine = reserve([a, b], Arithmetic {}, needs, allowance)
+  multiplication.start(edit machine.stack, Arithmetic {}, a.value, b.value)
   Job.new(machine, needs, multiplication.collect)
 }
 
@@ -86,7 +86,7 @@ pub fn divide(dividend: Operand, divisor: Operand, allowance: Int) -> Job<Divisi
 
   if divisor.is_zero() { fail DivisionByZero {} }
   needs = division.needs(dividend.value, divisor.value)
-  var machine = reserve([dividend, divisor], needs, allowance)
+  var machine = reserve([dividend, divisor], Arithmetic {}, needs, allowance)
   division.start(edit machine.stack, dividend.value, divisor.value)
   Job.new(machine, needs, division.collect)
 }
@@ -99,16 +99,21 @@ pub fn to_decimal(number: Operand, allowance: Int) -> Job<Text> fails OverAllowa
   claim fails == (memory_to_print(number) > allowance)
 
   needs = printing.needs(number.value)
-  var machine = reserve([number, number], needs, allowance)
+  var machine = reserve([number, number], multiplication.without_transforms, needs, allowance)
   printing.start(edit machine.stack, number.value)
   Job.new(machine, needs, printing.collect)
 }
 
 // The only place where a job takes memory.
-fn reserve(take operands: [Operand; 2], needs: Needs, allowance: Int) -> Machine {
+fn reserve(
+  take operands: [Operand; 2],
+  arithmetic: Arithmetic,
+  needs: Needs,
+  allowance: Int,
+) -> Machine {
   needed = needs.bytes()
   if needed > allowance { fail OverAllowance { needed, allowance } }
-  Machine.new(operands, needs)
+  Machine.new(operands, arithmetic, needs)
 }
 
 fn Job.new(
@@ -116,7 +121,7 @@ fn Job.new(
   needs: Needs,
   take collect: fn(edit Memory) -> Answer,
 ) -> Job<Answer> {
-  progress = Progress { status: status_of(machine), operations: 0, estimate: needs.estimated_work }
+  progress = Progress { status: status_of(machine), operations: 0, estimate: needs.cost.work }
   Job { progress, machine, collect }
 }
 

@@ -2,9 +2,9 @@
 import big { Division, Integer }
 import u128 { U128 }
 import ./banks { word_count }
-import ./memory { Memory }
+import ./memory { Arithmetic, Memory }
 import ./multiplication
-import ./needs { Needs }
+import ./needs { Cost, Needs }
 import ./pass { Ripple }
 import ./span { Span }
 import ./stack { Stack }
@@ -181,45 +181,50 @@ pub fn plan_correction(edit stack: Stack, scratch: [u64], layout: Layout) {
 }
 
 pub fn needs(dividend: Integer, divisor: Integer) -> Needs {
+  arithmetic = Arithmetic {}
   layout = job_layout(dividend, divisor)
   (quotient_size, divisor_size) = (layout.quotient.size, layout.divisor.size)
   Needs {
-    scratch_words: layout.free + scratch_words(quotient_size, divisor_size),
-    stack_tasks: 3 + stack_tasks(quotient_size, divisor_size),
-    output_words: [quotient_size, divisor_size],
-    estimated_work: layout.free + divisor_size + estimated_work(quotient_size, divisor_size),
+    cost: Cost {
+      scratch_words: layout.free + scratch_words(arithmetic, quotient_size, divisor_size),
+      lines: multiplication.most_room(arithmetic, divisor_size).lines,
+      stack_tasks: 3 + stack_tasks(arithmetic, quotient_size, divisor_size),
+      work: layout.free + divisor_size + estimated_work(arithmetic, quotient_size, divisor_size),
+    },
+    answer_words: [quotient_size, divisor_size],
   }
 }
 
 // The most scratch that `plan` uses from `free` on, for numbers of up to these sizes. Only one
 // product is held at a time.
-pub fn scratch_words(quotient_size: Size, divisor_size: Size) -> Int {
+pub fn scratch_words(arithmetic: Arithmetic, quotient_size: Size, divisor_size: Size) -> Int {
   if not is_recursive(quotient_size, divisor_size) { return 0 }
-  divisor_size + multiplication.scratch_words(divisor_size)
+  divisor_size + multiplication.most_room(arithmetic, divisor_size).scratch_words
 }
 
 // The most tasks that `plan` has on the stack, for numbers of up to these sizes. Its last shift
 // waits throughout, and each halving of the quotient leaves four more waiting. Above those is a
 // product, or a row of long division, which has up to four tasks.
-pub fn stack_tasks(quotient_size: Size, divisor_size: Size) -> Int {
+pub fn stack_tasks(arithmetic: Arithmetic, quotient_size: Size, divisor_size: Size) -> Int {
   var waiting = 1, rest = quotient_size
   while is_recursive(rest, divisor_size) {
     rest = rest.ceil_div(2)
     waiting += 4
   }
 
-  waiting + max(multiplication.stack_tasks(divisor_size), 4)
+  waiting + max(multiplication.most_room(arithmetic, divisor_size).stack_tasks, 4)
 }
 
 // About how many operations `plan` and its steps take.
-pub fn estimated_work(quotient_size: Size, divisor_size: Size) -> Int {
+pub fn estimated_work(arithmetic: Arithmetic, quotient_size: Size, divisor_size: Size) -> Int {
   var quotient = quotient_size, divisor = divisor_size, copies = 1
   var work = quotient + 3 * divisor
   while is_recursive(quotient, divisor) {
     if quotient >= divisor {
       (quotient, copies) = (quotient.ceil_div(2), 2 * copies)
     } else {
-      work += copies * (multiplication.estimated_work(quotient, divisor - quotient) + 2 * divisor)
+      work += copies
+        * (multiplication.cost(arithmetic, quotient, divisor - quotient, false).work + 2 * divisor)
       divisor = quotient
     }
   }

@@ -1,9 +1,11 @@
 // Runs a job's tasks, and is the one place where its budget is spent.
 import big { Integer }
 import ./banks { Banks }
+import ./convolution
 import ./division
+import ./line
 import ./piece { Piece }
-import ./memory { Memory, TextOutput }
+import ./memory { Arithmetic, Memory, TextOutput }
 import ./multiplication
 import ./needs { Needs }
 import ./pass { Pass, Ripple }
@@ -13,20 +15,35 @@ import ./stack { Stack }
 
 // Only the top task can be partly done. `cursor` counts the operations of it that are, and `carry`
 // is what they carried out.
-pub type Machine { pub memory: Memory, pub stack: Stack, cursor: Size = 0, carry: u64 = 0 }
+pub type Machine {
+  pub memory: Memory,
+  pub stack: Stack,
+  arithmetic: Arithmetic,
+  cursor: Size = 0,
+  carry: u64 = 0,
+}
 
 // Reserves all the memory that the machine will ever have.
-pub fn Machine.new(take operands: [Frozen<Integer>; 2], needs: Needs) -> Machine {
-  [first, second] = needs.output_words
+pub fn Machine.new(
+  take operands: [Frozen<Integer>; 2],
+  arithmetic: Arithmetic,
+  needs: Needs,
+) -> Machine {
+  [first, second] = needs.answer_words
   memory = Memory {
     banks: Banks {
       operands,
-      lists: [List.filled(needs.scratch_words, 0), List.filled(first, 0), List.filled(second, 0)],
+      lists: [
+        List.filled(needs.cost.scratch_words, 0),
+        List.filled(first, 0),
+        List.filled(second, 0),
+      ],
     },
+    lines: List.filled(needs.cost.lines, line.zero),
     text: TextOutput { characters: List.filled(needs.text_bytes, 0) },
   }
 
-  Machine { memory, stack: Stack.new(needs.stack_tasks) }
+  Machine { memory, stack: Stack.new(needs.cost.stack_tasks), arithmetic }
 }
 
 // Works until the budget or the tasks run out, and returns how many operations it did.
@@ -50,7 +67,8 @@ fn Machine.step(edit self, budget: Int) -> Int {
     :run(pass) => return @continue_pass(pass, budget)
     :ripple(ripple) => @resume(ripple.step(edit @memory))
     :trim(bank) => @trim(bank)
-    :multiply(to, a, b, free) => multiplication.plan(edit @stack, to, a, b, free)
+    :multiply(to, a, b, free) => multiplication.plan(edit @stack, @arithmetic, to, a, b, free)
+    :blocks(blocks) => convolution.plan_blocks(edit @stack, blocks)
     :divide(layout) => division.plan(edit @stack, @memory.banks.lists[0], layout)
     :divide_normalized(layout) =>
       division.plan_normalized(edit @stack, edit @memory.banks.lists[0], layout)

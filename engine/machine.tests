@@ -1,10 +1,11 @@
 import ../tests/samples
+import ./needs { Cost }
 import ./span { Span }
 
 // Adds two numbers of five words, in passes of six and five operations and a ripple of one.
 fn adder(a: Frozen<Integer>, b: Frozen<Integer>) -> Machine {
-  needs = Needs { scratch_words: 0, stack_tasks: 2, output_words: [6, 0], estimated_work: 12 }
-  var machine = Machine.new([a, b], needs)
+  needs = Needs { cost: Cost { stack_tasks: 2 }, answer_words: [6, 0] }
+  var machine = Machine.new([a, b], Arithmetic {}, needs)
   sum = Span { bank: :first_answer, size: 6 }
   machine.stack.schedule([
     :run(:assign(sum, Span { bank: :first_operand, size: 5 })),
@@ -29,14 +30,15 @@ test "a machine can pause after any operation" {
 fn each_started() -> Machine {
   (a, b) = (samples.number(105, :noise), samples.number(55, :extremes))
   kind = each("multiply", "divide", "print")
-  var machine = Machine.new([a, b], match kind {
-    "multiply" => multiplication.needs(a.value, b.value)
+  arithmetic = if kind == "print" { multiplication.without_transforms } else { Arithmetic {} }
+  var machine = Machine.new([a, b], arithmetic, match kind {
+    "multiply" => multiplication.needs(Arithmetic {}, a.value, b.value)
     "divide" => division.needs(a.value, b.value)
     else => printing.needs(a.value)
   })
 
   match kind {
-    "multiply" => multiplication.start(edit machine.stack, a.value, b.value)
+    "multiply" => multiplication.start(edit machine.stack, Arithmetic {}, a.value, b.value)
     "divide" => division.start(edit machine.stack, a.value, b.value)
     else => printing.start(edit machine.stack, a.value)
   }
@@ -62,6 +64,12 @@ test "one operation writes at most three words" {
     var written = changes(before.text.characters, after.text.characters)
     for i in 0..3 {
       written += changes(before.banks.lists[i], after.banks.lists[i])
+    }
+
+    for i, held in before.lines {
+      if held != after.lines[i] {
+        written += changes(held.re, after.lines[i].re) + changes(held.im, after.lines[i].im)
+      }
     }
 
     expect written <= 3

@@ -1,9 +1,15 @@
 // Everything that a job reads and writes. It's all reserved when the job starts.
 import ./banks { Banks }
+import ./line { Line }
 import ./piece { Piece }
 import ./span { Span }
+import ./transform
 
-pub data Memory { banks: Banks, text: TextOutput }
+pub data Memory { banks: Banks, lines: List<Line>, text: TextOutput }
+
+// How a job multiplies. Tests lower `largest_cycle`, so that short numbers take the steps that
+// otherwise only huge ones do.
+pub data Arithmetic { largest_cycle: Size = transform.largest_cycle }
 
 // The most decimal digits that always fit in a word.
 pub const chunk_digits = 19

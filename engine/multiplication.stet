@@ -1,23 +1,37 @@
 // The steps of a multiplication, and what they need.
+//
+// Karatsuba's method splits a long product until its parts are short enough for a transform to get
+// exactly right. The shortest are left to schoolbook multiplication.
 import big { Integer }
 import ./banks { word_count }
-import ./memory { Memory }
-import ./needs { Needs }
+import ./convolution
+import ./memory { Arithmetic, Memory }
+import ./needs { Cost, Needs }
 import ./span { Span }
 import ./stack { Stack }
 
-// If either factor has fewer words than this, schoolbook multiplication is faster.
-const karatsuba_words = 32
+// One operation of schoolbook multiplication takes about as long as this many of a transform's.
+pub const schoolbook_time = 12
 
-pub fn start(edit stack: Stack, a: Integer, b: Integer) {
-  product = Span { bank: :first_answer, size: product_size(a, b) }
+// Schoolbook multiplication is always faster with this few words in a factor, or pairs of words.
+const schoolbook_words = 8
+const schoolbook_pairs = 1000
+
+// Printing's estimate of its work doesn't allow for transforms.
+pub const without_transforms = Arithmetic { largest_cycle: 64 }
+
+pub fn start(edit stack: Stack, arithmetic: Arithmetic, a: Integer, b: Integer) {
+  if a.is_zero() or b.is_zero() { return }
   first = Span { bank: :first_operand, size: word_count(a) }
   second = Span { bank: :second_operand, size: word_count(b) }
-  stack.schedule([:multiply(product, first, second, 0)])
-}
-
-fn product_size(a: Integer, b: Integer) -> Size {
-  if a.is_zero() or b.is_zero() { 0 } else { word_count(a) + word_count(b) }
+  plan(
+    edit stack,
+    arithmetic,
+    Span { bank: :first_answer, size: first.size + second.size },
+    first,
+    second,
+    0,
+  )
 }
 
 pub fn collect(edit memory: Memory) -> Integer {
@@ -25,52 +39,61 @@ pub fn collect(edit memory: Memory) -> Integer {
   banks.take_integer(:first_answer, banks.operands[0].negative != banks.operands[1].negative)
 }
 
-// Schedules `to = a * b`, where `to` is as long as both factors together. Its steps may use the
-// scratch memory from index `free` on.
-pub fn plan(edit stack: Stack, to: Span, a: Span, b: Span, free: Size) {
+// The last two cut the factors after `half` words.
+type Method = schoolbook | transforms(cycle: Size) | lopsided(half: Size) | karatsuba(half: Size)
+
+fn method(arithmetic: Arithmetic, long: Size, short: Size) -> Method {
+  if short <= schoolbook_words or long <= schoolbook_pairs / short { return :schoolbook }
+  longest = arithmetic.largest_cycle / 2 - 1
+  if short <= longest {
+    if arithmetic == without_transforms { return :schoolbook }
+    cycle = convolution.best_cycle(long, short, arithmetic.largest_cycle)
+    is_faster = convolution.time(long, short, cycle) < schoolbook_time * long * short
+    return if is_faster { :transforms(cycle) } else { :schoolbook }
+  }
+
+  // A part costs as much as one of `longest` words even if it's somewhat shorter, so the cut is
+  // between two of as few parts as there can be.
+  parts = long.ceil_div(longest)
+  half = parts.ceil_div(2) * long.ceil_div(parts)
+  if short <= half { :lopsided(half) } else { :karatsuba(half) }
+}
+
+// Schedules `to = a * b`, where `to` is as long as both factors together, and neither is empty. Its
+// steps may use the scratch memory from index `free` on.
+pub fn plan(edit stack: Stack, arithmetic: Arithmetic, to: Span, a: Span, b: Span, free: Size) {
   (long, short) = if a.size >= b.size { (a, b) } else { (b, a) }
-  if short.size == 0 {
-    stack.schedule([:run(:assign(to, span.empty))])
-  } else if short.size < karatsuba_words {
-    stack.schedule([:run(:schoolbook(to, long, short))])
-  } else if short.size <= lower_half(long.size) {
-    plan_lopsided(edit stack, to, long, short, free)
-  } else {
-    plan_karatsuba(edit stack, to, long, short, free)
+  match method(arithmetic, long.size, short.size) {
+    :schoolbook => stack.schedule([:run(:schoolbook(to, long, short))])
+    :transforms(cycle) => convolution.schedule_product(edit stack, to, long, short, cycle)
+    :lopsided(half) => plan_lopsided(edit stack, to, long, short, half, free)
+    :karatsuba(half) => plan_karatsuba(edit stack, to, long, short, half, free)
   }
 }
 
-fn lower_half(size: Size) -> Size { (size + 1) / 2 }
-
 // `short` is too short to be cut where `long` is, so it multiplies each half of `long`.
-fn plan_lopsided(edit stack: Stack, to: Span, long: Span, short: Span, free: Size) {
-  half = lower_half(long.size)
+fn plan_lopsided(edit stack: Stack, to: Span, long: Span, short: Span, half: Size, free: Size) {
   low = to.low(half + short.size)
-  high = Span { at: free, size: to.size - half }
+  overlap = Span { at: free, size: short.size }
   stack.schedule([
     :multiply(low, long.low(half), short, free),
-    :multiply(high, long.above(half), short, high.end()),
-    :run(:assign(to.above(low.size), span.empty)),
-    :run(:add(to.above(half), :plus, high)),
+    :run(:assign(overlap, low.above(half))),
+    :multiply(to.above(half), long.above(half), short, overlap.end()),
+    :run(:add(to.above(half), :plus, overlap)),
   ])
 }
 
 // With the factors cut into halves a1:a0 and b1:b0, the middle of the product, a1 b0 + a0 b1, is
 // (a0 + a1)(b0 + b1) - a0 b0 - a1 b1. So three half-size products do the work of four.
-fn plan_karatsuba(edit stack: Stack, to: Span, long: Span, short: Span, free: Size) {
-  half = lower_half(long.size)
+fn plan_karatsuba(edit stack: Stack, to: Span, long: Span, short: Span, half: Size, free: Size) {
   (low, high) = (to.low(2 * half), to.above(2 * half))
   middle = Span { at: free, size: 2 * (half + 1) }
   upper = to.above(half)
 
   // The sums borrow the product's place, so `middle` has to be worked out first.
   long_sum = to.low(half + 1)
-  short_sum = to.above(half + 1).low(half + 1)
+  short_sum = if long == short { long_sum } else { long_sum.next(half + 1) }
   stack.schedule([
-    :run(:assign(long_sum, long.low(half))),
-    :run(:add(long_sum, :plus, long.above(half))),
-    :run(:assign(short_sum, short.low(half))),
-    :run(:add(short_sum, :plus, short.above(half))),
     :multiply(middle, long_sum, short_sum, middle.end()),
     :multiply(low, long.low(half), short.low(half), middle.end()),
     :multiply(high, long.above(half), short.above(half), middle.end()),
@@ -79,66 +102,62 @@ fn plan_karatsuba(edit stack: Stack, to: Span, long: Span, short: Span, free: Si
     // The product fits in `to`, so any words of `middle` that would reach past it are zeros.
     :run(:add(upper, :plus, middle.low(min(middle.size, upper.size)))),
   ])
+
+  schedule_sum(edit stack, long_sum, long, half)
+  if long != short { schedule_sum(edit stack, short_sum, short, half) }
 }
 
-pub fn needs(a: Integer, b: Integer) -> Needs {
-  (long, short) = (max(word_count(a), word_count(b)), min(word_count(a), word_count(b)))
-  Needs {
-    scratch_words: if short < karatsuba_words { 0 } else { scratch_words(long) },
-    stack_tasks: 1 + stack_tasks(long),
-    output_words: [product_size(a, b), 0],
-    estimated_work: estimated_work(long, short),
-  }
+fn schedule_sum(edit stack: Stack, sum: Span, factor: Span, half: Size) {
+  stack.schedule([:run(:assign(sum, factor.low(half))), :run(:add(sum, :plus, factor.above(half)))])
 }
 
-// The most scratch that `plan` uses, for factors of up to `size` words: a `middle` for each level.
-pub fn scratch_words(size: Size) -> Int {
-  var words = 0, rest = size
-  while rest >= karatsuba_words {
-    rest = lower_half(rest) + 1
-    words += 2 * rest
-  }
-
-  words
+pub fn needs(arithmetic: Arithmetic, a: Integer, b: Integer) -> Needs {
+  if a.is_zero() or b.is_zero() { return Needs { cost: Cost { stack_tasks: 0 } } }
+  (a_size, b_size) = (word_count(a), word_count(b))
+  Needs { cost: cost(arithmetic, a_size, b_size, false), answer_words: [a_size + b_size, 0] }
 }
 
-// The most tasks that `plan` has on the stack, for factors of up to `size` words. Each level leaves
-// five waiting behind its first product, and the deepest has all ten.
-pub fn stack_tasks(size: Size) -> Int {
-  var tasks = 5, rest = size
-  while rest >= karatsuba_words {
-    rest = lower_half(rest) + 1
-    tasks += 5
-  }
+// Follows `plan` into each of its products. A square's factors are the same span.
+pub fn cost(arithmetic: Arithmetic, a_size: Size, b_size: Size, is_square: Bool) -> Cost {
+  (long, short) = (max(a_size, b_size), min(a_size, b_size))
 
-  tasks
-}
+  // allow(deep-input): Each level leaves at most two thirds of the longer factor.
+  match method(arithmetic, long, short) {
+    :schoolbook => Cost { work: long * short }
+    :transforms(cycle) => convolution.cost(long, short, cycle, is_square)
+    :lopsided(half) => {
+      holding = Cost { scratch_words: short, stack_tasks: 0, work: 2 * short }
+      cost(arithmetic, half, short, false)
+        .and_then(cost(arithmetic, long - half, short, false).within(holding))
+        .within(Cost { stack_tasks: 3 })
+    }
+    :karatsuba(half) => {
+      sums = if is_square { long } else { long + short }
+      holding = Cost {
+        scratch_words: 2 * (half + 1),
+        stack_tasks: 5,
+        work: sums + long + short + 2 * half,
+      }
 
-// About how many operations a product takes. It follows `plan` into the one smaller product whose
-// factors differ in size, which there are `copies` of.
-pub fn estimated_work(a_size: Size, b_size: Size) -> Int {
-  var long = max(a_size, b_size), short = min(a_size, b_size), copies = 1, work = 0
-  while short >= karatsuba_words {
-    half = lower_half(long)
-    if short <= half {
-      work += copies * (2 * half + short)
-      (long, copies) = (half, 2 * copies)
-    } else {
-      work += copies * (2 * balanced_work(half) + 10 * half)
-      (long, short) = (long - half, short - half)
+      cost(arithmetic, half + 1, half + 1, is_square)
+        .and_then(cost(arithmetic, half, half, is_square))
+        .and_then(cost(arithmetic, long - half, short - half, is_square))
+        .and_then(Cost { stack_tasks: 5 })
+        .within(holding)
     }
   }
-
-  work + copies * (long * short + 1)
 }
 
-fn balanced_work(size: Size) -> Int {
-  var rest = size, copies = 1, work = 0
-  while rest >= karatsuba_words {
-    rest = lower_half(rest)
-    work += copies * 10 * rest
-    copies *= 3
+// Enough room for any product of factors of up to `size` words.
+pub fn most_room(arithmetic: Arithmetic, size: Size) -> Cost {
+  cycle = min(convolution.cycle_above(2 * size), arithmetic.largest_cycle)
+  Cost {
+    scratch_words: if 2 * size < cycle { 0 } else { 5 * size },
+    lines: if size <= schoolbook_words or cycle < 128 {
+      0
+    } else {
+      convolution.beside_working(cycle).end()
+    },
+    stack_tasks: 10 + 5 * (2 * size / cycle).bit_width(),
   }
-
-  work + copies * rest * (rest + 1)
 }

@@ -1,16 +1,39 @@
 // What a job needs, which is worked out from the sizes of its operands before it starts.
-pub data Needs {
-  scratch_words: Size,
-  stack_tasks: Size,
-  output_words: [Size; 2] = [0, 0],
-  text_bytes: Size = 0,
-  estimated_work: Int,
+
+// What a task needs, along with all the tasks that it schedules. `work` is about how many
+// operations they take.
+pub data Cost { scratch_words: Size = 0, lines: Size = 0, stack_tasks: Size = 1, work: Int = 0 }
+
+// The cost of this task and then another, which can use the same memory.
+pub fn Cost.and_then(self, other: Cost) -> Cost {
+  Cost {
+    scratch_words: max(@scratch_words, other.scratch_words),
+    lines: max(@lines, other.lines),
+    stack_tasks: max(@stack_tasks, other.stack_tasks),
+    work: @work + other.work,
+  }
 }
 
+pub fn Cost.times(self, count: Int) -> Cost { Cost { ..self, work: count * @work } }
+
+// The cost of this task while another holds some memory and has tasks waiting, with that one's
+// work.
+pub fn Cost.within(self, other: Cost) -> Cost {
+  Cost {
+    scratch_words: @scratch_words + other.scratch_words,
+    lines: @lines + other.lines,
+    stack_tasks: @stack_tasks + other.stack_tasks,
+    work: @work + other.work,
+  }
+}
+
+pub data Needs { cost: Cost, answer_words: [Size; 2] = [0, 0], text_bytes: Size = 0 }
+
 const word_bytes = 8
+const line_bytes = 128
 
 // A package can't ask for a type's size, so this is a bound that a test compares with the heap.
-const task_bytes = 88
+const task_bytes = 104
 
 // A list's allocation is never smaller than four words, and a job has two lists for its answer and
 // one for scratch.
@@ -18,6 +41,10 @@ const rounding_bytes = 3 * 4 * word_bytes
 
 // The most that the job asks of the heap.
 pub fn Needs.bytes(self) -> Int {
-  words = @scratch_words + @output_words[0] + @output_words[1]
-  words * word_bytes + @text_bytes + @stack_tasks * task_bytes + rounding_bytes
+  words = @cost.scratch_words + @answer_words[0] + @answer_words[1]
+  words * word_bytes
+    + @cost.lines * line_bytes
+    + @text_bytes
+    + @cost.stack_tasks * task_bytes
+    + rounding_bytes
 }

@@ -1,19 +1,30 @@
 // Passes are the tasks that do a job's arithmetic. Each is a known number of word operations, which
 // can be done in pieces of any size.
+import ./digits
 import ./loops { Sign }
 import ./memory { Memory }
 import ./piece { Piece }
 import ./span { Span }
+import ./sweep { planes }
+import ./transform { Spectrum }
 
 pub type Pass =
   | assign(to: Span, source: Span)
   | add(to: Span, sign: Sign, amount: Span)
   | schoolbook(to: Span, a: Span, b: Span)
+  | split(to: Spectrum, source: Span)
+  | forward(Spectrum)
+  | convolve(x: Spectrum, factor: Spectrum)
+  | gather(from: Spectrum, target: Gather)
   | scale(number: Span, factor: u64)
   | subtract_multiple(to: Span, a: Span, factor: u64)
   | divide_by_word(to: Span, dividend: Span, divisor: u64)
   | shift_right(number: Span, bits: Int)
   | spell(chunks: Span, digits: Size)
+
+// A convolution's result is added to the lowest `kept` words of `to`, or subtracted from them. Any
+// words above those count as zeros, so they have to be within the cycle.
+pub data Gather { to: Span, kept: Size, sign: Sign }
 
 // How many word operations the whole pass takes.
 pub fn Pass.length(self) -> Size {
@@ -22,7 +33,11 @@ pub fn Pass.length(self) -> Size {
     :scale(number, _) | :shift_right(number, _) => number.size
     :add(_, _, amount) => amount.size
     :schoolbook(_, a, b) => a.size * b.size
-    :spell(_, digits) => digits
+    :split(x, _) => planes * x.cycle()
+    :forward(x) => transform.forward_length(x.rows)
+    :convolve(x, _) => transform.convolve_length(x.rows)
+    :gather(x, target) => planes * min(target.to.size, x.cycle())
+    :spell(_, count) => count
   }
 }
 
@@ -43,6 +58,14 @@ pub fn Pass.run(self, edit memory: Memory, piece: Piece) -> u64 {
     }
     :schoolbook(to, a, b) =>
       return banks.lend(to, a, b, (target, x, y) => loops.multiply(edit target, x, y, piece))
+    :split(x, source) => digits.split(edit memory.lines[x.at..x.end()], banks.words(source), piece)
+    :forward(x) => transform.forward(edit memory.lines, x, piece)
+    :convolve(x, factor) => transform.convolve(edit memory.lines, x, factor, piece)
+    :gather(x, target) => {
+      edit to = banks.place(target.to)
+      scale = digits.scale(x.rows, target.sign)
+      return digits.gather(edit to, target.kept, memory.lines[x.at..x.end()], scale, piece)
+    }
     :scale(to, by) => return loops.multiply_by_word(edit banks.lists[0], to, to, by, piece)
     :subtract_multiple(to, a, by) =>
       return loops.subtract_multiple(edit banks.lists[0], to, a, by, piece)
@@ -59,6 +82,7 @@ pub fn Pass.run(self, edit memory: Memory, piece: Piece) -> u64 {
 pub fn Pass.ripple(self, carry: u64) -> Ripple? {
   match self {
     :add(to, sign, amount) => Ripple.of(to.above(amount.size), sign, carry)
+    :gather(x, target) => Ripple.signed(target.to.above(min(target.to.size, x.cycle())), carry)
     else => none
   }
 }
@@ -69,6 +93,15 @@ pub data Ripple { number: Span, sign: Sign, amount: u64 }
 
 pub fn Ripple.of(number: Span, sign: Sign, amount: u64) -> Ripple? {
   if number.size > 0 and amount != 0 { Ripple { number, sign, amount } } else { none }
+}
+
+// Adds an amount that's in two's complement.
+pub fn Ripple.signed(number: Span, amount: u64) -> Ripple? {
+  if amount >> 63 == 0 {
+    Ripple.of(number, :plus, amount)
+  } else {
+    Ripple.of(number, :minus, 0 -% amount)
+  }
 }
 
 // Changes the lowest word, and returns what's left to do.

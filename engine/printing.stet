@@ -10,8 +10,8 @@ import big { Integer }
 import ./division { Layout }
 import ./banks { word_count }
 import ./memory { Memory, chunk_digits }
-import ./multiplication
-import ./needs { Needs }
+import ./multiplication { without_transforms }
+import ./needs { Cost, Needs }
 import ./span { Span }
 import ./stack { Stack }
 
@@ -135,16 +135,19 @@ pub fn needs(integer: Integer) -> Needs {
   powers = Powers.new(chunks)
 
   // Squaring needs less scratch and stack than dividing by the square does.
-  dividing_words = 2 * (chunks + 1) + division.scratch_words(chunks, powers.largest)
+  dividing_words =
+    2 * (chunks + 1) + division.scratch_words(without_transforms, chunks, powers.largest)
 
   // Behind a division wait the rest of its split, the upper half of each earlier one, and the
   // digits.
   waiting_tasks = 4 + u64(chunks).bit_width() + 1
   Needs {
-    scratch_words: chunks + powers.words() + dividing_words,
-    stack_tasks: waiting_tasks + division.stack_tasks(chunks, powers.largest),
+    cost: Cost {
+      scratch_words: chunks + powers.words() + dividing_words,
+      stack_tasks: waiting_tasks + division.stack_tasks(without_transforms, chunks, powers.largest),
+      work: estimated_work(chunks),
+    },
     text_bytes: 1 + chunks * chunk_digits,
-    estimated_work: estimated_work(chunks),
   }
 }
 
@@ -154,8 +157,8 @@ fn estimated_work(chunks: Size) -> Int {
   while size > leaf_chunks {
     size = size.ceil_div(2)
     divisor_size = size - low_zeros(size)
-    work += multiplication.estimated_work(divisor_size / 2, divisor_size / 2)
-    work += splits * (division.estimated_work(size, divisor_size) + 4 * size)
+    work += multiplication.cost(without_transforms, divisor_size / 2, divisor_size / 2, true).work
+    work += splits * (division.estimated_work(without_transforms, size, divisor_size) + 4 * size)
     splits *= 2
   }
 

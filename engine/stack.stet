@@ -1,4 +1,5 @@
 // The explicit stack, which holds what a job still has to do in place of a call stack.
+import ./convolution { Blocks }
 import ./division { Layout }
 import ./pass { Pass, Ripple }
 import ./printing { Split }
@@ -11,6 +12,7 @@ pub type Task =
   | ripple(Ripple)
   | trim(Bank)
   | multiply(to: Span, a: Span, b: Span, free: Size)
+  | blocks(Blocks)
   | divide(Layout)
   | divide_normalized(Layout)
   | guess(tops: Layout, matched: Size)

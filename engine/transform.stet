@@ -92,6 +92,7 @@ fn run(edit lines: [Line], x: Spectrum, factor_offset: Int?, edit remaining: Rem
   for index in 0..radix {
     piece = remaining.next(length) else continue
     var inner = Remaining { start: piece.start, end: piece.end }
+
     // allow(deep-input): The largest spectrum is only two sweeps from the cached ones.
     run(edit lines, x.child(index, radix), factor_offset, edit inner)
   }

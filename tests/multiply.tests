@@ -26,7 +26,7 @@ test "a product agrees with big's" (
 }
 
 test "products agree with big's at the sizes where the method changes" {
-  sizes = [1, 2, 31, 32, 33, 59, 60, 61, 62, 63, 64, 65, 66, 67, 119, 127, 129]
+  sizes = [1, 2, 8, 9, 31, 32, 33, 59, 60, 61, 62, 63, 64, 65, 66, 67, 119, 127, 129]
   texture = each(Texture.all_ones, :extremes)
   for long in sizes {
     for short in sizes {

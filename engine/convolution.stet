@@ -1,0 +1,126 @@
+// The steps of a product that's worked out by transforms, and what they need.
+//
+// The shorter factor is transformed once, and multiplies the longer a block at a time.
+//
+// Rounding can't change the answer. With u = 2^-53, a sweep of radix 8 adds a relative error of at
+// most 8.4 u, in Euclidean length: 2.8 for its roots, 3 for its sums, and 2.6 for the square root
+// of i. The largest transform has four of those and one of radix 2, which adds 3.8 u. A product
+// takes three transforms, and 13.5 u for its rows. So by Percival's argument (Math. Comp. 72,
+// 2003), each coefficient is within 126 u |a| |b| of the truth. A block and a factor have fewer
+// than 2^16 digits together, of at most 2^15 each, so |a| |b| < 2^45, and the error is under
+// 126/256.
+import ./loops { Sign }
+import ./needs { Cost }
+import ./pass { Gather }
+import ./span { Span }
+import ./stack { Stack }
+import ./sweep { planes }
+import ./transform { Spectrum }
+
+// Where a block is transformed.
+pub fn working(cycle: Size) -> Spectrum { Spectrum.new(transform.workbench_lines, cycle) }
+
+// Where the shorter factor's transform is, unless the caller keeps it somewhere else.
+pub fn beside_working(cycle: Size) -> Spectrum { Spectrum.new(working(cycle).end(), cycle) }
+
+// The most words of the longer factor that can be multiplied at once. The top digit of each factor
+// can carry into one more.
+fn block_size(cycle: Size, short: Size) -> Size { cycle - 1 - short }
+
+// What's left of a product. It adds `long` times the `short` words whose transform is `factor` to
+// the lowest `kept` words of `to`, or subtracts that, and leaves out what doesn't fit.
+pub data Blocks { to: Span, long: Span, factor: Spectrum, short: Size, kept: Size, sign: Sign }
+
+// Schedules transforming `number` into `factor`.
+pub fn schedule_factor(edit stack: Stack, factor: Spectrum, number: Span) {
+  stack.schedule([:run(:split(factor, number)), :run(:forward(factor))])
+}
+
+// Schedules `to = long * short`.
+pub fn schedule_product(edit stack: Stack, to: Span, long: Span, short: Span, cycle: Size) {
+  x = working(cycle)
+  if long == short and 2 * short.size < cycle {
+    stack.schedule([
+      :run(:split(x, long)),
+      :run(:convolve(x, x)),
+      :run(:gather(x, Gather { to, kept: 0, sign: :plus })),
+    ])
+
+    return
+  }
+
+  factor = beside_working(cycle)
+  plan_blocks(edit stack, Blocks { to, long, factor, short: short.size, kept: 0, sign: :plus })
+  schedule_factor(edit stack, factor, short)
+}
+
+// Schedules the lowest block, and then the others.
+pub fn plan_blocks(edit stack: Stack, blocks: Blocks) {
+  Blocks { to, long, factor, short, kept, sign } = blocks
+  x = working(factor.cycle())
+  size = block_size(x.cycle(), short)
+  if size < min(long.size, to.size) {
+    stack.schedule([
+      :blocks(Blocks {
+        ..blocks,
+        to: to.above(size),
+        long: long.above(size),
+        kept: max(kept, x.cycle()) - size,
+      }),
+    ])
+  }
+
+  stack.schedule([
+    :run(:split(x, long.low(min(size, long.size)))),
+    :run(:convolve(x, factor)),
+    :run(:gather(x, Gather { to, kept, sign })),
+  ])
+}
+
+// The operations that transform a factor.
+pub fn factor_work(cycle: Size) -> Int {
+  planes * cycle + transform.forward_length(working(cycle).rows)
+}
+
+// The operations that multiply one block, if it fills the cycle.
+pub fn block_work(cycle: Size) -> Int {
+  2 * planes * cycle + transform.convolve_length(working(cycle).rows)
+}
+
+fn work(long: Size, short: Size, cycle: Size) -> Int {
+  factor_work(cycle) + long.ceil_div(block_size(cycle, short)) * block_work(cycle)
+}
+
+// About how many of a transform's operations take as long as starting a block does.
+const block_overhead = 2000
+
+// How long a product takes, as a number of a transform's operations.
+pub fn time(long: Size, short: Size, cycle: Size) -> Int {
+  blocks = long.ceil_div(block_size(cycle, short))
+  factor_work(cycle) + block_overhead / 2 + blocks * (block_work(cycle) + block_overhead)
+}
+
+// The smallest cycle that has more than `words` words.
+pub fn cycle_above(words: Size) -> Size { max(1 << words.bit_width(), transform.smallest_cycle) }
+
+// The cycle that's fastest for a product. `short` has to be under half of `largest`.
+pub fn best_cycle(long: Size, short: Size, largest: Size) -> Size {
+  var best = cycle_above(short + short / 2), best_time = time(long, short, best)
+
+  // A cycle that's over 16 times the shorter factor never pays.
+  for bits in best.bit_width()..min(cycle_above(min(long + short, 8 * short)), largest)
+      .bit_width() {
+    next_time = time(long, short, 1 << bits)
+    if next_time < best_time { (best, best_time) = (1 << bits, next_time) }
+  }
+
+  best
+}
+
+pub fn cost(long: Size, short: Size, cycle: Size, is_square: Bool) -> Cost {
+  if is_square and 2 * short < cycle {
+    return Cost { lines: working(cycle).end(), stack_tasks: 3, work: block_work(cycle) }
+  }
+
+  Cost { lines: beside_working(cycle).end(), stack_tasks: 6, work: work(long, short, cycle) }
+}
