@@ -15,6 +15,9 @@ import ./engine/multiplication
 import ./engine/needs { Needs }
 import ./engine/printing
 
+const binary = Arithmetic {}
+const decimal = Arithmetic { radix: :decimal }
+
 // An operand, made by `Frozen.of(integer)`. A job shares it with you, so it's never copied.
 pub type Operand = Frozen<Integer>
 
@@ -59,16 +62,16 @@ pub type Job<Answer: Owned> {
 
 // The bytes that `multiply` needs, which is the least allowance that it accepts.
 pub fn memory_to_multiply(a: Operand, b: Operand) -> Int {
-  multiplication.needs(Arithmetic {}, a.value, b.value).bytes()
+  multiplication.needs(binary, a.value, b.value).bytes()
 }
 
 // Starts a job that works out `a * b` in at most `allowance` bytes.
 pub fn multiply(a: Operand, b: Operand, allowance: Int) -> Job<Integer> fails OverAllowance {
   claim fails == (memory_to_multiply(a, b) > allowance)
 
-  needs = multiplication.needs(Arithmetic {}, a.value, b.value)
-  var machine = reserve([a, b], Arithmetic {}, needs, allowance)
-  multiplication.start(edit machine.stack, Arithmetic {}, a.value, b.value)
+  needs = multiplication.needs(binary, a.value, b.value)
+  var machine = reserve([a, b], binary, needs, allowance)
+  multiplication.start(edit machine.stack, binary, a.value, b.value)
   Job.new(machine, needs, multiplication.collect)
 }
 
@@ -86,20 +89,20 @@ pub fn divide(dividend: Operand, divisor: Operand, allowance: Int) -> Job<Divisi
 
   if divisor.is_zero() { fail DivisionByZero {} }
   needs = division.needs(dividend.value, divisor.value)
-  var machine = reserve([dividend, divisor], Arithmetic {}, needs, allowance)
+  var machine = reserve([dividend, divisor], binary, needs, allowance)
   division.start(edit machine.stack, dividend.value, divisor.value)
   Job.new(machine, needs, division.collect)
 }
 
 // The bytes that `to_decimal` needs, which is the least allowance that it accepts.
-pub fn memory_to_print(number: Operand) -> Int { printing.needs(number.value).bytes() }
+pub fn memory_to_print(number: Operand) -> Int { printing.needs(decimal, number.value).bytes() }
 
 // Starts a job that writes a number in decimal, such as "-1200", in at most `allowance` bytes.
 pub fn to_decimal(number: Operand, allowance: Int) -> Job<Text> fails OverAllowance {
   claim fails == (memory_to_print(number) > allowance)
 
-  needs = printing.needs(number.value)
-  var machine = reserve([number, number], multiplication.without_transforms, needs, allowance)
+  needs = printing.needs(decimal, number.value)
+  var machine = reserve([number, number], decimal, needs, allowance)
   printing.start(edit machine.stack, number.value)
   Job.new(machine, needs, printing.collect)
 }

@@ -1,7 +1,7 @@
 // Cuts a number's words into the digits that a transform takes, and gathers its results into words.
 // Both take one operation for each digit, which is four for each word.
 import ./line { Lanes, Line, lanes }
-import ./loops { Sign }
+import ./loops { Radix, Sign }
 import ./piece { Piece }
 import ./sweep { planes }
 
@@ -11,51 +11,68 @@ const row_length = planes * lanes
 
 // A float from 2^52 to 2^53 holds a whole number in its low bits. So adding this one rounds a
 // number and makes it an integer, which vectors can't otherwise do on most processors.
-const rounder = 5_629_499_534_213_120.0  // 2^52 + 2^50
+pub const rounder = 5_629_499_534_213_120.0  // 2^52 + 2^50
 const rounder_bits: u64 = 0x4334 << 48
 
 // Fills the lines of a spectrum with the digits of `source`, which has to be shorter than its
 // cycle.
-pub fn split(edit lines: [Line], source: [u64], piece: Piece) {
+pub fn split(edit lines: [Line], source: [u64], radix: Radix, piece: Piece) {
   cut = piece.cut(row_length)
-  if piece.start < cut.head_end { split_singly(edit lines, source, piece.start, cut.head_end) }
-  split_rows(edit lines, source, cut.first, cut.last)
-  if cut.tail_start < piece.end { split_singly(edit lines, source, cut.tail_start, piece.end) }
-}
-
-// A word's digits are made to run from -2^15 to 2^15 by borrowing from the next, which quarters the
-// bound on a product's error. This returns the three low ones, each with 2^15 added, and their
-// carry.
-inline fn balanced_low(word: u64, word_below: u64) -> u64 {
-  (word & 0xffff_ffff_ffff) +% 0x8000_8000_8000 +% (word_below >> 63)
-}
-
-inline fn digit(word: u64, low: u64, plane: Int) -> F64 {
-  field = if plane == 3 {
-    ((word >> 48) ^ 0x8000) +% (low >> 48)
-  } else {
-    (low >> (digit_bits * plane)) & digit_mask
+  if piece.start < cut.head_end {
+    split_singly(edit lines, source, radix, piece.start, cut.head_end)
   }
 
-  F64.from_bits(rounder_bits | field) - (rounder + 32_768.0)
+  split_rows(edit lines, source, radix, cut.first, cut.last)
+  if cut.tail_start < piece.end {
+    split_singly(edit lines, source, radix, cut.tail_start, piece.end)
+  }
+}
+
+// Binary digits are made to run from -2^15 to 2^15, by carrying 1 out of those that are larger.
+// That quarters the bound on a product's error. Decimal ones are small enough already.
+inline fn offset(radix: Radix) -> u64 {
+  if radix is :binary { 0x8000 } else { 0 }
+}
+
+// A word's three low digits, each with `offset` added, and their carry.
+inline fn low_digits(word: u64, word_below: u64, offset: u64) -> u64 {
+  (word & 0xffff_ffff_ffff) +% offset *% 0x1_0001_0001 +% ((word_below >> 63) & (offset >> 15))
+}
+
+inline fn digit(word: u64, low: u64, offset: u64, plane: Int) -> F64 {
+  if plane == 3 {
+    return F64.from_bits((rounder_bits ^ offset ^ (word >> 48)) +% (low >> 48))
+      - (rounder + F64(offset))
+  }
+
+  // In a float of this size, the digit's lowest bit is worth 1.
+  shift = digit_bits * plane
+  size = u64(1075 - shift) << 52
+  F64.from_bits(size | (low & (digit_mask << shift))) - (F64.from_bits(size) + F64(offset))
 }
 
 inline fn word_or_zero(words: [u64], i: Int) -> u64 { words.get(i) else 0 }
 
-fn split_singly(edit lines: [Line], source: [u64], start: Size, end: Size) {
+fn split_singly(edit lines: [Line], source: [u64], radix: Radix, start: Size, end: Size) {
   half = lines.size / planes * lanes
   for index in start..end {
     (i, plane) = (index / planes, index % planes)
     word = word_or_zero(source, i)
-    value = digit(word, balanced_low(word, word_or_zero(source, i - 1)), plane)
+    value = digit(
+      word,
+      low_digits(word, word_or_zero(source, i - 1), offset(radix)),
+      offset(radix),
+      plane,
+    )
     edit held = lines[(if i < half { i } else { i - half }) / lanes * planes + plane]
     if i < half { held.re[i % lanes] = value } else { held.im[i % lanes] = value }
   }
 }
 
 // Does the groups of eight words from `first` to `last`.
-simd fn split_rows(edit lines: [Line], source: [u64], first: Size, last: Size) {
+simd fn split_rows(edit lines: [Line], source: [u64], radix: Radix, first: Size, last: Size) {
   rows = lines.size / planes
+  raise = offset(radix)
   filled = (source.size / lanes + 1).clamp(first, max(first, last))
   for group in first..filled {
     at = group * lanes
@@ -70,10 +87,10 @@ simd fn split_rows(edit lines: [Line], source: [u64], first: Size, last: Size) {
       for k in 0..lanes { below[k] = padded[k] }
     }
 
-    for k in 0..lanes { low[k] = balanced_low(words[k], below[k]) }
+    for k in 0..lanes { low[k] = low_digits(words[k], below[k], raise) }
     var row = [[0.0; 8]; 4]
     for plane in 0..planes {
-      for k in 0..lanes { row[plane][k] = digit(words[k], low[k], plane) }
+      for k in 0..lanes { row[plane][k] = digit(words[k], low[k], raise, plane) }
     }
 
     store_row(edit lines, rows, group, row)
@@ -112,49 +129,70 @@ pub fn scale(rows: Size, sign: Sign) -> F64 {
 
 // Multiplies the coefficients in `lines` by `scale`, rounds them, and adds them to the lowest
 // `kept` words of `to`. Its other words count as zeros. Returns the carry, in two's complement.
-pub fn gather(edit to: [u64], kept: Size, lines: [Line], scale: F64, piece: Piece) -> u64 {
+pub fn gather(
+  edit to: [u64],
+  kept: Size,
+  lines: [Line],
+  scale: F64,
+  radix: Radix,
+  piece: Piece,
+) -> u64 {
   cut = piece.cut(row_length)
-  var carry = Int.wrap(piece.carry), group = cut.first
+  from = Coefficients { lines, scale, kept }
+  var carry = Int.wrap(piece.carry), next = cut.first
   if piece.start < cut.head_end {
-    carry = gather_singly(edit to, kept, lines, scale, piece.start, cut.head_end, carry)
+    carry = from.gather_singly(edit to, radix, piece.start, cut.head_end, carry)
   }
 
-  while group < cut.last {
-    (stopped, carried) = gather_rows(edit to, kept, lines, scale, group, cut.last, carry)
-    (group, carry) = (max(stopped, group) + 1, carried)
+  while next < cut.last {
+    decreases cut.last - next
+
+    (stopped, carried) = match radix {
+      :binary => from.gather_binary(edit to, next, cut.last, carry)
+      :decimal => from.gather_decimal(edit to, next, cut.last, carry)
+    }
+
+    (next, carry) = (max(stopped, next) + 1, carried)
     if stopped < cut.last {
-      start = stopped * row_length
-      carry = gather_singly(edit to, kept, lines, scale, start, start + row_length, carry)
+      carry = from.gather_singly(edit to, radix, stopped * row_length, next * row_length, carry)
     }
   }
 
   if cut.tail_start < piece.end {
-    carry = gather_singly(edit to, kept, lines, scale, cut.tail_start, piece.end, carry)
+    carry = from.gather_singly(edit to, radix, cut.tail_start, piece.end, carry)
   }
 
   u64.wrap(carry)
 }
 
-simd fn gather_singly(
+type Coefficients { lines: [Line], scale: F64, kept: Size }
+
+simd fn Coefficients.gather_singly(
+  self,
   edit to: [u64],
-  kept: Size,
-  lines: [Line],
-  scale: F64,
+  radix: Radix,
   start: Size,
   end: Size,
   carried: Int,
 ) -> Int {
-  half = lines.size / planes * lanes
+  half = @lines.size / planes * lanes
   var carry = carried
-  for index in start..end {
-    (i, plane) = (index / planes, index % planes)
-    held = lines[(if i < half { i } else { i - half }) / lanes * planes + plane]
-    coefficient = if i < half { held.re[i % lanes] } else { held.im[i % lanes] }
-    shift = digit_bits * plane
-    before = if i < kept { (to[i] >> shift) & digit_mask } else { 0 }
-    total = carry + Int(before) + rounded(coefficient, scale)
-    to[i] = (to[i] & ~(digit_mask << shift)) | ((u64.wrap(total) & digit_mask) << shift)
-    carry = total >> digit_bits
+  for i in start / planes..end.ceil_div(planes) {
+    at = (if i < half { i } else { i - half }) / lanes * planes
+    row = @lines[at..at + planes]
+    before = if i < @kept { to[i] } else { 0 }
+    var word = to[i]
+    for plane in 0..planes {
+      if not (start <= planes * i + plane < end) { continue }
+      coefficient = if i < half { row[plane].re[i % lanes] } else { row[plane].im[i % lanes] }
+      shift = digit_bits * plane
+      total = carry + Int((before >> shift) & digit_mask) + rounded(coefficient, @scale)
+      carry = if radix is :binary { total >> digit_bits } else { total.floor_div(10_000) }
+      found = if radix is :binary { total } else { total - 10_000 * carry }
+      word = (word & ~(digit_mask << shift)) | ((u64.wrap(found) & digit_mask) << shift)
+    }
+
+    to[i] = word
   }
 
   carry
@@ -164,34 +202,38 @@ inline fn rounded(coefficient: F64, scale: F64) -> Int {
   Int.wrap(coefficient.mul_add(scale, rounder).bits() -% rounder_bits)
 }
 
-// Does groups of eight words from `first` on, and returns the group that it stopped at and the
-// carry into it. It stops before `last` if a carry may have to pass through a whole word, which is
-// rare.
-simd fn gather_rows(
+// The words of a group that `gather` adds to.
+inline fn Coefficients.kept_words(self, target: [u64], group: Size) -> [u64; 8] {
+  require target.size == lanes
+
+  var words = [u64(0); 8]
+  for k in 0..lanes { words[k] = target[k] }
+  for k in 0..lanes {
+    words[k] = if k < @kept - group * lanes { words[k] } else { 0 }
+  }
+
+  words
+}
+
+// These two do groups of eight words from `first` on, and return the group that they stopped at and
+// the carry into it. They find each word's carry from its own coefficients, and stop before `last`
+// if the carry from below may change that, which is rare.
+simd fn Coefficients.gather_binary(
+  self,
   edit to: [u64],
-  kept: Size,
-  lines: [Line],
-  scale: F64,
   first: Size,
   last: Size,
   carried: Int,
 ) -> (Size, Int) {
-  rows = lines.size / planes
+  (lines, scale) = (@lines, @scale)
   var earlier = [carried; 8]
   for group in first..last {
-    row = load_row(lines, rows, group)
+    row = load_row(lines, lines.size / planes, group)
     edit target = to[group * lanes..group * lanes + lanes]
-    var before = [u64(0); 8]
-    var low = [u64(0); 8]
-    var high = [0; 8]
-    var incoming = [0; 8]
-    var sums = [u64(0); 8]
-    for k in 0..lanes { before[k] = target[k] }
-    for k in 0..lanes {
-      before[k] = if k < kept - group * lanes { before[k] } else { 0 }
-    }
+    before = @kept_words(target, group)
+    var low = [u64(0); 8], high = [0; 8], incoming = [0; 8], sums = [u64(0); 8]
 
-    // A coefficient has at most 46 bits, so these don't wrap.
+    // A coefficient has at most 46 bits, so `lower` and `upper` don't wrap.
     for k in 0..lanes {
       lower = rounded(row[0][k], scale)
         +% (rounded(row[1][k], scale) <<% digit_bits)
@@ -219,4 +261,63 @@ simd fn gather_rows(
   }
 
   (last, earlier[7])
+}
+
+simd fn Coefficients.gather_decimal(
+  self,
+  edit to: [u64],
+  first: Size,
+  last: Size,
+  carried: Int,
+) -> (Size, Int) {
+  (lines, scale) = (@lines, @scale)
+  var earlier = [F64(carried); 8]
+  for group in first..last {
+    var row = load_row(lines, lines.size / planes, group)
+    edit target = to[group * lanes..group * lanes + lanes]
+    before = @kept_words(target, group)
+    var expected = [0.0; 8], carry = [0.0; 8], words = [u64(0); 8]
+    for plane in 0..planes {
+      for k in 0..lanes {
+        kept = F64.from_bits(rounder_bits | ((before[k] >> (digit_bits * plane)) & digit_mask))
+        row[plane][k] = row[plane][k].mul_add(scale, kept) - rounder
+      }
+    }
+
+    for k in 0..lanes {
+      upper = row[2][k].mul_add(1e-8, row[3][k] * 1e-4)
+      expected[k] = (upper + row[0][k].mul_add(1e-16, row[1][k] * 1e-12)).floor()
+    }
+
+    for k in 0..lanes {
+      carry[k] = if k == 0 { earlier[7] } else { expected[k - 1] }
+    }
+
+    for plane in 0..planes {
+      for k in 0..lanes {
+        // This rounds down, since it's at least 0.00005 from a tie, and its error is under that.
+        total = row[plane][k] + carry[k]
+        next = (total - 4999.5).mul_add(1e-4, rounder) - rounder
+        row[plane][k] = next.mul_add(-1e4, total)
+        carry[k] = next
+      }
+    }
+
+    var wrong: u8 = 0
+    for k in 0..lanes {
+      wrong |= if carry[k] != expected[k] { u8(1) << k } else { 0 }
+    }
+
+    if wrong != 0 { return (group, rounded(earlier[7], 1.0)) }
+    for k in 0..lanes {
+      lower = row[1][k].mul_add(65_536.0, row[0][k] + rounder).bits()
+      upper = row[3][k].mul_add(65_536.0, row[2][k] + rounder).bits()
+      words[k] = (lower & 0xffff_ffff) | (upper <<% 32)
+    }
+
+    for k in 0..lanes { target[k] = words[k] }
+    earlier = expected
+  }
+
+  (last, rounded(earlier[7], 1.0))
 }

@@ -17,40 +17,59 @@ pub fn assign(edit to: [u64], source: [u64], piece: Piece) {
 
 pub type Sign = plus | minus
 
+// A word has four digits of 16 bits. In a decimal word, each is under 10^4.
+pub type Radix = binary | decimal
+
 // Adds `amount` to the low words of `to`, or subtracts it, and returns the carry or the borrow.
 // Takes one operation for each word of `amount`.
-pub simd fn add(edit to: [u64], amount: [u64], sign: Sign, piece: Piece) -> u64 {
+pub simd fn add(edit to: [u64], amount: [u64], adder: Adder, piece: Piece) -> u64 {
   require piece.end <= amount.size <= to.size
 
-  flip = complement(sign)
   var at = piece.start, carry = piece.carry
   while at + 8 <= piece.end {
-    carry = add_eight(edit to[at..at + 8], amount[at..at + 8], flip, carry)
+    carry = adder.add_eight(edit to[at..at + 8], amount[at..at + 8], carry)
     at += 8
   }
 
-  for i in at..piece.end { (to[i], carry) = add_word(to[i], amount[i], sign, carry) }
+  for i in at..piece.end { (to[i], carry) = adder.add_word(to[i], amount[i], carry) }
   carry
 }
 
-// A mask that makes a sum into a difference, since a - b is ~(~a + b).
-inline fn complement(sign: Sign) -> u64 {
-  if sign is :minus { u64.max_value() } else { 0 }
+// Masks that make a binary sum serve for either sign and radix. A difference a - b is ~(~a + b). A
+// decimal digit carries as a binary one does if it's first raised by `gap`, which is 2^16 - 10^4.
+// The digits that end up with their top bit set are then too high by that much.
+pub type Adder { flip: u64, raise: u64, gap: u64 }
+
+pub fn Adder.new(radix: Radix, sign: Sign) -> Adder {
+  gap: u64 = if radix is :decimal { 0xd8f0_d8f0_d8f0_d8f0 } else { 0 }
+  if sign is :plus {
+    Adder { flip: 0, raise: gap, gap }
+  } else {
+    Adder { flip: u64.max_value(), raise: 0, gap }
+  }
+}
+
+inline fn Adder.before(self, word: u64) -> u64 { (word +% @raise) ^ @flip }
+
+inline fn Adder.after(self, sum: u64) -> u64 {
+  word = sum ^ @flip
+  top_bits = word & 0x8000_8000_8000_8000
+  word -% (((top_bits <<% 1) -% (top_bits >> 15)) & @gap)
 }
 
 // Returns `word ± (amount + carry)`, and what that carries or borrows.
-pub inline fn add_word(word: u64, amount: u64, sign: Sign, carry: u64) -> (u64, u64) {
-  partial = (word ^ complement(sign)) +% amount
+pub inline fn Adder.add_word(self, word: u64, amount: u64, carry: u64) -> (u64, u64) {
+  partial = @before(word) +% amount
   sum = partial +% carry
-  (sum ^ complement(sign), u64((partial < amount) | (sum < partial)))
+  (@after(sum), u64((partial < amount) | (sum < partial)))
 }
 
-inline fn add_eight(edit to: [u64], amount: [u64], flip: u64, carry: u64) -> u64 {
+inline fn Adder.add_eight(self, edit to: [u64], amount: [u64], carry: u64) -> u64 {
   require to.size == 8, amount.size == 8
 
   var added = [u64(0); 8], sums = [u64(0); 8], starting: u8 = 0, passing: u8 = 0
   for k in 0..8 { added[k] = amount[k] }
-  for k in 0..8 { sums[k] = (to[k] ^ flip) +% added[k] }
+  for k in 0..8 { sums[k] = @before(to[k]) +% added[k] }
   for k in 0..8 {
     starting |= if sums[k] < added[k] { u8(1) << k } else { 0 }
   }
@@ -62,7 +81,7 @@ inline fn add_eight(edit to: [u64], amount: [u64], flip: u64, carry: u64) -> u64
   // There's a bit for each word that starts a carry, and for each that would pass one on. So one
   // small addition finds all the words that receive one.
   carries = (2 * u64(starting) +% carry +% u64(passing)) ^ u64(passing)
-  for k in 0..8 { sums[k] = (sums[k] +% ((carries >> k) & 1)) ^ flip }
+  for k in 0..8 { sums[k] = @after(sums[k] +% ((carries >> k) & 1)) }
   for k in 0..8 { to[k] = sums[k] }
   carries >> 8
 }

@@ -29,7 +29,7 @@ test "add, in pieces" (textures: (Texture, Texture), seed: u16, stride: Stride) 
   var to = samples.words(43, textures.0, seed)
   amount = samples.words(43, textures.1, Int(seed) + 1)
   sum = Nat.from_limbs(to).add(Nat.from_limbs(amount))
-  carry = in_pieces(to.size, stride, piece => add(edit to, amount, :plus, piece))
+  carry = in_pieces(to.size, stride, piece => add(edit to, amount, Adder(:binary, :plus), piece))
   expect Nat.from_limbs(to + [carry]) == sum
 }
 
@@ -37,7 +37,7 @@ test "subtract, in pieces" (textures: (Texture, Texture), seed: u16, stride: Str
   before = samples.words(43, textures.0, seed)
   amount = samples.words(43, textures.1, Int(seed) + 1)
   var to = copy before
-  borrow = in_pieces(to.size, stride, piece => add(edit to, amount, :minus, piece))
+  borrow = in_pieces(to.size, stride, piece => add(edit to, amount, Adder(:binary, :minus), piece))
   expect Nat.from_limbs(to).add(Nat.from_limbs(amount)) == Nat.from_limbs(before + [borrow])
 }
 

@@ -5,13 +5,14 @@ import ./convolution
 import ./division
 import ./line
 import ./piece { Piece }
-import ./memory { Arithmetic, Memory, TextOutput }
+import ./memory { Arithmetic, Memory }
 import ./multiplication
 import ./needs { Needs }
 import ./pass { Pass, Ripple }
 import ./printing
 import ./span { Bank }
 import ./stack { Stack }
+import ./text { TextOutput }
 
 // Only the top task can be partly done. `cursor` counts the operations of it that are, and `carry`
 // is what they carried out.
@@ -65,7 +66,7 @@ fn Machine.step(edit self, budget: Int) -> Int {
 
   match @stack.pop() {
     :run(pass) => return @continue_pass(pass, budget)
-    :ripple(ripple) => @resume(ripple.step(edit @memory))
+    :ripple(ripple) => @resume(ripple.step(edit @memory, @arithmetic.radix))
     :trim(bank) => @trim(bank)
     :multiply(to, a, b, free) => multiplication.plan(edit @stack, @arithmetic, to, a, b, free)
     :blocks(blocks) => convolution.plan_blocks(edit @stack, blocks)
@@ -74,11 +75,11 @@ fn Machine.step(edit self, budget: Int) -> Int {
       division.plan_normalized(edit @stack, edit @memory.banks.lists[0], layout)
     :guess(tops, matched) => division.plan_guess(edit @stack, @memory.banks.lists[0], tops, matched)
     :correct(layout) => division.plan_correction(edit @stack, @memory.banks.lists[0], layout)
-    :first_power(power, done) =>
-      printing.plan_first_power(edit @stack, edit @memory.banks.lists[0], power, done)
-    :squares(power, free) => printing.plan_squares(edit @stack, power, free)
-    :split(split) => printing.plan_split(edit @stack, @memory.banks.lists[0], split)
-    :write_out(chunks) => printing.plan_write_out(edit @stack, edit @memory, chunks)
+    :leaves(rest, at) => printing.plan_leaves(edit @stack, rest, at)
+    :level(level) => printing.plan_level(edit @stack, @arithmetic, level)
+    :merge(level, index, lowest) =>
+      printing.plan_merge(edit @stack, @arithmetic, level, index, lowest)
+    :write_out(number) => printing.plan_write_out(edit @stack, edit @memory, number)
   }
 
   1
@@ -87,7 +88,12 @@ fn Machine.step(edit self, budget: Int) -> Int {
 fn Machine.continue_pass(edit self, pass: Pass, budget: Int) -> Int {
   length = pass.length()
   count = min(budget, length - @cursor)
-  @carry = pass.run(edit @memory, Piece { start: @cursor, end: @cursor + count, carry: @carry })
+  @carry = pass.run(edit @memory, @arithmetic.radix, Piece {
+    start: @cursor,
+    end: @cursor + count,
+    carry: @carry,
+  })
+
   @cursor += count
   if @cursor < length {
     @stack.schedule([:run(pass)])

@@ -30,11 +30,11 @@ test "a machine can pause after any operation" {
 fn each_started() -> Machine {
   (a, b) = (samples.number(105, :noise), samples.number(55, :extremes))
   kind = each("multiply", "divide", "print")
-  arithmetic = if kind == "print" { multiplication.without_transforms } else { Arithmetic {} }
+  arithmetic = if kind == "print" { Arithmetic { radix: :decimal } } else { Arithmetic {} }
   var machine = Machine.new([a, b], arithmetic, match kind {
     "multiply" => multiplication.needs(Arithmetic {}, a.value, b.value)
     "divide" => division.needs(a.value, b.value)
-    else => printing.needs(a.value)
+    else => printing.needs(arithmetic, a.value)
   })
 
   match kind {

@@ -17,9 +17,6 @@ pub const schoolbook_time = 12
 const schoolbook_words = 8
 const schoolbook_pairs = 1000
 
-// Printing's estimate of its work doesn't allow for transforms.
-pub const without_transforms = Arithmetic { largest_cycle: 64 }
-
 pub fn start(edit stack: Stack, arithmetic: Arithmetic, a: Integer, b: Integer) {
   if a.is_zero() or b.is_zero() { return }
   first = Span { bank: :first_operand, size: word_count(a) }
@@ -43,13 +40,17 @@ pub fn collect(edit memory: Memory) -> Integer {
 type Method = schoolbook | transforms(cycle: Size) | lopsided(half: Size) | karatsuba(half: Size)
 
 fn method(arithmetic: Arithmetic, long: Size, short: Size) -> Method {
-  if short <= schoolbook_words or long <= schoolbook_pairs / short { return :schoolbook }
+  // Schoolbook multiplication is only for binary words.
+  is_binary = arithmetic.radix is :binary
+  if is_binary and (short <= schoolbook_words or long <= schoolbook_pairs / short) {
+    return :schoolbook
+  }
+
   longest = arithmetic.largest_cycle / 2 - 1
   if short <= longest {
-    if arithmetic == without_transforms { return :schoolbook }
     cycle = convolution.best_cycle(long, short, arithmetic.largest_cycle)
-    is_faster = convolution.time(long, short, cycle) < schoolbook_time * long * short
-    return if is_faster { :transforms(cycle) } else { :schoolbook }
+    is_slower = convolution.time(long, short, cycle) > schoolbook_time * long * short
+    return if is_binary and is_slower { :schoolbook } else { :transforms(cycle) }
   }
 
   // A part costs as much as one of `longest` words even if it's somewhat shorter, so the cut is
@@ -153,11 +154,7 @@ pub fn most_room(arithmetic: Arithmetic, size: Size) -> Cost {
   cycle = min(convolution.cycle_above(2 * size), arithmetic.largest_cycle)
   Cost {
     scratch_words: if 2 * size < cycle { 0 } else { 5 * size },
-    lines: if size <= schoolbook_words or cycle < 128 {
-      0
-    } else {
-      convolution.beside_working(cycle).end()
-    },
+    lines: if size <= schoolbook_words { 0 } else { convolution.beside_working(cycle).end() },
     stack_tasks: 10 + 5 * (2 * size / cycle).bit_width(),
   }
 }

@@ -1,12 +1,13 @@
 // Passes are the tasks that do a job's arithmetic. Each is a known number of word operations, which
 // can be done in pieces of any size.
 import ./digits
-import ./loops { Sign }
+import ./leaf
+import ./loops { Adder, Radix, Sign }
 import ./memory { Memory }
 import ./piece { Piece }
 import ./span { Span }
 import ./sweep { planes }
-import ./transform { Spectrum }
+import ./transform { Spectrum, workbench_lines }
 
 pub type Pass =
   | assign(to: Span, source: Span)
@@ -20,7 +21,8 @@ pub type Pass =
   | subtract_multiple(to: Span, a: Span, factor: u64)
   | divide_by_word(to: Span, dividend: Span, divisor: u64)
   | shift_right(number: Span, bits: Int)
-  | spell(chunks: Span, digits: Size)
+  | leaf(to: Span, source: Span)
+  | spell(number: Span, digits: Size)
 
 // A convolution's result is added to the lowest `kept` words of `to`, or subtracted from them. Any
 // words above those count as zeros, so they have to be within the cycle.
@@ -37,12 +39,13 @@ pub fn Pass.length(self) -> Size {
     :forward(x) => transform.forward_length(x.rows)
     :convolve(x, _) => transform.convolve_length(x.rows)
     :gather(x, target) => planes * min(target.to.size, x.cycle())
+    :leaf(_, source) => leaf.length(source.size)
     :spell(_, count) => count
   }
 }
 
 // Does one piece of the pass, and returns the carry for the next.
-pub fn Pass.run(self, edit memory: Memory, piece: Piece) -> u64 {
+pub fn Pass.run(self, edit memory: Memory, radix: Radix, piece: Piece) -> u64 {
   edit banks = memory.banks
   match self {
     :assign(to, source) => banks.lend(
@@ -53,18 +56,19 @@ pub fn Pass.run(self, edit memory: Memory, piece: Piece) -> u64 {
     )
     :add(to, sign, amount) => {
       return banks.lend(to, amount, span.empty, (target, from, _) => {
-        loops.add(edit target, from, sign, piece)
+        loops.add(edit target, from, Adder(radix, sign), piece)
       })
     }
     :schoolbook(to, a, b) =>
       return banks.lend(to, a, b, (target, x, y) => loops.multiply(edit target, x, y, piece))
-    :split(x, source) => digits.split(edit memory.lines[x.at..x.end()], banks.words(source), piece)
+    :split(x, source) =>
+      digits.split(edit memory.lines[x.at..x.end()], banks.words(source), radix, piece)
     :forward(x) => transform.forward(edit memory.lines, x, piece)
     :convolve(x, factor) => transform.convolve(edit memory.lines, x, factor, piece)
     :gather(x, target) => {
       edit to = banks.place(target.to)
       scale = digits.scale(x.rows, target.sign)
-      return digits.gather(edit to, target.kept, memory.lines[x.at..x.end()], scale, piece)
+      return digits.gather(edit to, target.kept, memory.lines[x.at..x.end()], scale, radix, piece)
     }
     :scale(to, by) => return loops.multiply_by_word(edit banks.lists[0], to, to, by, piece)
     :subtract_multiple(to, a, by) =>
@@ -72,7 +76,16 @@ pub fn Pass.run(self, edit memory: Memory, piece: Piece) -> u64 {
     :divide_by_word(to, dividend, by) =>
       loops.divide_by_word(edit banks.lists[0], to, dividend, by, piece)
     :shift_right(number, bits) => loops.shift_right(edit banks.lists[0], number, bits, piece)
-    :spell(chunks, _) => return memory.text.spell(banks.lists[0], chunks, piece)
+    :leaf(to, source) => {
+      edit lines = memory.lines[workbench_lines..]
+      return banks.lend(
+        to,
+        source,
+        span.empty,
+        (target, from, _) => leaf.convert(edit target, from, edit lines, piece),
+      )
+    }
+    :spell(number, _) => memory.text.spell(banks.words(number), piece)
   }
 
   0
@@ -105,9 +118,9 @@ pub fn Ripple.signed(number: Span, amount: u64) -> Ripple? {
 }
 
 // Changes the lowest word, and returns what's left to do.
-pub fn Ripple.step(self, edit memory: Memory) -> Ripple? {
+pub fn Ripple.step(self, edit memory: Memory, radix: Radix) -> Ripple? {
   edit word = memory.banks.place(@number)[0]
-  (sum, carry) = loops.add_word(word, @amount, @sign, 0)
+  (sum, carry) = Adder(radix, @sign).add_word(word, @amount, 0)
   word = sum
   Ripple.of(@number.above(1), @sign, carry)
 }

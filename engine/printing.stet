@@ -1,166 +1,245 @@
 // The steps of printing a number in decimal, and what they need.
 //
-// A *chunk* is 19 digits, the most that fit in a word. The number is given as many words as it can
-// have chunks, and is converted in place. Dividing it by a power of ten leaves the upper chunks'
-// value in the upper words and the others' in the lower, and so on until each word holds one chunk.
-//
-// The powers lie after the number. One of `n` words is 10^(19 n), and each is the square of the one
-// before it.
+// It takes no division. Each leaf of the number is converted to decimal by itself, which makes it a
+// *chunk*. Then pairs of chunks are merged, by decimal arithmetic, into `low + high * power`, where
+// the power is the power of two that lay between them. The chunks double in size at each level, and
+// the power is squared.
 import big { Integer }
-import ./division { Layout }
 import ./banks { word_count }
-import ./memory { Memory, chunk_digits }
-import ./multiplication { without_transforms }
+import ./convolution
+import ./leaf { decimal_size }
+import ./memory { Arithmetic, Memory }
+import ./multiplication
 import ./needs { Cost, Needs }
+import ./pass { Gather }
 import ./span { Span }
 import ./stack { Stack }
+import ./text { word_digits }
+import ./transform
 
-const chunk_base: u64 = 10_000_000_000_000_000_000
+// The powers for chunks of up to this many words are constants.
+const largest_known = 1024
 
-// Up to this many chunks, it's faster to divide them off one at a time.
-const leaf_chunks = 16
+// The power for chunks of `size` words starts at `size - leaf.decimal_words`.
+pub const known_powers: List<u64> = make_known_powers()
 
-// A word holds 1.013996 chunks, which is just under 1 + 1/71. Zero has a chunk too.
-fn chunk_count(words: Size) -> Size { max(words + words.ceil_div(71), 1) }
+fn make_known_powers() -> List<u64> {
+  var made = List<u64>(), size = leaf.decimal_words
+  while size <= largest_known {
+    found = leaf.digits_of_power(64 * binary_size(size), 10_000, 4 * size)
+    for i in 0..size {
+      made.push(
+        u64(found[4 * i])
+          | u64(found[4 * i + 1] << 16)
+          | u64(found[4 * i + 2] << 32)
+          | u64(found[4 * i + 3] << 48)
+      )
+    }
 
-// How many words at the bottom of a power are zeros, since 2^(19 n) divides 10^(19 n).
-fn low_zeros(power_size: Size) -> Size { power_size * chunk_digits / 64 }
+    size *= 2
+  }
 
-// The sizes of the first and last powers, chosen so that each split is close to the middle.
-type Powers { smallest: Size, largest: Size }
-
-fn Powers.new(chunks: Size) -> Powers {
-  var smallest = chunks.ceil_div(2), ratio = 1
-  while smallest > leaf_chunks { (smallest, ratio) = (smallest.ceil_div(2), 2 * ratio) }
-  Powers { smallest, largest: smallest * ratio }
+  made
 }
 
-fn Powers.words(self) -> Size { 2 * @largest - @smallest }
+// How many words of the number a chunk of `size` decimal words stands for.
+fn binary_size(size: Size) -> Size { size / leaf.decimal_words * leaf.words }
 
-// A part of the number that's still in binary, and a power that's at least half as long. That's
-// known to have at least `top_zeros` zero words on top.
-pub data Split { number: Span, power: Span, top_zeros: Size = 0, free: Size }
+// The chunks are side by side at the start of the scratch memory. Zero has a word too.
+fn all_chunks(words: Size) -> Span {
+  Span { size: max(words / leaf.words * leaf.decimal_words + decimal_size(words % leaf.words), 1) }
+}
 
-// The split of `part` by the next smaller power.
-fn Split.of_part(self, part: Span) -> Split {
-  half = @power.size / 2
-  Split { number: part, power: Span { at: @power.at - half, size: half }, free: @free }
+// A level at which `chunks` are each `size` words long, apart from the last.
+pub data Level { chunks: Span, size: Size }
+
+fn Level.count(self) -> Size { (@chunks.size + @size - 1) >> @size.trailing_zeros() }
+
+fn Level.next(self) -> Level { Level { ..self, size: 2 * @size } }
+
+// The powers that aren't constants come after the chunks, each with the room of a chunk.
+fn Level.power(self) -> Span {
+  size = decimal_size(binary_size(@size))
+  if @size <= largest_known {
+    return Span { bank: :powers, at: @size - leaf.decimal_words, size }
+  }
+
+  Span { at: @chunks.end() + @size - 2 * largest_known, size }
+}
+
+// Where the scratch memory after this level's power begins.
+fn Level.free(self) -> Size { @chunks.end() + 2 * max(@size - largest_known, 0) }
+
+fn Level.fits_transform(self, arithmetic: Arithmetic) -> Bool {
+  2 * @size <= arithmetic.largest_cycle
+}
+
+// When only a few chunks are left, it's faster to finish by Horner's rule, with this level's power.
+// That takes in a chunk by merging it with the one above, then that with the next, and so on up.
+fn Level.is_last(self, arithmetic: Arithmetic) -> Bool {
+  most = if @next().fits_transform(arithmetic) {
+    3
+  } else if @fits_transform(arithmetic) {
+    12
+  } else {
+    2
+  }
+
+  @count() <= most
 }
 
 pub fn start(edit stack: Stack, integer: Integer) {
-  number = Span { at: 0, size: chunk_count(word_count(integer)) }
-  sizes = Powers.new(number.size)
-  powers = number.next(sizes.words())
-  stack.schedule([
-    :run(:assign(number, Span { bank: :first_operand, size: word_count(integer) })),
-    :first_power(powers.low(sizes.smallest), 0),
-    :squares(powers.low(sizes.smallest), powers.end()),
-    :split(Split { number, power: powers.high(sizes.largest), free: powers.end() }),
-    :write_out(number),
-  ])
+  words = word_count(integer)
+  stack.schedule([:write_out(all_chunks(words))])
+  if words > leaf.words {
+    stack.schedule([:level(Level { chunks: all_chunks(words), size: leaf.decimal_words })])
+  }
+
+  if words > 0 {
+    plan_leaves(edit stack, Span { bank: :first_operand, size: words }, 0)
+  }
 }
 
 pub fn collect(edit memory: Memory) -> Text { memory.text.take_text() }
 
-// Builds the smallest power a chunk at a time. Its lowest `done` words hold 10^(19 done) so far.
-pub fn plan_first_power(edit stack: Stack, edit scratch: [u64], power: Span, done: Size) {
-  if done == power.size { return }
-  scratch[power.at + done] = if done == 0 { 1 } else { 0 }
-  stack.schedule([:run(:scale(power.low(done + 1), chunk_base)), :first_power(power, done + 1)])
+// Schedules converting the lowest leaf of `rest` to the chunk at index `at`, and then the others.
+pub fn plan_leaves(edit stack: Stack, rest: Span, at: Size) {
+  source = rest.low(min(rest.size, leaf.words))
+  if source.size < rest.size {
+    stack.schedule([:leaves(rest.above(leaf.words), at + leaf.decimal_words)])
+  }
+
+  stack.schedule([:run(:leaf(Span { at, size: decimal_size(source.size) }, source))])
 }
 
-// Squares `power`, and then its square, until the powers reach `free`.
-pub fn plan_squares(edit stack: Stack, power: Span, free: Size) {
-  if power.end() == free { return }
-  (square, zeros) = (power.next(2 * power.size), low_zeros(power.size))
-  stack.schedule([
-    :run(:assign(square.low(2 * zeros), span.empty)),
-    :multiply(square.above(2 * zeros), power.above(zeros), power.above(zeros), free),
-    :squares(square, free),
-  ])
-}
-
-// Schedules turning a part of the number into chunks.
-pub fn plan_split(edit stack: Stack, scratch: [u64], split: Split) {
-  Split { number, power, top_zeros, .. } = split
-  if number.size == 1 { return }
-  if number.size <= leaf_chunks {
-    rest = number.above(1)
-    stack.schedule([
-      :run(:divide_by_word(rest, number, chunk_base)),
-      :split(Split { ..split, number: rest }),
-    ])
-  } else if number.size <= power.size {
-    stack.schedule([:split(split.of_part(number))])
-  } else if scratch[power.end() - 1 - top_zeros] == 0 {
-    stack.schedule([:split(Split { ..split, top_zeros: top_zeros + 1 })])
+// Schedules working out a level's power, its merges, and then the next level.
+pub fn plan_level(edit stack: Stack, arithmetic: Arithmetic, level: Level) {
+  if level.is_last(arithmetic) {
+    stack.schedule([:merge(level, level.count() - 2, level.count() - 2)])
   } else {
-    plan_halves(edit stack, split)
+    stack.schedule([:merge(level, 0, 0), :level(level.next())])
+  }
+
+  power = level.power()
+  if level.fits_transform(arithmetic) {
+    convolution.schedule_factor(edit stack, convolution.beside_working(2 * level.size), power)
+  }
+
+  if level.size > largest_known {
+    root = Level { ..level, size: level.size / 2 }.power()
+    stack.schedule([:multiply(Span { ..power, size: 2 * root.size }, root, root, level.free())])
   }
 }
 
-// The power's low zeros are left out of the division. The number's words beside them are already
-// those of the remainder.
-fn plan_halves(edit stack: Stack, split: Split) {
-  Split { number, power, top_zeros, free } = split
-  zeros = low_zeros(power.size)
-  layout = Layout.new(free, number.size - zeros + 1, power.size - zeros - top_zeros)
-  (low, high) = (number.low(power.size), number.above(power.size))
-  stack.schedule([
-    :run(:assign(layout.dividend(), number.above(zeros))),
-    :run(:assign(layout.divisor, power.above(zeros))),
-    :divide(layout),
-    :run(:assign(low.above(zeros), layout.remainder())),
-    :run(:assign(high, layout.quotient)),
-    :split(split.of_part(low)),
-    :split(split.of_part(high)),
-  ])
+// Schedules merging chunk `index` with the one above it, and then the level's other merges. At the
+// last level, `lowest` is the chunk that's being taken in.
+pub fn plan_merge(
+  edit stack: Stack,
+  arithmetic: Arithmetic,
+  level: Level,
+  index: Size,
+  lowest: Size,
+) {
+  if not level.is_last(arithmetic) {
+    if index + 3 < level.count() { stack.schedule([:merge(level, index + 2, 0)]) }
+  } else if index + 2 < level.count() {
+    stack.schedule([:merge(level, index + 1, lowest)])
+  } else if lowest > 0 {
+    stack.schedule([:merge(level, lowest - 1, lowest - 1)])
+  }
+
+  rest = level.chunks.above(index * level.size)
+  pair = rest.low(min(rest.size, 2 * level.size))
+  high = pair.above(level.size)
+  if level.fits_transform(arithmetic) {
+    x = convolution.working(2 * level.size)
+    stack.schedule([
+      :run(:split(x, high)),
+      :run(:convolve(x, convolution.beside_working(2 * level.size))),
+      :run(:gather(x, Gather { to: pair, kept: level.size, sign: :plus })),
+    ])
+  } else {
+    // A chunk is less than the power, so it's no longer.
+    power = level.power()
+    factor = high.low(min(high.size, power.size))
+    product = Span { at: level.free(), size: factor.size + power.size }
+    stack.schedule([
+      :multiply(product, factor, power, product.end()),
+      :run(:assign(high, span.empty)),
+      :run(:add(pair, :plus, product)),
+    ])
+  }
 }
 
-// Skips the leading chunks that are zero, one at a time, and then schedules the others' digits.
-pub fn plan_write_out(edit stack: Stack, edit memory: Memory, chunks: Span) {
-  top = memory.banks.lists[0][chunks.end() - 1]
-  if top == 0 and chunks.size > 1 {
-    stack.schedule([:write_out(chunks.low(chunks.size - 1))])
+// Skips the leading words that are zero, one at a time, and then schedules the others' digits.
+pub fn plan_write_out(edit stack: Stack, edit memory: Memory, number: Span) {
+  top = memory.banks.words(number)[number.size - 1]
+  if top == 0 and number.size > 1 {
+    stack.schedule([:write_out(number.low(number.size - 1))])
     return
   }
 
-  digits = (chunks.size - 1) * chunk_digits + (if top == 0 { 1 } else { top.ilog10() + 1 })
+  digits = (number.size - 1) * word_digits + text.digit_count(top)
   memory.text.begin(memory.banks.operands[0].negative, digits)
-  stack.schedule([:run(:spell(chunks, digits))])
+  stack.schedule([:run(:spell(number, digits))])
 }
 
-pub fn needs(integer: Integer) -> Needs {
-  chunks = chunk_count(word_count(integer))
-  powers = Powers.new(chunks)
-
-  // Squaring needs less scratch and stack than dividing by the square does.
-  dividing_words =
-    2 * (chunks + 1) + division.scratch_words(without_transforms, chunks, powers.largest)
-
-  // Behind a division wait the rest of its split, the upper half of each earlier one, and the
-  // digits.
-  waiting_tasks = 4 + u64(chunks).bit_width() + 1
-  Needs {
-    cost: Cost {
-      scratch_words: chunks + powers.words() + dividing_words,
-      stack_tasks: waiting_tasks + division.stack_tasks(without_transforms, chunks, powers.largest),
-      work: estimated_work(chunks),
-    },
-    text_bytes: 1 + chunks * chunk_digits,
+pub fn needs(arithmetic: Arithmetic, integer: Integer) -> Needs {
+  words = word_count(integer)
+  (chunks, size) = (all_chunks(words), max(decimal_size(words), 1))
+  var cost = Cost {
+    scratch_words: chunks.size,
+    lines: transform.workbench_lines + leaf.lines_for(min(words, leaf.words)),
+    stack_tasks: 2,
+    work: leaf.length(words % leaf.words) + word_digits * size,
   }
+
+  if words >= leaf.words { cost.work += words / leaf.words * leaf.length(leaf.words) }
+  if words > leaf.words {
+    var level = Level { chunks, size: leaf.decimal_words }
+    cost = cost.and_then(level_cost(arithmetic, level))
+    while not level.is_last(arithmetic) {
+      level = level.next()
+      cost = cost.and_then(level_cost(arithmetic, level))
+    }
+  }
+
+  Needs { cost, text_bytes: 1 + word_digits * size }
 }
 
-// About how many operations it takes to build the powers, split by them, and write the digits.
-fn estimated_work(chunks: Size) -> Int {
-  var size = chunks, splits = 1, work = 0
-  while size > leaf_chunks {
-    size = size.ceil_div(2)
-    divisor_size = size - low_zeros(size)
-    work += multiplication.cost(without_transforms, divisor_size / 2, divisor_size / 2, true).work
-    work += splits * (division.estimated_work(without_transforms, size, divisor_size) + 4 * size)
-    splits *= 2
+fn level_cost(arithmetic: Arithmetic, level: Level) -> Cost {
+  count = level.count()
+  var cost = if level.fits_transform(arithmetic) {
+    cycle = 2 * level.size
+    merges = if level.is_last(arithmetic) { count * (count - 1) / 2 } else { count / 2 }
+    Cost {
+      lines: convolution.beside_working(cycle).end(),
+      stack_tasks: 3,
+      work: convolution.factor_work(cycle) + merges * convolution.block_work(cycle),
+    }
+  } else {
+    last_high = min(level.chunks.size - (count / 2 * 2 - 1) * level.size, level.size)
+    last = long_merge_cost(arithmetic, level, last_high)
+    if count < 4 {
+      last
+    } else {
+      long_merge_cost(arithmetic, level, level.size).times(count / 2 - 1).and_then(last)
+    }
   }
 
-  work + chunks * (size / 2 + 2 + chunk_digits)
+  if level.size > largest_known {
+    root = decimal_size(binary_size(level.size / 2))
+    squaring = multiplication.cost(arithmetic, root, root, true)
+    cost = cost.and_then(squaring.within(Cost { stack_tasks: 2 }))
+  }
+
+  // The other merges, the next level and the writing wait behind all of that.
+  cost.within(Cost { scratch_words: level.free(), stack_tasks: 3 })
+}
+
+fn long_merge_cost(arithmetic: Arithmetic, level: Level, high_size: Size) -> Cost {
+  power_size = level.power().size
+  factor_size = min(high_size, power_size)
+  holding = Cost { scratch_words: factor_size + power_size, stack_tasks: 2, work: 3 * factor_size }
+  multiplication.cost(arithmetic, factor_size, power_size, false).within(holding)
 }

@@ -2,7 +2,7 @@
 import ./convolution { Blocks }
 import ./division { Layout }
 import ./pass { Pass, Ripple }
-import ./printing { Split }
+import ./printing { Level }
 import ./span { Bank, Span }
 
 // A task either runs a pass, or is a plan, which replaces itself with smaller tasks. `free` is
@@ -17,10 +17,10 @@ pub type Task =
   | divide_normalized(Layout)
   | guess(tops: Layout, matched: Size)
   | correct(Layout)
-  | first_power(power: Span, done: Size)
-  | squares(power: Span, free: Size)
-  | split(Split)
-  | write_out(chunks: Span)
+  | leaves(rest: Span, at: Size)
+  | level(Level)
+  | merge(level: Level, index: Size, lowest: Size)
+  | write_out(number: Span)
 
 // Its room is fixed when it's made. The next task is the last of `tasks[..size]`.
 pub type Stack { tasks: List<Task>, size: Size } where size <= tasks.size

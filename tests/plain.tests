@@ -2,6 +2,21 @@
 import big { Integer, Nat }
 import u128 { U128 }
 
+pub fn to_decimal(number: Integer) -> Text {
+  var words = copy number.magnitude.limbs, text = ""
+  while not words.is_empty() {
+    var remainder: u64 = 0
+    for i in reverse 0..words.size {
+      (words[i], remainder) = remainder.div_wide(words[i], u64(10).pow(19))
+    }
+
+    if words.last() == 0 { words.pop() }
+    text = remainder.zero_pad(if words.is_empty() { 1 } else { 19 }) + text
+  }
+
+  if number.negative { "-{text}" } else if text.is_empty() { "0" } else { text }
+}
+
 pub fn multiply(a: Integer, b: Integer) -> Integer {
   (x, y) = (a.magnitude.limbs, b.magnitude.limbs)
   var words = List.filled(x.size + y.size, u64(0))
