@@ -77,7 +77,7 @@ pub fn multiply(a: Operand, b: Operand, allowance: Int) -> Job<Integer> fails Ov
 
 // The bytes that `divide` needs, which is the least allowance that it accepts.
 pub fn memory_to_divide(dividend: Operand, divisor: Operand) -> Int {
-  division.needs(dividend.value, divisor.value).bytes()
+  division.needs(binary, dividend.value, divisor.value).bytes()
 }
 
 // Starts a job that works out a quotient and a remainder in at most `allowance` bytes. As with `/`
@@ -88,9 +88,9 @@ pub fn divide(dividend: Operand, divisor: Operand, allowance: Int) -> Job<Divisi
   claim fails == (divisor.is_zero() or memory_to_divide(dividend, divisor) > allowance)
 
   if divisor.is_zero() { fail DivisionByZero {} }
-  needs = division.needs(dividend.value, divisor.value)
+  needs = division.needs(binary, dividend.value, divisor.value)
   var machine = reserve([dividend, divisor], binary, needs, allowance)
-  division.start(edit machine.stack, dividend.value, divisor.value)
+  division.start(edit machine.stack, binary, machine.memory.banks)
   Job.new(machine, needs, division.collect)
 }
 

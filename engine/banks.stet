@@ -25,8 +25,17 @@ pub fn Banks.place(self, number: Span) -> edit [u64] {
   @lists[Int(number.bank)][number.at..number.end()]
 }
 
-// Lets `work` edit `to` while it reads `a` and `b`, which mustn't overlap it.
+// Lets `work` edit `to` while it reads `source`, which mustn't overlap it.
 pub inline fn Banks.lend<R: Owned>(
+  edit self,
+  to: Span,
+  source: Span,
+  work: fn(edit [u64], [u64]) -> R,
+) -> R {
+  @lend_with_two(to, source, span.empty, (target, words, _) => work(edit target, words))
+}
+
+pub inline fn Banks.lend_with_two<R: Owned>(
   edit self,
   to: Span,
   a: Span,

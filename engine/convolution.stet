@@ -94,10 +94,14 @@ fn work(long: Size, short: Size, cycle: Size) -> Int {
 // About how many of a transform's operations take as long as starting a block does.
 const block_overhead = 2000
 
-// How long a product takes, as a number of a transform's operations.
-pub fn time(long: Size, short: Size, cycle: Size) -> Int {
-  blocks = long.ceil_div(block_size(cycle, short))
+// How long it takes to transform a factor and multiply some blocks by it, as a number of a
+// transform's operations.
+pub fn time(cycle: Size, blocks: Size) -> Int {
   factor_work(cycle) + block_overhead / 2 + blocks * (block_work(cycle) + block_overhead)
+}
+
+pub fn product_time(long: Size, short: Size, cycle: Size) -> Int {
+  time(cycle, long.ceil_div(block_size(cycle, short)))
 }
 
 // The smallest cycle that has more than `words` words.
@@ -105,12 +109,12 @@ pub fn cycle_above(words: Size) -> Size { max(1 << words.bit_width(), transform.
 
 // The cycle that's fastest for a product. `short` has to be under half of `largest`.
 pub fn best_cycle(long: Size, short: Size, largest: Size) -> Size {
-  var best = cycle_above(short + short / 2), best_time = time(long, short, best)
+  var best = cycle_above(short + short / 2), best_time = product_time(long, short, best)
 
   // A cycle that's over 16 times the shorter factor never pays.
   for bits in best.bit_width()..min(cycle_above(min(long + short, 8 * short)), largest)
       .bit_width() {
-    next_time = time(long, short, 1 << bits)
+    next_time = product_time(long, short, 1 << bits)
     if next_time < best_time { (best, best_time) = (1 << bits, next_time) }
   }
 

@@ -1,233 +1,282 @@
 // The steps of a division, and what they need.
+//
+// The quotient is found a block at a time, from the top. The remainder so far moves up in its bank,
+// and the dividend's next words are brought down beside it. Short numbers then take long division.
+// Otherwise the block is estimated by multiplying by the divisor's reciprocal, as in Barrett's
+// method, which makes it right or one too low.
 import big { Division, Integer }
-import u128 { U128 }
-import ./banks { word_count }
+import ./banks { Banks, word_count }
+import ./convolution { Blocks }
+import ./long_division { Layout }
 import ./memory { Arithmetic, Memory }
 import ./multiplication
 import ./needs { Cost, Needs }
 import ./pass { Ripple }
+import ./reciprocal
+import ./reduction { Reduction }
 import ./span { Span }
 import ./stack { Stack }
+import ./transform { Spectrum }
 
-// If the quotient or the divisor has fewer words than this, long division is faster than recursion.
-const recursion_words = 48
-
-// Where a division's numbers are. The dividend is as long as the other two together, and its top
-// words are less than the divisor, so the quotient fits. It's turned into the remainder in place.
-pub data Layout { quotient: Span, divisor: Span, dividend_at: Size, free: Size }
-
-pub fn Layout.dividend(self) -> Span {
-  Span { at: @dividend_at, size: @quotient.size + @divisor.size }
+// A division takes `block` words of the quotient at a time. The spectra hold the transforms of the
+// reciprocal and the divisor, if every block multiplies by those.
+pub data Method {
+  block: Size,
+  is_long: Bool = false,
+  reciprocal: Spectrum? = none,
+  divisor: Spectrum? = none,
 }
 
-pub fn Layout.remainder(self) -> Span { @dividend().low(@divisor.size) }
+// Long division takes this many words at a time, unless the divisor is longer.
+const long_block = 256
 
-// The remainder with one more word, which isn't zero while the remainder is negative.
-fn Layout.signed_remainder(self) -> Span { @dividend().low(@divisor.size + 1) }
+// Long division is always faster with this few words in the quotient or the divisor, or pairs of
+// them.
+const long_words = 6
+const long_pairs = 1500
 
-// Puts a division's numbers side by side, from index `at` on. They take `2 * dividend_size` words.
-pub fn Layout.new(at: Size, dividend_size: Size, divisor_size: Size) -> Layout {
-  divisor = Span { at: at + dividend_size, size: divisor_size }
-  quotient = divisor.next(dividend_size - divisor_size)
-  Layout { quotient, divisor, dividend_at: at, free: quotient.end() }
+// Once the quotient and the divisor each take this many of the largest transforms, it's faster to
+// have a few long blocks, whose products are split by Karatsuba's method.
+const karatsuba_blocks = 24
+
+// A block's reciprocal has two more words, and so does the top of the dividend that it multiplies.
+fn reciprocal_size(block: Size) -> Size { block + 2 }
+
+fn longest_block(cycle: Size) -> Size { cycle / 2 - 3 }
+
+// The size of equal blocks, of at most `longest` words, that make up the quotient.
+fn even_block(quotient: Size, longest: Size) -> Size {
+  quotient.ceil_div(quotient.ceil_div(longest))
 }
 
-// The division that finds all but the lowest `count` words of the quotient.
-fn Layout.above(self, count: Size) -> Layout {
-  Layout { ..self, quotient: @quotient.above(count), dividend_at: @dividend_at + count }
+fn Method.new(arithmetic: Arithmetic, quotient: Size, divisor: Size) -> Method {
+  var best = Method { block: min(quotient, max(divisor, long_block)), is_long: true }
+  shorter = min(quotient, divisor)
+  if shorter <= long_words or max(quotient, divisor) <= long_pairs / shorter { return best }
+  if shorter > karatsuba_blocks * longest_block(arithmetic.largest_cycle) {
+    return Method { block: even_block(quotient, shorter.ceil_div(4)) }
+  }
+
+  // The best block is from about a quarter of the quotient to twice the divisor.
+  largest = min(
+    convolution.cycle_above(2 * reciprocal_size(min(quotient, divisor + divisor / 2))),
+    arithmetic.largest_cycle,
+  )
+  var best_time = long_division.time(quotient, divisor)
+  for halvings in 0..3 {
+    cycle = largest >> halvings
+    if cycle < transform.smallest_cycle { break }
+    block = even_block(quotient, longest_block(cycle))
+    (method, time) = Method.by_reciprocal(arithmetic, quotient, divisor, block)
+    if time < best_time { (best, best_time) = (method, time) }
+  }
+
+  best
 }
 
-// The division that finds the lowest `count` words of the quotient, once the others are found.
-fn Layout.low(self, count: Size) -> Layout { Layout { ..self, quotient: @quotient.low(count) } }
+// Returns the method with this block, and how long it takes.
+fn Method.by_reciprocal(
+  arithmetic: Arithmetic,
+  quotient: Size,
+  divisor: Size,
+  block: Size,
+) -> (Method, Int) {
+  (count, size) = (quotient.ceil_div(block), reciprocal_size(block))
+  var method = Method { block }, time = reciprocal.time(divisor, size)
+  cycle = convolution.cycle_above(2 * size)
+  wrap_cycle = reduction.wrap_cycle(arithmetic, divisor, block, count)
 
-// The dividend gets a spare word on top, for `plan` to shift into.
-fn job_layout(dividend: Integer, divisor: Integer) -> Layout {
-  Layout.new(0, max(word_count(dividend), word_count(divisor)) + 1, word_count(divisor))
+  // The transforms that are kept come after the lines that a block works in.
+  var free_line = convolution.working(cycle).end()
+  if wrap_cycle is some(wrap) {
+    kept = Spectrum.new(convolution.working(max(cycle, wrap)).end(), wrap)
+    (method.divisor, free_line) = (kept, kept.end())
+    time += convolution.time(wrap, count)
+  } else {
+    free_line = max(free_line, reduction.cost(arithmetic, divisor, block).lines)
+    time += count * multiplication.time(arithmetic, divisor, block)
+  }
+
+  schoolbook_time = count * size * size * multiplication.schoolbook_time
+  if convolution.time(cycle, count) < schoolbook_time {
+    method.reciprocal = Spectrum.new(free_line, cycle)
+  }
+
+  (method, time + min(convolution.time(cycle, count), schoolbook_time))
 }
 
-pub fn start(edit stack: Stack, dividend: Integer, divisor: Integer) {
-  layout = job_layout(dividend, divisor)
-  stack.schedule([
-    :run(:assign(layout.dividend(), Span { bank: :first_operand, size: word_count(dividend) })),
-    :run(:assign(layout.divisor, Span { bank: :second_operand, size: word_count(divisor) })),
-    :divide(layout),
-    :run(:assign(Span { bank: :first_answer, size: layout.quotient.size }, layout.quotient)),
-    :run(:assign(Span { bank: :second_answer, size: layout.divisor.size }, layout.remainder())),
-    :trim(:second_answer),
-  ])
+fn operands(banks: Banks) -> (Span, Span) {
+  (
+    Span { bank: :first_operand, size: word_count(banks.operands[0].value) },
+    Span { bank: :second_operand, size: word_count(banks.operands[1].value) },
+  )
+}
+
+pub fn start(edit stack: Stack, arithmetic: Arithmetic, banks: Banks) {
+  (dividend, divisor) = operands(banks)
+  remainder = Span { bank: :second_answer, size: min(dividend.size, divisor.size) }
+  if dividend.size < divisor.size {
+    stack.schedule([:run(:assign(remainder, dividend))])
+    return
+  }
+
+  quotient = Span { bank: :first_answer, size: dividend.size - divisor.size + 1 }
+  stack.schedule([:trim(remainder)])
+  if divisor.size == 1 {
+    stack.schedule([:run(:divide_by_word(quotient, dividend, banks.words(divisor)[0]))])
+    return
+  }
+
+  method = Method(arithmetic, quotient.size, divisor.size)
+  stack.schedule([:divide(method, quotient.size)])
+  if method.is_long { return }
+  inverse = Span { size: reciprocal_size(method.block) }
+  if method.divisor is some(kept) { convolution.schedule_factor(edit stack, kept, divisor) }
+  if method.reciprocal is some(kept) { convolution.schedule_factor(edit stack, kept, inverse) }
+  stack.schedule([:reciprocal(divisor, inverse)])
 }
 
 pub fn collect(edit memory: Memory) -> Division {
-  is_negative = memory.banks.operands[0].negative
+  edit banks = memory.banks
+  is_negative = banks.operands[0].negative
   Division {
-    quotient: memory.banks.take_integer(
-      :first_answer,
-      is_negative != memory.banks.operands[1].negative,
-    ),
-    remainder: memory.banks.take_integer(:second_answer, is_negative),
+    quotient: banks.take_integer(:first_answer, is_negative != banks.operands[1].negative),
+    remainder: banks.take_integer(:second_answer, is_negative),
   }
 }
 
-// Schedules a division whose dividend has a zero word on top, and whose divisor doesn't. Both are
-// shifted until the divisor's top bit is set, since a guess at a quotient from the top words alone
-// is then at most 2 too high. The divisor is left shifted.
-pub fn plan(edit stack: Stack, scratch: [u64], layout: Layout) {
-  bits = scratch[layout.divisor.end() - 1].leading_zeros()
-  stack.schedule([
-    :run(:scale(layout.dividend(), u64(1) << bits)),
-    :run(:scale(layout.divisor, u64(1) << bits)),
-    :divide_normalized(layout),
-    :run(:shift_right(layout.remainder(), bits)),
-  ])
-}
+// Schedules the highest block of the quotient's lowest `left` words, and then the others.
+pub fn plan_block(edit stack: Stack, banks: Banks, method: Method, left: Size) {
+  (dividend, divisor) = operands(banks)
+  size = if left <= method.block { left } else { (left - 1) % method.block + 1 }
+  rest = left - size
+  if rest > 0 { stack.schedule([:divide(method, rest)]) }
 
-// Schedules a division whose divisor has its top bit set.
-pub fn plan_normalized(edit stack: Stack, edit scratch: [u64], layout: Layout) {
-  Layout { quotient, divisor, .. } = layout
-  if divisor.size == 1 {
-    stack.schedule([:run(:divide_by_word(quotient, layout.dividend(), scratch[divisor.at]))])
-  } else if not is_recursive(quotient.size, divisor.size) {
-    plan_one_word(edit stack, edit scratch, layout)
-  } else if quotient.size >= divisor.size {
-    half = quotient.size / 2
-    stack.schedule([:divide_normalized(layout.above(half)), :divide_normalized(layout.low(half))])
+  window = Span { bank: :second_answer, size: size + divisor.size }
+  layout = Layout {
+    quotient: Span { bank: :first_answer, at: rest, size },
+    divisor,
+    dividend: window,
+  }
+
+  if method.is_long {
+    stack.schedule([:rows(layout)])
   } else {
-    plan_many_words(edit stack, layout)
-  }
-}
-
-fn is_recursive(quotient_size: Size, divisor_size: Size) -> Bool {
-  min(quotient_size, divisor_size) >= recursion_words
-}
-
-// One row of long division, which finds the quotient's top word.
-fn plan_one_word(edit stack: Stack, edit scratch: [u64], layout: Layout) {
-  rest = layout.quotient.size - 1
-  if rest > 0 { stack.schedule([:divide_normalized(layout.low(rest))]) }
-
-  row = layout.above(rest)
-  guess = guess_word(scratch, row)
-  scratch[row.quotient.at] = guess
-  stack.schedule([:run(:subtract_multiple(row.dividend(), row.divisor, guess)), :correct(row)])
-}
-
-// Guesses a quotient of one word, as in Knuth's Algorithm D. It's never too low, and seldom too
-// high.
-fn guess_word(scratch: [u64], row: Layout) -> u64 {
-  (top, divisor_top) = (row.dividend().end() - 1, row.divisor.end() - 1)
-  if scratch[top] == scratch[divisor_top] { return u64.max_value() }
-
-  (guess, rest) = scratch[top].div_wide(scratch[top - 1], scratch[divisor_top])
-  left_over = U128 { high: rest, low: scratch[top - 2] }
-  owed = u128.mul_wide(guess, scratch[divisor_top - 1])
-  if not left_over.less(owed) { return guess }
-
-  two_words = U128 { high: scratch[divisor_top], low: scratch[divisor_top - 1] }
-  if two_words.less(owed.wrapping_sub(left_over)) { guess - 2 } else { guess - 1 }
-}
-
-// Burnikel and Ziegler's step, for a quotient that's shorter than the divisor. It guesses the whole
-// quotient from as many of the divisor's top words, and accounts for the others by one product. So
-// most of a division's work is done by Karatsuba's method.
-fn plan_many_words(edit stack: Stack, layout: Layout) {
-  Layout { quotient, divisor, .. } = layout
-  ignored = divisor.size - quotient.size
-  tops = Layout {
-    ..layout,
-    divisor: divisor.above(ignored),
-    dividend_at: layout.dividend_at + ignored,
+    schedule_barrett(edit stack, method, layout)
   }
 
-  product = Span { at: layout.free, size: divisor.size }
-  stack.schedule([
-    :guess(tops, 0),
-    :multiply(product, quotient, divisor.low(ignored), product.end()),
-    :run(:add(layout.signed_remainder(), :minus, product)),
-    :correct(layout),
-  ])
-}
-
-// Schedules the division of the top words. With the low words left out, the dividend's upper half
-// may equal the divisor, so this first compares them a word at a time. `matched` words are equal so
-// far.
-pub fn plan_guess(edit stack: Stack, scratch: [u64], tops: Layout, matched: Size) {
-  Layout { quotient, divisor, .. } = tops
-  dividend = tops.dividend()
-  if matched == divisor.size {
-    // The quotient wouldn't fit, so the guess is the largest that does. That leaves a remainder of
-    // the dividend's lower half plus the divisor.
+  // The first block has a zero word on top, so its top words are less than the divisor.
+  if left + divisor.size > dividend.size {
+    stack.schedule([:run(:assign(window, dividend.above(rest)))])
+  } else {
     stack.schedule([
-      :run(:assign(quotient, span.empty)),
-      :ripple(Ripple { number: quotient, sign: :minus, amount: 1 }),
-      :run(:assign(dividend.above(divisor.size), span.empty)),
-      :run(:add(dividend, :plus, divisor)),
+      :run(:move_up(window, size)),
+      :run(:assign(window.low(size), dividend.above(rest))),
     ])
-  } else if scratch[dividend.end() - 1 - matched] == scratch[divisor.end() - 1 - matched] {
-    stack.schedule([:guess(tops, matched + 1)])
-  } else {
-    stack.schedule([:divide_normalized(tops)])
   }
 }
 
-// A guess that was too high leaves a negative remainder. This lowers it by one until it doesn't.
-pub fn plan_correction(edit stack: Stack, scratch: [u64], layout: Layout) {
-  signed_remainder = layout.signed_remainder()
-  if scratch[signed_remainder.end() - 1] == 0 { return }
+fn schedule_barrett(edit stack: Stack, method: Method, layout: Layout) {
+  Layout { quotient, divisor, dividend } = layout
+  inverse = Span { size: reciprocal_size(method.block) }
+  top = dividend.high(quotient.size + 2)
+  product = inverse.next(top.size + inverse.size)
+  step = Reduction { number: dividend, divisor, multiple: quotient }
   stack.schedule([
-    :ripple(Ripple { number: layout.quotient, sign: :minus, amount: 1 }),
-    :run(:add(signed_remainder, :plus, layout.divisor)),
-    :correct(layout),
-  ])
-}
-
-pub fn needs(dividend: Integer, divisor: Integer) -> Needs {
-  arithmetic = Arithmetic {}
-  layout = job_layout(dividend, divisor)
-  (quotient_size, divisor_size) = (layout.quotient.size, layout.divisor.size)
-  Needs {
-    cost: Cost {
-      scratch_words: layout.free + scratch_words(arithmetic, quotient_size, divisor_size),
-      lines: multiplication.most_room(arithmetic, divisor_size).lines,
-      stack_tasks: 3 + stack_tasks(arithmetic, quotient_size, divisor_size),
-      work: layout.free + divisor_size + estimated_work(arithmetic, quotient_size, divisor_size),
-    },
-    answer_words: [quotient_size, divisor_size],
-  }
-}
-
-// The most scratch that `plan` uses from `free` on, for numbers of up to these sizes. Only one
-// product is held at a time.
-pub fn scratch_words(arithmetic: Arithmetic, quotient_size: Size, divisor_size: Size) -> Int {
-  if not is_recursive(quotient_size, divisor_size) { return 0 }
-  divisor_size + multiplication.most_room(arithmetic, divisor_size).scratch_words
-}
-
-// The most tasks that `plan` has on the stack, for numbers of up to these sizes. Its last shift
-// waits throughout, and each halving of the quotient leaves four more waiting. Above those is a
-// product, or a row of long division, which has up to four tasks.
-pub fn stack_tasks(arithmetic: Arithmetic, quotient_size: Size, divisor_size: Size) -> Int {
-  var waiting = 1, rest = quotient_size
-  while is_recursive(rest, divisor_size) {
-    rest = rest.ceil_div(2)
-    waiting += 4
-  }
-
-  waiting + max(multiplication.most_room(arithmetic, divisor_size).stack_tasks, 4)
-}
-
-// About how many operations `plan` and its steps take.
-pub fn estimated_work(arithmetic: Arithmetic, quotient_size: Size, divisor_size: Size) -> Int {
-  var quotient = quotient_size, divisor = divisor_size, copies = 1
-  var work = quotient + 3 * divisor
-  while is_recursive(quotient, divisor) {
-    if quotient >= divisor {
-      (quotient, copies) = (quotient.ceil_div(2), 2 * copies)
+    :run(:assign(quotient, product.above(inverse.size + 1))),
+    if method.divisor is some(kept) {
+      :reduce_wrapped(step, u32(kept.at), u32(kept.cycle()))
     } else {
-      work += copies
-        * (multiplication.cost(arithmetic, quotient, divisor - quotient, false).work + 2 * divisor)
-      divisor = quotient
-    }
+      :reduce(step, inverse.end())
+    },
+    :settle(layout, 0),
+  ])
+
+  if method.reciprocal is some(factor) {
+    blocks = Blocks { to: product, long: top, factor, short: inverse.size, kept: 0, sign: :plus }
+    convolution.plan_blocks(edit stack, blocks)
+  } else {
+    stack.schedule([:multiply(product, top, inverse, product.end())])
+  }
+}
+
+// An estimate that was too low leaves a remainder that's at least the divisor. This compares them a
+// word at a time, from the top. `matched` words are equal so far.
+pub fn plan_settle(edit stack: Stack, banks: Banks, layout: Layout, matched: Size) {
+  Layout { quotient, divisor, .. } = layout
+  remainder = layout.wide_remainder()
+  i = divisor.size - matched
+  (ours, theirs) =
+    (banks.words(remainder)[i], if matched == 0 { 0 } else { banks.words(divisor)[i] })
+  if ours == theirs and i > 0 {
+    stack.schedule([:settle(layout, matched + 1)])
+  } else if ours >= theirs {
+    stack.schedule([
+      :ripple(Ripple { number: quotient, sign: :plus, amount: 1 }),
+      :run(:add(remainder, :minus, divisor)),
+      :settle(layout, 0),
+    ])
+  }
+}
+
+pub fn needs(arithmetic: Arithmetic, dividend_number: Integer, divisor_number: Integer) -> Needs {
+  (dividend, divisor) = (word_count(dividend_number), word_count(divisor_number))
+  if dividend < divisor {
+    return Needs { cost: Cost { work: dividend }, answer_words: [0, dividend] }
   }
 
-  work + copies * quotient * (if divisor == 1 { 1 } else { divisor + 3 })
+  quotient = dividend - divisor + 1
+  if divisor <= 1 {
+    return Needs { cost: Cost { stack_tasks: 2, work: quotient + 2 }, answer_words: [quotient, 1] }
+  }
+
+  // Behind each block wait the others, and the trimming.
+  method = Method(arithmetic, quotient, divisor)
+  count = quotient.ceil_div(method.block)
+  holding = Cost { stack_tasks: 1 + Int(count > 1), work: quotient + count * (divisor + 1) }
+  if method.is_long {
+    rows = Cost {
+      stack_tasks: long_division.stack_tasks,
+      work: quotient * long_division.row_length(divisor),
+    }
+
+    return Needs { cost: rows.within(holding), answer_words: [quotient, method.block + divisor] }
+  }
+
+  size = reciprocal_size(method.block)
+  first_block = quotient - (count - 1) * method.block
+  var cost = reciprocal.cost(arithmetic, divisor, size)
+    .within(Cost { stack_tasks: 5 })
+    .and_then(block_cost(arithmetic, method, divisor, method.block).times(count - 1))
+    .and_then(block_cost(arithmetic, method, divisor, first_block))
+  for spectrum in [method.reciprocal, method.divisor] {
+    kept = spectrum else continue
+    cost = cost.and_then(Cost { lines: kept.end(), work: convolution.factor_work(kept.cycle()) })
+  }
+
+  Needs {
+    cost: cost.within(Cost { ..holding, scratch_words: size }),
+    answer_words: [quotient, max(method.block + divisor, reciprocal.bank_words(divisor, size))],
+  }
+}
+
+// The cost of one block of Barrett's method, which has `size` words.
+fn block_cost(arithmetic: Arithmetic, method: Method, divisor: Size, size: Size) -> Cost {
+  (top, inverse) = (size + 2, reciprocal_size(method.block))
+  estimating = if method.reciprocal is some(kept) {
+    Cost { stack_tasks: 3, work: convolution.block_work(kept.cycle()) }
+  } else {
+    multiplication.cost(arithmetic, top, inverse, false)
+  }
+
+  reducing = if method.divisor is some(kept) {
+    reduction.wrapped_cost(divisor, size, kept.cycle())
+  } else {
+    reduction.cost(arithmetic, divisor, size)
+  }
+
+  // Bringing down the dividend's words takes two more tasks, and the steps after the estimate
+  // three.
+  estimating.within(Cost { scratch_words: top + inverse, stack_tasks: 2 + 3, work: size })
+    .and_then(reducing.within(Cost { stack_tasks: 1 }))
 }

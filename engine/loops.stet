@@ -2,7 +2,6 @@
 // that the next piece starts with. So a pass can stop after any word.
 import u128 { U128 }
 import ./piece { Piece }
-import ./span { Span }
 
 // Sets `to` to `source`, cut or padded with zeros to fit. Takes one operation for each word of
 // `to`.
@@ -148,69 +147,51 @@ inline fn add_two_rows(edit to: [u64], a: [u64], low: u64, high: u64) {
   (to[a.size], to[a.size + 1]) = (low_carry, high_carry)
 }
 
-// Sets the low words of `to` to `a * factor`. Takes one operation for each word of `a`.
-pub fn multiply_by_word(edit words: [u64], to: Span, a: Span, factor: u64, piece: Piece) -> u64 {
-  require to.at + piece.end <= words.size, a.at + piece.end <= words.size
-
-  var carry = piece.carry
-  for i in piece.start..piece.end {
-    product = u128.mul_wide(words[a.at + i], factor).wrapping_add(U128 { low: carry })
-    (words[to.at + i], carry) = (product.low, product.high)
-  }
-
-  carry
-}
-
 // Subtracts `a * factor` from `to`, which is one word longer than `a`, and ends up in two's
 // complement if it was the smaller. Takes one operation for each word of `to`.
-pub fn subtract_multiple(edit words: [u64], to: Span, a: Span, factor: u64, piece: Piece) -> u64 {
+pub fn subtract_multiple(edit to: [u64], a: [u64], factor: u64, piece: Piece) -> u64 {
   require piece.end <= to.size, to.size == a.size + 1
-  require to.end() <= words.size, a.end() <= words.size
 
-  var borrow = piece.carry
-  for i in piece.start..min(piece.end, a.size) {
-    amount = u128.mul_wide(words[a.at + i], factor).wrapping_add(U128 { low: borrow })
-    before = words[to.at + i]
-    words[to.at + i] = before -% amount.low
+  end = min(piece.end, a.size)
+  borrow = subtract_row(edit to[piece.start..end], a[piece.start..end], factor, piece.carry)
+  if piece.end == to.size { to[a.size] = to[a.size] -% borrow }
+  borrow
+}
+
+// Subtracts `a * factor + borrowed` from `to`, and returns what's borrowed from the next word.
+pub inline fn subtract_row(edit to: [u64], a: [u64], factor: u64, borrowed: u64) -> u64 {
+  require to.size == a.size
+
+  var borrow = borrowed
+  for i, word in a {
+    amount = u128.mul_wide(word, factor).wrapping_add(U128 { low: borrow })
+    before = to[i]
+    to[i] = before -% amount.low
 
     // If the amount's high word is all ones then its low word is zero, so this doesn't wrap.
     borrow = amount.high +% u64(before < amount.low)
   }
 
-  if piece.end == to.size { words[to.at + a.size] = words[to.at + a.size] -% borrow }
   borrow
 }
 
-// Sets `to` to `dividend / divisor`, and leaves the remainder in `dividend`, which is one word
-// longer and has a top word below `divisor`. `to` may be all but its lowest word. Takes one
-// operation for each word of `to`, from the top down.
-pub fn divide_by_word(edit words: [u64], to: Span, dividend: Span, divisor: u64, piece: Piece) {
-  require piece.end <= to.size, dividend.size == to.size + 1
-  require to.end() <= words.size, dividend.end() <= words.size
+// Sets `to` to `dividend / divisor`, and carries the remainder. Takes one operation for each word,
+// from the top down.
+pub fn divide_by_word(edit to: [u64], dividend: [u64], divisor: u64, piece: Piece) -> u64 {
+  require piece.end <= to.size, dividend.size == to.size
 
+  var remainder = piece.carry
   for i in reverse to.size - piece.end..to.size - piece.start {
-    at = dividend.at + i
-    (quotient, remainder) = words[at + 1].div_wide(words[at], divisor)
-    (words[at + 1], words[at]) = (0, remainder)
-    words[to.at + i] = quotient
+    (to[i], remainder) = remainder.div_wide(dividend[i], divisor)
   }
+
+  remainder
 }
 
-// Takes one operation for each word of `number`.
-pub fn shift_right(edit words: [u64], number: Span, bits: Int, piece: Piece) {
-  require 0 <= bits < 64, piece.end <= number.size, number.end() <= words.size
-
-  for i in piece.start..piece.end {
-    above = word_or_zero(words, number, i + 1)
-    shifted_in = (above <<% 1) <<% (63 - bits)  // One shift can't be by all 64 bits.
-    words[number.at + i] = (words[number.at + i] >> bits) | shifted_in
-  }
-}
-
-fn word_or_zero(words: [u64], number: Span, i: Size) -> u64 {
-  require number.end() <= words.size
-
-  if i < number.size { words[number.at + i] } else { 0 }
+// Copies all but the top `by` words that far up. Takes one operation for each, from the top down.
+pub fn move_up(edit number: [u64], by: Size, piece: Piece) {
+  from = number.size - by - piece.end
+  number.copy_items(from, from + by, piece.end - piece.start)
 }
 
 // Returns the low and high words of `a * b + c + d`, which always fits in two.

@@ -4,13 +4,16 @@ import ./banks { Banks }
 import ./convolution
 import ./division
 import ./line
-import ./piece { Piece }
+import ./long_division
 import ./memory { Arithmetic, Memory }
 import ./multiplication
 import ./needs { Needs }
 import ./pass { Pass, Ripple }
+import ./piece { Piece }
 import ./printing
-import ./span { Bank }
+import ./reciprocal
+import ./reduction
+import ./span { Span }
 import ./stack { Stack }
 import ./text { TextOutput }
 
@@ -67,14 +70,18 @@ fn Machine.step(edit self, budget: Int) -> Int {
   match @stack.pop() {
     :run(pass) => return @continue_pass(pass, budget)
     :ripple(ripple) => @resume(ripple.step(edit @memory, @arithmetic.radix))
-    :trim(bank) => @trim(bank)
+    :trim(answer) => @trim(answer)
     :multiply(to, a, b, free) => multiplication.plan(edit @stack, @arithmetic, to, a, b, free)
     :blocks(blocks) => convolution.plan_blocks(edit @stack, blocks)
-    :divide(layout) => division.plan(edit @stack, @memory.banks.lists[0], layout)
-    :divide_normalized(layout) =>
-      division.plan_normalized(edit @stack, edit @memory.banks.lists[0], layout)
-    :guess(tops, matched) => division.plan_guess(edit @stack, @memory.banks.lists[0], tops, matched)
-    :correct(layout) => division.plan_correction(edit @stack, @memory.banks.lists[0], layout)
+    :divide(method, left) => division.plan_block(edit @stack, @memory.banks, method, left)
+    :settle(layout, matched) => division.plan_settle(edit @stack, @memory.banks, layout, matched)
+    :rows(layout) => return long_division.run(edit @stack, edit @memory.banks, layout, budget)
+    :correct(row) => long_division.plan_correction(edit @stack, @memory.banks, row)
+    :reciprocal(divisor, to) => reciprocal.plan(edit @stack, @arithmetic, divisor, to)
+    :reduce(step, free) => reduction.plan(edit @stack, @arithmetic, step, free)
+    :reduce_wrapped(step, at, cycle) =>
+      reduction.plan_wrapped(edit @stack, @memory.banks, step, at, cycle)
+    :unwrap(kept, lowest) => @resume(reduction.unwrap(@memory.banks, kept, lowest))
     :leaves(rest, at) => printing.plan_leaves(edit @stack, rest, at)
     :level(level) => printing.plan_level(edit @stack, @arithmetic, level)
     :merge(level, index, lowest) =>
@@ -109,10 +116,9 @@ fn Machine.resume(edit self, ripple: Ripple?) {
   if ripple is some(rest) { @stack.schedule([:ripple(rest)]) }
 }
 
-// Drops the zero words from the top of an answer, one at a time.
-fn Machine.trim(edit self, bank: Bank) {
-  edit words = @memory.banks.lists[Int(bank)]
-  if words.last() != 0 { return }
-  words.pop()
-  @stack.schedule([:trim(bank)])
+// Cuts an answer's bank down to `answer`, and then drops its top zeros, one at a time.
+fn Machine.trim(edit self, answer: Span) {
+  edit words = @memory.banks.lists[Int(answer.bank)]
+  words.truncate(answer.size)
+  if words.last() == 0 { @stack.schedule([:trim(answer.low(answer.size - 1))]) }
 }

@@ -1,6 +1,5 @@
 import ../tests/samples
 import ./needs { Cost }
-import ./span { Span }
 
 // Adds two numbers of five words, in passes of six and five operations and a ripple of one.
 fn adder(a: Frozen<Integer>, b: Frozen<Integer>) -> Machine {
@@ -33,13 +32,13 @@ fn each_started() -> Machine {
   arithmetic = if kind == "print" { Arithmetic { radix: :decimal } } else { Arithmetic {} }
   var machine = Machine.new([a, b], arithmetic, match kind {
     "multiply" => multiplication.needs(Arithmetic {}, a.value, b.value)
-    "divide" => division.needs(a.value, b.value)
+    "divide" => division.needs(arithmetic, a.value, b.value)
     else => printing.needs(arithmetic, a.value)
   })
 
   match kind {
     "multiply" => multiplication.start(edit machine.stack, Arithmetic {}, a.value, b.value)
-    "divide" => division.start(edit machine.stack, a.value, b.value)
+    "divide" => division.start(edit machine.stack, arithmetic, machine.memory.banks)
     else => printing.start(edit machine.stack, a.value)
   }
 
@@ -48,7 +47,7 @@ fn each_started() -> Machine {
 
 fn changes<T: Equal>(before: [T], after: [T]) -> Int {
   var count = 0
-  for i, item in before { count += Int(item != after.get(i)) }
+  for i, item in after { count += Int(item != before[i]) }
   count
 }
 
@@ -83,6 +82,7 @@ test "a budget gets a machine exactly as far as that many single operations do" 
   while not machine.stack.is_empty() {
     _ = machine.run(budget)
     for _ in 0..budget { _ = stepped.run(1) }
-    expect machine == stepped
+    expect machine.memory == stepped.memory and machine.stack.waiting() == stepped.stack.waiting()
+    expect machine.cursor == stepped.cursor and machine.carry == stepped.carry
   }
 }

@@ -49,7 +49,7 @@ fn method(arithmetic: Arithmetic, long: Size, short: Size) -> Method {
   longest = arithmetic.largest_cycle / 2 - 1
   if short <= longest {
     cycle = convolution.best_cycle(long, short, arithmetic.largest_cycle)
-    is_slower = convolution.time(long, short, cycle) > schoolbook_time * long * short
+    is_slower = convolution.product_time(long, short, cycle) > schoolbook_time * long * short
     return if is_binary and is_slower { :schoolbook } else { :transforms(cycle) }
   }
 
@@ -58,6 +58,21 @@ fn method(arithmetic: Arithmetic, long: Size, short: Size) -> Method {
   parts = long.ceil_div(longest)
   half = parts.ceil_div(2) * long.ceil_div(parts)
   if short <= half { :lopsided(half) } else { :karatsuba(half) }
+}
+
+// The cycle of a product that's worked out by transforms alone.
+pub fn transform_cycle(arithmetic: Arithmetic, long: Size, short: Size) -> Size? {
+  if method(arithmetic, long, short) is :transforms(found) { found } else { none }
+}
+
+// How long a product takes, as a number of a transform's operations.
+pub fn time(arithmetic: Arithmetic, a_size: Size, b_size: Size) -> Int {
+  (long, short) = (max(a_size, b_size), min(a_size, b_size))
+  match method(arithmetic, long, short) {
+    :schoolbook => schoolbook_time * long * short
+    :transforms(found) => convolution.product_time(long, short, found)
+    else => cost(arithmetic, long, short, false).work
+  }
 }
 
 // Schedules `to = a * b`, where `to` is as long as both factors together, and neither is empty. Its
@@ -146,15 +161,5 @@ pub fn cost(arithmetic: Arithmetic, a_size: Size, b_size: Size, is_square: Bool)
         .and_then(Cost { stack_tasks: 5 })
         .within(holding)
     }
-  }
-}
-
-// Enough room for any product of factors of up to `size` words.
-pub fn most_room(arithmetic: Arithmetic, size: Size) -> Cost {
-  cycle = min(convolution.cycle_above(2 * size), arithmetic.largest_cycle)
-  Cost {
-    scratch_words: if 2 * size < cycle { 0 } else { 5 * size },
-    lines: if size <= schoolbook_words { 0 } else { convolution.beside_working(cycle).end() },
-    stack_tasks: 10 + 5 * (2 * size / cycle).bit_width(),
   }
 }

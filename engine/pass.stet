@@ -11,16 +11,16 @@ import ./transform { Spectrum, workbench_lines }
 
 pub type Pass =
   | assign(to: Span, source: Span)
+  | fill(to: Span, word: u64)
+  | move_up(number: Span, by: Size)
   | add(to: Span, sign: Sign, amount: Span)
   | schoolbook(to: Span, a: Span, b: Span)
   | split(to: Spectrum, source: Span)
   | forward(Spectrum)
   | convolve(x: Spectrum, factor: Spectrum)
   | gather(from: Spectrum, target: Gather)
-  | scale(number: Span, factor: u64)
   | subtract_multiple(to: Span, a: Span, factor: u64)
   | divide_by_word(to: Span, dividend: Span, divisor: u64)
-  | shift_right(number: Span, bits: Int)
   | leaf(to: Span, source: Span)
   | spell(number: Span, digits: Size)
 
@@ -31,8 +31,9 @@ pub data Gather { to: Span, kept: Size, sign: Sign }
 // How many word operations the whole pass takes.
 pub fn Pass.length(self) -> Size {
   match self {
-    :assign(to, _) | :subtract_multiple(to, _, _) | :divide_by_word(to, _, _) => to.size
-    :scale(number, _) | :shift_right(number, _) => number.size
+    :assign(to, _) | :fill(to, _) | :subtract_multiple(to, _, _) | :divide_by_word(to, _, _) =>
+      to.size
+    :move_up(number, by) => number.size - by
     :add(_, _, amount) => amount.size
     :schoolbook(_, a, b) => a.size * b.size
     :split(x, _) => planes * x.cycle()
@@ -48,19 +49,21 @@ pub fn Pass.length(self) -> Size {
 pub fn Pass.run(self, edit memory: Memory, radix: Radix, piece: Piece) -> u64 {
   edit banks = memory.banks
   match self {
-    :assign(to, source) => banks.lend(
+    :assign(to, source) =>
+      banks.lend(to, source, (target, x) => loops.assign(edit target, x, piece))
+    :fill(to, word) => banks.place(to)[piece.start..piece.end].fill(word)
+    :move_up(number, by) => loops.move_up(edit banks.place(number), by, piece)
+    :add(to, sign, amount) => return banks.lend(
       to,
-      source,
-      span.empty,
-      (target, from, _) => loops.assign(edit target, from, piece),
+      amount,
+      (target, x) => loops.add(edit target, x, Adder(radix, sign), piece),
     )
-    :add(to, sign, amount) => {
-      return banks.lend(to, amount, span.empty, (target, from, _) => {
-        loops.add(edit target, from, Adder(radix, sign), piece)
-      })
-    }
-    :schoolbook(to, a, b) =>
-      return banks.lend(to, a, b, (target, x, y) => loops.multiply(edit target, x, y, piece))
+    :schoolbook(to, a, b) => return banks.lend_with_two(
+      to,
+      a,
+      b,
+      (target, x, y) => loops.multiply(edit target, x, y, piece),
+    )
     :split(x, source) =>
       digits.split(edit memory.lines[x.at..x.end()], banks.words(source), radix, piece)
     :forward(x) => transform.forward(edit memory.lines, x, piece)
@@ -70,20 +73,16 @@ pub fn Pass.run(self, edit memory: Memory, radix: Radix, piece: Piece) -> u64 {
       scale = digits.scale(x.rows, target.sign)
       return digits.gather(edit to, target.kept, memory.lines[x.at..x.end()], scale, radix, piece)
     }
-    :scale(to, by) => return loops.multiply_by_word(edit banks.lists[0], to, to, by, piece)
     :subtract_multiple(to, a, by) =>
-      return loops.subtract_multiple(edit banks.lists[0], to, a, by, piece)
-    :divide_by_word(to, dividend, by) =>
-      loops.divide_by_word(edit banks.lists[0], to, dividend, by, piece)
-    :shift_right(number, bits) => loops.shift_right(edit banks.lists[0], number, bits, piece)
+      return banks.lend(to, a, (target, x) => loops.subtract_multiple(edit target, x, by, piece))
+    :divide_by_word(to, dividend, by) => return banks.lend(
+      to,
+      dividend,
+      (target, x) => loops.divide_by_word(edit target, x, by, piece),
+    )
     :leaf(to, source) => {
       edit lines = memory.lines[workbench_lines..]
-      return banks.lend(
-        to,
-        source,
-        span.empty,
-        (target, from, _) => leaf.convert(edit target, from, edit lines, piece),
-      )
+      return banks.lend(to, source, (target, x) => leaf.convert(edit target, x, edit lines, piece))
     }
     :spell(number, _) => memory.text.spell(banks.words(number), piece)
   }
@@ -91,11 +90,13 @@ pub fn Pass.run(self, edit memory: Memory, radix: Radix, piece: Piece) -> u64 {
   0
 }
 
-// What a pass that ended with `carry` still has to add to the words above those that it covered.
+// Where a pass's last carry goes, which is usually into the words above those that it covered. A
+// division's is its remainder.
 pub fn Pass.ripple(self, carry: u64) -> Ripple? {
   match self {
     :add(to, sign, amount) => Ripple.of(to.above(amount.size), sign, carry)
     :gather(x, target) => Ripple.signed(target.to.above(min(target.to.size, x.cycle())), carry)
+    :divide_by_word(_, _, _) => Ripple.of(Span { bank: :second_answer, size: 1 }, :plus, carry)
     else => none
   }
 }

@@ -1,22 +1,28 @@
 // The explicit stack, which holds what a job still has to do in place of a call stack.
 import ./convolution { Blocks }
-import ./division { Layout }
+import ./division { Method }
+import ./long_division { Layout }
 import ./pass { Pass, Ripple }
 import ./printing { Level }
-import ./span { Bank, Span }
+import ./reduction { Reduction }
+import ./span { Span }
 
 // A task either runs a pass, or is a plan, which replaces itself with smaller tasks. `free` is
 // where the scratch memory that nothing else is using begins.
 pub type Task =
   | run(Pass)
   | ripple(Ripple)
-  | trim(Bank)
+  | trim(answer: Span)
   | multiply(to: Span, a: Span, b: Span, free: Size)
   | blocks(Blocks)
-  | divide(Layout)
-  | divide_normalized(Layout)
-  | guess(tops: Layout, matched: Size)
+  | divide(method: Method, left: Size)
+  | settle(layout: Layout, matched: Size)
+  | rows(Layout)
   | correct(Layout)
+  | reciprocal(divisor: Span, reciprocal: Span)
+  | reduce(reduction: Reduction, free: Size)
+  | reduce_wrapped(reduction: Reduction, divisor_at: u32, cycle: u32)
+  | unwrap(kept: Span, lowest: u64)
   | leaves(rest: Span, at: Size)
   | level(Level)
   | merge(level: Level, index: Size, lowest: Size)
@@ -32,7 +38,8 @@ pub fn Stack.new(room: Size) -> Stack {
 
 pub fn Stack.is_empty(self) -> Bool { @size == 0 }
 
-pub fn Stack.top(self) -> read Task { @tasks[@size - 1] }
+// The tasks that are still to be done, with the next one last.
+pub fn Stack.waiting(self) -> [Task] { @tasks[..@size] }
 
 pub fn Stack.pop(edit self) -> ignorable Task {
   @size -= 1

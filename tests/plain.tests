@@ -1,5 +1,5 @@
 // The plainest way to work out each kind of answer, which the tests compare the jobs with.
-import big { Integer, Nat }
+import big { Division, Integer, Nat }
 import u128 { U128 }
 
 pub fn to_decimal(number: Integer) -> Text {
@@ -15,6 +15,14 @@ pub fn to_decimal(number: Integer) -> Text {
   }
 
   if number.negative { "-{text}" } else if text.is_empty() { "0" } else { text }
+}
+
+pub fn divide(a: Integer, b: Integer) -> Division {
+  found = a.magnitude.long_div_rem(b.magnitude) else panic("the tests don't divide by zero here")
+  Division {
+    quotient: Integer.from_sign_and_magnitude(a.negative != b.negative, found.quotient),
+    remainder: Integer.from_sign_and_magnitude(a.negative, found.remainder),
+  }
 }
 
 pub fn multiply(a: Integer, b: Integer) -> Integer {

@@ -1,0 +1,37 @@
+import ../tests/plain
+import ../tests/samples { Texture }
+import ./machine { Machine }
+
+type Words = Int where 1 <= it <= 600
+
+fn divided(largest_cycle: Size, a: Frozen<Integer>, b: Frozen<Integer>) -> Division {
+  arithmetic = Arithmetic { largest_cycle }
+  var machine = Machine.new([a, b], arithmetic, needs(arithmetic, a.value, b.value))
+  start(edit machine.stack, arithmetic, machine.memory.banks)
+  _ = machine.run(Int.max_value())
+  collect(edit machine.memory)
+}
+
+test "every method agrees with plain long division" (
+  sizes: (Words, Words),
+  textures: (Texture, Texture),
+  seed: u16,
+) {
+  a = samples.number(sizes.0 + sizes.1, textures.0, seed)
+  b = samples.number(sizes.1, textures.1, Int(seed) + 1)
+  expect divided(each(128, 256, transform.largest_cycle), a, b) == plain.divide(a.value, b.value)
+}
+
+// An estimate is too low when the remainder is near zero, and a reciprocal is at its limits when
+// the divisor is a power of 2^64 or just under one.
+test "estimates are settled at the ends of every range" {
+  set_time_limit(120s)
+  (quotient_size, divisor_size) = each((30, 700), (130, 127), (300, 128), (500, 25), (1500, 1480))
+  power = Integer.from_int(1).shl(64 * (divisor_size - 1))
+  divisor = each(power, power.add_int(1), power.shl(64).sub_int(1))
+  quotient = samples.number(quotient_size, each(Texture.all_ones, :lone_bit)).value
+  remainder = each(Integer.from_int(0), divisor.sub_int(1))
+  dividend = Frozen.of(divisor.mul(quotient).add(remainder))
+  largest_cycle = if quotient_size > 1000 { 128 } else { transform.largest_cycle }
+  expect divided(largest_cycle, dividend, Frozen.of(divisor)) == Division { quotient, remainder }
+}

@@ -1,0 +1,116 @@
+// The steps of finding the divisor's reciprocal by Newton's method, and what they need.
+//
+// With B = 2^64 and a divisor D of d words, a reciprocal of k + 1 words is less than B^(d + k) / D,
+// by at most 6. It's built at the start of the scratch memory, which has to be zero, from its top
+// words down. The steps work in the remainder's bank, which the division doesn't need yet.
+import ./convolution
+import ./long_division { Layout }
+import ./memory { Arithmetic }
+import ./multiplication
+import ./needs { Cost }
+import ./pass { Ripple }
+import ./reduction { Reduction }
+import ./span { Span }
+import ./stack { Stack }
+
+// Up to this many words, long division is faster.
+const newton_words = 32
+
+// How many of the divisor's top words a reciprocal depends on. Leaving out the others raises it by
+// less than 1.
+fn top_size(divisor: Size, size: Size) -> Size { min(divisor, size + 1) }
+
+// The size of the reciprocal that one of `size` words is refined from.
+fn rough_size(size: Size) -> Size { (size + 1) / 2 + 1 }
+
+// How many words of the remainder's bank it takes.
+pub fn bank_words(divisor: Size, size: Size) -> Size { top_size(divisor, size) + size }
+
+// Schedules finding `reciprocal`, which is the top words of one that ends where free scratch
+// begins.
+pub fn plan(edit stack: Stack, arithmetic: Arithmetic, whole_divisor: Span, reciprocal: Span) {
+  divisor = whole_divisor.high(top_size(whole_divisor.size, reciprocal.size))
+  stack.schedule([:ripple(Ripple { number: reciprocal, sign: :minus, amount: 2 })])
+  if reciprocal.size <= newton_words {
+    dividend = Span { bank: :second_answer, size: divisor.size + reciprocal.size }
+    stack.schedule([
+      :run(:fill(dividend.low(dividend.size - 1), u64.max_value())),
+      :rows(Layout { quotient: reciprocal, divisor, dividend }),
+    ])
+
+    return
+  }
+
+  // `rough * divisor` falls short of a power of B. That shortfall times `rough` is what `rough`
+  // lacks.
+  rough = reciprocal.high(rough_size(reciprocal.size))
+  power = Span { bank: :second_answer, size: divisor.size + rough.size }
+  shortfall = power.low(divisor.size + 1).high(shortfall_size(divisor.size, reciprocal.size))
+  product = reciprocal.next(rough.size + shortfall.size)
+  stack.schedule([
+    :multiply(product, rough, shortfall, product.end()),
+    :run(:add(reciprocal, :plus, product.high(reciprocal.size - rough.size + 2))),
+  ])
+
+  step = Reduction { number: power, divisor, multiple: rough }
+  if reduction.wrap_cycle(arithmetic, divisor.size, rough.size, 1) is some(cycle) {
+    factor = convolution.beside_working(cycle)
+    stack.schedule([:reduce_wrapped(step, u32(factor.at), u32(cycle))])
+    convolution.schedule_factor(edit stack, factor, divisor)
+  } else {
+    stack.schedule([:reduce(step, reciprocal.end())])
+  }
+
+  stack.schedule([
+    :reciprocal(whole_divisor, rough),
+    :run(:fill(power.low(power.size - 1), 0)),
+    :run(:fill(power.high(1), 1)),
+  ])
+}
+
+// The shortfall's lower words would change the reciprocal by less than 1.
+fn shortfall_size(divisor: Size, size: Size) -> Size {
+  min(divisor + 1, size - rough_size(size) + 2)
+}
+
+// The cost of `plan`, apart from the reciprocal's own words.
+pub fn cost(arithmetic: Arithmetic, whole_divisor: Size, size: Size) -> Cost {
+  decreases size
+
+  divisor = top_size(whole_divisor, size)
+  if size <= newton_words {
+    work = divisor + size + size * long_division.row_length(divisor)
+    return Cost { stack_tasks: 1 + long_division.stack_tasks, work }
+  }
+
+  (rough, shortfall) = (rough_size(size), shortfall_size(divisor, size))
+  reducing = if reduction.wrap_cycle(arithmetic, divisor, rough, 1) is some(cycle) {
+    factor = Cost {
+      lines: convolution.beside_working(cycle).end(),
+      work: convolution.factor_work(cycle),
+    }
+
+    factor.and_then(reduction.wrapped_cost(divisor, rough, cycle))
+  } else {
+    reduction.cost(arithmetic, divisor, rough)
+  }
+
+  holding = Cost { scratch_words: rough + shortfall, stack_tasks: 0, work: divisor + size }
+
+  // allow(deep-input): Each level has about half as many words.
+  cost(arithmetic, whole_divisor, rough)
+    .within(Cost { stack_tasks: 5 })
+    .and_then(reducing)
+    .and_then(multiplication.cost(arithmetic, rough, shortfall, false).within(holding))
+    .within(Cost { stack_tasks: 3 })
+}
+
+// Roughly how long it takes, as a number of a transform's operations.
+pub fn time(whole_divisor: Size, size: Size) -> Int {
+  if size <= newton_words {
+    return long_division.time(size, top_size(whole_divisor, size))
+  }
+
+  long_division.time(newton_words * 3 / 4, min(whole_divisor, newton_words * 3 / 4))
+    + 4 * convolution.time(convolution.cycle_above(size + 2), 1) * size / max(size, 80)
+}

@@ -1,0 +1,98 @@
+// Subtracts a multiple of a divisor from a number, when the result is known to be short.
+//
+// Only the result's words are worked out. If they fit in a cycle, the product can wrap around it,
+// which gives the result modulo 2^(64 cycle) + 1 from a transform of about half the usual size.
+import ./banks { Banks }
+import ./convolution { Blocks }
+import ./memory { Arithmetic }
+import ./multiplication
+import ./needs { Cost }
+import ./pass { Gather, Ripple }
+import ./span { Span }
+import ./stack { Stack }
+import ./transform { Spectrum }
+
+// `number - divisor * multiple` has to fit in one word more than the divisor, and not be negative.
+// It replaces that many of the number's low words, and the others are left as they were.
+pub data Reduction { number: Span, divisor: Span, multiple: Span }
+
+fn Reduction.kept(self) -> Span { @number.low(@divisor.size + 1) }
+
+// The cycle to wrap around, if that's the faster way to do `count` reductions by one divisor. In
+// the largest cycle, the factors could be too long to round correctly.
+pub fn wrap_cycle(arithmetic: Arithmetic, divisor: Size, multiple: Size, count: Size) -> Size? {
+  cycle = convolution.cycle_above(max(divisor, multiple))
+  if cycle >= arithmetic.largest_cycle { return none }
+  plain_time = count * multiplication.time(arithmetic, divisor, multiple)
+  if convolution.time(cycle, count) < plain_time { cycle } else { none }
+}
+
+// Schedules a reduction that wraps around `divisor`, which is the divisor's transform.
+pub fn plan_wrapped(
+  edit stack: Stack,
+  banks: Banks,
+  reduction: Reduction,
+  divisor_at: u32,
+  cycle: u32,
+) {
+  Reduction { number, divisor, multiple } = reduction
+  (x, kept) = (convolution.working(cycle), reduction.kept())
+  lowest = banks.words(number)[0] -% banks.words(divisor)[0] *% banks.words(multiple)[0]
+  wrapping = number.above(min(number.size, cycle))
+  stack.schedule([
+    :run(:add(kept, :minus, wrapping.low(min(wrapping.size, kept.size)))),
+    :run(:split(x, multiple)),
+    :run(:convolve(x, Spectrum.new(divisor_at, cycle))),
+    :run(:gather(x, Gather { to: kept, kept: kept.size, sign: :minus })),
+    :unwrap(kept, lowest),
+  ])
+}
+
+// What's left after wrapping is the result plus a few times 2^(64 cycle) + 1. The result's lowest
+// word is known, which shows how many.
+pub fn unwrap(banks: Banks, kept: Span, lowest: u64) -> Ripple? {
+  Ripple.signed(kept, lowest -% banks.words(kept)[0])
+}
+
+pub fn wrapped_cost(divisor: Size, multiple: Size, cycle: Size) -> Cost {
+  wrapping = (divisor + multiple - cycle).clamp(0, divisor)
+  Cost {
+    lines: convolution.working(cycle).end(),
+    stack_tasks: 5,
+    work: wrapping + convolution.block_work(cycle),
+  }
+}
+
+// Schedules a reduction that doesn't wrap. It may use the scratch memory from index `free` on.
+pub fn plan(edit stack: Stack, arithmetic: Arithmetic, reduction: Reduction, free: Size) {
+  Reduction { divisor, multiple, .. } = reduction
+  kept = reduction.kept()
+  (long, short) = if divisor.size >= multiple.size {
+    (divisor, multiple)
+  } else {
+    (multiple, divisor)
+  }
+
+  if multiplication.transform_cycle(arithmetic, long.size, short.size) is some(cycle) {
+    factor = convolution.beside_working(cycle)
+    blocks = Blocks { to: kept, long, factor, short: short.size, kept: kept.size, sign: :minus }
+    convolution.plan_blocks(edit stack, blocks)
+    convolution.schedule_factor(edit stack, factor, short)
+  } else {
+    product = Span { at: free, size: long.size + short.size }
+    stack.schedule([
+      :multiply(product, long, short, product.end()),
+      :run(:add(kept, :minus, product.low(kept.size))),
+    ])
+  }
+}
+
+pub fn cost(arithmetic: Arithmetic, divisor: Size, multiple: Size) -> Cost {
+  (long, short) = (max(divisor, multiple), min(divisor, multiple))
+  if multiplication.transform_cycle(arithmetic, long, short) is some(cycle) {
+    return convolution.cost(min(long, divisor + 1), short, cycle, false)
+  }
+
+  holding = Cost { scratch_words: long + short, work: divisor }
+  multiplication.cost(arithmetic, long, short, false).within(holding)
+}
