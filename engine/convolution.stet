@@ -36,10 +36,10 @@ pub fn schedule_factor(edit stack: Stack, factor: Spectrum, number: Span) {
   stack.schedule([:run(:split(factor, number)), :run(:forward(factor))])
 }
 
-// Schedules `to = long * short`.
+// Schedules `to = long * short`. If they're the same span, the square has to fit in the cycle.
 pub fn schedule_product(edit stack: Stack, to: Span, long: Span, short: Span, cycle: Size) {
   x = working(cycle)
-  if long == short and 2 * short.size < cycle {
+  if long == short {
     stack.schedule([
       :run(:split(x, long)),
       :run(:convolve(x, x)),
@@ -122,7 +122,7 @@ pub fn best_cycle(long: Size, short: Size, largest: Size) -> Size {
 }
 
 pub fn cost(long: Size, short: Size, cycle: Size, is_square: Bool) -> Cost {
-  if is_square and 2 * short < cycle {
+  if is_square {
     return Cost { lines: working(cycle).end(), stack_tasks: 3, work: block_work(cycle) }
   }
 

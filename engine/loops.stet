@@ -188,6 +188,18 @@ pub fn divide_by_word(edit to: [u64], dividend: [u64], divisor: u64, piece: Piec
   remainder
 }
 
+// The first index at which two numbers of the same size differ.
+pub simd fn first_difference(a: [u64], b: [u64]) -> Size? {
+  require a.size == b.size
+  claim if result is some(i) { i < a.size }
+
+  for i, word in a {
+    if word != b[i] { return i }
+  }
+
+  none
+}
+
 // Copies all but the top `by` words that far up. Takes one operation for each, from the top down.
 pub fn move_up(edit number: [u64], by: Size, piece: Piece) {
   from = number.size - by - piece.end

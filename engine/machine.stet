@@ -71,6 +71,8 @@ fn Machine.step(edit self, budget: Int) -> Int {
     :run(pass) => return @continue_pass(pass, budget)
     :ripple(ripple) => @resume(ripple.step(edit @memory, @arithmetic.radix))
     :trim(answer) => @trim(answer)
+    :compare_factors(matched) =>
+      return multiplication.compare_factors(edit @stack, @memory.banks, matched, budget)
     :multiply(to, a, b, free) => multiplication.plan(edit @stack, @arithmetic, to, a, b, free)
     :blocks(blocks) => convolution.plan_blocks(edit @stack, blocks)
     :divide(method, left) => division.plan_block(edit @stack, @memory.banks, method, left)

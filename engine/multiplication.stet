@@ -3,8 +3,9 @@
 // Karatsuba's method splits a long product until its parts are short enough for a transform to get
 // exactly right. The shortest are left to schoolbook multiplication.
 import big { Integer }
-import ./banks { word_count }
+import ./banks { Banks, word_count }
 import ./convolution
+import ./loops
 import ./memory { Arithmetic, Memory }
 import ./needs { Cost, Needs }
 import ./span { Span }
@@ -17,18 +18,60 @@ pub const schoolbook_time = 12
 const schoolbook_words = 8
 const schoolbook_pairs = 1000
 
+// A shorter square is left to schoolbook multiplication, which gains nothing from it.
+const square_words = 32
+
 pub fn start(edit stack: Stack, arithmetic: Arithmetic, a: Integer, b: Integer) {
   if a.is_zero() or b.is_zero() { return }
-  first = Span { bank: :first_operand, size: word_count(a) }
-  second = Span { bank: :second_operand, size: word_count(b) }
-  plan(
-    edit stack,
-    arithmetic,
-    Span { bank: :first_answer, size: first.size + second.size },
-    first,
-    second,
-    0,
+  (product, first, second) = spans(a, b)
+  if may_be_square(a, b) {
+    stack.schedule([:compare_factors(0)])
+  } else {
+    plan(edit stack, arithmetic, product, first, second, 0)
+  }
+}
+
+// A job's product and its two factors.
+fn spans(a: Integer, b: Integer) -> (Span, Span, Span) {
+  (
+    Span { bank: :first_answer, size: word_count(a) + word_count(b) },
+    Span { bank: :first_operand, size: word_count(a) },
+    Span { bank: :second_operand, size: word_count(b) },
   )
+}
+
+// A square takes two transforms in place of three. This only looks at the ends of the factors,
+// since comparing them whole is work, which has to wait for a budget.
+fn may_be_square(a: Integer, b: Integer) -> Bool {
+  (x, y) = (a.magnitude.limbs, b.magnitude.limbs)
+  x.size == y.size and x.size >= square_words and x.first() == y.first() and x.last() == y.last()
+}
+
+// Compares the factors' words from index `matched` on, at one operation each, and returns how many
+// it did. Once it knows whether they're equal, it leaves their product as the next task.
+pub fn compare_factors(edit stack: Stack, banks: Banks, matched: Size, budget: Int) -> Int {
+  require budget > 0
+  claim 1 <= result <= budget
+
+  (product, first, second) = spans(banks.operands[0].value, banks.operands[1].value)
+  count = min(budget, first.size - matched)
+  differing = loops.first_difference(
+    banks.words(first.above(matched).low(count)),
+    banks.words(second.above(matched).low(count)),
+  )
+  if differing is some(i) {
+    stack.schedule([:multiply(product, first, second, 0)])
+    return i + 1
+  }
+
+  stack.schedule([
+    if matched + count < first.size {
+      :compare_factors(matched + count)
+    } else {
+      :multiply(product, first, first, 0)
+    },
+  ])
+  count
 }
 
 pub fn collect(edit memory: Memory) -> Integer {
@@ -39,7 +82,7 @@ pub fn collect(edit memory: Memory) -> Integer {
 // The last two cut the factors after `half` words.
 type Method = schoolbook | transforms(cycle: Size) | lopsided(half: Size) | karatsuba(half: Size)
 
-fn method(arithmetic: Arithmetic, long: Size, short: Size) -> Method {
+fn method(arithmetic: Arithmetic, long: Size, short: Size, is_square: Bool = false) -> Method {
   // Schoolbook multiplication is only for binary words.
   is_binary = arithmetic.radix is :binary
   if is_binary and (short <= schoolbook_words or long <= schoolbook_pairs / short) {
@@ -48,6 +91,7 @@ fn method(arithmetic: Arithmetic, long: Size, short: Size) -> Method {
 
   longest = arithmetic.largest_cycle / 2 - 1
   if short <= longest {
+    if is_square { return :transforms(convolution.cycle_above(2 * short)) }
     cycle = convolution.best_cycle(long, short, arithmetic.largest_cycle)
     is_slower = convolution.product_time(long, short, cycle) > schoolbook_time * long * short
     return if is_binary and is_slower { :schoolbook } else { :transforms(cycle) }
@@ -79,7 +123,7 @@ pub fn time(arithmetic: Arithmetic, a_size: Size, b_size: Size) -> Int {
 // steps may use the scratch memory from index `free` on.
 pub fn plan(edit stack: Stack, arithmetic: Arithmetic, to: Span, a: Span, b: Span, free: Size) {
   (long, short) = if a.size >= b.size { (a, b) } else { (b, a) }
-  match method(arithmetic, long.size, short.size) {
+  match method(arithmetic, long.size, short.size, long == short) {
     :schoolbook => stack.schedule([:run(:schoolbook(to, long, short))])
     :transforms(cycle) => convolution.schedule_product(edit stack, to, long, short, cycle)
     :lopsided(half) => plan_lopsided(edit stack, to, long, short, half, free)
@@ -130,7 +174,17 @@ fn schedule_sum(edit stack: Stack, sum: Span, factor: Span, half: Size) {
 pub fn needs(arithmetic: Arithmetic, a: Integer, b: Integer) -> Needs {
   if a.is_zero() or b.is_zero() { return Needs { cost: Cost { stack_tasks: 0 } } }
   (a_size, b_size) = (word_count(a), word_count(b))
-  Needs { cost: cost(arithmetic, a_size, b_size, false), answer_words: [a_size + b_size, 0] }
+  var either = cost(arithmetic, a_size, b_size, false)
+  if may_be_square(a, b) {
+    // The estimate is between the two, so that it's within a fifth of whichever turns out to apply.
+    square = cost(arithmetic, a_size, b_size, true)
+    either = Cost {
+      ..either.and_then(square),
+      work: Int(2 * i128(square.work) * either.work / (square.work + either.work)),
+    }
+  }
+
+  Needs { cost: either, answer_words: [a_size + b_size, 0] }
 }
 
 // Follows `plan` into each of its products. A square's factors are the same span.
@@ -138,7 +192,7 @@ pub fn cost(arithmetic: Arithmetic, a_size: Size, b_size: Size, is_square: Bool)
   (long, short) = (max(a_size, b_size), min(a_size, b_size))
 
   // allow(deep-input): Each level leaves at most two thirds of the longer factor.
-  match method(arithmetic, long, short) {
+  match method(arithmetic, long, short, is_square) {
     :schoolbook => Cost { work: long * short }
     :transforms(cycle) => convolution.cost(long, short, cycle, is_square)
     :lopsided(half) => {

@@ -37,6 +37,16 @@ test "products are right at the sizes where Karatsuba's method cuts them differe
   }
 }
 
+test "a square is right, and so is a product that only looks like one at its ends" (
+  size: Words,
+  texture: Texture,
+  seed: u16,
+) {
+  a = samples.number(size + 2, texture, seed)
+  b = each(a, Frozen.of(a.neg()), Frozen.of(a.bit_xor(Integer.from_int(1).shl(64 * size))))
+  expect product(each(cramped, Arithmetic {}), a, b) == plain.multiply(a.value, b.value)
+}
+
 test "a million-digit product is split by Karatsuba's method, into three of about half the size" {
   expect method(Arithmetic {}, 51_906, 51_906) is :karatsuba(25_953..=30_000)
   work = [16_000, 32_000].map(size => cost(Arithmetic {}, size, size, false).work)

@@ -13,6 +13,7 @@ pub type Task =
   | run(Pass)
   | ripple(Ripple)
   | trim(answer: Span)
+  | compare_factors(matched: Size)
   | multiply(to: Span, a: Span, b: Span, free: Size)
   | blocks(Blocks)
   | divide(method: Method, left: Size)

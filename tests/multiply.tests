@@ -37,6 +37,21 @@ test "products agree with big's at the sizes where the method changes" {
   }
 }
 
+test "a square takes less work, and the estimate holds whether or not it turns out to be one" {
+  a = number(each(40, 63, 64, 500, 1100, 9000), :noise)
+  lookalike = Frozen.of(a.bit_xor(Integer.from_int(1).shl(64 * 20)))
+  [square, other] = [a, lookalike].map(b => {
+    var job = multiply(a, b, plenty)
+    job.advance(7)
+    job.advance(plenty)
+  }) else panic("there are two")
+
+  expect square.operations < other.operations
+  for progress in [square, other] {
+    expect (progress.estimate - progress.operations).abs() <= progress.operations / 5
+  }
+}
+
 test "doubling the factors takes three times the work, and not four" {
   work = [512, 1024].map(size => {
     a = number(size, :noise)
