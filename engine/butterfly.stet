@@ -26,7 +26,7 @@ pub inline fn transform<n>(edit x: [Line; 8]) {
 }
 
 // Returns a ± b.
-inline fn mix(a: Line, b: Line) -> (Line, Line) {
+pub inline fn mix(a: Line, b: Line) -> (Line, Line) {
   (
     Line { re: sum(a.re, b.re), im: sum(a.im, b.im) },
     Line { re: difference(a.re, b.re), im: difference(a.im, b.im) },

@@ -11,6 +11,7 @@
 // 126/256.
 import ./loops { Sign }
 import ./needs { Cost }
+import ./opening
 import ./pass { Gather }
 import ./span { Span }
 import ./stack { Stack }
@@ -33,7 +34,7 @@ pub data Blocks { to: Span, long: Span, factor: Spectrum, short: Size, kept: Siz
 
 // Schedules transforming `number` into `factor`.
 pub fn schedule_factor(edit stack: Stack, factor: Spectrum, number: Span) {
-  stack.schedule([:run(:split(factor, number)), :run(:forward(factor))])
+  stack.schedule([:run(:open(factor, number)), :run(:forward(factor))])
 }
 
 // Schedules `to = long * short`. If they're the same span, the square has to fit in the cycle.
@@ -41,7 +42,7 @@ pub fn schedule_product(edit stack: Stack, to: Span, long: Span, short: Span, cy
   x = working(cycle)
   if long == short {
     stack.schedule([
-      :run(:split(x, long)),
+      :run(:open(x, long)),
       :run(:convolve(x, x)),
       :run(:gather(x, Gather { to, kept: 0, sign: :plus })),
     ])
@@ -71,7 +72,7 @@ pub fn plan_blocks(edit stack: Stack, blocks: Blocks) {
   }
 
   stack.schedule([
-    :run(:split(x, long.low(min(size, long.size)))),
+    :run(:open(x, long.low(min(size, long.size)))),
     :run(:convolve(x, factor)),
     :run(:gather(x, Gather { to, kept, sign })),
   ])
@@ -79,12 +80,14 @@ pub fn plan_blocks(edit stack: Stack, blocks: Blocks) {
 
 // The operations that transform a factor.
 pub fn factor_work(cycle: Size) -> Int {
-  planes * cycle + transform.forward_length(working(cycle).rows)
+  opening.length(working(cycle).rows) + transform.forward_length(working(cycle).rows)
 }
 
 // The operations that multiply one block, if it fills the cycle.
 pub fn block_work(cycle: Size) -> Int {
-  2 * planes * cycle + transform.convolve_length(working(cycle).rows)
+  opening.length(working(cycle).rows)
+    + planes * cycle
+    + transform.convolve_length(working(cycle).rows)
 }
 
 fn work(long: Size, short: Size, cycle: Size) -> Int {

@@ -31,11 +31,11 @@ test "the largest transform's rounding errors are far from a half, even on the l
   cycle = transform.largest_cycle
   x = working(cycle)
   var lines = List.filled(x.end(), line.zero), worst = 0.0
-  digits.split(
+  opening.run(
     edit lines[x.at..],
     hard_words(cycle / 2 - 1, each(0..5)),
     :binary,
-    whole(planes * cycle),
+    whole(opening.length(x.rows)),
   )
   transform.convolve(edit lines, x, x, whole(transform.convolve_length(x.rows)))
   for held in lines {

@@ -7,7 +7,7 @@ import ./sweep { planes }
 
 const digit_bits = 16
 const digit_mask: u64 = 0xffff
-const row_length = planes * lanes
+pub const row_length = planes * lanes
 
 // A float from 2^52 to 2^53 holds a whole number in its low bits. So adding this one rounds a
 // number and makes it an integer, which vectors can't otherwise do on most processors.
@@ -72,31 +72,40 @@ fn split_singly(edit lines: [Line], source: [u64], radix: Radix, start: Size, en
 // Does the groups of eight words from `first` to `last`.
 simd fn split_rows(edit lines: [Line], source: [u64], radix: Radix, first: Size, last: Size) {
   rows = lines.size / planes
-  raise = offset(radix)
   filled = (source.size / lanes + 1).clamp(first, max(first, last))
   for group in first..filled {
-    at = group * lanes
-    var words = [u64(0); 8], below = [u64(0); 8], low = [u64(0); 8]
-    if 1 <= at <= source.size - lanes {
-      for k in 0..lanes { words[k] = source[at + k] }
-      for k in 0..lanes { below[k] = source[at + k - 1] }
-    } else {
-      var padded = [u64(0); 9]
-      for i in max(at - 1, 0)..min(at + lanes, source.size) { padded[i + 1 - at] = source[i] }
-      for k in 0..lanes { words[k] = padded[k + 1] }
-      for k in 0..lanes { below[k] = padded[k] }
-    }
-
-    for k in 0..lanes { low[k] = low_digits(words[k], below[k], raise) }
-    var row = [[0.0; 8]; 4]
-    for plane in 0..planes {
-      for k in 0..lanes { row[plane][k] = digit(words[k], low[k], raise, plane) }
-    }
-
-    store_row(edit lines, rows, group, row)
+    store_row(edit lines, rows, group, of_group(source, radix, group))
   }
 
   for group in filled..last { store_row(edit lines, rows, group, [[0.0; 8]; 4]) }
+}
+
+// The digits of a group of eight words, with a row for each plane.
+pub inline fn of_group(source: [u64], radix: Radix, group: Size) -> [Lanes; 4] {
+  at = group * lanes
+  var words = [u64(0); 8], below = [u64(0); 8], low = [u64(0); 8], row = [[0.0; 8]; 4]
+  if 1 <= at <= source.size - lanes {
+    for k in 0..lanes { words[k] = source[at + k] }
+    for k in 0..lanes { below[k] = source[at + k - 1] }
+  } else {
+    lowest = word_or_zero(source, at - 1)
+    for k in 0..lanes {
+      words[k] = if at + k < source.size { source[at + k] } else { 0 }
+    }
+
+    for k in 0..lanes {
+      below[k] = if k == 0 { lowest } else { words[k - 1] }
+    }
+  }
+
+  for k in 0..lanes { low[k] = low_digits(words[k], below[k], offset(radix)) }
+  for plane in 0..planes {
+    for k in 0..lanes {
+      row[plane][k] = digit(words[k], low[k], offset(radix), plane)
+    }
+  }
+
+  row
 }
 
 inline fn store_row(edit lines: [Line], rows: Size, group: Size, row: [Lanes; 4]) {

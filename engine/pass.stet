@@ -4,6 +4,7 @@ import ./digits
 import ./leaf
 import ./loops { Adder, Radix, Sign }
 import ./memory { Memory }
+import ./opening
 import ./piece { Piece }
 import ./span { Span }
 import ./sweep { planes }
@@ -15,7 +16,7 @@ pub type Pass =
   | move_up(number: Span, by: Size)
   | add(to: Span, sign: Sign, amount: Span)
   | schoolbook(to: Span, a: Span, b: Span)
-  | split(to: Spectrum, source: Span)
+  | open(to: Spectrum, source: Span)
   | forward(Spectrum)
   | convolve(x: Spectrum, factor: Spectrum)
   | gather(from: Spectrum, target: Gather)
@@ -36,7 +37,7 @@ pub fn Pass.length(self) -> Size {
     :move_up(number, by) => number.size - by
     :add(_, _, amount) => amount.size
     :schoolbook(_, a, b) => a.size * b.size
-    :split(x, _) => planes * x.cycle()
+    :open(x, _) => opening.length(x.rows)
     :forward(x) => transform.forward_length(x.rows)
     :convolve(x, _) => transform.convolve_length(x.rows)
     :gather(x, target) => planes * min(target.to.size, x.cycle())
@@ -64,8 +65,8 @@ pub fn Pass.run(self, edit memory: Memory, radix: Radix, piece: Piece) -> u64 {
       b,
       (target, x, y) => loops.multiply(edit target, x, y, piece),
     )
-    :split(x, source) =>
-      digits.split(edit memory.lines[x.at..x.end()], banks.words(source), radix, piece)
+    :open(x, source) =>
+      opening.run(edit memory.lines[x.at..x.end()], banks.words(source), radix, piece)
     :forward(x) => transform.forward(edit memory.lines, x, piece)
     :convolve(x, factor) => transform.convolve(edit memory.lines, x, factor, piece)
     :gather(x, target) => {

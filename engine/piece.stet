@@ -19,6 +19,11 @@ pub inline fn Piece.cut(self, group: Int) -> Cut {
   Cut { head_end: first * group, first, last, tail_start: last * group }
 }
 
+// The same operations of a pass in which `count` more come first.
+pub fn Piece.after(self, count: Size) -> Piece {
+  Piece { ..self, start: @start + count, end: @end + count }
+}
+
 // A piece of a pass that has several stages, counted from the start of the next stage.
 pub data Remaining { start: Int, end: Int }
 

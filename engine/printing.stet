@@ -154,7 +154,7 @@ pub fn plan_merge(
   if level.fits_transform(arithmetic) {
     x = convolution.working(2 * level.size)
     stack.schedule([
-      :run(:split(x, high)),
+      :run(:open(x, high)),
       :run(:convolve(x, convolution.beside_working(2 * level.size))),
       :run(:gather(x, Gather { to: pair, kept: level.size, sign: :plus })),
     ])

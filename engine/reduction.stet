@@ -41,7 +41,7 @@ pub fn plan_wrapped(
   wrapping = number.above(min(number.size, cycle))
   stack.schedule([
     :run(:add(kept, :minus, wrapping.low(min(wrapping.size, kept.size)))),
-    :run(:split(x, multiple)),
+    :run(:open(x, multiple)),
     :run(:convolve(x, Spectrum.new(divisor_at, cycle))),
     :run(:gather(x, Gather { to: kept, kept: kept.size, sign: :minus })),
     :unwrap(kept, lowest),

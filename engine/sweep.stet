@@ -12,6 +12,11 @@ pub const planes = 4
 // `radix` lines that are `2^stride_bits` apart make a butterfly. The first node is `node`.
 pub data Sweep { radix: Int, stride_bits: Int, node: Size, is_inverse: Bool }
 
+// The first sweep of a transform of `rows` rows, if its radix is 2.
+pub fn Sweep.halving(rows: Size) -> Sweep {
+  Sweep { radix: 2, stride_bits: (planes * rows / 2).trailing_zeros(), node: 1, is_inverse: false }
+}
+
 // How many operations one butterfly takes, with its roots.
 pub inline fn butterfly_length(radix: Int) -> Size {
   lanes * (radix - 1 + butterfly.step_count(radix))

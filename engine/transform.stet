@@ -40,6 +40,10 @@ fn Spectrum.child(self, index: Size, radix: Int) -> Spectrum {
   Spectrum { at: @at + index * planes * rows, rows, node: @node * radix + index }
 }
 
+// A sweep of radix 2 does so little with each line that it's not worth a pass over memory. It can
+// only come first, so opening.stet does it as it fills the lines.
+pub inline fn opens_by_halving(rows: Size) -> Bool { first_radix(rows) == 2 }
+
 inline fn sweep_length(rows: Size, radix: Int) -> Size {
   ((planes * rows) >> radix.trailing_zeros()) * sweep.butterfly_length(radix)
 }
@@ -48,6 +52,10 @@ inline fn crossing_length(rows: Size) -> Size { planes * rows / 8 * sweep.crossi
 
 // How many operations `forward` takes.
 pub fn forward_length(rows: Size) -> Size {
+  inverse_length(rows) - (if opens_by_halving(rows) { sweep_length(rows, 2) } else { 0 })
+}
+
+fn inverse_length(rows: Size) -> Size {
   later_sweeps = (rows.trailing_zeros() - 1) / 3
   sweep_length(rows, first_radix(rows))
     + later_sweeps * sweep_length(rows, 8)
@@ -55,9 +63,11 @@ pub fn forward_length(rows: Size) -> Size {
 }
 
 // How many operations `convolve` takes.
-pub fn convolve_length(rows: Size) -> Size { 2 * forward_length(rows) + rows * row_length }
+pub fn convolve_length(rows: Size) -> Size {
+  forward_length(rows) + rows * row_length + inverse_length(rows)
+}
 
-// Transforms `x` in place.
+// Transforms `x` in place, once it has been opened.
 pub fn forward(edit lines: [Line], x: Spectrum, piece: Piece) {
   var remaining = Remaining { start: piece.start, end: piece.end }
   run(edit lines, x, none, edit remaining)
@@ -81,7 +91,10 @@ fn run(edit lines: [Line], x: Spectrum, factor_offset: Int?, edit remaining: Rem
   }
 
   radix = first_radix(x.rows)
-  run_sweep(edit lines, x, x.rows, radix, false, edit remaining)
+  if not opens_by_halving(x.rows) {
+    run_sweep(edit lines, x, x.rows, radix, false, edit remaining)
+  }
+
   child_rows = x.child(0, radix).rows
   length = if factor_offset is none {
     forward_length(child_rows)
@@ -104,7 +117,10 @@ fn run(edit lines: [Line], x: Spectrum, factor_offset: Int?, edit remaining: Rem
 
 fn run_cached(edit lines: [Line], x: Spectrum, factor_offset: Int?, edit remaining: Remaining) {
   radix = first_radix(x.rows)
-  run_sweep(edit lines, x, x.rows, radix, false, edit remaining)
+  if not opens_by_halving(x.rows) {
+    run_sweep(edit lines, x, x.rows, radix, false, edit remaining)
+  }
+
   if x.rows > 8 { run_sweep(edit lines, x, 8, 8, false, edit remaining) }
   run_crossing(edit lines, x, false, edit remaining)
   offset = factor_offset else return

@@ -30,6 +30,16 @@ fn in_pieces(length: Size, stride: Size, run_piece: fn(Piece)) {
 
 fn convolved(take lines: List<Line>, x: Spectrum, y: Spectrum, stride: Size) -> List<Line> {
   var out = lines
+  for opened in if y == x { [x][..] } else { [x, y][..] } {
+    if not opens_by_halving(opened.rows) { continue }
+    halving = Sweep.halving(opened.rows)
+    in_pieces(
+      sweep_length(x.rows, 2),
+      stride,
+      piece => halving.run(edit out[opened.at..opened.end()], piece),
+    )
+  }
+
   if y != x {
     in_pieces(forward_length(y.rows), stride, piece => forward(edit out, y, piece))
   }
