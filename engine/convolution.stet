@@ -78,17 +78,21 @@ pub fn plan_blocks(edit stack: Stack, blocks: Blocks) {
   ])
 }
 
-// The operations that transform a factor.
-pub fn factor_work(cycle: Size) -> Int {
-  opening.length(working(cycle).rows) + transform.forward_length(working(cycle).rows)
-}
+// The operations that transform a factor, and those that multiply a block that fills the cycle.
+pub fn factor_work(cycle: Size) -> Int { works[cycle.trailing_zeros()].0 }
 
-// The operations that multiply one block, if it fills the cycle.
-pub fn block_work(cycle: Size) -> Int {
-  opening.length(working(cycle).rows)
-    + planes * cycle
-    + transform.convolve_length(working(cycle).rows)
-}
+pub fn block_work(cycle: Size) -> Int { works[cycle.trailing_zeros()].1 }
+
+// Planning asks for those often enough to slow a short job down, so they're listed for each power
+// of two.
+const works: List<(Int, Int)> = List.filled_by(transform.largest_cycle.bit_width(), bits => {
+  cycle = max(1 << bits, transform.smallest_cycle)
+  rows = working(cycle).rows
+  (
+    opening.length(rows) + transform.forward_length(rows),
+    opening.length(rows) + transform.convolve_length(rows) + planes * cycle,
+  )
+})
 
 fn work(long: Size, short: Size, cycle: Size) -> Int {
   factor_work(cycle) + long.ceil_div(block_size(cycle, short)) * block_work(cycle)

@@ -88,11 +88,18 @@ pub inline fn of_group(source: [u64], radix: Radix, group: Size) -> [Lanes; 4] {
     for k in 0..lanes { words[k] = source[at + k] }
     for k in 0..lanes { below[k] = source[at + k - 1] }
   } else {
-    lowest = word_or_zero(source, at - 1)
-    for k in 0..lanes {
-      words[k] = if at + k < source.size { source[at + k] } else { 0 }
+    if at <= source.size - lanes {
+      for k in 0..lanes { words[k] = source[at + k] }
+    } else {
+      // Blending the words in keeps the row in a register.
+      for i, word in source[at..] {
+        for k in 0..lanes {
+          words[k] = if k == i { word } else { words[k] }
+        }
+      }
     }
 
+    lowest = word_or_zero(source, at - 1)
     for k in 0..lanes {
       below[k] = if k == 0 { lowest } else { words[k - 1] }
     }

@@ -59,7 +59,7 @@ fn Method.new(arithmetic: Arithmetic, quotient: Size, divisor: Size) -> Method {
 
   // The best block is from about a quarter of the quotient to twice the divisor.
   largest = min(
-    convolution.cycle_above(2 * reciprocal_size(min(quotient, divisor + divisor / 2))),
+    convolution.cycle_above(2 * reciprocal_size(min(quotient, max(divisor + divisor / 2, 120)))),
     arithmetic.largest_cycle,
   )
   var best_time = long_division.time(quotient, divisor)
@@ -94,7 +94,7 @@ fn Method.by_reciprocal(
     time += convolution.time(wrap, count)
   } else {
     free_line = max(free_line, reduction.cost(arithmetic, divisor, block).lines)
-    time += count * multiplication.time(arithmetic, divisor, block)
+    time += count * reduction.time(arithmetic, divisor, block)
   }
 
   schoolbook_time = count * size * size * multiplication.schoolbook_time

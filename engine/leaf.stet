@@ -37,7 +37,8 @@ fn shift_up(edit number: [Int], base: Int) {
 const table: List<[Line; 2]> = make_table()
 
 fn make_table() -> List<[Line; 2]> {
-  var made = List.filled(decimal_words / lanes * words, [line.zero; 2])
+  // There are spare entries at the end, since they're sliced eight at a time.
+  var made = List.filled(decimal_words / lanes * words + lanes, [line.zero; 2])
   var power = digits_of_power(0, 100_000_000, 2 * decimal_words)
   for half in 0..2 * words {
     for i in 0..decimal_words {
@@ -69,7 +70,11 @@ fn input_lines(size: Size) -> Size { planes * size.ceil_div(lanes) }
 pub fn lines_for(size: Size) -> Size { input_lines(size) + input_lines(decimal_size(size)) }
 
 // How many operations a leaf of `size` words takes.
-pub fn length(size: Size) -> Size {
+pub fn length(size: Size) -> Size { lengths[size] }
+
+const lengths: List<Size> = List.filled_by(words + 1, count_operations)
+
+fn count_operations(size: Size) -> Size {
   var total = lanes * input_lines(size) + planes * decimal_size(size)
   for row in 0..decimal_size(size).ceil_div(lanes) { total += row_length(row, size) }
   total
@@ -115,15 +120,7 @@ inline fn sum_row(edit sums: [Lanes; 4], input: [Line], row: Size, size: Size, p
   if remaining.next(max(size - first, 0) * word_length) is some(part) {
     cut = part.cut(word_length)
     add_partly(edit sums, input, row, part.start, cut.head_end)
-
-    // These sums are exact, so it's safe to keep two sets, which run side by side.
-    var others = [[0.0; 8]; 4]
-    for i in first + cut.first..first + cut.last {
-      for j in 0..planes { sums[j] = plus_term(sums[j], input, row, i, 0, j) }
-      for j in 0..planes { others[j] = plus_term(others[j], input, row, i, 1, j) }
-    }
-
-    for j in 0..planes { sums[j] = line.sum(sums[j], others[j]) }
+    add_words(edit sums, input, row, first + cut.first, first + cut.last)
     add_partly(edit sums, input, row, cut.tail_start, part.end)
   }
 
@@ -141,22 +138,46 @@ inline fn sum_row(edit sums: [Lanes; 4], input: [Line], row: Size, size: Size, p
   }
 }
 
-// Adds a term for half of word `i` to sum `j`. The even sums take that half's lower digit, and the
-// first two take the table's low eight digits.
-inline fn plus_term(sum: Lanes, input: [Line], row: Size, i: Size, half: Int, j: Int) -> Lanes {
-  digit = input[i / lanes * planes..i / lanes * planes + planes][2 * half + j % 2].re[i % lanes]
-  power = if j < 2 { table[row * words + i][half].re } else { table[row * words + i][half].im }
-  line.plus_product(sum, [digit; 8], power)
+// Adds all the terms of the words `first..last`.
+inline fn add_words(edit sums: [Lanes; 4], input: [Line], row: Size, first: Size, last: Size) {
+  // These sums are exact, so it's safe to keep two sets, which run side by side.
+  var others = [[0.0; 8]; 4]
+  for group in first / lanes..last.ceil_div(lanes) {
+    held = input[group * planes..group * planes + planes]
+    entries = table[row * words + group * lanes..row * words + group * lanes + lanes]
+    for k in max(first - group * lanes, 0)..min(last - group * lanes, lanes) {
+      for j in 0..planes { sums[j] = plus_term(sums[j], held, k, entries[k], 0, j) }
+      for j in 0..planes { others[j] = plus_term(others[j], held, k, entries[k], 1, j) }
+    }
+  }
+
+  for j in 0..planes { sums[j] = line.sum(sums[j], others[j]) }
+}
+
+// Adds a term to sum `j` for half of the word that's in lane `k`. The even sums take that half's
+// lower digit, and the first two take the entry's low eight digits.
+inline fn plus_term(
+  sum: Lanes,
+  held: [Line],
+  k: Int,
+  entry: [Line; 2],
+  half: Int,
+  j: Int,
+) -> Lanes {
+  power = if j < 2 { entry[half].re } else { entry[half].im }
+  line.plus_product(sum, [held[2 * half + j % 2].re[k]; 8], power)
 }
 
 // Does the operations `start..end` of those that add a row's terms.
 inline fn add_partly(edit sums: [Lanes; 4], input: [Line], row: Size, start: Size, end: Size) {
   if start >= end { return }
   for index in start / word_length..end.ceil_div(word_length) {
+    i = first_word(row) + index
+    held = input[i / lanes * planes..i / lanes * planes + planes]
     for half in 0..2 {
       for j in 0..planes {
         done = index * word_length + (half * planes + j) * lanes
-        total = plus_term(sums[j], input, row, first_word(row) + index, half, j)
+        total = plus_term(sums[j], held, i % lanes, table[row * words + i], half, j)
         line.set_lanes(edit sums[j], total, start - done, end - done)
       }
     }

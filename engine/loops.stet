@@ -162,17 +162,29 @@ pub fn subtract_multiple(edit to: [u64], a: [u64], factor: u64, piece: Piece) ->
 pub inline fn subtract_row(edit to: [u64], a: [u64], factor: u64, borrowed: u64) -> u64 {
   require to.size == a.size
 
-  var borrow = borrowed
-  for i, word in a {
-    amount = u128.mul_wide(word, factor).wrapping_add(U128 { low: borrow })
-    before = to[i]
-    to[i] = before -% amount.low
+  // The compiler doesn't unroll a loop that carries.
+  var borrow = borrowed, at = 0
+  while at + 4 <= a.size {
+    for i in 0..4 {
+      (to[at + i], borrow) = multiply_subtract(to[at + i], a[at + i], factor, borrow)
+    }
 
-    // If the amount's high word is all ones then its low word is zero, so this doesn't wrap.
-    borrow = amount.high +% u64(before < amount.low)
+    at += 4
+  }
+
+  for i in at..a.size {
+    (to[i], borrow) = multiply_subtract(to[i], a[i], factor, borrow)
   }
 
   borrow
+}
+
+// Returns `word - a * b - borrow`, and what that borrows from the next word.
+inline fn multiply_subtract(word: u64, a: u64, b: u64, borrow: u64) -> (u64, u64) {
+  amount = u128.mul_wide(a, b).wrapping_add(U128 { low: borrow })
+
+  // If the amount's high word is all ones then its low word is zero, so this doesn't wrap.
+  (word -% amount.low, amount.high +% u64(word < amount.low))
 }
 
 // Sets `to` to `dividend / divisor`, and carries the remainder. Takes one operation for each word,

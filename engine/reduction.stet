@@ -23,7 +23,7 @@ fn Reduction.kept(self) -> Span { @number.low(@divisor.size + 1) }
 pub fn wrap_cycle(arithmetic: Arithmetic, divisor: Size, multiple: Size, count: Size) -> Size? {
   cycle = convolution.cycle_above(max(divisor, multiple))
   if cycle >= arithmetic.largest_cycle { return none }
-  plain_time = count * multiplication.time(arithmetic, divisor, multiple)
+  plain_time = count * time(arithmetic, divisor, multiple)
   if convolution.time(cycle, count) < plain_time { cycle } else { none }
 }
 
@@ -63,10 +63,18 @@ pub fn wrapped_cost(divisor: Size, multiple: Size, cycle: Size) -> Cost {
   }
 }
 
+// The multiple's higher words don't reach the result.
+fn relevant_size(divisor: Size, multiple: Size) -> Size { min(multiple, divisor + 1) }
+
+// How long a reduction takes if it doesn't wrap, as a number of a transform's operations.
+pub fn time(arithmetic: Arithmetic, divisor: Size, multiple: Size) -> Int {
+  multiplication.time(arithmetic, divisor, relevant_size(divisor, multiple))
+}
+
 // Schedules a reduction that doesn't wrap. It may use the scratch memory from index `free` on.
 pub fn plan(edit stack: Stack, arithmetic: Arithmetic, reduction: Reduction, free: Size) {
-  Reduction { divisor, multiple, .. } = reduction
-  kept = reduction.kept()
+  (divisor, kept) = (reduction.divisor, reduction.kept())
+  multiple = reduction.multiple.low(relevant_size(divisor.size, reduction.multiple.size))
   (long, short) = if divisor.size >= multiple.size {
     (divisor, multiple)
   } else {
@@ -88,9 +96,10 @@ pub fn plan(edit stack: Stack, arithmetic: Arithmetic, reduction: Reduction, fre
 }
 
 pub fn cost(arithmetic: Arithmetic, divisor: Size, multiple: Size) -> Cost {
-  (long, short) = (max(divisor, multiple), min(divisor, multiple))
+  relevant = relevant_size(divisor, multiple)
+  (long, short) = (max(divisor, relevant), min(divisor, relevant))
   if multiplication.transform_cycle(arithmetic, long, short) is some(cycle) {
-    return convolution.cost(min(long, divisor + 1), short, cycle, false)
+    return convolution.cost(long, short, cycle, false)
   }
 
   holding = Cost { scratch_words: long + short, work: divisor }
