@@ -1,6 +1,6 @@
 // A job's words. It reads its operands where they are, and builds its answers where they'll stay.
 import big { Integer }
-import ./printing
+import ./powers
 import ./span { Bank, Span }
 
 // `lists` has the banks that can be written, in Bank's order.
@@ -13,7 +13,7 @@ pub fn Banks.all_of(self, bank: Bank) -> [u64] {
   match bank {
     :first_operand => @operands[0].magnitude.limbs
     :second_operand => @operands[1].magnitude.limbs
-    :powers => printing.known_powers
+    :powers => powers.all_words
     else => @lists[Int(bank)]
   }
 }

@@ -43,7 +43,7 @@ pub fn schedule_product(edit stack: Stack, to: Span, long: Span, short: Span, cy
   if long == short {
     stack.schedule([
       :run(:open(x, long)),
-      :run(:convolve(x, x)),
+      :run(:square(x)),
       :run(:gather(x, Gather { to, kept: 0, sign: :plus })),
     ])
 
@@ -79,7 +79,7 @@ pub fn plan_blocks(edit stack: Stack, blocks: Blocks) {
 }
 
 // The operations that transform a factor, and those that multiply a block that fills the cycle.
-pub fn factor_work(cycle: Size) -> Int { works[cycle.trailing_zeros()].0 }
+fn factor_work(cycle: Size) -> Int { works[cycle.trailing_zeros()].0 }
 
 pub fn block_work(cycle: Size) -> Int { works[cycle.trailing_zeros()].1 }
 
@@ -93,6 +93,11 @@ const works: List<(Int, Int)> = List.filled_by(transform.largest_cycle.bit_width
     opening.length(rows) + transform.convolve_length(rows) + planes * cycle,
   )
 })
+
+// The cost of `schedule_factor`.
+pub fn factor_cost(factor: Spectrum) -> Cost {
+  Cost { lines: factor.end(), stack_tasks: 2, work: factor_work(factor.cycle()) }
+}
 
 fn work(long: Size, short: Size, cycle: Size) -> Int {
   factor_work(cycle) + long.ceil_div(block_size(cycle, short)) * block_work(cycle)

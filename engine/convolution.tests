@@ -37,7 +37,7 @@ test "the largest transform's rounding errors are far from a half, even on the l
     :binary,
     whole(opening.length(x.rows)),
   )
-  transform.convolve(edit lines, x, x, whole(transform.convolve_length(x.rows)))
+  transform.convolve(edit lines, x, [], whole(transform.convolve_length(x.rows)))
   for held in lines {
     for scaled in held.re[..] + held.im {
       coefficient = scaled * digits.scale(x.rows, :plus)

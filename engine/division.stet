@@ -251,7 +251,7 @@ pub fn needs(arithmetic: Arithmetic, dividend_number: Integer, divisor_number: I
     .and_then(block_cost(arithmetic, method, divisor, first_block))
   for spectrum in [method.reciprocal, method.divisor] {
     kept = spectrum else continue
-    cost = cost.and_then(Cost { lines: kept.end(), work: convolution.factor_work(kept.cycle()) })
+    cost = cost.and_then(convolution.factor_cost(kept))
   }
 
   Needs {

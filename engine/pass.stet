@@ -6,6 +6,7 @@ import ./loops { Adder, Radix, Sign }
 import ./memory { Memory }
 import ./opening
 import ./piece { Piece }
+import ./powers
 import ./span { Span }
 import ./sweep { planes }
 import ./transform { Spectrum, workbench_lines }
@@ -19,6 +20,8 @@ pub type Pass =
   | open(to: Spectrum, source: Span)
   | forward(Spectrum)
   | convolve(x: Spectrum, factor: Spectrum)
+  | square(Spectrum)
+  | convolve_by_power(Spectrum)
   | gather(from: Spectrum, target: Gather)
   | subtract_multiple(to: Span, a: Span, factor: u64)
   | divide_by_word(to: Span, dividend: Span, divisor: u64)
@@ -39,7 +42,7 @@ pub fn Pass.length(self) -> Size {
     :schoolbook(_, a, b) => a.size * b.size
     :open(x, _) => opening.length(x.rows)
     :forward(x) => transform.forward_length(x.rows)
-    :convolve(x, _) => transform.convolve_length(x.rows)
+    :convolve(x, _) | :square(x) | :convolve_by_power(x) => transform.convolve_length(x.rows)
     :gather(x, target) => planes * min(target.to.size, x.cycle())
     :leaf(_, source) => leaf.length(source.size)
     :spell(_, count) => count
@@ -68,7 +71,12 @@ pub fn Pass.run(self, edit memory: Memory, radix: Radix, piece: Piece) -> u64 {
     :open(x, source) =>
       opening.run(edit memory.lines[x.at..x.end()], banks.words(source), radix, piece)
     :forward(x) => transform.forward(edit memory.lines, x, piece)
-    :convolve(x, factor) => transform.convolve(edit memory.lines, x, factor, piece)
+    :convolve(x, factor) => memory.lines.edit_split(factor.at, (working, kept) => {
+      transform.convolve(edit working, x, kept[..factor.end() - factor.at], piece)
+    })
+    :square(x) => transform.convolve(edit memory.lines, x, [], piece)
+    :convolve_by_power(x) =>
+      transform.convolve(edit memory.lines, x, powers.transform_for(x.cycle()), piece)
     :gather(x, target) => {
       edit to = banks.place(target.to)
       scale = digits.scale(x.rows, target.sign)

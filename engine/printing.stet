@@ -12,38 +12,11 @@ import ./memory { Arithmetic, Memory }
 import ./multiplication
 import ./needs { Cost, Needs }
 import ./pass { Gather }
+import ./powers { binary_size, largest_known }
 import ./span { Span }
 import ./stack { Stack }
 import ./text { word_digits }
 import ./transform
-
-// The powers for chunks of up to this many words are constants.
-const largest_known = 1024
-
-// The power for chunks of `size` words starts at `size - leaf.decimal_words`.
-pub const known_powers: List<u64> = make_known_powers()
-
-fn make_known_powers() -> List<u64> {
-  var made = List<u64>(), size = leaf.decimal_words
-  while size <= largest_known {
-    found = leaf.digits_of_power(64 * binary_size(size), 10_000, 4 * size)
-    for i in 0..size {
-      made.push(
-        u64(found[4 * i])
-          | u64(found[4 * i + 1] << 16)
-          | u64(found[4 * i + 2] << 32)
-          | u64(found[4 * i + 3] << 48)
-      )
-    }
-
-    size *= 2
-  }
-
-  made
-}
-
-// How many words of the number a chunk of `size` decimal words stands for.
-fn binary_size(size: Size) -> Size { size / leaf.decimal_words * leaf.words }
 
 // The chunks are side by side at the start of the scratch memory. Zero has a word too.
 fn all_chunks(words: Size) -> Span {
@@ -120,15 +93,14 @@ pub fn plan_level(edit stack: Stack, arithmetic: Arithmetic, level: Level) {
     stack.schedule([:merge(level, 0, 0), :level(level.next())])
   }
 
+  if level.size <= largest_known { return }
   power = level.power()
   if level.fits_transform(arithmetic) {
     convolution.schedule_factor(edit stack, convolution.beside_working(2 * level.size), power)
   }
 
-  if level.size > largest_known {
-    root = Level { ..level, size: level.size / 2 }.power()
-    stack.schedule([:multiply(Span { ..power, size: 2 * root.size }, root, root, level.free())])
-  }
+  root = Level { ..level, size: level.size / 2 }.power()
+  stack.schedule([:multiply(Span { ..power, size: 2 * root.size }, root, root, level.free())])
 }
 
 // Schedules merging chunk `index` with the one above it, and then the level's other merges. At the
@@ -155,7 +127,13 @@ pub fn plan_merge(
     x = convolution.working(2 * level.size)
     stack.schedule([
       :run(:open(x, high)),
-      :run(:convolve(x, convolution.beside_working(2 * level.size))),
+      :run(
+        if level.size <= largest_known {
+          :convolve_by_power(x)
+        } else {
+          :convolve(x, convolution.beside_working(2 * level.size))
+        }
+      ),
       :run(:gather(x, Gather { to: pair, kept: level.size, sign: :plus })),
     ])
   } else {
@@ -212,10 +190,16 @@ fn level_cost(arithmetic: Arithmetic, level: Level) -> Cost {
   var cost = if level.fits_transform(arithmetic) {
     cycle = 2 * level.size
     merges = if level.is_last(arithmetic) { count * (count - 1) / 2 } else { count / 2 }
-    Cost {
-      lines: convolution.beside_working(cycle).end(),
+    merging = Cost {
+      lines: convolution.working(cycle).end(),
       stack_tasks: 3,
-      work: convolution.factor_work(cycle) + merges * convolution.block_work(cycle),
+      work: merges * convolution.block_work(cycle),
+    }
+
+    if level.size <= largest_known {
+      merging
+    } else {
+      merging.and_then(convolution.factor_cost(convolution.beside_working(cycle)))
     }
   } else {
     last_high = min(level.chunks.size - (count / 2 * 2 - 1) * level.size, level.size)

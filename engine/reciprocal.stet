@@ -14,7 +14,7 @@ import ./span { Span }
 import ./stack { Stack }
 
 // Up to this many words, long division is faster.
-const newton_words = 32
+const newton_words = 40
 
 // How many of the divisor's top words a reciprocal depends on. Leaving out the others raises it by
 // less than 1.
@@ -85,12 +85,8 @@ pub fn cost(arithmetic: Arithmetic, whole_divisor: Size, size: Size) -> Cost {
 
   (rough, shortfall) = (rough_size(size), shortfall_size(divisor, size))
   reducing = if reduction.wrap_cycle(arithmetic, divisor, rough, 1) is some(cycle) {
-    factor = Cost {
-      lines: convolution.beside_working(cycle).end(),
-      work: convolution.factor_work(cycle),
-    }
-
-    factor.and_then(reduction.wrapped_cost(divisor, rough, cycle))
+    convolution.factor_cost(convolution.beside_working(cycle))
+      .and_then(reduction.wrapped_cost(divisor, rough, cycle))
   } else {
     reduction.cost(arithmetic, divisor, rough)
   }

@@ -73,20 +73,19 @@ pub fn forward(edit lines: [Line], x: Spectrum, piece: Piece) {
   run(edit lines, x, none, edit remaining)
 }
 
-// Multiplies `x` by the polynomial whose transform is `y`, or by itself if `y` is `x`. It leaves
-// the coefficients `8 * x.rows` times as large as they should be.
-pub fn convolve(edit lines: [Line], x: Spectrum, y: Spectrum, piece: Piece) {
+// Multiplies `x` by the polynomial whose transform is `factor`, or by itself if that's empty. It
+// leaves the coefficients `8 * x.rows` times as large as they should be.
+pub fn convolve(edit lines: [Line], x: Spectrum, factor: [Line], piece: Piece) {
   var remaining = Remaining { start: piece.start, end: piece.end }
-  run(edit lines, x, y.at - x.at, edit remaining)
+  run(edit lines, x, factor, edit remaining)
 }
 
-// Transforms `x`. If there's a factor at some offset from it, multiplies by that and transforms
-// back.
-fn run(edit lines: [Line], x: Spectrum, factor_offset: Int?, edit remaining: Remaining) {
+// Transforms `x`. If there's a factor, multiplies by that and transforms back.
+fn run(edit lines: [Line], x: Spectrum, factor: [Line]?, edit remaining: Remaining) {
   decreases x.rows
 
   if x.rows <= cached_rows {
-    run_cached(edit lines, x, factor_offset, edit remaining)
+    run_cached(edit lines, x, factor, edit remaining)
     return
   }
 
@@ -96,26 +95,28 @@ fn run(edit lines: [Line], x: Spectrum, factor_offset: Int?, edit remaining: Rem
   }
 
   child_rows = x.child(0, radix).rows
-  length = if factor_offset is none {
-    forward_length(child_rows)
-  } else {
-    convolve_length(child_rows)
-  }
+  length = if factor is none { forward_length(child_rows) } else { convolve_length(child_rows) }
 
   for index in 0..radix {
     piece = remaining.next(length) else continue
     var inner = Remaining { start: piece.start, end: piece.end }
+    child = x.child(index, radix)
+    part: [Line]? = if factor is some(all) and not all.is_empty() {
+      all[child.at - x.at..child.end() - x.at]
+    } else {
+      factor
+    }
 
     // allow(deep-input): The largest spectrum is only two sweeps from the cached ones.
-    run(edit lines, x.child(index, radix), factor_offset, edit inner)
+    run(edit lines, child, part, edit inner)
   }
 
-  if factor_offset is not none {
+  if factor is not none {
     run_sweep(edit lines, x, x.rows, radix, true, edit remaining)
   }
 }
 
-fn run_cached(edit lines: [Line], x: Spectrum, factor_offset: Int?, edit remaining: Remaining) {
+fn run_cached(edit lines: [Line], x: Spectrum, factor: [Line]?, edit remaining: Remaining) {
   radix = first_radix(x.rows)
   if not opens_by_halving(x.rows) {
     run_sweep(edit lines, x, x.rows, radix, false, edit remaining)
@@ -123,8 +124,8 @@ fn run_cached(edit lines: [Line], x: Spectrum, factor_offset: Int?, edit remaini
 
   if x.rows > 8 { run_sweep(edit lines, x, 8, 8, false, edit remaining) }
   run_crossing(edit lines, x, false, edit remaining)
-  offset = factor_offset else return
-  if remaining.next(x.rows * row_length) is some(piece) { multiply(edit lines, x, offset, piece) }
+  other = factor else return
+  if remaining.next(x.rows * row_length) is some(piece) { multiply(edit lines, x, other, piece) }
   run_crossing(edit lines, x, true, edit remaining)
   if x.rows > 8 { run_sweep(edit lines, x, 8, 8, true, edit remaining) }
   run_sweep(edit lines, x, x.rows, radix, true, edit remaining)
@@ -159,15 +160,15 @@ inline fn run_crossing(
 // steps for each coefficient, and two more to move it from the workbench.
 const row_length = lanes * planes * 7
 
-fn multiply(edit lines: [Line], x: Spectrum, offset: Int, piece: Piece) {
+fn multiply(edit lines: [Line], x: Spectrum, factor: [Line], piece: Piece) {
   cut = piece.cut(row_length)
   if piece.start < cut.head_end {
-    multiply_steps(edit lines, x, offset, piece.start, cut.head_end)
+    multiply_steps(edit lines, x, factor, piece.start, cut.head_end)
   }
 
-  multiply_rows(edit lines, x, offset, cut.first, cut.last)
+  multiply_rows(edit lines, x, factor, cut.first, cut.last)
   if cut.tail_start < piece.end {
-    multiply_steps(edit lines, x, offset, cut.tail_start, piece.end)
+    multiply_steps(edit lines, x, factor, cut.tail_start, piece.end)
   }
 }
 
@@ -177,13 +178,18 @@ inline fn row_root(x: Spectrum, row: Size) -> Line {
   Line { re: root.re, im: root.im }.times(roots.eighths.spread(reversed[row % 8]))
 }
 
-simd fn multiply_rows(edit lines: [Line], x: Spectrum, offset: Int, first: Size, last: Size) {
+inline fn factor_row(lines: [Line], x: Spectrum, factor: [Line], row: Size) -> [Line] {
+  all = if factor.is_empty() { lines[x.at..] } else { factor }
+  all[planes * row..planes * row + planes]
+}
+
+simd fn multiply_rows(edit lines: [Line], x: Spectrum, factor: [Line], first: Size, last: Size) {
   for row in first..last {
     at = x.at + planes * row
     root = row_root(x, row)
     var a = [line.zero; 4], b = [line.zero; 4]
-    factor = lines[at + offset..at + offset + planes]
-    for j in 0..planes { b[j] = factor[j] }
+    other = factor_row(lines, x, factor, row)
+    for j in 0..planes { b[j] = other[j] }
     edit part = lines[at..at + planes]
     for j in 0..planes { a[j] = part[j] }
     for k in 0..planes {
@@ -202,7 +208,7 @@ simd fn multiply_rows(edit lines: [Line], x: Spectrum, offset: Int, first: Size,
   }
 }
 
-simd fn multiply_steps(edit lines: [Line], x: Spectrum, offset: Int, start: Size, end: Size) {
+simd fn multiply_steps(edit lines: [Line], x: Spectrum, factor: [Line], start: Size, end: Size) {
   steps = row_length / lanes
   line.each_step(start, end, (step, first, last) => {
     (row, own_step) = (step / steps, step % steps)
@@ -215,7 +221,10 @@ simd fn multiply_steps(edit lines: [Line], x: Spectrum, offset: Int, start: Size
         lines[k].times(row_root(x, row))
       } else {
         j = if term < wrapped { k + 1 + term } else { term - wrapped - 1 }
-        lines[k].plus_times(lines[at + j], lines[at + offset + (k + planes - j) % planes])
+        lines[k].plus_times(
+          lines[at + j],
+          factor_row(lines, x, factor, row)[(k + planes - j) % planes],
+        )
       }
 
       lines[k].set_lanes(total, first, last)

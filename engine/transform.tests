@@ -44,7 +44,8 @@ fn convolved(take lines: List<Line>, x: Spectrum, y: Spectrum, stride: Size) -> 
     in_pieces(forward_length(y.rows), stride, piece => forward(edit out, y, piece))
   }
 
-  in_pieces(convolve_length(x.rows), stride, piece => convolve(edit out, x, y, piece))
+  factor: List<Line> = if y == x { [] } else { copy out[y.at..y.end()] }
+  in_pieces(convolve_length(x.rows), stride, piece => convolve(edit out, x, factor, piece))
   out
 }
 
