@@ -71,10 +71,11 @@ fn Method.new(arithmetic: Arithmetic, quotient: Size, divisor: Size) -> Method {
     if time < best_time { (best, best_time) = (method, time) }
   }
 
+  if not best.is_long { best.place_spectra(arithmetic, quotient, divisor) }
   best
 }
 
-// Returns the method with this block, and how long it takes.
+// Returns the method with this block, and how long it takes. Its spectra have no place yet.
 fn Method.by_reciprocal(
   arithmetic: Arithmetic,
   quotient: Size,
@@ -84,25 +85,28 @@ fn Method.by_reciprocal(
   (count, size) = (quotient.ceil_div(block), reciprocal_size(block))
   var method = Method { block }, time = reciprocal.time(divisor, size)
   cycle = convolution.cycle_above(2 * size)
-  wrap_cycle = reduction.wrap_cycle(arithmetic, divisor, block, count)
-
-  // The transforms that are kept come after the lines that a block works in.
-  var free_line = convolution.working(cycle).end()
-  if wrap_cycle is some(wrap) {
-    kept = Spectrum.new(convolution.working(max(cycle, wrap)).end(), wrap)
-    (method.divisor, free_line) = (kept, kept.end())
+  if reduction.wrap_cycle(arithmetic, divisor, block, count) is some(wrap) {
+    method.divisor = Spectrum.new(0, wrap)
     time += convolution.time(wrap, count)
   } else {
-    free_line = max(free_line, reduction.cost(arithmetic, divisor, block).lines)
     time += count * reduction.time(arithmetic, divisor, block)
   }
 
   schoolbook_time = count * size * size * multiplication.schoolbook_time
-  if convolution.time(cycle, count) < schoolbook_time {
-    method.reciprocal = Spectrum.new(free_line, cycle)
+  if convolution.time(cycle, count) < schoolbook_time { method.reciprocal = Spectrum.new(0, cycle) }
+  (method, time + min(convolution.time(cycle, count), schoolbook_time))
+}
+
+// Puts the transforms that are kept after all the lines that any block works in. The first block
+// may take more of those than the others do, though it's shorter.
+fn Method.place_spectra(edit self, arithmetic: Arithmetic, quotient: Size, divisor: Size) {
+  var free_line = blocks_cost(arithmetic, self, quotient, divisor).lines
+  if edit @divisor is some(kept) {
+    kept.at = free_line
+    free_line = kept.end()
   }
 
-  (method, time + min(convolution.time(cycle, count), schoolbook_time))
+  if edit @reciprocal is some(kept) { kept.at = free_line }
 }
 
 fn operands(banks: Banks) -> (Span, Span) {
@@ -244,11 +248,9 @@ pub fn needs(arithmetic: Arithmetic, dividend_number: Integer, divisor_number: I
   }
 
   size = reciprocal_size(method.block)
-  first_block = quotient - (count - 1) * method.block
   var cost = reciprocal.cost(arithmetic, divisor, size)
     .within(Cost { stack_tasks: 5 })
-    .and_then(block_cost(arithmetic, method, divisor, method.block).times(count - 1))
-    .and_then(block_cost(arithmetic, method, divisor, first_block))
+    .and_then(blocks_cost(arithmetic, method, quotient, divisor))
   for spectrum in [method.reciprocal, method.divisor] {
     kept = spectrum else continue
     cost = cost.and_then(convolution.factor_cost(kept))
@@ -260,11 +262,23 @@ pub fn needs(arithmetic: Arithmetic, dividend_number: Integer, divisor_number: I
   }
 }
 
+fn blocks_cost(arithmetic: Arithmetic, method: Method, quotient: Size, divisor: Size) -> Cost {
+  count = quotient.ceil_div(method.block)
+  first = quotient - (count - 1) * method.block
+  whole = block_cost(arithmetic, method, divisor, method.block)
+  if first == method.block { return whole.times(count) }
+  whole.times(count - 1).and_then(block_cost(arithmetic, method, divisor, first))
+}
+
 // The cost of one block of Barrett's method, which has `size` words.
 fn block_cost(arithmetic: Arithmetic, method: Method, divisor: Size, size: Size) -> Cost {
   (top, inverse) = (size + 2, reciprocal_size(method.block))
   estimating = if method.reciprocal is some(kept) {
-    Cost { stack_tasks: 3, work: convolution.block_work(kept.cycle()) }
+    Cost {
+      lines: convolution.working(kept.cycle()).end(),
+      stack_tasks: 3,
+      work: convolution.block_work(kept.cycle()),
+    }
   } else {
     multiplication.cost(arithmetic, top, inverse, false)
   }

@@ -22,6 +22,12 @@ test "every method agrees with plain long division" (
   expect divided(each(128, 256, transform.largest_cycle), a, b) == plain.divide(a.value, b.value)
 }
 
+test "a first block that takes a larger transform than the others leaves the reciprocal's alone" {
+  (largest_cycle, dividend_size, divisor_size) = each((256, 305, 205), (512, 684, 425))
+  (a, b) = (samples.number(dividend_size, :noise, 1), samples.number(divisor_size, :noise, 2))
+  expect divided(largest_cycle, a, b) == plain.divide(a.value, b.value)
+}
+
 // An estimate is too low when the remainder is near zero, and a reciprocal is at its limits when
 // the divisor is a power of 2^64 or just under one.
 test "estimates are settled at the ends of every range" {
