@@ -50,7 +50,7 @@ fn may_be_square(a: Integer, b: Integer) -> Bool {
 // Compares the factors' words from index `matched` on, at one operation each, and returns how many
 // it did. Once it knows whether they're equal, it leaves their product as the next task.
 pub fn compare_factors(edit stack: Stack, banks: Banks, matched: Size, budget: Int) -> Int {
-  require budget > 0
+  require budget > 0, matched < word_count(banks.operands[0].value)
   claim 1 <= result <= budget
 
   (product, first, second) = spans(banks.operands[0].value, banks.operands[1].value)
@@ -109,14 +109,12 @@ pub fn transform_cycle(arithmetic: Arithmetic, long: Size, short: Size) -> Size?
   if method(arithmetic, long, short) is :transforms(found) { found } else { none }
 }
 
-// How long a product takes, as a number of a transform's operations.
+// How long a product takes, as a number of a transform's operations, if it's too short for
+// Karatsuba's method.
 pub fn time(arithmetic: Arithmetic, a_size: Size, b_size: Size) -> Int {
   (long, short) = (max(a_size, b_size), min(a_size, b_size))
-  match method(arithmetic, long, short) {
-    :schoolbook => schoolbook_time * long * short
-    :transforms(found) => convolution.product_time(long, short, found)
-    else => cost(arithmetic, long, short, false).work
-  }
+  cycle = transform_cycle(arithmetic, long, short) else return schoolbook_time * long * short
+  convolution.product_time(long, short, cycle)
 }
 
 // Schedules `to = a * b`, where `to` is as long as both factors together, and neither is empty. Its
@@ -188,10 +186,10 @@ pub fn needs(arithmetic: Arithmetic, a: Integer, b: Integer) -> Needs {
 }
 
 // Follows `plan` into each of its products. A square's factors are the same span.
+// allow(may-not-terminate): Each level leaves at most about two thirds of the longer factor.
 pub fn cost(arithmetic: Arithmetic, a_size: Size, b_size: Size, is_square: Bool) -> Cost {
   (long, short) = (max(a_size, b_size), min(a_size, b_size))
 
-  // allow(deep-input): Each level leaves at most two thirds of the longer factor.
   match method(arithmetic, long, short, is_square) {
     :schoolbook => Cost { work: long * short }
     :transforms(cycle) => convolution.cost(long, short, cycle, is_square)
