@@ -4,7 +4,7 @@ import big { Integer }
 import pausable { Job, Operand, Progress }
 import system { Stdout }
 
-const frame_budget = 2_000_000  // This takes about 2 ms.
+const frame_budget = 2_000_000  // This takes under a millisecond.
 const allowance = 8_000_000
 const bar_width = 30
 

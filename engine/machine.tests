@@ -25,21 +25,40 @@ test "a machine can pause after any operation" {
   expect machine.memory.banks.take_integer(:first_answer, false) == a.add(b.value)
 }
 
-// A machine that's ready for each kind of job, with numbers long enough for every plan.
+type Kind = product | square | quotient | decimal
+
+// Machines that are ready for each kind of job, with numbers that reach every kind of pass between
+// them. The small cycles bring in Karatsuba's method, and Barrett's without wrapping.
 fn each_started() -> Machine {
-  (a, b) = (samples.number(105, :noise), samples.number(55, :extremes))
-  kind = each("multiply", "divide", "print")
-  arithmetic = if kind == "print" { Arithmetic { radix: :decimal } } else { Arithmetic {} }
+  (kind, a_size, b_size, largest_cycle) = each(
+    (Kind.product, 105, 55, 256),
+    (Kind.product, 40, 5, 256),
+    (Kind.square, 70, 70, 128),
+    (Kind.quotient, 105, 55, 256),
+    (Kind.quotient, 30, 1, 256),
+    (Kind.quotient, 30, 2, 256),
+    (Kind.quotient, 220, 110, 256),
+    (Kind.quotient, 200, 100, 128),
+    (Kind.decimal, 170, 1, 256),
+  )
+
+  a = samples.number(a_size, :noise)
+  b = if kind is :square { a } else { samples.number(b_size, :extremes) }
+  arithmetic = Arithmetic {
+    radix: if kind is :decimal { :decimal } else { :binary },
+    largest_cycle,
+  }
+
   var machine = Machine.new([a, b], arithmetic, match kind {
-    "multiply" => multiplication.needs(Arithmetic {}, a.value, b.value)
-    "divide" => division.needs(arithmetic, a.value, b.value)
-    else => printing.needs(arithmetic, a.value)
+    :product | :square => multiplication.needs(arithmetic, a.value, b.value)
+    :quotient => division.needs(arithmetic, a.value, b.value)
+    :decimal => printing.needs(arithmetic, a.value)
   })
 
   match kind {
-    "multiply" => multiplication.start(edit machine.stack, Arithmetic {}, a.value, b.value)
-    "divide" => division.start(edit machine.stack, arithmetic, machine.memory.banks)
-    else => printing.start(edit machine.stack, a.value)
+    :product | :square => multiplication.start(edit machine.stack, arithmetic, a.value, b.value)
+    :quotient => division.start(edit machine.stack, arithmetic, machine.memory.banks)
+    :decimal => printing.start(edit machine.stack, a.value)
   }
 
   machine
@@ -76,9 +95,10 @@ test "one operation writes at most three words" {
 }
 
 test "a budget gets a machine exactly as far as that many single operations do" {
+  set_time_limit(120s)
   var machine = each_started()
   var stepped = copy machine
-  budget = each(2, 61, 500)
+  budget = each(2, 61, 500, 9000)
   while not machine.stack.is_empty() {
     _ = machine.run(budget)
     for _ in 0..budget { _ = stepped.run(1) }

@@ -74,6 +74,7 @@ fn shortfall_size(divisor: Size, size: Size) -> Size {
 }
 
 // The cost of `plan`, apart from the reciprocal's own words.
+// allow(deep-input): Each level has about half as many words.
 pub fn cost(arithmetic: Arithmetic, whole_divisor: Size, size: Size) -> Cost {
   decreases size
 
@@ -93,7 +94,6 @@ pub fn cost(arithmetic: Arithmetic, whole_divisor: Size, size: Size) -> Cost {
 
   holding = Cost { scratch_words: rough + shortfall, stack_tasks: 0, work: divisor + size }
 
-  // allow(deep-input): Each level has about half as many words.
   cost(arithmetic, whole_divisor, rough)
     .within(Cost { stack_tasks: 5 })
     .and_then(reducing)

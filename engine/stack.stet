@@ -42,7 +42,7 @@ pub fn Stack.is_empty(self) -> Bool { @size == 0 }
 // The tasks that are still to be done, with the next one last.
 pub fn Stack.waiting(self) -> [Task] { @tasks[..@size] }
 
-pub fn Stack.pop(edit self) -> ignorable Task {
+pub fn Stack.pop(edit self) -> Task {
   @size -= 1
   @tasks[@size]
 }

@@ -81,6 +81,7 @@ pub fn convolve(edit lines: [Line], x: Spectrum, factor: [Line], piece: Piece) {
 }
 
 // Transforms `x`. If there's a factor, multiplies by that and transforms back.
+// allow(deep-input): The largest spectrum is only two sweeps from the cached ones.
 fn run(edit lines: [Line], x: Spectrum, factor: [Line]?, edit remaining: Remaining) {
   decreases x.rows
 
@@ -107,7 +108,6 @@ fn run(edit lines: [Line], x: Spectrum, factor: [Line]?, edit remaining: Remaini
       factor
     }
 
-    // allow(deep-input): The largest spectrum is only two sweeps from the cached ones.
     run(edit lines, child, part, edit inner)
   }
 

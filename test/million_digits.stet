@@ -16,6 +16,10 @@ fn operand(digits: Size, seed: Int) -> Operand {
   Frozen.of(Nat.from_limbs(words).to_integer())
 }
 
+fn repeated(word: u64) -> Operand {
+  Frozen.of(Nat.from_limbs(List.filled(2 * 8191, word)).to_integer())
+}
+
 fn measure<Answer: Owned + Equal, E>(
   name: Str,
   expected: Answer?,
@@ -47,6 +51,15 @@ fn main() {
   (a, b) = (operand(digits, 1), operand(digits, 2))
   (double, short, tiny) = (operand(2 * digits, 3), operand(digits / 100, 4), operand(30, 5))
   measure("multiply", a.mul(b.value), () => pausable.multiply(a, b, allowance))
+  measure("square", a.mul(a.value), () => pausable.multiply(a, a, allowance))
+
+  // Every 16-bit digit of these is as large as a transform allows, in parts as long as it allows.
+  (up, down) = (repeated(0x7fff_7fff_7fff_7fff), repeated(0x7fff_7fff_7fff_8000))
+  measure(
+    "multiply, largest digits",
+    up.mul(down.value),
+    () => pausable.multiply(up, down, allowance),
+  )
   measure("multiply, lopsided", a.mul(short.value), () => pausable.multiply(a, short, allowance))
   measure("divide", double.div_rem_truncated(b.value), () => pausable.divide(double, b, allowance))
   measure(
