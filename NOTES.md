@@ -1,6 +1,7 @@
 # Notes
 
 ## Open questions
+- **How far down does Karatsuba's method have to go?** SPEC.md calls for it, so it splits every product whose factors both have over 8,191 words (about 158,000 digits), and a million-digit product goes through three levels of it. Below that size, the smaller products are worked out by Fourier transforms or by schoolbook multiplication, which SPEC.md doesn't mention. Using Karatsuba's method there too would make a million-digit product many times slower.
 - **Do starting and copying a job count against a budget?** They take none here. Starting a job has the allocator reserve zeroed memory, and copying one copies that memory. Neither does arithmetic on the operands.
 - **Should reading decimal text be a job too?** SPEC.md names only printing, so it isn't. An app that parses a pasted million-digit number with `big` still blocks while it does.
 
@@ -17,5 +18,7 @@
 - Dividing by zero fails with `DivisionByZero`, even if the allowance is too small as well.
 - Advancing a job that has finished or been canceled does nothing.
 - Canceling a finished job discards its answer, unless that was already taken.
+- A job with nothing to do, such as a product with zero, has finished as soon as it starts.
+- A square's estimate is a little high, because the job only finds out that its factors are equal as it runs.
 - A job takes the same number of operations however it's sliced.
 - The progress fraction never goes back, and is only 1 when the job has finished.

@@ -3,12 +3,14 @@
 // The shorter factor is transformed once, and multiplies the longer a block at a time.
 //
 // Rounding can't change the answer. With u = 2^-53, a sweep of radix 8 adds a relative error of at
-// most 8.4 u, in Euclidean length: 2.8 for its roots, 3 for its sums, and 2.6 for the square root
+// most 7.5 u, in Euclidean length: 2.8 for its roots, 3 for its sums, and 1.7 for the square root
 // of i. The largest transform has four of those and one of radix 2, which adds 3.8 u. A product
-// takes three transforms, and 13.5 u for its rows. So by Percival's argument (Math. Comp. 72,
-// 2003), each coefficient is within 126 u |a| |b| of the truth. A block and a factor have fewer
-// than 2^16 digits together, of at most 2^15 each, so |a| |b| < 2^45, and the error is under
-// 126/256.
+// takes three transforms, and 13.6 u for its rows. So by Percival's argument (Math. Comp. 72,
+// 2003), each coefficient is within 116 u |a| |b| of the truth. The two factors have at most 2^16
+// digits together, of at most 2^15 each, so |a| |b| <= 2^45, and the error is under 116/256.
+//
+// That leaves little to spare. A longer cycle, a wider digit or a rougher root would break it on
+// rare inputs that no test is likely to find.
 import ./loops { Sign }
 import ./needs { Cost }
 import ./opening

@@ -2,7 +2,7 @@
 //
 // With B = 2^64 and a divisor D of d words, a reciprocal of k + 1 words is less than B^(d + k) / D,
 // by at most 6. It's built at the start of the scratch memory, which has to be zero, from its top
-// words down. The steps work in the remainder's bank, which the division doesn't need yet.
+// words down. The steps work in the remainder's bank, which is still zero too.
 import ./convolution
 import ./long_division { Layout }
 import ./memory { Arithmetic }
