@@ -4,10 +4,15 @@ import ./machine { Machine }
 
 type Words = Int where 1 <= it <= 600
 
-fn divided(largest_cycle: Size, a: Frozen<Integer>, b: Frozen<Integer>) -> Division {
+fn started(largest_cycle: Size, a: Frozen<Integer>, b: Frozen<Integer>) -> Machine {
   arithmetic = Arithmetic { largest_cycle }
   var machine = Machine.new([a, b], arithmetic, needs(arithmetic, a.value, b.value))
   start(edit machine.stack, arithmetic, machine.memory.banks)
+  machine
+}
+
+fn divided(largest_cycle: Size, a: Frozen<Integer>, b: Frozen<Integer>) -> Division {
+  var machine = started(largest_cycle, a, b)
   _ = machine.run(Int.max_value())
   collect(edit machine.memory)
 }
@@ -40,4 +45,16 @@ test "estimates are settled at the ends of every range" {
   dividend = Frozen.of(divisor.mul(quotient).add(remainder))
   largest_cycle = if quotient_size > 1000 { 128 } else { transform.largest_cycle }
   expect divided(largest_cycle, dividend, Frozen.of(divisor)) == Division { quotient, remainder }
+}
+
+// With the smallest transforms, blocks are split by Karatsuba's method above 1,464 words. The ratio
+// is uneven until the numbers are well above that.
+test "doubling the longest numbers takes about three times the work, and not four" {
+  set_time_limit(120s)
+  works = [3800, 7600].map(size => {
+    var machine = started(128, samples.number(2 * size, :noise), samples.number(size, :noise, 1))
+    machine.run(Int.max_value())
+  })
+
+  expect 28 * works[0] < 10 * works[1] < 32 * works[0]
 }

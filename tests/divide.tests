@@ -62,7 +62,7 @@ test "a dividend that's built from a quotient and a remainder gives them back" {
   }
 }
 
-test "doubling the numbers takes about three times the work, and not four" {
+test "doubling numbers that fit in one transform takes well under four times the work" {
   work = [512, 1024].map(size => {
     var job = divide(number(2 * size, :noise), number(size, :noise), plenty)
     job.advance(plenty).operations

@@ -52,12 +52,23 @@ test "a square takes less work, and the estimate holds whether or not it turns o
   }
 }
 
-test "doubling the factors takes three times the work, and not four" {
-  work = [512, 1024].map(size => {
-    a = number(size, :noise)
-    var job = multiply(a, a, plenty)
-    job.advance(plenty).operations
+fn work(a: Frozen<Integer>, b: Frozen<Integer>) -> Int {
+  var job = multiply(a, b, plenty)
+  job.advance(plenty).operations
+}
+
+test "doubling a square that fits in one transform takes under three times the work" {
+  (short, long) = (number(512, :noise), number(1024, :noise))
+  expect work(long, long) < 3 * work(short, short)
+}
+
+// Karatsuba's method starts above 8,191 words, so these have none, one and two levels of it.
+test "doubling long factors takes three times the work, and not four" {
+  set_time_limit(120s)
+  other_seed = each(0, 1)  // With the same seed it's a square.
+  works = [8000, 16_000, 32_000].map(size => {
+    work(number(size, :noise), number(size, :noise, other_seed))
   })
 
-  expect work[1] < work[0] * 32 / 10
+  for i in 0..2 { expect 29 * works[i] < 10 * works[i + 1] < 31 * works[i] }
 }
