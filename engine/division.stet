@@ -10,7 +10,7 @@ import ./convolution { Blocks }
 import ./long_division { Layout }
 import ./memory { Arithmetic, Memory }
 import ./multiplication
-import ./needs { Cost, Needs }
+import ./needs { Cost, Needs, estimate_between }
 import ./pass { Ripple }
 import ./reciprocal
 import ./reduction { Reduction }
@@ -237,14 +237,18 @@ pub fn needs(arithmetic: Arithmetic, dividend_number: Integer, divisor_number: I
   // Behind each block wait the others, and the trimming.
   method = Method(arithmetic, quotient, divisor)
   count = quotient.ceil_div(method.block)
-  holding = Cost { stack_tasks: 1 + Int(count > 1), work: quotient + count * (divisor + 1) }
+  holding = Cost { stack_tasks: 1 + Int(count > 1), work: quotient + count * (divisor + 2) + 1 }
   if method.is_long {
     rows = Cost {
       stack_tasks: long_division.stack_tasks,
       work: quotient * long_division.row_length(divisor),
     }
 
-    return Needs { cost: rows.within(holding), answer_words: [quotient, method.block + divisor] }
+    // A remainder near zero is trimmed word by word, and one near the divisor takes a correction.
+    return Needs {
+      cost: allowing_for(rows.within(holding), divisor + 3),
+      answer_words: [quotient, method.block + divisor],
+    }
   }
 
   size = reciprocal_size(method.block)
@@ -256,10 +260,20 @@ pub fn needs(arithmetic: Arithmetic, dividend_number: Integer, divisor_number: I
     cost = cost.and_then(convolution.factor_cost(kept))
   }
 
+  // Any block may be compared with the whole divisor and then settled, before the trimming.
   Needs {
-    cost: cost.within(Cost { ..holding, scratch_words: size }),
+    cost: allowing_for(
+      cost.within(Cost { ..holding, scratch_words: size }),
+      (2 * count + 1) * divisor,
+    ),
     answer_words: [quotient, max(method.block + divisor, reciprocal.bank_words(divisor, size))],
   }
+}
+
+// Some numbers take up to `extra` more operations than others of their size, as when a division is
+// exact. That's a large part of the work if the quotient is short.
+fn allowing_for(cost: Cost, extra: Int) -> Cost {
+  Cost { ..cost, work: estimate_between(cost.work, cost.work + extra) }
 }
 
 fn blocks_cost(arithmetic: Arithmetic, method: Method, quotient: Size, divisor: Size) -> Cost {

@@ -7,7 +7,7 @@ import ./banks { Banks, word_count }
 import ./convolution
 import ./loops
 import ./memory { Arithmetic, Memory }
-import ./needs { Cost, Needs }
+import ./needs { Cost, Needs, estimate_between }
 import ./span { Span }
 import ./stack { Stack }
 
@@ -174,11 +174,10 @@ pub fn needs(arithmetic: Arithmetic, a: Integer, b: Integer) -> Needs {
   (a_size, b_size) = (word_count(a), word_count(b))
   var either = cost(arithmetic, a_size, b_size, false)
   if may_be_square(a, b) {
-    // The estimate is between the two, so that it's within a fifth of whichever turns out to apply.
     square = cost(arithmetic, a_size, b_size, true)
     either = Cost {
       ..either.and_then(square),
-      work: Int(2 * i128(square.work) * either.work / (square.work + either.work)),
+      work: estimate_between(min(square.work, either.work), max(square.work, either.work)),
     }
   }
 

@@ -27,6 +27,16 @@ pub fn Cost.within(self, other: Cost) -> Cost {
   }
 }
 
+// An estimate for a job that may take anything from `least` to `most` operations, depending on its
+// numbers' words. It's within a fifth of them all if `most` is at most half as much again.
+pub fn estimate_between(least: Int, most: Int) -> Int {
+  require 0 < least <= most
+  claim least <= result <= most
+  claim if 2 * most <= 3 * least { 5 * result <= 6 * least and 4 * most < 5 * (result + 1) }
+
+  Int(2 * i128(least) * most / (i128(least) + most))
+}
+
 pub data Needs { cost: Cost, answer_words: [Size; 2] = [0, 0], text_bytes: Size = 0 }
 
 const word_bytes = 8

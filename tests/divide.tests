@@ -1,5 +1,5 @@
 import big { Division, Integer, Nat }
-import pausable { DivisionByZero, divide }
+import pausable { DivisionByZero, Progress, divide }
 import ./running { Budget, finish, plenty }
 import ./samples { Texture, Words, extreme_words, number, small }
 
@@ -69,4 +69,38 @@ test "doubling numbers that fit in one transform takes well under four times the
   })
 
   expect work[1] < work[0] * 34 / 10
+}
+
+fn power(words: Size) -> Integer { Integer.from_int(1).shl(64 * words) }
+
+fn progress_at_end(dividend: Integer, divisor: Integer) -> Progress {
+  var job = divide(Frozen.of(dividend), Frozen.of(divisor), plenty)
+  job.advance(plenty)
+}
+
+fn is_within_a_fifth(progress: Progress) -> Bool {
+  (progress.estimate - progress.operations).abs() <= progress.operations / 5
+}
+
+test "the estimate allows for an exact division that's settled and trimmed word by word" {
+  divisor = power(16_348).add_int(1)
+  expect is_within_a_fifth(progress_at_end(divisor.mul(power(each(0..8))), divisor))
+}
+
+test "the estimate holds for a short quotient, whether the remainder is large, small or zero" {
+  divisor = number(each(300, 5000), :noise).value
+  quotient = number(each(1, 2, 3, 5, 6, 7, 8, 12, 40), :noise, 1).shr(each(0, 63))
+  for remainder in [Integer.from_int(0), divisor.shr(1), divisor.sub_int(1)] {
+    expect is_within_a_fifth(progress_at_end(divisor.mul(quotient).add(remainder), divisor))
+  }
+}
+
+// Every remainder here is so near the divisor that each word of the quotient is guessed too high.
+// No estimate from the sizes alone could be within a fifth of both this and an ordinary division.
+test "the worst numbers for long division take about twice their estimate" {
+  (quotient_size, divisor_size) = each((2000, 6), (5, 2000))
+  divisor = power(divisor_size).shr(1).add(power(divisor_size - 2)).sub_int(1)
+  quotient = Nat.from_limbs(List.filled(quotient_size, u64.max_value() - 1)).to_integer()
+  progress = progress_at_end(divisor.mul(quotient.add_int(1)).sub_int(1), divisor)
+  expect 3 * progress.estimate < 2 * progress.operations < 5 * progress.estimate
 }
