@@ -18,72 +18,113 @@ import ./pass { Gather }
 import ./span { Span }
 import ./stack { Stack }
 import ./sweep { planes }
-import ./transform { Spectrum }
+import ./transform { Cycle, Spectrum }
+
+// What that bound needs of two factors with this many words. Each word has four digits, and the top
+// one can carry into one more.
+pub spec fn rounds_exactly(a_size: Int, b_size: Int) -> Bool {
+  (4 * a_size + 1) + (4 * b_size + 1) <= 1 << 16
+}
+
+// The transform of a number of `size` words, which is kept from line `at` on to multiply others by.
+pub data Factor { at: Size, cycle: Cycle, size: Size }
+
+pub fn Factor.spectrum(self) -> Spectrum { Spectrum.new(@at, @cycle) }
+
+pub fn Factor.end(self) -> Size { @spectrum().end() }
 
 // Where a block is transformed.
-pub fn working(cycle: Size) -> Spectrum { Spectrum.new(transform.workbench_lines, cycle) }
+pub fn working(cycle: Cycle) -> Spectrum { Spectrum.new(transform.workbench_lines, cycle) }
 
 // Where the shorter factor's transform is, unless the caller keeps it somewhere else.
-pub fn beside_working(cycle: Size) -> Spectrum { Spectrum.new(working(cycle).end(), cycle) }
+pub fn beside_working(cycle: Cycle, size: Size) -> Factor {
+  Factor { at: working(cycle).end(), cycle, size }
+}
 
 // The most words of the longer factor that can be multiplied at once. The top digit of each factor
 // can carry into one more.
-fn block_size(cycle: Size, short: Size) -> Size { cycle - 1 - short }
+fn block_size(cycle: Cycle, short: Size) -> Size { cycle - 1 - short }
 
-// What's left of a product. It adds `long` times the `short` words whose transform is `factor` to
-// the lowest `kept` words of `to`, or subtracts that, and leaves out what doesn't fit.
-pub data Blocks { to: Span, long: Span, factor: Spectrum, short: Size, kept: Size, sign: Sign }
+// What's left of a product. It adds `long` times `factor` to the lowest `kept` words of `to`, or
+// subtracts that, and leaves out what doesn't fit.
+pub data Blocks { to: Span, long: Span, factor: Factor, kept: Size, sign: Sign }
 
 // Schedules transforming `number` into `factor`.
-pub fn schedule_factor(edit stack: Stack, factor: Spectrum, number: Span) {
-  stack.schedule([:run(:open(factor, number)), :run(:forward(factor))])
+pub fn schedule_factor(edit stack: Stack, factor: Factor, number: Span) {
+  proved require number.size == factor.size
+
+  stack.schedule([:run(:open(factor.spectrum(), number)), :run(:forward(factor.spectrum()))])
 }
 
-// Schedules `to = long * short`. If they're the same span, the square has to fit in the cycle.
-pub fn schedule_product(edit stack: Stack, to: Span, long: Span, short: Span, cycle: Size) {
-  x = working(cycle)
-  if long == short {
-    stack.schedule([
-      :run(:open(x, long)),
-      :run(:square(x)),
-      :run(:gather(x, Gather { to, kept: 0, sign: :plus })),
-    ])
+// A plan has to schedule each convolution by one of these three, which makes it prove that the
+// rounding is safe.
+pub fn schedule_convolution(edit stack: Stack, number: Span, factor: Factor, target: Gather) {
+  proved require rounds_exactly(number.size, factor.size)
 
+  x = working(factor.cycle)
+  stack.schedule([
+    :run(:open(x, number)),
+    :run(:convolve(x, factor.spectrum())),
+    :run(:gather(x, target)),
+  ])
+}
+
+fn schedule_square(edit stack: Stack, number: Span, cycle: Cycle, target: Gather) {
+  proved require rounds_exactly(number.size, number.size)
+
+  x = working(cycle)
+  stack.schedule([:run(:open(x, number)), :run(:square(x)), :run(:gather(x, target))])
+}
+
+// The other factor is one of the constant powers, which has half the cycle's words.
+pub fn schedule_by_power(edit stack: Stack, number: Span, cycle: Cycle, target: Gather) {
+  proved require rounds_exactly(number.size, cycle / 2)
+
+  x = working(cycle)
+  stack.schedule([:run(:open(x, number)), :run(:convolve_by_power(x)), :run(:gather(x, target))])
+}
+
+// Schedules `to = long * short`.
+pub fn schedule_product(edit stack: Stack, to: Span, long: Span, short: Span, cycle: Cycle) {
+  proved require short.size < cycle - 1
+  proved require if long == short { 2 * short.size < cycle }
+
+  if long == short {
+    schedule_square(edit stack, long, cycle, Gather { to, kept: 0, sign: :plus })
     return
   }
 
-  factor = beside_working(cycle)
-  plan_blocks(edit stack, Blocks { to, long, factor, short: short.size, kept: 0, sign: :plus })
+  factor = beside_working(cycle, short.size)
+  plan_blocks(edit stack, Blocks { to, long, factor, kept: 0, sign: :plus })
   schedule_factor(edit stack, factor, short)
 }
 
 // Schedules the lowest block, and then the others.
 pub fn plan_blocks(edit stack: Stack, blocks: Blocks) {
-  Blocks { to, long, factor, short, kept, sign } = blocks
-  x = working(factor.cycle())
-  size = block_size(x.cycle(), short)
+  Blocks { to, long, factor, kept, sign } = blocks
+  size = block_size(factor.cycle, factor.size)
   if size < min(long.size, to.size) {
     stack.schedule([
       :blocks(Blocks {
         ..blocks,
         to: to.above(size),
         long: long.above(size),
-        kept: max(kept, x.cycle()) - size,
+        kept: max(kept, factor.cycle) - size,
       }),
     ])
   }
 
-  stack.schedule([
-    :run(:open(x, long.low(min(size, long.size)))),
-    :run(:convolve(x, factor)),
-    :run(:gather(x, Gather { to, kept, sign })),
-  ])
+  schedule_convolution(edit stack, long.low(min(size, long.size)), factor, Gather {
+    to,
+    kept,
+    sign,
+  })
 }
 
 // The operations that transform a factor, and those that multiply a block that fills the cycle.
-fn factor_work(cycle: Size) -> Int { works[cycle.trailing_zeros()].0 }
+fn factor_work(cycle: Cycle) -> Int { works[cycle.trailing_zeros()].0 }
 
-pub fn block_work(cycle: Size) -> Int { works[cycle.trailing_zeros()].1 }
+pub fn block_work(cycle: Cycle) -> Int { works[cycle.trailing_zeros()].1 }
 
 // Planning asks for those often enough to slow a short job down, so they're listed for each power
 // of two.
@@ -97,11 +138,11 @@ const works: List<(Int, Int)> = List.filled_by(transform.largest_cycle.bit_width
 })
 
 // The cost of `schedule_factor`.
-pub fn factor_cost(factor: Spectrum) -> Cost {
-  Cost { lines: factor.end(), stack_tasks: 2, work: factor_work(factor.cycle()) }
+pub fn factor_cost(factor: Factor) -> Cost {
+  Cost { lines: factor.end(), stack_tasks: 2, work: factor_work(factor.cycle) }
 }
 
-fn work(long: Size, short: Size, cycle: Size) -> Int {
+fn work(long: Size, short: Size, cycle: Cycle) -> Int {
   factor_work(cycle) + long.ceil_div(block_size(cycle, short)) * block_work(cycle)
 }
 
@@ -110,19 +151,27 @@ const block_overhead = 2000
 
 // How long it takes to transform a factor and multiply some blocks by it, as a number of a
 // transform's operations.
-pub fn time(cycle: Size, blocks: Size) -> Int {
+pub fn time(cycle: Cycle, blocks: Size) -> Int {
   factor_work(cycle) + block_overhead / 2 + blocks * (block_work(cycle) + block_overhead)
 }
 
-pub fn product_time(long: Size, short: Size, cycle: Size) -> Int {
+pub fn product_time(long: Size, short: Size, cycle: Cycle) -> Int {
   time(cycle, long.ceil_div(block_size(cycle, short)))
 }
 
 // The smallest cycle that has more than `words` words.
-pub fn cycle_above(words: Size) -> Size { max(1 << words.bit_width(), transform.smallest_cycle) }
+pub fn cycle_above(words: Size) -> Size {
+  claim result > words and result >= transform.smallest_cycle and result.is_power_of_two()
+  claim result == transform.smallest_cycle or result <= 2 * words
 
-// The cycle that's fastest for a product. `short` has to be under half of `largest`.
-pub fn best_cycle(long: Size, short: Size, largest: Size) -> Size {
+  max(1 << words.bit_width(), transform.smallest_cycle)
+}
+
+// The cycle that's fastest for a product.
+pub fn best_cycle(long: Size, short: Size, largest: Cycle) -> Cycle {
+  require 2 * short < largest, largest.is_power_of_two()
+  claim short + 1 < result <= largest
+
   var best = cycle_above(short + short / 2), best_time = product_time(long, short, best)
 
   // A cycle that's over 16 times the shorter factor never pays.
@@ -135,10 +184,10 @@ pub fn best_cycle(long: Size, short: Size, largest: Size) -> Size {
   best
 }
 
-pub fn cost(long: Size, short: Size, cycle: Size, is_square: Bool) -> Cost {
+pub fn cost(long: Size, short: Size, cycle: Cycle, is_square: Bool) -> Cost {
   if is_square {
     return Cost { lines: working(cycle).end(), stack_tasks: 3, work: block_work(cycle) }
   }
 
-  Cost { lines: beside_working(cycle).end(), stack_tasks: 6, work: work(long, short, cycle) }
+  Cost { lines: beside_working(cycle, short).end(), stack_tasks: 6, work: work(long, short, cycle) }
 }

@@ -6,26 +6,28 @@
 // method, which makes it right or one too low.
 import big { Division, Integer }
 import ./banks { Banks, word_count }
-import ./convolution { Blocks }
+import ./convolution { Blocks, Factor, rounds_exactly }
 import ./long_division { Layout }
 import ./memory { Arithmetic, Memory }
 import ./multiplication
 import ./needs { Cost, Needs, estimate_between }
 import ./pass { Ripple }
 import ./reciprocal
-import ./reduction { Reduction }
+import ./reduction { Reduction, Wrapped }
 import ./span { Span }
 import ./stack { Stack }
-import ./transform { Spectrum }
+import ./transform { Cycle }
 
-// A division takes `block` words of the quotient at a time. The spectra hold the transforms of the
+// A division takes `block` words of the quotient at a time. It keeps the transforms of the
 // reciprocal and the divisor, if every block multiplies by those.
-pub data Method {
+pub type Method {
   block: Size,
   is_long: Bool = false,
-  reciprocal: Spectrum? = none,
-  divisor: Spectrum? = none,
+  reciprocal: Factor? = none,
+  divisor: Factor? = none,
 }
+  claim if @reciprocal is some(kept) { kept.size == reciprocal_size(@block) }
+  claim if @divisor is some(kept) { rounds_exactly(kept.size, @block) }
 
 // Long division takes this many words at a time, unless the divisor is longer.
 const long_block = 256
@@ -42,7 +44,7 @@ const karatsuba_blocks = 24
 // A block's reciprocal has two more words, and so does the top of the dividend that it multiplies.
 fn reciprocal_size(block: Size) -> Size { block + 2 }
 
-fn longest_block(cycle: Size) -> Size { cycle / 2 - 3 }
+fn longest_block(cycle: Cycle) -> Size { cycle / 2 - 3 }
 
 // The size of equal blocks, of at most `longest` words, that make up the quotient.
 fn even_block(quotient: Size, longest: Size) -> Size {
@@ -50,6 +52,8 @@ fn even_block(quotient: Size, longest: Size) -> Size {
 }
 
 fn Method.new(arithmetic: Arithmetic, quotient: Size, divisor: Size) -> Method {
+  claim if result.divisor is some(kept) { kept.size == divisor }
+
   var best = Method { block: min(quotient, max(divisor, long_block)), is_long: true }
   shorter = min(quotient, divisor)
   if shorter <= long_words or max(quotient, divisor) <= long_pairs / shorter { return best }
@@ -82,18 +86,25 @@ fn Method.by_reciprocal(
   divisor: Size,
   block: Size,
 ) -> (Method, Int) {
+  proved require block <= longest_block(arithmetic.largest_cycle)
+  claim if result.0.reciprocal is some(kept) { kept.cycle <= arithmetic.largest_cycle }
+  claim if result.0.divisor is some(kept) { kept.size == divisor }
+
   (count, size) = (quotient.ceil_div(block), reciprocal_size(block))
   var method = Method { block }, time = reciprocal.time(divisor, size)
   cycle = convolution.cycle_above(2 * size)
   if reduction.wrap_cycle(arithmetic, divisor, block, count) is some(wrap) {
-    method.divisor = Spectrum.new(0, wrap)
+    method.divisor = Factor { at: 0, cycle: wrap, size: divisor }
     time += convolution.time(wrap, count)
   } else {
     time += count * reduction.time(arithmetic, divisor, block)
   }
 
   schoolbook_time = count * size * size * multiplication.schoolbook_time
-  if convolution.time(cycle, count) < schoolbook_time { method.reciprocal = Spectrum.new(0, cycle) }
+  if convolution.time(cycle, count) < schoolbook_time {
+    method.reciprocal = Factor { at: 0, cycle, size }
+  }
+
   (method, time + min(convolution.time(cycle, count), schoolbook_time))
 }
 
@@ -181,6 +192,8 @@ pub fn plan_block(edit stack: Stack, banks: Banks, method: Method, left: Size) {
 }
 
 fn schedule_barrett(edit stack: Stack, method: Method, layout: Layout) {
+  proved require layout.quotient.size <= method.block
+
   Layout { quotient, divisor, dividend } = layout
   inverse = Span { size: reciprocal_size(method.block) }
   top = dividend.high(quotient.size + 2)
@@ -189,7 +202,7 @@ fn schedule_barrett(edit stack: Stack, method: Method, layout: Layout) {
   stack.schedule([
     :run(:assign(quotient, product.above(inverse.size + 1))),
     if method.divisor is some(kept) {
-      :reduce_wrapped(step, u32(kept.at), u32(kept.cycle()))
+      :reduce_wrapped(Wrapped(step, kept))
     } else {
       :reduce(step, inverse.end())
     },
@@ -197,7 +210,7 @@ fn schedule_barrett(edit stack: Stack, method: Method, layout: Layout) {
   ])
 
   if method.reciprocal is some(factor) {
-    blocks = Blocks { to: product, long: top, factor, short: inverse.size, kept: 0, sign: :plus }
+    blocks = Blocks { to: product, long: top, factor, kept: 0, sign: :plus }
     convolution.plan_blocks(edit stack, blocks)
   } else {
     stack.schedule([:multiply(product, top, inverse, product.end())])
@@ -289,16 +302,16 @@ fn block_cost(arithmetic: Arithmetic, method: Method, divisor: Size, size: Size)
   (top, inverse) = (size + 2, reciprocal_size(method.block))
   estimating = if method.reciprocal is some(kept) {
     Cost {
-      lines: convolution.working(kept.cycle()).end(),
+      lines: convolution.working(kept.cycle).end(),
       stack_tasks: 3,
-      work: convolution.block_work(kept.cycle()),
+      work: convolution.block_work(kept.cycle),
     }
   } else {
     multiplication.cost(arithmetic, top, inverse, false)
   }
 
   reducing = if method.divisor is some(kept) {
-    reduction.wrapped_cost(divisor, size, kept.cycle())
+    reduction.wrapped_cost(divisor, size, kept.cycle)
   } else {
     reduction.cost(arithmetic, divisor, size)
   }

@@ -81,8 +81,7 @@ fn Machine.step(edit self, budget: Int) -> Int {
     :correct(row) => long_division.plan_correction(edit @stack, @memory.banks, row)
     :reciprocal(divisor, to) => reciprocal.plan(edit @stack, @arithmetic, divisor, to)
     :reduce(step, free) => reduction.plan(edit @stack, @arithmetic, step, free)
-    :reduce_wrapped(step, at, cycle) =>
-      reduction.plan_wrapped(edit @stack, @memory.banks, step, at, cycle)
+    :reduce_wrapped(step) => reduction.plan_wrapped(edit @stack, @memory.banks, step)
     :unwrap(kept, lowest) => @resume(reduction.unwrap(@memory.banks, kept, lowest))
     :leaves(rest, at) => printing.plan_leaves(edit @stack, rest, at)
     :level(level) => printing.plan_level(edit @stack, @arithmetic, level)

@@ -3,10 +3,11 @@ import ./banks { Banks }
 import ./line { Line }
 import ./loops { Radix }
 import ./text { TextOutput }
-import ./transform
+import ./transform { Cycle }
 
 pub data Memory { banks: Banks, lines: List<Line>, text: TextOutput }
 
 // How a job adds and multiplies. Tests lower `largest_cycle`, so that short numbers take the steps
 // that otherwise only huge ones do.
-pub data Arithmetic { radix: Radix = :binary, largest_cycle: Size = transform.largest_cycle }
+pub data Arithmetic { radix: Radix = :binary, largest_cycle: Cycle = transform.largest_cycle }
+  where largest_cycle.is_power_of_two()

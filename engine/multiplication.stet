@@ -10,6 +10,7 @@ import ./memory { Arithmetic, Memory }
 import ./needs { Cost, Needs, estimate_between }
 import ./span { Span }
 import ./stack { Stack }
+import ./transform { Cycle }
 
 // One operation of schoolbook multiplication takes about as long as this many of a transform's.
 pub const schoolbook_time = 12
@@ -80,9 +81,12 @@ pub fn collect(edit memory: Memory) -> Integer {
 }
 
 // The last two cut the factors after `half` words.
-type Method = schoolbook | transforms(cycle: Size) | lopsided(half: Size) | karatsuba(half: Size)
+type Method = schoolbook | transforms(cycle: Cycle) | lopsided(half: Size) | karatsuba(half: Size)
 
 fn method(arithmetic: Arithmetic, long: Size, short: Size, is_square: Bool = false) -> Method {
+  claim if result is :transforms(cycle) { short + 1 < cycle <= arithmetic.largest_cycle }
+  claim if result is :transforms(cycle) and is_square { 2 * short < cycle }
+
   // Schoolbook multiplication is only for binary words.
   is_binary = arithmetic.radix is :binary
   if is_binary and (short <= schoolbook_words or long <= schoolbook_pairs / short) {
@@ -105,7 +109,7 @@ fn method(arithmetic: Arithmetic, long: Size, short: Size, is_square: Bool = fal
 }
 
 // The cycle of a product that's worked out by transforms alone.
-pub fn transform_cycle(arithmetic: Arithmetic, long: Size, short: Size) -> Size? {
+pub fn transform_cycle(arithmetic: Arithmetic, long: Size, short: Size) -> Cycle? {
   if method(arithmetic, long, short) is :transforms(found) { found } else { none }
 }
 

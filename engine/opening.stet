@@ -8,13 +8,13 @@ import ./loops { Radix }
 import ./piece { Piece, Remaining }
 import ./roots
 import ./sweep { Sweep, planes }
-import ./transform
+import ./transform { Rows }
 
 const butterflies_length = planes * sweep.butterfly_length(2)
 const column_length = 4 * digits.row_length + butterflies_length
 
 // How many operations it takes for a spectrum of `rows` rows.
-pub fn length(rows: Size) -> Size {
+pub fn length(rows: Rows) -> Size {
   if transform.opens_by_halving(rows) {
     rows / 2 * column_length
   } else {

@@ -6,7 +6,7 @@
 // the power is squared.
 import big { Integer }
 import ./banks { word_count }
-import ./convolution
+import ./convolution { Factor }
 import ./leaf { decimal_size }
 import ./memory { Arithmetic, Memory }
 import ./multiplication
@@ -39,6 +39,9 @@ fn Level.power(self) -> Span {
 
   Span { at: @chunks.end() + @size - 2 * largest_known, size }
 }
+
+// The transform of a power that isn't a constant, if its level fits in one.
+fn Level.factor(self) -> Factor { convolution.beside_working(2 * @size, @power().size) }
 
 // Where the scratch memory after this level's power begins.
 fn Level.free(self) -> Size { @chunks.end() + 2 * max(@size - largest_known, 0) }
@@ -96,7 +99,7 @@ pub fn plan_level(edit stack: Stack, arithmetic: Arithmetic, level: Level) {
   if level.size <= largest_known { return }
   power = level.power()
   if level.fits_transform(arithmetic) {
-    convolution.schedule_factor(edit stack, convolution.beside_working(2 * level.size), power)
+    convolution.schedule_factor(edit stack, level.factor(), power)
   }
 
   root = Level { ..level, size: level.size / 2 }.power()
@@ -124,18 +127,12 @@ pub fn plan_merge(
   pair = rest.low(min(rest.size, 2 * level.size))
   high = pair.above(level.size)
   if level.fits_transform(arithmetic) {
-    x = convolution.working(2 * level.size)
-    stack.schedule([
-      :run(:open(x, high)),
-      :run(
-        if level.size <= largest_known {
-          :convolve_by_power(x)
-        } else {
-          :convolve(x, convolution.beside_working(2 * level.size))
-        }
-      ),
-      :run(:gather(x, Gather { to: pair, kept: level.size, sign: :plus })),
-    ])
+    target = Gather { to: pair, kept: level.size, sign: :plus }
+    if level.size <= largest_known {
+      convolution.schedule_by_power(edit stack, high, 2 * level.size, target)
+    } else {
+      convolution.schedule_convolution(edit stack, high, level.factor(), target)
+    }
   } else {
     // A chunk is less than the power, so it's no longer.
     power = level.power()
@@ -199,7 +196,7 @@ fn level_cost(arithmetic: Arithmetic, level: Level) -> Cost {
     if level.size <= largest_known {
       merging
     } else {
-      merging.and_then(convolution.factor_cost(convolution.beside_working(cycle)))
+      merging.and_then(convolution.factor_cost(level.factor()))
     }
   } else {
     last_high = min(level.chunks.size - (count / 2 * 2 - 1) * level.size, level.size)

@@ -9,7 +9,7 @@ import ./memory { Arithmetic }
 import ./multiplication
 import ./needs { Cost }
 import ./pass { Ripple }
-import ./reduction { Reduction }
+import ./reduction { Reduction, Wrapped }
 import ./span { Span }
 import ./stack { Stack }
 
@@ -54,8 +54,8 @@ pub fn plan(edit stack: Stack, arithmetic: Arithmetic, whole_divisor: Span, reci
 
   step = Reduction { number: power, divisor, multiple: rough }
   if reduction.wrap_cycle(arithmetic, divisor.size, rough.size, 1) is some(cycle) {
-    factor = convolution.beside_working(cycle)
-    stack.schedule([:reduce_wrapped(step, u32(factor.at), u32(cycle))])
+    factor = convolution.beside_working(cycle, divisor.size)
+    stack.schedule([:reduce_wrapped(Wrapped(step, factor))])
     convolution.schedule_factor(edit stack, factor, divisor)
   } else {
     stack.schedule([:reduce(step, reciprocal.end())])
@@ -86,7 +86,7 @@ pub fn cost(arithmetic: Arithmetic, whole_divisor: Size, size: Size) -> Cost {
 
   (rough, shortfall) = (rough_size(size), shortfall_size(divisor, size))
   reducing = if reduction.wrap_cycle(arithmetic, divisor, rough, 1) is some(cycle) {
-    convolution.factor_cost(convolution.beside_working(cycle))
+    convolution.factor_cost(convolution.beside_working(cycle, divisor))
       .and_then(reduction.wrapped_cost(divisor, rough, cycle))
   } else {
     reduction.cost(arithmetic, divisor, rough)

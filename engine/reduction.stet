@@ -3,14 +3,14 @@
 // Only the result's words are worked out. If they fit in a cycle, the product can wrap around it,
 // which gives the result modulo 2^(64 cycle) + 1 from a transform of about half the usual size.
 import ./banks { Banks }
-import ./convolution { Blocks }
+import ./convolution { Blocks, Factor, rounds_exactly }
 import ./memory { Arithmetic }
 import ./multiplication
 import ./needs { Cost }
 import ./pass { Gather, Ripple }
 import ./span { Span }
 import ./stack { Stack }
-import ./transform { Spectrum }
+import ./transform { Cycle }
 
 // `number - divisor * multiple` has to fit in one word more than the divisor, and not be negative.
 // It replaces that many of the number's low words, and the others are left as they were.
@@ -20,32 +20,37 @@ fn Reduction.kept(self) -> Span { @number.low(@divisor.size + 1) }
 
 // The cycle to wrap around, if that's the faster way to do `count` reductions by one divisor. In
 // the largest cycle, the factors could be too long to round correctly.
-pub fn wrap_cycle(arithmetic: Arithmetic, divisor: Size, multiple: Size, count: Size) -> Size? {
+pub fn wrap_cycle(arithmetic: Arithmetic, divisor: Size, multiple: Size, count: Size) -> Cycle? {
+  claim if result is some(cycle) { max(divisor, multiple) < cycle }
+  claim if result is not none { rounds_exactly(divisor, multiple) }
+
   cycle = convolution.cycle_above(max(divisor, multiple))
   if cycle >= arithmetic.largest_cycle { return none }
   plain_time = count * time(arithmetic, divisor, multiple)
   if convolution.time(cycle, count) < plain_time { cycle } else { none }
 }
 
-// Schedules a reduction that wraps around `divisor`, which is the divisor's transform.
-pub fn plan_wrapped(
-  edit stack: Stack,
-  banks: Banks,
-  reduction: Reduction,
-  divisor_at: u32,
-  cycle: u32,
-) {
-  Reduction { number, divisor, multiple } = reduction
-  (x, kept) = (convolution.working(cycle), reduction.kept())
+// A reduction that wraps around the cycle of `factor`, which is the divisor's transform.
+pub type Wrapped { pub readonly reduction: Reduction, pub readonly factor: Factor }
+  claim rounds_exactly(@factor.size, @reduction.multiple.size)
+
+pub fn Wrapped.new(reduction: Reduction, factor: Factor) -> Wrapped {
+  proved require rounds_exactly(factor.size, reduction.multiple.size)
+
+  Wrapped { reduction, factor }
+}
+
+pub fn plan_wrapped(edit stack: Stack, banks: Banks, wrapped: Wrapped) {
+  Reduction { number, divisor, multiple } = wrapped.reduction
+  kept = wrapped.reduction.kept()
   lowest = banks.words(number)[0] -% banks.words(divisor)[0] *% banks.words(multiple)[0]
-  wrapping = number.above(min(number.size, cycle))
-  stack.schedule([
-    :run(:add(kept, :minus, wrapping.low(min(wrapping.size, kept.size)))),
-    :run(:open(x, multiple)),
-    :run(:convolve(x, Spectrum.new(divisor_at, cycle))),
-    :run(:gather(x, Gather { to: kept, kept: kept.size, sign: :minus })),
-    :unwrap(kept, lowest),
-  ])
+  stack.schedule([:unwrap(kept, lowest)])
+
+  target = Gather { to: kept, kept: kept.size, sign: :minus }
+  convolution.schedule_convolution(edit stack, multiple, wrapped.factor, target)
+
+  wrapping = number.above(min(number.size, wrapped.factor.cycle))
+  stack.schedule([:run(:add(kept, :minus, wrapping.low(min(wrapping.size, kept.size))))])
 }
 
 // What's left after wrapping is the result plus a few times 2^(64 cycle) + 1. The result's lowest
@@ -54,7 +59,7 @@ pub fn unwrap(banks: Banks, kept: Span, lowest: u64) -> Ripple? {
   Ripple.signed(kept, lowest -% banks.words(kept)[0])
 }
 
-pub fn wrapped_cost(divisor: Size, multiple: Size, cycle: Size) -> Cost {
+pub fn wrapped_cost(divisor: Size, multiple: Size, cycle: Cycle) -> Cost {
   wrapping = (divisor + multiple - cycle).clamp(0, divisor)
   Cost {
     lines: convolution.working(cycle).end(),
@@ -82,8 +87,8 @@ pub fn plan(edit stack: Stack, arithmetic: Arithmetic, reduction: Reduction, fre
   }
 
   if multiplication.transform_cycle(arithmetic, long.size, short.size) is some(cycle) {
-    factor = convolution.beside_working(cycle)
-    blocks = Blocks { to: kept, long, factor, short: short.size, kept: kept.size, sign: :minus }
+    factor = convolution.beside_working(cycle, short.size)
+    blocks = Blocks { to: kept, long, factor, kept: kept.size, sign: :minus }
     convolution.plan_blocks(edit stack, blocks)
     convolution.schedule_factor(edit stack, factor, short)
   } else {

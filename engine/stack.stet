@@ -4,7 +4,7 @@ import ./division { Method }
 import ./long_division { Layout }
 import ./pass { Pass, Ripple }
 import ./printing { Level }
-import ./reduction { Reduction }
+import ./reduction { Reduction, Wrapped }
 import ./span { Span }
 
 // A task either runs a pass, or is a plan, which replaces itself with smaller tasks. `free` is
@@ -22,7 +22,7 @@ pub type Task =
   | correct(Layout)
   | reciprocal(divisor: Span, reciprocal: Span)
   | reduce(reduction: Reduction, free: Size)
-  | reduce_wrapped(reduction: Reduction, divisor_at: u32, cycle: u32)
+  | reduce_wrapped(Wrapped)
   | unwrap(kept: Span, lowest: u64)
   | leaves(rest: Span, at: Size)
   | level(Level)

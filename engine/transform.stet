@@ -10,22 +10,26 @@ import ./piece { Piece, Remaining }
 import ./roots
 import ./sweep { Sweep, planes }
 
-// Its lines start at index `at`. Part of a spectrum is one too, at a later node.
-pub data Spectrum { at: Size, rows: Size, node: Size = 1 }
-
 pub const smallest_cycle = 128
 pub const largest_cycle = 8 * roots.nodes
+
+// These are always powers of two.
+pub type Cycle = Int where smallest_cycle <= it <= largest_cycle
+pub type Rows = Int where 8 <= it <= largest_cycle / (2 * lanes)
+
+// Its lines start at index `at`. Part of a spectrum is one too, at a later node.
+pub data Spectrum { at: Size, rows: Rows, node: Size = 1 }
 
 // The first lines are a workbench for `multiply_steps`, and are zero between its rows.
 pub const workbench_lines = planes
 
 pub fn lines_for(cycle: Size) -> Size { cycle / planes }
 
-pub fn Spectrum.new(at: Size, cycle: Size) -> Spectrum {
+pub fn Spectrum.new(at: Size, cycle: Cycle) -> Spectrum {
   Spectrum { at, rows: cycle / (2 * lanes) }
 }
 
-pub fn Spectrum.cycle(self) -> Size { 2 * lanes * @rows }
+pub fn Spectrum.cycle(self) -> Cycle { 2 * lanes * @rows }
 
 pub fn Spectrum.end(self) -> Size { @at + planes * @rows }
 
@@ -44,18 +48,18 @@ fn Spectrum.child(self, index: Size, radix: Int) -> Spectrum {
 // only come first, so opening.stet does it as it fills the lines.
 pub inline fn opens_by_halving(rows: Size) -> Bool { first_radix(rows) == 2 }
 
-inline fn sweep_length(rows: Size, radix: Int) -> Size {
+inline fn sweep_length(rows: Rows, radix: Int) -> Size {
   ((planes * rows) >> radix.trailing_zeros()) * sweep.butterfly_length(radix)
 }
 
-inline fn crossing_length(rows: Size) -> Size { planes * rows / 8 * sweep.crossing_length }
+inline fn crossing_length(rows: Rows) -> Size { planes * rows / 8 * sweep.crossing_length }
 
 // How many operations `forward` takes.
-pub fn forward_length(rows: Size) -> Size {
+pub fn forward_length(rows: Rows) -> Size {
   inverse_length(rows) - (if opens_by_halving(rows) { sweep_length(rows, 2) } else { 0 })
 }
 
-fn inverse_length(rows: Size) -> Size {
+fn inverse_length(rows: Rows) -> Size {
   later_sweeps = (rows.trailing_zeros() - 1) / 3
   sweep_length(rows, first_radix(rows))
     + later_sweeps * sweep_length(rows, 8)
@@ -63,7 +67,7 @@ fn inverse_length(rows: Size) -> Size {
 }
 
 // How many operations `convolve` takes.
-pub fn convolve_length(rows: Size) -> Size {
+pub fn convolve_length(rows: Rows) -> Size {
   forward_length(rows) + rows * row_length + inverse_length(rows)
 }
 
@@ -135,7 +139,7 @@ fn run_cached(edit lines: [Line], x: Spectrum, factor: [Line]?, edit remaining: 
 inline fn run_sweep(
   edit lines: [Line],
   x: Spectrum,
-  node_rows: Size,
+  node_rows: Rows,
   radix: Int,
   is_inverse: Bool,
   edit remaining: Remaining,
