@@ -68,6 +68,7 @@ pub fn memory_to_multiply(a: Operand, b: Operand) -> Int {
 // Starts a job that works out `a * b` in at most `allowance` bytes.
 pub fn multiply(a: Operand, b: Operand, allowance: Int) -> Job<Integer> fails OverAllowance {
   claim fails == (memory_to_multiply(a, b) > allowance)
+  claim terminates
 
   needs = multiplication.needs(binary, a.value, b.value)
   var machine = reserve([a, b], binary, needs, allowance)
@@ -86,6 +87,7 @@ pub fn memory_to_divide(dividend: Operand, divisor: Operand) -> Int {
 pub fn divide(dividend: Operand, divisor: Operand, allowance: Int) -> Job<Division>
     fails OverAllowance | DivisionByZero {
   claim fails == (divisor.is_zero() or memory_to_divide(dividend, divisor) > allowance)
+  claim terminates
 
   if divisor.is_zero() { fail DivisionByZero {} }
   needs = division.needs(binary, dividend.value, divisor.value)
@@ -100,6 +102,7 @@ pub fn memory_to_print(number: Operand) -> Int { printing.needs(decimal, number.
 // Starts a job that writes a number in decimal, such as "-1200", in at most `allowance` bytes.
 pub fn to_decimal(number: Operand, allowance: Int) -> Job<Text> fails OverAllowance {
   claim fails == (memory_to_print(number) > allowance)
+  claim terminates
 
   needs = printing.needs(decimal, number.value)
   var machine = reserve([number, number], decimal, needs, allowance)

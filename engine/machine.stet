@@ -58,7 +58,13 @@ pub fn Machine.run(edit self, budget: Int) -> Int {
   claim result == budget or @stack.is_empty()
 
   var left = budget
-  while left > 0 and not @stack.is_empty() { left -= @step(left) }
+  while left > 0 and not @stack.is_empty() {
+    invariant 0 <= left <= budget
+    decreases left
+
+    left -= @step(left)
+  }
+
   budget - left
 }
 
@@ -94,6 +100,8 @@ fn Machine.step(edit self, budget: Int) -> Int {
 }
 
 fn Machine.continue_pass(edit self, pass: Pass, budget: Int) -> Int {
+  claim 1 <= result <= budget
+
   length = pass.length()
   count = min(budget, length - @cursor)
   @carry = pass.run(edit @memory, @arithmetic.radix, Piece {

@@ -84,8 +84,12 @@ pub fn collect(edit memory: Memory) -> Integer {
 type Method = schoolbook | transforms(cycle: Cycle) | lopsided(half: Size) | karatsuba(half: Size)
 
 fn method(arithmetic: Arithmetic, long: Size, short: Size, is_square: Bool = false) -> Method {
+  require short <= long
+
   claim if result is :transforms(cycle) { short + 1 < cycle <= arithmetic.largest_cycle }
   claim if result is :transforms(cycle) and is_square { 2 * short < cycle }
+  claim if result is :lopsided(half) { 0 < short <= half < long }
+  claim if result is :karatsuba(half) { 0 < half < short and half + 1 < long <= 2 * half }
 
   // Schoolbook multiplication is only for binary words.
   is_binary = arithmetic.radix is :binary
@@ -189,8 +193,10 @@ pub fn needs(arithmetic: Arithmetic, a: Integer, b: Integer) -> Needs {
 }
 
 // Follows `plan` into each of its products. A square's factors are the same span.
-// allow(may-not-terminate): Each level leaves at most about two thirds of the longer factor.
+// allow(deep-input): Each level leaves at most about two thirds of the longer factor.
 pub fn cost(arithmetic: Arithmetic, a_size: Size, b_size: Size, is_square: Bool) -> Cost {
+  decreases max(a_size, b_size)
+
   (long, short) = (max(a_size, b_size), min(a_size, b_size))
 
   match method(arithmetic, long, short, is_square) {

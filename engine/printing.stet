@@ -26,7 +26,7 @@ fn all_chunks(words: Size) -> Span {
 // A level at which `chunks` are each `size` words long, apart from the last.
 pub data Level { chunks: Span, size: Size }
 
-fn Level.count(self) -> Size { (@chunks.size + @size - 1) >> @size.trailing_zeros() }
+fn Level.count(self) -> Size { @chunks.size.ceil_div(@size) }
 
 fn Level.next(self) -> Level { Level { ..self, size: 2 * @size } }
 
@@ -53,6 +53,8 @@ fn Level.fits_transform(self, arithmetic: Arithmetic) -> Bool {
 // When only a few chunks are left, it's faster to finish by Horner's rule, with this level's power.
 // That takes in a chunk by merging it with the one above, then that with the next, and so on up.
 fn Level.is_last(self, arithmetic: Arithmetic) -> Bool {
+  claim result or 2 * @size < @chunks.size
+
   most = if @next().fits_transform(arithmetic) {
     3
   } else if @fits_transform(arithmetic) {
@@ -174,6 +176,9 @@ pub fn needs(arithmetic: Arithmetic, integer: Integer) -> Needs {
     var level = Level { chunks, size: leaf.decimal_words }
     cost = cost.and_then(level_cost(arithmetic, level))
     while not level.is_last(arithmetic) {
+      invariant level.chunks == chunks and level.size > 0
+      decreases chunks.size - level.size
+
       level = level.next()
       cost = cost.and_then(level_cost(arithmetic, level))
     }
