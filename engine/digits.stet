@@ -1,5 +1,6 @@
 // Cuts a number's words into the digits that a transform takes, and gathers its results into words.
 // Both take one operation for each digit, which is four for each word.
+import cost
 import ./line { Lanes, Line, lanes }
 import ./loops { Radix, Sign }
 import ./piece { Piece }
@@ -17,6 +18,8 @@ const rounder_bits: u64 = 0x4334 << 48
 // Fills the lines of a spectrum with the digits of `source`, which has to be shorter than its
 // cycle.
 pub fn split(edit lines: [Line], source: [u64], radix: Radix, piece: Piece) {
+  claim cost.steps() <= 20 * piece.size()
+
   cut = piece.cut(row_length)
   if piece.start < cut.head_end {
     split_singly(edit lines, source, radix, piece.start, cut.head_end)
@@ -153,6 +156,8 @@ pub fn gather(
   radix: Radix,
   piece: Piece,
 ) -> u64 {
+  claim cost.steps() <= 3 * piece.size()
+
   cut = piece.cut(row_length)
   from = Coefficients { lines, scale, kept }
   var carry = Int.wrap(piece.carry), next = cut.first
@@ -161,6 +166,8 @@ pub fn gather(
   }
 
   while next < cut.last {
+    invariant cut.first <= next <= cut.last + 1
+    invariant cost.steps() <= cut.head_end - piece.start + 32 * (next - cut.first)
     decreases cut.last - next
 
     (stopped, carried) = match radix {
@@ -241,6 +248,10 @@ simd fn Coefficients.gather_binary(
   last: Size,
   carried: Int,
 ) -> (Size, Int) {
+  require first < last
+  claim first <= result.0 <= last
+  claim cost.steps() <= result.0 - first + 1
+
   (lines, scale) = (@lines, @scale)
   var earlier = [carried; 8]
   for group in first..last {
@@ -286,6 +297,10 @@ simd fn Coefficients.gather_decimal(
   last: Size,
   carried: Int,
 ) -> (Size, Int) {
+  require first < last
+  claim first <= result.0 <= last
+  claim cost.steps() <= result.0 - first + 1
+
   (lines, scale) = (@lines, @scale)
   var earlier = [F64(carried); 8]
   for group in first..last {

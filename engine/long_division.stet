@@ -1,4 +1,5 @@
 // Long division, which finds a quotient one word, or *row*, at a time.
+import cost
 import u128 { U128 }
 import ./banks { Banks }
 import ./loops
@@ -38,6 +39,7 @@ pub const stack_tasks = 4
 pub fn run(edit stack: Stack, edit banks: Banks, layout: Layout, budget: Int) -> Int {
   require budget > 0
   claim 1 <= result <= budget
+  claim cost.steps() <= 10 * result
 
   length = row_length(layout.divisor.size)
   affordable = min(budget / length, layout.quotient.size)
@@ -91,6 +93,7 @@ pub fn plan_correction(edit stack: Stack, banks: Banks, row: Layout) {
 simd fn divide(edit quotient: [u64], edit dividend: [u64], divisor: [u64]) -> (Size, Bool) {
   require quotient.size > 0, divisor.size >= 2, dividend.size == quotient.size + divisor.size
   claim 1 <= result.0 <= quotient.size
+  claim cost.steps() <= result.0 * (divisor.size + 2)
 
   guesser = Guesser(divisor)
   if divisor.size == 2 {

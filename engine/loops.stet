@@ -1,11 +1,14 @@
 // The inner loops. Each does one piece of a pass over some numbers, and returns the carry
 // that the next piece starts with. So a pass can stop after any word.
+import cost
 import u128 { U128 }
 import ./piece { Piece }
 
 // Sets `to` to `source`, cut or padded with zeros to fit. Takes one operation for each word of
 // `to`.
 pub fn assign(edit to: [u64], source: [u64], piece: Piece) {
+  claim cost.steps() <= piece.size() + 2
+
   copied = source.size.clamp(piece.start, piece.end)
   if piece.start < copied {
     to[piece.start..copied].copy_from(source[piece.start..copied])
@@ -23,6 +26,7 @@ pub type Radix = binary | decimal
 // Takes one operation for each word of `amount`.
 pub simd fn add(edit to: [u64], amount: [u64], adder: Adder, piece: Piece) -> u64 {
   require piece.end <= amount.size <= to.size
+  claim cost.steps() <= piece.size()
 
   var at = piece.start, carry = piece.carry
   while at + 8 <= piece.end {
@@ -89,6 +93,7 @@ inline fn Adder.add_eight(self, edit to: [u64], amount: [u64], carry: u64) -> u6
 // operation for each pair of words.
 pub simd fn multiply(edit to: [u64], a: [u64], b: [u64], piece: Piece) -> u64 {
   require a.size > 0, to.size == a.size + b.size
+  claim cost.steps() <= 2 * piece.size()
 
   var row = 0, column = 0, left = piece.end - piece.start, carry = piece.carry
   if piece.start > 0 { (row, column) = (piece.start / a.size, piece.start % a.size) }
@@ -151,6 +156,7 @@ inline fn add_two_rows(edit to: [u64], a: [u64], low: u64, high: u64) {
 // complement if it was the smaller. Takes one operation for each word of `to`.
 pub fn subtract_multiple(edit to: [u64], a: [u64], factor: u64, piece: Piece) -> u64 {
   require piece.end <= to.size, to.size == a.size + 1
+  claim cost.steps() <= piece.size()
 
   end = min(piece.end, a.size)
   borrow = subtract_row(edit to[piece.start..end], a[piece.start..end], factor, piece.carry)
@@ -191,6 +197,7 @@ inline fn multiply_subtract(word: u64, a: u64, b: u64, borrow: u64) -> (u64, u64
 // from the top down.
 pub fn divide_by_word(edit to: [u64], dividend: [u64], divisor: u64, piece: Piece) -> u64 {
   require piece.end <= to.size, dividend.size == to.size
+  claim cost.steps() <= piece.size()
 
   var remainder = piece.carry
   for i in reverse to.size - piece.end..to.size - piece.start {
@@ -204,6 +211,7 @@ pub fn divide_by_word(edit to: [u64], dividend: [u64], divisor: u64, piece: Piec
 pub simd fn first_difference(a: [u64], b: [u64]) -> Size? {
   require a.size == b.size
   claim if result is some(i) { i < a.size }
+  claim cost.steps() <= if result is some(i) { i + 1 } else { a.size }
 
   for i, word in a {
     if word != b[i] { return i }
@@ -214,6 +222,8 @@ pub simd fn first_difference(a: [u64], b: [u64]) -> Size? {
 
 // Copies all but the top `by` words that far up. Takes one operation for each, from the top down.
 pub fn move_up(edit number: [u64], by: Size, piece: Piece) {
+  claim cost.steps() <= piece.size() + 1
+
   from = number.size - by - piece.end
   number.copy_items(from, from + by, piece.end - piece.start)
 }

@@ -1,5 +1,6 @@
 // Runs a job's tasks, and is the one place where its budget is spent.
 import big { Integer }
+import cost
 import ./banks { Banks }
 import ./convolution
 import ./division
@@ -53,6 +54,7 @@ pub fn Machine.new(
 // Works until the budget or the tasks run out, and returns how many operations it did.
 pub fn Machine.run(edit self, budget: Int) -> Int {
   require budget >= 0
+  claim cost.steps() <= 700 * result
 
   claim 0 <= result <= budget
   claim result == budget or @stack.is_empty()
@@ -60,6 +62,7 @@ pub fn Machine.run(edit self, budget: Int) -> Int {
   var left = budget
   while left > 0 and not @stack.is_empty() {
     invariant 0 <= left <= budget
+    invariant cost.steps() <= 700 * (budget - left)
     decreases left
 
     left -= @step(left)
@@ -72,6 +75,7 @@ pub fn Machine.run(edit self, budget: Int) -> Int {
 fn Machine.step(edit self, budget: Int) -> Int {
   require budget > 0
   claim 1 <= result <= budget
+  claim cost.steps() <= 699 * result
 
   match @stack.pop() {
     :run(pass) => return @continue_pass(pass, budget)
@@ -101,6 +105,7 @@ fn Machine.step(edit self, budget: Int) -> Int {
 
 fn Machine.continue_pass(edit self, pass: Pass, budget: Int) -> Int {
   claim 1 <= result <= budget
+  claim cost.steps() <= 699 * result
 
   length = pass.length()
   count = min(budget, length - @cursor)

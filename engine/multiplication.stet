@@ -3,6 +3,7 @@
 // Karatsuba's method splits a long product until its parts are short enough for a transform to get
 // exactly right. The shortest are left to schoolbook multiplication.
 import big { Integer }
+import cost
 import ./banks { Banks, word_count }
 import ./convolution
 import ./loops
@@ -53,6 +54,7 @@ fn may_be_square(a: Integer, b: Integer) -> Bool {
 pub fn compare_factors(edit stack: Stack, banks: Banks, matched: Size, budget: Int) -> Int {
   require budget > 0, matched < word_count(banks.operands[0].value)
   claim 1 <= result <= budget
+  claim cost.steps() <= result + 1
 
   (product, first, second) = spans(banks.operands[0].value, banks.operands[1].value)
   count = min(budget, first.size - matched)

@@ -1,5 +1,6 @@
 // Passes are the tasks that do a job's arithmetic. Each is a known number of word operations, which
 // can be done in pieces of any size.
+import cost
 import ./digits
 import ./leaf
 import ./loops { Adder, Radix, Sign }
@@ -51,6 +52,8 @@ pub fn Pass.length(self) -> Size {
 
 // Does one piece of the pass, and returns the carry for the next.
 pub fn Pass.run(self, edit memory: Memory, radix: Radix, piece: Piece) -> u64 {
+  claim cost.steps() <= 140 * piece.size() + 512
+
   edit banks = memory.banks
   match self {
     :assign(to, source) =>
