@@ -18,7 +18,7 @@ const rounder_bits: u64 = 0x4334 << 48
 // Fills the lines of a spectrum with the digits of `source`, which has to be shorter than its
 // cycle.
 pub fn split(edit lines: [Line], source: [u64], radix: Radix, piece: Piece) {
-  claim cost.steps() <= 20 * piece.size()
+  claim cost.steps() <= piece.size()
 
   cut = piece.cut(row_length)
   if piece.start < cut.head_end {
@@ -74,6 +74,8 @@ fn split_singly(edit lines: [Line], source: [u64], radix: Radix, start: Size, en
 
 // Does the groups of eight words from `first` to `last`.
 simd fn split_rows(edit lines: [Line], source: [u64], radix: Radix, first: Size, last: Size) {
+  claim cost.steps() <= 9 * max(last - first, 0)
+
   rows = lines.size / planes
   filled = (source.size / lanes + 1).clamp(first, max(first, last))
   for group in first..filled {
@@ -85,6 +87,8 @@ simd fn split_rows(edit lines: [Line], source: [u64], radix: Radix, first: Size,
 
 // The digits of a group of eight words, with a row for each plane.
 pub inline fn of_group(source: [u64], radix: Radix, group: Size) -> [Lanes; 4] {
+  claim cost.steps() <= 8
+
   at = group * lanes
   var words = [u64(0); 8], below = [u64(0); 8], low = [u64(0); 8], row = [[0.0; 8]; 4]
   if 1 <= at <= source.size - lanes {
