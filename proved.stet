@@ -1,0 +1,134 @@
+// This file is only here for its proofs, and the package's users can't import it. Each function
+// cuts some work wherever `budgets` says, and claims a result that doesn't depend on them.
+import ./engine/loops { Adder, Radix, Sign, has_divided, has_multiplied }
+import ./engine/piece { Piece }
+import ./engine/worth { are_words, value, value_in, weight, weight_in }
+
+// The piece of a pass that comes after `done` operations. If no budget is left, it's all the rest.
+fn next_piece(budgets: [Size], turn: Int, done: Size, length: Size, carry: u64) -> Piece {
+  require done < length
+  claim result.start == done < result.end <= length and result.carry == carry
+
+  budget = budgets.get(turn) else length
+  Piece { start: done, end: (done + budget).clamp(done + 1, length), carry }
+}
+
+pub fn assign_in_pieces(edit to: [u64], source: [u64], budgets: [Size]) {
+  claim every i in 0..to.size { to[i] == (source.get(i) else 0) }
+
+  var done: Size = 0, turn = 0
+  while done < to.size {
+    invariant done <= to.size
+    invariant every i in 0..done { to[i] == (source.get(i) else 0) }
+
+    piece = next_piece(budgets, turn, done, to.size, 0)
+    loops.assign(edit to, source, piece)
+    (done, turn) = (piece.end, turn + 1)
+  }
+}
+
+pub fn move_up_in_pieces(edit number: [u64], by: Size, budgets: [Size]) {
+  require by <= number.size
+  claim every i in 0..number.size {
+    number[i] == (old number)[if i < by { i } else { i - by }]
+  }
+
+  var done: Size = 0, turn = 0
+  while done < number.size - by {
+    invariant done <= number.size - by
+    invariant every i in 0..number.size {
+      number[i] == (old number)[if i < number.size - done { i } else { i - by }]
+    }
+
+    piece = next_piece(budgets, turn, done, number.size - by, 0)
+    loops.move_up(edit number, by, piece)
+    (done, turn) = (piece.end, turn + 1)
+  }
+}
+
+// Returns what's carried or borrowed past the top of `amount`.
+pub fn add_in_pieces(
+  edit to: [u64],
+  amount: [u64],
+  radix: Radix,
+  sign: Sign,
+  budgets: [Size],
+) -> u64 {
+  require amount.size <= to.size
+  spec change = value_in(radix, amount) - weight_in(radix, amount.size) * result
+  claim if are_words(radix, old to) and are_words(radix, amount) {
+    are_words(radix, to)
+      and result <= 1
+      and value_in(radix, to)
+        == value_in(radix, old to) + if sign is :plus { change } else { -change }
+  }
+
+  adder = Adder(radix, sign)
+  var done: Size = 0, turn = 0, carry: u64 = 0
+  while done < amount.size {
+    invariant done <= amount.size
+    invariant if adder.takes(old to, amount, 0) {
+      adder.takes(to, amount, carry)
+        and adder.before_adding(to, amount, done, carry) == value_in(radix, old to)
+    }
+
+    piece = next_piece(budgets, turn, done, amount.size, carry)
+    (done, turn, carry) = (piece.end, turn + 1, loops.add(edit to, amount, adder, piece))
+  }
+
+  carry
+}
+
+pub fn subtract_multiple_in_pieces(edit to: [u64], a: [u64], factor: u64, budgets: [Size]) {
+  require to.size == a.size + 1
+  spec difference = value(old to) - value(a) * factor
+  claim value(to) == difference or value(to) == difference + weight(to.size)
+
+  var done: Size = 0, turn = 0, borrow: u64 = 0
+  while done < to.size {
+    invariant if done < to.size {
+      loops.before_subtracting(to, a, factor, done, borrow) == value(old to)
+    } else {
+      value(to) == difference or value(to) == difference + weight(to.size)
+    }
+
+    piece = next_piece(budgets, turn, done, to.size, borrow)
+    (done, turn, borrow) = (piece.end, turn + 1, loops.subtract_multiple(edit to, a, factor, piece))
+  }
+}
+
+pub fn multiply_in_pieces(edit to: [u64], a: [u64], b: [u64], budgets: [Size]) {
+  require a.size > 0, b.size > 0, to.size == a.size + b.size
+  claim value(to) == value(a) * value(b)
+
+  length: Size = a.size * b.size
+  var done: Size = 0, turn = 0, carry: u64 = 0
+  while done < length {
+    invariant done <= length and has_multiplied(to, a, b, done, carry)
+
+    piece = next_piece(budgets, turn, done, length, carry)
+    (done, turn, carry) = (piece.end, turn + 1, loops.multiply(edit to, a, b, piece))
+  }
+}
+
+// Returns the remainder.
+pub fn divide_by_word_in_pieces(
+  edit to: [u64],
+  dividend: [u64],
+  divisor: u64,
+  budgets: [Size],
+) -> u64 {
+  require to.size == dividend.size, divisor > 0
+  claim value(to) * divisor + result == value(dividend) and result < divisor
+
+  var done: Size = 0, turn = 0, remainder: u64 = 0
+  while done < to.size {
+    invariant has_divided(to, dividend, divisor, done, remainder)
+
+    piece = next_piece(budgets, turn, done, to.size, remainder)
+    remainder = loops.divide_by_word(edit to, dividend, divisor, piece)
+    (done, turn) = (piece.end, turn + 1)
+  }
+
+  remainder
+}
