@@ -61,6 +61,16 @@ pub type Job<Answer: Owned> {
   claim if @progress.status is :running { @machine is not none }
   claim if @progress.status is :canceled { @machine is none }
 
+// The machine of a job on these operands, for the proofs in proved.stet.
+internal spec fn Job.machine_on(self, a: Operand, b: Operand) -> Machine? {
+  machine = try @machine
+  if machine.memory.banks.operands == [a, b] and @progress.status == status_of(machine) {
+    machine
+  } else {
+    none
+  }
+}
+
 // The bytes that `multiply` needs, which is the least allowance that it accepts.
 pub fn memory_to_multiply(a: Operand, b: Operand) -> Int {
   multiplication.needs(binary, a.value, b.value).bytes()

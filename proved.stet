@@ -1,5 +1,8 @@
 // This file is only here for its proofs, and the package's users can't import it. Each function
 // cuts some work wherever `budgets` says, and claims a result that doesn't depend on them.
+import big { Division, Integer }
+import ./pausable { Operand }
+import ./engine/banks { word_count }
 import ./engine/loops { Adder, Radix, Sign, has_divided, has_multiplied }
 import ./engine/piece { Piece }
 import ./engine/worth { are_words, value, value_in, weight, weight_in }
@@ -131,4 +134,71 @@ pub fn divide_by_word_in_pieces(
   }
 
   remainder
+}
+
+// A whole job, from its start to its answer, where one factor has at most 8 words.
+pub fn short_product_in_slices(
+  a: Operand,
+  b: Operand,
+  allowance: Int,
+  budgets: [Size],
+) -> Integer? {
+  require 0 < min(word_count(a.value), word_count(b.value)) <= 8
+  spec pairs = word_count(a.value) * word_count(b.value)
+  claim if succeeds { (result is not none) == (budgets.sum() >= pairs) }
+  claim if succeeds and result is some(product) {
+    product.value() == a.value.value() * b.value.value()
+  }
+
+  var job = pausable.multiply(a, b, allowance)
+  for turn, budget in budgets {
+    invariant job.machine_on(a, b) is some(machine)
+      and machine.is_short_product()
+      and machine.pairs_left() == max(pairs - budgets[..turn].sum(), 0)
+
+    job.advance(budget)
+  }
+
+  proof worth.is_limbs_value(a.magnitude.limbs)
+  proof worth.is_limbs_value(b.magnitude.limbs)
+  job.take_answer()
+}
+
+// The same for a divisor of one word.
+pub fn short_division_in_slices(
+  a: Operand,
+  b: Operand,
+  allowance: Int,
+  budgets: [Size],
+) -> Division? {
+  require word_count(a.value) > 0, word_count(b.value) == 1
+  claim if succeeds and result is some(answer) {
+    is_division(answer, a.value.value(), b.value.value())
+  }
+
+  var job = pausable.divide(a, b, allowance)
+  for budget in budgets {
+    invariant job.machine_on(a, b) is some(machine) and machine.is_short_division()
+
+    job.advance(budget)
+  }
+
+  spec lists = (job.machine_on(a, b) else never).memory.banks.lists
+  answer = try job.take_answer()
+  proof worth.is_limbs_value(a.magnitude.limbs)
+  proof worth.is_limbs_value(b.magnitude.limbs)
+  prove value(lists[2]) == (lists[2].first() else 0) and b.magnitude.value() == b.magnitude.limbs[0]
+  prove value(lists[1]) * b.magnitude.value() + value(lists[2]) == a.magnitude.value()
+    and value(lists[2]) < b.magnitude.value()
+  prove answer.quotient.value()
+    == if a.negative != b.negative { -value(lists[1]) } else { value(lists[1]) }
+  prove answer.remainder.value() == if a.negative { -value(lists[2]) } else { value(lists[2]) }
+  answer
+}
+
+spec fn is_division(answer: Division, dividend: Int, divisor: Int) -> Bool {
+  remainder = answer.remainder.value()
+  answer.quotient.value() * divisor + remainder == dividend
+    and max(remainder, -remainder) < max(divisor, -divisor)
+    and (remainder == 0 or (remainder < 0) == (dividend < 0))
 }

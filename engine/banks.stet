@@ -2,6 +2,7 @@
 import big { Integer }
 import ./powers
 import ./span { Bank, Span }
+import ./worth { signed }
 
 // `lists` has the banks that can be written, in Bank's order.
 pub data Banks { operands: [Frozen<Integer>; 2], lists: [List<u64>; 3] }
@@ -16,6 +17,14 @@ pub fn Banks.all_of(self, bank: Bank) -> [u64] {
     :powers => powers.all_words
     else => @lists[Int(bank)]
   }
+}
+
+pub spec fn Banks.is_all_of(self, number: Span, bank: Bank) -> Bool {
+  number.bank == bank and number.at == 0 and number.size == @all_of(bank).size
+}
+
+pub spec fn Banks.is_operand(self, number: Span) -> Bool {
+  @is_all_of(number, :first_operand) or @is_all_of(number, :second_operand)
 }
 
 pub fn Banks.words(self, number: Span) -> [u64] { @all_of(number.bank)[number.at..number.end()] }
@@ -63,7 +72,12 @@ inline fn Banks.beside(self, number: Span, lent: Span, below: [u64], above: [u64
 
 // Moves an answer out in constant time. It may have one zero word on top.
 pub fn Banks.take_integer(edit self, bank: Bank, is_negative: Bool) -> Integer {
+  claim identical(@operands, old @operands)
+  claim every i in 0..3 { i == Int(bank) or @lists[i] == (old self).lists[i] }
+  claim result.value() == signed(is_negative, (old self).lists[Int(bank)])
+
   var limbs = @lists[Int(bank)].take()
   if limbs.last() == 0 { limbs.pop() }
+  proof worth.is_limbs_value(limbs)
   Integer.from_sign_and_magnitude(is_negative, big.Nat { limbs })
 }

@@ -17,6 +17,7 @@ import ./reduction { Reduction, Wrapped }
 import ./span { Span }
 import ./stack { Stack }
 import ./transform { Cycle }
+import ./worth { signed }
 
 // A division takes `block` words of the quotient at a time. It keeps the transforms of the
 // reciprocal and the divisor, if every block multiplies by those.
@@ -152,6 +153,12 @@ pub fn start(edit stack: Stack, arithmetic: Arithmetic, banks: Banks) {
 }
 
 pub fn collect(edit memory: Memory) -> Division {
+  spec before = old memory.banks
+  spec is_negative_dividend = before.operands[0].negative
+  claim result.quotient.value()
+    == signed(is_negative_dividend != before.operands[1].negative, before.lists[1])
+  claim result.remainder.value() == signed(is_negative_dividend, before.lists[2])
+
   edit banks = memory.banks
   is_negative = banks.operands[0].negative
   Division {

@@ -1,4 +1,6 @@
 // Runs a job's tasks, and is the one place where its budget is spent.
+part proofs/machine
+
 import big { Integer }
 import cost
 import ./banks { Banks }
@@ -6,6 +8,7 @@ import ./convolution
 import ./division
 import ./line
 import ./long_division
+import ./loops { has_divided, has_multiplied }
 import ./memory { Arithmetic, Memory }
 import ./multiplication
 import ./needs { Needs }
@@ -17,6 +20,7 @@ import ./reduction
 import ./span { Span }
 import ./stack { Stack }
 import ./text { TextOutput }
+import ./worth { value }
 
 // Only the top task can be partly done. `cursor` counts the operations of it that are, and `carry`
 // is what they carried out.
@@ -55,6 +59,12 @@ pub fn Machine.new(
 pub fn Machine.run(edit self, budget: Int) -> Int {
   require budget >= 0
   claim cost.steps() <= 700 * result
+  claim identical(@memory.banks.operands, old @memory.banks.operands)
+  claim if (old self).is_short_product() {
+    @is_short_product() and @pairs_left() == (old self).pairs_left() - result
+  }
+
+  claim if (old self).is_short_division() { @is_short_division() }
 
   claim 0 <= result <= budget
   claim result == budget or @stack.is_empty()
@@ -63,6 +73,12 @@ pub fn Machine.run(edit self, budget: Int) -> Int {
   while left > 0 and not @stack.is_empty() {
     invariant 0 <= left <= budget
     invariant cost.steps() <= 700 * (budget - left)
+    invariant identical(@memory.banks.operands, old @memory.banks.operands)
+    invariant if (old self).is_short_product() {
+      @is_short_product() and @pairs_left() == (old self).pairs_left() - (budget - left)
+    }
+
+    invariant if (old self).is_short_division() { @is_short_division() }
     decreases left
 
     left -= @step(left)
@@ -76,6 +92,12 @@ fn Machine.step(edit self, budget: Int) -> Int {
   require budget > 0
   claim 1 <= result <= budget
   claim cost.steps() <= 699 * result
+  claim identical(@memory.banks.operands, old @memory.banks.operands)
+  claim if (old self).is_short_product() {
+    @is_short_product() and @pairs_left() == (old self).pairs_left() - result
+  }
+
+  claim if (old self).is_short_division() { @is_short_division() }
 
   match @stack.pop() {
     :run(pass) => return @continue_pass(pass, budget)

@@ -3,7 +3,7 @@
 import cost
 import ./digits
 import ./leaf
-import ./loops { Adder, Radix, Sign }
+import ./loops { Adder, Radix, Sign, has_divided, has_multiplied }
 import ./memory { Memory }
 import ./opening
 import ./piece { Piece }
@@ -53,6 +53,32 @@ pub fn Pass.length(self) -> Size {
 // Does one piece of the pass, and returns the carry for the next.
 pub fn Pass.run(self, edit memory: Memory, radix: Radix, piece: Piece) -> u64 {
   claim cost.steps() <= 140 * piece.size() + 512
+  spec before = old memory.banks
+  claim if self is :schoolbook(to, a, b)
+      and before.is_all_of(to, :first_answer)
+      and before.is_operand(a)
+      and before.is_operand(b) {
+    memory.banks.lists[1].size == to.size
+      and if has_multiplied(
+        before.lists[1],
+        before.words(a),
+        before.words(b),
+        piece.start,
+        piece.carry,
+      ) {
+        has_multiplied(memory.banks.lists[1], before.words(a), before.words(b), piece.end, result)
+      }
+  }
+
+  claim if self is :divide_by_word(to, a, by)
+      and before.is_all_of(to, :first_answer)
+      and before.is_operand(a) {
+    memory.banks.lists[1].size == to.size
+      and memory.banks.lists[2] == before.lists[2]
+      and if has_divided(before.lists[1], before.words(a), by, piece.start, piece.carry) {
+        has_divided(memory.banks.lists[1], before.words(a), by, piece.end, result)
+      }
+  }
 
   edit banks = memory.banks
   match self {

@@ -20,6 +20,10 @@ pub spec fn weight_in(radix: Radix, place: Int) -> Int {
 
 pub spec fn value(words: [u64]) -> Int { value_in(:binary, words) }
 
+pub spec fn signed(is_negative: Bool, words: [u64]) -> Int {
+  if is_negative { -value(words) } else { value(words) }
+}
+
 pub spec fn weight(place: Int) -> Int { weight_in(:binary, place) }
 
 pub spec fn base(radix: Radix) -> Int {
