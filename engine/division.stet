@@ -257,7 +257,7 @@ pub fn needs(arithmetic: Arithmetic, dividend_number: Integer, divisor_number: I
   // Behind each block wait the others, and the trimming.
   method = Method(arithmetic, quotient, divisor)
   count = quotient.ceil_div(method.block)
-  holding = Cost { stack_tasks: 1 + Int(count > 1), work: quotient + count * (divisor + 2) + 1 }
+  holding = Cost { stack_tasks: 1 + Int(count > 1), work: quotient + count * (divisor + 1) + 1 }
   if method.is_long {
     rows = Cost {
       stack_tasks: long_division.stack_tasks,
