@@ -15,6 +15,7 @@ import ./loops { Sign }
 import ./needs { Cost }
 import ./opening
 import ./pass { Gather }
+import ./room { blocks_use, lines_end, lines_with, reach, transforms_use, use_of, working_end }
 import ./span { Span }
 import ./stack { Stack }
 import ./sweep { planes }
@@ -52,6 +53,7 @@ pub data Blocks { to: Span, long: Span, factor: Factor, kept: Size, sign: Sign }
 // Schedules transforming `number` into `factor`.
 pub fn schedule_factor(edit stack: Stack, factor: Factor, number: Span) {
   proved require number.size == factor.size
+  claim stack.grew_by(old stack, use_of(reach(number), lines_end(factor.at, factor.cycle), 2))
 
   stack.schedule([:run(:open(factor.spectrum(), number)), :run(:forward(factor.spectrum()))])
 }
@@ -60,6 +62,10 @@ pub fn schedule_factor(edit stack: Stack, factor: Factor, number: Span) {
 // rounding is safe.
 pub fn schedule_convolution(edit stack: Stack, number: Span, factor: Factor, target: Gather) {
   proved require rounds_exactly(number.size, factor.size)
+  claim stack.grew_by(
+    old stack,
+    use_of(max(reach(number), reach(target.to)), lines_with(factor), 3),
+  )
 
   x = working(factor.cycle)
   stack.schedule([
@@ -79,6 +85,10 @@ fn schedule_square(edit stack: Stack, number: Span, cycle: Cycle, target: Gather
 // The other factor is one of the constant powers, which has half the cycle's words.
 pub fn schedule_by_power(edit stack: Stack, number: Span, cycle: Cycle, target: Gather) {
   proved require rounds_exactly(number.size, cycle / 2)
+  claim stack.grew_by(
+    old stack,
+    use_of(max(reach(number), reach(target.to)), working_end(cycle), 3),
+  )
 
   x = working(cycle)
   stack.schedule([:run(:open(x, number)), :run(:convolve_by_power(x)), :run(:gather(x, target))])
@@ -88,6 +98,10 @@ pub fn schedule_by_power(edit stack: Stack, number: Span, cycle: Cycle, target: 
 pub fn schedule_product(edit stack: Stack, to: Span, long: Span, short: Span, cycle: Cycle) {
   proved require short.size < cycle - 1
   proved require if long == short { 2 * short.size < cycle }
+  claim stack.grew_by(
+    old stack,
+    transforms_use(cycle, long == short).above(max(reach(to), max(reach(long), reach(short))), 0),
+  )
 
   if long == short {
     schedule_square(edit stack, long, cycle, Gather { to, kept: 0, sign: :plus })
@@ -101,6 +115,8 @@ pub fn schedule_product(edit stack: Stack, to: Span, long: Span, short: Span, cy
 
 // Schedules the lowest block, and then the others.
 pub fn plan_blocks(edit stack: Stack, blocks: Blocks) {
+  claim stack.grew_by(old stack, blocks_use(blocks))
+
   Blocks { to, long, factor, kept, sign } = blocks
   size = block_size(factor.cycle, factor.size)
   if size < min(long.size, to.size) {

@@ -3,7 +3,7 @@ part proofs/machine
 
 import big { Integer }
 import cost
-import ./banks { Banks }
+import ./banks { Banks, word_count }
 import ./convolution
 import ./division
 import ./line
@@ -17,6 +17,7 @@ import ./piece { Piece }
 import ./printing
 import ./reciprocal
 import ./reduction
+import ./room { Room }
 import ./span { Span }
 import ./stack { Stack }
 import ./text { TextOutput }
@@ -32,12 +33,23 @@ pub type Machine {
   carry: u64 = 0,
 }
 
+// Every task that's waiting fits in the memory that was reserved, and so will all that it
+// schedules.
+pub spec fn Machine.has_room(self) -> Bool {
+  operands = @memory.banks.operands
+  @stack.all_fit()
+    and @stack.room.arithmetic == @arithmetic
+    and @stack.room.is_for(operands[0].value, operands[1].value)
+}
+
 // Reserves all the memory that the machine will ever have.
 pub fn Machine.new(
   take operands: [Frozen<Integer>; 2],
   arithmetic: Arithmetic,
   needs: Needs,
 ) -> Machine {
+  (a_size, b_size) = (word_count(operands[0].value), word_count(operands[1].value))
+  stack = Stack.new(Room { cost: needs.cost, arithmetic, a_size, b_size })
   [first, second] = needs.answer_words
   memory = Memory {
     banks: Banks {
@@ -52,11 +64,13 @@ pub fn Machine.new(
     text: TextOutput { characters: List.filled(needs.text_bytes, 0) },
   }
 
-  Machine { memory, stack: Stack.new(needs.cost.stack_tasks), arithmetic }
+  Machine { memory, stack, arithmetic }
 }
 
 // Works until the budget or the tasks run out, and returns how many operations it did.
 pub fn Machine.run(edit self, budget: Int) -> Int {
+  claim if (old self).has_room() { @has_room() }
+
   require budget >= 0
   claim cost.steps() <= 700 * result
   claim identical(@memory.banks.operands, old @memory.banks.operands)
@@ -79,6 +93,7 @@ pub fn Machine.run(edit self, budget: Int) -> Int {
     }
 
     invariant if (old self).is_short_division() { @is_short_division() }
+    invariant if (old self).has_room() { @has_room() }
     decreases left
 
     left -= @step(left)
@@ -89,6 +104,8 @@ pub fn Machine.run(edit self, budget: Int) -> Int {
 
 // Does at least one operation of the top task and at most `budget`, and returns how many it did.
 fn Machine.step(edit self, budget: Int) -> Int {
+  claim if (old self).has_room() { @has_room() }
+
   require budget > 0
   claim 1 <= result <= budget
   claim cost.steps() <= 699 * result
@@ -128,6 +145,7 @@ fn Machine.step(edit self, budget: Int) -> Int {
 fn Machine.continue_pass(edit self, pass: Pass, budget: Int) -> Int {
   claim 1 <= result <= budget
   claim cost.steps() <= 699 * result
+  claim if (old @stack).has_room_for(:run(pass)) { @stack.all_fit() }
 
   length = pass.length()
   count = min(budget, length - @cursor)

@@ -9,6 +9,7 @@ import ./convolution
 import ./loops
 import ./memory { Arithmetic, Memory }
 import ./needs { Cost, Needs, estimate_between }
+import ./room { Use, is_product, transforms_use, use_of }
 import ./span { Span }
 import ./stack { Stack }
 import ./transform { Cycle }
@@ -24,6 +25,11 @@ const schoolbook_pairs = 1000
 const square_words = 32
 
 pub fn start(edit stack: Stack, arithmetic: Arithmetic, a: Integer, b: Integer) {
+  claim if needs(arithmetic, a, b) returns needed
+      and (old stack).is_made_for(needed.cost, arithmetic, a, b) {
+    stack.all_fit()
+  }
+
   if a.is_zero() or b.is_zero() { return }
   (product, first, second) = spans(a, b)
   if may_be_square(a, b) {
@@ -55,6 +61,10 @@ pub fn compare_factors(edit stack: Stack, banks: Banks, matched: Size, budget: I
   require budget > 0, matched < word_count(banks.operands[0].value)
   claim 1 <= result <= budget
   claim cost.steps() <= result + 1
+  claim if (old stack).has_room_for(:compare_factors(matched))
+      and stack.room.is_for(banks.operands[0].value, banks.operands[1].value) {
+    stack.all_fit()
+  }
 
   (product, first, second) = spans(banks.operands[0].value, banks.operands[1].value)
   count = min(budget, first.size - matched)
@@ -130,6 +140,11 @@ pub fn time(arithmetic: Arithmetic, a_size: Size, b_size: Size) -> Int {
 // Schedules `to = a * b`, where `to` is as long as both factors together, and neither is empty. Its
 // steps may use the scratch memory from index `free` on.
 pub fn plan(edit stack: Stack, arithmetic: Arithmetic, to: Span, a: Span, b: Span, free: Size) {
+  claim if stack.room.arithmetic == arithmetic
+      and (old stack).has_room_for(:multiply(to, a, b, free)) {
+    stack.all_fit()
+  }
+
   (long, short) = if a.size >= b.size { (a, b) } else { (b, a) }
   match method(arithmetic, long.size, short.size, long == short) {
     :schoolbook => stack.schedule([:run(:schoolbook(to, long, short))])
@@ -154,6 +169,17 @@ fn plan_lopsided(edit stack: Stack, to: Span, long: Span, short: Span, half: Siz
 // With the factors cut into halves a1:a0 and b1:b0, the middle of the product, a1 b0 + a0 b1, is
 // (a0 + a1)(b0 + b1) - a0 b0 - a1 b1. So three half-size products do the work of four.
 fn plan_karatsuba(edit stack: Stack, to: Span, long: Span, short: Span, half: Size, free: Size) {
+  proved require half < short.size <= long.size and half + 1 < long.size
+  spec arithmetic = (old stack).room.arithmetic
+  spec used = karatsuba_use(
+    product_use(arithmetic, half + 1, half + 1, long == short),
+    product_use(arithmetic, half, half, long == short),
+    product_use(arithmetic, long.size - half, short.size - half, long == short),
+    half,
+  )
+  spec fits = (old stack).can_hold(used.above(free, 0)) and is_product(to, long, short, free)
+  claim if fits { stack.all_fit() }
+
   (low, high) = (to.low(2 * half), to.above(2 * half))
   middle = Span { at: free, size: 2 * (half + 1) }
   upper = to.above(half)
@@ -171,6 +197,7 @@ fn plan_karatsuba(edit stack: Stack, to: Span, long: Span, short: Span, half: Si
     :run(:add(upper, :plus, middle.low(min(middle.size, upper.size)))),
   ])
 
+  prove if fits { stack.all_fit() }
   schedule_sum(edit stack, long_sum, long, half)
   if long != short { schedule_sum(edit stack, short_sum, short, half) }
 }
@@ -197,6 +224,7 @@ pub fn needs(arithmetic: Arithmetic, a: Integer, b: Integer) -> Needs {
 // Follows `plan` into each of its products. A square's factors are the same span.
 // allow(deep-input): Each level leaves at most about two thirds of the longer factor.
 pub fn cost(arithmetic: Arithmetic, a_size: Size, b_size: Size, is_square: Bool) -> Cost {
+  claim product_use(arithmetic, a_size, b_size, is_square).is_within(result)
   decreases max(a_size, b_size)
 
   (long, short) = (max(a_size, b_size), min(a_size, b_size))
@@ -225,4 +253,42 @@ pub fn cost(arithmetic: Arithmetic, a_size: Size, b_size: Size, is_square: Bool)
         .within(holding)
     }
   }
+}
+
+// What a product uses, with its scratch words counted from where the free ones begin.
+pub spec fn product_use(
+  arithmetic: Arithmetic,
+  a_size: Size,
+  b_size: Size,
+  is_square: Bool,
+) -> Use {
+  claim result.words >= 0 and result.lines >= 0 and result.tasks >= 1
+  decreases max(a_size, b_size)
+
+  (long, short) = (max(a_size, b_size), min(a_size, b_size))
+  chosen = chosen_method(arithmetic, long, short, is_square) else return use_of(0, 0, 1)
+  match chosen {
+    :schoolbook => use_of(0, 0, 1)
+    :transforms(cycle) => transforms_use(cycle, is_square)
+    :lopsided(half) => product_use(arithmetic, half, short, false)
+      .above(0, 3)
+      .or_else(product_use(arithmetic, long - half, short, false).above(short, 1))
+    :karatsuba(half) => karatsuba_use(
+      product_use(arithmetic, half + 1, half + 1, is_square),
+      product_use(arithmetic, half, half, is_square),
+      product_use(arithmetic, long - half, short - half, is_square),
+      half,
+    )
+  }
+}
+
+// The sums' four passes wait on top of six other tasks.
+spec fn karatsuba_use(middle: Use, low: Use, high: Use, half: Int) -> Use {
+  products = middle.above(0, 5).or_else(low.above(0, 4)).or_else(high.above(0, 3))
+  products.or_else(use_of(0, 0, 6 + 4)).above(2 * (half + 1), 0)
+}
+
+// To a proof, this is none if `method` doesn't return.
+fn chosen_method(arithmetic: Arithmetic, long: Size, short: Size, is_square: Bool) -> Method? {
+  if short <= long { method(arithmetic, long, short, is_square) } else { none }
 }

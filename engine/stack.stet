@@ -1,10 +1,14 @@
 // The explicit stack, which holds what a job still has to do in place of a call stack.
+import big { Integer }
 import ./convolution { Blocks }
 import ./division { Method }
 import ./long_division { Layout }
+import ./memory { Arithmetic }
+import ./needs { Cost }
 import ./pass { Pass, Ripple }
 import ./printing { Level }
 import ./reduction { Reduction, Wrapped }
+import ./room { Room, Use }
 import ./span { Span }
 
 // A task either runs a pass, or is a plan, which replaces itself with smaller tasks. `free` is
@@ -30,17 +34,44 @@ pub type Task =
   | write_out(number: Span)
 
 // Its room is fixed when it's made. The next task is the last of `tasks[..size]`.
-pub type Stack { tasks: List<Task>, size: Size } where size <= tasks.size
+pub type Stack { tasks: List<Task>, size: Size, pub readonly room: ProofOnly<Room> }
+  where size <= tasks.size
 
-pub fn Stack.new(room: Size) -> Stack {
+pub fn Stack.new(room: Room) -> Stack {
   unused = Task.run(:assign(span.empty, span.empty))
-  Stack { tasks: List.filled(room, unused), size: 0 }
+  Stack { tasks: List.filled(room.cost.stack_tasks, unused), size: 0, room: proof_only(room) }
 }
 
 pub fn Stack.is_empty(self) -> Bool { @size == 0 }
 
 // The tasks that are still to be done, with the next one last.
 pub fn Stack.waiting(self) -> [Task] { @tasks[..@size] }
+
+// Every waiting task fits. Nothing here ties `room` to the list's size, so no proof of this can
+// lean on the panic in `schedule`.
+pub spec fn Stack.all_fit(self) -> Bool {
+  every i in 0..@size { @room.fits(@tasks[i], i) }
+}
+
+pub spec fn Stack.has_room_for(self, task: Task) -> Bool { @all_fit() and @room.fits(task, @size) }
+
+pub spec fn Stack.can_hold(self, used: Use) -> Bool { @all_fit() and @room.holds(used, @size) }
+
+// Since `before`, only tasks that come to at most `used` have been scheduled.
+pub spec fn Stack.grew_by(self, before: Stack, used: Use) -> Bool {
+  @size <= before.size + used.tasks and if before.can_hold(used) { @all_fit() } else { true }
+}
+
+// The stack is ready for a job's first tasks.
+pub spec fn Stack.is_made_for(
+  self,
+  cost: Cost,
+  arithmetic: Arithmetic,
+  a: Integer,
+  b: Integer,
+) -> Bool {
+  @size == 0 and @room.cost == cost and @room.arithmetic == arithmetic and @room.is_for(a, b)
+}
 
 pub fn Stack.pop(edit self) -> Task {
   @size -= 1

@@ -1,0 +1,114 @@
+// What it means for a task to fit in the memory that its job reserved. This is only for proofs.
+//
+// It says what each task names, and how its plan stacks others, without using the `Cost` functions.
+// Each plan proves that its tasks fit if it did, and each `Cost` proves that it's large enough.
+import big { Integer }
+import ./banks { word_count }
+import ./convolution { Blocks, Factor }
+import ./memory { Arithmetic }
+import ./multiplication { product_use }
+import ./needs { Cost }
+import ./pass { Pass }
+import ./span { Span }
+import ./stack { Task }
+
+// What a job reserved, and what its plans depend on.
+pub data Room { cost: Cost, arithmetic: Arithmetic, a_size: Size, b_size: Size }
+
+pub spec fn Room.is_for(self, a: Integer, b: Integer) -> Bool {
+  @a_size == word_count(a) and @b_size == word_count(b)
+}
+
+// The most scratch words, lines and places on the stack that a task and those it schedules reach.
+pub spec data Use { words: Int, lines: Int, tasks: Int }
+
+pub spec fn use_of(words: Int, lines: Int, tasks: Int) -> Use { Use { words, lines, tasks } }
+
+pub spec fn Use.or_else(self, other: Use) -> Use {
+  use_of(max(@words, other.words), max(@lines, other.lines), max(@tasks, other.tasks))
+}
+
+// The same use, above some scratch words and waiting tasks.
+pub spec fn Use.above(self, words: Int, tasks: Int) -> Use {
+  use_of(@words + words, @lines, @tasks + tasks)
+}
+
+pub spec fn Use.is_within(self, cost: Cost) -> Bool {
+  @words <= cost.scratch_words and @lines <= cost.lines and @tasks <= cost.stack_tasks
+}
+
+pub spec fn reach(number: Span) -> Int {
+  if number.bank is :scratch { number.at + number.size } else { 0 }
+}
+
+pub spec fn are_apart(a: Span, b: Span) -> Bool {
+  a.bank != b.bank or a.at + a.size <= b.at or b.at + b.size <= a.at
+}
+
+// The factors are the same span or don't overlap, and all three spans are below the free words.
+pub spec fn is_product(to: Span, a: Span, b: Span, free: Int) -> Bool {
+  to.size == a.size + b.size
+    and (a == b or are_apart(a, b))
+    and max(reach(to), max(reach(a), reach(b))) <= free
+}
+
+pub spec fn lines_end(at: Int, cycle: Int) -> Int { at + cycle / 16 * 4 }
+
+pub spec fn working_end(cycle: Int) -> Int { lines_end(4, cycle) }
+
+// The lines that multiplying by a kept factor takes.
+pub spec fn lines_with(factor: Factor) -> Int {
+  max(working_end(factor.cycle), lines_end(factor.at, factor.cycle))
+}
+
+pub spec fn transforms_use(cycle: Int, is_square: Bool) -> Use {
+  if is_square {
+    use_of(0, working_end(cycle), 3)
+  } else {
+    use_of(0, lines_end(working_end(cycle), cycle), 6)
+  }
+}
+
+// The last block has no others waiting behind it.
+pub spec fn blocks_use(blocks: Blocks) -> Use {
+  is_last = blocks.factor.cycle - 1 - blocks.factor.size >= min(blocks.long.size, blocks.to.size)
+  use_of(
+    max(reach(blocks.to), reach(blocks.long)),
+    lines_with(blocks.factor),
+    if is_last { 3 } else { 4 },
+  )
+}
+
+pub spec fn pass_use(pass: Pass) -> Use {
+  match pass {
+    :fill(a, _) | :move_up(a, _) | :spell(a, _) => use_of(reach(a), 0, 1)
+    :assign(a, b) | :add(a, _, b) | :subtract_multiple(a, b, _) | :divide_by_word(a, b, _) =>
+      use_of(max(reach(a), reach(b)), 0, 1)
+    :schoolbook(to, a, b) => use_of(max(reach(to), max(reach(a), reach(b))), 0, 1)
+    :open(x, source) => use_of(reach(source), x.at + 4 * x.rows, 1)
+    :forward(x) | :square(x) | :convolve_by_power(x) => use_of(0, x.at + 4 * x.rows, 1)
+    :convolve(x, factor) => use_of(0, max(x.at + 4 * x.rows, factor.at + 4 * factor.rows), 1)
+    :gather(x, target) => use_of(reach(target.to), x.at + 4 * x.rows, 1)
+    :leaf(to, source) =>
+      use_of(max(reach(to), reach(source)), 4 + 4 * ((source.size + 7) / 8 + (to.size + 7) / 8), 1)
+  }
+}
+
+// Whether a task fits, with `waiting` others below it on the stack.
+pub spec fn Room.fits(self, task: Task, waiting: Int) -> Bool {
+  match task {
+    :run(pass) => @holds(pass_use(pass), waiting)
+    :ripple(ripple) => @holds(use_of(reach(ripple.number), 0, 1), waiting)
+    :compare_factors(_) => @a_size == @b_size
+      and @holds(product_use(@arithmetic, @a_size, @b_size, false), waiting)
+      and @holds(product_use(@arithmetic, @a_size, @a_size, true), waiting)
+    :multiply(to, a, b, free) => is_product(to, a, b, free)
+      and @holds(product_use(@arithmetic, a.size, b.size, a == b).above(free, 0), waiting)
+    :blocks(blocks) => @holds(blocks_use(blocks), waiting)
+    else => false
+  }
+}
+
+pub spec fn Room.holds(self, used: Use, waiting: Int) -> Bool {
+  used.above(0, waiting).is_within(@cost)
+}
