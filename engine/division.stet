@@ -4,6 +4,8 @@
 // and the dividend's next words are brought down beside it. Short numbers then take long division.
 // Otherwise the block is estimated by multiplying by the divisor's reciprocal, as in Barrett's
 // method, which makes it right or one too low.
+part proofs/division
+
 import big { Division, Integer }
 import ./banks { Banks, word_count }
 import ./convolution { Blocks, Factor, rounds_exactly }
@@ -14,6 +16,7 @@ import ./needs { Cost, Needs, estimate_between }
 import ./pass { Ripple }
 import ./reciprocal
 import ./reduction { Reduction, Wrapped }
+import ./room { Room, Use, blocks_use, quotient_fits, lines_end, lines_with, use_of, working_end }
 import ./span { Span }
 import ./stack { Stack }
 import ./transform { Cycle }
@@ -27,7 +30,8 @@ pub type Method {
   reciprocal: Factor? = none,
   divisor: Factor? = none,
 }
-  claim if @reciprocal is some(kept) { kept.size == reciprocal_size(@block) }
+  claim if @reciprocal is some(kept) { kept.size == @block + 2 and 2 * kept.size < kept.cycle }
+  claim @block > 0
   claim if @divisor is some(kept) { rounds_exactly(kept.size, @block) }
 
 // Long division takes this many words at a time, unless the divisor is longer.
@@ -53,7 +57,10 @@ fn even_block(quotient: Size, longest: Size) -> Size {
 }
 
 fn Method.new(arithmetic: Arithmetic, quotient: Size, divisor: Size) -> Method {
+  require quotient > 0
+
   claim if result.divisor is some(kept) { kept.size == divisor }
+  claim result.keeps_clear(arithmetic, divisor, quotient)
 
   var best = Method { block: min(quotient, max(divisor, long_block)), is_long: true }
   shorter = min(quotient, divisor)
@@ -87,7 +94,7 @@ fn Method.by_reciprocal(
   divisor: Size,
   block: Size,
 ) -> (Method, Int) {
-  proved require block <= longest_block(arithmetic.largest_cycle)
+  proved require 0 < block <= longest_block(arithmetic.largest_cycle)
   claim if result.0.reciprocal is some(kept) { kept.cycle <= arithmetic.largest_cycle }
   claim if result.0.divisor is some(kept) { kept.size == divisor }
 
@@ -112,6 +119,8 @@ fn Method.by_reciprocal(
 // Puts the transforms that are kept after all the lines that any block works in. The first block
 // may take more of those than the others do, though it's shorter.
 fn Method.place_spectra(edit self, arithmetic: Arithmetic, quotient: Size, divisor: Size) {
+  claim @keeps_clear(arithmetic, divisor, quotient)
+
   var free_line = blocks_cost(arithmetic, self, quotient, divisor).lines
   if edit @divisor is some(kept) {
     kept.at = free_line
@@ -129,6 +138,15 @@ fn operands(banks: Banks) -> (Span, Span) {
 }
 
 pub fn start(edit stack: Stack, arithmetic: Arithmetic, banks: Banks) {
+  spec a = banks.operands[0].value
+  spec b = banks.operands[1].value
+  spec room = (old stack).room
+  spec fits = not b.is_zero()
+    and needs(arithmetic, a, b) returns needed
+    and (old stack).is_made_for(needed.cost, arithmetic, a, b)
+  claim if fits { stack.all_fit() }
+
+  prove if fits { stack.all_fit() }
   (dividend, divisor) = operands(banks)
   remainder = Span { bank: :second_answer, size: min(dividend.size, divisor.size) }
   if dividend.size < divisor.size {
@@ -144,11 +162,25 @@ pub fn start(edit stack: Stack, arithmetic: Arithmetic, banks: Banks) {
   }
 
   method = Method(arithmetic, quotient.size, divisor.size)
+  prove chosen_method(arithmetic, quotient.size, divisor.size) == method
+  proof quotient_fits(room, method, quotient.size, 1)
+  prove if fits {
+    division_use(arithmetic, quotient.size, divisor.size).is_within(room.cost)
+  }
+
+  prove if fits {
+    stack.all_fit() and room.fits(:divide(method, quotient.size), 1)
+  }
+
   stack.schedule([:divide(method, quotient.size)])
   if method.is_long { return }
   inverse = Span { size: reciprocal_size(method.block) }
   if method.divisor is some(kept) { convolution.schedule_factor(edit stack, kept, divisor) }
   if method.reciprocal is some(kept) { convolution.schedule_factor(edit stack, kept, inverse) }
+  prove if fits {
+    stack.all_fit() and room.fits(:reciprocal(divisor, inverse), 6)
+  }
+
   stack.schedule([:reciprocal(divisor, inverse)])
 }
 
@@ -169,9 +201,16 @@ pub fn collect(edit memory: Memory) -> Division {
 
 // Schedules the highest block of the quotient's lowest `left` words, and then the others.
 pub fn plan_block(edit stack: Stack, banks: Banks, method: Method, left: Size) {
+  spec room = (old stack).room
+  spec fits = room.is_for(banks.operands[0].value, banks.operands[1].value)
+    and (old stack).has_room_for(:divide(method, left))
+  claim if fits { stack.all_fit() }
+
+  spec waiting = stack.waiting().size
   (dividend, divisor) = operands(banks)
   size = if left <= method.block { left } else { (left - 1) % method.block + 1 }
   rest = left - size
+  proof first_block_fits(room, method, left, size, waiting)
   if rest > 0 { stack.schedule([:divide(method, rest)]) }
 
   window = Span { bank: :second_answer, size: size + divisor.size }
@@ -187,6 +226,8 @@ pub fn plan_block(edit stack: Stack, banks: Banks, method: Method, left: Size) {
     schedule_barrett(edit stack, method, layout)
   }
 
+  prove if fits { stack.can_hold(use_of(0, 0, 2)) }
+
   // The first block has a zero word on top, so its top words are less than the divisor.
   if left + divisor.size > dividend.size {
     stack.schedule([:run(:assign(window, dividend.above(rest)))])
@@ -200,12 +241,28 @@ pub fn plan_block(edit stack: Stack, banks: Banks, method: Method, left: Size) {
 
 fn schedule_barrett(edit stack: Stack, method: Method, layout: Layout) {
   proved require layout.quotient.size <= method.block
+  spec room = (old stack).room
+  spec is_laid_out = layout.quotient.bank is :first_answer
+    and layout.dividend.bank is :second_answer
+    and layout.divisor.bank is :second_operand
+  spec used = method.barrett_use(room.arithmetic, layout.divisor.size, layout.quotient.size)
+  spec fits = is_laid_out and (old stack).can_hold(used) and method.kept_end() <= room.cost.lines
+
+  // There's room left for bringing down the dividend's words.
+  claim if fits { stack.can_hold(use_of(0, 0, 2)) }
 
   Layout { quotient, divisor, dividend } = layout
   inverse = Span { size: reciprocal_size(method.block) }
   top = dividend.high(quotient.size + 2)
   product = inverse.next(top.size + inverse.size)
   step = Reduction { number: dividend, divisor, multiple: quotient }
+  spec waiting = stack.waiting().size
+  proof block_parts(method, room.arithmetic, divisor.size, quotient.size)
+  prove if fits {
+    room.holds(use_of(product.end(), 0, 6), waiting) and room.fits(:settle(layout, 0), waiting)
+  }
+
+  prove if fits and method.divisor is none { room.fits(:reduce(step, inverse.end()), waiting + 1) }
   stack.schedule([
     :run(:assign(quotient, product.above(inverse.size + 1))),
     if method.divisor is some(kept) {
@@ -216,10 +273,16 @@ fn schedule_barrett(edit stack: Stack, method: Method, layout: Layout) {
     :settle(layout, 0),
   ])
 
+  prove if fits { stack.all_fit() }
   if method.reciprocal is some(factor) {
     blocks = Blocks { to: product, long: top, factor, kept: 0, sign: :plus }
+    prove if fits { stack.can_hold(blocks_use(blocks).above(0, 2)) }
     convolution.plan_blocks(edit stack, blocks)
   } else {
+    prove if fits {
+      room.fits(:multiply(product, top, inverse, product.end()), waiting + 3)
+    }
+
     stack.schedule([:multiply(product, top, inverse, product.end())])
   }
 }
@@ -227,6 +290,8 @@ fn schedule_barrett(edit stack: Stack, method: Method, layout: Layout) {
 // An estimate that was too low leaves a remainder that's at least the divisor. This compares them a
 // word at a time, from the top. `matched` words are equal so far.
 pub fn plan_settle(edit stack: Stack, banks: Banks, layout: Layout, matched: Size) {
+  claim if (old stack).has_room_for(:settle(layout, matched)) { stack.all_fit() }
+
   Layout { quotient, divisor, .. } = layout
   remainder = layout.wide_remainder()
   i = divisor.size - matched
@@ -244,6 +309,13 @@ pub fn plan_settle(edit stack: Stack, banks: Banks, layout: Layout, matched: Siz
 }
 
 pub fn needs(arithmetic: Arithmetic, dividend_number: Integer, divisor_number: Integer) -> Needs {
+  spec divisor_size = word_count(divisor_number)
+  claim result.cost.stack_tasks >= if word_count(dividend_number) < divisor_size { 1 } else { 2 }
+  claim if 2 <= divisor_size <= word_count(dividend_number) {
+    division_use(arithmetic, word_count(dividend_number) - divisor_size + 1, divisor_size)
+      .is_within(result.cost)
+  }
+
   (dividend, divisor) = (word_count(dividend_number), word_count(divisor_number))
   if dividend < divisor {
     return Needs { cost: Cost { work: dividend }, answer_words: [0, dividend] }
@@ -257,6 +329,8 @@ pub fn needs(arithmetic: Arithmetic, dividend_number: Integer, divisor_number: I
   // Behind each block wait the others, and the trimming.
   method = Method(arithmetic, quotient, divisor)
   count = quotient.ceil_div(method.block)
+  prove chosen_method(arithmetic, quotient, divisor) == method
+    and (count > 1) == (quotient > method.block)
   holding = Cost { stack_tasks: 1 + Int(count > 1), work: quotient + count * (divisor + 1) + 1 }
   if method.is_long {
     rows = Cost {
@@ -280,6 +354,10 @@ pub fn needs(arithmetic: Arithmetic, dividend_number: Integer, divisor_number: I
     cost = cost.and_then(convolution.factor_cost(kept))
   }
 
+  prove method.kept_end() <= cost.lines
+  prove method.blocks_use(arithmetic, divisor, quotient).above(-size, 0).is_within(cost)
+  prove reciprocal.reciprocal_use(arithmetic, divisor, size).above(0, 5).is_within(cost)
+
   // Any block may be compared with the whole divisor and then settled, before the trimming.
   Needs {
     cost: allowing_for(
@@ -297,6 +375,11 @@ fn allowing_for(cost: Cost, extra: Int) -> Cost {
 }
 
 fn blocks_cost(arithmetic: Arithmetic, method: Method, quotient: Size, divisor: Size) -> Cost {
+  require quotient > 0
+  claim method.blocks_use(arithmetic, divisor, quotient)
+    .above(-(method.block + 2), 0)
+    .is_within(result)
+
   count = quotient.ceil_div(method.block)
   first = quotient - (count - 1) * method.block
   whole = block_cost(arithmetic, method, divisor, method.block)
@@ -306,6 +389,10 @@ fn blocks_cost(arithmetic: Arithmetic, method: Method, quotient: Size, divisor: 
 
 // The cost of one block of Barrett's method, which has `size` words.
 fn block_cost(arithmetic: Arithmetic, method: Method, divisor: Size, size: Size) -> Cost {
+  claim method.barrett_use(arithmetic, divisor, size)
+    .above(-(method.block + 2), 0)
+    .is_within(result)
+
   (top, inverse) = (size + 2, reciprocal_size(method.block))
   estimating = if method.reciprocal is some(kept) {
     Cost {

@@ -40,6 +40,7 @@ pub fn run(edit stack: Stack, edit banks: Banks, layout: Layout, budget: Int) ->
   require budget > 0
   claim 1 <= result <= budget
   claim cost.steps() <= 10 * result
+  claim if (old stack).has_room_for(:rows(layout)) { stack.all_fit() }
 
   length = row_length(layout.divisor.size)
   affordable = min(budget / length, layout.quotient.size)
@@ -80,6 +81,8 @@ fn start_row(edit stack: Stack, edit banks: Banks, layout: Layout) {
 
 // A guess that was too high leaves a negative remainder. This lowers it by one until it doesn't.
 pub fn plan_correction(edit stack: Stack, banks: Banks, row: Layout) {
+  claim if (old stack).has_room_for(:correct(row)) { stack.all_fit() }
+
   if banks.words(row.dividend)[row.divisor.size] == 0 { return }
   stack.schedule([
     :ripple(Ripple { number: row.quotient, sign: :minus, amount: 1 }),

@@ -9,7 +9,7 @@ import ./convolution
 import ./loops
 import ./memory { Arithmetic, Memory }
 import ./needs { Cost, Needs, estimate_between }
-import ./room { Use, is_product, transforms_use, use_of }
+import ./room { Use, is_product, reach, transforms_use, use_of }
 import ./span { Span }
 import ./stack { Stack }
 import ./transform { Cycle }
@@ -187,6 +187,11 @@ fn plan_karatsuba(edit stack: Stack, to: Span, long: Span, short: Span, half: Si
   // The sums borrow the product's place, so `middle` has to be worked out first.
   long_sum = to.low(half + 1)
   short_sum = if long == short { long_sum } else { long_sum.next(half + 1) }
+  spec waiting = stack.waiting().size
+  prove if fits {
+    stack.room.fits(:multiply(middle, long_sum, short_sum, middle.end()), waiting + 5)
+  }
+
   stack.schedule([
     :multiply(middle, long_sum, short_sum, middle.end()),
     :multiply(low, long.low(half), short.low(half), middle.end()),
@@ -203,6 +208,8 @@ fn plan_karatsuba(edit stack: Stack, to: Span, long: Span, short: Span, half: Si
 }
 
 fn schedule_sum(edit stack: Stack, sum: Span, factor: Span, half: Size) {
+  claim stack.grew_by(old stack, use_of(max(reach(sum), reach(factor)), 0, 2))
+
   stack.schedule([:run(:assign(sum, factor.low(half))), :run(:add(sum, :plus, factor.above(half)))])
 }
 
@@ -280,6 +287,10 @@ pub spec fn product_use(
       half,
     )
   }
+}
+
+pub spec fn is_by_transforms(arithmetic: Arithmetic, long: Size, short: Size) -> Bool {
+  chosen_method(arithmetic, long, short, false) is some(:transforms(_))
 }
 
 // The sums' four passes wait on top of six other tasks.

@@ -10,6 +10,7 @@ import ./multiplication
 import ./needs { Cost }
 import ./pass { Ripple }
 import ./reduction { Reduction, Wrapped }
+import ./room { Use, transforms_use, use_of }
 import ./span { Span }
 import ./stack { Stack }
 
@@ -29,8 +30,24 @@ pub fn bank_words(divisor: Size, size: Size) -> Size { top_size(divisor, size) +
 // Schedules finding `reciprocal`, which is the top words of one that ends where free scratch
 // begins.
 pub fn plan(edit stack: Stack, arithmetic: Arithmetic, whole_divisor: Span, reciprocal: Span) {
+  spec room = (old stack).room
+  spec fits = room.arithmetic == arithmetic
+    and (old stack).has_room_for(:reciprocal(whole_divisor, reciprocal))
+  claim if fits { stack.all_fit() }
+
+  spec waiting = stack.waiting().size
+  prove if fits {
+    whole_divisor.bank is :second_operand
+      and reciprocal.bank is :scratch
+      and room.holds(
+        reciprocal_use(arithmetic, whole_divisor.size, reciprocal.size).above(reciprocal.end(), 0),
+        waiting,
+      )
+  }
+
   divisor = whole_divisor.high(top_size(whole_divisor.size, reciprocal.size))
   stack.schedule([:ripple(Ripple { number: reciprocal, sign: :minus, amount: 2 })])
+  prove if fits { stack.all_fit() }
   if reciprocal.size <= newton_words {
     dividend = Span { bank: :second_answer, size: divisor.size + reciprocal.size }
     stack.schedule([
@@ -47,18 +64,29 @@ pub fn plan(edit stack: Stack, arithmetic: Arithmetic, whole_divisor: Span, reci
   power = Span { bank: :second_answer, size: divisor.size + rough.size }
   shortfall = power.low(divisor.size + 1).high(shortfall_size(divisor.size, reciprocal.size))
   product = reciprocal.next(rough.size + shortfall.size)
+  prove if fits {
+    room.fits(:multiply(product, rough, shortfall, product.end()), waiting + 2)
+  }
+
   stack.schedule([
     :multiply(product, rough, shortfall, product.end()),
     :run(:add(reciprocal, :plus, product.high(reciprocal.size - rough.size + 2))),
   ])
 
+  prove if fits { stack.all_fit() }
   step = Reduction { number: power, divisor, multiple: rough }
   if reduction.wrap_cycle(arithmetic, divisor.size, rough.size, 1) is some(cycle) {
     factor = convolution.beside_working(cycle, divisor.size)
     stack.schedule([:reduce_wrapped(Wrapped(step, factor))])
+    prove if fits { stack.all_fit() }
     convolution.schedule_factor(edit stack, factor, divisor)
   } else {
+    prove if fits { room.fits(:reduce(step, reciprocal.end()), waiting + 3) }
     stack.schedule([:reduce(step, reciprocal.end())])
+  }
+
+  prove if fits {
+    stack.all_fit() and room.fits(:reciprocal(whole_divisor, rough), waiting + 8)
   }
 
   stack.schedule([
@@ -76,6 +104,7 @@ fn shortfall_size(divisor: Size, size: Size) -> Size {
 // The cost of `plan`, apart from the reciprocal's own words.
 // allow(deep-input): Each level has about half as many words.
 pub fn cost(arithmetic: Arithmetic, whole_divisor: Size, size: Size) -> Cost {
+  claim reciprocal_use(arithmetic, whole_divisor, size).is_within(result)
   decreases size
 
   divisor = top_size(whole_divisor, size)
@@ -109,4 +138,26 @@ pub fn time(whole_divisor: Size, size: Size) -> Int {
 
   long_division.time(newton_words * 3 / 4, min(whole_divisor, newton_words * 3 / 4))
     + 4 * convolution.time(convolution.cycle_above(size + 2), 1) * size / max(size, 80)
+}
+
+// What `plan` uses, with its scratch words counted from the end of the reciprocal.
+pub spec fn reciprocal_use(arithmetic: Arithmetic, whole_divisor: Size, size: Size) -> Use {
+  claim result.words >= 0 and result.lines >= 0 and result.tasks >= 1
+  decreases size
+
+  if size <= newton_words { return use_of(0, 0, 5) }
+  (divisor, rough) = (min(whole_divisor, size + 1), (size + 1) / 2 + 1)
+  shortfall = min(divisor + 1, size - rough + 2)
+  reducing = if reduction.wrap_cycle(arithmetic, divisor, rough, 1) is some(cycle) {
+    use_of(0, transforms_use(cycle, false).lines, 5)
+  } else {
+    reduction.reduction_use(arithmetic, divisor, rough)
+  }
+
+  reciprocal_use(arithmetic, whole_divisor, rough)
+    .above(0, 8)
+    .or_else(reducing.above(0, 3))
+    .or_else(
+      multiplication.product_use(arithmetic, rough, shortfall, false).above(rough + shortfall, 2)
+    )
 }

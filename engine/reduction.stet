@@ -8,6 +8,7 @@ import ./memory { Arithmetic }
 import ./multiplication
 import ./needs { Cost }
 import ./pass { Gather, Ripple }
+import ./room { Use, reduction_reach, transforms_use }
 import ./span { Span }
 import ./stack { Stack }
 import ./transform { Cycle }
@@ -41,6 +42,8 @@ pub fn Wrapped.new(reduction: Reduction, factor: Factor) -> Wrapped {
 }
 
 pub fn plan_wrapped(edit stack: Stack, banks: Banks, wrapped: Wrapped) {
+  claim if (old stack).has_room_for(:reduce_wrapped(wrapped)) { stack.all_fit() }
+
   Reduction { number, divisor, multiple } = wrapped.reduction
   kept = wrapped.reduction.kept()
   lowest = banks.words(number)[0] -% banks.words(divisor)[0] *% banks.words(multiple)[0]
@@ -78,6 +81,17 @@ pub fn time(arithmetic: Arithmetic, divisor: Size, multiple: Size) -> Int {
 
 // Schedules a reduction that doesn't wrap. It may use the scratch memory from index `free` on.
 pub fn plan(edit stack: Stack, arithmetic: Arithmetic, reduction: Reduction, free: Size) {
+  spec room = (old stack).room
+  spec fits = room.arithmetic == arithmetic and (old stack).has_room_for(:reduce(reduction, free))
+  claim if fits { stack.all_fit() }
+
+  prove if fits {
+    reduction_reach(reduction) <= free
+      and stack.can_hold(
+        reduction_use(arithmetic, reduction.divisor.size, reduction.multiple.size).above(free, 0)
+      )
+  }
+
   (divisor, kept) = (reduction.divisor, reduction.kept())
   multiple = reduction.multiple.low(relevant_size(divisor.size, reduction.multiple.size))
   (long, short) = if divisor.size >= multiple.size {
@@ -87,6 +101,9 @@ pub fn plan(edit stack: Stack, arithmetic: Arithmetic, reduction: Reduction, fre
   }
 
   if multiplication.transform_cycle(arithmetic, long.size, short.size) is some(cycle) {
+    prove multiplication.is_by_transforms(arithmetic, long.size, short.size)
+    prove multiplication.product_use(arithmetic, long.size, short.size, false)
+      == transforms_use(cycle, false)
     factor = convolution.beside_working(cycle, short.size)
     blocks = Blocks { to: kept, long, factor, kept: kept.size, sign: :minus }
     convolution.plan_blocks(edit stack, blocks)
@@ -101,6 +118,8 @@ pub fn plan(edit stack: Stack, arithmetic: Arithmetic, reduction: Reduction, fre
 }
 
 pub fn cost(arithmetic: Arithmetic, divisor: Size, multiple: Size) -> Cost {
+  claim reduction_use(arithmetic, divisor, multiple).is_within(result)
+
   relevant = relevant_size(divisor, multiple)
   (long, short) = (max(divisor, relevant), min(divisor, relevant))
   if multiplication.transform_cycle(arithmetic, long, short) is some(cycle) {
@@ -109,4 +128,18 @@ pub fn cost(arithmetic: Arithmetic, divisor: Size, multiple: Size) -> Cost {
 
   holding = Cost { scratch_words: long + short, work: divisor }
   multiplication.cost(arithmetic, long, short, false).within(holding)
+}
+
+// What a reduction that doesn't wrap uses, as `product_use` counts it.
+pub spec fn reduction_use(arithmetic: Arithmetic, divisor: Size, multiple: Size) -> Use {
+  claim result.words >= 0 and result.lines >= 0 and result.tasks >= 1
+
+  relevant = min(multiple, divisor + 1)
+  (long, short) = (max(divisor, relevant), min(divisor, relevant))
+  used = multiplication.product_use(arithmetic, long, short, false)
+  if multiplication.is_by_transforms(arithmetic, long, short) {
+    used
+  } else {
+    used.above(long + short, 1)
+  }
 }

@@ -5,10 +5,14 @@
 import big { Integer }
 import ./banks { word_count }
 import ./convolution { Blocks, Factor }
+import ./division { Method }
+import ./long_division { Layout }
 import ./memory { Arithmetic }
 import ./multiplication { product_use }
 import ./needs { Cost }
 import ./pass { Pass }
+import ./reciprocal { reciprocal_use }
+import ./reduction { Reduction, reduction_use }
 import ./span { Span }
 import ./stack { Task }
 
@@ -79,6 +83,15 @@ pub spec fn blocks_use(blocks: Blocks) -> Use {
   )
 }
 
+// A correction takes three tasks.
+pub spec fn layout_use(layout: Layout) -> Use {
+  use_of(max(reach(layout.quotient), max(reach(layout.divisor), reach(layout.dividend))), 0, 3)
+}
+
+pub spec fn reduction_reach(step: Reduction) -> Int {
+  max(reach(step.number), max(reach(step.divisor), reach(step.multiple)))
+}
+
 pub spec fn pass_use(pass: Pass) -> Use {
   match pass {
     :fill(a, _) | :move_up(a, _) | :spell(a, _) => use_of(reach(a), 0, 1)
@@ -96,19 +109,66 @@ pub spec fn pass_use(pass: Pass) -> Use {
 
 // Whether a task fits, with `waiting` others below it on the stack.
 pub spec fn Room.fits(self, task: Task, waiting: Int) -> Bool {
+  if task is :run(pass) { return @holds(pass_use(pass), waiting) }
+  @is_well_formed(task) and @holds(@task_use(task), waiting)
+}
+
+spec fn Room.task_use(self, task: Task) -> Use {
+  opaque
+
   match task {
-    :run(pass) => @holds(pass_use(pass), waiting)
-    :ripple(ripple) => @holds(use_of(reach(ripple.number), 0, 1), waiting)
+    :run(pass) => pass_use(pass)
+    :ripple(ripple) => use_of(reach(ripple.number), 0, 1)
+    :trim(number) | :unwrap(number, _) => use_of(reach(number), 0, 1)
+    :compare_factors(_) => product_use(@arithmetic, @a_size, @a_size, false)
+      .or_else(product_use(@arithmetic, @a_size, @a_size, true))
+    :multiply(_, a, b, free) => product_use(@arithmetic, a.size, b.size, a == b).above(free, 0)
+    :blocks(blocks) => blocks_use(blocks)
+    :rows(layout) => layout_use(layout).above(0, 1)
+    :correct(layout) | :settle(layout, _) => layout_use(layout)
+    :reduce_wrapped(wrapped) =>
+      use_of(reduction_reach(wrapped.reduction), lines_with(wrapped.factor), 5)
+    :reduce(step, free) =>
+      reduction_use(@arithmetic, step.divisor.size, step.multiple.size).above(free, 0)
+    :reciprocal(divisor, to) =>
+      reciprocal_use(@arithmetic, divisor.size, to.size).above(reach(to), 0)
+    :divide(method, left) => method.quotient_use(@arithmetic, @b_size, left)
+    else => use_of(0, 0, 1)
+  }
+}
+
+// What a task's plan takes for granted about where its numbers are.
+spec fn Room.is_well_formed(self, task: Task) -> Bool {
+  opaque
+
+  match task {
+    :trim(answer) => answer.bank is not :scratch
     :compare_factors(_) => @a_size == @b_size
-      and @holds(product_use(@arithmetic, @a_size, @b_size, false), waiting)
-      and @holds(product_use(@arithmetic, @a_size, @a_size, true), waiting)
     :multiply(to, a, b, free) => is_product(to, a, b, free)
-      and @holds(product_use(@arithmetic, a.size, b.size, a == b).above(free, 0), waiting)
-    :blocks(blocks) => @holds(blocks_use(blocks), waiting)
-    else => false
+    :reduce(step, free) => are_apart(step.divisor, step.multiple) and reduction_reach(step) <= free
+    :reciprocal(divisor, to) => divisor.bank is :second_operand and to.bank is :scratch
+    :divide(method, left) => method.keeps_clear(@arithmetic, @b_size, left)
+    :leaves(_, _) | :level(_) | :merge(_, _, _) | :write_out(_) => false
+    else => true
   }
 }
 
 pub spec fn Room.holds(self, used: Use, waiting: Int) -> Bool {
   used.above(0, waiting).is_within(@cost)
+}
+
+pub proof fn quotient_fits(room: Room, method: Method, left: Size, waiting: Int) {
+  claim room.fits(:divide(method, left), waiting)
+    == (method.keeps_clear(room.arithmetic, room.b_size, left)
+      and room.holds(method.quotient_use(room.arithmetic, room.b_size, left), waiting))
+
+  prove room.is_well_formed(:divide(method, left))
+      == method.keeps_clear(room.arithmetic, room.b_size, left) by {
+    unfold room.is_well_formed(:divide(method, left)) 1
+  }
+
+  prove room.task_use(:divide(method, left))
+      == method.quotient_use(room.arithmetic, room.b_size, left) by {
+    unfold room.task_use(:divide(method, left)) 1
+  }
 }

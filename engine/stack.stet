@@ -50,6 +50,8 @@ pub fn Stack.waiting(self) -> [Task] { @tasks[..@size] }
 // Every waiting task fits. Nothing here ties `room` to the list's size, so no proof of this can
 // lean on the panic in `schedule`.
 pub spec fn Stack.all_fit(self) -> Bool {
+  opaque
+
   every i in 0..@size { @room.fits(@tasks[i], i) }
 }
 
@@ -80,7 +82,16 @@ pub fn Stack.pop(edit self) -> Task {
 
 // Has the job do `tasks` next, in the order that they're given.
 pub inline fn Stack.schedule(edit self, tasks: [Task]) {
-  for task in reverse tasks {
+  spec top = old @size + tasks.size - 1
+  spec fit = (old self).all_fit()
+    and every i in 0..tasks.size { (old self).room.fits(tasks[i], top - i) }
+  claim @size <= top + 1
+  claim if fit { @all_fit() }
+
+  for at, task in reverse tasks {
+    invariant @size <= top + 1 - at
+    invariant if fit { @all_fit() }
+
     // An empty pass would take a turn of the machine's loop without spending any of the budget.
     if task is :run(pass) and pass.length() == 0 { continue }
     @tasks[@size] = task

@@ -1,0 +1,114 @@
+// What a division's tasks use, in the terms of room.stet. This is only for proofs.
+part of division
+
+// What a whole division uses, if its divisor has at least two words.
+spec fn division_use(arithmetic: Arithmetic, quotient: Size, divisor: Size) -> Use {
+  method = chosen_method(arithmetic, quotient, divisor) else return use_of(0, 0, 1)
+  blocks = method.quotient_use(arithmetic, divisor, quotient).above(0, 1)
+  if method.is_long or method.block + 2 > 1 << 56 { return blocks }
+  inverse = method.block + 2
+  blocks.or_else(reciprocal.reciprocal_use(arithmetic, divisor, inverse).above(inverse, 6))
+}
+
+// To a proof, this is none if `Method.new` doesn't return.
+fn chosen_method(arithmetic: Arithmetic, quotient: Size, divisor: Size) -> Method? {
+  if quotient > 0 { Method(arithmetic, quotient, divisor) } else { none }
+}
+
+// What finding the quotient's lowest `left` words uses.
+pub spec fn Method.quotient_use(self, arithmetic: Arithmetic, divisor: Size, left: Size) -> Use {
+  used = if @is_long {
+    use_of(0, 0, 4)
+  } else {
+    @blocks_use(arithmetic, divisor, left).or_else(use_of(0, @kept_end(), 0))
+  }
+
+  used.above(0, if left > @block { 1 } else { 0 })
+}
+
+// The transforms that later blocks need are apart, and above all the lines that a block works in.
+pub spec fn Method.keeps_clear(self, arithmetic: Arithmetic, divisor: Size, left: Size) -> Bool {
+  if @is_long { return true }
+  var free_line = @blocks_use(arithmetic, divisor, left).lines
+  if @divisor is some(kept) {
+    if kept.at < free_line { return false }
+    free_line = lines_end(kept.at, kept.cycle)
+  }
+
+  if @reciprocal is some(kept) { free_line <= kept.at } else { true }
+}
+
+spec fn Method.kept_end(self) -> Int {
+  max(
+    if @divisor is some(kept) { lines_end(kept.at, kept.cycle) } else { 0 },
+    if @reciprocal is some(kept) { lines_end(kept.at, kept.cycle) } else { 0 },
+  )
+}
+
+// The first block may be shorter than the others.
+spec fn Method.blocks_use(self, arithmetic: Arithmetic, divisor: Size, left: Size) -> Use {
+  opaque
+
+  if left <= @block or @block == 0 { return @barrett_use(arithmetic, divisor, min(left, @block)) }
+  @barrett_use(arithmetic, divisor, (left - 1) % @block + 1)
+    .or_else(@barrett_use(arithmetic, divisor, @block))
+}
+
+// What a block of `size` words uses, apart from the kept transforms.
+spec fn Method.barrett_use(self, arithmetic: Arithmetic, divisor: Size, size: Size) -> Use {
+  opaque
+
+  // No job gets this far, since the reciprocal's size wouldn't be a Size.
+  if max(size, @block) + 2 > 1 << 56 { return use_of(0, 0, 0) }
+  estimating = @estimate_use(arithmetic, size + 2, @block + 2).above(size + 2 + @block + 2, 3)
+  estimating.or_else(@reduce_use(arithmetic, divisor, size).above(0, 1)).above(@block + 2, 0)
+}
+
+// Bringing down the dividend's words puts two more tasks on top of the estimate's.
+spec fn Method.estimate_use(self, arithmetic: Arithmetic, top: Size, inverse: Size) -> Use {
+  if @reciprocal is some(kept) { return use_of(0, working_end(kept.cycle), 3 + 2) }
+  multiplication.product_use(arithmetic, top, inverse, false).or_else(use_of(0, 0, 1 + 2))
+}
+
+spec fn Method.reduce_use(self, arithmetic: Arithmetic, divisor: Size, size: Size) -> Use {
+  if @divisor is some(kept) { return use_of(0, working_end(kept.cycle), 5) }
+  reduction.reduction_use(arithmetic, divisor, size)
+}
+
+// If all the blocks fit, then the first one does, and so do the others.
+proof fn first_block_fits(room: Room, method: Method, left: Size, size: Size, waiting: Int) {
+  require size == if left <= method.block { left } else { (left - 1) % method.block + 1 }
+
+  spec fits = room.fits(:divide(method, left), waiting)
+  spec below = if size < left { waiting + 1 } else { waiting }
+  claim if fits and size < left { room.fits(:divide(method, left - size), waiting) }
+  claim if fits and method.is_long { room.holds(use_of(0, 0, 4), below) }
+  claim if fits and not method.is_long {
+    room.holds(method.barrett_use(room.arithmetic, room.b_size, size), below)
+      and method.kept_end() <= room.cost.lines
+  }
+
+  quotient_fits(room, method, left, waiting)
+  prove (size < left) == (left > method.block)
+  if size < left {
+    prove left - size >= method.block and (left - size - 1) % method.block + 1 == method.block
+    whole = method.barrett_use(room.arithmetic, room.b_size, method.block)
+    prove method.blocks_use(room.arithmetic, room.b_size, left - size) == whole
+    prove method.blocks_use(room.arithmetic, room.b_size, left)
+      == method.barrett_use(room.arithmetic, room.b_size, size).or_else(whole)
+    quotient_fits(room, method, left - size, waiting)
+  } else {
+    prove method.blocks_use(room.arithmetic, room.b_size, left)
+      == method.barrett_use(room.arithmetic, room.b_size, size)
+  }
+}
+
+proof fn block_parts(method: Method, arithmetic: Arithmetic, divisor: Size, size: Size) {
+  require size <= method.block, method.block + 2 <= 1 << 56
+
+  spec inverse = method.block + 2
+  spec estimating =
+    method.estimate_use(arithmetic, size + 2, inverse).above(size + 2 + 2 * inverse, 3)
+  claim method.barrett_use(arithmetic, divisor, size)
+    == estimating.or_else(method.reduce_use(arithmetic, divisor, size).above(inverse, 1))
+}
