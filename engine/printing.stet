@@ -4,6 +4,8 @@
 // *chunk*. Then pairs of chunks are merged, by decimal arithmetic, into `low + high * power`, where
 // the power is the power of two that lay between them. The chunks double in size at each level, and
 // the power is squared.
+part proofs/printing
+
 import big { Integer }
 import ./banks { word_count }
 import ./convolution { Factor }
@@ -13,6 +15,7 @@ import ./multiplication
 import ./needs { Cost, Needs }
 import ./pass { Gather }
 import ./powers { binary_size, largest_known }
+import ./room { Use, transforms_use, use_of, working_end }
 import ./span { Span }
 import ./stack { Stack }
 import ./text { word_digits }
@@ -26,7 +29,11 @@ fn all_chunks(words: Size) -> Span {
 // A level at which `chunks` are each `size` words long, apart from the last.
 pub data Level { chunks: Span, size: Size }
 
-fn Level.count(self) -> Size { @chunks.size.ceil_div(@size) }
+fn Level.count(self) -> Size {
+  claim result == chunk_count(@chunks.size, @size)
+
+  @chunks.size.ceil_div(@size)
+}
 
 fn Level.next(self) -> Level { Level { ..self, size: 2 * @size } }
 
@@ -53,7 +60,7 @@ fn Level.fits_transform(self, arithmetic: Arithmetic) -> Bool {
 // When only a few chunks are left, it's faster to finish by Horner's rule, with this level's power.
 // That takes in a chunk by merging it with the one above, then that with the next, and so on up.
 fn Level.is_last(self, arithmetic: Arithmetic) -> Bool {
-  claim result or 2 * @size < @chunks.size
+  claim result == is_last_level(arithmetic, @chunks.size, @size)
 
   most = if @next().fits_transform(arithmetic) {
     3
@@ -67,6 +74,12 @@ fn Level.is_last(self, arithmetic: Arithmetic) -> Bool {
 }
 
 pub fn start(edit stack: Stack, integer: Integer) {
+  spec room = (old stack).room
+  claim if needs(room.arithmetic, integer) returns needed
+      and (old stack).is_made_for(needed.cost, room.arithmetic, integer, integer) {
+    stack.all_fit()
+  }
+
   words = word_count(integer)
   stack.schedule([:write_out(all_chunks(words))])
   if words > leaf.words {
@@ -82,6 +95,8 @@ pub fn collect(edit memory: Memory) -> Text { memory.text.take_text() }
 
 // Schedules converting the lowest leaf of `rest` to the chunk at index `at`, and then the others.
 pub fn plan_leaves(edit stack: Stack, rest: Span, at: Size) {
+  claim if (old stack).has_room_for(:leaves(rest, at)) { stack.all_fit() }
+
   source = rest.low(min(rest.size, leaf.words))
   if source.size < rest.size {
     stack.schedule([:leaves(rest.above(leaf.words), at + leaf.decimal_words)])
@@ -92,12 +107,36 @@ pub fn plan_leaves(edit stack: Stack, rest: Span, at: Size) {
 
 // Schedules working out a level's power, its merges, and then the next level.
 pub fn plan_level(edit stack: Stack, arithmetic: Arithmetic, level: Level) {
+  spec room = (old stack).room
+  spec fits = room.arithmetic == arithmetic and (old stack).has_room_for(:level(level))
+  claim if fits { stack.all_fit() }
+
+  spec waiting = stack.waiting().size
+  prove if fits {
+    level.is_well_formed()
+      and room.holds(levels_use(arithmetic, level.chunks.size, level.size), waiting)
+  }
+
+  prove if fits {
+    level.count() >= 2
+      and room.holds(one_level_use(arithmetic, level.chunks.size, level.size), waiting)
+  }
+
   if level.is_last(arithmetic) {
+    prove if fits {
+      room.fits(:merge(level, level.count() - 2, level.count() - 2), waiting)
+    }
+
     stack.schedule([:merge(level, level.count() - 2, level.count() - 2)])
   } else {
+    prove if fits {
+      room.fits(:merge(level, 0, 0), waiting + 1) and room.fits(:level(level.next()), waiting)
+    }
+
     stack.schedule([:merge(level, 0, 0), :level(level.next())])
   }
 
+  prove if fits { stack.all_fit() }
   if level.size <= largest_known { return }
   power = level.power()
   if level.fits_transform(arithmetic) {
@@ -105,7 +144,13 @@ pub fn plan_level(edit stack: Stack, arithmetic: Arithmetic, level: Level) {
   }
 
   root = Level { ..level, size: level.size / 2 }.power()
-  stack.schedule([:multiply(Span { ..power, size: 2 * root.size }, root, root, level.free())])
+  square = Span { ..power, size: 2 * root.size }
+  prove root.size == power_words(level.size / 2) and 2 * root.size <= level.size
+  prove if fits {
+    stack.all_fit() and room.fits(:multiply(square, root, root, level.free()), waiting + 4)
+  }
+
+  stack.schedule([:multiply(square, root, root, level.free())])
 }
 
 // Schedules merging chunk `index` with the one above it, and then the level's other merges. At the
@@ -117,6 +162,17 @@ pub fn plan_merge(
   index: Size,
   lowest: Size,
 ) {
+  spec room = (old stack).room
+  spec fits =
+    room.arithmetic == arithmetic and (old stack).has_room_for(:merge(level, index, lowest))
+  claim if fits { stack.all_fit() }
+
+  spec waiting = stack.waiting().size
+  prove if fits {
+    level.can_merge(arithmetic, index, lowest)
+      and room.holds(merge_use(arithmetic, level.chunks.size, level.size), waiting)
+  }
+
   if not level.is_last(arithmetic) {
     if index + 3 < level.count() { stack.schedule([:merge(level, index + 2, 0)]) }
   } else if index + 2 < level.count() {
@@ -125,6 +181,7 @@ pub fn plan_merge(
     stack.schedule([:merge(level, lowest - 1, lowest - 1)])
   }
 
+  prove if fits { stack.all_fit() }
   rest = level.chunks.above(index * level.size)
   pair = rest.low(min(rest.size, 2 * level.size))
   high = pair.above(level.size)
@@ -140,6 +197,18 @@ pub fn plan_merge(
     power = level.power()
     factor = high.low(min(high.size, power.size))
     product = Span { at: level.free(), size: factor.size + power.size }
+    prove power.size == power_words(level.size) <= level.size
+    prove if fits {
+      room.holds(long_merge_use(arithmetic, level.size, high.size).above(level.free(), 1), waiting)
+    } by {
+      pair_is_last_or_whole(level.chunks.size, level.size, index)
+      unfold merge_use(arithmetic, level.chunks.size, level.size) 1
+    }
+
+    prove if fits {
+      room.fits(:multiply(product, factor, power, product.end()), waiting + 3)
+    }
+
     stack.schedule([
       :multiply(product, factor, power, product.end()),
       :run(:assign(high, span.empty)),
@@ -150,6 +219,8 @@ pub fn plan_merge(
 
 // Skips the leading words that are zero, one at a time, and then schedules the others' digits.
 pub fn plan_write_out(edit stack: Stack, edit memory: Memory, number: Span) {
+  claim if (old stack).has_room_for(:write_out(number)) { stack.all_fit() }
+
   top = memory.banks.words(number)[number.size - 1]
   if top == 0 and number.size > 1 {
     stack.schedule([:write_out(number.low(number.size - 1))])
@@ -162,6 +233,16 @@ pub fn plan_write_out(edit stack: Stack, edit memory: Memory, number: Span) {
 }
 
 pub fn needs(arithmetic: Arithmetic, integer: Integer) -> Needs {
+  spec size_in_words = word_count(integer)
+  spec chunks_size = max(chunk_words(size_in_words), 1)
+  claim leaves_use(size_in_words, 0)
+    .or_else(use_of(1, 0, 1))
+    .above(0, if size_in_words > 53 { 2 } else { 1 })
+    .is_within(result.cost)
+  claim if 53 < size_in_words {
+    levels_use(arithmetic, chunks_size, 64).above(0, 1).is_within(result.cost)
+  }
+
   words = word_count(integer)
   (chunks, size) = (all_chunks(words), max(decimal_size(words), 1))
   var cost = Cost {
@@ -177,6 +258,13 @@ pub fn needs(arithmetic: Arithmetic, integer: Integer) -> Needs {
     cost = cost.and_then(level_cost(arithmetic, level))
     while not level.is_last(arithmetic) {
       invariant level.chunks == chunks and level.size > 0
+      invariant cost.scratch_words >= chunks.size
+        and cost.lines >= leaf_lines(53)
+        and cost.stack_tasks >= 4
+      invariant one_level_use(arithmetic, chunks.size, level.size).above(0, 1).is_within(cost)
+      invariant levels_use(arithmetic, chunks.size, 64)
+        .above(0, 1)
+        .is_within_either(cost, levels_use(arithmetic, chunks.size, level.size).above(0, 1))
       decreases chunks.size - level.size
 
       level = level.next()
@@ -188,6 +276,10 @@ pub fn needs(arithmetic: Arithmetic, integer: Integer) -> Needs {
 }
 
 fn level_cost(arithmetic: Arithmetic, level: Level) -> Cost {
+  claim if level.chunks.at == 0 {
+    one_level_use(arithmetic, level.chunks.size, level.size).above(0, 1).is_within(result)
+  }
+
   count = level.count()
   var cost = if level.fits_transform(arithmetic) {
     cycle = 2 * level.size
@@ -224,6 +316,8 @@ fn level_cost(arithmetic: Arithmetic, level: Level) -> Cost {
 }
 
 fn long_merge_cost(arithmetic: Arithmetic, level: Level, high_size: Size) -> Cost {
+  claim long_merge_use(arithmetic, level.size, high_size).is_within(result)
+
   power_size = level.power().size
   factor_size = min(high_size, power_size)
   holding = Cost { scratch_words: factor_size + power_size, stack_tasks: 2, work: 3 * factor_size }

@@ -11,6 +11,7 @@ import ./memory { Arithmetic }
 import ./multiplication { product_use }
 import ./needs { Cost }
 import ./pass { Pass }
+import ./printing { leaves_use, levels_use, merge_use }
 import ./reciprocal { reciprocal_use }
 import ./reduction { Reduction, reduction_use }
 import ./span { Span }
@@ -39,6 +40,12 @@ pub spec fn Use.above(self, words: Int, tasks: Int) -> Use {
 
 pub spec fn Use.is_within(self, cost: Cost) -> Bool {
   @words <= cost.scratch_words and @lines <= cost.lines and @tasks <= cost.stack_tasks
+}
+
+pub spec fn Use.is_within_either(self, cost: Cost, other: Use) -> Bool {
+  @words <= max(cost.scratch_words, other.words)
+    and @lines <= max(cost.lines, other.lines)
+    and @tasks <= max(cost.stack_tasks, other.tasks)
 }
 
 pub spec fn reach(number: Span) -> Int {
@@ -119,7 +126,7 @@ spec fn Room.task_use(self, task: Task) -> Use {
   match task {
     :run(pass) => pass_use(pass)
     :ripple(ripple) => use_of(reach(ripple.number), 0, 1)
-    :trim(number) | :unwrap(number, _) => use_of(reach(number), 0, 1)
+    :trim(number) | :unwrap(number, _) | :write_out(number) => use_of(reach(number), 0, 1)
     :compare_factors(_) => product_use(@arithmetic, @a_size, @a_size, false)
       .or_else(product_use(@arithmetic, @a_size, @a_size, true))
     :multiply(_, a, b, free) => product_use(@arithmetic, a.size, b.size, a == b).above(free, 0)
@@ -133,7 +140,9 @@ spec fn Room.task_use(self, task: Task) -> Use {
     :reciprocal(divisor, to) =>
       reciprocal_use(@arithmetic, divisor.size, to.size).above(reach(to), 0)
     :divide(method, left) => method.quotient_use(@arithmetic, @b_size, left)
-    else => use_of(0, 0, 1)
+    :leaves(rest, at) => leaves_use(rest.size, at)
+    :level(level) => levels_use(@arithmetic, level.chunks.size, level.size)
+    :merge(level, _, _) => merge_use(@arithmetic, level.chunks.size, level.size)
   }
 }
 
@@ -148,7 +157,9 @@ spec fn Room.is_well_formed(self, task: Task) -> Bool {
     :reduce(step, free) => are_apart(step.divisor, step.multiple) and reduction_reach(step) <= free
     :reciprocal(divisor, to) => divisor.bank is :second_operand and to.bank is :scratch
     :divide(method, left) => method.keeps_clear(@arithmetic, @b_size, left)
-    :leaves(_, _) | :level(_) | :merge(_, _, _) | :write_out(_) => false
+    :leaves(rest, _) => rest.bank is :first_operand
+    :level(level) => level.is_well_formed()
+    :merge(level, index, lowest) => level.can_merge(@arithmetic, index, lowest)
     else => true
   }
 }
