@@ -60,6 +60,7 @@ pub type Job<Answer: Owned> {
 }
   claim if @progress.status is :running { @machine is not none }
   claim if @progress.status is :canceled { @machine is none }
+  claim if @machine is some(machine) { machine.has_room() and machine.has_reserved_room() }
 
 // The machine of a job on these operands, for the proofs in proved.stet.
 internal spec fn Job.machine_on(self, a: Operand, b: Operand) -> Machine? {
@@ -138,6 +139,8 @@ fn Job.new(
   needs: Needs,
   take collect: fn(edit Memory) -> Answer,
 ) -> Job<Answer> {
+  proved require machine.has_room() and machine.has_reserved_room()
+
   progress = Progress { status: status_of(machine), operations: 0, estimate: needs.cost.work }
   Job { progress, machine, collect }
 }

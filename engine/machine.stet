@@ -42,6 +42,14 @@ pub spec fn Machine.has_room(self) -> Bool {
     and @stack.room.is_for(operands[0].value, operands[1].value)
 }
 
+// The room that those proofs count on is what the machine really has.
+pub spec fn Machine.has_reserved_room(self) -> Bool {
+  reserved = @stack.room.cost
+  @memory.banks.lists[0].size == reserved.scratch_words
+    and @memory.lines.size == reserved.lines
+    and @stack.capacity() == reserved.stack_tasks
+}
+
 // Reserves all the memory that the machine will ever have.
 pub fn Machine.new(
   take operands: [Frozen<Integer>; 2],
@@ -70,6 +78,7 @@ pub fn Machine.new(
 // Works until the budget or the tasks run out, and returns how many operations it did.
 pub fn Machine.run(edit self, budget: Int) -> Int {
   claim if (old self).has_room() { @has_room() }
+  claim if (old self).has_room() and (old self).has_reserved_room() { @has_reserved_room() }
 
   require budget >= 0
   claim cost.steps() <= 700 * result
@@ -94,6 +103,7 @@ pub fn Machine.run(edit self, budget: Int) -> Int {
 
     invariant if (old self).is_short_division() { @is_short_division() }
     invariant if (old self).has_room() { @has_room() }
+    invariant if (old self).has_room() and (old self).has_reserved_room() { @has_reserved_room() }
     decreases left
 
     left -= @step(left)
@@ -105,6 +115,7 @@ pub fn Machine.run(edit self, budget: Int) -> Int {
 // Does at least one operation of the top task and at most `budget`, and returns how many it did.
 fn Machine.step(edit self, budget: Int) -> Int {
   claim if (old self).has_room() { @has_room() }
+  claim if (old self).has_room() and (old self).has_reserved_room() { @has_reserved_room() }
 
   require budget > 0
   claim 1 <= result <= budget

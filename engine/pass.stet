@@ -52,6 +52,8 @@ pub fn Pass.length(self) -> Size {
 
 // Does one piece of the pass, and returns the carry for the next.
 pub fn Pass.run(self, edit memory: Memory, radix: Radix, piece: Piece) -> u64 {
+  claim memory.banks.lists[0].size == old memory.banks.lists[0].size
+
   claim cost.steps() <= 140 * piece.size() + 512
   spec before = old memory.banks
   claim if self is :schoolbook(to, a, b)

@@ -47,6 +47,8 @@ pub fn Stack.is_empty(self) -> Bool { @size == 0 }
 // The tasks that are still to be done, with the next one last.
 pub fn Stack.waiting(self) -> [Task] { @tasks[..@size] }
 
+pub spec fn Stack.capacity(self) -> Int { @tasks.size }
+
 // Every waiting task fits. Nothing here ties `room` to the list's size, so no proof of this can
 // lean on the panic in `schedule`.
 pub spec fn Stack.all_fit(self) -> Bool {
