@@ -65,7 +65,7 @@ pub type Job<Answer: Owned> {
 // The machine of a job on these operands, for the proofs in proved.stet.
 internal spec fn Job.machine_on(self, a: Operand, b: Operand) -> Machine? {
   machine = try @machine
-  if machine.memory.banks.operands == [a, b] and @progress.status == status_of(machine) {
+  if identical(machine.memory.banks.operands, [a, b]) and @progress.status == status_of(machine) {
     machine
   } else {
     none

@@ -151,6 +151,9 @@ pub fn short_product_in_slices(
   }
 
   var job = pausable.multiply(a, b, allowance)
+  spec first = job.machine_on(a, b) else never
+  prove first.stack.waiting().size == 1 and first.stack.waiting()[0] is :run(:schoolbook(_, _, _))
+  prove first.is_short_product()
   for turn, budget in budgets {
     invariant job.machine_on(a, b) is some(machine)
       and machine.is_short_product()
@@ -159,9 +162,17 @@ pub fn short_product_in_slices(
     job.advance(budget)
   }
 
+  spec banks = (job.machine_on(a, b) else never).memory.banks
+  spec words = banks.lists[1]
+  prove banks.operands[0].negative == a.negative and banks.operands[1].negative == b.negative
+  product = try job.take_answer()
+  prove product.value()
+    == worth.signed(banks.operands[0].negative != banks.operands[1].negative, words)
   proof worth.is_limbs_value(a.magnitude.limbs)
   proof worth.is_limbs_value(b.magnitude.limbs)
-  job.take_answer()
+  prove value(words) == a.magnitude.value() * b.magnitude.value()
+  prove product.value() == worth.signed(a.negative != b.negative, words)
+  product
 }
 
 // The same for a divisor of one word.

@@ -27,7 +27,11 @@ pub spec fn Banks.is_operand(self, number: Span) -> Bool {
   @is_all_of(number, :first_operand) or @is_all_of(number, :second_operand)
 }
 
-pub fn Banks.words(self, number: Span) -> [u64] { @all_of(number.bank)[number.at..number.end()] }
+pub fn Banks.words(self, number: Span) -> [u64] {
+  claim result.size == number.size
+
+  @all_of(number.bank)[number.at..number.end()]
+}
 
 // Words to write, so they can't be an operand's.
 pub fn Banks.place(self, number: Span) -> edit [u64] {

@@ -13,11 +13,16 @@ import ./sweep { planes }
 pub const words = 53
 pub const decimal_words = 64
 
+pub type Words = Int where 0 <= it <= words
+type Row = Int where 0 <= it < decimal_words / lanes
+
 // The most decimal words that a number of this many words has. Each takes 1.2041199… of them.
 pub fn decimal_size(size: Size) -> Size { size + (size * 20_412).ceil_div(100_000) }
 
+pub type Base = Int where 2 <= it <= 100_000_000
+
 // The lowest `count` digits of 2^bits in base `base`.
-pub fn digits_of_power(bits: Size, base: Int, count: Size) -> List<Int> {
+pub fn digits_of_power(bits: Size, base: Base, count: Size) -> List<Int> {
   var found = List.filled(count, 0)
   found[0] = 1
   for _ in 0..bits / 32 { shift_up(edit found, base) }
@@ -25,7 +30,7 @@ pub fn digits_of_power(bits: Size, base: Int, count: Size) -> List<Int> {
 }
 
 // Multiplies a number in base `base` by 2^32.
-fn shift_up(edit number: [Int], base: Int) {
+fn shift_up(edit number: [Int], base: Base) {
   var carry = 0
   for edit digit in number {
     total = (digit << 32) + carry
@@ -54,14 +59,14 @@ fn make_table() -> List<[Line; 2]> {
 }
 
 // The words before this one are too small to reach a row of the result.
-fn first_word(row: Size) -> Size { row * words / 8 }
+fn first_word(row: Row) -> Size { row * words / 8 }
 
 // A row is cleared, has eight products added for each word, and then has its sums rearranged.
 const clear_length = planes * lanes
 const word_length = 8 * lanes
 const rearrange_length = 2 * lanes
 
-fn row_length(row: Size, size: Size) -> Size {
+fn row_length(row: Row, size: Words) -> Size {
   clear_length + max(size - first_word(row), 0) * word_length + rearrange_length
 }
 
@@ -71,7 +76,7 @@ fn input_lines(size: Size) -> Size { planes * size.ceil_div(lanes) }
 pub fn lines_for(size: Size) -> Size { input_lines(size) + input_lines(decimal_size(size)) }
 
 // How many operations a leaf of `size` words takes.
-pub fn length(size: Size) -> Size { lengths[size] }
+pub fn length(size: Words) -> Size { lengths[size] }
 
 const lengths: List<Size> = List.filled_by(words + 1, count_operations)
 
@@ -83,7 +88,7 @@ fn count_operations(size: Size) -> Size {
 
 // Sets `to`, which has the `decimal_size` of `source`, and returns the carry for the next piece.
 pub fn convert(edit to: [u64], source: [u64], edit lines: [Line], piece: Piece) -> u64 {
-  require to.size <= decimal_words
+  require source.size <= words, to.size <= decimal_words
   claim cost.steps() <= 140 * piece.size() + 8
 
   var remaining = Remaining { start: piece.start, end: piece.end }
@@ -101,7 +106,7 @@ pub fn convert(edit to: [u64], source: [u64], edit lines: [Line], piece: Piece) 
   })
 }
 
-simd fn sum_rows(edit output: [Line], input: [Line], size: Size, edit remaining: Remaining) {
+simd fn sum_rows(edit output: [Line], input: [Line], size: Words, edit remaining: Remaining) {
   claim cost.steps() <= 20 * ((old remaining).size() - remaining.size()) + output.size / planes
 
   for row in 0..output.size / planes {
@@ -116,7 +121,7 @@ simd fn sum_rows(edit output: [Line], input: [Line], size: Size, edit remaining:
   }
 }
 
-inline fn sum_row(edit sums: [Lanes; 4], input: [Line], row: Size, size: Size, piece: Piece) {
+inline fn sum_row(edit sums: [Lanes; 4], input: [Line], row: Row, size: Words, piece: Piece) {
   claim cost.steps() <= 20 * piece.size()
 
   var remaining = Remaining { start: piece.start, end: piece.end }
@@ -149,7 +154,7 @@ inline fn sum_row(edit sums: [Lanes; 4], input: [Line], row: Size, size: Size, p
 }
 
 // Adds all the terms of the words `first..last`.
-inline fn add_words(edit sums: [Lanes; 4], input: [Line], row: Size, first: Size, last: Size) {
+inline fn add_words(edit sums: [Lanes; 4], input: [Line], row: Row, first: Size, last: Size) {
   claim cost.steps() <= 9 * (max(last - first, 0) + 1)
 
   // These sums are exact, so it's safe to keep two sets, which run side by side.
@@ -183,7 +188,7 @@ inline fn plus_term(
 }
 
 // Does the operations `start..end` of those that add a row's terms.
-inline fn add_partly(edit sums: [Lanes; 4], input: [Line], row: Size, start: Size, end: Size) {
+inline fn add_partly(edit sums: [Lanes; 4], input: [Line], row: Row, start: Size, end: Size) {
   if start >= end { return }
   for index in start / word_length..end.ceil_div(word_length) {
     i = first_word(row) + index

@@ -11,17 +11,22 @@ import ./stack { Stack }
 // dividend is as long as the other two together, and its top words are less than the divisor, so
 // the quotient fits. It's turned into the remainder in place.
 pub data Layout { quotient: Span, divisor: Span, dividend: Span }
+  where quotient.size > 0 and divisor.size >= 2 and dividend.size == quotient.size + divisor.size
 
 // The remainder with one more word, which isn't zero while the remainder is out of range.
 pub fn Layout.wide_remainder(self) -> Span { @dividend.low(@divisor.size + 1) }
 
 // The division that finds all but the lowest `count` words of the quotient.
 fn Layout.above(self, count: Size) -> Layout {
+  require count < @quotient.size
+
   Layout { ..self, quotient: @quotient.above(count), dividend: @dividend.above(count) }
 }
 
 // The division that finds the lowest `count` words of the quotient, once the others are found.
 fn Layout.low(self, count: Size) -> Layout {
+  require 0 < count <= @quotient.size
+
   Layout { ..self, quotient: @quotient.low(count), dividend: @dividend.low(count + @divisor.size) }
 }
 

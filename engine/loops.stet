@@ -10,6 +10,8 @@ import ./worth { are_words, base, field, is_word, value, value_in, weight, weigh
 // Sets `to` to `source`, cut or padded with zeros to fit. Takes one operation for each word of
 // `to`.
 pub fn assign(edit to: [u64], source: [u64], piece: Piece) {
+  require piece.end <= to.size
+
   claim cost.steps() <= piece.size() + 2
   claim every i in 0..to.size {
     to[i] == if piece.start <= i < piece.end { source.get(i) else 0 } else { (old to)[i] }
@@ -191,7 +193,7 @@ pub spec fn has_multiplied(to: [u64], a: [u64], b: [u64], done: Int, carry: u64)
 // Sets `to` to `a * b` by schoolbook multiplication, with one row for each word of `b`. Takes one
 // operation for each pair of words.
 pub simd fn multiply(edit to: [u64], a: [u64], b: [u64], piece: Piece) -> u64 {
-  require a.size > 0, to.size == a.size + b.size
+  require a.size > 0, to.size == a.size + b.size, piece.end <= a.size * b.size
   claim cost.steps() <= 2 * piece.size()
   spec is_valid = has_multiplied(old to, a, b, piece.start, piece.carry)
   claim if is_valid { has_multiplied(to, a, b, piece.end, result) }

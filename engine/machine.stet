@@ -19,7 +19,7 @@ import ./reciprocal
 import ./reduction
 import ./room { Room }
 import ./span { Span }
-import ./stack { Stack }
+import ./stack { Stack, Task }
 import ./text { TextOutput }
 import ./worth { value }
 
@@ -77,20 +77,18 @@ pub fn Machine.new(
 
 // Works until the budget or the tasks run out, and returns how many operations it did.
 pub fn Machine.run(edit self, budget: Int) -> Int {
-  claim if (old self).has_room() { @has_room() }
-  claim if (old self).has_room() and (old self).has_reserved_room() { @has_reserved_room() }
-
   require budget >= 0
-  claim cost.steps() <= 700 * result
-  claim identical(@memory.banks.operands, old @memory.banks.operands)
-  claim if (old self).is_short_product() {
-    @is_short_product() and @pairs_left() == (old self).pairs_left() - result
-  }
-
-  claim if (old self).is_short_division() { @is_short_division() }
 
   claim 0 <= result <= budget
   claim result == budget or @stack.is_empty()
+  claim cost.steps() <= 700 * result
+  claim identical(@memory.banks.operands, old @memory.banks.operands)
+  claim if (old self).has_room() { @has_room() }
+  claim if (old self).has_room() and (old self).has_reserved_room() { @has_reserved_room() }
+  claim if (old self).is_short_division() { @is_short_division() }
+  claim if (old self).is_short_product() {
+    @is_short_product() and @pairs_left() == (old self).pairs_left() - result
+  }
 
   var left = budget
   while left > 0 and not @stack.is_empty() {
@@ -114,18 +112,17 @@ pub fn Machine.run(edit self, budget: Int) -> Int {
 
 // Does at least one operation of the top task and at most `budget`, and returns how many it did.
 fn Machine.step(edit self, budget: Int) -> Int {
-  claim if (old self).has_room() { @has_room() }
-  claim if (old self).has_room() and (old self).has_reserved_room() { @has_reserved_room() }
-
   require budget > 0
+
   claim 1 <= result <= budget
   claim cost.steps() <= 699 * result
   claim identical(@memory.banks.operands, old @memory.banks.operands)
+  claim if (old self).has_room() { @has_room() }
+  claim if (old self).has_room() and (old self).has_reserved_room() { @has_reserved_room() }
+  claim if (old self).is_short_division() { @is_short_division() }
   claim if (old self).is_short_product() {
     @is_short_product() and @pairs_left() == (old self).pairs_left() - result
   }
-
-  claim if (old self).is_short_division() { @is_short_division() }
 
   match @stack.pop() {
     :run(pass) => return @continue_pass(pass, budget)
@@ -157,6 +154,17 @@ fn Machine.continue_pass(edit self, pass: Pass, budget: Int) -> Int {
   claim 1 <= result <= budget
   claim cost.steps() <= 699 * result
   claim if (old @stack).has_room_for(:run(pass)) { @stack.all_fit() }
+  spec before = old @memory.banks
+  claim if (old @stack).is_empty() and is_multiplying(before, pass, old @cursor, old @carry) {
+    @is_short_product() and @pairs_left() == pairs(before) - old @cursor - result
+  }
+
+  claim if (old @stack).waiting() == [Task.trim(Span { bank: :second_answer, size: 1 })]
+      and before.lists[2] == [0]
+      and @arithmetic.radix is :binary
+      and is_dividing(before, pass, old @cursor, old @carry) {
+    @is_short_division()
+  }
 
   length = pass.length()
   count = min(budget, length - @cursor)

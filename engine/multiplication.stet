@@ -2,6 +2,8 @@
 //
 // Karatsuba's method splits a long product until its parts are short enough for a transform to get
 // exactly right. The shortest are left to schoolbook multiplication.
+part proofs/multiplication
+
 import big { Integer }
 import cost
 import ./banks { Banks, word_count }
@@ -11,8 +13,9 @@ import ./memory { Arithmetic, Memory }
 import ./needs { Cost, Needs, estimate_between }
 import ./room { Use, is_product, reach, transforms_use, use_of }
 import ./span { Span }
-import ./stack { Stack }
+import ./stack { Stack, Task }
 import ./transform { Cycle }
+import ./worth { signed }
 
 // One operation of schoolbook multiplication takes about as long as this many of a transform's.
 pub const schoolbook_time = 12
@@ -25,6 +28,11 @@ const schoolbook_pairs = 1000
 const square_words = 32
 
 pub fn start(edit stack: Stack, arithmetic: Arithmetic, a: Integer, b: Integer) {
+  spec all = spans(a, b)
+  claim if arithmetic.radix is :binary and 0 < min(word_count(a), word_count(b)) <= 8 {
+    stack.waiting() == (old stack).waiting() + [schoolbook_task(all.0, all.1, all.2)]
+  }
+
   claim if needs(arithmetic, a, b) returns needed
       and (old stack).is_made_for(needed.cost, arithmetic, a, b) {
     stack.all_fit()
@@ -88,6 +96,10 @@ pub fn compare_factors(edit stack: Stack, banks: Banks, matched: Size, budget: I
 }
 
 pub fn collect(edit memory: Memory) -> Integer {
+  spec before = old memory.banks
+  claim result.value()
+    == signed(before.operands[0].negative != before.operands[1].negative, before.lists[1])
+
   edit banks = memory.banks
   banks.take_integer(:first_answer, banks.operands[0].negative != banks.operands[1].negative)
 }
@@ -100,6 +112,7 @@ fn method(arithmetic: Arithmetic, long: Size, short: Size, is_square: Bool = fal
 
   claim if result is :transforms(cycle) { short + 1 < cycle <= arithmetic.largest_cycle }
   claim if result is :transforms(cycle) and is_square { 2 * short < cycle }
+  claim if arithmetic.radix is :binary and short <= 8 { result is :schoolbook }
   claim if result is :lopsided(half) { 0 < short <= half < long }
   claim if result is :karatsuba(half) { 0 < half < short and half + 1 < long <= 2 * half }
 
@@ -140,6 +153,10 @@ pub fn time(arithmetic: Arithmetic, a_size: Size, b_size: Size) -> Int {
 // Schedules `to = a * b`, where `to` is as long as both factors together, and neither is empty. Its
 // steps may use the scratch memory from index `free` on.
 pub fn plan(edit stack: Stack, arithmetic: Arithmetic, to: Span, a: Span, b: Span, free: Size) {
+  claim if arithmetic.radix is :binary and 0 < min(a.size, b.size) <= 8 {
+    stack.waiting() == (old stack).waiting() + [schoolbook_task(to, a, b)]
+  }
+
   claim if stack.room.arithmetic == arithmetic
       and (old stack).has_room_for(:multiply(to, a, b, free)) {
     stack.all_fit()
@@ -260,46 +277,4 @@ pub fn cost(arithmetic: Arithmetic, a_size: Size, b_size: Size, is_square: Bool)
         .within(holding)
     }
   }
-}
-
-// What a product uses, with its scratch words counted from where the free ones begin.
-pub spec fn product_use(
-  arithmetic: Arithmetic,
-  a_size: Size,
-  b_size: Size,
-  is_square: Bool,
-) -> Use {
-  claim result.words >= 0 and result.lines >= 0 and result.tasks >= 1
-  decreases max(a_size, b_size)
-
-  (long, short) = (max(a_size, b_size), min(a_size, b_size))
-  chosen = chosen_method(arithmetic, long, short, is_square) else return use_of(0, 0, 1)
-  match chosen {
-    :schoolbook => use_of(0, 0, 1)
-    :transforms(cycle) => transforms_use(cycle, is_square)
-    :lopsided(half) => product_use(arithmetic, half, short, false)
-      .above(0, 3)
-      .or_else(product_use(arithmetic, long - half, short, false).above(short, 1))
-    :karatsuba(half) => karatsuba_use(
-      product_use(arithmetic, half + 1, half + 1, is_square),
-      product_use(arithmetic, half, half, is_square),
-      product_use(arithmetic, long - half, short - half, is_square),
-      half,
-    )
-  }
-}
-
-pub spec fn is_by_transforms(arithmetic: Arithmetic, long: Size, short: Size) -> Bool {
-  chosen_method(arithmetic, long, short, false) is some(:transforms(_))
-}
-
-// The sums' four passes wait on top of six other tasks.
-spec fn karatsuba_use(middle: Use, low: Use, high: Use, half: Int) -> Use {
-  products = middle.above(0, 5).or_else(low.above(0, 4)).or_else(high.above(0, 3))
-  products.or_else(use_of(0, 0, 6 + 4)).above(2 * (half + 1), 0)
-}
-
-// To a proof, this is none if `method` doesn't return.
-fn chosen_method(arithmetic: Arithmetic, long: Size, short: Size, is_square: Bool) -> Method? {
-  if short <= long { method(arithmetic, long, short, is_square) } else { none }
 }

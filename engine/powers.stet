@@ -4,7 +4,7 @@ import ./leaf
 import ./line { Line }
 import ./opening
 import ./piece { Piece }
-import ./transform { Spectrum, lines_for }
+import ./transform { Cycle, Spectrum, lines_for }
 
 // The size of the largest chunks whose power is here.
 pub const largest_known = 512
@@ -18,7 +18,7 @@ pub const all_words: List<u64> = sizes().flat_map(decimal_power)
 const all_transforms: List<Line> = sizes().flat_map(power_transform)
 
 // The transform of the power for chunks of half the cycle.
-pub fn transform_for(cycle: Size) -> [Line] {
+pub fn transform_for(cycle: Cycle) -> [Line] {
   at = lines_for(cycle - transform.smallest_cycle)
   all_transforms[at..at + lines_for(cycle)]
 }

@@ -7,6 +7,8 @@ import ./line { Line, lanes }
 // The tree has the nodes below this.
 pub const nodes = 2048
 
+pub type Node = Int where 1 <= it < nodes
+
 // Angles are in these parts of a quarter turn.
 const quarter = 4 * nodes
 
@@ -36,7 +38,7 @@ fn all_powers() -> List<[Line; 7]> {
   all
 }
 
-fn node_angle(node: Int) -> Int {
+fn node_angle(node: Node) -> Int {
   var angle = quarter
   for bit in reverse 0..node.bit_width() - 1 {
     angle = angle / 2 + 2 * quarter * ((node >> bit) & 1)

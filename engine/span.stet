@@ -24,7 +24,7 @@ pub fn Span.above(self, count: Int) -> Span {
 }
 
 // The highest `count` words.
-pub fn Span.high(self, count: Int) -> Span { @above(@size - count) }
+pub fn Span.high(self, count: Size) -> Span { @above(@size - count) }
 
 // The `size` words that come right after this span.
 pub fn Span.next(self, size: Size) -> Span { Span { ..self, at: @end(), size } }

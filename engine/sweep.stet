@@ -5,13 +5,16 @@ import cost
 import ./butterfly { reversed }
 import ./line { Lanes, Line, lanes }
 import ./piece { Piece }
-import ./roots
+import ./roots { Node }
 
 // Four transforms are interleaved, one for each digit of a word. A *row* is one line of each.
 pub const planes = 4
 
+pub type SweepRadix = Int where 2 <= it <= 8
+type StrideBits = Int where 0 <= it < 32
+
 // `radix` lines that are `2^stride_bits` apart make a butterfly. The first node is `node`.
-pub data Sweep { radix: Int, stride_bits: Int, node: Size, is_inverse: Bool }
+pub data Sweep { radix: SweepRadix, stride_bits: StrideBits, node: Node, is_inverse: Bool }
 
 // The first sweep of a transform of `rows` rows, if its radix is 2.
 pub fn Sweep.halving(rows: Size) -> Sweep {
@@ -19,7 +22,7 @@ pub fn Sweep.halving(rows: Size) -> Sweep {
 }
 
 // How many operations one butterfly takes, with its roots.
-pub inline fn butterfly_length(radix: Int) -> Size {
+pub inline fn butterfly_length(radix: SweepRadix) -> Size {
   lanes * (radix - 1 + butterfly.step_count(radix))
 }
 
@@ -54,8 +57,13 @@ inline fn spread_roots<n>(node: Size) -> [Line; 8] {
   spread
 }
 
-simd fn forward<n>(edit lines: [Line], stride_bits: Int, node: Size, first: Size, last: Size) {
-  require 0 <= stride_bits < 32
+simd fn forward<n>(
+  edit lines: [Line],
+  stride_bits: StrideBits,
+  node: Node,
+  first: Size,
+  last: Size,
+) {
   claim cost.steps() <= 65 * (2 * max(last - first, 0) + 1)
 
   stride = 1 << stride_bits
@@ -77,8 +85,13 @@ simd fn forward<n>(edit lines: [Line], stride_bits: Int, node: Size, first: Size
   }
 }
 
-simd fn inverse<n>(edit lines: [Line], stride_bits: Int, node: Size, first: Size, last: Size) {
-  require 0 <= stride_bits < 32
+simd fn inverse<n>(
+  edit lines: [Line],
+  stride_bits: StrideBits,
+  node: Node,
+  first: Size,
+  last: Size,
+) {
   claim cost.steps() <= 65 * (2 * max(last - first, 0) + 1)
 
   stride = 1 << stride_bits

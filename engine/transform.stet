@@ -8,8 +8,8 @@ import cost
 import ./butterfly { reversed }
 import ./line { Line, lanes }
 import ./piece { Piece, Remaining }
-import ./roots
-import ./sweep { Sweep, planes }
+import ./roots { Node }
+import ./sweep { Sweep, SweepRadix, planes }
 
 pub const smallest_cycle = 128
 pub const largest_cycle = 8 * roots.nodes
@@ -19,7 +19,7 @@ pub type Cycle = Int where smallest_cycle <= it <= largest_cycle
 pub type Rows = Int where 8 <= it <= largest_cycle / (2 * lanes)
 
 // Its lines start at index `at`. Part of a spectrum is one too, at a later node.
-pub data Spectrum { at: Size, rows: Rows, node: Size = 1 }
+pub data Spectrum { at: Size, rows: Rows, node: Node = 1 }
 
 // The first lines are a workbench for `multiply_steps`, and are zero between its rows.
 pub const workbench_lines = planes
@@ -38,18 +38,20 @@ pub fn Spectrum.end(self) -> Size { @at + planes * @rows }
 const cached_rows = 64
 
 // The radix of the first sweep. All the later ones have 8.
-inline fn first_radix(rows: Size) -> Int { 2 << ((rows.trailing_zeros() + 2) % 3) }
+inline fn first_radix(rows: Size) -> SweepRadix { 2 << ((rows.trailing_zeros() + 2) % 3) }
 
-fn Spectrum.child(self, index: Size, radix: Int) -> Spectrum {
+fn Spectrum.child(self, index: Size, radix: SweepRadix) -> Spectrum {
+  require index < radix
+
   rows = @rows >> radix.trailing_zeros()
-  Spectrum { at: @at + index * planes * rows, rows, node: @node * radix + index }
+  Spectrum { at: @at + planes * rows * index, rows, node: @node * radix + index }
 }
 
 // A sweep of radix 2 does so little with each line that it's not worth a pass over memory. It can
 // only come first, so opening.stet does it as it fills the lines.
 pub inline fn opens_by_halving(rows: Size) -> Bool { first_radix(rows) == 2 }
 
-inline fn sweep_length(rows: Rows, radix: Int) -> Size {
+inline fn sweep_length(rows: Rows, radix: SweepRadix) -> Size {
   ((planes * rows) >> radix.trailing_zeros()) * sweep.butterfly_length(radix)
 }
 
@@ -152,7 +154,7 @@ inline fn run_sweep(
   edit lines: [Line],
   x: Spectrum,
   node_rows: Rows,
-  radix: Int,
+  radix: SweepRadix,
   is_inverse: Bool,
   edit remaining: Remaining,
 ) {
