@@ -1,8 +1,8 @@
 // The rules that every kind of job keeps.
 import pausable { DivisionByZero, Job, Operand, OverAllowance }
 import sim
-import ./running { finish, plenty }
-import ./samples { number }
+import ./running { Budget, finish, plenty }
+import ./samples { Texture, number }
 
 type Kind = product | quotient | decimal
 type Rule = slicing | copying | canceling | answering | estimate | allowance
@@ -51,6 +51,33 @@ fn check_slicing<Answer: Owned + Equal>(take job: Job<Answer>) {
   largest = each(1, 2, 7, 100, 3000)
   var turn = 0
   while job.advance(turn * 37 % (largest + 1)).is_running() { turn += 1 }
+  expect job.progress == whole.progress
+  expect job.take_answer() == whole.take_answer()
+}
+
+type Words = Int where 1 <= it <= 400
+
+// Extreme words reach the corrections and long carries, where vector code hands over to single
+// steps. The dividend leaves the largest remainder, which makes guesses too high.
+test "slicing changes nothing for extreme words either" (
+  sizes: (Words, Words),
+  textures: (Texture, Texture),
+  seed: u16,
+  budget: Budget,
+) {
+  set_time_limit(120s)
+  (a, b) = (number(sizes.0, textures.0, seed), number(sizes.1, textures.1, Int(seed) + 1))
+  dividend = Frozen.of(a.mul(b.value).sub_int(1))
+  slice = each(1, budget)
+  check_slices_of(pausable.multiply(a, each(a, b), plenty), slice)
+  check_slices_of(pausable.divide(dividend, b, plenty), slice)
+  check_slices_of(pausable.to_decimal(a, plenty), slice)
+}
+
+fn check_slices_of<Answer: Owned + Equal>(take job: Job<Answer>, budget: Int) {
+  var whole = copy job
+  whole.advance(plenty)
+  while job.advance(budget).is_running() {}
   expect job.progress == whole.progress
   expect job.take_answer() == whole.take_answer()
 }

@@ -1,0 +1,68 @@
+import random
+import ../tests/samples { Texture }
+
+type Stride = Int where 1 <= it <= 100
+
+// Coefficients that put a word right at the edge of a carry, which a random product seldom does.
+fn edge_coefficient(edit rng: random.Rng, base: Int) -> Int {
+  match rng.below(8) {
+    0 => rng.below(1 << 46) - (1 << 45)
+    1 => base * (rng.below(3) - 1)
+    2 | 3 => rng.below(3) - 1
+    else => 0
+  }
+}
+
+fn plain_gather(before: [u64], kept: Size, coefficients: [Int], base: Int) -> (List<u64>, Int) {
+  var words = List.filled(before.size, u64(0)), carry = 0
+  for index in 0..4 * before.size {
+    (i, shift) = (index / 4, 16 * (index % 4))
+    total = carry
+      + coefficients[index]
+      + if i < kept { Int((before[i] >> shift) & 0xffff) } else { 0 }
+    words[i] |= u64(total.floor_mod(base)) << shift
+    carry = total.floor_div(base)
+  }
+
+  (words, carry)
+}
+
+test "gathering in any pieces is plain carrying, digit by digit" (
+  texture: Texture,
+  seed: u16,
+  stride: Stride,
+) {
+  (radix, base) = each((Radix.binary, 1 << 16), (Radix.decimal, 10_000))
+  var rng = random.new(seed)
+  (rows, size, kept) = (8, 1 + rng.below(128), rng.below(129))
+  before = samples.words(size, texture, seed).map(word => {
+    var digits: u64 = 0
+    for plane in 0..4 {
+      digits |= min((word >> (16 * plane)) & 0xffff, u64(base - 1)) << (16 * plane)
+    }
+
+    digits
+  })
+
+  coefficients = List.filled_by(64 * rows, _ => edge_coefficient(edit rng, base))
+  var lines = List.filled(planes * rows, line.zero)
+  for index, coefficient in coefficients {
+    word = index / planes % (lanes * rows)
+    edit held = lines[word / lanes * planes + index % planes]
+    if index < 32 * rows {
+      held.re[word % lanes] = F64(coefficient)
+    } else {
+      held.im[word % lanes] = F64(coefficient)
+    }
+  }
+
+  for step in [stride, planes * size] {
+    var to = copy before, start = 0, carry: u64 = 0
+    while start < planes * size {
+      piece = Piece { start, end: min(start + step, planes * size), carry }
+      (start, carry) = (piece.end, gather(edit to, kept, lines, 1.0, radix, piece))
+    }
+
+    expect (to, Int.wrap(carry)) == plain_gather(before, kept, coefficients, base)
+  }
+}
