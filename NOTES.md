@@ -2,6 +2,7 @@
 
 ## Open questions
 - **How far down does Karatsuba's method have to go?** SPEC.md calls for it, so it splits every product whose factors both have over 8,191 words (about 158,000 digits), and a million-digit product goes through three levels of it. Below that size, the smaller products are worked out by Fourier transforms or by schoolbook multiplication, which SPEC.md doesn't mention. Using Karatsuba's method there too would make a million-digit product many times slower.
+- **How close does an estimate have to be?** SPEC.md doesn't say. Numbers can be built for which long division corrects every guess, and so does twice the work. The estimate is made from the sizes before the job starts, and raising it later would make the progress go back. So it stays low for those numbers.
 - **Do starting and copying a job count against a budget?** They take none here. Starting a job has the allocator reserve zeroed memory, and copying one copies that memory. Neither does arithmetic on the operands.
 - **Should reading decimal text be a job too?** SPEC.md names only printing, so it isn't. An app that parses a pasted million-digit number with `big` still blocks while it does.
 
@@ -20,5 +21,6 @@
 - Canceling a finished job discards its answer, unless that was already taken.
 - A job with nothing to do, such as a product with zero, has finished as soon as it starts.
 - A square's estimate is a little high, because the job only finds out that its factors are equal as it runs.
+- A division's estimate allows for its being exact, so one with a short quotient usually finishes a little early, from as low as 0.83.
 - A job takes the same number of operations however it's sliced.
 - The progress fraction never goes back, and is only 1 when the job has finished.
