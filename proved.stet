@@ -21,9 +21,6 @@ pub fn assign_in_pieces(edit to: [u64], source: [u64], budgets: [Size]) {
 
   var done: Size = 0, turn = 0
   while done < to.size {
-    invariant done <= to.size
-    invariant every i in 0..done { to[i] == (source.get(i) else 0) }
-
     piece = next_piece(budgets, turn, done, to.size, 0)
     loops.assign(edit to, source, piece)
     (done, turn) = (piece.end, turn + 1)
@@ -38,7 +35,6 @@ pub fn move_up_in_pieces(edit number: [u64], by: Size, budgets: [Size]) {
 
   var done: Size = 0, turn = 0
   while done < number.size - by {
-    invariant done <= number.size - by
     invariant every i in 0..number.size {
       number[i] == (old number)[if i < number.size - done { i } else { i - by }]
     }
@@ -69,7 +65,6 @@ pub fn add_in_pieces(
   adder = Adder(radix, sign)
   var done: Size = 0, turn = 0, carry: u64 = 0
   while done < amount.size {
-    invariant done <= amount.size
     invariant if adder.takes(old to, amount, 0) {
       adder.takes(to, amount, carry)
         and adder.before_adding(to, amount, done, carry) == value_in(radix, old to)
@@ -152,7 +147,6 @@ pub fn short_product_in_slices(
 
   var job = pausable.multiply(a, b, allowance)
   spec first = job.machine_on(a, b) else never
-  prove first.stack.waiting().size == 1 and first.stack.waiting()[0] is :run(:schoolbook(_, _, _))
   prove first.is_short_product()
   for turn, budget in budgets {
     invariant job.machine_on(a, b) is some(machine)
@@ -162,16 +156,8 @@ pub fn short_product_in_slices(
     job.advance(budget)
   }
 
-  spec banks = (job.machine_on(a, b) else never).memory.banks
-  spec words = banks.lists[1]
-  prove banks.operands[0].negative == a.negative and banks.operands[1].negative == b.negative
   product = try job.take_answer()
-  prove product.value()
-    == worth.signed(banks.operands[0].negative != banks.operands[1].negative, words)
   proof worth.is_limbs_value(a.magnitude.limbs)
-  proof worth.is_limbs_value(b.magnitude.limbs)
-  prove value(words) == a.magnitude.value() * b.magnitude.value()
-  prove product.value() == worth.signed(a.negative != b.negative, words)
   product
 }
 

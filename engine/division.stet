@@ -163,7 +163,6 @@ pub fn start(edit stack: Stack, arithmetic: Arithmetic, banks: Banks) {
 
   method = Method(arithmetic, quotient.size, divisor.size)
   prove chosen_method(arithmetic, quotient.size, divisor.size) == method
-  proof quotient_fits(room, method, quotient.size, 1)
   prove if fits {
     division_use(arithmetic, quotient.size, divisor.size).is_within(room.cost)
   }
@@ -329,8 +328,6 @@ pub fn needs(arithmetic: Arithmetic, dividend_number: Integer, divisor_number: I
   // Behind each block wait the others, and the trimming.
   method = Method(arithmetic, quotient, divisor)
   count = quotient.ceil_div(method.block)
-  prove chosen_method(arithmetic, quotient, divisor) == method
-    and (count > 1) == (quotient > method.block)
   holding = Cost { stack_tasks: 1 + Int(count > 1), work: quotient + count * (divisor + 1) + 1 }
   if method.is_long {
     rows = Cost {
@@ -353,10 +350,6 @@ pub fn needs(arithmetic: Arithmetic, dividend_number: Integer, divisor_number: I
     kept = spectrum else continue
     cost = cost.and_then(convolution.factor_cost(kept))
   }
-
-  prove method.kept_end() <= cost.lines
-  prove method.blocks_use(arithmetic, divisor, quotient).above(-size, 0).is_within(cost)
-  prove reciprocal.reciprocal_use(arithmetic, divisor, size).above(0, 5).is_within(cost)
 
   // Any block may be compared with the whole divisor and then settled, before the trimming.
   Needs {

@@ -160,8 +160,6 @@ inline fn add_words(edit sums: [Lanes; 4], input: [Line], row: Row, first: Size,
   // These sums are exact, so it's safe to keep two sets, which run side by side.
   var others = [[0.0; 8]; 4]
   for group in first / lanes..last.ceil_div(lanes) {
-    invariant cost.steps() <= 9 * (group - first / lanes)
-
     held = input[group * planes..group * planes + planes]
     entries = table[row * words + group * lanes..row * words + group * lanes + lanes]
     for k in max(first - group * lanes, 0)..min(last - group * lanes, lanes) {

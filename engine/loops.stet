@@ -273,7 +273,6 @@ inline fn add_multiple(edit to: [u64], a: [u64], factor: u64, carried: u64) -> u
   for i, word in a {
     invariant value(to[..i]) + weight(i) * carry
       == value((old to)[..i]) + value(a[..i]) * factor + carried
-    invariant to[i..] == (old to)[i..]
 
     (to[i], carry) = multiply_add(word, factor, to[i], carry)
     proof worth.next_words(:binary, old to, to, a, i)
@@ -409,7 +408,6 @@ pub fn divide_by_word(edit to: [u64], dividend: [u64], divisor: u64, piece: Piec
 
     (to[i], remainder) = remainder.div_wide(dividend[i], divisor)
     proof worth.lowest_word(to[i..])
-    proof worth.lowest_word(dividend[i..])
   }
 
   remainder

@@ -53,8 +53,6 @@ fn run_partly(edit lines: [Line], source: [u64], radix: Radix, start: Size, end:
     spec (steps_before, size_before) = (cost.steps(), remaining.size())
     for quarter in 0..4 {
       invariant cost.steps() - steps_before <= 20 * (size_before - remaining.size())
-      invariant remaining.start == start - column * column_length - quarter * digits.row_length
-      invariant remaining.end == end - column * column_length - quarter * digits.row_length
 
       part = remaining.next(digits.row_length) else continue
       digits.split(

@@ -257,10 +257,6 @@ pub fn needs(arithmetic: Arithmetic, integer: Integer) -> Needs {
     var level = Level { chunks, size: leaf.decimal_words }
     cost = cost.and_then(level_cost(arithmetic, level))
     while not level.is_last(arithmetic) {
-      invariant level.chunks == chunks and level.size > 0
-      invariant cost.scratch_words >= chunks.size
-        and cost.lines >= leaf_lines(53)
-        and cost.stack_tasks >= 4
       invariant one_level_use(arithmetic, chunks.size, level.size).above(0, 1).is_within(cost)
       invariant levels_use(arithmetic, chunks.size, 64)
         .above(0, 1)

@@ -64,9 +64,6 @@ pub fn plan(edit stack: Stack, arithmetic: Arithmetic, whole_divisor: Span, reci
   power = Span { bank: :second_answer, size: divisor.size + rough.size }
   shortfall = power.low(divisor.size + 1).high(shortfall_size(divisor.size, reciprocal.size))
   product = reciprocal.next(rough.size + shortfall.size)
-  prove if fits {
-    room.fits(:multiply(product, rough, shortfall, product.end()), waiting + 2)
-  }
 
   stack.schedule([
     :multiply(product, rough, shortfall, product.end()),

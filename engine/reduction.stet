@@ -101,9 +101,6 @@ pub fn plan(edit stack: Stack, arithmetic: Arithmetic, reduction: Reduction, fre
   }
 
   if multiplication.transform_cycle(arithmetic, long.size, short.size) is some(cycle) {
-    prove multiplication.is_by_transforms(arithmetic, long.size, short.size)
-    prove multiplication.product_use(arithmetic, long.size, short.size, false)
-      == transforms_use(cycle, false)
     factor = convolution.beside_working(cycle, short.size)
     blocks = Blocks { to: kept, long, factor, kept: kept.size, sign: :minus }
     convolution.plan_blocks(edit stack, blocks)

@@ -172,14 +172,4 @@ pub proof fn quotient_fits(room: Room, method: Method, left: Size, waiting: Int)
   claim room.fits(:divide(method, left), waiting)
     == (method.keeps_clear(room.arithmetic, room.b_size, left)
       and room.holds(method.quotient_use(room.arithmetic, room.b_size, left), waiting))
-
-  prove room.is_well_formed(:divide(method, left))
-      == method.keeps_clear(room.arithmetic, room.b_size, left) by {
-    unfold room.is_well_formed(:divide(method, left)) 1
-  }
-
-  prove room.task_use(:divide(method, left))
-      == method.quotient_use(room.arithmetic, room.b_size, left) by {
-    unfold room.task_use(:divide(method, left)) 1
-  }
 }

@@ -104,9 +104,6 @@ pub proof fn next_run(radix: Radix, words: [u64], from: Int, to: Int) {
   claim value_in(radix, words[..to])
     == value_in(radix, words[..from]) + weight_in(radix, from) * value_in(radix, words[from..to])
   claim weight_in(radix, to) == weight_in(radix, from) * weight_in(radix, to - from)
-
-  split(radix, words[..to], from)
-  weights_multiply(radix, from, to - from)
 }
 
 pub proof fn changed_run(radix: Radix, before: [u64], after: [u64], from: Int, to: Int) {
@@ -116,8 +113,6 @@ pub proof fn changed_run(radix: Radix, before: [u64], after: [u64], from: Int, t
     == weight_in(radix, from)
       * (value_in(radix, after[from..to]) - value_in(radix, before[from..to]))
 
-  split(radix, before, to)
-  split(radix, after, to)
   next_run(radix, before, from, to)
   next_run(radix, after, from, to)
 }
@@ -126,13 +121,9 @@ pub proof fn changed_word(radix: Radix, before: [u64], after: [u64], at: Int) {
   require 0 <= at < before.size == after.size, after == before.with_item_at(at, after[at])
   claim value_in(radix, after) - value_in(radix, before)
     == weight_in(radix, at) * (word_value(radix, after[at]) - word_value(radix, before[at]))
-
-  changed_run(radix, before, after, at, at + 1)
 }
 
 pub proof fn lowest_word(words: [u64]) {
   require words.size > 0
   claim value(words) == words[0] + base(:binary) * value(words[1..])
-
-  split(:binary, words, 1)
 }

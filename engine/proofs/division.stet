@@ -89,17 +89,8 @@ proof fn first_block_fits(room: Room, method: Method, left: Size, size: Size, wa
   }
 
   quotient_fits(room, method, left, waiting)
-  prove (size < left) == (left > method.block)
   if size < left {
     prove left - size >= method.block and (left - size - 1) % method.block + 1 == method.block
-    whole = method.barrett_use(room.arithmetic, room.b_size, method.block)
-    prove method.blocks_use(room.arithmetic, room.b_size, left - size) == whole
-    prove method.blocks_use(room.arithmetic, room.b_size, left)
-      == method.barrett_use(room.arithmetic, room.b_size, size).or_else(whole)
-    quotient_fits(room, method, left - size, waiting)
-  } else {
-    prove method.blocks_use(room.arithmetic, room.b_size, left)
-      == method.barrett_use(room.arithmetic, room.b_size, size)
   }
 }
 

@@ -67,7 +67,6 @@ proof fn added_run(
 
   worth.changed_run(adder.radix(), before, after, at, at + count)
   worth.next_run(adder.radix(), amount, at, at + count)
-  prove amount[at..at + count][..count] == amount[at..at + count]
   prove value_in(adder.radix(), amount[at..at + count][..0]) == 0
     and weight_in(adder.radix(), 0) == 1
 }

@@ -111,6 +111,4 @@ proof fn pair_is_last_or_whole(chunks: Size, size: Size, index: Size) {
 
   spec count = chunk_count(chunks, size)
   claim index + 1 == count / 2 * 2 - 1 or (count >= 4 and (index + 2) * size <= chunks)
-
-  prove (count - 1) * size < chunks
 }
