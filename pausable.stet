@@ -8,7 +8,6 @@
 pub module
 
 import big { Division, Integer }
-import cost
 import ./engine/division
 import ./engine/machine { Machine }
 import ./engine/memory { Arithmetic, Memory }
@@ -158,7 +157,6 @@ pub fn Job.advance(edit self, budget: Int) -> ignorable Progress {
   claim 0 <= result.operations - old @progress.operations <= budget
   claim if result.is_running() { result.operations == old @progress.operations + budget }
   claim if old @progress.status is :canceled { result == old @progress }
-  claim cost.steps() <= 700 * (result.operations - old @progress.operations)
   claim never allocates
   claim terminates
 

@@ -174,6 +174,9 @@ pub fn short_division_in_slices(
   }
 
   var job = pausable.divide(a, b, allowance)
+
+  // This step keeps the search short.
+  prove job.machine_on(a, b) is not none
   for budget in budgets {
     invariant job.machine_on(a, b) is some(machine) and machine.is_short_division()
 

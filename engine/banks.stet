@@ -33,6 +33,9 @@ pub fn Banks.words(self, number: Span) -> [u64] {
   @all_of(number.bank)[number.at..number.end()]
 }
 
+// One word, which is all that a plan may ask for at a time.
+pub fn Banks.word(self, number: Span, index: Int) -> u64 { @words(number)[index] }
+
 // Words to write, so they can't be an operand's.
 pub fn Banks.place(self, number: Span) -> edit [u64] {
   @lists[Int(number.bank)][number.at..number.end()]

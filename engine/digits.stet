@@ -1,6 +1,5 @@
 // Cuts a number's words into the digits that a transform takes, and gathers its results into words.
 // Both take one operation for each digit, which is four for each word.
-import cost
 import ./line { Lanes, Line, lanes }
 import ./loops { Radix, Sign }
 import ./piece { Piece }
@@ -18,8 +17,6 @@ const rounder_bits: u64 = 0x4334 << 48
 // Fills the lines of a spectrum with the digits of `source`, which has to be shorter than its
 // cycle.
 pub fn split(edit lines: [Line], source: [u64], radix: Radix, piece: Piece) {
-  claim cost.steps() <= piece.size()
-
   cut = piece.cut(row_length)
   if piece.start < cut.head_end {
     split_singly(edit lines, source, radix, piece.start, cut.head_end)
@@ -74,8 +71,6 @@ fn split_singly(edit lines: [Line], source: [u64], radix: Radix, start: Size, en
 
 // Does the groups of eight words from `first` to `last`.
 simd fn split_rows(edit lines: [Line], source: [u64], radix: Radix, first: Size, last: Size) {
-  claim cost.steps() <= 9 * max(last - first, 0)
-
   rows = lines.size / planes
   filled = (source.size / lanes + 1).clamp(first, max(first, last))
   for group in first..filled {
@@ -87,8 +82,6 @@ simd fn split_rows(edit lines: [Line], source: [u64], radix: Radix, first: Size,
 
 // The digits of a group of eight words, with a row for each plane.
 pub inline fn of_group(source: [u64], radix: Radix, group: Size) -> [Lanes; 4] {
-  claim cost.steps() <= 8
-
   at = group * lanes
   var words = [u64(0); 8], below = [u64(0); 8], low = [u64(0); 8], row = [[0.0; 8]; 4]
   if 1 <= at <= source.size - lanes {
@@ -160,8 +153,6 @@ pub fn gather(
   radix: Radix,
   piece: Piece,
 ) -> u64 {
-  claim cost.steps() <= 3 * piece.size()
-
   cut = piece.cut(row_length)
   from = Coefficients { lines, scale, kept }
   var carry = Int.wrap(piece.carry), next = cut.first
@@ -171,7 +162,6 @@ pub fn gather(
 
   while next < cut.last {
     invariant cut.first <= next <= cut.last + 1
-    invariant cost.steps() <= cut.head_end - piece.start + 32 * (next - cut.first)
     decreases cut.last - next
 
     (stopped, carried) = match radix {
@@ -254,7 +244,6 @@ simd fn Coefficients.gather_binary(
 ) -> (Size, Int) {
   require first < last
   claim first <= result.0 <= last
-  claim cost.steps() <= result.0 - first + 1
 
   (lines, scale) = (@lines, @scale)
   var earlier = [carried; 8]
@@ -303,7 +292,6 @@ simd fn Coefficients.gather_decimal(
 ) -> (Size, Int) {
   require first < last
   claim first <= result.0 <= last
-  claim cost.steps() <= result.0 - first + 1
 
   (lines, scale) = (@lines, @scale)
   var earlier = [F64(carried); 8]

@@ -157,7 +157,7 @@ pub fn start(edit stack: Stack, arithmetic: Arithmetic, banks: Banks) {
   quotient = Span { bank: :first_answer, size: dividend.size - divisor.size + 1 }
   stack.schedule([:trim(remainder)])
   if divisor.size == 1 {
-    stack.schedule([:run(:divide_by_word(quotient, dividend, banks.words(divisor)[0]))])
+    stack.schedule([:run(:divide_by_word(quotient, dividend, banks.word(divisor, 0)))])
     return
   }
 
@@ -294,8 +294,7 @@ pub fn plan_settle(edit stack: Stack, banks: Banks, layout: Layout, matched: Siz
   Layout { quotient, divisor, .. } = layout
   remainder = layout.wide_remainder()
   i = divisor.size - matched
-  (ours, theirs) =
-    (banks.words(remainder)[i], if matched == 0 { 0 } else { banks.words(divisor)[i] })
+  (ours, theirs) = (banks.word(remainder, i), if matched == 0 { 0 } else { banks.word(divisor, i) })
   if ours == theirs and i > 0 {
     stack.schedule([:settle(layout, matched + 1)])
   } else if ours >= theirs {

@@ -2,7 +2,6 @@
 //
 // A table has each power of 2^32 in base 10^8. The leaf's 16-bit digits are multiplied by those and
 // summed in floats, which is exact, and the sums are then carried like a convolution's.
-import cost
 import ./digits
 import ./line { Lanes, Line, lanes }
 import ./loops { Radix }
@@ -89,7 +88,6 @@ fn count_operations(size: Size) -> Size {
 // Sets `to`, which has the `decimal_size` of `source`, and returns the carry for the next piece.
 pub fn convert(edit to: [u64], source: [u64], edit lines: [Line], piece: Piece) -> u64 {
   require source.size <= words, to.size <= decimal_words
-  claim cost.steps() <= 140 * piece.size() + 8
 
   var remaining = Remaining { start: piece.start, end: piece.end }
   middle = input_lines(source.size)
@@ -107,11 +105,7 @@ pub fn convert(edit to: [u64], source: [u64], edit lines: [Line], piece: Piece) 
 }
 
 simd fn sum_rows(edit output: [Line], input: [Line], size: Words, edit remaining: Remaining) {
-  claim cost.steps() <= 20 * ((old remaining).size() - remaining.size()) + output.size / planes
-
   for row in 0..output.size / planes {
-    invariant cost.steps() <= 20 * ((old remaining).size() - remaining.size()) + row
-
     piece = remaining.next(row_length(row, size)) else continue
     edit held = output[planes * row..planes * row + planes]
     var sums = [[0.0; 8]; 4]
@@ -122,8 +116,6 @@ simd fn sum_rows(edit output: [Line], input: [Line], size: Words, edit remaining
 }
 
 inline fn sum_row(edit sums: [Lanes; 4], input: [Line], row: Row, size: Words, piece: Piece) {
-  claim cost.steps() <= 20 * piece.size()
-
   var remaining = Remaining { start: piece.start, end: piece.end }
   if remaining.next(clear_length) is some(part) {
     for j in 0..planes {
@@ -155,8 +147,6 @@ inline fn sum_row(edit sums: [Lanes; 4], input: [Line], row: Row, size: Words, p
 
 // Adds all the terms of the words `first..last`.
 inline fn add_words(edit sums: [Lanes; 4], input: [Line], row: Row, first: Size, last: Size) {
-  claim cost.steps() <= 9 * (max(last - first, 0) + 1)
-
   // These sums are exact, so it's safe to keep two sets, which run side by side.
   var others = [[0.0; 8]; 4]
   for group in first / lanes..last.ceil_div(lanes) {

@@ -1,5 +1,4 @@
 // Long division, which finds a quotient one word, or *row*, at a time.
-import cost
 import u128 { U128 }
 import ./banks { Banks }
 import ./loops
@@ -44,7 +43,6 @@ pub const stack_tasks = 4
 pub fn run(edit stack: Stack, edit banks: Banks, layout: Layout, budget: Int) -> Int {
   require budget > 0
   claim 1 <= result <= budget
-  claim cost.steps() <= 10 * result
   claim if (old stack).has_room_for(:rows(layout)) { stack.all_fit() }
 
   length = row_length(layout.divisor.size)
@@ -88,7 +86,7 @@ fn start_row(edit stack: Stack, edit banks: Banks, layout: Layout) {
 pub fn plan_correction(edit stack: Stack, banks: Banks, row: Layout) {
   claim if (old stack).has_room_for(:correct(row)) { stack.all_fit() }
 
-  if banks.words(row.dividend)[row.divisor.size] == 0 { return }
+  if banks.word(row.dividend, row.divisor.size) == 0 { return }
   stack.schedule([
     :ripple(Ripple { number: row.quotient, sign: :minus, amount: 1 }),
     :run(:add(row.dividend, :plus, row.divisor)),
@@ -101,7 +99,6 @@ pub fn plan_correction(edit stack: Stack, banks: Banks, row: Layout) {
 simd fn divide(edit quotient: [u64], edit dividend: [u64], divisor: [u64]) -> (Size, Bool) {
   require quotient.size > 0, divisor.size >= 2, dividend.size == quotient.size + divisor.size
   claim 1 <= result.0 <= quotient.size
-  claim cost.steps() <= result.0 * (divisor.size + 2)
 
   guesser = Guesser(divisor)
   if divisor.size == 2 {

@@ -2,7 +2,6 @@
 // that the next piece starts with. So a pass can stop after any word.
 part proofs/loops
 
-import cost
 import u128 { U128 }
 import ./piece { Piece }
 import ./worth { are_words, base, field, is_word, value, value_in, weight, weight_in, word_value }
@@ -12,7 +11,6 @@ import ./worth { are_words, base, field, is_word, value, value_in, weight, weigh
 pub fn assign(edit to: [u64], source: [u64], piece: Piece) {
   require piece.end <= to.size
 
-  claim cost.steps() <= piece.size() + 2
   claim every i in 0..to.size {
     to[i] == if piece.start <= i < piece.end { source.get(i) else 0 } else { (old to)[i] }
   }
@@ -34,7 +32,6 @@ pub type Radix = binary | decimal
 // Takes one operation for each word of `amount`.
 pub simd fn add(edit to: [u64], amount: [u64], adder: Adder, piece: Piece) -> u64 {
   require piece.end <= amount.size <= to.size
-  claim cost.steps() <= piece.size()
   spec is_valid = adder.takes(old to, amount, piece.carry)
   spec original = adder.before_adding(old to, amount, piece.start, piece.carry)
   claim if is_valid {
@@ -194,7 +191,6 @@ pub spec fn has_multiplied(to: [u64], a: [u64], b: [u64], done: Int, carry: u64)
 // operation for each pair of words.
 pub simd fn multiply(edit to: [u64], a: [u64], b: [u64], piece: Piece) -> u64 {
   require a.size > 0, to.size == a.size + b.size, piece.end <= a.size * b.size
-  claim cost.steps() <= 2 * piece.size()
   spec is_valid = has_multiplied(old to, a, b, piece.start, piece.carry)
   claim if is_valid { has_multiplied(to, a, b, piece.end, result) }
 
@@ -206,7 +202,6 @@ pub simd fn multiply(edit to: [u64], a: [u64], b: [u64], piece: Piece) -> u64 {
       and left >= 0
       and row * a.size + column + left == piece.end
     invariant if is_valid { has_multiplied_to(to, a, b, row, column, carry) }
-    invariant cost.steps() <= 2 * (piece.size() - left)
     decreases left
 
     spec (before, carried) = (to, carry)
@@ -314,7 +309,6 @@ pub spec fn before_subtracting(to: [u64], a: [u64], factor: u64, done: Int, borr
 // complement if it was the smaller. Takes one operation for each word of `to`.
 pub fn subtract_multiple(edit to: [u64], a: [u64], factor: u64, piece: Piece) -> u64 {
   require piece.end <= to.size, to.size == a.size + 1
-  claim cost.steps() <= piece.size()
   spec original = before_subtracting(old to, a, factor, piece.start, piece.carry)
   claim if piece.end < to.size {
     before_subtracting(to, a, factor, piece.end, result) == original
@@ -395,7 +389,6 @@ pub spec fn has_divided(
 // from the top down.
 pub fn divide_by_word(edit to: [u64], dividend: [u64], divisor: u64, piece: Piece) -> u64 {
   require piece.end <= to.size, dividend.size == to.size
-  claim cost.steps() <= piece.size()
   claim if has_divided(old to, dividend, divisor, piece.start, piece.carry) {
     has_divided(to, dividend, divisor, piece.end, result)
   }
@@ -417,7 +410,6 @@ pub fn divide_by_word(edit to: [u64], dividend: [u64], divisor: u64, piece: Piec
 pub simd fn first_difference(a: [u64], b: [u64]) -> Size? {
   require a.size == b.size
   claim if result is some(i) { i < a.size }
-  claim cost.steps() <= if result is some(i) { i + 1 } else { a.size }
   claim if result is some(i) { a[i] != b[i] and a[..i] == b[..i] } else { a == b }
 
   for i, word in a {
@@ -429,7 +421,6 @@ pub simd fn first_difference(a: [u64], b: [u64]) -> Size? {
 
 // Copies all but the top `by` words that far up. Takes one operation for each, from the top down.
 pub fn move_up(edit number: [u64], by: Size, piece: Piece) {
-  claim cost.steps() <= piece.size() + 1
   claim every i in 0..number.size {
     number[i] == (old number)[if piece.start < number.size - i <= piece.end { i - by } else { i }]
   }

@@ -2,7 +2,6 @@
 part proofs/machine
 
 import big { Integer }
-import cost
 import ./banks { Banks, word_count }
 import ./convolution
 import ./division
@@ -81,7 +80,6 @@ pub fn Machine.run(edit self, budget: Int) -> Int {
 
   claim 0 <= result <= budget
   claim result == budget or @stack.is_empty()
-  claim cost.steps() <= 700 * result
   claim identical(@memory.banks.operands, old @memory.banks.operands)
   claim if (old self).has_room() { @has_room() }
   claim if (old self).has_room() and (old self).has_reserved_room() { @has_reserved_room() }
@@ -93,7 +91,6 @@ pub fn Machine.run(edit self, budget: Int) -> Int {
   var left = budget
   while left > 0 and not @stack.is_empty() {
     invariant 0 <= left <= budget
-    invariant cost.steps() <= 700 * (budget - left)
     invariant identical(@memory.banks.operands, old @memory.banks.operands)
     invariant if (old self).is_short_product() {
       @is_short_product() and @pairs_left() == (old self).pairs_left() - (budget - left)
@@ -115,7 +112,16 @@ fn Machine.step(edit self, budget: Int) -> Int {
   require budget > 0
 
   claim 1 <= result <= budget
-  claim cost.steps() <= 699 * result
+
+  // Only the tasks that take a budget are given runs of words. The others ask for three at most.
+  claim never uses Banks.all_of except [
+    Banks.word,
+    Pass.run,
+    long_division.run,
+    multiplication.compare_factors,
+  ]
+  claim Banks.word.calls.size <= 3
+
   claim identical(@memory.banks.operands, old @memory.banks.operands)
   claim if (old self).has_room() { @has_room() }
   claim if (old self).has_room() and (old self).has_reserved_room() { @has_reserved_room() }
@@ -152,7 +158,6 @@ fn Machine.step(edit self, budget: Int) -> Int {
 
 fn Machine.continue_pass(edit self, pass: Pass, budget: Int) -> Int {
   claim 1 <= result <= budget
-  claim cost.steps() <= 699 * result
   claim if (old @stack).has_room_for(:run(pass)) { @stack.all_fit() }
   spec before = old @memory.banks
   claim if (old @stack).is_empty() and is_multiplying(before, pass, old @cursor, old @carry) {

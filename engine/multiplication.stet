@@ -5,7 +5,6 @@
 part proofs/multiplication
 
 import big { Integer }
-import cost
 import ./banks { Banks, word_count }
 import ./convolution
 import ./loops
@@ -68,7 +67,9 @@ fn may_be_square(a: Integer, b: Integer) -> Bool {
 pub fn compare_factors(edit stack: Stack, banks: Banks, matched: Size, budget: Int) -> Int {
   require budget > 0, matched < word_count(banks.operands[0].value)
   claim 1 <= result <= budget
-  claim cost.steps() <= result + 1
+  claim never uses Banks.all_of except [Banks.words]
+  claim before Banks.words(_, number) { number.size <= budget }
+  claim Banks.words.calls.size <= 2
   claim if (old stack).has_room_for(:compare_factors(matched))
       and stack.room.is_for(banks.operands[0].value, banks.operands[1].value) {
     stack.all_fit()

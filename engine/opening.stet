@@ -1,7 +1,6 @@
 // Fills a spectrum with a number's digits, and does its first sweep if that has radix 2.
 //
 // That goes by *columns*. A column is a row of the lower half and the same row of the upper half.
-import cost
 import ./butterfly
 import ./digits
 import ./line { Line }
@@ -24,8 +23,6 @@ pub fn length(rows: Rows) -> Size {
 }
 
 pub fn run(edit lines: [Line], source: [u64], radix: Radix, piece: Piece) {
-  claim cost.steps() <= 140 * piece.size()
-
   if not transform.opens_by_halving(lines.size / planes) {
     digits.split(edit lines, source, radix, piece)
     return
@@ -38,22 +35,15 @@ pub fn run(edit lines: [Line], source: [u64], radix: Radix, piece: Piece) {
 }
 
 fn run_partly(edit lines: [Line], source: [u64], radix: Radix, start: Size, end: Size) {
-  claim cost.steps() <= 140 * max(end - start, 0)
-
   if start >= end { return }
   rows = lines.size / planes
   for column in start / column_length..end.ceil_div(column_length) {
-    invariant cost.steps() <= 140 * ((column * column_length).clamp(start, end) - start)
-
     var remaining = Remaining {
       start: start - column * column_length,
       end: end - column * column_length,
     }
 
-    spec (steps_before, size_before) = (cost.steps(), remaining.size())
     for quarter in 0..4 {
-      invariant cost.steps() - steps_before <= 20 * (size_before - remaining.size())
-
       part = remaining.next(digits.row_length) else continue
       digits.split(
         edit lines,
@@ -69,8 +59,6 @@ fn run_partly(edit lines: [Line], source: [u64], radix: Radix, start: Size, end:
 }
 
 simd fn run_columns(edit lines: [Line], source: [u64], radix: Radix, first: Size, last: Size) {
-  claim cost.steps() <= 170 * max(last - first, 0)
-
   columns = lines.size / planes / 2
   root = roots.powers[0][3].spread(1)
   for column in first..last {

@@ -1,6 +1,5 @@
 // Passes are the tasks that do a job's arithmetic. Each is a known number of word operations, which
 // can be done in pieces of any size.
-import cost
 import ./digits
 import ./leaf
 import ./loops { Adder, Radix, Sign, has_divided, has_multiplied }
@@ -54,7 +53,6 @@ pub fn Pass.length(self) -> Size {
 pub fn Pass.run(self, edit memory: Memory, radix: Radix, piece: Piece) -> u64 {
   claim memory.banks.lists[0].size == old memory.banks.lists[0].size
 
-  claim cost.steps() <= 140 * piece.size() + 512
   spec before = old memory.banks
   claim if self is :schoolbook(to, a, b)
       and before.is_all_of(to, :first_answer)

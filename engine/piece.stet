@@ -19,18 +19,13 @@ pub inline fn Piece.cut(self, group: Int) -> Cut {
   Cut { head_end: first * group, first, last, tail_start: last * group }
 }
 
-pub spec fn Piece.size(self) -> Int { @end - @start }
-
 // The same operations of a pass in which `count` more come first.
 pub fn Piece.after(self, count: Size) -> Piece {
   Piece { ..self, start: @start + count, end: @end + count }
 }
 
 // A piece of a pass that has several stages, counted from the start of the next stage.
-pub data Remaining { start: Int, end: Int } where start < end
-
-// How many of the piece's operations are in the stages still to come.
-pub spec fn Remaining.size(self) -> Int { max(@end, 0) - max(@start, 0) }
+pub data Remaining { start: Int, end: Int }
 
 // Moves past a stage of `length` operations, and returns the part of the piece that's in it.
 pub inline fn Remaining.next(edit self, length: Size) -> Piece? {

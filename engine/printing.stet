@@ -221,7 +221,7 @@ pub fn plan_merge(
 pub fn plan_write_out(edit stack: Stack, edit memory: Memory, number: Span) {
   claim if (old stack).has_room_for(:write_out(number)) { stack.all_fit() }
 
-  top = memory.banks.words(number)[number.size - 1]
+  top = memory.banks.word(number, number.size - 1)
   if top == 0 and number.size > 1 {
     stack.schedule([:write_out(number.low(number.size - 1))])
     return
@@ -261,6 +261,9 @@ pub fn needs(arithmetic: Arithmetic, integer: Integer) -> Needs {
       invariant levels_use(arithmetic, chunks.size, 64)
         .above(0, 1)
         .is_within_either(cost, levels_use(arithmetic, chunks.size, level.size).above(0, 1))
+
+      // This shows a caller who adds the package that the loop ends.
+      invariant level.chunks == chunks and level.size > 0
       decreases chunks.size - level.size
 
       level = level.next()

@@ -46,7 +46,7 @@ pub fn plan_wrapped(edit stack: Stack, banks: Banks, wrapped: Wrapped) {
 
   Reduction { number, divisor, multiple } = wrapped.reduction
   kept = wrapped.reduction.kept()
-  lowest = banks.words(number)[0] -% banks.words(divisor)[0] *% banks.words(multiple)[0]
+  lowest = banks.word(number, 0) -% banks.word(divisor, 0) *% banks.word(multiple, 0)
   stack.schedule([:unwrap(kept, lowest)])
 
   target = Gather { to: kept, kept: kept.size, sign: :minus }
@@ -59,7 +59,7 @@ pub fn plan_wrapped(edit stack: Stack, banks: Banks, wrapped: Wrapped) {
 // What's left after wrapping is the result plus a few times 2^(64 cycle) + 1. The result's lowest
 // word is known, which shows how many.
 pub fn unwrap(banks: Banks, kept: Span, lowest: u64) -> Ripple? {
-  Ripple.signed(kept, lowest -% banks.words(kept)[0])
+  Ripple.signed(kept, lowest -% banks.word(kept, 0))
 }
 
 pub fn wrapped_cost(divisor: Size, multiple: Size, cycle: Cycle) -> Cost {

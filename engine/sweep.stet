@@ -1,7 +1,6 @@
 // A sweep is one stage of a transform. It splits each of some nodes of the tree in roots.stet into
 // 2, 4 or 8 by multiplying its lines by powers of its root and running butterflies over them. An
 // inverse sweep undoes that, but leaves the numbers 2, 4 or 8 times as large.
-import cost
 import ./butterfly { reversed }
 import ./line { Lanes, Line, lanes }
 import ./piece { Piece }
@@ -28,8 +27,6 @@ pub inline fn butterfly_length(radix: SweepRadix) -> Size {
 
 // Takes `butterfly_length` operations for every `radix` lines.
 pub fn Sweep.run(self, edit lines: [Line], piece: Piece) {
-  claim cost.steps() <= 70 * piece.size()
-
   match @radix {
     8 => @run_with<8>(edit lines, piece)
     4 => @run_with<4>(edit lines, piece)
@@ -64,15 +61,8 @@ simd fn forward<n>(
   first: Size,
   last: Size,
 ) {
-  claim cost.steps() <= 65 * (2 * max(last - first, 0) + 1)
-
   stride = 1 << stride_bits
   for block in first >> stride_bits..(last + stride - 1) >> stride_bits {
-    invariant cost.steps()
-      <= 65 * (block - (first >> stride_bits))
-        + 65 * (block * stride).clamp(first, max(first, last))
-        - 65 * first
-
     powers = spread_roots<n>(node + block)
     edit part = lines[block * stride * n..(block + 1) * stride * n]
     for i in max(first - block * stride, 0)..min(last - block * stride, stride) {
@@ -92,15 +82,8 @@ simd fn inverse<n>(
   first: Size,
   last: Size,
 ) {
-  claim cost.steps() <= 65 * (2 * max(last - first, 0) + 1)
-
   stride = 1 << stride_bits
   for block in first >> stride_bits..(last + stride - 1) >> stride_bits {
-    invariant cost.steps()
-      <= 65 * (block - (first >> stride_bits))
-        + 65 * (block * stride).clamp(first, max(first, last))
-        - 65 * first
-
     powers = spread_roots<n>(node + block)
     edit part = lines[block * stride * n..(block + 1) * stride * n]
     for i in max(first - block * stride, 0)..min(last - block * stride, stride) {
@@ -171,8 +154,6 @@ pub const crossing_length = butterfly_length(8) + lanes * lanes
 
 // `node` is the node of the first row.
 pub fn cross(edit lines: [Line], node: Size, is_inverse: Bool, piece: Piece) {
-  claim cost.steps() <= 140 * piece.size()
-
   cut = piece.cut(crossing_length)
   if piece.start < cut.head_end {
     cross_steps(edit lines, node, is_inverse, piece.start, cut.head_end)

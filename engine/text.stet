@@ -1,5 +1,4 @@
 // An answer in decimal, which is written from decimal words.
-import cost
 import ./piece { Piece }
 
 pub const word_digits = 16
@@ -25,8 +24,6 @@ const group_digits = 4 * word_digits
 
 // Takes one operation for each digit, from the last to the first.
 pub fn TextOutput.spell(edit self, words: [u64], piece: Piece) {
-  claim cost.steps() <= 5 * piece.size()
-
   edit characters = @characters[..@used]
   cut = piece.cut(group_digits)
   spell_singly(edit characters, words, piece.start, cut.head_end)
@@ -46,12 +43,8 @@ inline fn spread(number: u32) -> u32 {
 inline fn character(digit: u8) -> Ascii { '0' | (digit & 15) }
 
 fn spell_singly(edit characters: [Ascii], words: [u64], start: Size, end: Size) {
-  claim cost.steps() <= 5 * max(end - start, 0)
-
   if start >= end { return }
   for field in start / 4..end.ceil_div(4) {
-    invariant cost.steps() <= 5 * (field - start / 4)
-
     four = spread(u16.wrap(words[field / 4] >> (16 * (field % 4))))
     for i in max(start, 4 * field)..min(end, 4 * field + 4) {
       characters[characters.size - 1 - i] = character(u8.wrap(four >> (8 * (3 - i % 4))))

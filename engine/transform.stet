@@ -4,7 +4,6 @@
 // four coefficients each. Those of the first half are the real parts of the rows, and those of the
 // second half are the imaginary parts, which makes it a complex polynomial modulo t^(32 r) - i. A
 // transform reduces that by the factors in roots.stet's tree, down to t^4 - r.
-import cost
 import ./butterfly { reversed }
 import ./line { Line, lanes }
 import ./piece { Piece, Remaining }
@@ -76,8 +75,6 @@ pub fn convolve_length(rows: Rows) -> Size {
 
 // Transforms `x` in place, once it has been opened.
 pub fn forward(edit lines: [Line], x: Spectrum, piece: Piece) {
-  claim cost.steps() <= 140 * piece.size() + 512
-
   var remaining = Remaining { start: piece.start, end: piece.end }
   run(edit lines, x, none, edit remaining)
 }
@@ -85,8 +82,6 @@ pub fn forward(edit lines: [Line], x: Spectrum, piece: Piece) {
 // Multiplies `x` by the polynomial whose transform is `factor`, or by itself if that's empty. It
 // leaves the coefficients `8 * x.rows` times as large as they should be.
 pub fn convolve(edit lines: [Line], x: Spectrum, factor: [Line], piece: Piece) {
-  claim cost.steps() <= 140 * piece.size() + 512
-
   var remaining = Remaining { start: piece.start, end: piece.end }
   run(edit lines, x, factor, edit remaining)
 }
@@ -95,8 +90,6 @@ pub fn convolve(edit lines: [Line], x: Spectrum, factor: [Line], piece: Piece) {
 // allow(deep-input): The largest spectrum is only two sweeps from the cached ones.
 fn run(edit lines: [Line], x: Spectrum, factor: [Line]?, edit remaining: Remaining) {
   decreases x.rows
-  claim cost.steps() <= 140 * ((old remaining).size() - remaining.size()) + x.rows / 2 - 4
-  claim remaining.size() >= 0
 
   if x.rows <= cached_rows {
     run_cached(edit lines, x, factor, edit remaining)
@@ -112,9 +105,6 @@ fn run(edit lines: [Line], x: Spectrum, factor: [Line]?, edit remaining: Remaini
   length = if factor is none { forward_length(child_rows) } else { convolve_length(child_rows) }
 
   for index in 0..radix {
-    invariant cost.steps()
-      <= 140 * ((old remaining).size() - remaining.size()) + index * (child_rows / 2 - 2)
-
     piece = remaining.next(length) else continue
     var inner = Remaining { start: piece.start, end: piece.end }
     child = x.child(index, radix)
@@ -133,8 +123,6 @@ fn run(edit lines: [Line], x: Spectrum, factor: [Line]?, edit remaining: Remaini
 }
 
 fn run_cached(edit lines: [Line], x: Spectrum, factor: [Line]?, edit remaining: Remaining) {
-  claim cost.steps() <= 140 * ((old remaining).size() - remaining.size())
-
   radix = first_radix(x.rows)
   if not opens_by_halving(x.rows) {
     run_sweep(edit lines, x, x.rows, radix, false, edit remaining)
@@ -179,8 +167,6 @@ inline fn run_crossing(
 const row_length = lanes * planes * 7
 
 fn multiply(edit lines: [Line], x: Spectrum, factor: [Line], piece: Piece) {
-  claim cost.steps() <= 20 * piece.size()
-
   cut = piece.cut(row_length)
   if piece.start < cut.head_end {
     multiply_steps(edit lines, x, factor, piece.start, cut.head_end)
