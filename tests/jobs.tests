@@ -2,7 +2,7 @@
 import pausable { DivisionByZero, Job, Operand, OverAllowance }
 import sim
 import ./running { Budget, finish, plenty }
-import ./samples { Texture, number }
+import ./samples { Texture, number, small }
 
 type Kind = product | quotient | decimal
 type Rule = slicing | copying | canceling | answering | estimate | allowance
@@ -110,6 +110,13 @@ fn check_canceling<Answer: Owned>(take job: Job<Answer>) {
   after = job.advance(plenty)
   expect after.status == :canceled and after.operations == before.operations
   expect job.take_answer() is none
+}
+
+test "canceling a job that has finished leaves its progress bar full" {
+  var job = pausable.multiply(small(each(0, 6)), small(7), plenty)
+  expect job.advance(plenty).fraction() == 1.0
+  job.cancel()
+  expect job.progress.fraction() == 1.0
 }
 
 test "the answer can be taken once, and only when the job has finished" { try_rule(:answering) }
