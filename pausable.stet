@@ -50,6 +50,13 @@ pub fn Progress.fraction(self) -> F64 {
   if @status is :finished { 1.0 } else { min(F64(@operations) / F64(max(@estimate, 1)), 0.99) }
 }
 
+// No work has been forgotten, the estimate hasn't moved, and a bar that was full still is.
+spec fn Progress.has_kept_up_with(self, earlier: Progress) -> Bool {
+  @operations >= earlier.operations
+    and @estimate == earlier.estimate
+    and (earlier.fraction() != 1.0 or @fraction() == 1.0)
+}
+
 // A calculation that only runs while you call `advance`. A copy of a job has its own scratch
 // memory, and carries on independently from the same point.
 pub type Job<Answer: Owned> {
@@ -59,16 +66,14 @@ pub type Job<Answer: Owned> {
 }
   claim if @progress.status is :running { @machine is not none }
   claim if @progress.status is :canceled { @machine is none }
+  claim if @machine is some(machine) { @progress.status == status_of(machine) }
   claim if @machine is some(machine) { machine.has_room() and machine.has_reserved_room() }
+  claim every method { @progress.has_kept_up_with(old @progress) }
 
 // The machine of a job on these operands, for the proofs in proved.stet.
 internal spec fn Job.machine_on(self, a: Operand, b: Operand) -> Machine? {
   machine = try @machine
-  if identical(machine.memory.banks.operands, [a, b]) and @progress.status == status_of(machine) {
-    machine
-  } else {
-    none
-  }
+  if identical(machine.memory.banks.operands, [a, b]) { machine } else { none }
 }
 
 // The bytes that `multiply` needs, which is the least allowance that it accepts.

@@ -119,6 +119,39 @@ test "canceling a job that has finished leaves its progress bar full" {
   expect job.progress.fraction() == 1.0
 }
 
+type Call = advance(Budget) | finish | take_answer | cancel | go_on_with_copy
+type FewWords = Int where 0 <= it <= 60
+
+test "whatever is called, the bar never goes back, and is full just when all the work is done" (
+  sizes: (FewWords, FewWords),
+  calls: List<Call>,
+) {
+  (a, b) = (number(sizes.0, :noise, 1), number(sizes.1 + 1, :extremes, 2))
+  match each(Kind.all) {
+    :product => check_bar(pausable.multiply(a, b, plenty), calls)
+    :quotient => check_bar(pausable.divide(a, b, plenty), calls)
+    :decimal => check_bar(pausable.to_decimal(a, plenty), calls)
+  }
+}
+
+fn check_bar<Answer: Owned>(take job: Job<Answer>, calls: [Call]) {
+  var whole = copy job
+  all_work = whole.advance(plenty).operations
+  for call in calls {
+    before = job.progress.fraction()
+    match call {
+      :advance(budget) => { job.advance(budget) }
+      :finish => { job.advance(plenty) }
+      :take_answer => { _ = job.take_answer() }
+      :cancel => job.cancel()
+      :go_on_with_copy => job = copy job
+    }
+
+    expect 0.0 <= before <= job.progress.fraction() <= 1.0
+    expect (job.progress.fraction() == 1.0) == (job.progress.operations == all_work)
+  }
+}
+
 test "the answer can be taken once, and only when the job has finished" { try_rule(:answering) }
 
 fn check_answering<Answer: Owned + Equal>(take job: Job<Answer>) {
