@@ -18,7 +18,7 @@
 - A budget of 0 does nothing, and a negative one is the caller's bug, and panics.
 - Dividing by zero fails with `DivisionByZero`, even if the allowance is too small as well.
 - Advancing a job that has finished or been canceled does nothing.
-- Canceling a finished job discards its answer, unless that was already taken.
+- Canceling a finished job discards its answer, unless that was already taken. Its status becomes `canceled`, but `has_finished` stays true and its fraction stays 1.
 - A job with nothing to do, such as a product with zero, has finished as soon as it starts.
 - A square's estimate is a little high, because the job only finds out that its factors are equal as it runs.
 - A division's estimate allows for its being exact, so one with a short quotient usually finishes a little early, from as low as 0.83.

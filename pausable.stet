@@ -39,15 +39,15 @@ DivisionByZero is Shown {
 pub type Status = running | finished | canceled
 
 // `operations` counts the word operations that a job has spent so far, and `estimate` is about how
-// many it takes in all.
-pub data Progress { status: Status, operations: Int, estimate: Int }
+// many it takes in all. `has_finished` stays true if a finished job is then canceled.
+pub data Progress { status: Status, has_finished: Bool, operations: Int, estimate: Int }
 
 pub fn Progress.is_running(self) -> Bool { @status is :running }
 
 // A number from 0 to 1 for a progress bar. It never goes back, and is only 1 when the job has
 // finished, so it waits at 0.99 if the estimate was low.
 pub fn Progress.fraction(self) -> F64 {
-  if @status is :finished { 1.0 } else { min(F64(@operations) / F64(max(@estimate, 1)), 0.99) }
+  if @has_finished { 1.0 } else { min(F64(@operations) / F64(max(@estimate, 1)), 0.99) }
 }
 
 // No work has been forgotten, the estimate hasn't moved, and a bar that was full still is.
@@ -66,6 +66,7 @@ pub type Job<Answer: Owned> {
 }
   claim if @progress.status is :running { @machine is not none }
   claim if @progress.status is :canceled { @machine is none }
+  claim @progress.status is :canceled or @progress.has_finished == (@progress.status is :finished)
   claim if @machine is some(machine) { @progress.status == status_of(machine) }
   claim if @machine is some(machine) { machine.has_room() and machine.has_reserved_room() }
   claim every method { @progress.has_kept_up_with(old @progress) }
@@ -145,8 +146,12 @@ fn Job.new(
 ) -> Job<Answer> {
   proved require machine.has_room() and machine.has_reserved_room()
 
-  progress = Progress { status: status_of(machine), operations: 0, estimate: needs.cost.work }
-  Job { progress, machine, collect }
+  Job { progress: progress_of(machine, 0, needs.cost.work), machine, collect }
+}
+
+fn progress_of(machine: Machine, operations: Int, estimate: Int) -> Progress {
+  status = status_of(machine)
+  Progress { status, has_finished: status is :finished, operations, estimate }
 }
 
 fn status_of(machine: Machine) -> Status {
@@ -166,8 +171,8 @@ pub fn Job.advance(edit self, budget: Int) -> ignorable Progress {
   claim terminates
 
   if edit @machine is some(machine) {
-    @progress.operations += machine.run(budget)
-    @progress.status = status_of(machine)
+    spent = machine.run(budget)
+    @progress = progress_of(machine, @progress.operations + spent, @progress.estimate)
   }
 
   @progress
