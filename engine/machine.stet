@@ -121,6 +121,8 @@ fn Machine.step(edit self, budget: Int) -> Int {
     multiplication.compare_factors,
   ]
   claim Banks.word.calls.size <= 3
+  claim multiplication.compare_factors never called
+    or multiplication.compare_factors returned result
 
   claim identical(@memory.banks.operands, old @memory.banks.operands)
   claim if (old self).has_room() { @has_room() }

@@ -70,6 +70,14 @@ pub fn compare_factors(edit stack: Stack, banks: Banks, matched: Size, budget: I
   claim never uses Banks.all_of except [Banks.words]
   claim before Banks.words(_, number) { number.size <= budget }
   claim Banks.words.calls.size <= 2
+
+  // It's charged for each word up to the first that differs, or else for all that it could afford.
+  spec x = banks.all_of(:first_operand)
+  spec y = banks.all_of(:second_operand)
+  spec last = matched + result - 1
+  claim last < min(x.size, y.size) and x[matched..last] == y[matched..last]
+  claim x[last] != y[last] or result == budget or last == x.size - 1
+
   claim if (old stack).has_room_for(:compare_factors(matched))
       and stack.room.is_for(banks.operands[0].value, banks.operands[1].value) {
     stack.all_fit()
