@@ -47,14 +47,16 @@ pub fn Progress.is_running(self) -> Bool { @status is :running }
 // A number from 0 to 1 for a progress bar. It never goes back, and is only 1 when the job has
 // finished, so it waits at 0.99 if the estimate was low.
 pub fn Progress.fraction(self) -> F64 {
+  claim (result == 1.0) == @has_finished
+
   if @has_finished { 1.0 } else { min(F64(@operations) / F64(max(@estimate, 1)), 0.99) }
 }
 
-// No work has been forgotten, the estimate hasn't moved, and a bar that was full still is.
+// No work has been forgotten, the estimate hasn't moved, and a job that had finished still has.
 spec fn Progress.has_kept_up_with(self, earlier: Progress) -> Bool {
   @operations >= earlier.operations
     and @estimate == earlier.estimate
-    and (earlier.fraction() != 1.0 or @fraction() == 1.0)
+    and (@has_finished or not earlier.has_finished)
 }
 
 // A calculation that only runs while you call `advance`. A copy of a job has its own scratch
@@ -191,7 +193,7 @@ pub fn Job.take_answer(edit self) -> Answer? {
 
 // Ends the job for good and frees its memory, along with any answer that hasn't been taken.
 pub fn Job.cancel(edit self) {
-  claim @progress.status is :canceled
+  claim @progress == Progress { ..old @progress, status: :canceled }
 
   @machine = none
   @progress.status = :canceled
