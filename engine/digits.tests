@@ -66,3 +66,30 @@ test "gathering in any pieces is plain carrying, digit by digit" (
     expect (to, Int.wrap(carry)) == plain_gather(before, kept, coefficients, base)
   }
 }
+
+// The bound in convolution.stet counts on this. Wider digits would still give the right product for
+// nearly all numbers, so no test of answers would notice them.
+test "a number's digits add up to it, and none is larger than 2^15" (
+  texture: Texture,
+  seed: u16,
+  stride: Stride,
+) {
+  (rows, cycle) = (8, 128)
+  source = samples.words(Int(seed) % cycle, texture, seed)
+  for step in [stride, planes * cycle] {
+    var lines = List.filled(planes * rows, line.zero), start = 0
+    while start < planes * cycle {
+      split(edit lines, source, :binary, Piece { start, end: min(start + step, planes * cycle) })
+      start += step
+    }
+
+    for held in lines {
+      expect (held.re[..] + held.im).all(found => found.abs() <= 32_768.0)
+    }
+
+    var words = List.filled(cycle, u64(0))
+    whole = Piece { start: 0, end: planes * cycle }
+    expect gather(edit words, 0, lines, 1.0, :binary, whole) == 0
+    expect words == source + List.filled(cycle - source.size, u64(0))
+  }
+}
