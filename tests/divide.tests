@@ -104,3 +104,13 @@ test "the worst numbers for long division take about twice their estimate" {
   progress = progress_at_end(divisor.mul(quotient.add_int(1)).sub_int(1), divisor)
   expect 3 * progress.estimate < 2 * progress.operations < 5 * progress.estimate
 }
+
+// The second dividend has only its first guess too high, and then a remainder of zero to trim.
+test "even one bad guess can put a short quotient's work beyond any estimate from its size" {
+  divisor = power(1999).add(power(1997).shl(1)).sub_int(1)
+  quotient = Nat.from_limbs([u64.max_value(), u64.max_value() - 1]).to_integer()
+  ordinary = progress_at_end(number(2001, :noise).value, divisor)
+  exact = progress_at_end(divisor.mul(quotient), divisor)
+  expect ordinary.estimate == exact.estimate and is_within_a_fifth(ordinary)
+  expect 3 * ordinary.operations < 2 * exact.operations < 3 * exact.estimate
+}
