@@ -1,20 +1,21 @@
 # Notes
 
 ## Open questions
-- **How far down does Karatsuba's method have to go?** SPEC.md calls for it, so it splits every product whose factors both have over 8,191 words (about 158,000 digits), and a million-digit product goes through three levels of it. Below that size, the smaller products are worked out by Fourier transforms or by schoolbook multiplication, which SPEC.md doesn't mention. Using Karatsuba's method there too would make a million-digit product many times slower.
-- **How close does an estimate have to be?** SPEC.md doesn't say. Numbers can be built for which long division, which is used for a divisor or quotient of up to about six words, corrects its guesses and does up to twice the work. The estimate is made from the sizes and never changes, so the bar waits at 0.99 for those numbers, for about 3 ms at a million digits. The alternative is to add each correction to the estimate as it's done, which would keep the bar moving, but `estimate` would then change during a job.
-- **Do starting and copying a job count against a budget?** They take none here. Starting a job works out what it needs and has the allocator reserve zeroed memory, and copying one copies that memory. Neither does arithmetic on the operands, but a copy can miss a frame at about a hundred million digits, and a start or a refusal at about a billion. The alternative is to give them budgets too, so that each could take several calls.
-- **Should reading decimal text be a job too?** SPEC.md names only printing, so it isn't. An app that parses a pasted number with `big` still blocks while it does, for about 30 ms at a million digits and half a second at ten million.
+None.
 
 ## Rules that must always hold
-1. No call does more word operations than the budget that I gave it.
-2. The answer is right, and is the same however I slice the work.
+1. No call does more word operations than the budget that I gave it, whatever is in my numbers or my text.
+2. The answer is right, and is the same however I slice the work. From reading, I get exactly the number that my text spells, or else its first mistake.
 3. A job gets done even if I only ever grant one operation at a time.
-4. My operands are never changed, whether the job runs, finishes or is canceled.
-5. A job that needs more memory than I allow is refused before it takes any, and one that starts never asks for more.
+4. My operands are never changed, whether the job runs, finishes or is canceled. A text is an operand too, and is never copied.
+5. A job that needs more memory than I allow is refused before it takes any, and one that starts never needs more than it reserved, whatever is in my text.
 6. A copy of a job goes its own way: running or canceling one doesn't affect the other.
+7. Whatever the package prints reads back as the same number.
 
 ## Other rules
+- Karatsuba's method splits a product only if both factors have over 8,191 words. Shorter ones go to a transform, or to schoolbook multiplication.
+- An estimate is made from sizes and never changes during a job, even where a short division then overruns it.
+- Starting and copying a job take no budget.
 - A budget of 0 does nothing, and a negative one is the caller's bug, and panics.
 - Dividing by zero fails with `DivisionByZero`, even if the allowance is too small as well.
 - Advancing a job that has finished or been canceled does nothing.
@@ -24,3 +25,8 @@
 - A division's estimate allows for its being exact, so one with a short quotient usually finishes a little early, from as low as 0.83.
 - A job takes the same number of operations however it's sliced.
 - The progress fraction never goes back, and is only 1 when the job has finished.
+- Starting to read looks only at the text's length, and the estimate and the memory figure depend on nothing else. So too small an allowance is refused even if the text has a mistake.
+- Looking at a text is work, whether it's checked, skipped or converted, and one operation covers at most eight bytes.
+- Finding a mistake takes at most two operations for each byte before it, plus 100. The job then finishes with a full bar.
+- The estimate for a long text of plain digits with no leading zeros is within a fifth of the truth. Other texts may finish early.
+- At a million plain digits and at ten million, reading takes at most twice the operations and the memory that printing does, and less time than `big`'s blocking read.
