@@ -9,6 +9,7 @@ import ./line
 import ./long_division
 import ./loops { has_divided, has_multiplied }
 import ./memory { Arithmetic, Memory }
+import ./merging
 import ./multiplication
 import ./needs { Needs }
 import ./pass { Pass, Ripple }
@@ -149,9 +150,9 @@ fn Machine.step(edit self, budget: Int) -> Int {
     :reduce_wrapped(step) => reduction.plan_wrapped(edit @stack, @memory.banks, step)
     :unwrap(kept, lowest) => @resume(reduction.unwrap(@memory.banks, kept, lowest))
     :leaves(rest, at) => printing.plan_leaves(edit @stack, rest, at)
-    :level(level) => printing.plan_level(edit @stack, @arithmetic, level)
+    :level(level) => merging.plan_level(edit @stack, @arithmetic, level)
     :merge(level, index, lowest) =>
-      printing.plan_merge(edit @stack, @arithmetic, level, index, lowest)
+      merging.plan_merge(edit @stack, @arithmetic, level, index, lowest)
     :write_out(number) => printing.plan_write_out(edit @stack, edit @memory, number)
   }
 

@@ -1,21 +1,16 @@
 // The steps of printing a number in decimal, and what they need.
 //
 // It takes no division. Each leaf of the number is converted to decimal by itself, which makes it a
-// *chunk*. Then pairs of chunks are merged, by decimal arithmetic, into `low + high * power`, where
-// the power is the power of two that lay between them. The chunks double in size at each level, and
-// the power is squared.
+// chunk, and merging.stet puts those together by decimal arithmetic.
 part proofs/printing
 
 import big { Integer }
 import ./banks { word_count }
-import ./convolution { Factor }
 import ./leaf { decimal_size }
 import ./memory { Arithmetic, Memory }
-import ./multiplication
+import ./merging { Level, decimal_words, levels_use }
 import ./needs { Cost, Needs }
-import ./pass { Gather }
-import ./powers { binary_size, largest_known }
-import ./room { Use, transforms_use, use_of, working_end }
+import ./room { Use, use_of }
 import ./span { Span }
 import ./stack { Stack }
 import ./text { word_digits }
@@ -24,53 +19,6 @@ import ./transform
 // The chunks are side by side at the start of the scratch memory. Zero has a word too.
 fn all_chunks(words: Size) -> Span {
   Span { size: max(words / leaf.words * leaf.decimal_words + decimal_size(words % leaf.words), 1) }
-}
-
-// A level at which `chunks` are each `size` words long, apart from the last.
-pub data Level { chunks: Span, size: Size }
-
-fn Level.count(self) -> Size {
-  claim result == chunk_count(@chunks.size, @size)
-
-  @chunks.size.ceil_div(@size)
-}
-
-fn Level.next(self) -> Level { Level { ..self, size: 2 * @size } }
-
-// The powers that aren't constants come after the chunks, each with the room of a chunk.
-fn Level.power(self) -> Span {
-  size = decimal_size(binary_size(@size))
-  if @size <= largest_known {
-    return Span { bank: :powers, at: @size - leaf.decimal_words, size }
-  }
-
-  Span { at: @chunks.end() + @size - 2 * largest_known, size }
-}
-
-// The transform of a power that isn't a constant, if its level fits in one.
-fn Level.factor(self) -> Factor { convolution.beside_working(2 * @size, @power().size) }
-
-// Where the scratch memory after this level's power begins.
-fn Level.free(self) -> Size { @chunks.end() + 2 * max(@size - largest_known, 0) }
-
-fn Level.fits_transform(self, arithmetic: Arithmetic) -> Bool {
-  2 * @size <= arithmetic.largest_cycle
-}
-
-// When only a few chunks are left, it's faster to finish by Horner's rule, with this level's power.
-// That takes in a chunk by merging it with the one above, then that with the next, and so on up.
-fn Level.is_last(self, arithmetic: Arithmetic) -> Bool {
-  claim result == is_last_level(arithmetic, @chunks.size, @size)
-
-  most = if @next().fits_transform(arithmetic) {
-    3
-  } else if @fits_transform(arithmetic) {
-    12
-  } else {
-    2
-  }
-
-  @count() <= most
 }
 
 pub fn start(edit stack: Stack, integer: Integer) {
@@ -103,118 +51,6 @@ pub fn plan_leaves(edit stack: Stack, rest: Span, at: Size) {
   }
 
   stack.schedule([:run(:leaf(Span { at, size: decimal_size(source.size) }, source))])
-}
-
-// Schedules working out a level's power, its merges, and then the next level.
-pub fn plan_level(edit stack: Stack, arithmetic: Arithmetic, level: Level) {
-  spec room = (old stack).room
-  spec fits = room.arithmetic == arithmetic and (old stack).has_room_for(:level(level))
-  claim if fits { stack.all_fit() }
-
-  spec waiting = stack.waiting().size
-  prove if fits {
-    level.is_well_formed()
-      and room.holds(levels_use(arithmetic, level.chunks.size, level.size), waiting)
-  }
-
-  prove if fits {
-    level.count() >= 2
-      and room.holds(one_level_use(arithmetic, level.chunks.size, level.size), waiting)
-  }
-
-  if level.is_last(arithmetic) {
-    prove if fits {
-      room.fits(:merge(level, level.count() - 2, level.count() - 2), waiting)
-    }
-
-    stack.schedule([:merge(level, level.count() - 2, level.count() - 2)])
-  } else {
-    prove if fits {
-      room.fits(:merge(level, 0, 0), waiting + 1) and room.fits(:level(level.next()), waiting)
-    }
-
-    stack.schedule([:merge(level, 0, 0), :level(level.next())])
-  }
-
-  prove if fits { stack.all_fit() }
-  if level.size <= largest_known { return }
-  power = level.power()
-  if level.fits_transform(arithmetic) {
-    convolution.schedule_factor(edit stack, level.factor(), power)
-  }
-
-  root = Level { ..level, size: level.size / 2 }.power()
-  square = Span { ..power, size: 2 * root.size }
-  prove root.size == power_words(level.size / 2) and 2 * root.size <= level.size
-  prove if fits {
-    stack.all_fit() and room.fits(:multiply(square, root, root, level.free()), waiting + 4)
-  }
-
-  stack.schedule([:multiply(square, root, root, level.free())])
-}
-
-// Schedules merging chunk `index` with the one above it, and then the level's other merges. At the
-// last level, `lowest` is the chunk that's being taken in.
-pub fn plan_merge(
-  edit stack: Stack,
-  arithmetic: Arithmetic,
-  level: Level,
-  index: Size,
-  lowest: Size,
-) {
-  spec room = (old stack).room
-  spec fits =
-    room.arithmetic == arithmetic and (old stack).has_room_for(:merge(level, index, lowest))
-  claim if fits { stack.all_fit() }
-
-  spec waiting = stack.waiting().size
-  prove if fits {
-    level.can_merge(arithmetic, index, lowest)
-      and room.holds(merge_use(arithmetic, level.chunks.size, level.size), waiting)
-  }
-
-  if not level.is_last(arithmetic) {
-    if index + 3 < level.count() { stack.schedule([:merge(level, index + 2, 0)]) }
-  } else if index + 2 < level.count() {
-    stack.schedule([:merge(level, index + 1, lowest)])
-  } else if lowest > 0 {
-    stack.schedule([:merge(level, lowest - 1, lowest - 1)])
-  }
-
-  prove if fits { stack.all_fit() }
-  rest = level.chunks.above(index * level.size)
-  pair = rest.low(min(rest.size, 2 * level.size))
-  high = pair.above(level.size)
-  if level.fits_transform(arithmetic) {
-    target = Gather { to: pair, kept: level.size, sign: :plus }
-    if level.size <= largest_known {
-      convolution.schedule_by_power(edit stack, high, 2 * level.size, target)
-    } else {
-      convolution.schedule_convolution(edit stack, high, level.factor(), target)
-    }
-  } else {
-    // A chunk is less than the power, so it's no longer.
-    power = level.power()
-    factor = high.low(min(high.size, power.size))
-    product = Span { at: level.free(), size: factor.size + power.size }
-    prove power.size == power_words(level.size) <= level.size
-    prove if fits {
-      room.holds(long_merge_use(arithmetic, level.size, high.size).above(level.free(), 1), waiting)
-    } by {
-      pair_is_last_or_whole(level.chunks.size, level.size, index)
-      unfold merge_use(arithmetic, level.chunks.size, level.size) 1
-    }
-
-    prove if fits {
-      room.fits(:multiply(product, factor, power, product.end()), waiting + 3)
-    }
-
-    stack.schedule([
-      :multiply(product, factor, power, product.end()),
-      :run(:assign(high, span.empty)),
-      :run(:add(pair, :plus, product)),
-    ])
-  }
 }
 
 // Skips the leading words that are zero, one at a time, and then schedules the others' digits.
@@ -254,71 +90,9 @@ pub fn needs(arithmetic: Arithmetic, integer: Integer) -> Needs {
 
   if words >= leaf.words { cost.work += words / leaf.words * leaf.length(leaf.words) }
   if words > leaf.words {
-    var level = Level { chunks, size: leaf.decimal_words }
-    cost = cost.and_then(level_cost(arithmetic, level))
-    while not level.is_last(arithmetic) {
-      invariant one_level_use(arithmetic, chunks.size, level.size).above(0, 1).is_within(cost)
-      invariant levels_use(arithmetic, chunks.size, 64)
-        .above(0, 1)
-        .is_within_either(cost, levels_use(arithmetic, chunks.size, level.size).above(0, 1))
-
-      // This shows a caller who adds the package that the loop ends.
-      invariant level.chunks == chunks and level.size > 0
-      decreases chunks.size - level.size
-
-      level = level.next()
-      cost = cost.and_then(level_cost(arithmetic, level))
-    }
+    // The writing waits behind the merges.
+    cost = cost.and_then(merging.cost(arithmetic, chunks).within(Cost { stack_tasks: 1 }))
   }
 
   Needs { cost, text_bytes: 1 + word_digits * size }
-}
-
-fn level_cost(arithmetic: Arithmetic, level: Level) -> Cost {
-  claim if level.chunks.at == 0 {
-    one_level_use(arithmetic, level.chunks.size, level.size).above(0, 1).is_within(result)
-  }
-
-  count = level.count()
-  var cost = if level.fits_transform(arithmetic) {
-    cycle = 2 * level.size
-    merges = if level.is_last(arithmetic) { count * (count - 1) / 2 } else { count / 2 }
-    merging = Cost {
-      lines: convolution.working(cycle).end(),
-      stack_tasks: 3,
-      work: merges * convolution.block_work(cycle),
-    }
-
-    if level.size <= largest_known {
-      merging
-    } else {
-      merging.and_then(convolution.factor_cost(level.factor()))
-    }
-  } else {
-    last_high = min(level.chunks.size - (count / 2 * 2 - 1) * level.size, level.size)
-    last = long_merge_cost(arithmetic, level, last_high)
-    if count < 4 {
-      last
-    } else {
-      long_merge_cost(arithmetic, level, level.size).times(count / 2 - 1).and_then(last)
-    }
-  }
-
-  if level.size > largest_known {
-    root = decimal_size(binary_size(level.size / 2))
-    squaring = multiplication.cost(arithmetic, root, root, true)
-    cost = cost.and_then(squaring.within(Cost { stack_tasks: 2 }))
-  }
-
-  // The other merges, the next level and the writing wait behind all of that.
-  cost.within(Cost { scratch_words: level.free(), stack_tasks: 3 })
-}
-
-fn long_merge_cost(arithmetic: Arithmetic, level: Level, high_size: Size) -> Cost {
-  claim long_merge_use(arithmetic, level.size, high_size).is_within(result)
-
-  power_size = level.power().size
-  factor_size = min(high_size, power_size)
-  holding = Cost { scratch_words: factor_size + power_size, stack_tasks: 2, work: 3 * factor_size }
-  multiplication.cost(arithmetic, factor_size, power_size, false).within(holding)
 }

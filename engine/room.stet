@@ -8,10 +8,11 @@ import ./convolution { Blocks, Factor }
 import ./division { Method }
 import ./long_division { Layout }
 import ./memory { Arithmetic }
+import ./merging { levels_use, merge_use }
 import ./multiplication { product_use }
 import ./needs { Cost }
 import ./pass { Pass }
-import ./printing { leaves_use, levels_use, merge_use }
+import ./printing { leaves_use }
 import ./reciprocal { reciprocal_use }
 import ./reduction { Reduction, reduction_use }
 import ./span { Span }

@@ -4,9 +4,9 @@ import ./convolution { Blocks }
 import ./division { Method }
 import ./long_division { Layout }
 import ./memory { Arithmetic }
+import ./merging { Level }
 import ./needs { Cost }
 import ./pass { Pass, Ripple }
-import ./printing { Level }
 import ./reduction { Reduction, Wrapped }
 import ./room { Room, Use }
 import ./span { Span }

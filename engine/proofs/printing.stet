@@ -1,114 +1,10 @@
 // What printing's tasks use, in the terms of room.stet. This is only for proofs.
 part of printing
 
-spec fn decimal_words(words: Int) -> Int { words + (words * 20_412 + 99_999) / 100_000 }
-
-spec fn power_words(size: Int) -> Int { decimal_words(size / 64 * 53) }
-
 spec fn chunk_words(words: Int) -> Int { words / 53 * 64 + decimal_words(words % 53) }
 
 spec fn leaf_lines(words: Int) -> Int { 4 + 4 * ((words + 7) / 8 + (decimal_words(words) + 7) / 8) }
 
 pub spec fn leaves_use(words: Size, at: Size) -> Use {
   use_of(at + chunk_words(words), leaf_lines(min(words, 53)), if words > 53 { 2 } else { 1 })
-}
-
-// A level has at least two chunks, and they start the scratch memory.
-pub spec fn Level.is_well_formed(self) -> Bool {
-  @chunks.bank is :scratch
-    and @chunks.at == 0
-    and 0 < @size < @chunks.size
-    and (@size is 64 | 128 | 256 | 512 or (@size >= 1024 and @size % 1024 == 0))
-}
-
-// Where there's no transform, only a chunk at an even index takes in the next.
-pub spec fn Level.can_merge(self, arithmetic: Arithmetic, index: Size, lowest: Size) -> Bool {
-  @is_well_formed()
-    and (2 * @size <= arithmetic.largest_cycle
-      or (lowest == 0 and index % 2 == 0 and index + 2 <= chunk_count(@chunks.size, @size)))
-}
-
-spec fn chunk_count(chunks: Int, size: Int) -> Int {
-  if size > 0 { (chunks + size - 1) / size } else { 0 }
-}
-
-spec fn is_last_level(arithmetic: Arithmetic, chunks: Int, size: Int) -> Bool {
-  claim result or 2 * size < chunks
-
-  most = if 4 * size <= arithmetic.largest_cycle {
-    3
-  } else if 2 * size <= arithmetic.largest_cycle {
-    12
-  } else {
-    2
-  }
-
-  chunk_count(chunks, size) <= most
-}
-
-spec fn free_words(chunks: Int, size: Int) -> Int { chunks + 2 * max(size - 512, 0) }
-
-// What any of a level's merges uses, with the others waiting.
-pub spec fn merge_use(arithmetic: Arithmetic, chunks: Size, size: Size) -> Use {
-  opaque
-
-  claim result.words >= free_words(chunks, size) and result.lines >= 0 and result.tasks >= 1
-  claim if 2 * size <= arithmetic.largest_cycle {
-    result == use_of(
-      free_words(chunks, size),
-      if size <= 512 { working_end(2 * size) } else { transforms_use(2 * size, false).lines },
-      4,
-    )
-  }
-
-  free = free_words(chunks, size)
-  if 2 * size <= arithmetic.largest_cycle {
-    return use_of(
-      free,
-      if size <= 512 { working_end(2 * size) } else { transforms_use(2 * size, false).lines },
-      4,
-    )
-  }
-
-  count = chunk_count(chunks, size)
-  last = long_merge_use(arithmetic, size, chunks - (count / 2 * 2 - 1) * size)
-  (if count < 4 { last } else { last.or_else(long_merge_use(arithmetic, size, size)) }).above(
-    free,
-    1,
-  )
-}
-
-spec fn long_merge_use(arithmetic: Arithmetic, size: Size, high: Int) -> Use {
-  claim result.words >= 0 and result.lines >= 0 and result.tasks >= 3
-
-  factor = max(min(high, power_words(size)), 0)
-  multiplication.product_use(arithmetic, factor, power_words(size), false)
-    .above(factor + power_words(size), 2)
-}
-
-// What one level uses, with the next one waiting.
-spec fn one_level_use(arithmetic: Arithmetic, chunks: Size, size: Size) -> Use {
-  merging = merge_use(arithmetic, chunks, size).above(0, 1)
-  if size <= 512 { return merging }
-  root = power_words(size / 2)
-  merging.or_else(
-    multiplication.product_use(arithmetic, root, root, true).above(free_words(chunks, size), 4)
-  )
-}
-
-// What a level and all those after it use.
-pub spec fn levels_use(arithmetic: Arithmetic, chunks: Size, size: Size) -> Use {
-  decreases max(chunks - size, 0)
-
-  this = one_level_use(arithmetic, chunks, size)
-  if size == 0 or is_last_level(arithmetic, chunks, size) { return this }
-  this.or_else(levels_use(arithmetic, chunks, 2 * size))
-}
-
-// The pair at `index` is either the last, or has two whole chunks.
-proof fn pair_is_last_or_whole(chunks: Size, size: Size, index: Size) {
-  require size > 0, index % 2 == 0, index + 2 <= chunk_count(chunks, size)
-
-  spec count = chunk_count(chunks, size)
-  claim index + 1 == count / 2 * 2 - 1 or (count >= 4 and (index + 2) * size <= chunks)
 }
