@@ -6,18 +6,20 @@
 part proofs/merging
 
 import ./convolution { Factor }
-import ./leaf { decimal_size }
+import ./loops { Radix }
 import ./memory { Arithmetic }
 import ./multiplication
 import ./needs { Cost }
 import ./pass { Gather }
-import ./powers { binary_size, largest_known }
+import ./powers { largest_known }
 import ./room { Use, transforms_use, use_of, working_end }
 import ./span { Span }
 import ./stack { Stack }
 
 // A level at which `chunks` are each `size` words long, apart from the last.
 pub data Level { chunks: Span, size: Size }
+
+pub fn Level.first(chunks: Span) -> Level { Level { chunks, size: powers.smallest } }
 
 fn Level.count(self) -> Size {
   claim result == chunk_count(@chunks.size, @size)
@@ -28,17 +30,15 @@ fn Level.count(self) -> Size {
 fn Level.next(self) -> Level { Level { ..self, size: 2 * @size } }
 
 // The powers that aren't constants come after the chunks, each with the room of a chunk.
-fn Level.power(self) -> Span {
-  size = decimal_size(binary_size(@size))
-  if @size <= largest_known {
-    return Span { bank: :powers, at: @size - leaf.decimal_words, size }
-  }
-
-  Span { at: @chunks.end() + @size - 2 * largest_known, size }
+fn Level.power(self, radix: Radix) -> Span {
+  if @size <= largest_known { return powers.known(radix, @size) }
+  Span { at: @chunks.end() + @size - 2 * largest_known, size: powers.size_for(radix, @size) }
 }
 
 // The transform of a power that isn't a constant, if its level fits in one.
-fn Level.factor(self) -> Factor { convolution.beside_working(2 * @size, @power().size) }
+fn Level.factor(self, radix: Radix) -> Factor {
+  convolution.beside_working(2 * @size, @power(radix).size)
+}
 
 // Where the scratch memory after this level's power begins.
 fn Level.free(self) -> Size { @chunks.end() + 2 * max(@size - largest_known, 0) }
@@ -96,14 +96,14 @@ pub fn plan_level(edit stack: Stack, arithmetic: Arithmetic, level: Level) {
 
   prove if fits { stack.all_fit() }
   if level.size <= largest_known { return }
-  power = level.power()
+  power = level.power(arithmetic.radix)
   if level.fits_transform(arithmetic) {
-    convolution.schedule_factor(edit stack, level.factor(), power)
+    convolution.schedule_factor(edit stack, level.factor(arithmetic.radix), power)
   }
 
-  root = Level { ..level, size: level.size / 2 }.power()
+  root = Level { ..level, size: level.size / 2 }.power(arithmetic.radix)
   square = Span { ..power, size: 2 * root.size }
-  prove root.size == power_words(level.size / 2) and 2 * root.size <= level.size
+  prove root.size == power_words(arithmetic.radix, level.size / 2) and 2 * root.size <= level.size
   prove if fits {
     stack.all_fit() and room.fits(:multiply(square, root, root, level.free()), waiting + 4)
   }
@@ -148,14 +148,14 @@ pub fn plan_merge(
     if level.size <= largest_known {
       convolution.schedule_by_power(edit stack, high, 2 * level.size, target)
     } else {
-      convolution.schedule_convolution(edit stack, high, level.factor(), target)
+      convolution.schedule_convolution(edit stack, high, level.factor(arithmetic.radix), target)
     }
   } else {
     // A chunk is less than the power, so it's no longer.
-    power = level.power()
+    power = level.power(arithmetic.radix)
     factor = high.low(min(high.size, power.size))
     product = Span { at: level.free(), size: factor.size + power.size }
-    prove power.size == power_words(level.size) <= level.size
+    prove power.size == power_words(arithmetic.radix, level.size) <= level.size
     prove if fits {
       room.holds(long_merge_use(arithmetic, level.size, high.size).above(level.free(), 1), waiting)
     } by {
@@ -179,7 +179,7 @@ pub fn plan_merge(
 pub fn cost(arithmetic: Arithmetic, chunks: Span) -> Cost {
   claim if chunks.at == 0 { levels_use(arithmetic, chunks.size, 64).is_within(result) }
 
-  var level = Level { chunks, size: leaf.decimal_words }
+  var level = Level.first(chunks)
   var total = level_cost(arithmetic, level)
   while not level.is_last(arithmetic) {
     invariant if chunks.at == 0 {
@@ -217,7 +217,7 @@ fn level_cost(arithmetic: Arithmetic, level: Level) -> Cost {
     if level.size <= largest_known {
       merging
     } else {
-      merging.and_then(convolution.factor_cost(level.factor()))
+      merging.and_then(convolution.factor_cost(level.factor(arithmetic.radix)))
     }
   } else {
     last_high = min(level.chunks.size - (count / 2 * 2 - 1) * level.size, level.size)
@@ -230,7 +230,7 @@ fn level_cost(arithmetic: Arithmetic, level: Level) -> Cost {
   }
 
   if level.size > largest_known {
-    root = decimal_size(binary_size(level.size / 2))
+    root = powers.size_for(arithmetic.radix, level.size / 2)
     squaring = multiplication.cost(arithmetic, root, root, true)
     cost = cost.and_then(squaring.within(Cost { stack_tasks: 2 }))
   }
@@ -242,7 +242,7 @@ fn level_cost(arithmetic: Arithmetic, level: Level) -> Cost {
 fn long_merge_cost(arithmetic: Arithmetic, level: Level, high_size: Size) -> Cost {
   claim long_merge_use(arithmetic, level.size, high_size).is_within(result)
 
-  power_size = level.power().size
+  power_size = level.power(arithmetic.radix).size
   factor_size = min(high_size, power_size)
   holding = Cost { scratch_words: factor_size + power_size, stack_tasks: 2, work: 3 * factor_size }
   multiplication.cost(arithmetic, factor_size, power_size, false).within(holding)

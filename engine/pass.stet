@@ -105,7 +105,7 @@ pub fn Pass.run(self, edit memory: Memory, radix: Radix, piece: Piece) -> u64 {
     })
     :square(x) => transform.convolve(edit memory.lines, x, [], piece)
     :convolve_by_power(x) =>
-      transform.convolve(edit memory.lines, x, powers.transform_for(x.cycle()), piece)
+      transform.convolve(edit memory.lines, x, powers.transform_for(radix, x.cycle()), piece)
     :gather(x, target) => {
       edit to = banks.place(target.to)
       scale = digits.scale(x.rows, target.sign)

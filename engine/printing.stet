@@ -30,9 +30,7 @@ pub fn start(edit stack: Stack, integer: Integer) {
 
   words = word_count(integer)
   stack.schedule([:write_out(all_chunks(words))])
-  if words > leaf.words {
-    stack.schedule([:level(Level { chunks: all_chunks(words), size: leaf.decimal_words })])
-  }
+  if words > leaf.words { stack.schedule([:level(Level.first(all_chunks(words)))]) }
 
   if words > 0 {
     plan_leaves(edit stack, Span { bank: :first_operand, size: words }, 0)

@@ -1,4 +1,4 @@
-// The lists of words that a job has. It can only read its operands and printing's powers.
+// The lists of words that a job has. It can only read its operands and the constant powers.
 pub type Bank = scratch | first_answer | second_answer | first_operand | second_operand | powers
 
 // A number in a job's memory: `size` words of a bank from index `at` on, with the lowest first. It

@@ -3,7 +3,9 @@ part of merging
 
 pub spec fn decimal_words(words: Int) -> Int { words + (words * 20_412 + 99_999) / 100_000 }
 
-spec fn power_words(size: Int) -> Int { decimal_words(size / 64 * 53) }
+spec fn power_words(radix: Radix, size: Int) -> Int {
+  if radix is :binary { size - size / 128 } else { decimal_words(size / 64 * 53) }
+}
 
 // A level has at least two chunks, and they start the scratch memory.
 pub spec fn Level.is_well_formed(self) -> Bool {
@@ -73,16 +75,16 @@ pub spec fn merge_use(arithmetic: Arithmetic, chunks: Size, size: Size) -> Use {
 spec fn long_merge_use(arithmetic: Arithmetic, size: Size, high: Int) -> Use {
   claim result.words >= 0 and result.lines >= 0 and result.tasks >= 3
 
-  factor = max(min(high, power_words(size)), 0)
-  multiplication.product_use(arithmetic, factor, power_words(size), false)
-    .above(factor + power_words(size), 2)
+  factor = max(min(high, power_words(arithmetic.radix, size)), 0)
+  multiplication.product_use(arithmetic, factor, power_words(arithmetic.radix, size), false)
+    .above(factor + power_words(arithmetic.radix, size), 2)
 }
 
 // What one level uses, with the next one waiting.
 spec fn one_level_use(arithmetic: Arithmetic, chunks: Size, size: Size) -> Use {
   merging = merge_use(arithmetic, chunks, size).above(0, 1)
   if size <= 512 { return merging }
-  root = power_words(size / 2)
+  root = power_words(arithmetic.radix, size / 2)
   merging.or_else(
     multiplication.product_use(arithmetic, root, root, true).above(free_words(chunks, size), 4)
   )
