@@ -42,3 +42,28 @@ pub fn multiply(a: Integer, b: Integer) -> Integer {
 
   Integer.from_sign_and_magnitude(a.negative != b.negative, Nat.from_limbs(words))
 }
+
+fn without_blanks(text: [u8]) -> List<u8> { text.filter(byte => not " \t\r\n".has(byte)) }
+
+fn is_number(text: [u8]) -> Bool {
+  all = without_blanks(text)
+  unsigned = if all.starts_with("+") or all.starts_with("-") { all[1..] } else { all[..] }
+  groups = unsigned.split(',').list()
+  if groups.any(group => group.is_empty() or not group.all(byte => byte.is_digit())) {
+    return false
+  }
+
+  groups.size == 1
+    or (groups[0].size <= 3 and groups[0][0] != '0' and groups[1..].all(group => group.size == 3))
+}
+
+// No start of a number lacks more than a group of digits.
+pub fn first_mistake(text: [u8]) -> Size? {
+  for at in 0..text.size {
+    if not ["", "1", "11", "111"].any(ending => is_number(concat([text[..at + 1], ending]))) {
+      return at
+    }
+  }
+
+  if is_number(text) { none } else { text.size }
+}
