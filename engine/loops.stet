@@ -430,7 +430,7 @@ pub fn move_up(edit number: [u64], by: Size, piece: Piece) {
 }
 
 // Returns the low and high words of `a * b + c + d`, which always fits in two.
-inline fn multiply_add(a: u64, b: u64, c: u64, d: u64) -> (u64, u64) {
+pub inline fn multiply_add(a: u64, b: u64, c: u64, d: u64) -> (u64, u64) {
   claim result.0 + (result.1 << 64) == a * b + c + d
 
   sum = u128.mul_wide(a, b).wrapping_add(U128 { low: c }).wrapping_add(U128 { low: d })
