@@ -8,6 +8,7 @@
 pub module
 
 import big { Division, Integer }
+import ./engine/banks { Operands }
 import ./engine/division
 import ./engine/machine { Machine }
 import ./engine/memory { Arithmetic, Memory }
@@ -76,7 +77,7 @@ pub type Job<Answer: Owned> {
 // The machine of a job on these operands, for the proofs in proved.stet.
 internal spec fn Job.machine_on(self, a: Operand, b: Operand) -> Machine? {
   machine = try @machine
-  if identical(machine.memory.banks.operands, [a, b]) { machine } else { none }
+  if identical(machine.memory.banks.operands, :numbers([a, b])) { machine } else { none }
 }
 
 // The bytes that `multiply` needs, which is the least allowance that it accepts.
@@ -90,7 +91,7 @@ pub fn multiply(a: Operand, b: Operand, allowance: Int) -> Job<Integer> fails Ov
   claim terminates
 
   needs = multiplication.needs(binary, a.value, b.value)
-  var machine = reserve([a, b], binary, needs, allowance)
+  var machine = reserve(:numbers([a, b]), binary, needs, allowance)
   multiplication.start(edit machine.stack, binary, a.value, b.value)
   Job.new(machine, needs, multiplication.collect)
 }
@@ -110,7 +111,7 @@ pub fn divide(dividend: Operand, divisor: Operand, allowance: Int) -> Job<Divisi
 
   if divisor.is_zero() { fail DivisionByZero {} }
   needs = division.needs(binary, dividend.value, divisor.value)
-  var machine = reserve([dividend, divisor], binary, needs, allowance)
+  var machine = reserve(:numbers([dividend, divisor]), binary, needs, allowance)
   division.start(edit machine.stack, binary, machine.memory.banks)
   Job.new(machine, needs, division.collect)
 }
@@ -124,14 +125,14 @@ pub fn to_decimal(number: Operand, allowance: Int) -> Job<Text> fails OverAllowa
   claim terminates
 
   needs = printing.needs(decimal, number.value)
-  var machine = reserve([number, number], decimal, needs, allowance)
+  var machine = reserve(:numbers([number, number]), decimal, needs, allowance)
   printing.start(edit machine.stack, number.value)
   Job.new(machine, needs, printing.collect)
 }
 
 // The only place where a job takes memory.
 fn reserve(
-  take operands: [Operand; 2],
+  take operands: Operands,
   arithmetic: Arithmetic,
   needs: Needs,
   allowance: Int,

@@ -4,16 +4,25 @@ import ./powers
 import ./span { Bank, Span }
 import ./worth { signed }
 
+pub type Operands = numbers([Frozen<Integer>; 2]) | text(Frozen<Text>)
+
+const zero = Integer.from_int(0)
+
+// A job that's given a text has no words in its operands' banks.
+pub inline fn Operands.number(self, index: Int) -> read Integer {
+  if self is :numbers(both) { both[index].value } else { zero }
+}
+
 // `lists` has the banks that can be written, in Bank's order.
-pub data Banks { operands: [Frozen<Integer>; 2], lists: [List<u64>; 3] }
+pub data Banks { operands: Operands, lists: [List<u64>; 3] }
 
 // How many words a number's magnitude has. Zero has none.
 pub fn word_count(number: Integer) -> Size { number.magnitude.limbs.size }
 
 pub fn Banks.all_of(self, bank: Bank) -> [u64] {
   match bank {
-    :first_operand => @operands[0].magnitude.limbs
-    :second_operand => @operands[1].magnitude.limbs
+    :first_operand => @operands.number(0).magnitude.limbs
+    :second_operand => @operands.number(1).magnitude.limbs
     :powers => powers.all_words
     else => @lists[Int(bank)]
   }

@@ -132,14 +132,14 @@ fn Method.place_spectra(edit self, arithmetic: Arithmetic, quotient: Size, divis
 
 fn operands(banks: Banks) -> (Span, Span) {
   (
-    Span { bank: :first_operand, size: word_count(banks.operands[0].value) },
-    Span { bank: :second_operand, size: word_count(banks.operands[1].value) },
+    Span { bank: :first_operand, size: word_count(banks.operands.number(0)) },
+    Span { bank: :second_operand, size: word_count(banks.operands.number(1)) },
   )
 }
 
 pub fn start(edit stack: Stack, arithmetic: Arithmetic, banks: Banks) {
-  spec a = banks.operands[0].value
-  spec b = banks.operands[1].value
+  spec a = banks.operands.number(0)
+  spec b = banks.operands.number(1)
   spec room = (old stack).room
   spec fits = not b.is_zero()
     and needs(arithmetic, a, b) returns needed
@@ -185,15 +185,15 @@ pub fn start(edit stack: Stack, arithmetic: Arithmetic, banks: Banks) {
 
 pub fn collect(edit memory: Memory) -> Division {
   spec before = old memory.banks
-  spec is_negative_dividend = before.operands[0].negative
+  spec is_negative_dividend = before.operands.number(0).negative
   claim result.quotient.value()
-    == signed(is_negative_dividend != before.operands[1].negative, before.lists[1])
+    == signed(is_negative_dividend != before.operands.number(1).negative, before.lists[1])
   claim result.remainder.value() == signed(is_negative_dividend, before.lists[2])
 
   edit banks = memory.banks
-  is_negative = banks.operands[0].negative
+  is_negative = banks.operands.number(0).negative
   Division {
-    quotient: banks.take_integer(:first_answer, is_negative != banks.operands[1].negative),
+    quotient: banks.take_integer(:first_answer, is_negative != banks.operands.number(1).negative),
     remainder: banks.take_integer(:second_answer, is_negative),
   }
 }
@@ -201,7 +201,7 @@ pub fn collect(edit memory: Memory) -> Division {
 // Schedules the highest block of the quotient's lowest `left` words, and then the others.
 pub fn plan_block(edit stack: Stack, banks: Banks, method: Method, left: Size) {
   spec room = (old stack).room
-  spec fits = room.is_for(banks.operands[0].value, banks.operands[1].value)
+  spec fits = room.is_for(banks.operands.number(0), banks.operands.number(1))
     and (old stack).has_room_for(:divide(method, left))
   claim if fits { stack.all_fit() }
 

@@ -53,7 +53,7 @@ pub fn run(edit stack: Stack, edit banks: Banks, layout: Layout, budget: Int) ->
   }
 
   Layout { quotient, divisor, dividend } = layout.above(layout.quotient.size - affordable)
-  divisor_words = banks.operands[1].magnitude.limbs[divisor.at..divisor.end()]
+  divisor_words = banks.operands.number(1).magnitude.limbs[divisor.at..divisor.end()]
   (rows, is_negative) = banks.lists.edit_two(
     Int(quotient.bank),
     Int(dividend.bank),

@@ -1,8 +1,7 @@
 // Runs a job's tasks, and is the one place where its budget is spent.
 part proofs/machine
 
-import big { Integer }
-import ./banks { Banks, word_count }
+import ./banks { Banks, Operands, word_count }
 import ./convolution
 import ./division
 import ./line
@@ -39,7 +38,7 @@ pub spec fn Machine.has_room(self) -> Bool {
   operands = @memory.banks.operands
   @stack.all_fit()
     and @stack.room.arithmetic == @arithmetic
-    and @stack.room.is_for(operands[0].value, operands[1].value)
+    and @stack.room.is_for(operands.number(0), operands.number(1))
 }
 
 // The room that those proofs count on is what the machine really has.
@@ -51,12 +50,8 @@ pub spec fn Machine.has_reserved_room(self) -> Bool {
 }
 
 // Reserves all the memory that the machine will ever have.
-pub fn Machine.new(
-  take operands: [Frozen<Integer>; 2],
-  arithmetic: Arithmetic,
-  needs: Needs,
-) -> Machine {
-  (a_size, b_size) = (word_count(operands[0].value), word_count(operands[1].value))
+pub fn Machine.new(take operands: Operands, arithmetic: Arithmetic, needs: Needs) -> Machine {
+  (a_size, b_size) = (word_count(operands.number(0)), word_count(operands.number(1)))
   stack = Stack.new(Room { cost: needs.cost, arithmetic, a_size, b_size })
   [first, second] = needs.answer_words
   memory = Memory {

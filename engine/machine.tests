@@ -1,10 +1,11 @@
+import big { Integer }
 import ../tests/samples
 import ./needs { Cost }
 
 // Adds two numbers of five words, in passes of six and five operations and a ripple of one.
 fn adder(a: Frozen<Integer>, b: Frozen<Integer>) -> Machine {
   needs = Needs { cost: Cost { stack_tasks: 2 }, answer_words: [6, 0] }
-  var machine = Machine.new([a, b], Arithmetic {}, needs)
+  var machine = Machine.new(:numbers([a, b]), Arithmetic {}, needs)
   sum = Span { bank: :first_answer, size: 6 }
   machine.stack.schedule([
     :run(:assign(sum, Span { bank: :first_operand, size: 5 })),
@@ -49,7 +50,7 @@ fn each_started() -> Machine {
     largest_cycle,
   }
 
-  var machine = Machine.new([a, b], arithmetic, match kind {
+  var machine = Machine.new(:numbers([a, b]), arithmetic, match kind {
     :product | :square => multiplication.needs(arithmetic, a.value, b.value)
     :quotient => division.needs(arithmetic, a.value, b.value)
     :decimal => printing.needs(arithmetic, a.value)

@@ -65,7 +65,7 @@ fn may_be_square(a: Integer, b: Integer) -> Bool {
 // Compares the factors' words from index `matched` on, at one operation each, and returns how many
 // it did. Once it knows whether they're equal, it leaves their product as the next task.
 pub fn compare_factors(edit stack: Stack, banks: Banks, matched: Size, budget: Int) -> Int {
-  require budget > 0, matched < word_count(banks.operands[0].value)
+  require budget > 0, matched < word_count(banks.operands.number(0))
   claim 1 <= result <= budget
   claim never uses Banks.all_of except [Banks.words]
   claim before Banks.words(_, number) { number.size <= budget }
@@ -79,11 +79,11 @@ pub fn compare_factors(edit stack: Stack, banks: Banks, matched: Size, budget: I
   claim x[last] != y[last] or result == budget or last == x.size - 1
 
   claim if (old stack).has_room_for(:compare_factors(matched))
-      and stack.room.is_for(banks.operands[0].value, banks.operands[1].value) {
+      and stack.room.is_for(banks.operands.number(0), banks.operands.number(1)) {
     stack.all_fit()
   }
 
-  (product, first, second) = spans(banks.operands[0].value, banks.operands[1].value)
+  (product, first, second) = spans(banks.operands.number(0), banks.operands.number(1))
   count = min(budget, first.size - matched)
   differing = loops.first_difference(
     banks.words(first.above(matched).low(count)),
@@ -106,11 +106,16 @@ pub fn compare_factors(edit stack: Stack, banks: Banks, matched: Size, budget: I
 
 pub fn collect(edit memory: Memory) -> Integer {
   spec before = old memory.banks
-  claim result.value()
-    == signed(before.operands[0].negative != before.operands[1].negative, before.lists[1])
+  claim result.value() == signed(
+    before.operands.number(0).negative != before.operands.number(1).negative,
+    before.lists[1],
+  )
 
   edit banks = memory.banks
-  banks.take_integer(:first_answer, banks.operands[0].negative != banks.operands[1].negative)
+  banks.take_integer(
+    :first_answer,
+    banks.operands.number(0).negative != banks.operands.number(1).negative,
+  )
 }
 
 // The last two cut the factors after `half` words.

@@ -9,7 +9,7 @@ const cramped = Arithmetic { largest_cycle: 128 }
 
 fn product(arithmetic: Arithmetic, a: Frozen<Integer>, b: Frozen<Integer>) -> Integer {
   needed = needs(arithmetic, a.value, b.value)
-  var machine = Machine.new([a, b], arithmetic, needed)
+  var machine = Machine.new(:numbers([a, b]), arithmetic, needed)
   start(edit machine.stack, arithmetic, a.value, b.value)
   _ = machine.run(Int.max_value())
   collect(edit machine.memory)

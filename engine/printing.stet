@@ -62,7 +62,7 @@ pub fn plan_write_out(edit stack: Stack, edit memory: Memory, number: Span) {
   }
 
   digits = (number.size - 1) * word_digits + text.digit_count(top)
-  memory.text.begin(memory.banks.operands[0].negative, digits)
+  memory.text.begin(memory.banks.operands.number(0).negative, digits)
   stack.schedule([:run(:spell(number, digits))])
 }
 

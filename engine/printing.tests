@@ -6,7 +6,7 @@ type Words = Int where 0 <= it <= 1200
 
 fn printed(largest_cycle: Size, number: Frozen<Integer>) -> Text {
   arithmetic = Arithmetic { radix: :decimal, largest_cycle }
-  var machine = Machine.new([number, number], arithmetic, needs(arithmetic, number.value))
+  var machine = Machine.new(:numbers([number, number]), arithmetic, needs(arithmetic, number.value))
   start(edit machine.stack, number.value)
   _ = machine.run(Int.max_value())
   collect(edit machine.memory)

@@ -294,7 +294,7 @@ fn started(shape: Shape) -> Audit {
 
   // The spare tasks turn a stack that's too small from a panic into a report.
   cost = Cost { ..needs.cost, lines: 0, stack_tasks: needs.cost.stack_tasks + 20 }
-  var machine = Machine.new([a, b], arithmetic, Needs { ..needs, cost, text_bytes: 0 })
+  var machine = Machine.new(:numbers([a, b]), arithmetic, Needs { ..needs, cost, text_bytes: 0 })
   match shape.kind {
     :quotient => division.start(edit machine.stack, arithmetic, machine.memory.banks)
     :decimal => printing.start(edit machine.stack, a.value)
