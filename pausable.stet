@@ -15,12 +15,16 @@ import ./engine/memory { Arithmetic, Memory }
 import ./engine/multiplication
 import ./engine/needs { Needs }
 import ./engine/printing
+import ./engine/reading
 
 const binary = Arithmetic {}
 const decimal = Arithmetic { radix: :decimal }
 
 // An operand, made by `Frozen.of(integer)`. A job shares it with you, so it's never copied.
 pub type Operand = Frozen<Integer>
+
+// What a text spells, which is `:number(integer)` or else `:mistake(position)`.
+pub type Reading = reading.Reading
 
 // A job was refused, because it needs more memory than it was allowed. Both are in bytes.
 pub data OverAllowance { needed: Int, allowance: Int }
@@ -128,6 +132,23 @@ pub fn to_decimal(number: Operand, allowance: Int) -> Job<Text> fails OverAllowa
   var machine = reserve(:numbers([number, number]), decimal, needs, allowance)
   printing.start(edit machine.stack, number.value)
   Job.new(machine, needs, printing.collect)
+}
+
+// The bytes that `from_decimal` needs, which is the least allowance that it accepts. It depends
+// only on the text's length.
+pub fn memory_to_read(text: Frozen<Text>) -> Int { reading.needs(binary, text.size).bytes() }
+
+// Starts a job that reads a decimal number, such as "-1200" or "1,200", in at most `allowance`
+// bytes. Spaces, tabs and line breaks are skipped. If the text isn't a number, the answer is the
+// position of the first byte with which no number could go on, or its length if it ends too soon.
+pub fn from_decimal(text: Frozen<Text>, allowance: Int) -> Job<Reading> fails OverAllowance {
+  claim fails == (memory_to_read(text) > allowance)
+  claim terminates
+
+  needs = reading.needs(binary, text.size)
+  var machine = reserve(:text(text), binary, needs, allowance)
+  reading.start(edit machine.stack, text.size)
+  Job.new(machine, needs, reading.collect)
 }
 
 // The only place where a job takes memory.

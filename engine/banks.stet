@@ -45,6 +45,14 @@ pub fn Banks.words(self, number: Span) -> [u64] {
 // One word, which is all that a plan may ask for at a time.
 pub fn Banks.word(self, number: Span, index: Int) -> u64 { @words(number)[index] }
 
+// Part of the text that a job was given.
+pub fn Banks.bytes(self, at: Size, count: Size) -> [u8] {
+  claim result.size == count
+
+  :text(text) = @operands else panic("only a job with a text asks for it")
+  text.bytes[at..at + count]
+}
+
 // Words to write, so they can't be an operand's.
 pub fn Banks.place(self, number: Span) -> edit [u64] {
   @lists[Int(number.bank)][number.at..number.end()]
@@ -74,6 +82,19 @@ pub inline fn Banks.lend_with_two<R: Owned>(
     })
   })
 
+  swap(edit list, edit @lists[Int(to.bank)])
+  answer
+}
+
+// Lets `work` edit `to` while it reads the first `count` bytes of the text.
+pub inline fn Banks.lend_with_text<R: Owned>(
+  edit self,
+  to: Span,
+  count: Size,
+  work: fn(edit [u64], [u8]) -> R,
+) -> R {
+  var list = @lists[Int(to.bank)].take()
+  answer = work(edit list[to.at..to.end()], @bytes(0, count))
   swap(edit list, edit @lists[Int(to.bank)])
   answer
 }

@@ -14,6 +14,7 @@ import ./needs { Needs }
 import ./pass { Pass, Ripple }
 import ./piece { Piece }
 import ./printing
+import ./reading
 import ./reciprocal
 import ./reduction
 import ./room { Room }
@@ -149,6 +150,9 @@ fn Machine.step(edit self, budget: Int) -> Int {
     :merge(level, index, lowest) =>
       merging.plan_merge(edit @stack, @arithmetic, level, index, lowest)
     :write_out(number) => printing.plan_write_out(edit @stack, edit @memory, number)
+    :check_text(length) => return reading.check_text(edit @stack, edit @memory, length, budget)
+    :convert(most, used) => reading.plan_conversion(edit @stack, @memory.banks, most, used)
+    :chunks(rest) => reading.plan_chunks(edit @stack, rest)
   }
 
   1

@@ -2,10 +2,11 @@
 import ./banks { Banks }
 import ./line { Line }
 import ./loops { Radix }
+import ./syntax { Checker }
 import ./text { TextOutput }
 import ./transform { Cycle }
 
-pub data Memory { banks: Banks, lines: List<Line>, text: TextOutput }
+pub data Memory { banks: Banks, lines: List<Line>, text: TextOutput, checker: Checker = Checker {} }
 
 // How a job adds and multiplies. Tests lower `largest_cycle`, so that short numbers take the steps
 // that otherwise only huge ones do.

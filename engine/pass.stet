@@ -5,6 +5,7 @@ import ./leaf
 import ./loops { Adder, Radix, Sign, has_divided, has_multiplied }
 import ./memory { Memory }
 import ./opening
+import ./packing
 import ./piece { Piece }
 import ./powers
 import ./span { Span }
@@ -27,6 +28,8 @@ pub type Pass =
   | divide_by_word(to: Span, dividend: Span, divisor: u64)
   | leaf(to: Span, source: Span)
   | spell(number: Span, digits: Size)
+  | pack(to: Span, bytes: Size)
+  | to_binary(chunk: Span)
 
 // A convolution's result is added to the lowest `kept` words of `to`, or subtracted from them. Any
 // words above those count as zeros, so they have to be within the cycle.
@@ -45,7 +48,8 @@ pub fn Pass.length(self) -> Size {
     :convolve(x, _) | :square(x) | :convolve_by_power(x) => transform.convolve_length(x.rows)
     :gather(x, target) => planes * min(target.to.size, x.cycle())
     :leaf(_, source) => leaf.length(source.size)
-    :spell(_, count) => count
+    :spell(_, count) | :pack(_, count) => count
+    :to_binary(chunk) => packing.length(chunk.size)
   }
 }
 
@@ -123,6 +127,12 @@ pub fn Pass.run(self, edit memory: Memory, radix: Radix, piece: Piece) -> u64 {
       return banks.lend(to, source, (target, x) => leaf.convert(edit target, x, edit lines, piece))
     }
     :spell(number, _) => memory.text.spell(banks.words(number), piece)
+    :pack(to, bytes) => return banks.lend_with_text(
+      to,
+      bytes,
+      (target, text) => packing.pack(edit target, text, piece),
+    )
+    :to_binary(chunk) => packing.to_binary(edit banks.place(chunk), piece)
   }
 
   0

@@ -13,6 +13,7 @@ import ./multiplication { product_use }
 import ./needs { Cost }
 import ./pass { Pass }
 import ./printing { leaves_use }
+import ./reading { chunks_use, conversion_use, packed_words }
 import ./reciprocal { reciprocal_use }
 import ./reduction { Reduction, reduction_use }
 import ./span { Span }
@@ -102,7 +103,8 @@ pub spec fn reduction_reach(step: Reduction) -> Int {
 
 pub spec fn pass_use(pass: Pass) -> Use {
   match pass {
-    :fill(a, _) | :move_up(a, _) | :spell(a, _) => use_of(reach(a), 0, 1)
+    :fill(a, _) | :move_up(a, _) | :spell(a, _) | :pack(a, _) | :to_binary(a) =>
+      use_of(reach(a), 0, 1)
     :assign(a, b) | :add(a, _, b) | :subtract_multiple(a, b, _) | :divide_by_word(a, b, _) =>
       use_of(max(reach(a), reach(b)), 0, 1)
     :schoolbook(to, a, b) => use_of(max(reach(to), max(reach(a), reach(b))), 0, 1)
@@ -144,6 +146,9 @@ spec fn Room.task_use(self, task: Task) -> Use {
     :leaves(rest, at) => leaves_use(rest.size, at)
     :level(level) => levels_use(@arithmetic, level.chunks.size, level.size)
     :merge(level, _, _) => merge_use(@arithmetic, level.chunks.size, level.size)
+    :check_text(length) => conversion_use(@arithmetic, packed_words(length))
+    :convert(most, _) => conversion_use(@arithmetic, most)
+    :chunks(rest) => chunks_use(rest)
   }
 }
 
@@ -161,6 +166,7 @@ spec fn Room.is_well_formed(self, task: Task) -> Bool {
     :leaves(rest, _) => rest.bank is :first_operand
     :level(level) => level.is_well_formed()
     :merge(level, index, lowest) => level.can_merge(@arithmetic, index, lowest)
+    :convert(most, used) => used <= most
     else => true
   }
 }

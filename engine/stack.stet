@@ -32,6 +32,9 @@ pub type Task =
   | level(Level)
   | merge(level: Level, index: Size, lowest: Size)
   | write_out(number: Span)
+  | check_text(length: Size)
+  | convert(most: Size, used: Size)
+  | chunks(rest: Span)
 
 // Its room is fixed when it's made. The next task is the last of `tasks[..size]`.
 pub type Stack { tasks: List<Task>, size: Size, pub readonly room: ProofOnly<Room> }

@@ -126,7 +126,7 @@ fn Audit.follow_pass(edit self, pass: Pass) {
   match pass {
     :assign(to, source) => @write(to, [source.low(min(source.size, to.size))])
     :fill(to, _) => @write(to)
-    :move_up(number, _) => @change(number)
+    :move_up(number, _) | :pack(number, _) | :to_binary(number) => @change(number)
     :add(to, _, amount) | :subtract_multiple(to, amount, _) => @change(to, [amount])
     :schoolbook(to, a, b) => @write(to, [a, b])
     :divide_by_word(to, source, _) => @write(to, [source])

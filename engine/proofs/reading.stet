@@ -1,0 +1,21 @@
+// What reading's tasks use, in the terms of room.stet. This is only for proofs.
+part of reading
+
+pub spec fn packed_words(length: Int) -> Int { (length + 18) / 19 }
+
+pub spec fn chunks_use(rest: Span) -> Use {
+  use_of(room.reach(rest), 0, if rest.size > 64 { 2 } else { 1 })
+}
+
+// What merging uses, at this size or at any that it steps down to.
+spec fn padded_use(arithmetic: Arithmetic, size: Size) -> Use {
+  decreases size
+
+  if size <= 64 { return use_of(0, 0, 0) }
+  levels_use(arithmetic, size, 64).or_else(padded_use(arithmetic, size - size / 4))
+}
+
+// What converting a number of up to `most` packed words uses.
+pub spec fn conversion_use(arithmetic: Arithmetic, most: Size) -> Use {
+  use_of(most, 0, if most > 64 { 3 } else { 1 }).or_else(padded_use(arithmetic, most)).above(0, 2)
+}

@@ -1,0 +1,116 @@
+// The steps of reading a number from decimal text, and what they need.
+//
+// The whole text is checked first, so that a mistake never waits for arithmetic. Its digits are
+// then packed into words at the start of the scratch memory, and converted to binary chunks, which
+// merging.stet puts together.
+part proofs/reading
+
+import big { Integer }
+import ./banks { Banks }
+import ./memory { Arithmetic, Memory }
+import ./merging { Level, levels_use }
+import ./needs { Cost, Needs }
+import ./packing
+import ./powers { packed_digits, smallest }
+import ./room { Use, use_of }
+import ./span { Span }
+import ./stack { Stack }
+
+// A mistake's position counts the text's bytes from 0.
+pub type Reading = number(Integer) | mistake(position: Size)
+
+// The packed words that are enough for any text of `length` bytes.
+fn most_words(length: Size) -> Size { length.ceil_div(packed_digits) }
+
+pub fn start(edit stack: Stack, length: Size) {
+  if length > 0 { stack.schedule([:check_text(length)]) }
+}
+
+pub fn collect(edit memory: Memory) -> Reading {
+  if memory.checker.mistake() is some(position) { return :mistake(position) }
+  :number(memory.banks.take_integer(:first_answer, memory.checker.is_negative))
+}
+
+// Checks the text's next bytes, at one operation each, and returns how many it did. If they end a
+// number, it schedules converting that.
+pub fn check_text(edit stack: Stack, edit memory: Memory, length: Size, budget: Int) -> Int {
+  require budget > 0, memory.checker.position < length
+
+  edit checker = memory.checker
+  count = min(budget, length - checker.position)
+  spent = checker.check(memory.banks.bytes(checker.position, count))
+  if checker.stage is :mistaken { return spent }
+  if checker.position < length {
+    stack.schedule([:check_text(length)])
+  } else if checker.mistake() is none {
+    most = most_words(length)
+    stack.schedule([:run(:pack(Span { size: most }, length)), :convert(most, most)])
+  }
+
+  spent
+}
+
+// Fewer words can need more memory to merge, and a job only knows its text's length when it
+// reserves that. So it's ready for a few sizes, which step down by a quarter from the most that the
+// text could have, and it pads the number with zeros to one of those.
+fn step_down(size: Size) -> Size { size - size / 4 }
+
+fn padded_size(most: Size, used: Size) -> Size {
+  require smallest < used <= most
+
+  var size = most
+  while step_down(size) >= used {
+    decreases size
+
+    size = step_down(size)
+  }
+
+  size
+}
+
+// Skips the leading words that are zero, one at a time, and then schedules converting the others.
+// All but the lowest `used` of the `most` words have been skipped.
+pub fn plan_conversion(edit stack: Stack, banks: Banks, most: Size, used: Size) {
+  number = Span { size: used }
+  if used > 0 and banks.word(number, used - 1) == 0 {
+    stack.schedule([:convert(most, used - 1)])
+    return
+  }
+
+  answer = Span { bank: :first_answer, size: used }
+  stack.schedule([:run(:assign(answer, number)), :trim(answer)])
+  if used > smallest {
+    stack.schedule([:level(Level.first(Span { size: padded_size(most, used) }))])
+  }
+
+  plan_chunks(edit stack, number)
+}
+
+// Schedules converting the lowest chunk of `rest` to binary, and then the others.
+pub fn plan_chunks(edit stack: Stack, rest: Span) {
+  if rest.size > smallest { stack.schedule([:chunks(rest.above(smallest))]) }
+  stack.schedule([:run(:to_binary(rest.low(min(rest.size, smallest))))])
+}
+
+// The work is that of a text that's all digits.
+pub fn needs(arithmetic: Arithmetic, length: Size) -> Needs {
+  most = most_words(length)
+  converting = most / smallest * packing.length(smallest) + packing.length(most % smallest)
+  var cost = Cost {
+    scratch_words: most,
+    stack_tasks: if most > smallest { 5 } else { 3 },
+    work: 2 * length + converting + most + 2,
+  }
+
+  var size = most
+  while size > smallest {
+    decreases size
+
+    // Copying the answer and trimming it wait behind the merges.
+    merges = merging.cost(arithmetic, Span { size }).within(Cost { stack_tasks: 2 })
+    cost = cost.and_then(if size == most { merges } else { Cost { ..merges, work: 0 } })
+    size = step_down(size)
+  }
+
+  Needs { cost, answer_words: [most, 0] }
+}
