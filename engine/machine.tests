@@ -26,7 +26,7 @@ test "a machine can pause after any operation" {
   expect machine.memory.banks.take_integer(:first_answer, false) == a.add(b.value)
 }
 
-type Kind = product | square | quotient | decimal
+type Kind = product | square | quotient | decimal | reading
 
 // Machines that are ready for each kind of job, with numbers that reach every kind of pass between
 // them. The small cycles bring in Karatsuba's method, and Barrett's without wrapping.
@@ -41,6 +41,7 @@ fn each_started() -> Machine {
     (Kind.quotient, 220, 110, 256),
     (Kind.quotient, 200, 100, 128),
     (Kind.decimal, 170, 1, 256),
+    (Kind.reading, 130, 1, 256),
   )
 
   a = samples.number(a_size, :noise)
@@ -50,16 +51,20 @@ fn each_started() -> Machine {
     largest_cycle,
   }
 
-  var machine = Machine.new(:numbers([a, b]), arithmetic, match kind {
+  pasted = Frozen.of(" -{samples.grouped(a.decimal())}\n")
+  operands: Operands = if kind is :reading { :text(pasted) } else { :numbers([a, b]) }
+  var machine = Machine.new(operands, arithmetic, match kind {
     :product | :square => multiplication.needs(arithmetic, a.value, b.value)
     :quotient => division.needs(arithmetic, a.value, b.value)
     :decimal => printing.needs(arithmetic, a.value)
+    :reading => reading.needs(arithmetic, pasted.size)
   })
 
   match kind {
     :product | :square => multiplication.start(edit machine.stack, arithmetic, a.value, b.value)
     :quotient => division.start(edit machine.stack, arithmetic, machine.memory.banks)
     :decimal => printing.start(edit machine.stack, a.value)
+    :reading => reading.start(edit machine.stack, pasted.size)
   }
 
   machine
@@ -91,7 +96,7 @@ test "one operation writes at most three words" {
       }
     }
 
-    expect written <= 3
+    expect written <= 3 and after.checker.position <= before.checker.position + 1
   }
 }
 

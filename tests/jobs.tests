@@ -4,7 +4,7 @@ import sim
 import ./running { Budget, finish, plenty }
 import ./samples { Texture, number, small }
 
-type Kind = product | quotient | decimal
+type Kind = product | quotient | decimal | reading
 type Rule = slicing | copying | canceling | answering | estimate | allowance
 
 // Each rule is tried on each kind of job, and has to leave the operands as they were.
@@ -15,6 +15,11 @@ fn try_rule(rule: Rule, sizes: (Size, Size) = (170, 80)) {
       check(rule, pausable.memory_to_multiply(a, b), bytes => pausable.multiply(a, b, bytes))
     :quotient => check(rule, pausable.memory_to_divide(a, b), bytes => pausable.divide(a, b, bytes))
     :decimal => check(rule, pausable.memory_to_print(a), bytes => pausable.to_decimal(a, bytes))
+    :reading => {
+      text = Frozen.of(a.decimal())
+      check(rule, pausable.memory_to_read(text), bytes => pausable.from_decimal(text, bytes))
+      expect text.value == a.decimal()
+    }
   }
 
   expect a == number(sizes.0, :noise, 1) and b == number(sizes.1, :extremes, 2)
@@ -72,6 +77,7 @@ test "slicing changes nothing for extreme words either" (
   check_slices_of(pausable.multiply(a, each(a, b), plenty), slice)
   check_slices_of(pausable.divide(dividend, b, plenty), slice)
   check_slices_of(pausable.to_decimal(a, plenty), slice)
+  check_slices_of(pausable.from_decimal(Frozen.of(a.decimal()), plenty), slice)
 }
 
 fn check_slices_of<Answer: Owned + Equal>(take job: Job<Answer>, budget: Int) {
@@ -131,6 +137,8 @@ test "whatever is called, the bar never goes back, and is full just when all the
     :product => check_bar(pausable.multiply(a, b, plenty), calls)
     :quotient => check_bar(pausable.divide(a, b, plenty), calls)
     :decimal => check_bar(pausable.to_decimal(a, plenty), calls)
+    :reading =>
+      check_bar(pausable.from_decimal(Frozen.of(a.decimal() + each("", "x")), plenty), calls)
   }
 }
 
