@@ -4,6 +4,7 @@
 // more of the large shapes, build this and give it a count.
 import big { Integer, Nat }
 import random { Rng }
+import ../engine/banks { Operands }
 import ../engine/division
 import ../engine/leaf
 import ../engine/long_division { Layout }
@@ -12,12 +13,16 @@ import ../engine/memory { Arithmetic }
 import ../engine/multiplication
 import ../engine/needs { Cost, Needs }
 import ../engine/pass { Pass }
+import ../engine/powers { packed_digits }
 import ../engine/printing
+import ../engine/reading
 import ../engine/span { Span }
 import ../engine/stack { Task }
 import ../engine/transform { Cycle, Spectrum }
 
-type Kind = product | square | lookalike | quotient | decimal
+type Kind = product | square | lookalike | quotient | decimal | reading
+
+// A text that's read is long enough for `a_size` packed words, and its number has `b_size`.
 data Shape { kind: Kind, a_size: Size, b_size: Size, largest_cycle: Cycle }
 data Flaw { problem: Text }
 data BadPlan { shape: Shape, problem: Text }
@@ -47,6 +52,7 @@ data Scope { height: Int, result: Span? = none, free: Int = 0 }
 type Audit {
   machine: Machine,
   needs: Needs,
+  packed_words: Size,
   held: List<Held> = [],
   scopes: List<Scope> = [],
   spoiled: List<Extent> = [],
@@ -238,6 +244,20 @@ fn Audit.follow(edit self, task: Task) {
     // A lookalike's factors first differ in their last word but one.
     :compare_factors(0) =>
       @expand(Scope { height }, @machine.memory.banks.all_of(:first_operand).size - 1)
+    // All of a text's bytes are alike, so this only checks the last.
+    :check_text(length) => {
+      @machine.memory.checker.position = length - 1
+      @operations += length - 1
+      @expand(Scope { height })
+    }
+    :convert(most, used) if used > @packed_words => {
+      @skip(used - @packed_words)
+      @machine.stack.schedule([:convert(most, @packed_words)])
+    }
+    :convert(_, used) => {
+      @machine.memory.banks.place(Span { size: used })[used - 1] = 1
+      @expand(Scope { height })
+    }
     else => @expand(Scope { height })
   }
 }
@@ -286,22 +306,31 @@ fn started(shape: Shape) -> Audit {
     largest_cycle: shape.largest_cycle,
   }
 
+  length = packed_digits * shape.a_size
   needs = match shape.kind {
     :quotient => division.needs(arithmetic, a.value, b.value)
     :decimal => printing.needs(arithmetic, a.value)
+    :reading => reading.needs(arithmetic, length)
     else => multiplication.needs(arithmetic, a.value, b.value)
   }
 
   // The spare tasks turn a stack that's too small from a panic into a report.
   cost = Cost { ..needs.cost, lines: 0, stack_tasks: needs.cost.stack_tasks + 20 }
-  var machine = Machine.new(:numbers([a, b]), arithmetic, Needs { ..needs, cost, text_bytes: 0 })
+  operands: Operands = if shape.kind is :reading {
+    :text(Frozen.of("7".repeat(length)))
+  } else {
+    :numbers([a, b])
+  }
+
+  var machine = Machine.new(operands, arithmetic, Needs { ..needs, cost, text_bytes: 0 })
   match shape.kind {
     :quotient => division.start(edit machine.stack, arithmetic, machine.memory.banks)
     :decimal => printing.start(edit machine.stack, a.value)
+    :reading => reading.start(edit machine.stack, length)
     else => multiplication.start(edit machine.stack, arithmetic, a.value, b.value)
   }
 
-  Audit { machine, needs }
+  Audit { machine, needs, packed_words: shape.b_size }
 }
 
 fn try_shape(shape: Shape) {
@@ -311,13 +340,16 @@ fn try_shape(shape: Shape) {
   // Users only get the real cycle, and the estimates are made for that.
   (estimate, operations) = (audit.needs.cost.work, audit.operations)
   if shape.largest_cycle < transform.largest_cycle or operations < 10_000 { return }
+
+  // A text that isn't all digits may finish early.
+  if shape.kind is :reading and shape.b_size < shape.a_size and operations < estimate { return }
   if (estimate - operations).abs() > operations / 5 {
     fail BadPlan { shape, problem: "it takes {operations} operations, and not {estimate}" }
   }
 }
 
 fn try_one_size(size: Size, largest_cycle: Cycle) {
-  for kind in [Kind.square, :lookalike, :decimal] {
+  for kind in [Kind.square, :lookalike, :decimal, :reading] {
     try_shape(Shape { kind, a_size: size, b_size: size, largest_cycle })
   }
 }
@@ -325,6 +357,7 @@ fn try_one_size(size: Size, largest_cycle: Cycle) {
 fn try_two_sizes(a_size: Size, b_size: Size, largest_cycle: Cycle) {
   try_shape(Shape { kind: :product, a_size, b_size, largest_cycle })
   try_shape(Shape { kind: :quotient, a_size: a_size + b_size - 1, b_size, largest_cycle })
+  try_shape(Shape { kind: :reading, a_size: a_size + b_size, b_size, largest_cycle })
 }
 
 // Plans change at multiples of powers of two, so half of these sizes are near one.

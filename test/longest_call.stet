@@ -62,6 +62,10 @@ fn division(a: Integer, b: Integer) -> Job<big.Division> {
   pausable.divide(Frozen.of(a), Frozen.of(b), allowance)
 }
 
+fn reading(take text: Text) -> Job<pausable.Reading> {
+  pausable.from_decimal(Frozen.of(text), allowance)
+}
+
 fn main() {
   limit = time_limit()
   (ones, sparse) = (repeated(u64.max_value()), power(words).add_int(1))
@@ -76,4 +80,10 @@ fn main() {
   watch("a corrected guess", division(sparse.mul(power(1)).sub_int(1), sparse), limit)
   watch("an exact division", division(sparse.mul(power(6)), sparse), limit)
   watch("printing", pausable.to_decimal(Frozen.of(ones), allowance), limit)
+
+  // These are checked and packed in the first 16 million operations.
+  watch("reading digits", reading("7".repeat(8 * words)), limit)
+  watch("reading groups", reading("7{",777".repeat(2 * words)}"), limit)
+  watch("reading blanks", reading("{" ".repeat(8 * words)}7"), limit)
+  watch("reading zeros", reading("{"0".repeat(8 * words)}7"), limit)
 }

@@ -43,8 +43,14 @@ fn try_seed(seed: Int) {
     if answer != dividend.div_rem_truncated(b.value) { fail Mismatch { job: "divide", seed } }
   }
 
-  if finish(pausable.to_decimal(a, allowance), edit rng) != a.decimal() {
+  digits = a.decimal()
+  if finish(pausable.to_decimal(a, allowance), edit rng) != digits {
     fail Mismatch { job: "to_decimal", seed }
+  }
+
+  text = Frozen.of(digits.pad_end(rng.below(3 * digits.size)))
+  if finish(pausable.from_decimal(text, allowance), edit rng) != :number(a.value) {
+    fail Mismatch { job: "from_decimal", seed }
   }
 }
 

@@ -72,8 +72,11 @@ fn main() {
     a.div_rem_truncated(tiny.value),
     () => pausable.divide(a, tiny, allowance),
   )
-  measure("print", a.decimal(), () => pausable.to_decimal(a, allowance))
+  text = Frozen.of(a.decimal())
+  measure("print", text.value, () => pausable.to_decimal(a, allowance))
+  measure("read", pausable.Reading.number(a.value), () => pausable.from_decimal(text, allowance))
   Console.print("bytes to multiply: {pausable.memory_to_multiply(a, b)}")
   Console.print("bytes to divide: {pausable.memory_to_divide(double, b)}")
   Console.print("bytes to print: {pausable.memory_to_print(a)}")
+  Console.print("bytes to read: {pausable.memory_to_read(text)}")
 }
