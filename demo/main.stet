@@ -1,5 +1,5 @@
-// A calculator's main loop. It works out a number of a million digits, divides it and prints it,
-// and draws a progress bar between slices, all on one thread.
+// A calculator's main loop. It works out a number of a million digits, prints it, reads it back
+// and divides it, and draws a progress bar between slices, all on one thread.
 import big { Integer }
 import pausable { Job, Operand, Progress }
 import system { Stdout }
@@ -32,7 +32,13 @@ fn main() {
   var root = Frozen.of(Integer.from_int(3))
   for _ in 0..20 { root = square(root) }
   power = square(root)
-  show("3^2097152", run("Printing", pausable.to_decimal(power, allowance)))
+  digits = Frozen.of(run("Printing", pausable.to_decimal(power, allowance)))
+  show("3^2097152", digits.value)
+  match run("Reading", pausable.from_decimal(digits, allowance)) {
+    :number(found) =>
+      Console.print("\nThose digits read back as the same number: {found == power.value}")
+    :mistake(position) => Console.print("\nThose digits have a mistake at byte {position}")
+  }
 
   // A copy carries on from where its original was, even after that's canceled.
   var division = pausable.divide(power, root, allowance)
