@@ -23,6 +23,13 @@ pub type Reading = number(Integer) | mistake(position: Size)
 fn most_words(length: Size) -> Size { length.ceil_div(packed_digits) }
 
 pub fn start(edit stack: Stack, length: Size) {
+  spec room = (old stack).room
+  claim if needs(room.arithmetic, length) returns needed
+      and (old stack).is_empty()
+      and room.cost == needed.cost {
+    stack.all_fit()
+  }
+
   if length > 0 { stack.schedule([:check_text(length)]) }
 }
 
@@ -35,6 +42,8 @@ pub fn collect(edit memory: Memory) -> Reading {
 // number, it schedules converting that.
 pub fn check_text(edit stack: Stack, edit memory: Memory, length: Size, budget: Int) -> Int {
   require budget > 0, memory.checker.position < length
+  claim 1 <= result <= budget
+  claim if (old stack).has_room_for(:check_text(length)) { stack.all_fit() }
 
   edit checker = memory.checker
   count = min(budget, length - checker.position)
@@ -57,11 +66,14 @@ fn step_down(size: Size) -> Size { size - size / 4 }
 
 fn padded_size(most: Size, used: Size) -> Size {
   require smallest < used <= most
+  claim used <= result and steps_down_to(most, result)
 
   var size = most
   while step_down(size) >= used {
+    invariant used <= size and steps_down_to(most, size)
     decreases size
 
+    proof one_more_step(most, size)
     size = step_down(size)
   }
 
@@ -71,6 +83,15 @@ fn padded_size(most: Size, used: Size) -> Size {
 // Skips the leading words that are zero, one at a time, and then schedules converting the others.
 // All but the lowest `used` of the `most` words have been skipped.
 pub fn plan_conversion(edit stack: Stack, banks: Banks, most: Size, used: Size) {
+  spec room = (old stack).room
+  spec fits = (old stack).has_room_for(:convert(most, used))
+  claim if fits { stack.all_fit() }
+
+  spec waiting = stack.waiting().size
+  prove if fits {
+    used <= most and room.holds(conversion_use(room.arithmetic, most), waiting)
+  }
+
   number = Span { size: used }
   if used > 0 and banks.word(number, used - 1) == 0 {
     stack.schedule([:convert(most, used - 1)])
@@ -79,21 +100,32 @@ pub fn plan_conversion(edit stack: Stack, banks: Banks, most: Size, used: Size) 
 
   answer = Span { bank: :first_answer, size: used }
   stack.schedule([:run(:assign(answer, number)), :trim(answer)])
+  prove if fits { stack.all_fit() }
   if used > smallest {
-    stack.schedule([:level(Level.first(Span { size: padded_size(most, used) }))])
+    level = Level.first(Span { size: padded_size(most, used) })
+    prove if fits { room.fits(:level(level), waiting + 2) } by {
+      step_is_covered(room.arithmetic, most, level.chunks.size)
+    }
+
+    stack.schedule([:level(level)])
   }
 
+  prove if fits { stack.has_room_for(:chunks(number)) }
   plan_chunks(edit stack, number)
 }
 
 // Schedules converting the lowest chunk of `rest` to binary, and then the others.
 pub fn plan_chunks(edit stack: Stack, rest: Span) {
+  claim if (old stack).has_room_for(:chunks(rest)) { stack.all_fit() }
+
   if rest.size > smallest { stack.schedule([:chunks(rest.above(smallest))]) }
   stack.schedule([:run(:to_binary(rest.low(min(rest.size, smallest))))])
 }
 
 // The work is that of a text that's all digits.
 pub fn needs(arithmetic: Arithmetic, length: Size) -> Needs {
+  claim conversion_use(arithmetic, packed_words(length)).is_within(result.cost)
+
   most = most_words(length)
   converting = most / smallest * packing.length(smallest) + packing.length(most % smallest)
   var cost = Cost {
@@ -104,6 +136,9 @@ pub fn needs(arithmetic: Arithmetic, length: Size) -> Needs {
 
   var size = most
   while size > smallest {
+    invariant conversion_use(arithmetic, most)
+      .is_within_either(cost, padded_use(arithmetic, size).above(0, 2))
+    invariant cost.stack_tasks >= 2
     decreases size
 
     // Copying the answer and trimming it wait behind the merges.

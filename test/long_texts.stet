@@ -37,9 +37,10 @@ fn read_back_a_power() {
   var printing = pausable.to_decimal(Frozen.of(number), plenty)
   digits = finish(edit printing)
   check(digits.size == 1_000_596, "the power has the wrong number of digits")
+  expected = Reading.number(number)
   for text in [digits, separated(digits, 80, 80, '\n'), separated(digits, 3, 3, ',')] {
     var job = started(Frozen.of(text))
-    check(finish(edit job) == :number(number), "the power doesn't read back")
+    check(finish(edit job) == expected, "the power doesn't read back")
   }
 }
 

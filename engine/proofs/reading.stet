@@ -19,3 +19,28 @@ spec fn padded_use(arithmetic: Arithmetic, size: Size) -> Use {
 pub spec fn conversion_use(arithmetic: Arithmetic, most: Size) -> Use {
   use_of(most, 0, if most > 64 { 3 } else { 1 }).or_else(padded_use(arithmetic, most)).above(0, 2)
 }
+
+spec fn steps_down_to(from: Size, to: Size) -> Bool {
+  decreases from
+
+  from == to or (from > 64 and steps_down_to(from - from / 4, to))
+}
+
+proof fn one_more_step(from: Size, to: Size) {
+  require steps_down_to(from, to), to > 64
+  claim steps_down_to(from, to - to / 4)
+  decreases from
+
+  if from != to { one_more_step(from - from / 4, to) }
+}
+
+proof fn step_is_covered(arithmetic: Arithmetic, from: Size, to: Size) {
+  require steps_down_to(from, to), to > 64
+
+  spec covered = padded_use(arithmetic, from)
+  claim covered.or_else(levels_use(arithmetic, to, 64)) == covered
+
+  decreases from
+
+  if from != to { step_is_covered(arithmetic, from - from / 4, to) }
+}
