@@ -84,6 +84,11 @@ internal spec fn Job.machine_on(self, a: Operand, b: Operand) -> Machine? {
   if identical(machine.memory.banks.operands, :numbers([a, b])) { machine } else { none }
 }
 
+internal spec fn Job.machine_on_text(self, text: Frozen<Text>) -> Machine? {
+  machine = try @machine
+  if identical(machine.memory.banks.operands, :text(text)) { machine } else { none }
+}
+
 // The bytes that `multiply` needs, which is the least allowance that it accepts.
 pub fn memory_to_multiply(a: Operand, b: Operand) -> Int {
   multiplication.needs(binary, a.value, b.value).bytes()

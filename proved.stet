@@ -1,10 +1,12 @@
 // This file is only here for its proofs, and the package's users can't import it. Each function
 // cuts some work wherever `budgets` says, and claims a result that doesn't depend on them.
 import big { Division, Integer }
-import ./pausable { Operand }
+import ./pausable { Operand, Reading }
 import ./engine/banks { word_count }
+import ./engine/form { begins_a_number, is_first_mistake, is_number }
 import ./engine/loops { Adder, Radix, Sign, has_divided, has_multiplied }
 import ./engine/piece { Piece }
+import ./engine/syntax
 import ./engine/worth { are_words, value, value_in, weight, weight_in }
 
 // The piece of a pass that comes after `done` operations. If no budget is left, it's all the rest.
@@ -201,4 +203,38 @@ spec fn is_division(answer: Division, dividend: Int, divisor: Int) -> Bool {
   answer.quotient.value() * divisor + remainder == dividend
     and max(remainder, -remainder) < max(divisor, -divisor)
     and (remainder == 0 or (remainder < 0) == (dividend < 0))
+}
+
+// A whole reading job, on any text.
+pub fn mistakes_in_slices(text: Frozen<Text>, allowance: Int, budgets: [Size]) -> Reading? {
+  spec bytes = text.bytes
+  claim if succeeds and result is some(:mistake(position)) { is_first_mistake(bytes, position) }
+  claim if succeeds and result is some(:number(_)) { is_number(bytes) }
+
+  // A mistake is reported as soon as there's been an operation for each byte up to it.
+  claim if succeeds and result is none and not is_number(bytes) {
+    budgets.sum() < bytes.size and begins_a_number(bytes[..budgets.sum()])
+  }
+
+  var job = pausable.from_decimal(text, allowance)
+  for turn, budget in budgets {
+    invariant job.machine_on_text(text) is some(machine)
+      and machine.is_checking()
+      and (machine.memory.checker.is_done(bytes.size)
+        or machine.memory.checker.position == budgets[..turn].sum())
+
+    job.advance(budget)
+  }
+
+  spec checker = (job.machine_on_text(text) else never).memory.checker
+  proof syntax.verdict_is_right(checker, bytes)
+  answer = try job.take_answer()
+  prove checker.is_done(bytes.size)
+  prove if answer is :mistake(position) {
+    checker.mistake() == position
+  } else {
+    checker.mistake() is none
+  }
+
+  answer
 }

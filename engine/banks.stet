@@ -13,6 +13,10 @@ pub inline fn Operands.number(self, index: Int) -> read Integer {
   if self is :numbers(both) { both[index].value } else { zero }
 }
 
+pub spec fn Operands.bytes(self) -> [u8] {
+  if self is :text(text) { text.bytes } else { [] }
+}
+
 // `lists` has the banks that can be written, in Bank's order.
 pub data Banks { operands: Operands, lists: [List<u64>; 3] }
 

@@ -80,6 +80,7 @@ pub fn Machine.run(edit self, budget: Int) -> Int {
   claim identical(@memory.banks.operands, old @memory.banks.operands)
   claim if (old self).has_room() { @has_room() }
   claim if (old self).has_room() and (old self).has_reserved_room() { @has_reserved_room() }
+  claim if (old self).is_checking() { @has_checked_since(old self, result) }
   claim if (old self).is_short_division() { @is_short_division() }
   claim if (old self).is_short_product() {
     @is_short_product() and @pairs_left() == (old self).pairs_left() - result
@@ -93,6 +94,7 @@ pub fn Machine.run(edit self, budget: Int) -> Int {
       @is_short_product() and @pairs_left() == (old self).pairs_left() - (budget - left)
     }
 
+    invariant if (old self).is_checking() { @has_checked_since(old self, budget - left) }
     invariant if (old self).is_short_division() { @is_short_division() }
     invariant if (old self).has_room() { @has_room() }
     invariant if (old self).has_room() and (old self).has_reserved_room() { @has_reserved_room() }
@@ -120,10 +122,13 @@ fn Machine.step(edit self, budget: Int) -> Int {
   claim Banks.word.calls.size <= 3
   claim multiplication.compare_factors never called
     or multiplication.compare_factors returned result
+  claim never uses Banks.bytes except [Pass.run, reading.check_text]
+  claim reading.check_text never called or reading.check_text returned result
 
   claim identical(@memory.banks.operands, old @memory.banks.operands)
   claim if (old self).has_room() { @has_room() }
   claim if (old self).has_room() and (old self).has_reserved_room() { @has_reserved_room() }
+  claim if (old self).is_checking() { @has_checked_since(old self, result) }
   claim if (old self).is_short_division() { @is_short_division() }
   claim if (old self).is_short_product() {
     @is_short_product() and @pairs_left() == (old self).pairs_left() - result

@@ -14,7 +14,8 @@ import ./packing
 import ./powers { packed_digits, smallest }
 import ./room { Use, use_of }
 import ./span { Span }
-import ./stack { Stack }
+import ./stack { Stack, Task }
+import ./syntax
 
 // A mistake's position counts the text's bytes from 0.
 pub type Reading = number(Integer) | mistake(position: Size)
@@ -24,6 +25,8 @@ fn most_words(length: Size) -> Size { length.ceil_div(packed_digits) }
 
 pub fn start(edit stack: Stack, length: Size) {
   spec room = (old stack).room
+  claim stack.waiting()
+    == (old stack).waiting() + if length > 0 { [Task.check_text(length)] } else { [] }
   claim if needs(room.arithmetic, length) returns needed
       and (old stack).is_empty()
       and room.cost == needed.cost {
@@ -34,6 +37,11 @@ pub fn start(edit stack: Stack, length: Size) {
 }
 
 pub fn collect(edit memory: Memory) -> Reading {
+  claim match result {
+    :number(_) => (old memory.checker).mistake() is none
+    :mistake(position) => (old memory.checker).mistake() == position
+  }
+
   if memory.checker.mistake() is some(position) { return :mistake(position) }
   :number(memory.banks.take_integer(:first_answer, memory.checker.is_negative))
 }
@@ -43,11 +51,26 @@ pub fn collect(edit memory: Memory) -> Reading {
 pub fn check_text(edit stack: Stack, edit memory: Memory, length: Size, budget: Int) -> Int {
   require budget > 0, memory.checker.position < length
   claim 1 <= result <= budget
+  claim before Banks.bytes(_, _, count) { count <= budget }
+  claim Banks.bytes.calls.size <= 1
+  claim result == memory.checker.seen() - (old memory.checker).seen()
+  spec text = (old memory).banks.operands.bytes()
+  claim if (old memory.checker).has_checked(text) { memory.checker.has_checked(text) }
+  claim if memory.checker.is_done(length) {
+    memory.checker.mistake() is none or stack.waiting() == (old stack).waiting()
+  } else {
+    stack.waiting() == (old stack).waiting() + [Task.check_text(length)]
+  }
+
   claim if (old stack).has_room_for(:check_text(length)) { stack.all_fit() }
 
   edit checker = memory.checker
   count = min(budget, length - checker.position)
   spent = checker.check(memory.banks.bytes(checker.position, count))
+  prove if (old memory.checker).has_checked(text) { checker.has_checked(text) } by {
+    syntax.checked_more(old memory.checker, checker, text, count)
+  }
+
   if checker.stage is :mistaken { return spent }
   if checker.position < length {
     stack.schedule([:check_text(length)])

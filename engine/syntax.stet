@@ -1,4 +1,9 @@
 // Checks that a text is a decimal number, a byte at a time.
+part proofs/syntax
+
+import ./form {
+  are_digits, begin_groups, begins_a_number, is_first_mistake, is_number, unsigned, without_blanks,
+}
 
 // How much of a number there has been, apart from blanks. One whose first group is `one`, `two` or
 // `three` digits long so far may go on with or without commas.
@@ -35,18 +40,49 @@ table next(stage: Stage, byte: u8) -> Stage {
 // `position` can't follow them.
 pub data Checker { position: Size = 0, stage: Stage = :start, is_negative: Bool = false }
 
+// How many bytes it has looked at.
+pub spec fn Checker.seen(self) -> Int { @position + Int(@stage is :mistaken) }
+
+// This is where `earlier` gets to by checking some of `bytes`.
+pub spec fn Checker.follows(self, earlier: Checker, bytes: [u8]) -> Bool {
+  passed = @position - earlier.position
+  seen = @seen() - earlier.position
+  0 <= passed
+    and seen <= bytes.size
+    and stage_after(earlier.stage, bytes[..passed]) is not :mistaken
+    and @stage == stage_after(earlier.stage, bytes[..seen])
+    and @is_negative == (earlier.is_negative or bytes[..passed].has('-'))
+}
+
+pub spec fn Checker.has_checked(self, text: [u8]) -> Bool { @follows(Checker {}, text) }
+
+pub spec fn Checker.is_done(self, length: Int) -> Bool {
+  @stage is :mistaken or @position >= length
+}
+
 // Checks the text's next bytes, up to a mistake, and returns how many it looked at.
 pub fn Checker.check(edit self, bytes: [u8]) -> Size {
-  var stage = @stage, count: Size = 0
-  for byte in bytes {
+  require @stage is not :mistaken
+  claim @follows(old self, bytes)
+  claim result == @seen() - old @position
+  claim @stage is :mistaken or result == bytes.size
+
+  var stage = @stage
+  for at, byte in bytes {
+    invariant stage == stage_after(@stage, bytes[..at]) and stage is not :mistaken
+    invariant @is_negative == (old @is_negative or bytes[..at].has('-'))
+
     stage = next(stage, byte)
-    if stage is :mistaken { break }
+    if stage is :mistaken {
+      (@position, @stage) = (@position + at, stage)
+      return at + 1
+    }
+
     if byte == '-' { @is_negative = true }
-    count += 1
   }
 
-  (@position, @stage) = (@position + count, stage)
-  count + Int(stage is :mistaken)
+  (@position, @stage) = (@position + bytes.size, stage)
+  bytes.size
 }
 
 // The position of the first mistake, once there's no more to check.

@@ -1,4 +1,4 @@
-// The states that the two simplest kinds of job go through, each of which is right so far.
+// The states that the simplest kinds of work go through, each of which is right so far.
 part of machine
 
 // A product that's left to schoolbook multiplication whole.
@@ -60,4 +60,24 @@ spec fn is_dividing(banks: Banks, pass: Pass, done: Size, carry: u64) -> Bool {
     and banks.is_all_of(source, :first_operand)
     and banks.all_of(:second_operand) == [by]
     and has_divided(banks.lists[1], banks.all_of(:first_operand), by, done, carry)
+}
+
+// A job that has checked its text rightly so far. It does nothing else until it has seen the whole
+// text, and nothing at all after a mistake.
+pub spec fn Machine.is_checking(self) -> Bool {
+  (text, checker) = (@memory.banks.operands.bytes(), @memory.checker)
+  checker.has_checked(text)
+    and if checker.is_done(text.size) {
+      checker.mistake() is none or @stack.is_empty()
+    } else {
+      @stack.waiting() == [Task.check_text(text.size)]
+    }
+}
+
+// Since `before`, all of `spent` has gone to checking, unless there's no more to check.
+pub spec fn Machine.has_checked_since(self, before: Machine, spent: Int) -> Bool {
+  (length, checker) = (@memory.banks.operands.bytes().size, @memory.checker)
+  @is_checking()
+    and (checker.is_done(length) or checker.position == before.memory.checker.position + spent)
+    and (checker.is_done(length) or not before.memory.checker.is_done(length))
 }
