@@ -3,8 +3,9 @@
 import big { Division, Integer }
 import ./pausable { Operand, Reading }
 import ./engine/banks { word_count }
-import ./engine/form { begins_a_number, is_first_mistake, is_number }
+import ./engine/form { begins_a_number, digits_of, is_first_mistake, is_number }
 import ./engine/loops { Adder, Radix, Sign, has_divided, has_multiplied }
+import ./engine/packing { converting, has_packed }
 import ./engine/piece { Piece }
 import ./engine/syntax
 import ./engine/worth { are_words, value, value_in, weight, weight_in }
@@ -131,6 +132,35 @@ pub fn divide_by_word_in_pieces(
   }
 
   remainder
+}
+
+// The two passes that turn a text's digits into a binary chunk.
+pub fn read_digits_in_pieces(text: [u8], budgets: [Size]) -> List<u64> {
+  claim value(result) == value_of_digits(digits_of(text), 10)
+
+  var words = List.filled(text.size.ceil_div(19), u64(0))
+  proof packing.zeros_are_empty(words)
+  var done: Size = 0, turn = 0, count: u64 = 0
+  while done < text.size {
+    invariant has_packed(words, text, done, count)
+
+    piece = next_piece(budgets, turn, done, text.size, count)
+    (done, turn, count) = (piece.end, turn + 1, packing.pack(edit words, text, piece))
+  }
+
+  length = packing.length(words.size)
+  proof packing.converting_ends(words, length)
+  done = 0
+  while done < length {
+    invariant done <= length and converting(words, 1, done) == value_of_digits(digits_of(text), 10)
+
+    piece = next_piece(budgets, turn, done, length, 0)
+    packing.to_binary(edit words, piece)
+    (done, turn) = (piece.end, turn + 1)
+  }
+
+  proof packing.converting_ends(words, length)
+  words
 }
 
 // A whole job, from its start to its answer, where one factor has at most 8 words.

@@ -36,3 +36,5 @@ pub spec fn is_first_mistake(text: [u8], position: Int) -> Bool {
     and begins_a_number(text[..position])
     and (position == text.size or not begins_a_number(text[..position + 1]))
 }
+
+pub spec fn digits_of(text: [u8]) -> [u8] { text.filter(byte => '0' <= byte <= '9') }
