@@ -8,12 +8,14 @@ pub type Operands = numbers([Frozen<Integer>; 2]) | text(Frozen<Text>)
 
 const zero = Integer.from_int(0)
 
-// A job that's given a text has no words in its operands' banks.
-pub inline fn Operands.number(self, index: Int) -> read Integer {
+type Index = Int where 0 <= it < 2
+
+// A job that's given a text has no words in its operands' banks, and any other has no bytes.
+pub inline fn Operands.number(self, index: Index) -> read Integer {
   if self is :numbers(both) { both[index].value } else { zero }
 }
 
-pub spec fn Operands.bytes(self) -> [u8] {
+pub fn Operands.bytes(self) -> [u8] {
   if self is :text(text) { text.bytes } else { [] }
 }
 
@@ -53,8 +55,7 @@ pub fn Banks.word(self, number: Span, index: Int) -> u64 { @words(number)[index]
 pub fn Banks.bytes(self, at: Size, count: Size) -> [u8] {
   claim result.size == count
 
-  :text(text) = @operands else panic("only a job with a text asks for it")
-  text.bytes[at..at + count]
+  @operands.bytes()[at..at + count]
 }
 
 // Words to write, so they can't be an operand's.

@@ -122,7 +122,7 @@ fn Machine.step(edit self, budget: Int) -> Int {
   claim Banks.word.calls.size <= 3
   claim multiplication.compare_factors never called
     or multiplication.compare_factors returned result
-  claim never uses Banks.bytes except [Pass.run, reading.check_text]
+  claim never uses Operands.bytes except [Pass.run, reading.check_text]
   claim reading.check_text never called or reading.check_text returned result
 
   claim identical(@memory.banks.operands, old @memory.banks.operands)

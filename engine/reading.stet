@@ -6,7 +6,7 @@
 part proofs/reading
 
 import big { Integer }
-import ./banks { Banks }
+import ./banks { Banks, Operands }
 import ./memory { Arithmetic, Memory }
 import ./merging { Level, levels_use }
 import ./needs { Cost, Needs }
@@ -51,6 +51,7 @@ pub fn collect(edit memory: Memory) -> Reading {
 pub fn check_text(edit stack: Stack, edit memory: Memory, length: Size, budget: Int) -> Int {
   require budget > 0, memory.checker.position < length
   claim 1 <= result <= budget
+  claim never uses Operands.bytes except [Banks.bytes]
   claim before Banks.bytes(_, _, count) { count <= budget }
   claim Banks.bytes.calls.size <= 1
   claim result == memory.checker.seen() - (old memory.checker).seen()

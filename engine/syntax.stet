@@ -63,6 +63,10 @@ pub spec fn Checker.is_done(self, length: Int) -> Bool {
 // Checks the text's next bytes, up to a mistake, and returns how many it looked at.
 pub fn Checker.check(edit self, bytes: [u8]) -> Size {
   require @stage is not :mistaken
+
+  // This shows a caller who adds the package that the machine's loop ends.
+  claim min(bytes.size, 1) <= result <= bytes.size
+
   claim @follows(old self, bytes)
   claim result == @seen() - old @position
   claim @stage is :mistaken or result == bytes.size
