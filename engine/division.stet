@@ -18,7 +18,7 @@ import ./reciprocal
 import ./reduction { Reduction, Wrapped }
 import ./room { Room, Use, blocks_use, quotient_fits, lines_end, lines_with, use_of, working_end }
 import ./span { Span }
-import ./stack { Stack }
+import ./stack { Stack, Task }
 import ./transform { Cycle }
 import ./worth { signed }
 
@@ -145,6 +145,9 @@ pub fn start(edit stack: Stack, arithmetic: Arithmetic, banks: Banks) {
     and needs(arithmetic, a, b) returns needed
     and (old stack).is_made_for(needed.cost, arithmetic, a, b)
   claim if fits { stack.all_fit() }
+  claim if word_count(a) > 0 and word_count(b) == 1 {
+    stack.waiting() == (old stack).waiting() + short_tasks(word_count(a), b.magnitude.limbs[0])
+  }
 
   prove if fits { stack.all_fit() }
   (dividend, divisor) = operands(banks)

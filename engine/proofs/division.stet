@@ -103,3 +103,12 @@ proof fn block_parts(method: Method, arithmetic: Arithmetic, divisor: Size, size
   claim method.barrett_use(arithmetic, divisor, size)
     == estimating.or_else(method.reduce_use(arithmetic, divisor, size).above(inverse, 1))
 }
+
+// The tasks that divide `size` words by one word, with the first to run last.
+spec fn short_tasks(size: Size, divisor: u64) -> [Task] {
+  (quotient, dividend) = (Span { bank: :first_answer, size }, Span { bank: :first_operand, size })
+  [
+    :trim(Span { bank: :second_answer, size: 1 }),
+    :run(:divide_by_word(quotient, dividend, divisor)),
+  ]
+}
