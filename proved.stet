@@ -139,7 +139,6 @@ pub fn read_digits_in_pieces(text: [u8], budgets: [Size]) -> List<u64> {
   claim value(result) == value_of_digits(digits_of(text), 10)
 
   var words = List.filled(text.size.ceil_div(19), u64(0))
-  proof packing.zeros_are_empty(words)
   var done: Size = 0, turn = 0, count: u64 = 0
   while done < text.size {
     invariant has_packed(words, text, done, count)
@@ -259,7 +258,6 @@ pub fn mistakes_in_slices(text: Frozen<Text>, allowance: Int, budgets: [Size]) -
   spec checker = (job.machine_on_text(text) else never).memory.checker
   proof syntax.verdict_is_right(checker, bytes)
   answer = try job.take_answer()
-  prove checker.is_done(bytes.size)
   prove if answer is :mistake(position) {
     checker.mistake() == position
   } else {

@@ -20,10 +20,10 @@ pub fn pack(edit to: [u64], text: [u8], piece: Piece) -> u64 {
 
   var count = Size(piece.carry)
   for at in reverse text.size - piece.end..text.size - piece.start {
+    // The digits from `at` on have been packed.
     invariant if is_valid { has_packed(to, text, text.size - at, count) }
 
     byte = text[at]
-    proof byte_in_front(text, at)
     if not byte.is_digit() { continue }
     spec before = to
     to[count / packed_digits] += u64(byte - '0') * tens[count % packed_digits]
@@ -83,7 +83,5 @@ inline fn take_in(edit row: [u64], piece: Piece) {
     proof next_column(before, row, i, carried, carry)
   }
 
-  spec last = row
   row[piece.end] = carry
-  prove row[..piece.end] == last[..piece.end] and row[piece.end + 1..] == last[piece.end + 1..]
 }

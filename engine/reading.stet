@@ -94,7 +94,6 @@ fn padded_size(most: Size, used: Size) -> Size {
 
   var size = most
   while step_down(size) >= used {
-    invariant used <= size and steps_down_to(most, size)
     decreases size
 
     proof one_more_step(most, size)
@@ -124,7 +123,6 @@ pub fn plan_conversion(edit stack: Stack, banks: Banks, most: Size, used: Size) 
 
   answer = Span { bank: :first_answer, size: used }
   stack.schedule([:run(:assign(answer, number)), :trim(answer)])
-  prove if fits { stack.all_fit() }
   if used > smallest {
     level = Level.first(Span { size: padded_size(most, used) })
     prove if fits { room.fits(:level(level), waiting + 2) } by {
@@ -134,7 +132,6 @@ pub fn plan_conversion(edit stack: Stack, banks: Banks, most: Size, used: Size) 
     stack.schedule([:level(level)])
   }
 
-  prove if fits { stack.has_room_for(:chunks(number)) }
   plan_chunks(edit stack, number)
 }
 
@@ -162,7 +159,6 @@ pub fn needs(arithmetic: Arithmetic, length: Size) -> Needs {
   while size > smallest {
     invariant conversion_use(arithmetic, most)
       .is_within_either(cost, padded_use(arithmetic, size).above(0, 2))
-    invariant cost.stack_tasks >= 2
     decreases size
 
     // Copying the answer and trimming it wait behind the merges.

@@ -73,8 +73,8 @@ pub fn Checker.check(edit self, bytes: [u8]) -> Size {
 
   var stage = @stage
   for at, byte in bytes {
+    // There has been no mistake before `at`.
     invariant stage == stage_after(@stage, bytes[..at]) and stage is not :mistaken
-    invariant @is_negative == (old @is_negative or bytes[..at].has('-'))
 
     stage = next(stage, byte)
     if stage is :mistaken {

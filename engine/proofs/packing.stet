@@ -29,10 +29,7 @@ proof fn tens_multiply(a: Int, b: Int) {
 
 proof fn listed_ten(place: Int) {
   require 0 <= place < 19
-  claim tens[place] == ten_to(place) by {
-    cases place
-    unfold ten_to(place) 20
-  }
+  claim tens[place] == ten_to(place)
 }
 
 proof fn above_is_scaled(words: [u64], above: Int, more: Int) {
@@ -42,7 +39,6 @@ proof fn above_is_scaled(words: [u64], above: Int, more: Int) {
     base = 10_000_000_000_000_000_000
     above_is_scaled(words[..words.size - 1], top + base * above, base * more)
     tens_multiply(19 * (words.size - 1), 19)
-    prove ten_to(19) == base by { unfold ten_to(19) 20 }
   }
 }
 
@@ -53,7 +49,6 @@ proof fn raised_word(before: [u64], after: [u64], at: Int, above: Int) {
   top = before.size - 1
   rest = before[top] + 10_000_000_000_000_000_000 * above
   if at == top {
-    prove after[..top] == before[..top]
     above_is_scaled(before[..top], rest, after[at] - before[at])
   } else {
     raised_word(before[..top], after[..top], at, rest)
@@ -64,10 +59,7 @@ proof fn digit_in_front(digit: u8, digits: [u8]) {
   claim value_of_digits([digit] + digits, 10)
     == digit_of(digit) * ten_to(digits.size) + value_of_digits(digits, 10)
 
-  if digits.size > 0 {
-    digit_in_front(digit, digits[..digits.size - 1])
-    prove ([digit] + digits)[..digits.size] == [digit] + digits[..digits.size - 1]
-  }
+  if digits.size > 0 { digit_in_front(digit, digits[..digits.size - 1]) }
 }
 
 proof fn byte_in_front(text: [u8], at: Int) {
@@ -78,8 +70,6 @@ proof fn byte_in_front(text: [u8], at: Int) {
     } else {
       digits_of(text[at + 1..])
     }
-
-  prove text[at..] == [text[at]] + text[at + 1..]
 }
 
 proof fn packed_digit(before: [u64], after: [u64], text: [u8], at: Int, count: Int) {
@@ -97,14 +87,6 @@ proof fn packed_digit(before: [u64], after: [u64], text: [u8], at: Int, count: I
   raised_word(before, after, word, 0)
   listed_ten(count % 19)
   tens_multiply(19 * word, count % 19)
-  prove ten_to(19 * word) * (after[word] - before[word]) == digit_of(text[at]) * ten_to(count)
-}
-
-pub proof fn zeros_are_empty(words: [u64]) {
-  require every word in words { word == 0 }
-  claim packed_value(words) == 0
-
-  if words.size > 0 { zeros_are_empty(words[..words.size - 1]) }
 }
 
 // What a row is worth when `done` of its operations have left `carry`.
@@ -137,8 +119,6 @@ proof fn next_column(before: [u64], after: [u64], at: Int, carried: u64, carry: 
   require after[at] + (carry << 64) == before[at + 1] * 10_000_000_000_000_000_000 + carried
   claim taking_in(after, at + 1, carry) == taking_in(before, at, carried)
 
-  prove after[..at] == before[..at] and after[at + 2..] == before[at + 1..][1..]
-
   worth.next_word(:binary, after, at)
   worth.lowest_word(before[at + 1..])
 }
@@ -163,7 +143,6 @@ proof fn same_row(before: [u64], after: [u64], converted: Int, start: Int, end: 
 
   if end == converted {
     worth.next_word(:binary, after[at..], end)
-    prove taking_in(after[at..], end, after[at + end]) == value(after[at..])
     row_begins(after, converted + 1)
   }
 }
@@ -174,10 +153,6 @@ proof fn row_begins(words: [u64], converted: Int) {
 
   spec at = words.size - converted
   claim converting(words, converted, 0) == under(words[..at], value(words[at..]))
-
-  if at > 0 {
-    prove words[at - 1..][1..] == words[at..] and words[..at][..at - 1] == words[..at - 1]
-  }
 }
 
 pub proof fn converting_ends(words: [u64], all: Int) {
@@ -186,7 +161,6 @@ pub proof fn converting_ends(words: [u64], all: Int) {
 
   if words.size > 0 {
     row_begins(words, 1)
-    worth.lowest_word(words[words.size - 1..])
     skipped_rows(words, words.size, all)
   }
 }

@@ -11,10 +11,7 @@ spec fn stage_of(text: [u8]) -> Stage { stage_after(:start, text) }
 proof fn joined(first: [u8], second: [u8]) {
   claim stage_of(first + second) == stage_after(stage_of(first), second)
 
-  if second.size > 0 {
-    joined(first, second[..second.size - 1])
-    prove (first + second)[..first.size + second.size - 1] == first + second[..second.size - 1]
-  }
+  if second.size > 0 { joined(first, second[..second.size - 1]) }
 }
 
 pub proof fn checked_more(earlier: Checker, later: Checker, text: [u8], count: Size) {
@@ -25,11 +22,7 @@ pub proof fn checked_more(earlier: Checker, later: Checker, text: [u8], count: S
 
   claim later.has_checked(text)
 
-  seen = later.seen()
-  prove text[..later.position] == text[..at] + text[at..at + count][..later.position - at]
-  prove text[..seen] == text[..at] + text[at..at + count][..seen - at]
   joined(text[..at], text[at..at + count][..later.position - at])
-  joined(text[..at], text[at..at + count][..seen - at])
 }
 
 // What a stage says of a text's marks, which are its bytes that aren't blank.
@@ -72,29 +65,19 @@ proof fn stage_describes(text: [u8]) {
   if text.last() is some(last) {
     before = text[..text.size - 1]
     stage_describes(before)
-    prove text == before + [last]
-    if last is ' ' | '\t' | '\r' | '\n' {
-      prove without_blanks(text) == without_blanks(before)
-    } else {
-      prove without_blanks(text) == without_blanks(before) + [last]
+    if last is not (' ' | '\t' | '\r' | '\n') {
       next_describes(stage_of(before), without_blanks(before), last)
     }
   }
 }
 
 proof fn complete_is_number(text: [u8]) {
-  claim stage_of(text).is_complete == is_number(text) by {
-    stage_describes(text)
-    cases stage_of(text)
-  }
+  claim stage_of(text).is_complete == is_number(text) by { stage_describes(text) }
 }
 
 proof fn stays_mistaken(text: [u8], ending: [u8]) {
   require stage_of(text) is :mistaken
   claim stage_of(text + ending) is :mistaken
-
-  joined(text, ending)
-  prove stage_after(:mistaken, ending) is :mistaken
 }
 
 proof fn one_more_byte(text: [u8], byte: u8) {
@@ -117,10 +100,8 @@ proof fn mistaken_is_hopeless(text: [u8]) {
     }
   } else {
     one_more_byte(text, '1')
-    one_more_byte(text + ['1'], '1')
-    one_more_byte(text + ['1'] + ['1'], '1')
-    prove text + ['1'] + ['1'] == text + ['1', '1']
-    prove text + ['1'] + ['1'] + ['1'] == text + ['1', '1', '1']
+
+    // No stage lacks more than three digits.
     ends_a_number(text, [])
     ends_a_number(text, ['1'])
     ends_a_number(text, ['1', '1'])
@@ -139,12 +120,10 @@ pub proof fn verdict_is_right(checker: Checker, text: [u8]) {
     }
   }
 
-  mistaken_is_hopeless(text[..checker.position])
   complete_is_number(text)
   if checker.stage is :mistaken {
     (start, rest) = (text[..checker.position + 1], text[checker.position + 1..])
     mistaken_is_hopeless(start)
     stays_mistaken(start, rest)
-    prove start + rest == text
   }
 }
