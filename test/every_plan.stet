@@ -244,6 +244,11 @@ fn Audit.follow(edit self, task: Task) {
     // A lookalike's factors first differ in their last word but one.
     :compare_factors(0) =>
       @expand(Scope { height }, @machine.memory.banks.all_of(:first_operand).size - 1)
+    // These hold nothing, and a scope for each would make every later write slower to check.
+    :leaves(_, _) | :chunks(_) => {
+      @expand(Scope { height })
+      @scopes.pop()
+    }
     // All of a text's bytes are alike, so this only checks the last.
     :check_text(length) => {
       @machine.memory.checker.position = length - 1
