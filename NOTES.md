@@ -1,7 +1,7 @@
 # Notes
 
 ## Open questions
-None.
+- Should commas be allowed at sizes other than three? The ticket for groups allows any size, but reading only takes commas in threes, so `1,2345` would break rule 7. The ticket also keeps reading's answers as they are. So such a grouping is refused, even for a number that's too short to get a comma, since telling that takes arithmetic and a start does none. To allow it, either rule 7 or reading's forms would have to change.
 
 ## Rules that must always hold
 1. No call does more word operations than the budget that I gave it, whatever is in my numbers or my text.
@@ -11,6 +11,8 @@ None.
 5. A job that needs more memory than I allow is refused before it takes any, and one that starts never needs more than it reserved, whatever is in my text.
 6. A copy of a job goes its own way: running or canceling one doesn't affect the other.
 7. Whatever the package prints reads back as the same number.
+8. Taking the separators out of a grouped number leaves exactly what printing without groups gives.
+9. Every group but the first has exactly the size that I asked for, however I slice the work.
 
 ## Other rules
 - Karatsuba's method splits a product only if both factors have over 8,191 words. Shorter ones go to a transform, or to schoolbook multiplication.
@@ -18,6 +20,8 @@ None.
 - Starting and copying a job take no budget.
 - A budget of 0 does nothing, and a negative one is the caller's bug, and panics.
 - Dividing by zero fails with `DivisionByZero`, even if the allowance is too small as well.
+- Groups are counted from the last digit, and the first has from one digit up to the size. One comma or space goes between each group and the next, and none at either end or after the sign, which isn't a digit.
+- A grouping is refused if its size is under 1, or if it has commas and its size isn't 3. That fails with `UnusableGrouping`, even if the allowance is too small as well, and so does asking for its memory figure. A size has no upper limit.
 - Advancing a job that has finished or been canceled does nothing.
 - Canceling a finished job discards its answer, unless that was already taken. Its status becomes `canceled`, but `has_finished` stays true and its fraction stays 1.
 - A job with nothing to do, such as a product with zero, has finished as soon as it starts.
