@@ -17,6 +17,19 @@ pub fn to_decimal(number: Integer) -> Text {
   if number.negative { "-{text}" } else if text.is_empty() { "0" } else { text }
 }
 
+// Cuts groups off the end of a printed number, until what's left is no longer than one.
+pub fn in_groups(printed: Str, size: Int, separator: Str) -> Text {
+  sign = if printed.starts_with("-") { "-" } else { "" }
+  var rest = printed[sign.size..], groups = List<Str>()
+  while rest.size > size {
+    groups.push(rest[rest.size - size..])
+    rest = rest[..rest.size - size]
+  }
+
+  groups.push(rest)
+  "{sign}{groups.reversed().join(separator)}"
+}
+
 pub fn divide(a: Integer, b: Integer) -> Division {
   found = a.magnitude.long_div_rem(b.magnitude) else panic("the tests don't divide by zero here")
   Division {
