@@ -154,7 +154,8 @@ fn Machine.step(edit self, budget: Int) -> Int {
     :level(level) => merging.plan_level(edit @stack, @arithmetic, level)
     :merge(level, index, lowest) =>
       merging.plan_merge(edit @stack, @arithmetic, level, index, lowest)
-    :write_out(number) => printing.plan_write_out(edit @stack, edit @memory, number)
+    :write_out(number, grouping) =>
+      printing.plan_write_out(edit @stack, edit @memory, number, grouping)
     :check_text(length) => return reading.check_text(edit @stack, edit @memory, length, budget)
     :convert(most, used) => reading.plan_conversion(edit @stack, @memory.banks, most, used)
     :chunks(rest) => reading.plan_chunks(edit @stack, rest)

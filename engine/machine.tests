@@ -1,5 +1,6 @@
 import big { Integer }
 import ../tests/samples
+import ./grouping { Grouping }
 import ./needs { Cost }
 
 // Adds two numbers of five words, in passes of six and five operations and a ripple of one.
@@ -26,7 +27,7 @@ test "a machine can pause after any operation" {
   expect machine.memory.banks.take_integer(:first_answer, false) == a.add(b.value)
 }
 
-type Kind = product | square | quotient | decimal | reading
+type Kind = product | square | quotient | decimal | grouped | reading
 
 // Machines that are ready for each kind of job, with numbers that reach every kind of pass between
 // them. The small cycles bring in Karatsuba's method, and Barrett's without wrapping.
@@ -41,22 +42,25 @@ fn each_started() -> Machine {
     (Kind.quotient, 220, 110, 256),
     (Kind.quotient, 200, 100, 128),
     (Kind.decimal, 170, 1, 256),
+    (Kind.grouped, 20, 1, 256),
     (Kind.reading, 130, 1, 256),
   )
 
   a = samples.number(a_size, :noise)
   b = if kind is :square { a } else { samples.number(b_size, :extremes) }
   arithmetic = Arithmetic {
-    radix: if kind is :decimal { :decimal } else { :binary },
+    radix: if kind is :decimal | :grouped { :decimal } else { :binary },
     largest_cycle,
   }
 
+  fives = Grouping { size: 5, separator: :space }
   pasted = Frozen.of(" -{samples.grouped(a.decimal())}\n")
   operands: Operands = if kind is :reading { :text(pasted) } else { :numbers([a, b]) }
   var machine = Machine.new(operands, arithmetic, match kind {
     :product | :square => multiplication.needs(arithmetic, a.value, b.value)
     :quotient => division.needs(arithmetic, a.value, b.value)
     :decimal => printing.needs(arithmetic, a.value)
+    :grouped => printing.needs(arithmetic, a.value, fives)
     :reading => reading.needs(arithmetic, pasted.size)
   })
 
@@ -64,6 +68,7 @@ fn each_started() -> Machine {
     :product | :square => multiplication.start(edit machine.stack, arithmetic, a.value, b.value)
     :quotient => division.start(edit machine.stack, arithmetic, machine.memory.banks)
     :decimal => printing.start(edit machine.stack, a.value)
+    :grouped => printing.start(edit machine.stack, a.value, fives)
     :reading => reading.start(edit machine.stack, pasted.size)
   }
 

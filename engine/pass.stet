@@ -1,6 +1,7 @@
 // Passes are the tasks that do a job's arithmetic. Each is a known number of word operations, which
 // can be done in pieces of any size.
 import ./digits
+import ./grouping { Grouping, separate }
 import ./leaf
 import ./loops { Adder, Radix, Sign, has_divided, has_multiplied }
 import ./memory { Memory }
@@ -28,6 +29,7 @@ pub type Pass =
   | divide_by_word(to: Span, dividend: Span, divisor: u64)
   | leaf(to: Span, source: Span)
   | spell(number: Span, digits: Size)
+  | separate(grouping: Grouping, characters: Size)
   | pack(to: Span, bytes: Size)
   | to_binary(chunk: Span)
 
@@ -48,7 +50,7 @@ pub fn Pass.length(self) -> Size {
     :convolve(x, _) | :square(x) | :convolve_by_power(x) => transform.convolve_length(x.rows)
     :gather(x, target) => planes * min(target.to.size, x.cycle())
     :leaf(_, source) => leaf.length(source.size)
-    :spell(_, count) | :pack(_, count) => count
+    :spell(_, count) | :separate(_, count) | :pack(_, count) => count
     :to_binary(chunk) => packing.length(chunk.size)
   }
 }
@@ -127,6 +129,7 @@ pub fn Pass.run(self, edit memory: Memory, radix: Radix, piece: Piece) -> u64 {
       return banks.lend(to, source, (target, x) => leaf.convert(edit target, x, edit lines, piece))
     }
     :spell(number, _) => memory.text.spell(banks.words(number), piece)
+    :separate(grouping, count) => separate(edit memory.text.last(count), grouping, piece)
     :pack(to, bytes) => return banks.lend_with_text(
       to,
       bytes,

@@ -1,11 +1,13 @@
 // The steps of printing a number in decimal, and what they need.
 //
 // It takes no division. Each leaf of the number is converted to decimal by itself, which makes it a
-// chunk, and merging.stet puts those together by decimal arithmetic.
+// chunk, and merging.stet puts those together by decimal arithmetic. If the digits are wanted in
+// groups, they're written as usual and then moved apart.
 part proofs/printing
 
 import big { Integer }
 import ./banks { word_count }
+import ./grouping { Grouping, separators }
 import ./leaf { decimal_size }
 import ./memory { Arithmetic, Memory }
 import ./merging { Level, decimal_words, levels_use }
@@ -21,15 +23,15 @@ fn all_chunks(words: Size) -> Span {
   Span { size: max(words / leaf.words * leaf.decimal_words + decimal_size(words % leaf.words), 1) }
 }
 
-pub fn start(edit stack: Stack, integer: Integer) {
+pub fn start(edit stack: Stack, integer: Integer, grouping: Grouping? = none) {
   spec room = (old stack).room
-  claim if needs(room.arithmetic, integer) returns needed
+  claim if needs(room.arithmetic, integer, grouping) returns needed
       and (old stack).is_made_for(needed.cost, room.arithmetic, integer, integer) {
     stack.all_fit()
   }
 
   words = word_count(integer)
-  stack.schedule([:write_out(all_chunks(words))])
+  stack.schedule([:write_out(all_chunks(words), grouping)])
   if words > leaf.words { stack.schedule([:level(Level.first(all_chunks(words)))]) }
 
   if words > 0 {
@@ -52,21 +54,31 @@ pub fn plan_leaves(edit stack: Stack, rest: Span, at: Size) {
 }
 
 // Skips the leading words that are zero, one at a time, and then schedules the others' digits.
-pub fn plan_write_out(edit stack: Stack, edit memory: Memory, number: Span) {
-  claim if (old stack).has_room_for(:write_out(number)) { stack.all_fit() }
+pub fn plan_write_out(edit stack: Stack, edit memory: Memory, number: Span, grouping: Grouping?) {
+  claim if (old stack).has_room_for(:write_out(number, grouping)) { stack.all_fit() }
 
   top = memory.banks.word(number, number.size - 1)
   if top == 0 and number.size > 1 {
-    stack.schedule([:write_out(number.low(number.size - 1))])
+    stack.schedule([:write_out(number.low(number.size - 1), grouping)])
     return
   }
 
   digits = (number.size - 1) * word_digits + text.digit_count(top)
-  memory.text.begin(memory.banks.operands.number(0).negative, digits)
+  count = characters(digits, grouping)
+  memory.text.begin(memory.banks.operands.number(0).negative, count)
+  if grouping is some(wanted) and count > digits {
+    stack.schedule([:run(:separate(wanted, count))])
+  }
+
   stack.schedule([:run(:spell(number, digits))])
 }
 
-pub fn needs(arithmetic: Arithmetic, integer: Integer) -> Needs {
+// How many characters the digits take, with their separators.
+fn characters(digits: Size, grouping: Grouping?) -> Size {
+  if grouping is some(wanted) { digits + separators(digits, wanted) } else { digits }
+}
+
+pub fn needs(arithmetic: Arithmetic, integer: Integer, grouping: Grouping? = none) -> Needs {
   spec size_in_words = word_count(integer)
   spec chunks_size = max(chunk_words(size_in_words), 1)
   claim leaves_use(size_in_words, 0)
@@ -92,5 +104,7 @@ pub fn needs(arithmetic: Arithmetic, integer: Integer) -> Needs {
     cost = cost.and_then(merging.cost(arithmetic, chunks).within(Cost { stack_tasks: 1 }))
   }
 
-  Needs { cost, text_bytes: 1 + word_digits * size }
+  count = characters(word_digits * size, grouping)
+  if count > word_digits * size { cost.work += count }
+  Needs { cost, text_bytes: 1 + count }
 }

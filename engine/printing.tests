@@ -4,10 +4,11 @@ import ./machine { Machine }
 
 type Words = Int where 0 <= it <= 1200
 
-fn printed(largest_cycle: Size, number: Frozen<Integer>) -> Text {
+fn printed(largest_cycle: Size, number: Frozen<Integer>, grouping: Grouping? = none) -> Text {
   arithmetic = Arithmetic { radix: :decimal, largest_cycle }
-  var machine = Machine.new(:numbers([number, number]), arithmetic, needs(arithmetic, number.value))
-  start(edit machine.stack, number.value)
+  needed = needs(arithmetic, number.value, grouping)
+  var machine = Machine.new(:numbers([number, number]), arithmetic, needed)
+  start(edit machine.stack, number.value, grouping)
   _ = machine.run(Int.max_value())
   collect(edit machine.memory)
 }
@@ -29,4 +30,12 @@ test "decimal carries pass through runs of nines and zeros" {
   power = Integer.from_int(10).pow(15_000)
   expect printed(128, Frozen.of(power.sub_int(1))) == "9".repeat(15_000)
   expect printed(128, Frozen.of(power)) == "1{"0".repeat(15_000)}"
+}
+
+test "the largest number of each size has room for its sign and its separators" {
+  grouping = Grouping { size: each(1, 2, 3, 15, 16, 17), separator: :space }
+  for size in 1..=150 {
+    number = Frozen.of(samples.number(size, :all_ones).neg())
+    expect printed(128, number, grouping) == plain.in_groups(number.decimal(), grouping.size, " ")
+  }
 }

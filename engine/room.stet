@@ -114,6 +114,7 @@ pub spec fn pass_use(pass: Pass) -> Use {
     :gather(x, target) => use_of(reach(target.to), x.at + 4 * x.rows, 1)
     :leaf(to, source) =>
       use_of(max(reach(to), reach(source)), 4 + 4 * ((source.size + 7) / 8 + (to.size + 7) / 8), 1)
+    :separate(_, _) => use_of(0, 0, 1)
   }
 }
 
@@ -129,7 +130,8 @@ spec fn Room.task_use(self, task: Task) -> Use {
   match task {
     :run(pass) => pass_use(pass)
     :ripple(ripple) => use_of(reach(ripple.number), 0, 1)
-    :trim(number) | :unwrap(number, _) | :write_out(number) => use_of(reach(number), 0, 1)
+    :trim(number) | :unwrap(number, _) => use_of(reach(number), 0, 1)
+    :write_out(number, _) => use_of(reach(number), 0, 2)
     :compare_factors(_) => product_use(@arithmetic, @a_size, @a_size, false)
       .or_else(product_use(@arithmetic, @a_size, @a_size, true))
     :multiply(_, a, b, free) => product_use(@arithmetic, a.size, b.size, a == b).above(free, 0)

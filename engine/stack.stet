@@ -2,6 +2,7 @@
 import big { Integer }
 import ./convolution { Blocks }
 import ./division { Method }
+import ./grouping { Grouping }
 import ./long_division { Layout }
 import ./memory { Arithmetic }
 import ./merging { Level }
@@ -31,7 +32,7 @@ pub type Task =
   | leaves(rest: Span, at: Size)
   | level(Level)
   | merge(level: Level, index: Size, lowest: Size)
-  | write_out(number: Span)
+  | write_out(number: Span, grouping: Grouping?)
   | check_text(length: Size)
   | convert(most: Size, used: Size)
   | chunks(rest: Span)

@@ -13,11 +13,13 @@ pub fn digit_count(word: u64) -> Size {
   4 * field + (word >> (16 * field)).ilog10() + 1
 }
 
-// Writes the sign, and leaves room for `spell` to write the digits.
-pub fn TextOutput.begin(edit self, is_negative: Bool, digits: Size) {
+// Writes the sign, and leaves room for `count` characters after it.
+pub fn TextOutput.begin(edit self, is_negative: Bool, count: Size) {
   if is_negative { @characters[0] = '-' }
-  @used = Int(is_negative) + digits
+  @used = Int(is_negative) + count
 }
+
+pub fn TextOutput.last(self, count: Size) -> edit [Ascii] { @characters[@used - count..@used] }
 
 // Vector code writes four words at once.
 const group_digits = 4 * word_digits

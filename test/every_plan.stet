@@ -169,6 +169,7 @@ fn Audit.follow_pass(edit self, pass: Pass) {
       @overwrite_lines(Extent { start, end: start + leaf.lines_for(source.size) })
     }
     :spell(number, _) => @read(number)
+    :separate(_, _) => {}
   }
 }
 
@@ -212,7 +213,7 @@ fn Audit.follow(edit self, task: Task) {
       @change(number)
       @skip(1)
     }
-    :write_out(number) => {
+    :write_out(number, _) => {
       @read(number)
       @skip(@needs.text_bytes)
     }
