@@ -10,6 +10,7 @@ pub module
 import big { Division, Integer }
 import ./engine/banks { Operands }
 import ./engine/division
+import ./engine/grouping as groups
 import ./engine/machine { Machine }
 import ./engine/memory { Arithmetic, Memory }
 import ./engine/multiplication
@@ -26,6 +27,13 @@ pub type Operand = Frozen<Integer>
 // What a text spells, which is `:number(integer)` or else `:mistake(position)`.
 pub type Reading = reading.Reading
 
+// How to set digits apart, as in `Grouping { size: 3, separator: :comma }`. Spaces can go between
+// groups of any size from 1 up. Commas can only go between threes, so that the number reads back.
+pub type Grouping = groups.Grouping
+
+// Either `:comma` or `:space`.
+pub type Separator = groups.Separator
+
 // A job was refused, because it needs more memory than it was allowed. Both are in bytes.
 pub data OverAllowance { needed: Int, allowance: Int }
 
@@ -39,6 +47,17 @@ pub data DivisionByZero {}
 
 DivisionByZero is Shown {
   fn text(self) -> Text { "can't divide by zero" }
+}
+
+pub data UnusableGrouping { grouping: Grouping }
+
+UnusableGrouping is Shown {
+  fn text(self) -> Text {
+    match @grouping.separator {
+      :comma => "groups with commas need a size of 3, and not {@grouping.size}"
+      :space => "groups with spaces need a size of at least 1, and not {@grouping.size}"
+    }
+  }
 }
 
 pub type Status = running | finished | canceled
@@ -137,6 +156,28 @@ pub fn to_decimal(number: Operand, allowance: Int) -> Job<Text> fails OverAllowa
   var machine = reserve(:numbers([number, number]), decimal, needs, allowance)
   printing.start(edit machine.stack, number.value)
   Job.new(machine, needs, printing.collect)
+}
+
+// The bytes that `to_grouped_decimal` needs, which is the least allowance that it accepts.
+pub fn memory_to_print_grouped(number: Operand, grouping: Grouping) -> Int fails UnusableGrouping {
+  grouped_needs(number, grouping).bytes()
+}
+
+// Starts a job that writes a number in groups of digits, such as "-1,200", in at most `allowance`
+// bytes. The groups are counted from the last digit, so only the first can be short.
+pub fn to_grouped_decimal(number: Operand, grouping: Grouping, allowance: Int) -> Job<Text>
+    fails OverAllowance | UnusableGrouping {
+  claim terminates
+
+  needs = grouped_needs(number, grouping)
+  var machine = reserve(:numbers([number, number]), decimal, needs, allowance)
+  printing.start(edit machine.stack, number.value, grouping)
+  Job.new(machine, needs, printing.collect)
+}
+
+fn grouped_needs(number: Operand, grouping: Grouping) -> Needs {
+  if not groups.is_usable(grouping) { fail UnusableGrouping { grouping } }
+  printing.needs(decimal, number.value, grouping)
 }
 
 // The bytes that `from_decimal` needs, which is the least allowance that it accepts. It depends

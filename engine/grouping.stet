@@ -8,6 +8,11 @@ pub table Separator | character: Ascii {
 
 pub data Grouping { size: Int, separator: Separator }
 
+// Whatever is printed has to read back, and reading only takes commas between groups of three.
+pub fn is_usable(grouping: Grouping) -> Bool {
+  if grouping.separator is :comma { grouping.size == 3 } else { grouping.size >= 1 }
+}
+
 // How many separators go between `digits` digits.
 pub fn separators(digits: Size, grouping: Grouping) -> Size {
   require digits > 0, grouping.size > 0
