@@ -1,11 +1,13 @@
 // The rules that every kind of job keeps.
-import pausable { DivisionByZero, Job, Operand, OverAllowance }
+import pausable { DivisionByZero, Grouping, Job, Operand, OverAllowance, UnusableGrouping }
 import sim
 import ./running { Budget, finish, plenty }
 import ./samples { Texture, number, small }
 
-type Kind = product | quotient | decimal | reading
+type Kind = product | quotient | decimal | grouped | reading
 type Rule = slicing | copying | canceling | answering | estimate | allowance
+
+const commas = Grouping { size: 3, separator: :comma }
 
 // Each rule is tried on each kind of job, and has to leave the operands as they were.
 fn try_rule(rule: Rule, sizes: (Size, Size) = (170, 80)) {
@@ -15,6 +17,11 @@ fn try_rule(rule: Rule, sizes: (Size, Size) = (170, 80)) {
       check(rule, pausable.memory_to_multiply(a, b), bytes => pausable.multiply(a, b, bytes))
     :quotient => check(rule, pausable.memory_to_divide(a, b), bytes => pausable.divide(a, b, bytes))
     :decimal => check(rule, pausable.memory_to_print(a), bytes => pausable.to_decimal(a, bytes))
+    :grouped => {
+      grouping = each(commas, Grouping { size: each(1, Int.max_value()), separator: :space })
+      needed = pausable.memory_to_print_grouped(a, grouping)
+      check(rule, needed, bytes => pausable.to_grouped_decimal(a, grouping, bytes))
+    }
     :reading => {
       text = Frozen.of(a.decimal())
       check(rule, pausable.memory_to_read(text), bytes => pausable.from_decimal(text, bytes))
@@ -28,7 +35,7 @@ fn try_rule(rule: Rule, sizes: (Size, Size) = (170, 80)) {
 fn check<Answer: Owned + Equal>(
   rule: Rule,
   needed: Int,
-  start: fn(Int) -> Job<Answer> fails OverAllowance | DivisionByZero,
+  start: fn(Int) -> Job<Answer> fails OverAllowance | DivisionByZero | UnusableGrouping,
 ) {
   match rule {
     :slicing => check_slicing(start(plenty))
@@ -137,6 +144,7 @@ test "whatever is called, the bar never goes back, and is full just when all the
     :product => check_bar(pausable.multiply(a, b, plenty), calls)
     :quotient => check_bar(pausable.divide(a, b, plenty), calls)
     :decimal => check_bar(pausable.to_decimal(a, plenty), calls)
+    :grouped => check_bar(pausable.to_grouped_decimal(a, commas, plenty), calls)
     :reading =>
       check_bar(pausable.from_decimal(Frozen.of(a.decimal() + each("", "x")), plenty), calls)
   }
