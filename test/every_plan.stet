@@ -6,6 +6,7 @@ import big { Integer, Nat }
 import random { Rng }
 import ../engine/banks { Operands }
 import ../engine/division
+import ../engine/grouping { Grouping }
 import ../engine/leaf
 import ../engine/long_division { Layout }
 import ../engine/machine { Machine }
@@ -20,7 +21,7 @@ import ../engine/span { Span }
 import ../engine/stack { Task }
 import ../engine/transform { Cycle, Spectrum }
 
-type Kind = product | square | lookalike | quotient | decimal | reading
+type Kind = product | square | lookalike | quotient | decimal | grouped | reading
 
 // A text that's read is long enough for `a_size` packed words, and its number has `b_size`.
 data Shape { kind: Kind, a_size: Size, b_size: Size, largest_cycle: Cycle }
@@ -214,8 +215,8 @@ fn Audit.follow(edit self, task: Task) {
       @skip(1)
     }
     :write_out(number, _) => {
-      @read(number)
-      @skip(@needs.text_bytes)
+      @machine.memory.banks.place(number)[number.size - 1] = 1
+      @expand(Scope { height })
     }
     :settle(layout, _) | :correct(layout) => @force_correction(layout.wide_remainder())
     :multiply(to, a, b, free) => {
@@ -302,20 +303,22 @@ fn operand(size: Size, word: u64, last_but_one: u64 = 1) -> Frozen<Integer> {
 fn started(shape: Shape) -> Audit {
   a = operand(shape.a_size, 1)
   b = match shape.kind {
-    :square | :decimal => a
+    :square | :decimal | :grouped => a
     :lookalike => operand(shape.a_size, 1, 2)
     else => operand(shape.b_size, 2)
   }
 
   arithmetic = Arithmetic {
-    radix: if shape.kind is :decimal { :decimal } else { :binary },
+    radix: if shape.kind is :decimal | :grouped { :decimal } else { :binary },
     largest_cycle: shape.largest_cycle,
   }
 
+  grouping = Grouping { size: 1 + shape.a_size % 10, separator: :space }
   length = packed_digits * shape.a_size
   needs = match shape.kind {
     :quotient => division.needs(arithmetic, a.value, b.value)
     :decimal => printing.needs(arithmetic, a.value)
+    :grouped => printing.needs(arithmetic, a.value, grouping)
     :reading => reading.needs(arithmetic, length)
     else => multiplication.needs(arithmetic, a.value, b.value)
   }
@@ -332,6 +335,7 @@ fn started(shape: Shape) -> Audit {
   match shape.kind {
     :quotient => division.start(edit machine.stack, arithmetic, machine.memory.banks)
     :decimal => printing.start(edit machine.stack, a.value)
+    :grouped => printing.start(edit machine.stack, a.value, grouping)
     :reading => reading.start(edit machine.stack, length)
     else => multiplication.start(edit machine.stack, arithmetic, a.value, b.value)
   }
@@ -355,7 +359,7 @@ fn try_shape(shape: Shape) {
 }
 
 fn try_one_size(size: Size, largest_cycle: Cycle) {
-  for kind in [Kind.square, :lookalike, :decimal, :reading] {
+  for kind in [Kind.square, :lookalike, :decimal, :grouped, :reading] {
     try_shape(Shape { kind, a_size: size, b_size: size, largest_cycle })
   }
 }

@@ -1,6 +1,6 @@
-// Reads texts of a million bytes and more, and compares what that costs with printing.
+// Reads and prints texts of a million bytes and more, and compares what the two cost.
 import big { Integer }
-import pausable { Job, Reading, from_decimal, memory_to_read }
+import pausable { Grouping, Job, Operand, Reading, from_decimal, memory_to_read }
 import random
 
 const million = 1_000_000
@@ -42,6 +42,32 @@ fn read_back_a_power() {
     var job = started(Frozen.of(text))
     check(finish(edit job) == expected, "the power doesn't read back")
   }
+}
+
+fn grouped_in_least_memory(number: Operand, grouping: Grouping) -> Text {
+  needed = pausable.memory_to_print_grouped(number, grouping)
+  _ = pausable.to_grouped_decimal(number, grouping, needed - 1) catch pausable.OverAllowance(_) {
+    var job = pausable.to_grouped_decimal(number, grouping, needed)
+    return finish(edit job)
+  }
+
+  fail Mismatch { problem: "too small an allowance wasn't refused" }
+}
+
+fn print_a_power_in_groups() {
+  number = Frozen.of(power(3, 2_097_152))
+  digits = number.decimal()
+  threes = grouped_in_least_memory(number, Grouping { size: 3, separator: :comma })
+  check(threes.size == 1_334_127, "the threes have the wrong length")
+  check(threes.starts_with("621,695,679,913"), "the threes begin wrongly")
+  check(threes.ends_with("370,193,674,241"), "the threes end wrongly")
+  check(threes == separated(digits, 3, 3, ','), "the threes are wrong")
+
+  tens = grouped_in_least_memory(number, Grouping { size: 10, separator: :space })
+  check(tens.size == 1_100_655, "the tens have the wrong length")
+  check(tens.starts_with("621695 679913"), "the tens begin wrongly")
+  check(tens.ends_with(" 0193674241"), "the tens end wrongly")
+  check(tens == separated(digits, 6, 10, ' '), "the tens are wrong")
 }
 
 // All of these texts have a million and one bytes.
@@ -102,6 +128,7 @@ fn compare_with_printing(count: Size) {
 
 fn main() {
   read_back_a_power()
+  print_a_power_in_groups()
   skip_a_million()
   find_mistakes()
   go_on_with_a_copy()

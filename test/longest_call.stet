@@ -3,7 +3,7 @@
 //
 // A call counts as slow only if it's slow in every run, so a busy machine doesn't fail this.
 import big { Integer, Nat }
-import pausable { Job, Operand }
+import pausable { Grouping, Job, Operand }
 
 const words = 1_000_000
 const budget = 50
@@ -80,6 +80,13 @@ fn main() {
   watch("a corrected guess", division(sparse.mul(power(1)).sub_int(1), sparse), limit)
   watch("an exact division", division(sparse.mul(power(6)), sparse), limit)
   watch("printing", pausable.to_decimal(Frozen.of(ones), allowance), limit)
+
+  // The digits are set in groups at the job's very end.
+  threes = Grouping { size: 3, separator: :comma }
+  var grouped = pausable.to_grouped_decimal(Frozen.of(repeated(7, words / 5)), threes, allowance)
+  var whole = copy grouped
+  grouped.advance(whole.advance(Int.max_value()).operations - 10 * words)
+  watch("printing in groups", grouped, limit, 10 * words)
 
   // These are checked and packed in the first 16 million operations.
   watch("reading digits", reading("7".repeat(8 * words)), limit)

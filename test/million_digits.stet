@@ -1,7 +1,7 @@
 // Runs each kind of job on numbers of a million digits, compares its answer with big's, and prints
 // its times. To try another size, build this and give it a number of digits.
 import big { Nat }
-import pausable { Job, Operand }
+import pausable { Grouping, Job, Operand }
 import random
 
 const budget = 1_000_000
@@ -18,6 +18,16 @@ fn operand(digits: Size, seed: Int) -> Operand {
 
 fn repeated(word: u64) -> Operand {
   Frozen.of(Nat.from_limbs(List.filled(2 * 8191, word)).to_integer())
+}
+
+fn with_commas(digits: Str) -> Text {
+  var text = ""
+  for at, digit in digits.bytes {
+    if at > 0 and (digits.size - at) % 3 == 0 { text.push(',') }
+    text.push(digit)
+  }
+
+  text
 }
 
 fn measure<Answer: Owned + Equal, E>(
@@ -74,9 +84,15 @@ fn main() {
   )
   text = Frozen.of(a.decimal())
   measure("print", text.value, () => pausable.to_decimal(a, allowance))
+  threes = Grouping { size: 3, separator: :comma }
+  measure("print in threes", with_commas(text.value), () => {
+    pausable.to_grouped_decimal(a, threes, allowance)
+  })
+
   measure("read", pausable.Reading.number(a.value), () => pausable.from_decimal(text, allowance))
   Console.print("bytes to multiply: {pausable.memory_to_multiply(a, b)}")
   Console.print("bytes to divide: {pausable.memory_to_divide(double, b)}")
   Console.print("bytes to print: {pausable.memory_to_print(a)}")
+  Console.print("bytes to print in threes: {pausable.memory_to_print_grouped(a, threes)}")
   Console.print("bytes to read: {pausable.memory_to_read(text)}")
 }
