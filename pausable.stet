@@ -160,6 +160,8 @@ pub fn to_decimal(number: Operand, allowance: Int) -> Job<Text> fails OverAllowa
 
 // The bytes that `to_grouped_decimal` needs, which is the least allowance that it accepts.
 pub fn memory_to_print_grouped(number: Operand, grouping: Grouping) -> Int fails UnusableGrouping {
+  claim fails == not (grouping.size == 3 or (grouping.size >= 1 and grouping.separator is :space))
+
   grouped_needs(number, grouping).bytes()
 }
 
@@ -167,6 +169,12 @@ pub fn memory_to_print_grouped(number: Operand, grouping: Grouping) -> Int fails
 // bytes. The groups are counted from the last digit, so only the first can be short.
 pub fn to_grouped_decimal(number: Operand, grouping: Grouping, allowance: Int) -> Job<Text>
     fails OverAllowance | UnusableGrouping {
+  claim if memory_to_print_grouped(number, grouping) returns needed {
+    if needed > allowance { fails OverAllowance } else { succeeds }
+  } else {
+    fails UnusableGrouping
+  }
+
   claim terminates
 
   needs = grouped_needs(number, grouping)

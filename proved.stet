@@ -4,6 +4,7 @@ import big { Division, Integer }
 import ./pausable { Operand, Reading }
 import ./engine/banks { word_count }
 import ./engine/form { begins_a_number, digits_of, is_first_mistake, is_number }
+import ./engine/grouping { Grouping, digits_so_far, has_separated, is_usable, separate, separators }
 import ./engine/loops { Adder, Radix, Sign, has_divided, has_multiplied }
 import ./engine/packing { converting, has_packed }
 import ./engine/piece { Piece }
@@ -160,6 +161,35 @@ pub fn read_digits_in_pieces(text: [u8], budgets: [Size]) -> List<u64> {
 
   proof packing.converting_ends(words, length)
   words
+}
+
+// The pass that sets a number's digits in groups. They start at the end of their room, as printing
+// leaves them.
+pub fn separate_in_pieces(digits: [Ascii], grouping: Grouping, budgets: [Size]) -> List<Ascii> {
+  require digits.size > 0, digits.all(byte => byte.is_digit()), is_usable(grouping)
+  spec mark = if grouping.separator is :comma { ',' } else { ' ' }
+  claim result.filter(byte => byte != mark) == digits
+
+  // Counting from the end, a separator follows each full group, and the first group isn't empty.
+  claim every i in 0..result.size {
+    (result[i] == mark) == ((result.size - i) % (grouping.size + 1) == 0)
+  }
+
+  claim result[0] != mark
+
+  var text = List.filled(separators(digits.size, grouping), Ascii(0))
+  text.extend(digits)
+  var done: Size = 0, turn = 0
+  while done < text.size {
+    invariant done <= text.size and has_separated(text, grouping, done)
+    invariant digits_so_far(text, grouping, done) == digits
+
+    piece = next_piece(budgets, turn, done, text.size, 0)
+    separate(edit text, grouping, piece)
+    (done, turn) = (piece.end, turn + 1)
+  }
+
+  text
 }
 
 // A whole job, from its start to its answer, where one factor has at most 8 words.
