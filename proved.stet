@@ -177,6 +177,9 @@ pub fn separate_in_pieces(digits: [Ascii], grouping: Grouping, budgets: [Size]) 
 
   claim result[0] != mark
 
+  // No grouping that's allowed makes a text that reading would find a mistake in.
+  claim if digits[0] != '0' { is_number(result) }
+
   var text = List.filled(separators(digits.size, grouping), Ascii(0))
   text.extend(digits)
   var done: Size = 0, turn = 0
