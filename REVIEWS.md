@@ -23,3 +23,33 @@ Four slips were put into a scratch copy, and `stet prove` still passed. README.m
 - A division's block worked on top of a transform that later blocks need. The claims place those transforms above a figure for a block's lines, but only hold the block itself to the job's whole memory.
 - A carry was dropped in the words above the shorter number of a sum.
 - The pass that writes decimal digits gave wrong ones. Neither of these last two is among the loops that are proved exact.
+
+## 2027-01-09, a second review
+**Three bugs were found, and the first stops a caller from shipping.** No product, quotient, text or number was wrong.
+
+### Bugs, worst first
+1. **A program that adds the package can't be released.**
+   - Input: run `stet new . tool` in an empty folder, and `stet add DIR local/pausable`. Delete test/ and what's in src/, save README.md's first example as src/main.stet, and run `stet release`.
+   - Right answer: a release. SPEC.md asks for a package that other programs import, and this is README.md's own example. The same project is released if its main doesn't import the package.
+   - What happened: after about 90 s, `release: FAILED: 3 claims aren't proved`, at engine/machine.stet:129 and 132 and engine/multiplication.stet:174 of the added copy. Each search reached its limit. A second run and `--thorough` fail in the same way.
+   - README.md's examples of groups and of reading each fail on the two claims in machine.stet, and so does `stet prove` of the one for groups. A library that wraps the package fails `stet release --lib js` on all three.
+   - These all pass, so they don't show it: the caller's `stet build`, `stet run` and `stet prove deps`, and in the package's own folder, `stet release` and `stet release demo/main.stet`.
+2. **In JavaScript, a job takes up to four times its allowance.**
+   - Input: in a library that's released with `--lib js`, start a product of two different numbers of 5,190 words (100,000 digits), with its memory figure of 608,560 bytes as the allowance. Measure node 22's heap and array buffers before and after, with the garbage collected.
+   - Right answer: at most 608,560 bytes, or a refusal. That's SPEC.md's last rule, and rule 5 in NOTES.md. README.md offers JavaScript, and only warns that it's slower.
+   - What happened: the job started, and held 2.45 MB. A hundred of them, which are allowed 61 MB in all, ended node with "heap out of memory" at `--max-old-space-size=128`.
+   - Products, divisions, printing and reading took 2.9 to 4.1 times their figures at 10,000 and 100,000 digits, 2.4 to 3.1 times at a million, and 1.1 to 1.2 times at ten million.
+3. **A square of 32 to 34 words has about a quarter of the right estimate.** It's slight, since such a job is very short.
+   - Input: multiply 2^2048 − 12345 by itself, at a budget of 100.
+   - Right answer: an estimate a little over the operations that it takes. NOTES.md says "A square's estimate is a little high", with no limit on its size.
+   - What happened: the estimate was 1,817 and it took 7,841, so the bar stood at 0.99 after 61 of the 78 calls that left it running. No other size up to 34,000 words had a low estimate.
+
+### For the owner to decide
+**Without AVX-512, reading ten million digits is no faster than `big`'s blocking read.** NOTES.md says that it takes less time, and README.md says that this is only measured. With `--no-avx512`, the job's median was within 2% of `big`'s in one call, 3% over it at a budget of 200,000, and 20% over it at 10,000 (510 ms against 425). With AVX-512, or at a million digits, the rule held easily.
+
+### What else was tried
+- About 36,000 pairs of numbers against `big`, multiplied, squared, divided, printed and read in random slices. They were made of the largest 16-bit digits, in waves that strain a transform's rounding. Others had products next to a power of two, or chunks that are all nines. Some ran in `--min`, `--dev` and `--no-avx512` builds.
+- A product, a division, printing in threes and reading back at a hundred million digits, and a product and a division of about 580 million digits by 4 million. They were checked by residues or known answers. No call of a million operations took over 15 ms. A number after 4.4 billion blanks was read correctly.
+- The estimates of about 400,000 jobs of up to ten million digits. Each long job's was within a fifth, apart from README.md's exceptions, and no text with blanks overran its estimate.
+- The time of every call at a million digits in JavaScript and Wasm, where the answers matched node's BigInt, and twenty reading jobs taking turns in JavaScript. A call's time didn't grow with the operands.
+- Copies of one paused job on several cores, in tasks that take turns, and passed in and out of isolated tasks. Also negative allowances.
