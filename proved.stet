@@ -239,8 +239,11 @@ pub fn short_division_in_slices(
 
   var job = pausable.divide(a, b, allowance)
 
-  // This step keeps the search short.
+  // These steps keep the search short.
   prove job.machine_on(a, b) is not none
+  spec first = job.machine_on(a, b) else never
+  prove first.stack.waiting().size == 2 and first.memory.banks.lists[2] == [0]
+  prove first.is_short_division()
   for budget in budgets {
     invariant job.machine_on(a, b) is some(machine) and machine.is_short_division()
 

@@ -77,6 +77,7 @@ pub fn Machine.run(edit self, budget: Int) -> Int {
 
   claim 0 <= result <= budget
   claim result == budget or @stack.is_empty()
+  claim if (old self).stack.is_empty() { @stack.is_empty() }
   claim identical(@memory.banks.operands, old @memory.banks.operands)
   claim if (old self).has_room() { @has_room() }
   claim if (old self).has_room() and (old self).has_reserved_room() { @has_reserved_room() }
@@ -89,6 +90,7 @@ pub fn Machine.run(edit self, budget: Int) -> Int {
   var left = budget
   while left > 0 and not @stack.is_empty() {
     invariant 0 <= left <= budget
+    invariant if (old self).stack.is_empty() { @stack.is_empty() }
     invariant identical(@memory.banks.operands, old @memory.banks.operands)
     invariant if (old self).is_short_product() {
       @is_short_product() and @pairs_left() == (old self).pairs_left() - (budget - left)
@@ -134,9 +136,20 @@ fn Machine.step(edit self, budget: Int) -> Int {
     @is_short_product() and @pairs_left() == (old self).pairs_left() - result
   }
 
-  match @stack.pop() {
+  task = @stack.pop()
+
+  // Each arm is one call, whose claims go on from this step. A caller's release proves this
+  // function again, and its search runs out if it has to look inside the arms.
+  prove if (old self).has_room() { @stack.has_room_for(task) }
+
+  // This spares that search the other arms.
+  prove if (old self).is_short_division() {
+    task is :run(_) | :ripple(_) | :trim(_) and @is_short_division_at(task)
+  }
+
+  match task {
     :run(pass) => return @continue_pass(pass, budget)
-    :ripple(ripple) => @resume(ripple.step(edit @memory, @arithmetic.radix))
+    :ripple(ripple) => @continue_ripple(ripple)
     :trim(answer) => @trim(answer)
     :compare_factors(matched) =>
       return multiplication.compare_factors(edit @stack, @memory.banks, matched, budget)
@@ -149,7 +162,7 @@ fn Machine.step(edit self, budget: Int) -> Int {
     :reciprocal(divisor, to) => reciprocal.plan(edit @stack, @arithmetic, divisor, to)
     :reduce(step, free) => reduction.plan(edit @stack, @arithmetic, step, free)
     :reduce_wrapped(step) => reduction.plan_wrapped(edit @stack, @memory.banks, step)
-    :unwrap(kept, lowest) => @resume(reduction.unwrap(@memory.banks, kept, lowest))
+    :unwrap(kept, lowest) => @unwrap(kept, lowest)
     :leaves(rest, at) => printing.plan_leaves(edit @stack, rest, at)
     :level(level) => merging.plan_level(edit @stack, @arithmetic, level)
     :merge(level, index, lowest) =>
@@ -198,12 +211,28 @@ fn Machine.continue_pass(edit self, pass: Pass, budget: Int) -> Int {
   count
 }
 
+fn Machine.continue_ripple(edit self, ripple: Ripple) {
+  claim if (old @stack).has_room_for(:ripple(ripple)) { @stack.all_fit() }
+  claim if (old self).is_short_division_at(:ripple(ripple)) { @is_short_division() }
+
+  @resume(ripple.step(edit @memory, @arithmetic.radix))
+}
+
+fn Machine.unwrap(edit self, kept: Span, lowest: u64) {
+  claim if (old @stack).has_room_for(:unwrap(kept, lowest)) { @stack.all_fit() }
+
+  @resume(reduction.unwrap(@memory.banks, kept, lowest))
+}
+
 fn Machine.resume(edit self, ripple: Ripple?) {
   if ripple is some(rest) { @stack.schedule([:ripple(rest)]) }
 }
 
 // Cuts an answer's bank down to `answer`, and then drops its top zeros, one at a time.
 fn Machine.trim(edit self, answer: Span) {
+  claim if (old @stack).has_room_for(:trim(answer)) { @stack.all_fit() }
+  claim if (old self).is_short_division_at(:trim(answer)) { @is_short_division() }
+
   edit words = @memory.banks.lists[Int(answer.bank)]
   words.truncate(answer.size)
   if words.last() == 0 { @stack.schedule([:trim(answer.low(answer.size - 1))]) }

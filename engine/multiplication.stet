@@ -171,12 +171,20 @@ pub fn plan(edit stack: Stack, arithmetic: Arithmetic, to: Span, a: Span, b: Spa
     stack.waiting() == (old stack).waiting() + [schoolbook_task(to, a, b)]
   }
 
-  claim if stack.room.arithmetic == arithmetic
-      and (old stack).has_room_for(:multiply(to, a, b, free)) {
-    stack.all_fit()
-  }
+  spec fits = (old stack).room.arithmetic == arithmetic
+    and (old stack).has_room_for(:multiply(to, a, b, free))
+  claim if fits { stack.all_fit() }
 
   (long, short) = if a.size >= b.size { (a, b) } else { (b, a) }
+
+  // This keeps the search short in a caller's release.
+  prove if fits {
+    is_product(to, long, short, free)
+      and stack.can_hold(
+        product_use(arithmetic, long.size, short.size, long == short).above(free, 0)
+      )
+  }
+
   match method(arithmetic, long.size, short.size, long == short) {
     :schoolbook => stack.schedule([:run(:schoolbook(to, long, short))])
     :transforms(cycle) => convolution.schedule_product(edit stack, to, long, short, cycle)
@@ -187,6 +195,16 @@ pub fn plan(edit stack: Stack, arithmetic: Arithmetic, to: Span, a: Span, b: Spa
 
 // `short` is too short to be cut where `long` is, so it multiplies each half of `long`.
 fn plan_lopsided(edit stack: Stack, to: Span, long: Span, short: Span, half: Size, free: Size) {
+  proved require 0 < short.size <= half < long.size
+  spec arithmetic = (old stack).room.arithmetic
+  spec used = lopsided_use(
+    product_use(arithmetic, half, short.size, false),
+    product_use(arithmetic, long.size - half, short.size, false),
+    short.size,
+  )
+  spec fits = (old stack).can_hold(used.above(free, 0)) and is_product(to, long, short, free)
+  claim if fits { stack.all_fit() }
+
   low = to.low(half + short.size)
   overlap = Span { at: free, size: short.size }
   stack.schedule([

@@ -33,8 +33,15 @@ pub spec fn Machine.pairs_left(self) -> Int {
 
 // A division by one word. Its remainder is the pass's carry, then a ripple, and then an answer that
 // may need trimming.
-pub spec fn Machine.is_short_division(self) -> Bool {
-  (banks, tasks) = (@memory.banks, @stack.waiting())
+pub spec fn Machine.is_short_division(self) -> Bool { @is_short_division_by(@stack.waiting()) }
+
+// The same, once `task` has been taken off the stack to be done.
+spec fn Machine.is_short_division_at(self, task: Task) -> Bool {
+  @is_short_division_by(@stack.waiting() + [task])
+}
+
+spec fn Machine.is_short_division_by(self, tasks: [Task]) -> Bool {
+  banks = @memory.banks
   (dividend, divisor) = (banks.all_of(:first_operand), banks.all_of(:second_operand))
   remainder = banks.lists[2]
   if @arithmetic.radix is not :binary or divisor.size != 1 or remainder.size > 1 { return false }

@@ -20,9 +20,11 @@ pub spec fn product_use(
   match chosen {
     :schoolbook => use_of(0, 0, 1)
     :transforms(cycle) => transforms_use(cycle, is_square)
-    :lopsided(half) => product_use(arithmetic, half, short, false)
-      .above(0, 3)
-      .or_else(product_use(arithmetic, long - half, short, false).above(short, 1))
+    :lopsided(half) => lopsided_use(
+      product_use(arithmetic, half, short, false),
+      product_use(arithmetic, long - half, short, false),
+      short,
+    )
     :karatsuba(half) => karatsuba_use(
       product_use(arithmetic, half + 1, half + 1, is_square),
       product_use(arithmetic, half, half, is_square),
@@ -34,6 +36,10 @@ pub spec fn product_use(
 
 pub spec fn is_by_transforms(arithmetic: Arithmetic, long: Size, short: Size) -> Bool {
   chosen_method(arithmetic, long, short, false) is some(:transforms(_))
+}
+
+spec fn lopsided_use(low: Use, high: Use, short: Int) -> Use {
+  low.above(0, 3).or_else(high.above(short, 1))
 }
 
 // The sums' four passes wait on top of six other tasks.
