@@ -1,5 +1,5 @@
 import big { Integer }
-import pausable { multiply }
+import pausable { Progress, multiply }
 import ./running { Budget, finish, plenty }
 import ./samples { Texture, Words, number, small }
 
@@ -50,6 +50,32 @@ test "a square takes less work, and the estimate holds whether or not it turns o
   for progress in [square, other] {
     expect (progress.estimate - progress.operations).abs() <= progress.operations / 5
   }
+}
+
+// Sizes on both sides of the shortest square that goes to a transform.
+fn each_short_factor() -> Frozen<Integer> {
+  Frozen.of(Integer.from_int(1).shl(64 * each(31..=35)).sub_int(12_345))
+}
+
+// Checks the answer, and returns the job's last progress.
+fn finished_product(a: Frozen<Integer>, b: Frozen<Integer>, budget: Int) -> Progress {
+  var job = multiply(a, b, pausable.memory_to_multiply(a, b))
+  while job.advance(budget).is_running() {}
+  expect job.take_answer() == a.mul(b.value)
+  job.progress
+}
+
+test "a short square's estimate is from the work that it takes up to a fifth more" {
+  a = each_short_factor()
+  progress = finished_product(a, each(a, Frozen.of(a.neg())), each(1, 100, 1_000_000))
+  expect 0 <= progress.estimate - progress.operations <= progress.operations / 5
+}
+
+test "the estimate is within a fifth for short factors that differ only in the middle" {
+  a = each_short_factor()
+  lookalike = Frozen.of(a.sub(Integer.from_int(1).shl(a.magnitude.bit_length() / 2)))
+  progress = finished_product(a, lookalike, each(1, 100, 1_000_000))
+  expect (progress.estimate - progress.operations).abs() <= progress.operations / 5
 }
 
 fn work(a: Frozen<Integer>, b: Frozen<Integer>) -> Int {
