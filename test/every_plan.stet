@@ -348,13 +348,21 @@ fn try_shape(shape: Shape) {
   audit.finish() catch e { fail BadPlan { shape, problem: e.problem } }
 
   // Users only get the real cycle, and the estimates are made for that.
+  if shape.largest_cycle < transform.largest_cycle { return }
   (estimate, operations) = (audit.needs.cost.work, audit.operations)
-  if shape.largest_cycle < transform.largest_cycle or operations < 10_000 { return }
-
-  // A text that isn't all digits may finish early.
-  if shape.kind is :reading and shape.b_size < shape.a_size and operations < estimate { return }
-  if (estimate - operations).abs() > operations / 5 {
+  if not is_good_estimate(shape, estimate, operations) {
     fail BadPlan { shape, problem: "it takes {operations} operations, and not {estimate}" }
+  }
+}
+
+fn is_good_estimate(shape: Shape, estimate: Int, operations: Int) -> Bool {
+  is_close = (estimate - operations).abs() <= operations / 5
+  match shape.kind {
+    :square => is_close and operations <= estimate
+    :lookalike => is_close
+    // A text that isn't all digits may finish early.
+    :reading if shape.b_size < shape.a_size and operations < estimate => true
+    else => is_close or operations < 10_000
   }
 }
 
@@ -382,6 +390,13 @@ fn main() {
     for size in 1..=4000 { try_one_size(size, largest_cycle) }
     for a_size in 1..=450 {
       for b_size in 1..=450 { try_two_sizes(a_size, b_size, largest_cycle) }
+    }
+  }
+
+  // This reaches every size of square that a transform takes, and two levels of Karatsuba's method.
+  for size in 4001..=25_000 {
+    for kind in [Kind.square, :lookalike] {
+      try_shape(Shape { kind, a_size: size, b_size: size, largest_cycle: transform.largest_cycle })
     }
   }
 
