@@ -13,6 +13,8 @@
 7. Whatever the package prints reads back as the same number.
 8. Taking the separators out of a grouped number leaves exactly what printing without groups gives.
 9. Every group but the first has exactly the size that I asked for, however I slice the work.
+10. A program that adds the package can be released, whichever of its jobs it uses.
+11. A square of any size takes no more operations than its estimate, which is at most a fifth over.
 
 ## Other rules
 - Karatsuba's method splits a product only if both factors have over 8,191 words. Shorter ones go to a transform, or to schoolbook multiplication.
@@ -25,7 +27,7 @@
 - Advancing a job that has finished or been canceled does nothing.
 - Canceling a finished job discards its answer, unless that was already taken. Its status becomes `canceled`, but `has_finished` stays true and its fraction stays 1.
 - A job with nothing to do, such as a product with zero, has finished as soon as it starts.
-- A square's estimate is a little high, because the job only finds out that its factors are equal as it runs.
+- A square of 35 words or more has a high estimate, because the job only finds out that its factors are equal as it runs. Factors that only look equal at their ends get the same estimate, which is within a fifth for them too.
 - A division's estimate allows for its being exact, so one with a short quotient usually finishes a little early, from as low as 0.83.
 - A job takes the same number of operations however it's sliced.
 - The progress fraction never goes back, and is only 1 when the job has finished.

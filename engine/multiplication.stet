@@ -23,8 +23,9 @@ pub const schoolbook_time = 12
 const schoolbook_words = 8
 const schoolbook_pairs = 1000
 
-// A shorter square is left to schoolbook multiplication, which gains nothing from it.
-const square_words = 32
+// Two shorter factors of one size go to schoolbook multiplication, so their square does too. A
+// transform counts many more operations there, and one estimate has to serve for both.
+const square_words = 35
 
 pub fn start(edit stack: Stack, arithmetic: Arithmetic, a: Integer, b: Integer) {
   spec all = spans(a, b)
