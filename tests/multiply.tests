@@ -78,6 +78,13 @@ test "the estimate is within a fifth for short factors that differ only in the m
   expect (progress.estimate - progress.operations).abs() <= progress.operations / 5
 }
 
+// test/callers/memory.mjs expects the same figure in JavaScript.
+test "a product of 100,000 digits by as many has the same memory figure in every build" {
+  a = Frozen.of(Integer.from_int(7).pow(118_329))
+  b = Frozen.of(Integer.from_int(3).pow(209_590))
+  expect pausable.memory_to_multiply(a, b) == 608_576
+}
+
 fn work(a: Frozen<Integer>, b: Frozen<Integer>) -> Int {
   var job = multiply(a, b, plenty)
   job.advance(plenty).operations
