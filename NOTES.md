@@ -8,7 +8,7 @@
 2. The answer is right, and is the same however I slice the work. From reading, I get exactly the number that my text spells, or else its first mistake.
 3. A job gets done even if I only ever grant one operation at a time.
 4. My operands are never changed, whether the job runs, finishes or is canceled. A text is an operand too, and is never copied.
-5. A job that needs more memory than I allow is refused before it takes any, and one that starts never needs more than it reserved, whatever is in my text.
+5. A job that needs more memory than I allow is refused before it takes any, and one that starts never needs more than it reserved, whatever is in my text. What it needs is its memory figure, which is the same in every build. In JavaScript, it holds at most five times that, plus 10,000 bytes.
 6. A copy of a job goes its own way: running or canceling one doesn't affect the other.
 7. Whatever the package prints reads back as the same number.
 8. Taking the separators out of a grouped number leaves exactly what printing without groups gives.

@@ -4,6 +4,9 @@
 //     var job = pausable.multiply(a, b, allowance: 16_000_000)
 //     while job.advance(1_000_000).is_running() { draw_frame() }
 //     product = job.take_answer()
+//
+// An allowance counts bytes as native code lays them out. In JavaScript, a job holds up to five
+// times as many, plus 10,000.
 
 pub module
 
