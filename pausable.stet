@@ -196,8 +196,9 @@ fn grouped_needs(number: Operand, grouping: Grouping) -> Needs {
 pub fn memory_to_read(text: Frozen<Text>) -> Int { reading.needs(binary, text.size).bytes() }
 
 // Starts a job that reads a decimal number, such as "-1200" or "1,200", in at most `allowance`
-// bytes. Spaces, tabs and line breaks are skipped. If the text isn't a number, the answer is the
-// position of the first byte with which no number could go on, or its length if it ends too soon.
+// bytes. Spaces, tabs and line breaks are skipped, so split a list first, or "12 34" reads as 1234.
+// If the text isn't a number, the answer is the position of the first byte with which no number
+// could go on, or its length if it ends too soon.
 pub fn from_decimal(text: Frozen<Text>, allowance: Int) -> Job<Reading> fails OverAllowance {
   claim fails == (memory_to_read(text) > allowance)
   claim terminates

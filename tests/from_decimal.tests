@@ -35,6 +35,12 @@ test "blanks are skipped anywhere, and commas can group the digits" {
   expect reading_of(each("12,\n345", "1 2,3 45")) == spelled(12_345)
 }
 
+test "a pasted list is taken as one number" {
+  expect reading_of("100, 200, 300") == spelled(100_200_300)
+  expect reading_of("12\n34") == spelled(1234)
+  expect reading_of("12, 34") == :mistake(6)
+}
+
 test "a mistake is at the first byte that no number could go on with" {
   (text, position) = each(
     ("", 0),
