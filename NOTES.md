@@ -35,4 +35,4 @@
 - Looking at a text is work, whether it's checked, skipped or converted, and one operation covers at most eight bytes.
 - Finding a mistake takes at most two operations for each byte before it, plus 100. The job then finishes with a full bar.
 - The estimate for a long text of plain digits with no leading zeros is within a fifth of the truth. Other texts may finish early.
-- At a million plain digits and at ten million, reading takes at most twice the operations and the memory that printing does, and less time than `big`'s blocking read.
+- At a million plain digits and at ten million, reading takes at most twice the operations and the memory that printing does. It takes less time than `big`'s blocking read at a million digits, and at ten million on a machine with AVX-512.
