@@ -1,8 +1,5 @@
 # Notes
 
-## Open questions
-- Should commas be allowed at sizes other than three? The ticket for groups allows any size, but reading only takes commas in threes, so `1,2345` would break rule 7. The ticket also keeps reading's answers as they are. So such a grouping is refused, even for a number that's too short to get a comma, since telling that takes arithmetic and a start does none. To allow it, either rule 7 or reading's forms would have to change.
-
 ## Rules that must always hold
 1. No call does more word operations than the budget that I gave it, whatever is in my numbers or my text.
 2. The answer is right, and is the same however I slice the work. From reading, I get exactly the number that my text spells, or else its first mistake.
@@ -23,7 +20,7 @@
 - A budget of 0 does nothing, and a negative one is the caller's bug, and panics.
 - Dividing by zero fails with `DivisionByZero`, even if the allowance is too small as well.
 - Groups are counted from the last digit, and the first has from one digit up to the size. One comma or space goes between each group and the next, and none at either end or after the sign, which isn't a digit.
-- A grouping is refused if its size is under 1, or if it has commas and its size isn't 3. That fails with `UnusableGrouping`, even if the allowance is too small as well, and so does asking for its memory figure. A size has no upper limit.
+- A grouping is refused if its size is under 1, or if it has commas and its size isn't 3, even for a number that's too short to get a comma. That fails with `UnusableGrouping`, even if the allowance is too small as well, and so does asking for its memory figure. A size has no upper limit.
 - Advancing a job that has finished or been canceled does nothing.
 - Canceling a finished job discards its answer, unless that was already taken. Its status becomes `canceled`, but `has_finished` stays true and its fraction stays 1.
 - A job with nothing to do, such as a product with zero, has finished as soon as it starts.

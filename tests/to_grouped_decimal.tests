@@ -90,6 +90,13 @@ test "commas are refused except in threes, since they wouldn't read back" {
   check_refused(Grouping { size, separator: :comma })
 }
 
+test "commas are refused outside threes, even for a number that's too short to get one" {
+  (n, size) = each((123_456_789, 4), (7, 5))
+  expect to_grouped_decimal(small(n), Grouping { ..commas, size }, plenty) fails UnusableGrouping {
+    ..,
+  }
+}
+
 expect to_grouped_decimal(small(1000), commas, 0) fails OverAllowance { .. }
 
 fn refusal(grouping: Grouping) -> Text {
