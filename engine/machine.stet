@@ -89,6 +89,7 @@ pub fn Machine.run(edit self, budget: Int) -> Int {
 
   var left = budget
   while left > 0 and not @stack.is_empty() {
+    // These are the claims above, for the `budget - left` operations that are done so far.
     invariant 0 <= left <= budget
     invariant if (old self).stack.is_empty() { @stack.is_empty() }
     invariant identical(@memory.banks.operands, old @memory.banks.operands)

@@ -1,4 +1,4 @@
-// Holds each kind of job to README.md's limit for JavaScript. Its argument is calculator.stet's build.
+// Holds each kind of job to README.md's limit for JavaScript, in a build of calculator.stet.
 import assert from "node:assert/strict";
 
 const calculator = await import(process.argv[2]);
@@ -97,8 +97,8 @@ checkPrinting("long printing", sevens);
 checkReading("long reading", "7".repeat(100_000));
 checkProduct("6 times 7", 6n, 7n);
 
-// Words, a transform's lines, characters and tasks each grow by a different factor in JavaScript, so
-// these include jobs that are mostly each of those. The longest reach Karatsuba's method.
+// Words, a transform's lines, characters and tasks each grow by a different factor in JavaScript,
+// so these include jobs that are mostly each of those. The longest reach Karatsuba's method.
 for (const digits of [1, 700, 20_000, 170_000]) {
   const a = 7n ** BigInt(Math.ceil(digits / Math.log10(7)));
   checkProduct(`a square of ${digits} digits`, a, a);

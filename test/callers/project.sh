@@ -1,8 +1,8 @@
 # Sourced by the scripts that release a caller, from the package's top folder.
 #
-# A caller's release proves some of the package's claims again, without proofs/found/, and its search
-# isn't the same as ours. So only a separate project shows that it works, and only with `--fresh`,
-# since the cache would lend it proofs that a user doesn't have.
+# A caller's release proves some of the package's claims again, without proofs/found/, and its
+# search isn't the same as ours. So only a separate project shows that it works, and only with
+# `--fresh`, since the cache would lend it proofs that a user doesn't have.
 package=$PWD
 projects=$(mktemp -d)
 trap 'rm -rf "$projects"' EXIT
