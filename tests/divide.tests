@@ -14,6 +14,14 @@ test "small divisions round as an Int's do" (a: Int, b: Int) {
   expect answer.remainder == Integer.from_i128(i128(a) % b)
 }
 
+test "a quotient or a remainder of zero isn't negative" {
+  (zero, divisor) = (Integer.from_int(0), Frozen.of(power(1)))
+  expect finish(divide(small(-5), divisor, plenty))
+    == Division { quotient: zero, remainder: small(-5).value }
+  expect finish(divide(Frozen.of(power(2).neg()), divisor, plenty))
+    == Division { quotient: power(1).neg(), remainder: zero }
+}
+
 expect "{DivisionByZero {}}" == "can't divide by zero"
 
 test "a division agrees with big's" (
@@ -103,6 +111,20 @@ test "the worst numbers for long division take about twice their estimate" {
   quotient = Nat.from_limbs(List.filled(quotient_size, u64.max_value() - 1)).to_integer()
   progress = progress_at_end(divisor.mul(quotient.add_int(1)).sub_int(1), divisor)
   expect 3 * progress.estimate < 2 * progress.operations < 5 * progress.estimate
+}
+
+test "a division that overruns its estimate waits at 0.99, and is still right" {
+  divisor = power(6).shr(1).add(power(4)).sub_int(1)
+  quotient = Nat.from_limbs(List.filled(2000, u64.max_value() - 1)).to_integer()
+  dividend = divisor.mul(quotient.add_int(1)).sub_int(1)
+  var job = divide(Frozen.of(dividend), Frozen.of(divisor), plenty)
+  expect job.progress.estimate == 20_071
+  for budget in [20_071, 1000] {
+    expect job.advance(budget).is_running() and job.progress.fraction() == 0.99
+  }
+
+  expect job.advance(plenty).fraction() == 1.0
+  expect job.take_answer() == Division { quotient, remainder: divisor.sub_int(1) }
 }
 
 // The second dividend has only its first guess too high, and then a remainder of zero to trim.

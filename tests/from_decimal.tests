@@ -53,6 +53,9 @@ test "a mistake is at the first byte that no number could go on with" {
     ("1_000", 1),
     (" \n12x4y", 4),
     ("12٣", 2),
+    ("1\u{a0}234", 1),  // A no-break space
+    ("\u{2212}5", 0),   // A minus sign
+    ("\u{feff}12", 0),  // A byte order mark
     (",123", 0),
     ("1,5", 3),
     ("1,23\n", 5),

@@ -1,4 +1,5 @@
 // The rules that every kind of job keeps.
+import big { Integer }
 import pausable { DivisionByZero, Grouping, Job, Operand, OverAllowance, UnusableGrouping }
 import sim
 import ./running { Budget, finish, plenty }
@@ -115,6 +116,20 @@ fn check_copying<Answer: Owned + Equal>(take job: Job<Answer>) {
   for edit twin in copies { expect twin.take_answer() == expected }
 }
 
+test "a copy of a finished job has its own answer, unless that was already taken" {
+  var job = pausable.multiply(small(6), small(7), plenty)
+  expect job.advance(0).is_running() and job.progress.operations == 0
+  expect job.advance(1).status == :finished
+
+  var early = copy job
+  expect job.take_answer() == small(42).value
+  expect early.take_answer() == small(42).value
+  expect early.take_answer() is none
+
+  var late = copy job
+  expect late.progress.status == :finished and late.take_answer() is none
+}
+
 test "a canceled job does no more, and has no answer" { try_rule(:canceling) }
 
 fn check_canceling<Answer: Owned>(take job: Job<Answer>) {
@@ -123,6 +138,19 @@ fn check_canceling<Answer: Owned>(take job: Job<Answer>) {
   after = job.advance(plenty)
   expect after.status == :canceled and after.operations == before.operations
   expect job.take_answer() is none
+}
+
+test "a copy of a canceled job stays where that was canceled" {
+  var job = pausable.multiply(number(100, :all_ones), small(3), plenty)
+  expect job.advance(25).fraction() == 0.25
+  job.cancel()
+  job.cancel()
+
+  var twin = copy job
+  progress = twin.advance(1000)
+  expect progress.status == :canceled and not progress.has_finished
+  expect progress.operations == 25 and progress.fraction() == 0.25
+  expect twin.take_answer() is none
 }
 
 test "canceling a job that has finished leaves its progress bar full" {
@@ -180,6 +208,20 @@ fn check_answering<Answer: Owned + Equal>(take job: Job<Answer>) {
   expect job.advance(500) == finished
 }
 
+fn answer_at_once<Answer: Owned>(take job: Job<Answer>) -> Answer? {
+  expect job.progress.status == :finished
+  expect job.progress.operations == 0 and job.progress.fraction() == 1.0
+  job.take_answer()
+}
+
+test "a job with nothing to do has finished before it's advanced" {
+  zero = Integer.from_int(0)
+  expect answer_at_once(pausable.multiply(small(0), small(-7), plenty)) == zero
+  expect answer_at_once(pausable.divide(small(0), small(-7), plenty))
+    == big.Division { quotient: zero, remainder: zero }
+  expect answer_at_once(pausable.from_decimal(Frozen.of(""), plenty)) == :mistake(0)
+}
+
 test "a long job's estimate is within a fifth of the work that it takes" {
   try_rule(
     :estimate,
@@ -200,6 +242,17 @@ fn check_takes_no_more<Answer: Owned>(take job: Job<Answer>, needed: Int) {
   expect sim.bytes_allocated(() => { _ = finish(copy job) }) <= needed
   expect sim.bytes_allocated(() => { job.advance(plenty) }) == 0
   expect sim.bytes_allocated(() => { _ = job.take_answer() }) == 0
+}
+
+test "a refusal gives the job's memory figure, and the allowance that it was given" {
+  allowance = each(215, 0, -1)
+  expect pausable.memory_to_multiply(small(6), small(7)) == 216
+  _ = pausable.multiply(small(6), small(7), allowance) catch refusal {
+    expect refusal == OverAllowance { needed: 216, allowance }
+    return
+  }
+
+  panic("it wasn't refused")
 }
 
 expect "{OverAllowance { needed: 900, allowance: 80 }}"

@@ -29,6 +29,14 @@ test "runs of zeros and nines survive being split" {
   expect finish(to_decimal(Frozen.of(power), plenty)) == "1{"0".repeat(digits)}"
 }
 
+test "a job keeps its number after the caller lets go of it" {
+  var n = Frozen.of(Integer.from_int(10).pow(3000))
+  var job = to_decimal(n, plenty)
+  job.advance(100)
+  n = small(1)
+  expect finish(job) == "1{"0".repeat(3000)}" and n == small(1)
+}
+
 test "the estimate holds just past a power of two, where the splits are least even" {
   var job = to_decimal(number(2021, :noise), plenty)
   progress = job.advance(plenty)
