@@ -242,7 +242,7 @@ pub fn short_division_in_slices(
   // These steps keep the search short.
   prove job.machine_on(a, b) is not none
   spec first = job.machine_on(a, b) else never
-  prove first.stack.waiting().size == 2 and first.memory.banks.lists[2] == [0]
+  prove first.stack.waiting().size == 2 and first.memory.banks.all_of(:remainder) == [0]
   prove first.is_short_division()
   for budget in budgets {
     invariant job.machine_on(a, b) is some(machine) and machine.is_short_division()
@@ -250,16 +250,18 @@ pub fn short_division_in_slices(
     job.advance(budget)
   }
 
-  spec lists = (job.machine_on(a, b) else never).memory.banks.lists
+  spec last = (job.machine_on(a, b) else never).memory.banks
+  spec (quotient, remainder) = (last.all_of(:answer), last.all_of(:remainder))
   answer = try job.take_answer()
   proof worth.is_limbs_value(a.magnitude.limbs)
   proof worth.is_limbs_value(b.magnitude.limbs)
-  prove value(lists[2]) == (lists[2].first() else 0) and b.magnitude.value() == b.magnitude.limbs[0]
-  prove value(lists[1]) * b.magnitude.value() + value(lists[2]) == a.magnitude.value()
-    and value(lists[2]) < b.magnitude.value()
+  prove value(remainder) == (remainder.first() else 0)
+    and b.magnitude.value() == b.magnitude.limbs[0]
+  prove value(quotient) * b.magnitude.value() + value(remainder) == a.magnitude.value()
+    and value(remainder) < b.magnitude.value()
   prove answer.quotient.value()
-    == if a.negative != b.negative { -value(lists[1]) } else { value(lists[1]) }
-  prove answer.remainder.value() == if a.negative { -value(lists[2]) } else { value(lists[2]) }
+    == if a.negative != b.negative { -value(quotient) } else { value(quotient) }
+  prove answer.remainder.value() == if a.negative { -value(remainder) } else { value(remainder) }
   answer
 }
 

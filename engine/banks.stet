@@ -1,5 +1,6 @@
 // A job's words. It reads its operands where they are, and builds its answers where they'll stay.
 import big { Integer }
+import ./needs { Needs }
 import ./powers
 import ./span { Bank, Span }
 import ./worth { signed }
@@ -19,8 +20,19 @@ pub fn Operands.bytes(self) -> [u8] {
   if self is :text(text) { text.bytes } else { [] }
 }
 
-// `lists` has the banks that can be written, in Bank's order.
-pub data Banks { operands: Operands, lists: [List<u64>; 3] }
+// `lists` has the banks that can be written, in Bank's order. Other modules ask for one by name.
+pub type Banks { pub readonly operands: Operands, lists: [List<u64>; 3] }
+
+pub fn Banks.new(take operands: Operands, needs: Needs) -> Banks {
+  Banks {
+    operands,
+    lists: [
+      List.filled(needs.cost.scratch_words, 0),
+      List.filled(needs.answer_words, 0),
+      List.filled(needs.remainder_words, 0),
+    ],
+  }
+}
 
 // How many words a number's magnitude has. Zero has none.
 pub fn word_count(number: Integer) -> Size { number.magnitude.limbs.size }
@@ -91,6 +103,20 @@ pub inline fn Banks.lend_with_two<R: Owned>(
   answer
 }
 
+// Lets `work` edit two numbers in different banks while it reads `operand`, in the second operand.
+pub inline fn Banks.lend_two<R: Owned>(
+  edit self,
+  a: Span,
+  b: Span,
+  operand: Span,
+  work: fn(edit [u64], edit [u64], [u64]) -> R,
+) -> R {
+  words = @operands.number(1).magnitude.limbs[operand.at..operand.end()]
+  @lists.edit_two(Int(a.bank), Int(b.bank), (first, second) => {
+    work(edit first[a.at..a.end()], edit second[b.at..b.end()], words)
+  })
+}
+
 // Lets `work` edit `to` while it reads the first `count` bytes of the text.
 pub inline fn Banks.lend_with_text<R: Owned>(
   edit self,
@@ -112,11 +138,18 @@ inline fn Banks.beside(self, number: Span, lent: Span, below: [u64], above: [u64
   above[number.at - lent.end()..number.end() - lent.end()]
 }
 
+// Cuts an answer's bank down to `answer`, and returns whether its top word is zero.
+pub fn Banks.trim(edit self, answer: Span) -> Bool {
+  edit words = @lists[Int(answer.bank)]
+  words.truncate(answer.size)
+  words.last() == 0
+}
+
 // Moves an answer out in constant time. It may have one zero word on top.
 pub fn Banks.take_integer(edit self, bank: Bank, is_negative: Bool) -> Integer {
   claim identical(@operands, old @operands)
-  claim every i in 0..3 { i == Int(bank) or @lists[i] == (old self).lists[i] }
-  claim result.value() == signed(is_negative, (old self).lists[Int(bank)])
+  claim every other: Bank { other == bank or @all_of(other) == (old self).all_of(other) }
+  claim result.value() == signed(is_negative, (old self).all_of(bank))
 
   var limbs = @lists[Int(bank)].take()
   if limbs.last() == 0 { limbs.pop() }

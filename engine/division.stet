@@ -151,13 +151,13 @@ pub fn start(edit stack: Stack, arithmetic: Arithmetic, banks: Banks) {
 
   prove if fits { stack.all_fit() }
   (dividend, divisor) = operands(banks)
-  remainder = Span { bank: :second_answer, size: min(dividend.size, divisor.size) }
+  remainder = Span { bank: :remainder, size: min(dividend.size, divisor.size) }
   if dividend.size < divisor.size {
     stack.schedule([:run(:assign(remainder, dividend))])
     return
   }
 
-  quotient = Span { bank: :first_answer, size: dividend.size - divisor.size + 1 }
+  quotient = Span { bank: :answer, size: dividend.size - divisor.size + 1 }
   stack.schedule([:trim(remainder)])
   if divisor.size == 1 {
     stack.schedule([:run(:divide_by_word(quotient, dividend, banks.word(divisor, 0)))])
@@ -190,14 +190,14 @@ pub fn collect(edit memory: Memory) -> Division {
   spec before = old memory.banks
   spec is_negative_dividend = before.operands.number(0).negative
   claim result.quotient.value()
-    == signed(is_negative_dividend != before.operands.number(1).negative, before.lists[1])
-  claim result.remainder.value() == signed(is_negative_dividend, before.lists[2])
+    == signed(is_negative_dividend != before.operands.number(1).negative, before.all_of(:answer))
+  claim result.remainder.value() == signed(is_negative_dividend, before.all_of(:remainder))
 
   edit banks = memory.banks
   is_negative = banks.operands.number(0).negative
   Division {
-    quotient: banks.take_integer(:first_answer, is_negative != banks.operands.number(1).negative),
-    remainder: banks.take_integer(:second_answer, is_negative),
+    quotient: banks.take_integer(:answer, is_negative != banks.operands.number(1).negative),
+    remainder: banks.take_integer(:remainder, is_negative),
   }
 }
 
@@ -215,12 +215,8 @@ pub fn plan_block(edit stack: Stack, banks: Banks, method: Method, left: Size) {
   proof first_block_fits(room, method, left, size, waiting)
   if rest > 0 { stack.schedule([:divide(method, rest)]) }
 
-  window = Span { bank: :second_answer, size: size + divisor.size }
-  layout = Layout {
-    quotient: Span { bank: :first_answer, at: rest, size },
-    divisor,
-    dividend: window,
-  }
+  window = Span { bank: :remainder, size: size + divisor.size }
+  layout = Layout { quotient: Span { bank: :answer, at: rest, size }, divisor, dividend: window }
 
   if method.is_long {
     stack.schedule([:rows(layout)])
@@ -244,8 +240,8 @@ pub fn plan_block(edit stack: Stack, banks: Banks, method: Method, left: Size) {
 fn schedule_barrett(edit stack: Stack, method: Method, layout: Layout) {
   proved require layout.quotient.size <= method.block
   spec room = (old stack).room
-  spec is_laid_out = layout.quotient.bank is :first_answer
-    and layout.dividend.bank is :second_answer
+  spec is_laid_out = layout.quotient.bank is :answer
+    and layout.dividend.bank is :remainder
     and layout.divisor.bank is :second_operand
   spec used = method.barrett_use(room.arithmetic, layout.divisor.size, layout.quotient.size)
   spec fits = is_laid_out and (old stack).can_hold(used) and method.kept_end() <= room.cost.lines
@@ -319,12 +315,16 @@ pub fn needs(arithmetic: Arithmetic, dividend_number: Integer, divisor_number: I
 
   (dividend, divisor) = (word_count(dividend_number), word_count(divisor_number))
   if dividend < divisor {
-    return Needs { cost: Cost { work: dividend }, answer_words: [0, dividend] }
+    return Needs { cost: Cost { work: dividend }, remainder_words: dividend }
   }
 
   quotient = dividend - divisor + 1
   if divisor <= 1 {
-    return Needs { cost: Cost { stack_tasks: 2, work: quotient + 2 }, answer_words: [quotient, 1] }
+    return Needs {
+      cost: Cost { stack_tasks: 2, work: quotient + 2 },
+      answer_words: quotient,
+      remainder_words: 1,
+    }
   }
 
   // Behind each block wait the others, and the trimming.
@@ -340,7 +340,8 @@ pub fn needs(arithmetic: Arithmetic, dividend_number: Integer, divisor_number: I
     // A remainder near zero is trimmed word by word, and one near the divisor takes a correction.
     return Needs {
       cost: allowing_for(rows.within(holding), divisor + 3),
-      answer_words: [quotient, method.block + divisor],
+      answer_words: quotient,
+      remainder_words: method.block + divisor,
     }
   }
 
@@ -359,7 +360,8 @@ pub fn needs(arithmetic: Arithmetic, dividend_number: Integer, divisor_number: I
       cost.within(Cost { ..holding, scratch_words: size }),
       (2 * count + 1) * divisor,
     ),
-    answer_words: [quotient, max(method.block + divisor, reciprocal.bank_words(divisor, size))],
+    answer_words: quotient,
+    remainder_words: max(method.block + divisor, reciprocal.bank_words(divisor, size)),
   }
 }
 

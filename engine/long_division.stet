@@ -53,18 +53,9 @@ pub fn run(edit stack: Stack, edit banks: Banks, layout: Layout, budget: Int) ->
   }
 
   Layout { quotient, divisor, dividend } = layout.above(layout.quotient.size - affordable)
-  divisor_words = banks.operands.number(1).magnitude.limbs[divisor.at..divisor.end()]
-  (rows, is_negative) = banks.lists.edit_two(
-    Int(quotient.bank),
-    Int(dividend.bank),
-    (first, second) => {
-      divide(
-        edit first[quotient.at..quotient.end()],
-        edit second[dividend.at..dividend.end()],
-        divisor_words,
-      )
-    },
-  )
+  (rows, is_negative) = banks.lend_two(quotient, dividend, divisor, (to, rest, by) => {
+    divide(edit to, edit rest, by)
+  })
 
   rest = layout.quotient.size - rows
   if rest > 0 { stack.schedule([:rows(layout.low(rest))]) }

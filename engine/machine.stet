@@ -45,7 +45,7 @@ pub spec fn Machine.has_room(self) -> Bool {
 // The room that those proofs count on is what the machine really has.
 pub spec fn Machine.has_reserved_room(self) -> Bool {
   reserved = @stack.room.cost
-  @memory.banks.lists[0].size == reserved.scratch_words
+  @memory.banks.all_of(:scratch).size == reserved.scratch_words
     and @memory.lines.size == reserved.lines
     and @stack.capacity() == reserved.stack_tasks
 }
@@ -54,16 +54,8 @@ pub spec fn Machine.has_reserved_room(self) -> Bool {
 pub fn Machine.new(take operands: Operands, arithmetic: Arithmetic, needs: Needs) -> Machine {
   (a_size, b_size) = (word_count(operands.number(0)), word_count(operands.number(1)))
   stack = Stack.new(Room { cost: needs.cost, arithmetic, a_size, b_size })
-  [first, second] = needs.answer_words
   memory = Memory {
-    banks: Banks {
-      operands,
-      lists: [
-        List.filled(needs.cost.scratch_words, 0),
-        List.filled(first, 0),
-        List.filled(second, 0),
-      ],
-    },
+    banks: Banks(operands, needs),
     lines: List.filled(needs.cost.lines, line.zero),
     text: TextOutput { characters: List.filled(needs.text_bytes, 0) },
   }
@@ -186,8 +178,8 @@ fn Machine.continue_pass(edit self, pass: Pass, budget: Int) -> Int {
     @is_short_product() and @pairs_left() == pairs(before) - old @cursor - result
   }
 
-  claim if (old @stack).waiting() == [Task.trim(Span { bank: :second_answer, size: 1 })]
-      and before.lists[2] == [0]
+  claim if (old @stack).waiting() == [Task.trim(Span { bank: :remainder, size: 1 })]
+      and before.all_of(:remainder) == [0]
       and @arithmetic.radix is :binary
       and is_dividing(before, pass, old @cursor, old @carry) {
     @is_short_division()
@@ -234,7 +226,6 @@ fn Machine.trim(edit self, answer: Span) {
   claim if (old @stack).has_room_for(:trim(answer)) { @stack.all_fit() }
   claim if (old self).is_short_division_at(:trim(answer)) { @is_short_division() }
 
-  edit words = @memory.banks.lists[Int(answer.bank)]
-  words.truncate(answer.size)
-  if words.last() == 0 { @stack.schedule([:trim(answer.low(answer.size - 1))]) }
+  ends_in_zero = @memory.banks.trim(answer)
+  if ends_in_zero { @stack.schedule([:trim(answer.low(answer.size - 1))]) }
 }

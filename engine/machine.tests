@@ -2,12 +2,13 @@ import big { Integer }
 import ../tests/samples
 import ./grouping { Grouping }
 import ./needs { Cost }
+import ./span { Bank }
 
 // Adds two numbers of five words, in passes of six and five operations and a ripple of one.
 fn adder(a: Frozen<Integer>, b: Frozen<Integer>) -> Machine {
-  needs = Needs { cost: Cost { stack_tasks: 2 }, answer_words: [6, 0] }
+  needs = Needs { cost: Cost { stack_tasks: 2 }, answer_words: 6 }
   var machine = Machine.new(:numbers([a, b]), Arithmetic {}, needs)
-  sum = Span { bank: :first_answer, size: 6 }
+  sum = Span { bank: :answer, size: 6 }
   machine.stack.schedule([
     :run(:assign(sum, Span { bank: :first_operand, size: 5 })),
     :run(:assign(span.empty, span.empty)),
@@ -24,7 +25,7 @@ test "a machine can pause after any operation" {
   expect machine.run(pause) == pause
   expect machine.stack.is_empty() == (pause == 12)
   expect machine.run(100) == 12 - pause
-  expect machine.memory.banks.take_integer(:first_answer, false) == a.add(b.value)
+  expect machine.memory.banks.take_integer(:answer, false) == a.add(b.value)
 }
 
 type Kind = product | square | quotient | decimal | grouped | reading
@@ -91,8 +92,8 @@ test "one operation writes at most three words" {
     _ = machine.run(1)
     after = machine.memory
     var written = changes(before.text.characters, after.text.characters)
-    for i in 0..3 {
-      written += changes(before.banks.lists[i], after.banks.lists[i])
+    for bank in [Bank.scratch, :answer, :remainder] {
+      written += changes(before.banks.all_of(bank), after.banks.all_of(bank))
     }
 
     for i, held in before.lines {

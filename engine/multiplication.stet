@@ -50,7 +50,7 @@ pub fn start(edit stack: Stack, arithmetic: Arithmetic, a: Integer, b: Integer) 
 // A job's product and its two factors.
 fn spans(a: Integer, b: Integer) -> (Span, Span, Span) {
   (
-    Span { bank: :first_answer, size: word_count(a) + word_count(b) },
+    Span { bank: :answer, size: word_count(a) + word_count(b) },
     Span { bank: :first_operand, size: word_count(a) },
     Span { bank: :second_operand, size: word_count(b) },
   )
@@ -109,12 +109,12 @@ pub fn collect(edit memory: Memory) -> Integer {
   spec before = old memory.banks
   claim result.value() == signed(
     before.operands.number(0).negative != before.operands.number(1).negative,
-    before.lists[1],
+    before.all_of(:answer),
   )
 
   edit banks = memory.banks
   banks.take_integer(
-    :first_answer,
+    :answer,
     banks.operands.number(0).negative != banks.operands.number(1).negative,
   )
 }
@@ -275,7 +275,7 @@ pub fn needs(arithmetic: Arithmetic, a: Integer, b: Integer) -> Needs {
     }
   }
 
-  Needs { cost: either, answer_words: [a_size + b_size, 0] }
+  Needs { cost: either, answer_words: a_size + b_size }
 }
 
 // Follows `plan` into each of its products. A square's factors are the same span.

@@ -37,7 +37,12 @@ pub fn estimate_between(least: Int, most: Int) -> Int {
   Int(2 * i128(least) * most / (i128(least) + most))
 }
 
-pub data Needs { cost: Cost, answer_words: [Size; 2] = [0, 0], text_bytes: Size = 0 }
+pub data Needs {
+  cost: Cost,
+  answer_words: Size = 0,
+  remainder_words: Size = 0,
+  text_bytes: Size = 0,
+}
 
 const word_bytes = 8
 const line_bytes = 128
@@ -51,7 +56,7 @@ const rounding_bytes = 3 * 4 * word_bytes
 
 // The most that the job asks of the heap.
 pub fn Needs.bytes(self) -> Int {
-  words = @cost.scratch_words + @answer_words[0] + @answer_words[1]
+  words = @cost.scratch_words + @answer_words + @remainder_words
   words * word_bytes
     + @cost.lines * line_bytes
     + @text_bytes

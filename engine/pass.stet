@@ -57,32 +57,38 @@ pub fn Pass.length(self) -> Size {
 
 // Does one piece of the pass, and returns the carry for the next.
 pub fn Pass.run(self, edit memory: Memory, radix: Radix, piece: Piece) -> u64 {
-  claim memory.banks.lists[0].size == old memory.banks.lists[0].size
+  claim memory.banks.all_of(:scratch).size == old memory.banks.all_of(:scratch).size
 
   spec before = old memory.banks
   claim if self is :schoolbook(to, a, b)
-      and before.is_all_of(to, :first_answer)
+      and before.is_all_of(to, :answer)
       and before.is_operand(a)
       and before.is_operand(b) {
-    memory.banks.lists[1].size == to.size
+    memory.banks.all_of(:answer).size == to.size
       and if has_multiplied(
-        before.lists[1],
+        before.all_of(:answer),
         before.words(a),
         before.words(b),
         piece.start,
         piece.carry,
       ) {
-        has_multiplied(memory.banks.lists[1], before.words(a), before.words(b), piece.end, result)
+        has_multiplied(
+          memory.banks.all_of(:answer),
+          before.words(a),
+          before.words(b),
+          piece.end,
+          result,
+        )
       }
   }
 
   claim if self is :divide_by_word(to, a, by)
-      and before.is_all_of(to, :first_answer)
+      and before.is_all_of(to, :answer)
       and before.is_operand(a) {
-    memory.banks.lists[1].size == to.size
-      and memory.banks.lists[2] == before.lists[2]
-      and if has_divided(before.lists[1], before.words(a), by, piece.start, piece.carry) {
-        has_divided(memory.banks.lists[1], before.words(a), by, piece.end, result)
+    memory.banks.all_of(:answer).size == to.size
+      and memory.banks.all_of(:remainder) == before.all_of(:remainder)
+      and if has_divided(before.all_of(:answer), before.words(a), by, piece.start, piece.carry) {
+        has_divided(memory.banks.all_of(:answer), before.words(a), by, piece.end, result)
       }
   }
 
@@ -147,7 +153,7 @@ pub fn Pass.ripple(self, carry: u64) -> Ripple? {
   match self {
     :add(to, sign, amount) => Ripple.of(to.above(amount.size), sign, carry)
     :gather(x, target) => Ripple.signed(target.to.above(min(target.to.size, x.cycle())), carry)
-    :divide_by_word(_, _, _) => Ripple.of(Span { bank: :second_answer, size: 1 }, :plus, carry)
+    :divide_by_word(_, _, _) => Ripple.of(Span { bank: :remainder, size: 1 }, :plus, carry)
     else => none
   }
 }

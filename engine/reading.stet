@@ -43,7 +43,7 @@ pub fn collect(edit memory: Memory) -> Reading {
   }
 
   if memory.checker.mistake() is some(position) { return :mistake(position) }
-  :number(memory.banks.take_integer(:first_answer, memory.checker.is_negative))
+  :number(memory.banks.take_integer(:answer, memory.checker.is_negative))
 }
 
 // Checks the text's next bytes, at one operation each, and returns how many it did. If they end a
@@ -121,7 +121,7 @@ pub fn plan_conversion(edit stack: Stack, banks: Banks, most: Size, used: Size) 
     return
   }
 
-  answer = Span { bank: :first_answer, size: used }
+  answer = Span { bank: :answer, size: used }
   stack.schedule([:run(:assign(answer, number)), :trim(answer)])
   if used > smallest {
     level = Level.first(Span { size: padded_size(most, used) })
@@ -167,5 +167,5 @@ pub fn needs(arithmetic: Arithmetic, length: Size) -> Needs {
     size = step_down(size)
   }
 
-  Needs { cost, answer_words: [most, 0] }
+  Needs { cost, answer_words: most }
 }

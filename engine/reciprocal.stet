@@ -49,7 +49,7 @@ pub fn plan(edit stack: Stack, arithmetic: Arithmetic, whole_divisor: Span, reci
   stack.schedule([:ripple(Ripple { number: reciprocal, sign: :minus, amount: 2 })])
   prove if fits { stack.all_fit() }
   if reciprocal.size <= newton_words {
-    dividend = Span { bank: :second_answer, size: divisor.size + reciprocal.size }
+    dividend = Span { bank: :remainder, size: divisor.size + reciprocal.size }
     stack.schedule([
       :run(:fill(dividend.low(dividend.size - 1), u64.max_value())),
       :rows(Layout { quotient: reciprocal, divisor, dividend }),
@@ -61,7 +61,7 @@ pub fn plan(edit stack: Stack, arithmetic: Arithmetic, whole_divisor: Span, reci
   // `rough * divisor` falls short of a power of B. That shortfall times `rough` is what `rough`
   // lacks.
   rough = reciprocal.high(rough_size(reciprocal.size))
-  power = Span { bank: :second_answer, size: divisor.size + rough.size }
+  power = Span { bank: :remainder, size: divisor.size + rough.size }
   shortfall = power.low(divisor.size + 1).high(shortfall_size(divisor.size, reciprocal.size))
   product = reciprocal.next(rough.size + shortfall.size)
 

@@ -12,7 +12,7 @@ test "a reciprocal is too low, by at most 6" (sizes: (Words, Words), texture: Te
   needs = Needs {
     cost: cost(Arithmetic {}, divisor_size, size)
       .within(Cost { scratch_words: size, stack_tasks: 0 }),
-    answer_words: [0, bank_words(divisor_size, size)],
+    remainder_words: bank_words(divisor_size, size),
   }
 
   var machine = Machine.new(:numbers([divisor, divisor]), Arithmetic {}, needs)

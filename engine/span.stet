@@ -1,5 +1,6 @@
-// The lists of words that a job has. It can only read its operands and the constant powers.
-pub type Bank = scratch | first_answer | second_answer | first_operand | second_operand | powers
+// The lists of words that a job has. `answer` is for a product, a quotient or a number that's read.
+// A job can only read its operands and the constant powers.
+pub type Bank = scratch | answer | remainder | first_operand | second_operand | powers
 
 // A number in a job's memory: `size` words of a bank from index `at` on, with the lowest first. It
 // may have zeros at the top. Spans are positions and not borrows, so a paused job is plain data.

@@ -106,9 +106,6 @@ proof fn block_parts(method: Method, arithmetic: Arithmetic, divisor: Size, size
 
 // The tasks that divide `size` words by one word, with the first to run last.
 spec fn short_tasks(size: Size, divisor: u64) -> [Task] {
-  (quotient, dividend) = (Span { bank: :first_answer, size }, Span { bank: :first_operand, size })
-  [
-    :trim(Span { bank: :second_answer, size: 1 }),
-    :run(:divide_by_word(quotient, dividend, divisor)),
-  ]
+  (quotient, dividend) = (Span { bank: :answer, size }, Span { bank: :first_operand, size })
+  [:trim(Span { bank: :remainder, size: 1 }), :run(:divide_by_word(quotient, dividend, divisor))]
 }

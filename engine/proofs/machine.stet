@@ -5,19 +5,25 @@ part of machine
 pub spec fn Machine.is_short_product(self) -> Bool {
   (banks, tasks) = (@memory.banks, @stack.waiting())
   (a, b) = (banks.all_of(:first_operand), banks.all_of(:second_operand))
-  if banks.lists[1].size != a.size + b.size { return false }
-  if tasks.size == 0 { return value(banks.lists[1]) == value(a) * value(b) }
+  if banks.all_of(:answer).size != a.size + b.size { return false }
+  if tasks.size == 0 { return value(banks.all_of(:answer)) == value(a) * value(b) }
   tasks.size == 1 and tasks[0] is :run(pass) and is_multiplying(banks, pass, @cursor, @carry)
 }
 
 spec fn is_multiplying(banks: Banks, pass: Pass, done: Size, carry: u64) -> Bool {
   :schoolbook(to, a, b) = pass else return false
-  banks.is_all_of(to, :first_answer)
+  banks.is_all_of(to, :answer)
     and banks.is_operand(a)
     and banks.is_operand(b)
     and a.bank != b.bank
     and done < pairs(banks)
-    and has_multiplied(banks.lists[1], banks.all_of(a.bank), banks.all_of(b.bank), done, carry)
+    and has_multiplied(
+      banks.all_of(:answer),
+      banks.all_of(a.bank),
+      banks.all_of(b.bank),
+      done,
+      carry,
+    )
 }
 
 spec fn pairs(banks: Banks) -> Int {
@@ -43,13 +49,13 @@ spec fn Machine.is_short_division_at(self, task: Task) -> Bool {
 spec fn Machine.is_short_division_by(self, tasks: [Task]) -> Bool {
   banks = @memory.banks
   (dividend, divisor) = (banks.all_of(:first_operand), banks.all_of(:second_operand))
-  remainder = banks.lists[2]
+  remainder = banks.all_of(:remainder)
   if @arithmetic.radix is not :binary or divisor.size != 1 or remainder.size > 1 { return false }
-  rest = value(dividend) - value(banks.lists[1]) * divisor[0]
+  rest = value(dividend) - value(banks.all_of(:answer)) * divisor[0]
   is_settled = rest == (remainder.first() else 0) and rest < divisor[0]
   if tasks.size == 0 { return is_settled }
   :trim(kept) = tasks[0] else return false
-  if kept.bank is not :second_answer or kept.at != 0 or kept.size > remainder.size { return false }
+  if kept.bank is not :remainder or kept.at != 0 or kept.size > remainder.size { return false }
   if tasks.size == 1 { return is_settled and (kept.size == 1 or rest == 0) }
   tasks.size == 2 and kept.size == 1 and remainder[0] == 0 and match tasks[1] {
     :ripple(ripple) =>
@@ -63,10 +69,10 @@ spec fn is_dividing(banks: Banks, pass: Pass, done: Size, carry: u64) -> Bool {
   opaque
 
   :divide_by_word(to, source, by) = pass else return false
-  banks.is_all_of(to, :first_answer)
+  banks.is_all_of(to, :answer)
     and banks.is_all_of(source, :first_operand)
     and banks.all_of(:second_operand) == [by]
-    and has_divided(banks.lists[1], banks.all_of(:first_operand), by, done, carry)
+    and has_divided(banks.all_of(:answer), banks.all_of(:first_operand), by, done, carry)
 }
 
 // A job that has checked its text rightly so far. It does nothing else until it has seen the whole
