@@ -103,7 +103,7 @@ pub type Job<Answer: Owned> {
 // The machine of a job on these operands, for the proofs in proved.stet.
 internal spec fn Job.machine_on(self, a: Operand, b: Operand) -> Machine? {
   machine = try @machine
-  if identical(machine.memory.banks.operands, :numbers([a, b])) { machine } else { none }
+  if identical(machine.memory.banks.operands, :pair(a, b)) { machine } else { none }
 }
 
 internal spec fn Job.machine_on_text(self, text: Frozen<Text>) -> Machine? {
@@ -122,8 +122,8 @@ pub fn multiply(a: Operand, b: Operand, allowance: Int) -> Job<Integer> fails Ov
   claim terminates
 
   needs = multiplication.needs(binary, a.value, b.value)
-  var machine = reserve(:numbers([a, b]), binary, needs, allowance)
-  multiplication.start(edit machine.stack, binary, a.value, b.value)
+  var machine = reserve(:pair(a, b), binary, needs, allowance)
+  multiplication.start(edit machine.stack, binary, machine.memory.banks.operands)
   Job.new(machine, needs, multiplication.collect)
 }
 
@@ -142,7 +142,7 @@ pub fn divide(dividend: Operand, divisor: Operand, allowance: Int) -> Job<Divisi
 
   if divisor.is_zero() { fail DivisionByZero {} }
   needs = division.needs(binary, dividend.value, divisor.value)
-  var machine = reserve(:numbers([dividend, divisor]), binary, needs, allowance)
+  var machine = reserve(:pair(dividend, divisor), binary, needs, allowance)
   division.start(edit machine.stack, binary, machine.memory.banks)
   Job.new(machine, needs, division.collect)
 }
@@ -156,8 +156,8 @@ pub fn to_decimal(number: Operand, allowance: Int) -> Job<Text> fails OverAllowa
   claim terminates
 
   needs = printing.needs(decimal, number.value)
-  var machine = reserve(:numbers([number, number]), decimal, needs, allowance)
-  printing.start(edit machine.stack, number.value)
+  var machine = reserve(:single(number), decimal, needs, allowance)
+  printing.start(edit machine.stack, machine.memory.banks.operands)
   Job.new(machine, needs, printing.collect)
 }
 
@@ -181,8 +181,8 @@ pub fn to_grouped_decimal(number: Operand, grouping: Grouping, allowance: Int) -
   claim terminates
 
   needs = grouped_needs(number, grouping)
-  var machine = reserve(:numbers([number, number]), decimal, needs, allowance)
-  printing.start(edit machine.stack, number.value, grouping)
+  var machine = reserve(:single(number), decimal, needs, allowance)
+  printing.start(edit machine.stack, machine.memory.banks.operands, grouping)
   Job.new(machine, needs, printing.collect)
 }
 

@@ -5,17 +5,35 @@ import ./powers
 import ./span { Bank, Span }
 import ./worth { signed }
 
-pub type Operands = numbers([Frozen<Integer>; 2]) | text(Frozen<Text>)
+pub type Operands =
+  | pair(first: Frozen<Integer>, second: Frozen<Integer>)
+  | single(Frozen<Integer>)
+  | text(Frozen<Text>)
 
 const zero = Integer.from_int(0)
 
-type Index = Int where 0 <= it < 2
-
-// A job that's given a text has no words in its operands' banks, and any other has no bytes.
-pub inline fn Operands.number(self, index: Index) -> read Integer {
-  if self is :numbers(both) { both[index].value } else { zero }
+// The numbers in the banks `:first_operand` and `:second_operand`. One that a job wasn't given is
+// zero, which has no words.
+pub inline fn Operands.first(self) -> read Integer {
+  match self {
+    :pair(number, _) | :single(number) => number.value
+    :text(_) => zero
+  }
 }
 
+pub inline fn Operands.second(self) -> read Integer {
+  if self is :pair(_, number) { number.value } else { zero }
+}
+
+// All the words of the first operand, and of the second.
+pub fn Operands.spans(self) -> (Span, Span) {
+  (
+    Span { bank: :first_operand, size: word_count(@first()) },
+    Span { bank: :second_operand, size: word_count(@second()) },
+  )
+}
+
+// A job that wasn't given a text has no bytes.
 pub fn Operands.bytes(self) -> [u8] {
   if self is :text(text) { text.bytes } else { [] }
 }
@@ -39,8 +57,8 @@ pub fn word_count(number: Integer) -> Size { number.magnitude.limbs.size }
 
 pub fn Banks.all_of(self, bank: Bank) -> [u64] {
   match bank {
-    :first_operand => @operands.number(0).magnitude.limbs
-    :second_operand => @operands.number(1).magnitude.limbs
+    :first_operand => @operands.first().magnitude.limbs
+    :second_operand => @operands.second().magnitude.limbs
     :powers => powers.all_words
     else => @lists[Int(bank)]
   }
@@ -111,7 +129,7 @@ pub inline fn Banks.lend_two<R: Owned>(
   operand: Span,
   work: fn(edit [u64], edit [u64], [u64]) -> R,
 ) -> R {
-  words = @operands.number(1).magnitude.limbs[operand.at..operand.end()]
+  words = @operands.second().magnitude.limbs[operand.at..operand.end()]
   @lists.edit_two(Int(a.bank), Int(b.bank), (first, second) => {
     work(edit first[a.at..a.end()], edit second[b.at..b.end()], words)
   })

@@ -130,27 +130,20 @@ fn Method.place_spectra(edit self, arithmetic: Arithmetic, quotient: Size, divis
   if edit @reciprocal is some(kept) { kept.at = free_line }
 }
 
-fn operands(banks: Banks) -> (Span, Span) {
-  (
-    Span { bank: :first_operand, size: word_count(banks.operands.number(0)) },
-    Span { bank: :second_operand, size: word_count(banks.operands.number(1)) },
-  )
-}
-
 pub fn start(edit stack: Stack, arithmetic: Arithmetic, banks: Banks) {
-  spec a = banks.operands.number(0)
-  spec b = banks.operands.number(1)
+  spec a = banks.operands.first()
+  spec b = banks.operands.second()
   spec room = (old stack).room
   spec fits = not b.is_zero()
     and needs(arithmetic, a, b) returns needed
-    and (old stack).is_made_for(needed.cost, arithmetic, a, b)
+    and (old stack).is_made_for(needed.cost, arithmetic, banks.operands)
   claim if fits { stack.all_fit() }
   claim if word_count(a) > 0 and word_count(b) == 1 {
     stack.waiting() == (old stack).waiting() + short_tasks(word_count(a), b.magnitude.limbs[0])
   }
 
   prove if fits { stack.all_fit() }
-  (dividend, divisor) = operands(banks)
+  (dividend, divisor) = banks.operands.spans()
   remainder = Span { bank: :remainder, size: min(dividend.size, divisor.size) }
   if dividend.size < divisor.size {
     stack.schedule([:run(:assign(remainder, dividend))])
@@ -188,15 +181,15 @@ pub fn start(edit stack: Stack, arithmetic: Arithmetic, banks: Banks) {
 
 pub fn collect(edit memory: Memory) -> Division {
   spec before = old memory.banks
-  spec is_negative_dividend = before.operands.number(0).negative
+  spec is_negative_dividend = before.operands.first().negative
   claim result.quotient.value()
-    == signed(is_negative_dividend != before.operands.number(1).negative, before.all_of(:answer))
+    == signed(is_negative_dividend != before.operands.second().negative, before.all_of(:answer))
   claim result.remainder.value() == signed(is_negative_dividend, before.all_of(:remainder))
 
   edit banks = memory.banks
-  is_negative = banks.operands.number(0).negative
+  is_negative = banks.operands.first().negative
   Division {
-    quotient: banks.take_integer(:answer, is_negative != banks.operands.number(1).negative),
+    quotient: banks.take_integer(:answer, is_negative != banks.operands.second().negative),
     remainder: banks.take_integer(:remainder, is_negative),
   }
 }
@@ -204,12 +197,11 @@ pub fn collect(edit memory: Memory) -> Division {
 // Schedules the highest block of the quotient's lowest `left` words, and then the others.
 pub fn plan_block(edit stack: Stack, banks: Banks, method: Method, left: Size) {
   spec room = (old stack).room
-  spec fits = room.is_for(banks.operands.number(0), banks.operands.number(1))
-    and (old stack).has_room_for(:divide(method, left))
+  spec fits = room.is_for(banks.operands) and (old stack).has_room_for(:divide(method, left))
   claim if fits { stack.all_fit() }
 
   spec waiting = stack.waiting().size
-  (dividend, divisor) = operands(banks)
+  (dividend, divisor) = banks.operands.spans()
   size = if left <= method.block { left } else { (left - 1) % method.block + 1 }
   rest = left - size
   proof first_block_fits(room, method, left, size, waiting)

@@ -6,7 +6,7 @@ type Words = Int where 1 <= it <= 600
 
 fn started(largest_cycle: Size, a: Frozen<Integer>, b: Frozen<Integer>) -> Machine {
   arithmetic = Arithmetic { largest_cycle }
-  var machine = Machine.new(:numbers([a, b]), arithmetic, needs(arithmetic, a.value, b.value))
+  var machine = Machine.new(:pair(a, b), arithmetic, needs(arithmetic, a.value, b.value))
   start(edit machine.stack, arithmetic, machine.memory.banks)
   machine
 }

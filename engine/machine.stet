@@ -36,10 +36,9 @@ pub type Machine {
 // Every task that's waiting fits in the memory that was reserved, and so will all that it
 // schedules.
 pub spec fn Machine.has_room(self) -> Bool {
-  operands = @memory.banks.operands
   @stack.all_fit()
     and @stack.room.arithmetic == @arithmetic
-    and @stack.room.is_for(operands.number(0), operands.number(1))
+    and @stack.room.is_for(@memory.banks.operands)
 }
 
 // The room that those proofs count on is what the machine really has.
@@ -52,7 +51,7 @@ pub spec fn Machine.has_reserved_room(self) -> Bool {
 
 // Reserves all the memory that the machine will ever have.
 pub fn Machine.new(take operands: Operands, arithmetic: Arithmetic, needs: Needs) -> Machine {
-  (a_size, b_size) = (word_count(operands.number(0)), word_count(operands.number(1)))
+  (a_size, b_size) = (word_count(operands.first()), word_count(operands.second()))
   stack = Stack.new(Room { cost: needs.cost, arithmetic, a_size, b_size })
   memory = Memory {
     banks: Banks(operands, needs),

@@ -7,7 +7,7 @@ import ./span { Bank }
 // Adds two numbers of five words, in passes of six and five operations and a ripple of one.
 fn adder(a: Frozen<Integer>, b: Frozen<Integer>) -> Machine {
   needs = Needs { cost: Cost { stack_tasks: 2 }, answer_words: 6 }
-  var machine = Machine.new(:numbers([a, b]), Arithmetic {}, needs)
+  var machine = Machine.new(:pair(a, b), Arithmetic {}, needs)
   sum = Span { bank: :answer, size: 6 }
   machine.stack.schedule([
     :run(:assign(sum, Span { bank: :first_operand, size: 5 })),
@@ -56,7 +56,7 @@ fn each_started() -> Machine {
 
   fives = Grouping { size: 5, separator: :space }
   pasted = Frozen.of(" -{samples.grouped(a.decimal())}\n")
-  operands: Operands = if kind is :reading { :text(pasted) } else { :numbers([a, b]) }
+  operands: Operands = if kind is :reading { :text(pasted) } else { :pair(a, b) }
   var machine = Machine.new(operands, arithmetic, match kind {
     :product | :square => multiplication.needs(arithmetic, a.value, b.value)
     :quotient => division.needs(arithmetic, a.value, b.value)
@@ -66,10 +66,11 @@ fn each_started() -> Machine {
   })
 
   match kind {
-    :product | :square => multiplication.start(edit machine.stack, arithmetic, a.value, b.value)
+    :product | :square =>
+      multiplication.start(edit machine.stack, arithmetic, machine.memory.banks.operands)
     :quotient => division.start(edit machine.stack, arithmetic, machine.memory.banks)
-    :decimal => printing.start(edit machine.stack, a.value)
-    :grouped => printing.start(edit machine.stack, a.value, fives)
+    :decimal => printing.start(edit machine.stack, machine.memory.banks.operands)
+    :grouped => printing.start(edit machine.stack, machine.memory.banks.operands, fives)
     :reading => reading.start(edit machine.stack, pasted.size)
   }
 

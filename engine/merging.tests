@@ -12,8 +12,7 @@ fn ten_to(words: Size) -> Nat { Nat.from_u64(10).pow(powers.packed_digits * word
 fn split_and_merged(largest_cycle: Size, number: Nat, size: Size) -> Nat {
   (arithmetic, chunks) = (Arithmetic { largest_cycle }, Span { size })
   unused = samples.small(0)
-  var machine =
-    Machine.new(:numbers([unused, unused]), arithmetic, Needs { cost: cost(arithmetic, chunks) })
+  var machine = Machine.new(:single(unused), arithmetic, Needs { cost: cost(arithmetic, chunks) })
   var rest = number
   between = ten_to(powers.smallest)
   for at in 0..size by powers.smallest {

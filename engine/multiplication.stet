@@ -5,7 +5,7 @@
 part proofs/multiplication
 
 import big { Integer }
-import ./banks { Banks, word_count }
+import ./banks { Banks, Operands, word_count }
 import ./convolution
 import ./loops
 import ./memory { Arithmetic, Memory }
@@ -27,34 +27,29 @@ const schoolbook_pairs = 1000
 // transform counts many more operations there, and one estimate has to serve for both.
 const square_words = 35
 
-pub fn start(edit stack: Stack, arithmetic: Arithmetic, a: Integer, b: Integer) {
-  spec all = spans(a, b)
-  claim if arithmetic.radix is :binary and 0 < min(word_count(a), word_count(b)) <= 8 {
-    stack.waiting() == (old stack).waiting() + [schoolbook_task(all.0, all.1, all.2)]
+pub fn start(edit stack: Stack, arithmetic: Arithmetic, operands: Operands) {
+  spec a = operands.spans().0
+  spec b = operands.spans().1
+  claim if arithmetic.radix is :binary and 0 < min(a.size, b.size) <= 8 {
+    stack.waiting() == (old stack).waiting() + [schoolbook_task(product_span(a, b), a, b)]
   }
 
-  claim if needs(arithmetic, a, b) returns needed
-      and (old stack).is_made_for(needed.cost, arithmetic, a, b) {
+  claim if needs(arithmetic, operands.first(), operands.second()) returns needed
+      and (old stack).is_made_for(needed.cost, arithmetic, operands) {
     stack.all_fit()
   }
 
-  if a.is_zero() or b.is_zero() { return }
-  (product, first, second) = spans(a, b)
-  if may_be_square(a, b) {
+  (first, second) = operands.spans()
+  if first.size == 0 or second.size == 0 { return }
+  if may_be_square(operands.first(), operands.second()) {
     stack.schedule([:compare_factors(0)])
   } else {
-    plan(edit stack, arithmetic, product, first, second, 0)
+    plan(edit stack, arithmetic, product_span(first, second), first, second, 0)
   }
 }
 
-// A job's product and its two factors.
-fn spans(a: Integer, b: Integer) -> (Span, Span, Span) {
-  (
-    Span { bank: :answer, size: word_count(a) + word_count(b) },
-    Span { bank: :first_operand, size: word_count(a) },
-    Span { bank: :second_operand, size: word_count(b) },
-  )
-}
+// Where a job's whole product goes.
+fn product_span(a: Span, b: Span) -> Span { Span { bank: :answer, size: a.size + b.size } }
 
 // A square takes two transforms in place of three. This only looks at the ends of the factors,
 // since comparing them whole is work, which has to wait for a budget.
@@ -66,7 +61,7 @@ fn may_be_square(a: Integer, b: Integer) -> Bool {
 // Compares the factors' words from index `matched` on, at one operation each, and returns how many
 // it did. Once it knows whether they're equal, it leaves their product as the next task.
 pub fn compare_factors(edit stack: Stack, banks: Banks, matched: Size, budget: Int) -> Int {
-  require budget > 0, matched < word_count(banks.operands.number(0))
+  require budget > 0, matched < word_count(banks.operands.first())
   claim 1 <= result <= budget
   claim never uses Banks.all_of except [Banks.words]
   claim before Banks.words(_, number) { number.size <= budget }
@@ -80,11 +75,12 @@ pub fn compare_factors(edit stack: Stack, banks: Banks, matched: Size, budget: I
   claim x[last] != y[last] or result == budget or last == x.size - 1
 
   claim if (old stack).has_room_for(:compare_factors(matched))
-      and stack.room.is_for(banks.operands.number(0), banks.operands.number(1)) {
+      and stack.room.is_for(banks.operands) {
     stack.all_fit()
   }
 
-  (product, first, second) = spans(banks.operands.number(0), banks.operands.number(1))
+  (first, second) = banks.operands.spans()
+  product = product_span(first, second)
   count = min(budget, first.size - matched)
   differing = loops.first_difference(
     banks.words(first.above(matched).low(count)),
@@ -108,15 +104,12 @@ pub fn compare_factors(edit stack: Stack, banks: Banks, matched: Size, budget: I
 pub fn collect(edit memory: Memory) -> Integer {
   spec before = old memory.banks
   claim result.value() == signed(
-    before.operands.number(0).negative != before.operands.number(1).negative,
+    before.operands.first().negative != before.operands.second().negative,
     before.all_of(:answer),
   )
 
   edit banks = memory.banks
-  banks.take_integer(
-    :answer,
-    banks.operands.number(0).negative != banks.operands.number(1).negative,
-  )
+  banks.take_integer(:answer, banks.operands.first().negative != banks.operands.second().negative)
 }
 
 // The last two cut the factors after `half` words.

@@ -9,8 +9,8 @@ const cramped = Arithmetic { largest_cycle: 128 }
 
 fn product(arithmetic: Arithmetic, a: Frozen<Integer>, b: Frozen<Integer>) -> Integer {
   needed = needs(arithmetic, a.value, b.value)
-  var machine = Machine.new(:numbers([a, b]), arithmetic, needed)
-  start(edit machine.stack, arithmetic, a.value, b.value)
+  var machine = Machine.new(:pair(a, b), arithmetic, needed)
+  start(edit machine.stack, arithmetic, machine.memory.banks.operands)
   _ = machine.run(Int.max_value())
   collect(edit machine.memory)
 }

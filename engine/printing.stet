@@ -6,7 +6,7 @@
 part proofs/printing
 
 import big { Integer }
-import ./banks { word_count }
+import ./banks { Operands, word_count }
 import ./grouping { Grouping, separators }
 import ./leaf { decimal_size }
 import ./memory { Arithmetic, Memory }
@@ -23,20 +23,18 @@ fn all_chunks(words: Size) -> Span {
   Span { size: max(words / leaf.words * leaf.decimal_words + decimal_size(words % leaf.words), 1) }
 }
 
-pub fn start(edit stack: Stack, integer: Integer, grouping: Grouping? = none) {
+pub fn start(edit stack: Stack, operands: Operands, grouping: Grouping? = none) {
   spec room = (old stack).room
-  claim if needs(room.arithmetic, integer, grouping) returns needed
-      and (old stack).is_made_for(needed.cost, room.arithmetic, integer, integer) {
+  claim if needs(room.arithmetic, operands.first(), grouping) returns needed
+      and (old stack).is_made_for(needed.cost, room.arithmetic, operands) {
     stack.all_fit()
   }
 
-  words = word_count(integer)
-  stack.schedule([:write_out(all_chunks(words), grouping)])
-  if words > leaf.words { stack.schedule([:level(Level.first(all_chunks(words)))]) }
-
-  if words > 0 {
-    plan_leaves(edit stack, Span { bank: :first_operand, size: words }, 0)
-  }
+  (number, _) = operands.spans()
+  chunks = all_chunks(number.size)
+  stack.schedule([:write_out(chunks, grouping)])
+  if number.size > leaf.words { stack.schedule([:level(Level.first(chunks))]) }
+  if number.size > 0 { plan_leaves(edit stack, number, 0) }
 }
 
 pub fn collect(edit memory: Memory) -> Text { memory.text.take_text() }
@@ -65,7 +63,7 @@ pub fn plan_write_out(edit stack: Stack, edit memory: Memory, number: Span, grou
 
   digits = (number.size - 1) * word_digits + text.digit_count(top)
   count = characters(digits, grouping)
-  memory.text.begin(memory.banks.operands.number(0).negative, count)
+  memory.text.begin(memory.banks.operands.first().negative, count)
   if grouping is some(wanted) and count > digits {
     stack.schedule([:run(:separate(wanted, count))])
   }

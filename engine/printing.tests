@@ -7,8 +7,8 @@ type Words = Int where 0 <= it <= 1200
 fn printed(largest_cycle: Size, number: Frozen<Integer>, grouping: Grouping? = none) -> Text {
   arithmetic = Arithmetic { radix: :decimal, largest_cycle }
   needed = needs(arithmetic, number.value, grouping)
-  var machine = Machine.new(:numbers([number, number]), arithmetic, needed)
-  start(edit machine.stack, number.value, grouping)
+  var machine = Machine.new(:single(number), arithmetic, needed)
+  start(edit machine.stack, machine.memory.banks.operands, grouping)
   _ = machine.run(Int.max_value())
   collect(edit machine.memory)
 }

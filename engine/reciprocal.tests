@@ -15,7 +15,7 @@ test "a reciprocal is too low, by at most 6" (sizes: (Words, Words), texture: Te
     remainder_words: bank_words(divisor_size, size),
   }
 
-  var machine = Machine.new(:numbers([divisor, divisor]), Arithmetic {}, needs)
+  var machine = Machine.new(:pair(divisor, divisor), Arithmetic {}, needs)
   machine.stack.schedule([
     :reciprocal(Span { bank: :second_operand, size: divisor_size }, Span { size }),
   ])

@@ -2,8 +2,7 @@
 //
 // It says what each task names, and how its plan stacks others, without using the `Cost` functions.
 // Each plan proves that its tasks fit if it did, and each `Cost` proves that it's large enough.
-import big { Integer }
-import ./banks { word_count }
+import ./banks { Operands, word_count }
 import ./convolution { Blocks, Factor }
 import ./division { Method }
 import ./long_division { Layout }
@@ -22,8 +21,8 @@ import ./stack { Task }
 // What a job reserved, and what its plans depend on.
 pub data Room { cost: Cost, arithmetic: Arithmetic, a_size: Size, b_size: Size }
 
-pub spec fn Room.is_for(self, a: Integer, b: Integer) -> Bool {
-  @a_size == word_count(a) and @b_size == word_count(b)
+pub spec fn Room.is_for(self, operands: Operands) -> Bool {
+  @a_size == word_count(operands.first()) and @b_size == word_count(operands.second())
 }
 
 // The most scratch words, lines and places on the stack that a task and those it schedules reach.

@@ -1,5 +1,5 @@
 // The explicit stack, which holds what a job still has to do in place of a call stack.
-import big { Integer }
+import ./banks { Operands }
 import ./convolution { Blocks }
 import ./division { Method }
 import ./grouping { Grouping }
@@ -75,10 +75,9 @@ pub spec fn Stack.is_made_for(
   self,
   cost: Cost,
   arithmetic: Arithmetic,
-  a: Integer,
-  b: Integer,
+  operands: Operands,
 ) -> Bool {
-  @size == 0 and @room.cost == cost and @room.arithmetic == arithmetic and @room.is_for(a, b)
+  @size == 0 and @room.cost == cost and @room.arithmetic == arithmetic and @room.is_for(operands)
 }
 
 pub fn Stack.pop(edit self) -> Task {

@@ -328,16 +328,16 @@ fn started(shape: Shape) -> Audit {
   operands: Operands = if shape.kind is :reading {
     :text(Frozen.of("7".repeat(length)))
   } else {
-    :numbers([a, b])
+    :pair(a, b)
   }
 
   var machine = Machine.new(operands, arithmetic, Needs { ..needs, cost, text_bytes: 0 })
   match shape.kind {
     :quotient => division.start(edit machine.stack, arithmetic, machine.memory.banks)
-    :decimal => printing.start(edit machine.stack, a.value)
-    :grouped => printing.start(edit machine.stack, a.value, grouping)
+    :decimal => printing.start(edit machine.stack, machine.memory.banks.operands)
+    :grouped => printing.start(edit machine.stack, machine.memory.banks.operands, grouping)
     :reading => reading.start(edit machine.stack, length)
-    else => multiplication.start(edit machine.stack, arithmetic, a.value, b.value)
+    else => multiplication.start(edit machine.stack, arithmetic, machine.memory.banks.operands)
   }
 
   Audit { machine, needs, packed_words: shape.b_size }
