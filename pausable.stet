@@ -91,7 +91,7 @@ spec fn Progress.has_kept_up_with(self, earlier: Progress) -> Bool {
 pub type Job<Answer: Owned> {
   pub readonly progress: Progress,
   machine: Machine?,  // This is none once the job has been canceled, or has given up its answer.
-  collect: fn(edit Memory) -> Answer,
+  internal readonly collect: fn(edit Memory) -> Answer,
 }
   claim if @progress.status is :running { @machine is not none }
   claim if @progress.status is :canceled { @machine is none }

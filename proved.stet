@@ -1,11 +1,13 @@
 // This file is only here for its proofs, and the package's users can't import it. Each function
 // cuts some work wherever `budgets` says, and claims a result that doesn't depend on them.
 import big { Division, Integer }
-import ./pausable { Operand, Reading }
+import ./pausable { Job, Operand, Reading }
 import ./engine/banks { word_count }
+import ./engine/division
 import ./engine/form { begins_a_number, digits_of, is_first_mistake, is_number }
 import ./engine/grouping { Grouping, digits_so_far, has_separated, is_usable, separate, separators }
 import ./engine/loops { Adder, Radix, Sign, has_divided, has_multiplied }
+import ./engine/multiplication
 import ./engine/packing { converting, has_packed }
 import ./engine/piece { Piece }
 import ./engine/syntax
@@ -210,8 +212,11 @@ pub fn short_product_in_slices(
   }
 
   var job = pausable.multiply(a, b, allowance)
+
+  // These steps keep the search short.
+  prove job.machine_on(a, b) is not none
   spec first = job.machine_on(a, b) else never
-  prove first.is_short_product()
+  prove first.is_short_product() and first.pairs_left() == pairs
   for turn, budget in budgets {
     invariant job.machine_on(a, b) is some(machine)
       and machine.is_short_product()
@@ -220,10 +225,23 @@ pub fn short_product_in_slices(
     job.advance(budget)
   }
 
+  short_product_answer(job, a, b)
+}
+
+// This is apart from the job's start, which would make the search for its proof too long.
+fn short_product_answer(take job: Job<Integer>, a: Operand, b: Operand) -> Integer? {
+  proved require job.machine_on(a, b) is some(machine) and machine.is_short_product()
+  proved require collects_product(job)
+  claim (result is not none)
+    == ((old job).machine_on(a, b) is some(machine) and machine.pairs_left() == 0)
+  claim if result is some(product) { product.value() == a.value.value() * b.value.value() }
+
   product = try job.take_answer()
   proof worth.is_limbs_value(a.magnitude.limbs)
   product
 }
+
+fn collects_product(job: Job<Integer>) -> Bool { job.collect == multiplication.collect }
 
 // The same for a divisor of one word.
 pub fn short_division_in_slices(
@@ -250,6 +268,15 @@ pub fn short_division_in_slices(
     job.advance(budget)
   }
 
+  short_division_answer(job, a, b)
+}
+
+// This is apart from the job's start, which would make the search for its proof too long.
+fn short_division_answer(take job: Job<Division>, a: Operand, b: Operand) -> Division? {
+  proved require job.machine_on(a, b) is some(machine) and machine.is_short_division()
+  proved require collects_division(job)
+  claim if result is some(answer) { is_division(answer, a.value.value(), b.value.value()) }
+
   spec last = (job.machine_on(a, b) else never).memory.banks
   spec (quotient, remainder) = (last.all_of(:answer), last.all_of(:remainder))
   answer = try job.take_answer()
@@ -264,6 +291,8 @@ pub fn short_division_in_slices(
   prove answer.remainder.value() == if a.negative { -value(remainder) } else { value(remainder) }
   answer
 }
+
+fn collects_division(job: Job<Division>) -> Bool { job.collect == division.collect }
 
 spec fn is_division(answer: Division, dividend: Int, divisor: Int) -> Bool {
   remainder = answer.remainder.value()
