@@ -17,6 +17,7 @@ import ./pass { Ripple }
 import ./reciprocal
 import ./reduction { Reduction, Wrapped }
 import ./room { Room, Use, blocks_use, quotient_fits, lines_end, lines_with, use_of, working_end }
+import ./room_terms { largest_size }
 import ./span { Span }
 import ./stack { Stack, Task }
 import ./transform { Cycle }

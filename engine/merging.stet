@@ -13,6 +13,7 @@ import ./needs { Cost }
 import ./pass { Gather }
 import ./powers { largest_known }
 import ./room { Use, transforms_use, use_of, working_end }
+import ./room_terms { first_chunk_words, largest_known_chunk, leaf_words, words_in_decimal }
 import ./span { Span }
 import ./stack { Stack }
 
@@ -177,14 +178,16 @@ pub fn plan_merge(
 
 // The cost of all the levels, with the chunks' own words.
 pub fn cost(arithmetic: Arithmetic, chunks: Span) -> Cost {
-  claim if chunks.at == 0 { levels_use(arithmetic, chunks.size, 64).is_within(result) }
+  claim if chunks.at == 0 {
+    levels_use(arithmetic, chunks.size, first_chunk_words).is_within(result)
+  }
 
   var level = Level.first(chunks)
   var total = level_cost(arithmetic, level)
   while not level.is_last(arithmetic) {
     invariant if chunks.at == 0 {
       one_level_use(arithmetic, chunks.size, level.size).is_within(total)
-        and levels_use(arithmetic, chunks.size, 64)
+        and levels_use(arithmetic, chunks.size, first_chunk_words)
           .is_within_either(total, levels_use(arithmetic, chunks.size, level.size))
     }
 

@@ -10,9 +10,10 @@ import ./banks { Operands, word_count }
 import ./grouping { Grouping, separators }
 import ./leaf { decimal_size }
 import ./memory { Arithmetic, Memory }
-import ./merging { Level, decimal_words, levels_use }
+import ./merging { Level, levels_use }
 import ./needs { Cost, Needs }
 import ./room { Use, use_of }
+import ./room_terms { first_chunk_words, leaf_lines_end, leaf_words, words_in_decimal }
 import ./span { Span }
 import ./stack { Stack }
 import ./text { word_digits }
@@ -77,15 +78,7 @@ fn characters(digits: Size, grouping: Grouping?) -> Size {
 }
 
 pub fn needs(arithmetic: Arithmetic, integer: Integer, grouping: Grouping? = none) -> Needs {
-  spec size_in_words = word_count(integer)
-  spec chunks_size = max(chunk_words(size_in_words), 1)
-  claim leaves_use(size_in_words, 0)
-    .or_else(use_of(1, 0, 1))
-    .above(0, if size_in_words > 53 { 2 } else { 1 })
-    .is_within(result.cost)
-  claim if 53 < size_in_words {
-    levels_use(arithmetic, chunks_size, 64).above(0, 1).is_within(result.cost)
-  }
+  claim printing_use(arithmetic, word_count(integer)).is_within(result.cost)
 
   words = word_count(integer)
   (chunks, size) = (all_chunks(words), max(decimal_size(words), 1))

@@ -13,6 +13,7 @@ import ./needs { Cost, Needs }
 import ./packing
 import ./powers { packed_digits, smallest }
 import ./room { Use, use_of }
+import ./room_terms { digits_per_word, first_chunk_words }
 import ./span { Span }
 import ./stack { Stack, Task }
 import ./syntax

@@ -1,7 +1,8 @@
 // What it means for a task to fit in the memory that its job reserved. This is only for proofs.
 //
 // It says what each task names, and how its plan stacks others, without using the `Cost` functions.
-// Each plan proves that its tasks fit if it did, and each `Cost` proves that it's large enough.
+// Each plan proves that its tasks fit if it did, and each `Cost` proves that it's large enough. Its
+// numbers are those of room_terms.stet, and not the code's own.
 import ./banks { Operands, word_count }
 import ./convolution { Blocks, Factor }
 import ./division { Method }
@@ -15,8 +16,10 @@ import ./printing { leaves_use }
 import ./reading { chunks_use, conversion_use, packed_words }
 import ./reciprocal { reciprocal_use }
 import ./reduction { Reduction, reduction_use }
+import ./room_terms { leaf_lines_end, row_lines, spectrum_row_words, workbench_end }
 import ./span { Span }
 import ./stack { Task }
+import ./transform { Spectrum }
 
 // What a job reserved, and what its plans depend on.
 pub data Room { cost: Cost, arithmetic: Arithmetic, a_size: Size, b_size: Size }
@@ -64,9 +67,13 @@ pub spec fn is_product(to: Span, a: Span, b: Span, free: Int) -> Bool {
     and max(reach(to), max(reach(a), reach(b))) <= free
 }
 
-pub spec fn lines_end(at: Int, cycle: Int) -> Int { at + cycle / 16 * 4 }
+// Where a spectrum ends, if it starts at line `at` and has a cycle of this many words.
+pub spec fn lines_end(at: Int, cycle: Int) -> Int { at + cycle / spectrum_row_words * row_lines }
 
-pub spec fn working_end(cycle: Int) -> Int { lines_end(4, cycle) }
+spec fn spectrum_end(x: Spectrum) -> Int { x.at + row_lines * x.rows }
+
+// A block is transformed right after the workbench.
+pub spec fn working_end(cycle: Int) -> Int { lines_end(workbench_end, cycle) }
 
 // The lines that multiplying by a kept factor takes.
 pub spec fn lines_with(factor: Factor) -> Int {
@@ -107,12 +114,12 @@ pub spec fn pass_use(pass: Pass) -> Use {
     :assign(a, b) | :add(a, _, b) | :subtract_multiple(a, b, _) | :divide_by_word(a, b, _) =>
       use_of(max(reach(a), reach(b)), 0, 1)
     :schoolbook(to, a, b) => use_of(max(reach(to), max(reach(a), reach(b))), 0, 1)
-    :open(x, source) => use_of(reach(source), x.at + 4 * x.rows, 1)
-    :forward(x) | :square(x) | :convolve_by_power(x) => use_of(0, x.at + 4 * x.rows, 1)
-    :convolve(x, factor) => use_of(0, max(x.at + 4 * x.rows, factor.at + 4 * factor.rows), 1)
-    :gather(x, target) => use_of(reach(target.to), x.at + 4 * x.rows, 1)
+    :open(x, source) => use_of(reach(source), spectrum_end(x), 1)
+    :forward(x) | :square(x) | :convolve_by_power(x) => use_of(0, spectrum_end(x), 1)
+    :convolve(x, factor) => use_of(0, max(spectrum_end(x), spectrum_end(factor)), 1)
+    :gather(x, target) => use_of(reach(target.to), spectrum_end(x), 1)
     :leaf(to, source) =>
-      use_of(max(reach(to), reach(source)), 4 + 4 * ((source.size + 7) / 8 + (to.size + 7) / 8), 1)
+      use_of(max(reach(to), reach(source)), leaf_lines_end(source.size, to.size), 1)
     :separate(_, _) => use_of(0, 0, 1)
   }
 }

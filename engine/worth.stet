@@ -78,17 +78,6 @@ pub proof fn next_words(radix: Radix, before: [u64], after: [u64], other: [u64],
   claim weight_in(radix, at + 1) == base(radix) * weight_in(radix, at)
 }
 
-pub proof fn split(radix: Radix, words: [u64], at: Int) {
-  require 0 <= at <= words.size
-  claim value_in(radix, words)
-    == value_in(radix, words[..at]) + weight_in(radix, at) * value_in(radix, words[at..])
-
-  if at < words.size {
-    split(radix, words[..words.size - 1], at)
-    weights_multiply(radix, at, words.size - 1 - at)
-  }
-}
-
 pub proof fn is_limbs_value(words: [u64]) {
   claim value(words) == big.limbs_value(words)
     and weight(words.size) == big.place_value(2 * words.size)

@@ -5,7 +5,9 @@ part of division
 spec fn division_use(arithmetic: Arithmetic, quotient: Size, divisor: Size) -> Use {
   method = chosen_method(arithmetic, quotient, divisor) else return use_of(0, 0, 1)
   blocks = method.quotient_use(arithmetic, divisor, quotient).above(0, 1)
-  if method.is_long or method.block + 2 > 1 << 56 { return blocks }
+
+  // No job has a reciprocal whose size isn't a Size.
+  if method.is_long or method.block + 2 > largest_size { return blocks }
   inverse = method.block + 2
   blocks.or_else(reciprocal.reciprocal_use(arithmetic, divisor, inverse).above(inverse, 6))
 }
@@ -59,7 +61,7 @@ spec fn Method.barrett_use(self, arithmetic: Arithmetic, divisor: Size, size: Si
   opaque
 
   // No job gets this far, since the reciprocal's size wouldn't be a Size.
-  if max(size, @block) + 2 > 1 << 56 { return use_of(0, 0, 0) }
+  if max(size, @block) + 2 > largest_size { return use_of(0, 0, 0) }
   estimating = @estimate_use(arithmetic, size + 2, @block + 2).above(size + 2 + @block + 2, 3)
   estimating.or_else(@reduce_use(arithmetic, divisor, size).above(0, 1)).above(@block + 2, 0)
 }
@@ -95,7 +97,7 @@ proof fn first_block_fits(room: Room, method: Method, left: Size, size: Size, wa
 }
 
 proof fn block_parts(method: Method, arithmetic: Arithmetic, divisor: Size, size: Size) {
-  require size <= method.block, method.block + 2 <= 1 << 56
+  require size <= method.block, method.block + 2 <= largest_size
 
   spec inverse = method.block + 2
   spec estimating =

@@ -1,18 +1,29 @@
 // What merging's tasks use, in the terms of room.stet. This is only for proofs.
 part of merging
 
-pub spec fn decimal_words(words: Int) -> Int { words + (words * 20_412 + 99_999) / 100_000 }
-
+// The words of the power between chunks of `size` words. In binary, each word of a chunk stands for
+// 19 digits, which fill less than 127/128 of one. In decimal, a chunk stands for whole leaves.
 spec fn power_words(radix: Radix, size: Int) -> Int {
-  if radix is :binary { size - size / 128 } else { decimal_words(size / 64 * 53) }
+  if radix is :binary {
+    size - size / 128
+  } else {
+    words_in_decimal(size / first_chunk_words * leaf_words)
+  }
 }
 
 // A level has at least two chunks, and they start the scratch memory.
 pub spec fn Level.is_well_formed(self) -> Bool {
-  @chunks.bank is :scratch
-    and @chunks.at == 0
-    and 0 < @size < @chunks.size
-    and (@size is 64 | 128 | 256 | 512 or (@size >= 1024 and @size % 1024 == 0))
+  @chunks.bank is :scratch and @chunks.at == 0 and 0 < @size < @chunks.size and is_chunk_size(@size)
+}
+
+// The first level's chunks are doubled three times up to the largest known power. Above that, it's
+// enough to know that half of one is a multiple of that size.
+spec fn is_chunk_size(size: Int) -> Bool {
+  size == first_chunk_words
+    or size == 2 * first_chunk_words
+    or size == 4 * first_chunk_words
+    or size == largest_known_chunk
+    or (size >= 2 * largest_known_chunk and size % (2 * largest_known_chunk) == 0)
 }
 
 // Where there's no transform, only a chunk at an even index takes in the next.
@@ -26,6 +37,8 @@ spec fn chunk_count(chunks: Int, size: Int) -> Int {
   if size > 0 { (chunks + size - 1) / size } else { 0 }
 }
 
+// A pair of chunks takes a cycle of twice their size. Horner's rule finishes up to 3 chunks if the
+// next level would still fit in a transform, and up to 12 if this is the last level that does.
 spec fn is_last_level(arithmetic: Arithmetic, chunks: Int, size: Int) -> Bool {
   claim result or 2 * size < chunks
 
@@ -40,7 +53,10 @@ spec fn is_last_level(arithmetic: Arithmetic, chunks: Int, size: Int) -> Bool {
   chunk_count(chunks, size) <= most
 }
 
-spec fn free_words(chunks: Int, size: Int) -> Int { chunks + 2 * max(size - 512, 0) }
+// The powers that have been worked out come after the chunks, and each has twice the last's room.
+spec fn free_words(chunks: Int, size: Int) -> Int {
+  chunks + 2 * max(size - largest_known_chunk, 0)
+}
 
 // What any of a level's merges uses, with the others waiting.
 pub spec fn merge_use(arithmetic: Arithmetic, chunks: Size, size: Size) -> Use {
@@ -50,7 +66,11 @@ pub spec fn merge_use(arithmetic: Arithmetic, chunks: Size, size: Size) -> Use {
   claim if 2 * size <= arithmetic.largest_cycle {
     result == use_of(
       free_words(chunks, size),
-      if size <= 512 { working_end(2 * size) } else { transforms_use(2 * size, false).lines },
+      if size <= largest_known_chunk {
+        working_end(2 * size)
+      } else {
+        transforms_use(2 * size, false).lines
+      },
       4,
     )
   }
@@ -59,7 +79,11 @@ pub spec fn merge_use(arithmetic: Arithmetic, chunks: Size, size: Size) -> Use {
   if 2 * size <= arithmetic.largest_cycle {
     return use_of(
       free,
-      if size <= 512 { working_end(2 * size) } else { transforms_use(2 * size, false).lines },
+      if size <= largest_known_chunk {
+        working_end(2 * size)
+      } else {
+        transforms_use(2 * size, false).lines
+      },
       4,
     )
   }
@@ -83,7 +107,7 @@ spec fn long_merge_use(arithmetic: Arithmetic, size: Size, high: Int) -> Use {
 // What one level uses, with the next one waiting.
 spec fn one_level_use(arithmetic: Arithmetic, chunks: Size, size: Size) -> Use {
   merging = merge_use(arithmetic, chunks, size).above(0, 1)
-  if size <= 512 { return merging }
+  if size <= largest_known_chunk { return merging }
   root = power_words(arithmetic.radix, size / 2)
   merging.or_else(
     multiplication.product_use(arithmetic, root, root, true).above(free_words(chunks, size), 4)

@@ -1,4 +1,5 @@
-// What packed words are worth at each point, and lemmas for the claims about that.
+// What packed words are worth at each point, and lemmas for the claims about that. A packed
+// word has 19 digits, so it's worth 10^19 times as much as the one below it.
 part of packing
 
 // The number that's left when `above` is put on top of some packed words.
