@@ -16,6 +16,7 @@ import ./needs { Cost }
 import ./opening
 import ./pass { Gather }
 import ./room { blocks_use, lines_end, lines_with, reach, transforms_use, use_of, working_end }
+import ./room_terms { convolution_tasks, factor_tasks }
 import ./span { Span }
 import ./stack { Stack }
 import ./sweep { planes }
@@ -53,7 +54,10 @@ pub data Blocks { to: Span, long: Span, factor: Factor, kept: Size, sign: Sign }
 // Schedules transforming `number` into `factor`.
 pub fn schedule_factor(edit stack: Stack, factor: Factor, number: Span) {
   proved require number.size == factor.size
-  claim stack.grew_by(old stack, use_of(reach(number), lines_end(factor.at, factor.cycle), 2))
+  claim stack.grew_by(
+    old stack,
+    use_of(reach(number), lines_end(factor.at, factor.cycle), factor_tasks),
+  )
 
   stack.schedule([:run(:open(factor.spectrum(), number)), :run(:forward(factor.spectrum()))])
 }
@@ -64,7 +68,7 @@ pub fn schedule_convolution(edit stack: Stack, number: Span, factor: Factor, tar
   proved require rounds_exactly(number.size, factor.size)
   claim stack.grew_by(
     old stack,
-    use_of(max(reach(number), reach(target.to)), lines_with(factor), 3),
+    use_of(max(reach(number), reach(target.to)), lines_with(factor), convolution_tasks),
   )
 
   x = working(factor.cycle)
@@ -87,7 +91,7 @@ pub fn schedule_by_power(edit stack: Stack, number: Span, cycle: Cycle, target: 
   proved require rounds_exactly(number.size, cycle / 2)
   claim stack.grew_by(
     old stack,
-    use_of(max(reach(number), reach(target.to)), working_end(cycle), 3),
+    use_of(max(reach(number), reach(target.to)), working_end(cycle), convolution_tasks),
   )
 
   x = working(cycle)

@@ -17,7 +17,7 @@ import ./pass { Ripple }
 import ./reciprocal
 import ./reduction { Reduction, Wrapped }
 import ./room { Room, Use, blocks_use, quotient_fits, lines_end, lines_with, use_of, working_end }
-import ./room_terms { largest_size }
+import ./room_terms { convolution_tasks, factor_tasks, largest_size, rows_tasks, wrapped_tasks }
 import ./span { Span }
 import ./stack { Stack, Task }
 import ./transform { Cycle }
@@ -165,7 +165,7 @@ pub fn start(edit stack: Stack, arithmetic: Arithmetic, banks: Banks) {
   }
 
   prove if fits {
-    stack.all_fit() and room.fits(:divide(method, quotient.size), 1)
+    stack.all_fit() and room.fits(:divide(method, quotient.size), behind_blocks)
   }
 
   stack.schedule([:divide(method, quotient.size)])
@@ -174,7 +174,7 @@ pub fn start(edit stack: Stack, arithmetic: Arithmetic, banks: Banks) {
   if method.divisor is some(kept) { convolution.schedule_factor(edit stack, kept, divisor) }
   if method.reciprocal is some(kept) { convolution.schedule_factor(edit stack, kept, inverse) }
   prove if fits {
-    stack.all_fit() and room.fits(:reciprocal(divisor, inverse), 6)
+    stack.all_fit() and room.fits(:reciprocal(divisor, inverse), behind_reciprocal)
   }
 
   stack.schedule([:reciprocal(divisor, inverse)])
@@ -217,7 +217,7 @@ pub fn plan_block(edit stack: Stack, banks: Banks, method: Method, left: Size) {
     schedule_barrett(edit stack, method, layout)
   }
 
-  prove if fits { stack.can_hold(use_of(0, 0, 2)) }
+  prove if fits { stack.can_hold(use_of(0, 0, bringing_down_tasks)) }
 
   // The first block has a zero word on top, so its top words are less than the divisor.
   if left + divisor.size > dividend.size {
@@ -240,7 +240,7 @@ fn schedule_barrett(edit stack: Stack, method: Method, layout: Layout) {
   spec fits = is_laid_out and (old stack).can_hold(used) and method.kept_end() <= room.cost.lines
 
   // There's room left for bringing down the dividend's words.
-  claim if fits { stack.can_hold(use_of(0, 0, 2)) }
+  claim if fits { stack.can_hold(use_of(0, 0, bringing_down_tasks)) }
 
   Layout { quotient, divisor, dividend } = layout
   inverse = Span { size: reciprocal_size(method.block) }
@@ -250,10 +250,14 @@ fn schedule_barrett(edit stack: Stack, method: Method, layout: Layout) {
   spec waiting = stack.waiting().size
   proof block_parts(method, room.arithmetic, divisor.size, quotient.size)
   prove if fits {
-    room.holds(use_of(product.end(), 0, 6), waiting) and room.fits(:settle(layout, 0), waiting)
+    room.holds(use_of(product.end(), 0, bringing_down_tasks + 1 + behind_estimate), waiting)
+      and room.fits(:settle(layout, 0), waiting)
   }
 
-  prove if fits and method.divisor is none { room.fits(:reduce(step, inverse.end()), waiting + 1) }
+  prove if fits and method.divisor is none {
+    room.fits(:reduce(step, inverse.end()), waiting + behind_reducing)
+  }
+
   stack.schedule([
     :run(:assign(quotient, product.above(inverse.size + 1))),
     if method.divisor is some(kept) {
@@ -267,11 +271,14 @@ fn schedule_barrett(edit stack: Stack, method: Method, layout: Layout) {
   prove if fits { stack.all_fit() }
   if method.reciprocal is some(factor) {
     blocks = Blocks { to: product, long: top, factor, kept: 0, sign: :plus }
-    prove if fits { stack.can_hold(blocks_use(blocks).above(0, 2)) }
+    prove if fits {
+      stack.can_hold(blocks_use(blocks).above(0, bringing_down_tasks))
+    }
+
     convolution.plan_blocks(edit stack, blocks)
   } else {
     prove if fits {
-      room.fits(:multiply(product, top, inverse, product.end()), waiting + 3)
+      room.fits(:multiply(product, top, inverse, product.end()), waiting + behind_estimate)
     }
 
     stack.schedule([:multiply(product, top, inverse, product.end())])
@@ -367,7 +374,7 @@ fn allowing_for(cost: Cost, extra: Int) -> Cost {
 fn blocks_cost(arithmetic: Arithmetic, method: Method, quotient: Size, divisor: Size) -> Cost {
   require quotient > 0
   claim method.blocks_use(arithmetic, divisor, quotient)
-    .above(-(method.block + 2), 0)
+    .above(-(method.block + guard_words), 0)
     .is_within(result)
 
   count = quotient.ceil_div(method.block)
@@ -380,7 +387,7 @@ fn blocks_cost(arithmetic: Arithmetic, method: Method, quotient: Size, divisor: 
 // The cost of one block of Barrett's method, which has `size` words.
 fn block_cost(arithmetic: Arithmetic, method: Method, divisor: Size, size: Size) -> Cost {
   claim method.barrett_use(arithmetic, divisor, size)
-    .above(-(method.block + 2), 0)
+    .above(-(method.block + guard_words), 0)
     .is_within(result)
 
   (top, inverse) = (size + 2, reciprocal_size(method.block))

@@ -13,7 +13,10 @@ import ./needs { Cost }
 import ./pass { Gather }
 import ./powers { largest_known }
 import ./room { Use, transforms_use, use_of, working_end }
-import ./room_terms { first_chunk_words, largest_known_chunk, leaf_words, words_in_decimal }
+import ./room_terms {
+  convolution_tasks, factor_tasks, first_chunk_words, largest_known_chunk, leaf_words,
+  words_in_decimal,
+}
 import ./span { Span }
 import ./stack { Stack }
 
@@ -106,7 +109,8 @@ pub fn plan_level(edit stack: Stack, arithmetic: Arithmetic, level: Level) {
   square = Span { ..power, size: 2 * root.size }
   prove root.size == power_words(arithmetic.radix, level.size / 2) and 2 * root.size <= level.size
   prove if fits {
-    stack.all_fit() and room.fits(:multiply(square, root, root, level.free()), waiting + 4)
+    stack.all_fit()
+      and room.fits(:multiply(square, root, root, level.free()), waiting + behind_squaring)
   }
 
   stack.schedule([:multiply(square, root, root, level.free())])
@@ -165,7 +169,7 @@ pub fn plan_merge(
     }
 
     prove if fits {
-      room.fits(:multiply(product, factor, power, product.end()), waiting + 3)
+      room.fits(:multiply(product, factor, power, product.end()), waiting + behind_product + 1)
     }
 
     stack.schedule([

@@ -232,7 +232,10 @@ fn plan_karatsuba(edit stack: Stack, to: Span, long: Span, short: Span, half: Si
   short_sum = if long == short { long_sum } else { long_sum.next(half + 1) }
   spec waiting = stack.waiting().size
   prove if fits {
-    stack.room.fits(:multiply(middle, long_sum, short_sum, middle.end()), waiting + 5)
+    stack.room.fits(
+      :multiply(middle, long_sum, short_sum, middle.end()),
+      waiting + 2 + karatsuba_additions,
+    )
   }
 
   stack.schedule([
@@ -251,7 +254,7 @@ fn plan_karatsuba(edit stack: Stack, to: Span, long: Span, short: Span, half: Si
 }
 
 fn schedule_sum(edit stack: Stack, sum: Span, factor: Span, half: Size) {
-  claim stack.grew_by(old stack, use_of(max(reach(sum), reach(factor)), 0, 2))
+  claim stack.grew_by(old stack, use_of(max(reach(sum), reach(factor)), 0, sum_tasks))
 
   stack.schedule([:run(:assign(sum, factor.low(half))), :run(:add(sum, :plus, factor.above(half)))])
 }

@@ -126,7 +126,7 @@ pub fn plan_conversion(edit stack: Stack, banks: Banks, most: Size, used: Size) 
   stack.schedule([:run(:assign(answer, number)), :trim(answer)])
   if used > smallest {
     level = Level.first(Span { size: padded_size(most, used) })
-    prove if fits { room.fits(:level(level), waiting + 2) } by {
+    prove if fits { room.fits(:level(level), waiting + behind_conversion) } by {
       step_is_covered(room.arithmetic, most, level.chunks.size)
     }
 
@@ -159,7 +159,7 @@ pub fn needs(arithmetic: Arithmetic, length: Size) -> Needs {
   var size = most
   while size > smallest {
     invariant conversion_use(arithmetic, most)
-      .is_within_either(cost, padded_use(arithmetic, size).above(0, 2))
+      .is_within_either(cost, padded_use(arithmetic, size).above(0, behind_conversion))
     decreases size
 
     // Copying the answer and trimming it wait behind the merges.

@@ -11,6 +11,7 @@ import ./needs { Cost }
 import ./pass { Ripple }
 import ./reduction { Reduction, Wrapped }
 import ./room { Use, transforms_use, use_of }
+import ./room_terms { factor_tasks, rows_tasks, wrapped_tasks }
 import ./span { Span }
 import ./stack { Stack }
 
@@ -78,12 +79,15 @@ pub fn plan(edit stack: Stack, arithmetic: Arithmetic, whole_divisor: Span, reci
     prove if fits { stack.all_fit() }
     convolution.schedule_factor(edit stack, factor, divisor)
   } else {
-    prove if fits { room.fits(:reduce(step, reciprocal.end()), waiting + 3) }
+    prove if fits {
+      room.fits(:reduce(step, reciprocal.end()), waiting + behind_reducing)
+    }
+
     stack.schedule([:reduce(step, reciprocal.end())])
   }
 
   prove if fits {
-    stack.all_fit() and room.fits(:reciprocal(whole_divisor, rough), waiting + 8)
+    stack.all_fit() and room.fits(:reciprocal(whole_divisor, rough), waiting + behind_rough)
   }
 
   stack.schedule([
@@ -137,24 +141,34 @@ pub fn time(whole_divisor: Size, size: Size) -> Int {
     + 4 * convolution.time(convolution.cycle_above(size + 2), 1) * size / max(size, 80)
 }
 
+// For the proofs, these count the tasks that can wait behind each step of `plan`, from the last
+// step back. Behind the product are its addition and the final ripple, and behind the reduction is
+// the product too. Behind the rough reciprocal are also two fills, the divisor's transform and the
+// reduction.
+const behind_product = 2
+const behind_reducing = 1 + behind_product
+const behind_rough = 2 + factor_tasks + 1 + behind_reducing
+
 // What `plan` uses, with its scratch words counted from the end of the reciprocal.
 pub spec fn reciprocal_use(arithmetic: Arithmetic, whole_divisor: Size, size: Size) -> Use {
   claim result.words >= 0 and result.lines >= 0 and result.tasks >= 1
   decreases size
 
-  if size <= newton_words { return use_of(0, 0, 5) }
+  // The final ripple waits behind long division.
+  if size <= newton_words { return use_of(0, 0, rows_tasks + 1) }
   (divisor, rough) = (min(whole_divisor, size + 1), (size + 1) / 2 + 1)
   shortfall = min(divisor + 1, size - rough + 2)
   reducing = if reduction.wrap_cycle(arithmetic, divisor, rough, 1) is some(cycle) {
-    use_of(0, transforms_use(cycle, false).lines, 5)
+    use_of(0, transforms_use(cycle, false).lines, wrapped_tasks)
   } else {
     reduction.reduction_use(arithmetic, divisor, rough)
   }
 
   reciprocal_use(arithmetic, whole_divisor, rough)
-    .above(0, 8)
-    .or_else(reducing.above(0, 3))
+    .above(0, behind_rough)
+    .or_else(reducing.above(0, behind_reducing))
     .or_else(
-      multiplication.product_use(arithmetic, rough, shortfall, false).above(rough + shortfall, 2)
+      multiplication.product_use(arithmetic, rough, shortfall, false)
+        .above(rough + shortfall, behind_product)
     )
 }

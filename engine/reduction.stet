@@ -137,6 +137,6 @@ pub spec fn reduction_use(arithmetic: Arithmetic, divisor: Size, multiple: Size)
   if multiplication.is_by_transforms(arithmetic, long, short) {
     used
   } else {
-    used.above(long + short, 1)
+    used.above(long + short, 1)  // The subtraction waits behind the product.
   }
 }

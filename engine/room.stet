@@ -16,7 +16,10 @@ import ./printing { leaves_use }
 import ./reading { chunks_use, conversion_use, packed_words }
 import ./reciprocal { reciprocal_use }
 import ./reduction { Reduction, reduction_use }
-import ./room_terms { leaf_lines_end, row_lines, spectrum_row_words, workbench_end }
+import ./room_terms {
+  convolution_tasks, correction_tasks, factor_tasks, leaf_lines_end, row_lines, rows_tasks,
+  spectrum_row_words, workbench_end, wrapped_tasks,
+}
 import ./span { Span }
 import ./stack { Task }
 import ./transform { Spectrum }
@@ -80,11 +83,13 @@ pub spec fn lines_with(factor: Factor) -> Int {
   max(working_end(factor.cycle), lines_end(factor.at, factor.cycle))
 }
 
+// Unless it's a square, the shorter factor is transformed first, and other blocks wait behind the
+// first one's convolution.
 pub spec fn transforms_use(cycle: Int, is_square: Bool) -> Use {
   if is_square {
-    use_of(0, working_end(cycle), 3)
+    use_of(0, working_end(cycle), convolution_tasks)
   } else {
-    use_of(0, lines_end(working_end(cycle), cycle), 6)
+    use_of(0, lines_end(working_end(cycle), cycle), factor_tasks + convolution_tasks + 1)
   }
 }
 
@@ -94,13 +99,12 @@ pub spec fn blocks_use(blocks: Blocks) -> Use {
   use_of(
     max(reach(blocks.to), reach(blocks.long)),
     lines_with(blocks.factor),
-    if is_last { 3 } else { 4 },
+    if is_last { convolution_tasks } else { convolution_tasks + 1 },
   )
 }
 
-// A correction takes three tasks.
-pub spec fn layout_use(layout: Layout) -> Use {
-  use_of(max(reach(layout.quotient), max(reach(layout.divisor), reach(layout.dividend))), 0, 3)
+spec fn layout_reach(layout: Layout) -> Int {
+  max(reach(layout.quotient), max(reach(layout.divisor), reach(layout.dividend)))
 }
 
 pub spec fn reduction_reach(step: Reduction) -> Int {
@@ -137,15 +141,16 @@ spec fn Room.task_use(self, task: Task) -> Use {
     :run(pass) => pass_use(pass)
     :ripple(ripple) => use_of(reach(ripple.number), 0, 1)
     :trim(number) | :unwrap(number, _) => use_of(reach(number), 0, 1)
+    // The digits are spelled, and then separated.
     :write_out(number, _) => use_of(reach(number), 0, 2)
     :compare_factors(_) => product_use(@arithmetic, @a_size, @a_size, false)
       .or_else(product_use(@arithmetic, @a_size, @a_size, true))
     :multiply(_, a, b, free) => product_use(@arithmetic, a.size, b.size, a == b).above(free, 0)
     :blocks(blocks) => blocks_use(blocks)
-    :rows(layout) => layout_use(layout).above(0, 1)
-    :correct(layout) | :settle(layout, _) => layout_use(layout)
+    :rows(layout) => use_of(layout_reach(layout), 0, rows_tasks)
+    :correct(layout) | :settle(layout, _) => use_of(layout_reach(layout), 0, correction_tasks)
     :reduce_wrapped(wrapped) =>
-      use_of(reduction_reach(wrapped.reduction), lines_with(wrapped.factor), 5)
+      use_of(reduction_reach(wrapped.reduction), lines_with(wrapped.factor), wrapped_tasks)
     :reduce(step, free) =>
       reduction_use(@arithmetic, step.divisor.size, step.multiple.size).above(free, 0)
     :reciprocal(divisor, to) =>

@@ -1,4 +1,4 @@
-// The sizes that the proofs of room are stated in. This is only for proofs.
+// The sizes and the counts of tasks that the proofs of room are stated in. This is only for proofs.
 //
 // The code has each of these too, and they're repeated here on purpose. If the two shared a
 // constant, a slip in it would change a plan, its `Cost` and its `Use` together, and go unnoticed.
@@ -24,6 +24,18 @@ pub const largest_known_chunk = 512
 
 // A text's digits are packed this many to a word.
 pub const digits_per_word = 19
+
+// A factor is opened and transformed. A convolution opens a number, convolves it and gathers it.
+pub const factor_tasks = 2
+pub const convolution_tasks = 3
+
+// A reduction that wraps folds the number's top words in, convolves, and then unwraps.
+pub const wrapped_tasks = 1 + convolution_tasks + 1
+
+// A correction changes the quotient and the remainder, and checks again. In long division, the
+// other rows wait behind it.
+pub const correction_tasks = 3
+pub const rows_tasks = correction_tasks + 1
 
 // The decimal words that are enough for this many binary ones, at 1.20412 each, rounded up.
 pub spec fn words_in_decimal(words: Int) -> Int { words + (words * 20_412 + 99_999) / 100_000 }

@@ -58,50 +58,45 @@ spec fn free_words(chunks: Int, size: Int) -> Int {
   chunks + 2 * max(size - largest_known_chunk, 0)
 }
 
-// What any of a level's merges uses, with the others waiting.
+// What any of a level's merges uses, with one task for the others waiting behind it.
 pub spec fn merge_use(arithmetic: Arithmetic, chunks: Size, size: Size) -> Use {
   opaque
 
   claim result.words >= free_words(chunks, size) and result.lines >= 0 and result.tasks >= 1
-  claim if 2 * size <= arithmetic.largest_cycle {
-    result == use_of(
-      free_words(chunks, size),
-      if size <= largest_known_chunk {
-        working_end(2 * size)
-      } else {
-        transforms_use(2 * size, false).lines
-      },
-      4,
-    )
-  }
+  claim if 2 * size <= arithmetic.largest_cycle { result == short_merge_use(chunks, size) }
 
-  free = free_words(chunks, size)
-  if 2 * size <= arithmetic.largest_cycle {
-    return use_of(
-      free,
-      if size <= largest_known_chunk {
-        working_end(2 * size)
-      } else {
-        transforms_use(2 * size, false).lines
-      },
-      4,
-    )
-  }
+  if 2 * size <= arithmetic.largest_cycle { return short_merge_use(chunks, size) }
 
+  // With under four chunks, the last pair is the only one. Otherwise there are whole pairs too.
   count = chunk_count(chunks, size)
   last = long_merge_use(arithmetic, size, chunks - (count / 2 * 2 - 1) * size)
-  (if count < 4 { last } else { last.or_else(long_merge_use(arithmetic, size, size)) }).above(
-    free,
-    1,
-  )
+  merges = if count < 4 { last } else { last.or_else(long_merge_use(arithmetic, size, size)) }
+  merges.above(free_words(chunks, size), 1)
 }
 
+// The same, for a merge that's one convolution. A power that isn't constant keeps its transform.
+spec fn short_merge_use(chunks: Size, size: Size) -> Use {
+  lines = if size <= largest_known_chunk {
+    working_end(2 * size)
+  } else {
+    transforms_use(2 * size, false).lines
+  }
+
+  use_of(free_words(chunks, size), lines, convolution_tasks + 1)
+}
+
+// Behind a long merge's product wait clearing the high chunk, and adding the product in.
+const behind_product = 2
+
+// Behind the squaring of a power wait its transform, the level's merges and the next level.
+const behind_squaring = factor_tasks + 2
+
 spec fn long_merge_use(arithmetic: Arithmetic, size: Size, high: Int) -> Use {
-  claim result.words >= 0 and result.lines >= 0 and result.tasks >= 3
+  claim result.words >= 0 and result.lines >= 0 and result.tasks >= 1 + behind_product
 
   factor = max(min(high, power_words(arithmetic.radix, size)), 0)
   multiplication.product_use(arithmetic, factor, power_words(arithmetic.radix, size), false)
-    .above(factor + power_words(arithmetic.radix, size), 2)
+    .above(factor + power_words(arithmetic.radix, size), behind_product)
 }
 
 // What one level uses, with the next one waiting.
@@ -109,9 +104,8 @@ spec fn one_level_use(arithmetic: Arithmetic, chunks: Size, size: Size) -> Use {
   merging = merge_use(arithmetic, chunks, size).above(0, 1)
   if size <= largest_known_chunk { return merging }
   root = power_words(arithmetic.radix, size / 2)
-  merging.or_else(
-    multiplication.product_use(arithmetic, root, root, true).above(free_words(chunks, size), 4)
-  )
+  squaring = multiplication.product_use(arithmetic, root, root, true)
+  merging.or_else(squaring.above(free_words(chunks, size), behind_squaring))
 }
 
 // What a level and all those after it use.

@@ -38,14 +38,23 @@ pub spec fn is_by_transforms(arithmetic: Arithmetic, long: Size, short: Size) ->
   chosen_method(arithmetic, long, short, false) is some(:transforms(_))
 }
 
+// Behind the low product wait a copy, the high product and an addition, and behind the high one
+// only that addition.
 spec fn lopsided_use(low: Use, high: Use, short: Int) -> Use {
   low.above(0, 3).or_else(high.above(short, 1))
 }
 
-// The sums' four passes wait on top of six other tasks.
+// Karatsuba's method is three products and then three additions. Each of the two sums that come
+// before those is a copy and an addition.
+const karatsuba_additions = 3
+const sum_tasks = 2
+
 spec fn karatsuba_use(middle: Use, low: Use, high: Use, half: Int) -> Use {
-  products = middle.above(0, 5).or_else(low.above(0, 4)).or_else(high.above(0, 3))
-  products.or_else(use_of(0, 0, 6 + 4)).above(2 * (half + 1), 0)
+  products = middle.above(0, 2 + karatsuba_additions)
+    .or_else(low.above(0, 1 + karatsuba_additions))
+    .or_else(high.above(0, karatsuba_additions))
+  sums = use_of(0, 0, 2 * sum_tasks + 3 + karatsuba_additions)
+  products.or_else(sums).above(2 * (half + 1), 0)
 }
 
 // To a proof, this is none if `method` doesn't return.

@@ -19,13 +19,14 @@ spec fn padded_use(arithmetic: Arithmetic, size: Size) -> Use {
   levels_use(arithmetic, size, first_chunk_words).or_else(padded_use(arithmetic, next_step(size)))
 }
 
-// What converting a number of up to `most` packed words uses. With more than one chunk, the other
-// chunks and the first level wait behind the first. Copying and trimming the answer wait behind all
-// that.
+// Copying the answer and trimming it wait behind the conversion.
+const behind_conversion = 2
+
+// What converting a number of up to `most` packed words uses. If there's more than one chunk, the
+// others and the first level wait behind the first.
 pub spec fn conversion_use(arithmetic: Arithmetic, most: Size) -> Use {
-  use_of(most, 0, if most > first_chunk_words { 3 } else { 1 })
-    .or_else(padded_use(arithmetic, most))
-    .above(0, 2)
+  chunks = use_of(most, 0, if most > first_chunk_words { 3 } else { 1 })
+  chunks.or_else(padded_use(arithmetic, most)).above(0, behind_conversion)
 }
 
 spec fn steps_down_to(from: Size, to: Size) -> Bool {
