@@ -1,20 +1,11 @@
+import ../tests/machines
 import ../tests/plain
 import ../tests/samples { Texture }
-import ./machine { Machine }
 
 type Words = Int where 1 <= it <= 600
 
-fn started(largest_cycle: Size, a: Frozen<Integer>, b: Frozen<Integer>) -> Machine {
-  arithmetic = Arithmetic { largest_cycle }
-  var machine = Machine.new(:pair(a, b), arithmetic, needs(arithmetic, a.value, b.value))
-  start(edit machine.stack, arithmetic, machine.memory.banks)
-  machine
-}
-
 fn divided(largest_cycle: Size, a: Frozen<Integer>, b: Frozen<Integer>) -> Division {
-  var machine = started(largest_cycle, a, b)
-  _ = machine.run(Int.max_value())
-  collect(edit machine.memory)
+  machines.answer(:quotient(a, b), largest_cycle, collect)
 }
 
 test "every method agrees with plain long division" (
@@ -52,7 +43,8 @@ test "estimates are settled at the ends of every range" {
 test "doubling the longest numbers takes about three times the work, and not four" {
   set_time_limit(120s)
   works = [3800, 7600].map(size => {
-    var machine = started(128, samples.number(2 * size, :noise), samples.number(size, :noise, 1))
+    (a, b) = (samples.number(2 * size, :noise), samples.number(size, :noise, 1))
+    var machine = machines.started(:quotient(a, b), 128)
     machine.run(Int.max_value())
   })
 

@@ -1,4 +1,5 @@
 import big { Integer }
+import ../tests/machines { Calculation }
 import ../tests/samples
 import ./grouping { Grouping }
 import ./needs { Cost }
@@ -28,53 +29,30 @@ test "a machine can pause after any operation" {
   expect machine.memory.banks.take_integer(:answer, false) == a.add(b.value)
 }
 
-type Kind = product | square | quotient | decimal | grouped | reading
+fn noise(size: Size) -> Frozen<Integer> { samples.number(size, :noise) }
+
+fn extremes(size: Size) -> Frozen<Integer> { samples.number(size, :extremes) }
 
 // Machines that are ready for each kind of job, with numbers that reach every kind of pass between
 // them. The small cycles bring in Karatsuba's method, and Barrett's without wrapping.
 fn each_started() -> Machine {
-  (kind, a_size, b_size, largest_cycle) = each(
-    (Kind.product, 105, 55, 256),
-    (Kind.product, 40, 5, 256),
-    (Kind.square, 70, 70, 128),
-    (Kind.quotient, 105, 55, 256),
-    (Kind.quotient, 30, 1, 256),
-    (Kind.quotient, 30, 2, 256),
-    (Kind.quotient, 220, 110, 256),
-    (Kind.quotient, 200, 100, 128),
-    (Kind.decimal, 170, 1, 256),
-    (Kind.grouped, 20, 1, 256),
-    (Kind.reading, 130, 1, 256),
+  fives = Grouping { size: 5, separator: :space }
+  pasted = Frozen.of(" -{samples.grouped(noise(130).decimal())}\n")
+  (calculation, largest_cycle) = each(
+    (Calculation.product(noise(105), extremes(55)), 256),
+    (Calculation.product(noise(40), extremes(5)), 256),
+    (Calculation.product(noise(70), noise(70)), 128),  // A square
+    (Calculation.quotient(noise(105), extremes(55)), 256),
+    (Calculation.quotient(noise(30), extremes(1)), 256),
+    (Calculation.quotient(noise(30), extremes(2)), 256),
+    (Calculation.quotient(noise(220), extremes(110)), 256),
+    (Calculation.quotient(noise(200), extremes(100)), 128),
+    (Calculation.printing(noise(170), none), 256),
+    (Calculation.printing(noise(20), fives), 256),
+    (Calculation.reading(pasted), 256),
   )
 
-  a = samples.number(a_size, :noise)
-  b = if kind is :square { a } else { samples.number(b_size, :extremes) }
-  arithmetic = Arithmetic {
-    radix: if kind is :decimal | :grouped { :decimal } else { :binary },
-    largest_cycle,
-  }
-
-  fives = Grouping { size: 5, separator: :space }
-  pasted = Frozen.of(" -{samples.grouped(a.decimal())}\n")
-  operands: Operands = if kind is :reading { :text(pasted) } else { :pair(a, b) }
-  var machine = Machine.new(operands, arithmetic, match kind {
-    :product | :square => multiplication.needs(arithmetic, a.value, b.value)
-    :quotient => division.needs(arithmetic, a.value, b.value)
-    :decimal => printing.needs(arithmetic, a.value)
-    :grouped => printing.needs(arithmetic, a.value, fives)
-    :reading => reading.needs(arithmetic, pasted.size)
-  })
-
-  match kind {
-    :product | :square =>
-      multiplication.start(edit machine.stack, arithmetic, machine.memory.banks.operands)
-    :quotient => division.start(edit machine.stack, arithmetic, machine.memory.banks)
-    :decimal => printing.start(edit machine.stack, machine.memory.banks.operands)
-    :grouped => printing.start(edit machine.stack, machine.memory.banks.operands, fives)
-    :reading => reading.start(edit machine.stack, pasted.size)
-  }
-
-  machine
+  machines.started(calculation, largest_cycle)
 }
 
 fn changes<T: Equal>(before: [T], after: [T]) -> Int {

@@ -1,18 +1,14 @@
+import ../tests/machines
 import ../tests/plain
 import ../tests/samples { Texture }
-import ./machine { Machine }
 
 type Words = Int where 1 <= it <= 700
 
 // With the smallest transforms, Karatsuba's method starts at 64 words.
-const cramped = Arithmetic { largest_cycle: 128 }
+const cramped = 128
 
-fn product(arithmetic: Arithmetic, a: Frozen<Integer>, b: Frozen<Integer>) -> Integer {
-  needed = needs(arithmetic, a.value, b.value)
-  var machine = Machine.new(:pair(a, b), arithmetic, needed)
-  start(edit machine.stack, arithmetic, machine.memory.banks.operands)
-  _ = machine.run(Int.max_value())
-  collect(edit machine.memory)
+fn product(largest_cycle: Size, a: Frozen<Integer>, b: Frozen<Integer>) -> Integer {
+  machines.answer(:product(a, b), largest_cycle, collect)
 }
 
 test "every method agrees with the plain product" (
@@ -22,7 +18,7 @@ test "every method agrees with the plain product" (
 ) {
   a = samples.number(sizes.0, textures.0, seed)
   b = samples.number(sizes.1, textures.1, Int(seed) + 1)
-  expect product(each(cramped, Arithmetic {}), a, b) == plain.multiply(a.value, b.value)
+  expect product(each(cramped, transform.largest_cycle), a, b) == plain.multiply(a.value, b.value)
 }
 
 test "products are right at the sizes where Karatsuba's method cuts them differently" {
@@ -44,7 +40,7 @@ test "a square is right, and so is a product that only looks like one at its end
 ) {
   a = samples.number(size + 2, texture, seed)
   b = each(a, Frozen.of(a.neg()), Frozen.of(a.bit_xor(Integer.from_int(1).shl(64 * size))))
-  expect product(each(cramped, Arithmetic {}), a, b) == plain.multiply(a.value, b.value)
+  expect product(each(cramped, transform.largest_cycle), a, b) == plain.multiply(a.value, b.value)
 }
 
 test "a million-digit product is split by Karatsuba's method, into three of about half the size" {

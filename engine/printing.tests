@@ -1,16 +1,11 @@
+import ../tests/machines
 import ../tests/plain
 import ../tests/samples { Texture }
-import ./machine { Machine }
 
 type Words = Int where 0 <= it <= 1200
 
 fn printed(largest_cycle: Size, number: Frozen<Integer>, grouping: Grouping? = none) -> Text {
-  arithmetic = Arithmetic { radix: :decimal, largest_cycle }
-  needed = needs(arithmetic, number.value, grouping)
-  var machine = Machine.new(:single(number), arithmetic, needed)
-  start(edit machine.stack, machine.memory.banks.operands, grouping)
-  _ = machine.run(Int.max_value())
-  collect(edit machine.memory)
+  machines.answer(:printing(number, grouping), largest_cycle, collect)
 }
 
 test "every way to merge agrees with plain printing" (size: Words, texture: Texture, seed: u16) {

@@ -1,16 +1,12 @@
 import big { Nat }
 import random
-import ./machine { Machine }
+import ../tests/machines
 import ./transform
 
 type Length = Int where 1 <= it <= 25_000
 
 fn answer(largest_cycle: Size, take text: Text) -> Reading {
-  (arithmetic, length) = (Arithmetic { largest_cycle }, text.size)
-  var machine = Machine.new(:text(Frozen.of(text)), arithmetic, needs(arithmetic, length))
-  start(edit machine.stack, length)
-  _ = machine.run(Int.max_value())
-  collect(edit machine.memory)
+  machines.answer(:reading(Frozen.of(text)), largest_cycle, collect)
 }
 
 // With the smallest transforms, over twelve chunks are merged by Karatsuba's method.

@@ -4,22 +4,17 @@
 // more of the large shapes, build this and give it a count.
 import big { Integer, Nat }
 import random { Rng }
-import ../engine/banks { Operands }
-import ../engine/division
 import ../engine/grouping { Grouping }
 import ../engine/leaf
 import ../engine/long_division { Layout }
 import ../engine/machine { Machine }
-import ../engine/memory { Arithmetic }
-import ../engine/multiplication
 import ../engine/needs { Cost, Needs }
 import ../engine/pass { Pass }
 import ../engine/powers { packed_digits }
-import ../engine/printing
-import ../engine/reading
 import ../engine/span { Span }
 import ../engine/stack { Task }
 import ../engine/transform { Cycle, Spectrum }
+import ../tests/machines { Calculation }
 
 type Kind = product | square | lookalike | quotient | decimal | grouped | reading
 
@@ -300,51 +295,35 @@ fn operand(size: Size, word: u64, last_but_one: u64 = 1) -> Frozen<Integer> {
   Frozen.of(Nat { limbs }.to_integer())
 }
 
-fn started(shape: Shape) -> Audit {
-  a = operand(shape.a_size, 1)
-  b = match shape.kind {
-    :square | :decimal | :grouped => a
-    :lookalike => operand(shape.a_size, 1, 2)
-    else => operand(shape.b_size, 2)
+fn Shape.calculation(self) -> Calculation {
+  a = operand(@a_size, 1)
+  match @kind {
+    :product => :product(a, operand(@b_size, 2))
+    :square => :product(a, a)
+    :lookalike => :product(a, operand(@a_size, 1, 2))
+    :quotient => :quotient(a, operand(@b_size, 2))
+    :decimal => :printing(a, none)
+    :grouped => :printing(a, Grouping { size: 1 + @a_size % 10, separator: :space })
+    :reading => :reading(Frozen.of("7".repeat(packed_digits * @a_size)))
   }
+}
 
-  arithmetic = Arithmetic {
-    radix: if shape.kind is :decimal | :grouped { :decimal } else { :binary },
-    largest_cycle: shape.largest_cycle,
-  }
+fn Audit.new(shape: Shape) -> Audit {
+  var needs = Needs { cost: Cost {} }
+  machine = machines.started_with(shape.calculation(), shape.largest_cycle, needed => {
+    needs = needed
 
-  grouping = Grouping { size: 1 + shape.a_size % 10, separator: :space }
-  length = packed_digits * shape.a_size
-  needs = match shape.kind {
-    :quotient => division.needs(arithmetic, a.value, b.value)
-    :decimal => printing.needs(arithmetic, a.value)
-    :grouped => printing.needs(arithmetic, a.value, grouping)
-    :reading => reading.needs(arithmetic, length)
-    else => multiplication.needs(arithmetic, a.value, b.value)
-  }
-
-  // The spare tasks turn a stack that's too small from a panic into a report.
-  cost = Cost { ..needs.cost, lines: 0, stack_tasks: needs.cost.stack_tasks + 20 }
-  operands: Operands = if shape.kind is :reading {
-    :text(Frozen.of("7".repeat(length)))
-  } else {
-    :pair(a, b)
-  }
-
-  var machine = Machine.new(operands, arithmetic, Needs { ..needs, cost, text_bytes: 0 })
-  match shape.kind {
-    :quotient => division.start(edit machine.stack, arithmetic, machine.memory.banks)
-    :decimal => printing.start(edit machine.stack, machine.memory.banks.operands)
-    :grouped => printing.start(edit machine.stack, machine.memory.banks.operands, grouping)
-    :reading => reading.start(edit machine.stack, length)
-    else => multiplication.start(edit machine.stack, arithmetic, machine.memory.banks.operands)
-  }
+    // No pass is run, so there are no lines or characters. The spare tasks turn a stack that's too
+    // small from a panic into a report.
+    cost = Cost { ..needed.cost, lines: 0, stack_tasks: needed.cost.stack_tasks + 20 }
+    Needs { ..needed, cost, text_bytes: 0 }
+  })
 
   Audit { machine, needs, packed_words: shape.b_size }
 }
 
 fn try_shape(shape: Shape) {
-  var audit = started(shape)
+  var audit = Audit(shape)
   audit.finish() catch e { fail BadPlan { shape, problem: e.problem } }
 
   // Users only get the real cycle, and the estimates are made for that.
