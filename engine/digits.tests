@@ -1,5 +1,6 @@
 import random
 import ../tests/samples { Texture }
+import ./piece { in_pieces, pieces }
 
 type Stride = Int where 1 <= it <= 100
 
@@ -57,12 +58,8 @@ test "gathering in any pieces is plain carrying, digit by digit" (
   }
 
   for step in [stride, planes * size] {
-    var to = copy before, start = 0, carry: u64 = 0
-    while start < planes * size {
-      piece = Piece { start, end: min(start + step, planes * size), carry }
-      (start, carry) = (piece.end, gather(edit to, kept, lines, 1.0, radix, piece))
-    }
-
+    var to = copy before
+    carry = in_pieces(planes * size, step, piece => gather(edit to, kept, lines, 1.0, radix, piece))
     expect (to, Int.wrap(carry)) == plain_gather(before, kept, coefficients, base)
   }
 }
@@ -77,12 +74,8 @@ test "a number's digits add up to it, and none is larger than 2^15" (
   (rows, cycle) = (8, 128)
   source = samples.words(Int(seed) % cycle, texture, seed)
   for step in [stride, planes * cycle] {
-    var lines = List.filled(planes * rows, line.zero), start = 0
-    while start < planes * cycle {
-      split(edit lines, source, :binary, Piece { start, end: min(start + step, planes * cycle) })
-      start += step
-    }
-
+    var lines = List.filled(planes * rows, line.zero)
+    for piece in pieces(planes * cycle, step) { split(edit lines, source, :binary, piece) }
     for held in lines {
       expect (held.re[..] + held.im).all(found => found.abs() <= 32_768.0)
     }

@@ -1,27 +1,13 @@
 import big { Nat }
 import ../tests/samples { Texture }
+import ./piece { in_pieces, pieces }
 
 type Stride = Int where 1 <= it <= 30
-
-// Runs a pass of `length` operations, `stride` of them at a time, and returns its last carry.
-fn in_pieces(length: Size, stride: Stride, run: fn(Piece) -> u64) -> ignorable u64 {
-  var start = 0, carry: u64 = 0
-  while start < length {
-    carry = run(Piece { start, end: min(start + stride, length), carry })
-    start += stride
-  }
-
-  carry
-}
 
 test "assign fills the top with zeros" (stride: Stride) {
   var to = samples.words(11, :noise, 1)
   source = samples.words(4, :noise, 2)
-  in_pieces(to.size, stride, piece => {
-    assign(edit to, source, piece)
-    0
-  })
-
+  for piece in pieces(to.size, stride) { assign(edit to, source, piece) }
   expect Nat.from_limbs(to) == Nat.from_limbs(source)
 }
 

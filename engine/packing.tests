@@ -1,15 +1,9 @@
 import big { Nat }
 import random
+import ./piece { in_pieces, pieces }
 
 type Stride = Int where 1 <= it <= 100
 type Length = Int where 1 <= it <= packed_digits * powers.smallest
-
-fn in_pieces(total: Size, stride: Int, run: fn(Piece) -> u64) {
-  var carry: u64 = 0
-  for start in 0..total by stride {
-    carry = run(Piece { start, end: min(start + stride, total), carry })
-  }
-}
 
 test "a chunk's digits are packed and converted to their number, in any pieces" (
   size: Length,
@@ -21,10 +15,7 @@ test "a chunk's digits are packed and converted to their number, in any pieces" 
   for _ in 0..size { text.push(alphabet[rng.below(alphabet.size)]) }
   var words = List.filled(size.ceil_div(packed_digits), u64(0))
   in_pieces(size, stride, piece => pack(edit words, text, piece))
-  in_pieces(length(words.size), stride, piece => {
-    to_binary(edit words, piece)
-    0
-  })
+  for piece in pieces(length(words.size), stride) { to_binary(edit words, piece) }
 
   digits = text.replace(" ", "").replace(",", "").replace("\n", "")
   expect Nat.from_limbs(words) == Nat.parse_decimal("0{digits}")

@@ -1,4 +1,5 @@
 import random
+import ./piece { pieces }
 
 fn coefficient(lines: [Line], x: Spectrum, index: Size) -> F64 {
   word = index / planes % (lanes * x.rows)
@@ -20,32 +21,22 @@ fn filled(cycle: Size) -> (List<Line>, Spectrum, Spectrum) {
   (lines, x, y)
 }
 
-fn in_pieces(length: Size, stride: Size, run_piece: fn(Piece)) {
-  var start = 0
-  while start < length {
-    run_piece(Piece { start, end: min(start + stride, length) })
-    start += stride
-  }
-}
-
 fn convolved(take lines: List<Line>, x: Spectrum, y: Spectrum, stride: Size) -> List<Line> {
   var out = lines
   for opened in if y == x { [x][..] } else { [x, y][..] } {
     if not opens_by_halving(opened.rows) { continue }
     halving = Sweep.halving(opened.rows)
-    in_pieces(
-      sweep_length(x.rows, 2),
-      stride,
-      piece => halving.run(edit out[opened.at..opened.end()], piece),
-    )
+    for piece in pieces(sweep_length(x.rows, 2), stride) {
+      halving.run(edit out[opened.at..opened.end()], piece)
+    }
   }
 
   if y != x {
-    in_pieces(forward_length(y.rows), stride, piece => forward(edit out, y, piece))
+    for piece in pieces(forward_length(y.rows), stride) { forward(edit out, y, piece) }
   }
 
   factor: List<Line> = if y == x { [] } else { copy out[y.at..y.end()] }
-  in_pieces(convolve_length(x.rows), stride, piece => convolve(edit out, x, factor, piece))
+  for piece in pieces(convolve_length(x.rows), stride) { convolve(edit out, x, factor, piece) }
   out
 }
 
