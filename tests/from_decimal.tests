@@ -1,22 +1,13 @@
 import big { Integer }
 import pausable { OverAllowance, Reading, from_decimal, memory_to_read, to_decimal }
 import ./plain
-import ./running { Budget, finish, plenty }
+import ./running { Budget, answer_however_sliced, finish, plenty }
 import ./samples { Texture, Words, grouped, number }
 
 // Reads the text in its least allowance, and checks that slicing changes nothing.
 fn reading_of(characters: Str) -> Reading {
   text = Frozen.of("{characters}")
-  var whole = from_decimal(text, memory_to_read(text))
-  whole.advance(1_000_000)
-  answer = finish(copy whole)
-  for budget in [1, 7] {
-    var job = from_decimal(text, memory_to_read(text))
-    while job.advance(budget).is_running() {}
-    expect job.progress == whole.progress and job.take_answer() == answer
-  }
-
-  answer
+  answer_however_sliced(from_decimal(text, memory_to_read(text)))
 }
 
 fn spelled(n: Int) -> Reading { :number(Integer.from_int(n)) }

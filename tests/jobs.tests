@@ -2,7 +2,7 @@
 import big { Integer }
 import pausable { DivisionByZero, Grouping, Job, Operand, OverAllowance, UnusableGrouping }
 import sim
-import ./running { Budget, finish, plenty }
+import ./running { Budget, check_slicing, finish, plenty }
 import ./samples { Texture, number, small }
 
 type Kind = product | quotient | decimal | grouped | reading
@@ -39,7 +39,7 @@ fn check<Answer: Owned + Equal>(
   start: fn(Int) -> Job<Answer> fails OverAllowance | DivisionByZero | UnusableGrouping,
 ) {
   match rule {
-    :slicing => check_slicing(start(plenty))
+    :slicing => check_slicing(start(plenty), each_uneven_budgets())
     :copying => check_copying(start(plenty))
     :canceling => check_canceling(start(plenty))
     :answering => check_answering(start(plenty))
@@ -58,14 +58,10 @@ fn check<Answer: Owned + Equal>(
 
 test "the answer and the work are the same however a job is sliced" { try_rule(:slicing) }
 
-fn check_slicing<Answer: Owned + Equal>(take job: Job<Answer>) {
-  var whole = copy job
-  whole.advance(plenty)
+// Budgets from 0 up to some largest one, in a scattered order.
+fn each_uneven_budgets() -> List<Int> {
   largest = each(1, 2, 7, 100, 3000)
-  var turn = 0
-  while job.advance(turn * 37 % (largest + 1)).is_running() { turn += 1 }
-  expect job.progress == whole.progress
-  expect job.take_answer() == whole.take_answer()
+  List.filled_by(largest + 1, turn => turn * 37 % (largest + 1))
 }
 
 type Words = Int where 1 <= it <= 400
@@ -82,18 +78,10 @@ test "slicing changes nothing for extreme words either" (
   (a, b) = (number(sizes.0, textures.0, seed), number(sizes.1, textures.1, Int(seed) + 1))
   dividend = Frozen.of(a.mul(b.value).sub_int(1))
   slice = each(1, budget)
-  check_slices_of(pausable.multiply(a, each(a, b), plenty), slice)
-  check_slices_of(pausable.divide(dividend, b, plenty), slice)
-  check_slices_of(pausable.to_decimal(a, plenty), slice)
-  check_slices_of(pausable.from_decimal(Frozen.of(a.decimal()), plenty), slice)
-}
-
-fn check_slices_of<Answer: Owned + Equal>(take job: Job<Answer>, budget: Int) {
-  var whole = copy job
-  whole.advance(plenty)
-  while job.advance(budget).is_running() {}
-  expect job.progress == whole.progress
-  expect job.take_answer() == whole.take_answer()
+  check_slicing(pausable.multiply(a, each(a, b), plenty), [slice])
+  check_slicing(pausable.divide(dividend, b, plenty), [slice])
+  check_slicing(pausable.to_decimal(a, plenty), [slice])
+  check_slicing(pausable.from_decimal(Frozen.of(a.decimal()), plenty), [slice])
 }
 
 test "a copy carries on from the same point, whatever happens to the original" {

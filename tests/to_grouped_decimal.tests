@@ -2,23 +2,17 @@ import big { Integer }
 import pausable { Grouping, Operand, OverAllowance, UnusableGrouping, to_grouped_decimal }
 import sim
 import ./plain
-import ./running { Budget, finish, plenty }
+import ./running { Budget, answer_however_sliced, finish, plenty }
 import ./samples { Texture, Words, number, small }
 
 const commas = Grouping { size: 3, separator: :comma }
 
 fn spaces(size: Int) -> Grouping { Grouping { size, separator: :space } }
 
-// The answer, which has to be the same, and take as many operations, at three budgets.
+// Prints the number in its least allowance, and checks that slicing changes nothing.
 fn printed(n: Operand, grouping: Grouping) -> Text {
-  runs = [1, 7, 1_000_000].map(budget => {
-    var job = to_grouped_decimal(n, grouping, pausable.memory_to_print_grouped(n, grouping))
-    while job.advance(budget).is_running() {}
-    (job.progress.operations, finish(job))
-  })
-
-  expect runs[0] == runs[1] and runs[1] == runs[2]
-  runs[0].1
+  needed = pausable.memory_to_print_grouped(n, grouping)
+  answer_however_sliced(to_grouped_decimal(n, grouping, needed))
 }
 
 expect printed(small(0), commas) == "0"
