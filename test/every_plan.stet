@@ -15,6 +15,7 @@ import ../engine/span { Span }
 import ../engine/stack { Task }
 import ../engine/transform { Cycle, Spectrum }
 import ../tests/machines { Calculation }
+import ../tests/running { is_within_a_fifth }
 
 type Kind = product | square | lookalike | quotient | decimal | grouped | reading
 
@@ -335,7 +336,7 @@ fn try_shape(shape: Shape) {
 }
 
 fn is_good_estimate(shape: Shape, estimate: Int, operations: Int) -> Bool {
-  is_close = (estimate - operations).abs() <= operations / 5
+  is_close = is_within_a_fifth(estimate, operations)
   match shape.kind {
     :square => is_close and operations <= estimate
     :lookalike => is_close

@@ -2,9 +2,9 @@
 import big { Integer }
 import pausable { Grouping, Job, Operand, Reading, from_decimal, memory_to_read }
 import random
+import ../tests/running { has_close_estimate, plenty }
 
 const million = 1_000_000
-const plenty = Int.max_value()
 
 data Mismatch { problem: Text }
 
@@ -123,7 +123,7 @@ fn compare_with_printing(count: Size) {
   check(finish(edit printing) == text.value, "the number doesn't print as its text")
   check(operations <= 2 * printing.progress.operations, "reading takes too many operations")
   check(bytes <= 2 * pausable.memory_to_print(number), "reading takes too much memory")
-  check((reading.progress.estimate - operations).abs() <= operations / 5, "the estimate is far off")
+  check(has_close_estimate(reading.progress), "the estimate is far off")
 }
 
 fn main() {

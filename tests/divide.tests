@@ -1,6 +1,6 @@
 import big { Division, Integer, Nat }
 import pausable { DivisionByZero, Progress, divide }
-import ./running { Budget, finish, plenty }
+import ./running { Budget, finish, has_close_estimate, plenty }
 import ./samples { Texture, Words, extreme_words, number, small }
 
 test "small divisions round as an Int's do" (a: Int, b: Int) {
@@ -86,20 +86,16 @@ fn progress_at_end(dividend: Integer, divisor: Integer) -> Progress {
   job.advance(plenty)
 }
 
-fn is_within_a_fifth(progress: Progress) -> Bool {
-  (progress.estimate - progress.operations).abs() <= progress.operations / 5
-}
-
 test "the estimate allows for an exact division that's settled and trimmed word by word" {
   divisor = power(16_348).add_int(1)
-  expect is_within_a_fifth(progress_at_end(divisor.mul(power(each(0..8))), divisor))
+  expect has_close_estimate(progress_at_end(divisor.mul(power(each(0..8))), divisor))
 }
 
 test "the estimate holds for a short quotient, whether the remainder is large, small or zero" {
   divisor = number(each(300, 5000), :noise).value
   quotient = number(each(1, 2, 3, 5, 6, 7, 8, 12, 40), :noise, 1).shr(each(0, 63))
   for remainder in [Integer.from_int(0), divisor.shr(1), divisor.sub_int(1)] {
-    expect is_within_a_fifth(progress_at_end(divisor.mul(quotient).add(remainder), divisor))
+    expect has_close_estimate(progress_at_end(divisor.mul(quotient).add(remainder), divisor))
   }
 }
 
@@ -133,6 +129,6 @@ test "even one bad guess can put a short quotient's work beyond any estimate fro
   quotient = Nat.from_limbs([u64.max_value(), u64.max_value() - 1]).to_integer()
   ordinary = progress_at_end(number(2001, :noise).value, divisor)
   exact = progress_at_end(divisor.mul(quotient), divisor)
-  expect ordinary.estimate == exact.estimate and is_within_a_fifth(ordinary)
+  expect ordinary.estimate == exact.estimate and has_close_estimate(ordinary)
   expect 3 * ordinary.operations < 2 * exact.operations < 3 * exact.estimate
 }

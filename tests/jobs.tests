@@ -2,7 +2,7 @@
 import big { Integer }
 import pausable { DivisionByZero, Grouping, Job, Operand, OverAllowance, UnusableGrouping }
 import sim
-import ./running { Budget, check_slicing, finish, plenty }
+import ./running { Budget, check_slicing, finish, has_close_estimate, plenty }
 import ./samples { Texture, number, small }
 
 type Kind = product | quotient | decimal | grouped | reading
@@ -218,8 +218,7 @@ test "a long job's estimate is within a fifth of the work that it takes" {
 }
 
 fn check_estimate<Answer: Owned>(take job: Job<Answer>) {
-  progress = job.advance(plenty)
-  expect (progress.estimate - progress.operations).abs() <= progress.operations / 5
+  expect has_close_estimate(job.advance(plenty))
 }
 
 test "a job is refused unless it fits its allowance, and then stays within it" {

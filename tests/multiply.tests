@@ -1,6 +1,6 @@
 import big { Integer }
 import pausable { Progress, multiply }
-import ./running { Budget, finish, plenty }
+import ./running { Budget, finish, has_close_estimate, plenty }
 import ./samples { Texture, Words, number, small }
 
 test "small products have the right sign and value" (a: Int, b: Int) {
@@ -47,9 +47,7 @@ test "a square takes less work, and the estimate holds whether or not it turns o
   }) else panic("there are two")
 
   expect square.operations < other.operations
-  for progress in [square, other] {
-    expect (progress.estimate - progress.operations).abs() <= progress.operations / 5
-  }
+  for progress in [square, other] { expect has_close_estimate(progress) }
 }
 
 // Sizes on both sides of the shortest square that goes to a transform.
@@ -68,14 +66,14 @@ fn finished_product(a: Frozen<Integer>, b: Frozen<Integer>, budget: Int) -> Prog
 test "a short square's estimate is from the work that it takes up to a fifth more" {
   a = each_short_factor()
   progress = finished_product(a, each(a, Frozen.of(a.neg())), each(1, 100, 1_000_000))
-  expect 0 <= progress.estimate - progress.operations <= progress.operations / 5
+  expect progress.operations <= progress.estimate and has_close_estimate(progress)
 }
 
 test "the estimate is within a fifth for short factors that differ only in the middle" {
   a = each_short_factor()
   lookalike = Frozen.of(a.sub(Integer.from_int(1).shl(a.magnitude.bit_length() / 2)))
   progress = finished_product(a, lookalike, each(1, 100, 1_000_000))
-  expect (progress.estimate - progress.operations).abs() <= progress.operations / 5
+  expect has_close_estimate(progress)
 }
 
 // test/callers/memory.mjs expects the same figure in JavaScript.

@@ -3,8 +3,6 @@ import pausable { Job }
 
 pub type Budget = Int where 1 <= it <= 5000
 
-pub const plenty = Int.max_value()
-
 // Advances the job by `budget` at a time, and checks what each call reports.
 pub fn finish<Answer: Owned>(take job: Job<Answer>, budget: Int = plenty) -> Answer {
   while job.progress.is_running() {
