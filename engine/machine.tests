@@ -1,5 +1,6 @@
 import big { Integer }
 import ../tests/machines { Calculation }
+import ../tests/plain
 import ../tests/samples
 import ./grouping { Grouping }
 import ./needs { Cost }
@@ -37,7 +38,7 @@ fn extremes(size: Size) -> Frozen<Integer> { samples.number(size, :extremes) }
 // them. The small cycles bring in Karatsuba's method, and Barrett's without wrapping.
 fn each_started() -> Machine {
   fives = Grouping { size: 5, separator: :space }
-  pasted = Frozen.of(" -{samples.grouped(noise(130).decimal())}\n")
+  pasted = Frozen.of(" -{plain.in_groups(noise(130).decimal(), 3, ",")}\n")
   (calculation, largest_cycle) = each(
     (Calculation.product(noise(105), extremes(55)), 256),
     (Calculation.product(noise(40), extremes(5)), 256),

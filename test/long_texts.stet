@@ -2,6 +2,7 @@
 import big { Integer }
 import pausable { Grouping, Job, Operand, Reading, from_decimal, memory_to_read }
 import random
+import ../tests/plain
 import ../tests/running { has_close_estimate, plenty }
 
 const million = 1_000_000
@@ -21,24 +22,17 @@ fn started(text: Frozen<Text>) -> Job<Reading> { from_decimal(text, memory_to_re
 
 fn power(base: Int, exponent: Size) -> Integer { Integer.from_int(base).pow(exponent) }
 
-// Puts `separator` between groups of `size` digits, of which the first has only `first`.
-fn separated(digits: Str, first: Size, size: Size, separator: Ascii) -> Text {
-  var text = ""
-  for at, digit in digits.bytes {
-    if at >= first and (at - first) % size == 0 { text.push(separator) }
-    text.push(digit)
-  }
-
-  text
-}
-
 fn read_back_a_power() {
   number = power(3, 2_097_152)
   var printing = pausable.to_decimal(Frozen.of(number), plenty)
   digits = finish(edit printing)
   check(digits.size == 1_000_596, "the power has the wrong number of digits")
   expected = Reading.number(number)
-  for text in [digits, separated(digits, 80, 80, '\n'), separated(digits, 3, 3, ',')] {
+
+  // Wrapped lines are counted from the first digit, so the last is the short one.
+  last_line = digits.size / 80 * 80
+  wrapped = "{plain.in_groups(digits[..last_line], 80, "\n")}\n{digits[last_line..]}"
+  for text in [digits, wrapped, plain.in_groups(digits, 3, ",")] {
     var job = started(Frozen.of(text))
     check(finish(edit job) == expected, "the power doesn't read back")
   }
@@ -61,13 +55,13 @@ fn print_a_power_in_groups() {
   check(threes.size == 1_334_127, "the threes have the wrong length")
   check(threes.starts_with("621,695,679,913"), "the threes begin wrongly")
   check(threes.ends_with("370,193,674,241"), "the threes end wrongly")
-  check(threes == separated(digits, 3, 3, ','), "the threes are wrong")
+  check(threes == plain.in_groups(digits, 3, ","), "the threes are wrong")
 
   tens = grouped_in_least_memory(number, Grouping { size: 10, separator: :space })
   check(tens.size == 1_100_655, "the tens have the wrong length")
   check(tens.starts_with("621695 679913"), "the tens begin wrongly")
   check(tens.ends_with(" 0193674241"), "the tens end wrongly")
-  check(tens == separated(digits, 6, 10, ' '), "the tens are wrong")
+  check(tens == plain.in_groups(digits, 10, " "), "the tens are wrong")
 }
 
 // All of these texts have a million and one bytes.

@@ -3,6 +3,7 @@
 import big { Nat }
 import pausable { Grouping, Job, Operand }
 import random
+import ../tests/plain
 
 const budget = 1_000_000
 const allowance = Int.max_value()
@@ -18,16 +19,6 @@ fn operand(digits: Size, seed: Int) -> Operand {
 
 fn repeated(word: u64) -> Operand {
   Frozen.of(Nat.from_limbs(List.filled(2 * 8191, word)).to_integer())
-}
-
-fn with_commas(digits: Str) -> Text {
-  var text = ""
-  for at, digit in digits.bytes {
-    if at > 0 and (digits.size - at) % 3 == 0 { text.push(',') }
-    text.push(digit)
-  }
-
-  text
 }
 
 fn measure<Answer: Owned + Equal, E>(
@@ -85,7 +76,7 @@ fn main() {
   text = Frozen.of(a.decimal())
   measure("print", text.value, () => pausable.to_decimal(a, allowance))
   threes = Grouping { size: 3, separator: :comma }
-  measure("print in threes", with_commas(text.value), () => {
+  measure("print in threes", plain.in_groups(text.value, 3, ","), () => {
     pausable.to_grouped_decimal(a, threes, allowance)
   })
 

@@ -2,7 +2,7 @@ import big { Integer }
 import pausable { OverAllowance, Reading, from_decimal, memory_to_read, to_decimal }
 import ./plain
 import ./running { Budget, answer_however_sliced, finish, plenty }
-import ./samples { Texture, Words, grouped, number }
+import ./samples { Texture, Words, number }
 
 // Reads the text in its least allowance, and checks that slicing changes nothing.
 fn reading_of(characters: Str) -> Reading {
@@ -82,7 +82,7 @@ test "a damaged text gives the number or the mistake that the plain rules do" (
   n: u64,
   edits: List<Edit>,
 ) {
-  var bytes = copy (each("", "+", "-") + each("{n}", grouped("{n}"))).bytes
+  var bytes = copy (each("", "+", "-") + each("{n}", plain.in_groups("{n}", 3, ","))).bytes
   for change in edits.first_items(3) {
     at = Int(change.at) % bytes.size
     if not change.is_insertion { _ = bytes.remove(at) }

@@ -41,14 +41,3 @@ pub fn number(size: Size, texture: Texture, seed: Int = 0) -> Frozen<Integer> {
 }
 
 pub fn small(n: Int) -> Frozen<Integer> { Frozen.of(Integer.from_int(n)) }
-
-// The same digits, with commas between groups of three.
-pub fn grouped(digits: Str) -> Text {
-  var text = ""
-  for at, digit in digits.bytes {
-    if at > 0 and (digits.size - at) % 3 == 0 { text.push(',') }
-    text.push(digit)
-  }
-
-  text
-}
