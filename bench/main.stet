@@ -3,6 +3,7 @@
 import big { Integer, Nat }
 import pausable { Job, Operand }
 import random { Rng }
+import ../tests/samples { random_word }
 
 const budget = 100_000
 const everyday_jobs = 1000  // This many of each kind.
@@ -10,10 +11,7 @@ const everyday_jobs = 1000  // This many of each kind.
 // A number of either sign, which has `digits` digits or one more.
 fn operand(edit rng: Rng, digits: Size) -> Operand {
   bits = digits * 3_321_928 / 1_000_000
-  var words = List.filled_by(bits / 64 + 1, _ => {
-    (u64(rng.below(1 << 32)) << 32) | u64(rng.below(1 << 32))
-  })
-
+  var words = List.filled_by(bits / 64 + 1, _ => random_word(edit rng))
   words[bits / 64] = (words[bits / 64] | (u64(1) << 63)) >> (63 - bits % 64)
   Frozen.of(Integer.from_sign_and_magnitude(rng.below(2) == 0, Nat { limbs: words }))
 }

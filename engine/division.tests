@@ -29,7 +29,7 @@ test "a first block that takes a larger transform than the others leaves the rec
 test "estimates are settled at the ends of every range" {
   set_time_limit(120s)
   (quotient_size, divisor_size) = each((30, 700), (130, 127), (300, 128), (500, 25), (1500, 1480))
-  power = Integer.from_int(1).shl(64 * (divisor_size - 1))
+  power = samples.word_power(divisor_size - 1)
   divisor = each(power, power.add_int(1), power.shl(64).sub_int(1))
   quotient = samples.number(quotient_size, each(Texture.all_ones, :lone_bit)).value
   remainder = each(Integer.from_int(0), divisor.sub_int(1))

@@ -39,7 +39,7 @@ test "a square is right, and so is a product that only looks like one at its end
   seed: u16,
 ) {
   a = samples.number(size + 2, texture, seed)
-  b = each(a, Frozen.of(a.neg()), Frozen.of(a.bit_xor(Integer.from_int(1).shl(64 * size))))
+  b = each(a, Frozen.of(a.neg()), Frozen.of(a.bit_xor(samples.word_power(size))))
   expect product(each(cramped, transform.largest_cycle), a, b) == plain.multiply(a.value, b.value)
 }
 

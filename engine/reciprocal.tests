@@ -1,4 +1,4 @@
-import big { Integer, Nat }
+import big { Nat }
 import ../tests/samples { Texture }
 import ./machine { Machine }
 import ./needs { Needs }
@@ -7,7 +7,7 @@ type Words = Int where 2 <= it <= 300
 
 test "a reciprocal is too low, by at most 6" (sizes: (Words, Words), texture: Texture, seed: u16) {
   (divisor_size, size) = (sizes.0, sizes.1 + 1)
-  power = Integer.from_int(1).shl(64 * (divisor_size - 1))
+  power = samples.word_power(divisor_size - 1)
   divisor = each(samples.number(divisor_size, texture, seed), Frozen.of(power))
   needs = Needs {
     cost: cost(Arithmetic {}, divisor_size, size)

@@ -2,8 +2,9 @@
 // can leave no trace in memory, as when a task reads a whole number, but it makes a call slow.
 //
 // A call counts as slow only if it's slow in every run, so a busy machine doesn't fail this.
-import big { Integer, Nat }
-import pausable { Grouping, Job, Operand }
+import big { Integer }
+import pausable { Grouping, Job }
+import ../tests/samples { repeated, word_power }
 
 const words = 1_000_000
 const budget = 50
@@ -12,16 +13,10 @@ const allowance = Int.max_value()
 
 data SlowCall { job: Text, operations: Int, time: Duration, limit: Duration }
 
-fn repeated(word: u64, size: Size = words) -> Integer {
-  Nat.from_limbs(List.filled(size, word)).to_integer()
-}
-
-fn power(size: Size) -> Integer { Integer.from_int(1).shl(64 * size) }
-
 // An eighth of the time that this machine takes to compare two of the numbers, which is still many
 // times as long as an honest call.
 fn time_limit() -> Duration {
-  (a, b) = (repeated(7), repeated(7))
+  (a, b) = (repeated(7, words), repeated(7, words))
   var best = 1h
   for _ in 0..most_runs {
     began = Clock.monotonic()
@@ -68,17 +63,17 @@ fn reading(take text: Text) -> Job<pausable.Reading> {
 
 fn main() {
   limit = time_limit()
-  (ones, sparse) = (repeated(u64.max_value()), power(words).add_int(1))
+  (ones, sparse) = (repeated(u64.max_value(), words), word_power(words).add_int(1))
   watch("a square", product(ones, ones), limit)
-  watch("nearly a square", product(ones, ones.sub(power(words - 2))), limit)
-  watch("a long product", product(ones, power(words - 1).add_int(1)), limit)
+  watch("nearly a square", product(ones, ones.sub(word_power(words - 2))), limit)
+  watch("a long product", product(ones, word_power(words - 1).add_int(1)), limit)
   watch("a short factor", product(ones, repeated(3, 8)), limit)
   watch("a product by blocks", product(ones, repeated(3, 500)), limit)
   watch("a divisor of one word", division(ones, repeated(3, 1)), limit)
   watch("a short divisor", division(ones, repeated(3, 3)), limit)
   watch("a division by blocks", division(ones, repeated(3, 500)), limit)
-  watch("a corrected guess", division(sparse.mul(power(1)).sub_int(1), sparse), limit)
-  watch("an exact division", division(sparse.mul(power(6)), sparse), limit)
+  watch("a corrected guess", division(sparse.mul(word_power(1)).sub_int(1), sparse), limit)
+  watch("an exact division", division(sparse.mul(word_power(6)), sparse), limit)
   watch("printing", pausable.to_decimal(Frozen.of(ones), allowance), limit)
 
   // The digits are set in groups at the job's very end.

@@ -3,6 +3,7 @@
 import big { Nat }
 import pausable { Job, Operand }
 import random { Rng }
+import ../tests/samples { random_word }
 
 const allowance = Int.max_value()
 
@@ -15,8 +16,7 @@ fn operand(edit rng: Rng) -> Operand {
   var words = List<u64>(), kind = rng.below(3)
   for _ in 0..size {
     if rng.below(run_length) == 0 { kind = rng.below(3) }
-    noise = (u64(rng.below(1 << 32)) << 32) | u64(rng.below(1 << 32))
-    words.push([noise, 0, u64.max_value()][kind])
+    words.push([random_word(edit rng), 0, u64.max_value()][kind])
   }
 
   words[size - 1] |= u64(1) << rng.below(64)

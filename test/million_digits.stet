@@ -4,6 +4,7 @@ import big { Nat }
 import pausable { Grouping, Job, Operand }
 import random
 import ../tests/plain
+import ../tests/samples { random_word, repeated }
 
 const budget = 1_000_000
 const allowance = Int.max_value()
@@ -13,12 +14,8 @@ data Mismatch { job: Text, problem: Text }
 fn operand(digits: Size, seed: Int) -> Operand {
   var rng = random.new(seed)
   size = digits * 1000 / 19_265 + 1  // A word holds about 19.265 digits.
-  words = List.filled_by(size, _ => (u64(rng.below(1 << 32)) << 32) | u64(rng.below(1 << 32)))
+  words = List.filled_by(size, _ => random_word(edit rng))
   Frozen.of(Nat.from_limbs(words).to_integer())
-}
-
-fn repeated(word: u64) -> Operand {
-  Frozen.of(Nat.from_limbs(List.filled(2 * 8191, word)).to_integer())
 }
 
 fn measure<Answer: Owned + Equal, E>(
@@ -55,7 +52,8 @@ fn main() {
   measure("square", a.mul(a.value), () => pausable.multiply(a, a, allowance))
 
   // Every 16-bit digit of these is as large as a transform allows, in parts as long as it allows.
-  (up, down) = (repeated(0x7fff_7fff_7fff_7fff), repeated(0x7fff_7fff_7fff_8000))
+  up = Frozen.of(repeated(0x7fff_7fff_7fff_7fff, 2 * 8191))
+  down = Frozen.of(repeated(0x7fff_7fff_7fff_8000, 2 * 8191))
   measure(
     "multiply, largest digits",
     up.mul(down.value),

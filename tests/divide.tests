@@ -1,7 +1,7 @@
 import big { Division, Integer, Nat }
 import pausable { DivisionByZero, Progress, divide }
 import ./running { Budget, finish, has_close_estimate, plenty }
-import ./samples { Texture, Words, extreme_words, number, small }
+import ./samples { Texture, Words, extreme_words, number, repeated, small, word_power }
 
 test "small divisions round as an Int's do" (a: Int, b: Int) {
   if b == 0 {
@@ -15,11 +15,11 @@ test "small divisions round as an Int's do" (a: Int, b: Int) {
 }
 
 test "a quotient or a remainder of zero isn't negative" {
-  (zero, divisor) = (Integer.from_int(0), Frozen.of(power(1)))
+  (zero, divisor) = (Integer.from_int(0), Frozen.of(word_power(1)))
   expect finish(divide(small(-5), divisor, plenty))
     == Division { quotient: zero, remainder: small(-5).value }
-  expect finish(divide(Frozen.of(power(2).neg()), divisor, plenty))
-    == Division { quotient: power(1).neg(), remainder: zero }
+  expect finish(divide(Frozen.of(word_power(2).neg()), divisor, plenty))
+    == Division { quotient: word_power(1).neg(), remainder: zero }
 }
 
 expect "{DivisionByZero {}}" == "can't divide by zero"
@@ -79,16 +79,14 @@ test "doubling numbers that fit in one transform takes well under four times the
   expect work[1] < work[0] * 34 / 10
 }
 
-fn power(words: Size) -> Integer { Integer.from_int(1).shl(64 * words) }
-
 fn progress_at_end(dividend: Integer, divisor: Integer) -> Progress {
   var job = divide(Frozen.of(dividend), Frozen.of(divisor), plenty)
   job.advance(plenty)
 }
 
 test "the estimate allows for an exact division that's settled and trimmed word by word" {
-  divisor = power(16_348).add_int(1)
-  expect has_close_estimate(progress_at_end(divisor.mul(power(each(0..8))), divisor))
+  divisor = word_power(16_348).add_int(1)
+  expect has_close_estimate(progress_at_end(divisor.mul(word_power(each(0..8))), divisor))
 }
 
 test "the estimate holds for a short quotient, whether the remainder is large, small or zero" {
@@ -103,15 +101,15 @@ test "the estimate holds for a short quotient, whether the remainder is large, s
 // No estimate from the sizes alone could be within a fifth of both this and an ordinary division.
 test "the worst numbers for long division take about twice their estimate" {
   (quotient_size, divisor_size) = each((2000, 6), (5, 2000))
-  divisor = power(divisor_size).shr(1).add(power(divisor_size - 2)).sub_int(1)
-  quotient = Nat.from_limbs(List.filled(quotient_size, u64.max_value() - 1)).to_integer()
+  divisor = word_power(divisor_size).shr(1).add(word_power(divisor_size - 2)).sub_int(1)
+  quotient = repeated(u64.max_value() - 1, quotient_size)
   progress = progress_at_end(divisor.mul(quotient.add_int(1)).sub_int(1), divisor)
   expect 3 * progress.estimate < 2 * progress.operations < 5 * progress.estimate
 }
 
 test "a division that overruns its estimate waits at 0.99, and is still right" {
-  divisor = power(6).shr(1).add(power(4)).sub_int(1)
-  quotient = Nat.from_limbs(List.filled(2000, u64.max_value() - 1)).to_integer()
+  divisor = word_power(6).shr(1).add(word_power(4)).sub_int(1)
+  quotient = repeated(u64.max_value() - 1, 2000)
   dividend = divisor.mul(quotient.add_int(1)).sub_int(1)
   var job = divide(Frozen.of(dividend), Frozen.of(divisor), plenty)
   expect job.progress.estimate == 20_071
@@ -125,7 +123,7 @@ test "a division that overruns its estimate waits at 0.99, and is still right" {
 
 // The second dividend has only its first guess too high, and then a remainder of zero to trim.
 test "even one bad guess can put a short quotient's work beyond any estimate from its size" {
-  divisor = power(1999).add(power(1997).shl(1)).sub_int(1)
+  divisor = word_power(1999).add(word_power(1997).shl(1)).sub_int(1)
   quotient = Nat.from_limbs([u64.max_value(), u64.max_value() - 1]).to_integer()
   ordinary = progress_at_end(number(2001, :noise).value, divisor)
   exact = progress_at_end(divisor.mul(quotient), divisor)

@@ -1,7 +1,7 @@
 import big { Integer }
 import pausable { Progress, multiply }
 import ./running { Budget, finish, has_close_estimate, plenty }
-import ./samples { Texture, Words, number, small }
+import ./samples { Texture, Words, number, small, word_power }
 
 test "small products have the right sign and value" (a: Int, b: Int) {
   expect finish(multiply(small(a), small(b), plenty), 1) == Integer.from_i128(i128(a) * b)
@@ -39,7 +39,7 @@ test "products agree with big's at the sizes where the method changes" {
 
 test "a square takes less work, and the estimate holds whether or not it turns out to be one" {
   a = number(each(40, 63, 64, 500, 1100, 9000), :noise)
-  lookalike = Frozen.of(a.bit_xor(Integer.from_int(1).shl(64 * 20)))
+  lookalike = Frozen.of(a.bit_xor(word_power(20)))
   [square, other] = [a, lookalike].map(b => {
     var job = multiply(a, b, plenty)
     job.advance(7)
@@ -51,9 +51,7 @@ test "a square takes less work, and the estimate holds whether or not it turns o
 }
 
 // Sizes on both sides of the shortest square that goes to a transform.
-fn each_short_factor() -> Frozen<Integer> {
-  Frozen.of(Integer.from_int(1).shl(64 * each(31..=35)).sub_int(12_345))
-}
+fn each_short_factor() -> Frozen<Integer> { Frozen.of(word_power(each(31..=35)).sub_int(12_345)) }
 
 // Checks the answer, and returns the job's last progress.
 fn finished_product(a: Frozen<Integer>, b: Frozen<Integer>, budget: Int) -> Progress {
