@@ -15,13 +15,12 @@ import ../engine/span { Span }
 import ../engine/stack { Task }
 import ../engine/transform { Cycle, Spectrum }
 import ../tests/machines { Calculation }
-import ../tests/running { is_within_a_fifth }
+import ../tests/running { Mismatch, check, is_within_a_fifth }
 
 type Kind = product | square | lookalike | quotient | decimal | grouped | reading
 
 // A text that's read is long enough for `a_size` packed words, and its number has `b_size`.
 data Shape { kind: Kind, a_size: Size, b_size: Size, largest_cycle: Cycle }
-data Flaw { problem: Text }
 data BadPlan { shape: Shape, problem: Text }
 
 // The words or lines `start..end`.
@@ -54,10 +53,6 @@ type Audit {
   scopes: List<Scope> = [],
   spoiled: List<Extent> = [],
   operations: Int = 0,
-}
-
-fn check(holds: Bool, problem: Str) {
-  if not holds { fail Flaw { problem } }
 }
 
 fn Audit.height(self) -> Int { @machine.stack.waiting().size }
@@ -115,7 +110,7 @@ fn Audit.overwrite_lines(edit self, lines: Extent) {
 // Moves a spectrum on from one stage to another, and returns how many words it was opened with.
 fn Audit.move_on(edit self, x: Spectrum, from: Stage, to: Stage) -> ignorable Size {
   edit held = @held.first_where(held => held.x == x and held.stage == from)
-    else fail Flaw { problem: "a spectrum isn't {from} when it's needed" }
+    else fail Mismatch { problem: "a spectrum isn't {from} when it's needed" }
   held.stage = to
   held.words
 }
