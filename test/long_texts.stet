@@ -1,9 +1,10 @@
-// Reads and prints texts of about a million bytes: in groups, with long runs to skip, with
-// mistakes, and by a copy of a job.
+// Reads and prints texts of a million bytes or so: in groups, past the largest transform, with long
+// runs to skip, with mistakes, and by a copy of a job.
 import big { Integer }
 import pausable { Grouping, Job, Operand, OverAllowance, Reading, UnusableGrouping }
 import ../tests/plain
 import ../tests/running { Mismatch, check, plenty, run_to_end }
+import ../tests/samples
 
 const million = 1_000_000
 
@@ -62,6 +63,15 @@ fn print_a_power_in_groups() {
   check(tens == plain.in_groups(digits, 10, " "), "the tens are wrong")
 }
 
+// 1,536 leaves of 53 words are the most that printing merges by transforms alone.
+fn print_past_the_largest_transform() {
+  for size in [1536 * 53, 1536 * 53 + 1] {
+    number = samples.number(size, :noise)
+    var job = pausable.to_decimal(number, pausable.memory_to_print(number))
+    check(run_to_end(edit job) == number.decimal(), "a long merge is wrong")
+  }
+}
+
 fn skip_a_million() {
   for skipped in [" ", "0"] {
     var job = reading(Frozen.of("{skipped.repeat(million)}7"))
@@ -99,6 +109,7 @@ fn go_on_with_a_copy() {
 fn main() {
   read_back_a_power()
   print_a_power_in_groups()
+  print_past_the_largest_transform()
   skip_a_million()
   find_mistakes()
   go_on_with_a_copy()
