@@ -37,22 +37,6 @@ test "products agree with big's at the sizes where the method changes" {
   }
 }
 
-test "a square takes less work, and the estimate holds whether or not it turns out to be one" {
-  a = number(each(40, 63, 64, 500, 1100, 9000), :noise)
-  lookalike = Frozen.of(a.bit_xor(word_power(20)))
-  [square, other] = [a, lookalike].map(b => {
-    var job = multiply(a, b, plenty)
-    job.advance(7)
-    job.advance(plenty)
-  }) else panic("there are two")
-
-  expect square.operations < other.operations
-  for progress in [square, other] { expect has_close_estimate(progress) }
-}
-
-// Sizes on both sides of the shortest square that goes to a transform.
-fn each_short_factor() -> Frozen<Integer> { Frozen.of(word_power(each(31..=35)).sub_int(12_345)) }
-
 // Checks the answer, and returns the job's last progress.
 fn finished_product(a: Frozen<Integer>, b: Frozen<Integer>, budget: Int) -> Progress {
   var job = multiply(a, b, pausable.memory_to_multiply(a, b))
@@ -61,17 +45,23 @@ fn finished_product(a: Frozen<Integer>, b: Frozen<Integer>, budget: Int) -> Prog
   job.progress
 }
 
-test "a short square's estimate is from the work that it takes up to a fifth more" {
-  a = each_short_factor()
-  progress = finished_product(a, each(a, Frozen.of(a.neg())), each(1, 100, 1_000_000))
-  expect progress.operations <= progress.estimate and has_close_estimate(progress)
-}
+// A shorter square goes to schoolbook multiplication, as any product of its size does.
+const shortest_transformed_square = 35
 
-test "the estimate is within a fifth for short factors that differ only in the middle" {
-  a = each_short_factor()
-  lookalike = Frozen.of(a.sub(Integer.from_int(1).shl(a.magnitude.bit_length() / 2)))
-  progress = finished_product(a, lookalike, each(1, 100, 1_000_000))
-  expect has_close_estimate(progress)
+test "a square doesn't overrun its estimate, which is within a fifth for lookalikes too" {
+  size = each(31, 32, 33, 34, 35, 40, 63, 64, 500, 1100, 9000)
+  a = each(number(size, :noise), Frozen.of(word_power(size).sub_int(12_345)))
+  budget = if size < 100 { each(1, 7, 100, 1_000_000) } else { 100 }
+  square = finished_product(a, a, budget)
+  expect square.operations <= square.estimate and has_close_estimate(square)
+  expect finished_product(a, Frozen.of(a.neg()), budget) == square
+
+  // These have the same size and ends, and differ in one bit.
+  for bit in [64 * 20, 32 * size] {
+    lookalike = finished_product(a, Frozen.of(a.bit_xor(Integer.from_int(1).shl(bit))), budget)
+    expect has_close_estimate(lookalike)
+    if size >= shortest_transformed_square { expect square.operations < lookalike.operations }
+  }
 }
 
 // test/callers/memory.mjs expects the same figure in JavaScript.

@@ -64,8 +64,10 @@ test "a long number gets its first separator when it has one digit more than the
   expect printed(Frozen.of(power.neg()), spaces(size)) == "-1 {"0".repeat(size)}"
 }
 
+// A grouping is refused whatever the allowance, even for a number that's too short to get a
+// separator.
 fn check_refused(grouping: Grouping) {
-  (n, allowance) = (small(each(0, -1_234_567)), each(1_000_000, 0))
+  (n, allowance) = (small(each(0, 7, -1_234_567, 123_456_789)), each(plenty, 1_000_000, 0))
   expect to_grouped_decimal(n, grouping, allowance) fails UnusableGrouping { .. }
   expect pausable.memory_to_print_grouped(n, grouping) fails UnusableGrouping { .. }
   expect sim.bytes_allocated(() => {
@@ -73,7 +75,7 @@ fn check_refused(grouping: Grouping) {
   }) == 0
 }
 
-test "a size under 1 is refused as a grouping, whatever the allowance" {
+test "a size under 1 is refused as a grouping" {
   check_refused(Grouping { size: each(0, -3, Int.min_value()), separator: each(:space, :comma) })
 }
 
@@ -82,13 +84,6 @@ test "commas are refused except in threes, since they wouldn't read back" {
   text = Frozen.of(plain.in_groups("1234567", size, ","))
   expect finish(pausable.from_decimal(text, plenty)) is :mistake(_)
   check_refused(Grouping { size, separator: :comma })
-}
-
-test "commas are refused outside threes, even for a number that's too short to get one" {
-  (n, size) = each((123_456_789, 4), (7, 5))
-  expect to_grouped_decimal(small(n), Grouping { ..commas, size }, plenty) fails UnusableGrouping {
-    ..,
-  }
 }
 
 expect to_grouped_decimal(small(1000), commas, 0) fails OverAllowance { .. }
