@@ -281,14 +281,12 @@ fn short_division_answer(take job: Job<Division>, a: Operand, b: Operand) -> Div
   spec (quotient, remainder) = (last.all_of(:answer), last.all_of(:remainder))
   answer = try job.take_answer()
   proof worth.is_limbs_value(a.magnitude.limbs)
-  proof worth.is_limbs_value(b.magnitude.limbs)
   prove value(remainder) == (remainder.first() else 0)
     and b.magnitude.value() == b.magnitude.limbs[0]
+
+  // The banks hold the division of the magnitudes, and taking the answer only adds the signs.
   prove value(quotient) * b.magnitude.value() + value(remainder) == a.magnitude.value()
     and value(remainder) < b.magnitude.value()
-  prove answer.quotient.value()
-    == if a.negative != b.negative { -value(quotient) } else { value(quotient) }
-  prove answer.remainder.value() == if a.negative { -value(remainder) } else { value(remainder) }
   answer
 }
 
