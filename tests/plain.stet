@@ -19,6 +19,8 @@ pub fn to_decimal(number: Integer) -> Text {
 
 // Cuts groups off the end of a printed number, until what's left is no longer than one.
 pub fn in_groups(printed: Str, size: Int, separator: Str) -> Text {
+  require printed.is_ascii()
+
   sign = if printed.starts_with("-") { "-" } else { "" }
   var rest = printed[sign.size..], groups = List<Str>()
   while rest.size > size {
